@@ -1,0 +1,80 @@
+// What a table holds in one row of one column.
+
+// Beyond this, adding up a column could overflow.
+const largest_number = 1e100
+
+pub type Cell =
+  | blank
+  // An average has this where the rows that went into it disagree.
+  | mixed
+  | filled(text: Text, number: F64?)
+
+pub fn Cell.number(self) -> F64? {
+  if self is :filled(_, number) { number } else { none }
+}
+
+pub fn Cell.label(self) -> Text {
+  match self {
+    :blank => "(blank)"
+    :mixed => "(mixed)"
+    :filled(text, _) => text
+  }
+}
+
+// Cells match only if they're spelled alike, so the ids 007 and 7 are never taken for each other.
+pub fn Cell.key(self) -> Text {
+  match self {
+    :blank => ""
+    :mixed => "?"
+    :filled(text, _) => "={text}"
+  }
+}
+
+pub table Notation | decimal_mark: u8 | thousands_mark: u8 {
+  point            | '.'              | ','
+  comma            | ','              | '.'
+}
+
+// Reads a number as a spreadsheet shows it, such as 12, -0.5, 1e6, $1,200.50 or 35%.
+pub fn read_number(text: Str, notation: Notation = :point) -> F64? {
+  unsigned = text.strip_prefix("-") else text
+  digits = without_unit(unsigned)
+  if unsigned.size < text.size and (digits.starts_with("-") or digits.starts_with("+")) {
+    return none
+  }
+
+  (whole, fraction) = digits.cut(notation.decimal_mark)
+  plain_whole = try without_thousands(whole, notation)
+  number =
+    try (if fraction is some(rest) { "{plain_whole}.{rest}" } else { plain_whole }).to_float()
+  if not (number.abs() <= largest_number) { return none }
+  if unsigned.size < text.size { 0.0 - number } else { number }
+}
+
+fn without_unit(text: Str) -> Str {
+  text.strip_prefix("$")
+    else text.strip_prefix("€")
+    else text.strip_prefix("£")
+    else text.strip_suffix("%")
+    else text
+}
+
+// Returns none unless the marks come every three digits, since 1,5 isn't fifteen.
+fn without_thousands(whole: Str, notation: Notation) -> Text? {
+  parts = whole.split(notation.thousands_mark).list()
+  if parts.size <= 1 { return whole }
+  if not 1 <= parts[0].size <= 3 or parts[0].starts_with("0") { return none }
+  if parts[1..].any(part => part.size != 3) { return none }
+  parts.join("")
+}
+
+expect read_number("12") == 12.0
+expect read_number("-$1,200.50") == -1200.5
+expect read_number("35%") == 35.0
+expect read_number("2.5e3") == 2500.0
+expect read_number("1.200,5", notation: :comma) == 1200.5
+
+test "what isn't plainly a number isn't read as one" {
+  text = each("", "-", "1,5", "0,123", "--4", "inf", "NaN", "1e200", "12 kg", "2026-01-09")
+  expect read_number(text) is none
+}

@@ -1,0 +1,137 @@
+// The table that someone has pasted, and how it's read from their text.
+import csv
+import unicode
+import ./cell { Cell, Notation, read_number }
+
+pub const max_rows = 5000
+pub const max_columns = 60
+pub const max_bytes = 2_000_000
+
+// These mean "no value", but only among numbers. Among words, NA may well be North America.
+const missing_numbers: List<Text> = ["na", "n/a", "#n/a", "nan", "null", "none", "-"]
+
+pub type Sheet { pub readonly columns: List<Text>, pub readonly rows: List<List<Cell>> }
+
+pub type Unreadable =
+  | no_rows
+  | too_large
+  | too_many_rows(count: Int)
+  | too_many_columns(count: Int)
+  | long_line(line: Int)
+  | bad_line(line: Int, reason: Text)
+
+pub fn Unreadable.message(self) -> Text {
+  match self {
+    :no_rows => "A table needs a line of column names, and at least one row under it."
+    :too_large =>
+      "That's more than {max_bytes / 1_000_000} MB. Leave out the columns you don't need."
+    :too_many_rows(count) =>
+      "That's {count.with_commas()} rows, and the stage has room for {max_rows.with_commas()}."
+    :too_many_columns(count) => "That's {count} columns, and the most is {max_columns}."
+    :long_line(line) => "Line {line} has more cells than there are column names."
+    :bad_line(line, reason) => "Line {line} can't be read: {reason}."
+  }
+}
+
+// Reads cells that are separated by commas, tabs, semicolons or bars, under a line of names.
+pub fn Sheet.read(text: Str) -> Sheet fails Unreadable {
+  if text.size > max_bytes { fail Unreadable.too_large }
+  separator = csv.guess_separator(text)
+  lines = read_lines(text, separator) catch csv.ParseError(error) {
+    fail Unreadable.bad_line(error.line, "{error.kind.message()}")
+  }
+
+  if lines.size < 2 { fail Unreadable.no_rows }
+  (names, body) = (lines[0], lines[1..])
+  if body.size > max_rows { fail Unreadable.too_many_rows(body.size) }
+  if names.size > max_columns { fail Unreadable.too_many_columns(names.size) }
+
+  // Spreadsheets write semicolons in the countries that have a decimal comma.
+  likelier: Notation = if separator == ';' { :comma } else { :point }
+  columns = List.filled_by(names.size, column => {
+    texts: List<Text> = body.map(line => unicode.trim(line.get(column) else ""))
+    read_column(texts, likelier)
+  })
+
+  rows = List.filled_by(body.size, row => columns.map(cells => cells[row]))
+  Sheet { columns: distinct_names(names), rows }
+}
+
+fn read_lines(text: Str, separator: csv.Separator) -> List<List<Text>> {
+  lenient = csv.Leniency { quotes: :allow_bare, trim_around_quotes: true }
+  repaired = csv.repair(text.strip_prefix("\u{feff}") else text, separator, lenient)
+  var reader = csv.reader_with_blank_lines(repaired, separator)
+  var lines = List<List<Text>>()
+  while reader.next() {
+    width = lines.first()?.size else 0
+
+    // An empty line is a row only in a table of one column, where it's how a blank is written.
+    if is_empty_line(reader.row) and width != 1 { continue }
+    if width > 0
+        and reader.row.size > width
+        and reader.row[width..].any(cell => not cell.is_blank()) {
+      fail Unreadable.long_line(reader.line)
+    }
+
+    lines.push(reader.row)
+  }
+
+  while lines.last() is some(last) and is_empty_line(last) { _ = lines.pop() }
+  lines
+}
+
+fn is_empty_line(cells: [Text]) -> Bool { cells.size == 1 and cells[0].is_blank() }
+
+fn read_column(texts: [Text], likelier: Notation) -> List<Cell> {
+  notation = best_notation(texts, likelier)
+  values = texts.count(text => not text.is_empty() and not means_missing(text))
+  is_numeric = count_numbers(texts, notation) * 2 > values
+  texts.map(text => {
+    if text.is_empty() or (is_numeric and means_missing(text)) { return :blank }
+    :filled(text, read_number(text, notation))
+  })
+}
+
+fn means_missing(text: Str) -> Bool { missing_numbers.has(text.lower_ascii()) }
+
+// A whole column is read in one notation, so 1,250 can't mean two things in it.
+fn best_notation(texts: [Text], likelier: Notation) -> Notation {
+  other: Notation = if likelier == :point { :comma } else { :point }
+  if count_numbers(texts, other) > count_numbers(texts, likelier) { other } else { likelier }
+}
+
+fn count_numbers(texts: [Text], notation: Notation) -> Int {
+  texts.count(text => read_number(text, notation) is not none)
+}
+
+// Steps refer to columns by name, so every column needs one of its own.
+fn distinct_names(written: [Text]) -> List<Text> {
+  var names = List<Text>()
+  for index, text in written {
+    base: Text = if unicode.trim(text).is_empty() {
+      "column {index + 1}"
+    } else {
+      unicode.trim(text)
+    }
+
+    var name = copy base, attempt = 1
+    while names.has(name) {
+      attempt += 1
+      name = "{base} {attempt}"
+    }
+
+    names.push(name)
+  }
+
+  names
+}
+
+pub fn Sheet.position_of(self, column: Str) -> Size {
+  @columns.find(column) else panic("a step only names the columns of its own table")
+}
+
+// Whether most of what's filled in is numbers.
+pub fn Sheet.is_numeric(self, column: Size) -> Bool {
+  numbers = @rows.count(cells => cells[column].number() is not none)
+  numbers * 2 > @rows.count(cells => cells[column] is :filled(_, _))
+}

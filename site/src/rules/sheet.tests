@@ -1,0 +1,49 @@
+fn labels(text: Str) -> List<Text> {
+  Sheet.read(text).rows.map(cells => cells.map(cell => cell.label()).join("|"))
+}
+
+fn numbers(text: Str) -> List<F64?> { Sheet.read(text).rows.map(cells => cells[1].number()) }
+
+test "commas, tabs and semicolons all separate cells" {
+  mark = each(",", "\t", ";")
+  text =
+    "\u{feff}tea{mark}score\r\nSencha{mark} 8\r\n\r\n\"Earl{mark} Grey\"{mark}\r\nAssam\r\n\r\n"
+  expect Sheet.read(text).columns == ["tea", "score"]
+  expect labels(text) == ["Sencha|8", "Earl{mark} Grey|(blank)", "Assam|(blank)"]
+}
+
+test "a row of nothing but blanks is still a row" {
+  expect labels("a\tb\n1\t2\n\t\n") == ["1|2", "(blank)|(blank)"]
+  expect labels("a\n1\n\n3\n\n") == ["1", "(blank)", "3"]
+}
+
+test "NA is a blank among numbers, and a word among words" {
+  expect labels("region,sales\nNA,NA\nEU,4\nNone,null") == ["NA|(blank)", "EU|4", "None|(blank)"]
+}
+
+test "a column has one decimal mark" {
+  expect numbers("a\tb\nx\t1,250\ny\t3") == [1250.0, 3.0]
+  expect numbers("a\tb\nx\t1,250\ny\t3,5") == [1.25, 3.5]
+  expect numbers("a;b\nx;1,250\ny;3") == [1.25, 3.0]
+  expect numbers("a;b\nx;1.250\ny;3.5") == [1.25, 3.5]
+}
+
+test "every column gets a name of its own" {
+  expect Sheet.read("a,,a,a 2\n1,2,3,4").columns == ["a", "column 2", "a 2", "a 2 2"]
+}
+
+test "a table that can't be read whole is refused, so that no row goes missing" {
+  expect Sheet.read("") fails Unreadable.no_rows
+  expect Sheet.read("a,b\n") fails Unreadable.no_rows
+  expect Sheet.read("a,b\n1,2\n\n1,2,3\n4,5") fails Unreadable.long_line(4)
+  expect Sheet.read("a,b\n1,\"2\n3,4") fails Unreadable.bad_line(2, "a quote isn't closed")
+  expect Sheet.read("a\n" + "1\n".repeat(5001)) fails Unreadable.too_many_rows(5001)
+  expect Sheet.read("a,".repeat(60) + "a\n1,2") fails Unreadable.too_many_columns(61)
+  expect Sheet.read("a".repeat(2_000_001)) fails Unreadable.too_large
+  expect Sheet.read("a\n" + "1\n".repeat(5000)).rows.size == 5000
+}
+
+test "any text is either refused or read into rows of one width" (text: Text) {
+  sheet = Sheet.read(text) catch _ { return }
+  expect sheet.rows.all(cells => cells.size == sheet.columns.size)
+}
