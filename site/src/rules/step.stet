@@ -1,0 +1,100 @@
+// What a clip does to the rows, apart from how long it takes.
+import json { Json }
+import ./cell { Cell, read_number }
+
+pub table Comparison | words: Str {
+  above              | "is above"
+  below              | "is below"
+  equal              | "is"
+  unequal            | "isn't"
+}
+
+pub data Condition { column: Text, comparison: Comparison, value: Text }
+
+// An empty list of columns means any column for blanks, the whole row for duplicates, and one group
+// of everything for a grouping.
+pub type Step =
+  | remove_blanks(columns: List<Text>)
+  | remove_matching(condition: Condition)
+  | merge_duplicates(columns: List<Text>)
+  | group(columns: List<Text>)
+  | average(column: Text)
+
+pub Comparison is Json
+pub Condition is Json
+pub Step is Json
+
+pub table Kind | verb: Str          | summary: Str {
+  blanks       | "Remove blanks"    | "Drops rows that lack a value"
+  matching     | "Remove rows"      | "Drops outliers, or one kind of row"
+  duplicates   | "Merge duplicates" | "Folds repeats into the first"
+  group        | "Group"            | "Sorts the dots into heaps"
+  average      | "Average"          | "Turns each heap into a bar"
+}
+
+pub fn Step.kind(self) -> Kind {
+  match self {
+    :remove_blanks(_) => :blanks
+    :remove_matching(_) => :matching
+    :merge_duplicates(_) => :duplicates
+    :group(_) => :group
+    :average(_) => :average
+  }
+}
+
+pub fn Step.columns(self) -> List<Text> {
+  match self {
+    :remove_blanks(columns) | :merge_duplicates(columns) | :group(columns) => columns
+    :remove_matching(condition) => [condition.column]
+    :average(column) => [column]
+  }
+}
+
+// What follows the verb in the step's title.
+pub fn Step.detail(self) -> Text {
+  match self {
+    :remove_blanks([]) => "in any column"
+    :remove_blanks(columns) => "in {columns.join(" or ")}"
+    :remove_matching(condition) => "where {condition.words()}"
+    :merge_duplicates([]) => "of whole rows"
+    :group([]) => "all together"
+    :merge_duplicates(columns) | :group(columns) => "by {columns.join(" and ")}"
+    :average(column) => column
+  }
+}
+
+pub fn Step.title(self) -> Text { "{@kind().verb} {@detail()}" }
+
+pub fn Condition.words(self) -> Text {
+  "{@column} {@comparison.words} {if @value.is_blank() { "…" } else { @value.trim() }}"
+}
+
+// Whether there's enough in the value to compare with. Until there is, nothing matches.
+pub fn Condition.is_complete(self) -> Bool {
+  match @comparison {
+    :above | :below => read_number(@value.trim()) is not none
+    :equal | :unequal => not @value.is_blank()
+  }
+}
+
+pub fn Condition.matches(self, cell: Cell) -> Bool {
+  // A row is never dropped for a value that it doesn't have.
+  claim if result { cell is :filled(_, _) }
+
+  :filled(text, number) = cell else return false
+  if not @is_complete() { return false }
+  if number is some(left) and read_number(@value.trim()) is some(right) {
+    return match @comparison {
+      :above => left > right
+      :below => left < right
+      :equal => left == right
+      :unequal => left != right
+    }
+  }
+
+  match @comparison {
+    :above | :below => false
+    :equal => text == @value.trim()
+    :unequal => text != @value.trim()
+  }
+}

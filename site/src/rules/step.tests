@@ -1,0 +1,25 @@
+fn matching(comparison: Comparison, value: Str) -> List<Text> {
+  cells: List<Cell> = [
+    :filled("4", 4.0), :filled("5.0", 5.0), :filled("10", 10.0), :filled("many", none), :blank,
+    :mixed,
+  ]
+  condition = Condition { column: "cups", comparison, value }
+  cells.filter(cell => condition.matches(cell)).map(cell => cell.label())
+}
+
+test "numbers are compared by value, and words by spelling" {
+  expect matching(:above, "5") == ["10"]
+  expect matching(:below, " 5 ") == ["4"]
+  expect matching(:equal, "5") == ["5.0"]
+  expect matching(:unequal, "5") == ["4", "10", "many"]
+  expect matching(:equal, "many") == ["many"]
+}
+
+test "a condition that's half written matches nothing" {
+  expect matching(:above, "lots").is_empty()
+  expect matching(:unequal, " ").is_empty()
+}
+
+expect Step.remove_blanks(["tea", "score"]).title() == "Remove blanks in tea or score"
+expect Step.merge_duplicates([]).title() == "Merge duplicates of whole rows"
+expect Step.group(["tea", "cup"]).title() == "Group by tea and cup"
