@@ -1,0 +1,48 @@
+// A dot is one of the table's rows, or an average that a step has made.
+import ./cell { Cell }
+import ./grouping { Group }
+
+const significant_digits = 12
+
+// `count` is how many values were averaged, and `group_key` is the key of the group they were in.
+pub data Figure { column: Text, label: Text, group_key: List<Text>, value: F64, count: Size }
+
+pub data Dot { name: Text, cells: List<Cell>, figure: Figure? = none }
+
+pub fn row_name(row: Size) -> Text { "Row {(row + 1).with_commas()}" }
+
+// Every one of the members has a number at `position`, which is the place of `column`.
+pub fn average_of(members: [Dot], group: Group, column: Str, position: Size) -> Dot {
+  require not members.is_empty()
+
+  value = mean(members.map(dot => dot.cells[position].number() else panic("members have numbers")))
+  var cells = List.filled_by(members[0].cells.size, at => shared_cell(members, at))
+  cells[position] = :filled(value.without_exponent(), value)
+  subject: Text = if members[0].figure is none { column } else { "of averages" }
+  Dot {
+    name: "Average {subject} for {group.label}",
+    cells,
+    figure: Figure { column, label: group.label, group_key: group.key, value, count: members.size },
+  }
+}
+
+fn shared_cell(members: [Dot], position: Size) -> Cell {
+  first = members[0].cells[position]
+  if members.all(dot => dot.cells[position] == first) { first } else { :mixed }
+}
+
+// The last digits of a sum are noise. They're rounded away, or the mean of 0.1, 0.2 and 0.3 would
+// be "above 0.2", and a swap could seem to change a figure that it hasn't.
+fn mean(values: [F64]) -> F64 {
+  largest = values.map(value => value.abs()).max() else 0.0
+  if largest == 0.0 { return 0.0 }
+  exponent = largest.log10().floor().to_int_clamped(-280, 280) + 1 - significant_digits
+  digits = values.sum() / F64(values.size) / F64.from_decimal(1, exponent)
+  F64.from_decimal(digits.round().to_int_clamped(), exponent)
+}
+
+expect mean([0.1, 0.2, 0.3]) == 0.2
+expect mean([0.1, 0.2, -0.3]) == 0.0
+expect mean([1.0, 2.0, 6.0]) == 3.0
+expect mean([2e-9, 4e-9]) == 3e-9
+expect mean([1e100, 1e100]) == 1e100

@@ -1,0 +1,129 @@
+// What a list of steps does to a table. Nothing here knows how long a clip lasts.
+import ./cell { Cell }
+import ./dot { Dot, Figure, average_of, row_name }
+import ./grouping { Group, groups_by, one_group }
+import ./ledger { Change, Ledger, Move }
+import ./moves { mergers, poolings, removals }
+import ./sheet { Sheet }
+import ./step { Step }
+
+// How things stand between two steps.
+pub data Stage { ledger: Ledger, groups: List<Group> }
+
+// Step `i` makes change `i`, which leads from stage `i` to the next.
+pub type Story {
+  pub readonly row_count: Size,
+  pub readonly dots: List<Dot>,
+  pub readonly steps: List<Step>,
+  pub readonly changes: List<Change>,
+  pub readonly stages: List<Stage>,
+}
+  claim @changes.size == @steps.size and @stages.size == @steps.size + 1
+  // Every ledger has all the rows, and only speaks of dots and steps that have names here.
+  claim every index, stage in @stages {
+    stage.ledger.row_count == @row_count
+      and stage.ledger.steps_begun == index
+      and stage.ledger.fates.size <= @dots.size
+  }
+  claim every index, change in @changes {
+    change.before.row_count == @row_count
+      and change.before.steps_begun == index + 1
+      and change.before.fates.size <= @dots.size
+  }
+  claim @stages[@steps.size].ledger.fates.size == @dots.size
+
+pub fn Story.new(sheet: Sheet, steps: [Step]) -> Story {
+  claim result.row_count == sheet.rows.size and result.steps == steps
+
+  dots = List.filled_by(sheet.rows.size, row => Dot { name: row_name(row), cells: sheet.rows[row] })
+  ledger = Ledger(dots.size)
+  first = Stage { ledger, groups: one_group(ledger.visible_dots()) }
+  var story = Story { row_count: dots.size, dots, steps: [], changes: [], stages: [first] }
+  for step in steps {
+    story.perform(step, step.columns().map(name => sheet.position_of(name)))
+  }
+
+  story
+}
+
+pub fn Story.ending(self) -> read Stage { @stages[@steps.size] }
+
+// The averages that are on show at a stage, in the order of their groups.
+pub fn Story.figures_at(self, stage: Stage) -> List<(Size, Figure)> {
+  stage.groups.flat_map(group => group.dots.filter_map(dot => some((dot, try @dots[dot].figure))))
+}
+
+// `positions` are the places of the step's columns in the table.
+fn Story.perform(edit self, step: Step, positions: [Size]) {
+  claim @row_count == old @row_count and @steps == old @steps + [step]
+
+  stage = copy @ending()
+  Plan { moves, groups, averages } = plan(step, positions, @dots, stage)
+  change = Change(stage.ledger, moves)
+  ledger = change.after()
+  remaining = groups.map(group => {
+    Group { ..group, dots: group.dots.filter(dot => ledger.fates[dot] == :visible) }
+  })
+
+  @dots.extend(averages)
+  @steps.push(step)
+  @changes.push(change)
+  @stages.push(Stage { ledger, groups: remaining })
+}
+
+data Plan { moves: List<Move>, groups: List<Group>, averages: List<Dot> = [] }
+
+fn plan(step: Step, positions: [Size], dots: [Dot], stage: Stage) -> Plan {
+  moves = match step {
+    :remove_blanks(_) => removals(stage.ledger, dots.map(dot => pick(dot, positions).has(:blank)))
+    :remove_matching(condition) =>
+      removals(stage.ledger, dots.map(dot => condition.matches(dot.cells[positions[0]])))
+    :merge_duplicates(_) => mergers(stage.ledger, duplicate_keys(dots, stage.groups, positions))
+    :group(columns) => {
+      groups = groups_by(columns, stage.ledger.visible_dots(), dot => pick(dots[dot], positions))
+      return Plan { moves: List.filled(dots.size, Move.stay), groups }
+    }
+    :average(column) => return plan_averages(column, positions[0], dots, stage)
+  }
+
+  Plan { moves, groups: stage.groups }
+}
+
+// A step that names no columns looks at them all.
+fn pick(dot: Dot, positions: [Size]) -> List<Cell> {
+  if positions.is_empty() { dot.cells } else { positions.map(position => dot.cells[position]) }
+}
+
+// Duplicates are only looked for within a group. Two rows aren't the same person just because
+// neither has an id, so a blank only matches a blank when whole rows are compared.
+fn duplicate_keys(dots: [Dot], groups: [Group], positions: [Size]) -> List<(Size, List<Text>)?> {
+  var keys: List<(Size, List<Text>)?> = List.filled(dots.size, none)
+  for index, group in groups {
+    for dot in group.dots {
+      cells = pick(dots[dot], positions)
+      if cells.has(:mixed) or (cells.has(:blank) and not positions.is_empty()) { continue }
+      keys[dot] = (index, cells.map(cell => cell.key()))
+    }
+  }
+
+  keys
+}
+
+// A dot that has no number can't be part of an average, so this step is the one that removes it.
+fn plan_averages(column: Str, position: Size, dots: [Dot], stage: Stage) -> Plan {
+  var assigned: List<Size?> = List.filled(dots.size, none)
+  var averages = List<Dot>(), groups = List<Group>()
+  for group in stage.groups {
+    members = group.dots.filter(dot => dots[dot].cells[position].number() is not none)
+    if members.is_empty() {
+      groups.push(group)
+      continue
+    }
+
+    for dot in members { assigned[dot] = averages.size }
+    groups.push(Group { ..group, dots: [dots.size + averages.size] })
+    averages.push(average_of(members.map(dot => dots[dot]), group, column, position))
+  }
+
+  Plan { moves: poolings(stage.ledger, assigned, averages.size), groups, averages }
+}

@@ -1,0 +1,72 @@
+import ./step { Condition }
+
+// Bo's first answer has no score, Ann answered twice, and two people gave no name.
+const tasting = """
+  name,tea,score
+  Ann,green,8
+  Bo,green,
+  Cy,black,3
+  Bo,green,2
+  Ann,black,6
+  ,black,9
+  ,green,5
+  """
+
+const blanks = Step.remove_blanks(["score"])
+const duplicates = Step.merge_duplicates(["name"])
+const by_tea = Step.group(["tea"])
+const average = Step.average("score")
+
+const above_six =
+  Step.remove_matching(Condition { column: "score", comparison: :above, value: "6" })
+
+fn tell(steps: [Step]) -> Story { Story(Sheet.read(tasting), steps) }
+
+fn figures(steps: [Step]) -> List<Text> {
+  story = tell(steps)
+  story.figures_at(story.ending())
+    .map(((_, it)) => "{it.label} {it.value.to_fixed(2)} of {it.count}")
+}
+
+test "the usual order keeps Bo's second answer" {
+  expect figures([blanks, duplicates, by_tea, average]) == ["black 6.00 of 2", "green 5.00 of 3"]
+}
+
+test "merging first loses Bo altogether" {
+  steps = [duplicates, blanks, by_tea, average]
+  expect figures(steps) == ["black 6.00 of 2", "green 6.50 of 2"]
+  fates = tell(steps).ending().ledger.fates
+  expect fates[1] == :removed(1) and fates[3] == :removed(1)
+}
+
+test "after grouping, duplicates are only merged within a group" {
+  expect figures([blanks, by_tea, duplicates, average]) == ["black 6.00 of 3", "green 5.00 of 3"]
+}
+
+test "an average removes the rows that have no number" {
+  expect figures([average]) == ["all rows 5.50 of 6"]
+  expect tell([average]).ending().ledger.fates[1] == :removed(0)
+  expect figures([:average("tea")]).is_empty()
+}
+
+test "a condition drops rows before the average, and whole bars after it" {
+  expect figures([above_six, by_tea, average]) == ["black 4.50 of 2", "green 3.50 of 2"]
+  expect figures([duplicates, by_tea, average, above_six]) == ["black 6.00 of 2"]
+}
+
+test "averages can be averaged" {
+  steps = [blanks, duplicates, by_tea, average, Step.group([]), average]
+  expect figures(steps) == ["all rows 5.50 of 2"]
+  expect tell(steps).dots[7..].map(dot => dot.name)
+    == ["Average score for black", "Average score for green", "Average of averages for all rows"]
+}
+
+test "an average whose rows disagree is neither blank nor a duplicate" {
+  steps = [by_tea, average, Step.group([]), Step.remove_blanks([]), duplicates]
+  expect figures(steps).size == 2
+}
+
+test "whole rows are duplicates even if they have blanks" {
+  story = Story(Sheet.read("a,b\n1,\n1,\n01,"), [:merge_duplicates([])])
+  expect story.ending().ledger.fates == [:visible, :merged(0), :visible]
+}
