@@ -7,6 +7,9 @@ const significant_digits = 12
 // `count` is how many values were averaged, and `group_key` is the key of the group they were in.
 pub data Figure { column: Text, label: Text, group_key: List<Text>, value: F64, count: Size }
 
+// Figures from two orders of the steps are the same bar if they have the same identity.
+pub fn Figure.identity(self) -> List<Text> { @group_key + [@column] }
+
 pub data Dot { name: Text, cells: List<Cell>, figure: Figure? = none }
 
 pub fn row_name(row: Size) -> Text { "Row {(row + 1).with_commas()}" }

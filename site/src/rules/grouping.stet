@@ -5,6 +5,11 @@ import ./cell { Cell }
 // steps.
 pub data Group { key: List<Text>, label: Text, dots: List<Size> }
 
+// A group's dots are in ascending order.
+pub fn Group.has(self, dot: Size) -> Bool {
+  @dots.get(@dots.partition_point(other => other < dot)) == dot
+}
+
 pub fn one_group(take dots: List<Size>) -> List<Group> {
   [Group { key: [], label: "all rows", dots }]
 }

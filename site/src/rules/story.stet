@@ -10,6 +10,10 @@ import ./step { Step }
 // How things stand between two steps.
 pub data Stage { ledger: Ledger, groups: List<Group> }
 
+pub fn Stage.group_of(self, dot: Size) -> read Group {
+  @groups.first_where(group => group.has(dot)) else panic("every dot on show is in a group")
+}
+
 // Step `i` makes change `i`, which leads from stage `i` to the next.
 pub type Story {
   pub readonly row_count: Size,

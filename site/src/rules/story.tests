@@ -1,26 +1,4 @@
-import ./step { Condition }
-
-// Bo's first answer has no score, Ann answered twice, and two people gave no name.
-const tasting = """
-  name,tea,score
-  Ann,green,8
-  Bo,green,
-  Cy,black,3
-  Bo,green,2
-  Ann,black,6
-  ,black,9
-  ,green,5
-  """
-
-const blanks = Step.remove_blanks(["score"])
-const duplicates = Step.merge_duplicates(["name"])
-const by_tea = Step.group(["tea"])
-const average = Step.average("score")
-
-const above_six =
-  Step.remove_matching(Condition { column: "score", comparison: :above, value: "6" })
-
-fn tell(steps: [Step]) -> Story { Story(Sheet.read(tasting), steps) }
+import ./tasting { above_six, average, blanks, by_tea, duplicates, tell }
 
 fn figures(steps: [Step]) -> List<Text> {
   story = tell(steps)
