@@ -1,0 +1,132 @@
+// Compares stories with a slow, plain model, which has no ledger and just carries lists of rows.
+import ./sheet { Sheet }
+import ./step { Condition, Step }
+import ./story { Story }
+
+// There are few values, so that rows often match. A 0 is written as a blank.
+pub type Value = Int where 0 <= it <= 3
+pub data Record { a: Value, b: Value, score: Value }
+pub type Column = a | b | score
+
+pub type Choice =
+  | blanks(Column)
+  | above(Column, Value)
+  | duplicates(Column)
+  | group(Column)
+  | ungroup
+  | average
+
+fn Choice.step(self) -> Step {
+  match self {
+    :blanks(column) => :remove_blanks([column.name])
+    :above(column, limit) =>
+      :remove_matching(Condition { column: column.name, comparison: :above, value: "{limit}" })
+    :duplicates(column) => :merge_duplicates([column.name])
+    :group(column) => :group([column.name])
+    :ungroup => :group([])
+    :average => :average("score")
+  }
+}
+
+// In the model a blank is 0 and a mixed cell is -1.
+data Item { cells: List<F64>, rows: List<Int>, group: F64 = 0.0 }
+data Model { items: List<Item>, removed_by: Map<Int, Int> = Map() }
+
+fn Model.drop(edit self, step: Int, is_unwanted: fn(Item) -> Bool) {
+  for item in @items.filter(is_unwanted) {
+    for row in item.rows { @removed_by[row] = step }
+  }
+
+  @items.retain(item => not is_unwanted(item))
+}
+
+fn Model.merge(edit self, at: Int) {
+  var kept = List<Item>()
+  for item in @items {
+    same = kept.find_where(other => other.group == item.group and other.cells[at] == item.cells[at])
+    if same is some(index) and item.cells[at] > 0.0 {
+      kept[index].rows.extend(item.rows)
+    } else {
+      kept.push(item)
+    }
+  }
+
+  @items = kept
+}
+
+fn Model.average(edit self) {
+  var groups = List<F64>()
+  for item in @items {
+    if not groups.has(item.group) { groups.push(item.group) }
+  }
+
+  // Groups are in order of value, and then come the mixed and the blank.
+  groups.sort_with((x, y) => place_of(x) < place_of(y))
+  averages = groups.map(group => {
+    members = @items.filter(item => item.group == group)
+    mean = (members.sum(item => item.cells[2]) / F64(members.size)).round_to(11)
+    cells: List<F64> = [agreed(members, 0), agreed(members, 1), mean]
+    Item { cells, rows: members.flat_map(item => item.rows), group }
+  })
+
+  @items = averages
+}
+
+fn place_of(group: F64) -> F64 {
+  if group > 0.0 { group } else { 100.0 + group }
+}
+
+fn agreed(items: [Item], at: Int) -> F64 {
+  if items.all(item => item.cells[at] == items[0].cells[at]) { items[0].cells[at] } else { -1.0 }
+}
+
+fn run_model(records: [Record], choices: [Choice]) -> Model {
+  var model = Model { items: [] }
+  for row, it in records {
+    model.items.push(Item { cells: [F64(it.a), F64(it.b), F64(it.score)], rows: [row] })
+  }
+
+  for step, choice in choices {
+    match choice {
+      :blanks(column) => model.drop(step, item => item.cells[Int(column)] == 0.0)
+      :above(column, limit) => model.drop(step, item => item.cells[Int(column)] > F64(limit))
+      :duplicates(column) => model.merge(Int(column))
+      :group(column) => for edit item in model.items { item.group = item.cells[Int(column)] }
+      :ungroup => for edit item in model.items { item.group = 0.0 }
+      :average => {
+        model.drop(step, item => item.cells[2] == 0.0)
+        model.average()
+      }
+    }
+  }
+
+  model
+}
+
+fn written(value: Value) -> Text {
+  if value == 0 { "" } else { "{value}" }
+}
+
+pub fn story_of(records: [Record], choices: [Choice]) -> Story {
+  lines = records.map(it => "{written(it.a)},{written(it.b)},{written(it.score)}\n")
+  Story(Sheet.read("a,b,score\n{lines.join("")}"), choices.map(choice => choice.step()))
+}
+
+test "every row ends where the model puts it" (
+  first: Record,
+  rest: List<Record>,
+  choices: List<Choice>,
+) {
+  records = [first] + rest
+  model = run_model(records, choices)
+  story = story_of(records, choices)
+  ledger = story.ending().ledger
+  for row, step in model.removed_by { expect ledger.fates[row] == :removed(step) }
+
+  dots = ledger.visible_dots()
+  expect dots.size == model.items.size
+  for index, item in model.items {
+    expect item.rows.all(row => ledger.host_of(row) == dots[index])
+    expect (story.dots[dots[index]].cells[2].number() else 0.0).is_near(item.cells[2], 1e-9)
+  }
+}
