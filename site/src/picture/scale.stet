@@ -1,0 +1,63 @@
+// The axis that values are measured against, and how they're written.
+import ./geometry { Box, mix }
+
+pub data Scale { low: F64, high: F64 }
+
+// It always includes 0, so that a bar's length is true to its value.
+pub fn Scale.covering(values: [F64]) -> Scale {
+  low = min(values.min() else 0.0, 0.0)
+  high = max(values.max() else 0.0, 0.0)
+  if high - low < 1e-280 { return Scale { low: 0.0, high: 1.0 } }
+
+  // The margin leaves room for a figure beyond the end of its bar.
+  margin = (high - low) * 0.1
+  Scale {
+    low: if low < 0.0 { low - margin } else { 0.0 },
+    high: if high > 0.0 { high + margin } else { 0.0 },
+  }
+}
+
+pub fn Scale.toward(self, other: Scale, amount: F64) -> Scale {
+  if amount >= 1.0 { return other }
+  Scale { low: mix(@low, other.low, amount), high: mix(@high, other.high, amount) }
+}
+
+pub fn Scale.y_of(self, value: F64, box: Box) -> F64 {
+  box.bottom() - (value - @low) / (@high - @low) * box.height
+}
+
+// A few round values, at steps of 1, 2 or 5 times a power of ten.
+pub fn Scale.ticks(self) -> List<F64> {
+  rough = (@high - @low) / 7.0
+  power = F64.from_decimal(1, magnitude(rough))
+  step = power * ([1.0, 2.0, 5.0].first_where(it => it * power >= rough) else 10.0)
+  first = (@low / step).ceil().to_int_clamped()
+  last = (@high / step).floor().to_int_clamped()
+  List.filled_by(last - first + 1, index => F64(first + index) * step)
+}
+
+fn magnitude(value: F64) -> Int { value.abs().log10().floor().to_int_clamped(-300, 300) }
+
+// Four significant digits, or the whole number if that has more.
+pub fn figure_text(value: F64) -> Text {
+  if value == 0.0 { return "0" }
+  size = magnitude(value)
+  if size >= 15 or size < -6 {
+    return "{figure_text(value / F64.from_decimal(1, size))}e{size}"
+  }
+
+  if size >= 3 { return value.round().to_int_clamped().with_commas() }
+  value.round_to(3 - size).without_exponent()
+}
+
+pub fn difference_text(from: F64, to: F64) -> Text {
+  "{if to < from { "−" } else { "+" }}{figure_text((to - from).abs())}"
+}
+
+expect [0.0, 6.0, 6.5, 27.4349, -0.012345, 1234567.8, 2.5e20, 3e-9].map(figure_text)
+  == ["0", "6", "6.5", "27.43", "-0.01235", "1,234,568", "2.5e20", "3e-9"]
+
+expect difference_text(6.5, 5.0) == "−1.5"
+expect Scale.covering([12.0, 54.0]).ticks() == [0.0, 10.0, 20.0, 30.0, 40.0, 50.0]
+expect Scale.covering([-3.0, 2.0]).ticks() == [-3.0, -2.0, -1.0, 0.0, 1.0, 2.0]
+expect Scale.covering([0.0]) == Scale { low: 0.0, high: 1.0 }
