@@ -5,7 +5,14 @@ import ./grouping { Group }
 const significant_digits = 12
 
 // `count` is how many values were averaged, and `group_key` is the key of the group they were in.
-pub data Figure { column: Text, label: Text, group_key: List<Text>, value: F64, count: Size }
+pub data Figure {
+  column: Text,
+  position: Size,
+  label: Text,
+  group_key: List<Text>,
+  value: F64,
+  count: Size,
+}
 
 // Figures from two orders of the steps are the same bar if they have the same identity.
 pub fn Figure.identity(self) -> List<Text> { @group_key + [@column] }
@@ -25,7 +32,14 @@ pub fn average_of(members: [Dot], group: Group, column: Str, position: Size) -> 
   Dot {
     name: "Average {subject} for {group.label}",
     cells,
-    figure: Figure { column, label: group.label, group_key: group.key, value, count: members.size },
+    figure: Figure {
+      column,
+      position,
+      label: group.label,
+      group_key: group.key,
+      value,
+      count: members.size,
+    },
   }
 }
 

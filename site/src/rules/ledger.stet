@@ -48,9 +48,14 @@ pub fn Ledger.visible_dots(self) -> List<Size> {
   }
 
   claim result.size == @fates.count(fate => fate == :visible)
+  claim result.count(dot => dot < @row_count)
+    == @fates[..@row_count].count(fate => fate == :visible)
 
   var dots = List<Size>()
   for dot, fate in @fates {
+    invariant dots.count(it => it < @row_count)
+      == @fates[..min(dot, @row_count)].count(it => it == :visible)
+
     if fate == :visible { dots.push(dot) }
   }
 

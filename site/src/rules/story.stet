@@ -57,6 +57,15 @@ pub fn Story.figures_at(self, stage: Stage) -> List<(Size, Figure)> {
   stage.groups.flat_map(group => group.dots.filter_map(dot => some((dot, try @dots[dot].figure))))
 }
 
+// The numbers that these dots bring to the average that a step takes.
+pub fn Story.values_at(self, step: Size, members: [Size]) -> List<F64> {
+  members.map(dot => {
+    :join(average) = @changes[step].moves[dot] else panic("a member joins its average")
+    figure = @dots[average].figure else panic("this step makes averages")
+    @dots[dot].cells[figure.position].number() else panic("a member has a number")
+  })
+}
+
 // `positions` are the places of the step's columns in the table.
 fn Story.perform(edit self, step: Step, positions: [Size]) {
   claim @row_count == old @row_count and @steps == old @steps + [step]

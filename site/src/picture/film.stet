@@ -1,0 +1,111 @@
+// A story, laid out and staged for a screen of a certain size.
+import ../rules/story { Stage, Story }
+import ../rules/timeline { Playhead, whole }
+import ./frame { Frame }
+import ./geometry { Box, Point }
+import ./layout { Layout, layouts_of, plot_of }
+import ./scene { Pose, Scene, Set }
+import ./shelf { Shelf, least_tray_height, removals_of }
+
+const margin = 12.0
+const shelf_width = 196.0
+
+// On a narrower stage than this, the trays go under the floor and not beside it.
+const narrowest_with_shelf = 640.0
+
+pub type Film {
+  pub readonly story: Story,
+  pub readonly width: F64,
+  pub readonly height: F64,
+  pub readonly plot: Box,
+  pub readonly layouts: List<Layout>,
+  pub readonly shelf: Shelf,
+  pub readonly scenes: List<Scene>,
+}
+
+// The film is taller than `height` if its trays need the room.
+pub fn Film.new(story: Story, width: F64, height: F64) -> Film {
+  (floor, shelf_box) = divide(width, height, removals_of(story).size)
+  layouts = layouts_of(story, floor)
+  shelf = Shelf(story, shelf_box)
+  plot = plot_of(floor)
+  scenes = List.filled_by(story.steps.size, step => {
+    Scene(story, step, Set { before: layouts[step], after: layouts[step + 1], shelf, plot })
+  })
+
+  Film { story, width, height: shelf_box.bottom() + margin, plot, layouts, shelf, scenes }
+}
+
+fn divide(width: F64, height: F64, tray_count: Int) -> (Box, Box) {
+  all = Box {
+    left: margin,
+    top: margin,
+    width: width - 2.0 * margin,
+    height: height - 2.0 * margin,
+  }
+
+  trays_height = F64(tray_count) * least_tray_height
+  if width < narrowest_with_shelf or tray_count == 0 {
+    return (all, Box { ..all, top: all.bottom(), height: trays_height * 1.3 })
+  }
+
+  floor = Box { ..all, width: all.width - shelf_width - 2.0 * margin }
+  (
+    floor,
+    Box {
+      ..all,
+      left: all.right() - shelf_width,
+      width: shelf_width,
+      height: max(all.height, trays_height),
+    },
+  )
+}
+
+// Before the first clip has begun, the film shows the table as it came.
+pub fn Film.has_begun(self, playhead: Playhead) -> Bool {
+  playhead != Playhead {} and playhead.clip < @scenes.size
+}
+
+pub fn Film.frame_at(self, playhead: Playhead) -> Frame {
+  claim result.ledger.row_count == @story.row_count
+
+  if not @has_begun(playhead) { return Frame(@story.stages[0].ledger) }
+  landings = @scenes[playhead.clip].routes.map(route => route.flight.end)
+  Frame.during(@story.changes[playhead.clip], landings, playhead.progress)
+}
+
+pub fn Film.pose_of(self, dot: Size, playhead: Playhead) -> Pose {
+  if @has_begun(playhead) {
+    return @scenes[playhead.clip].pose_of(dot, playhead.progress)
+  }
+
+  Pose { at: @layouts[0].spots[dot], radius: @layouts[0].radius }
+}
+
+// Where a row is: at its own dot, at the dot that it's in, or in a tray.
+pub fn Film.pose_of_row(self, row: Size, playhead: Playhead) -> Pose {
+  if not @has_begun(playhead) { return @pose_of(row, playhead) }
+  in_tray = Pose { at: @shelf.spots[row], radius: @shelf.radius }
+  change = @story.changes[playhead.clip]
+  host = change.before.host_of(row) else return in_tray
+  has_landed = playhead.progress >= @scenes[playhead.clip].routes[host].flight.end
+  match change.moves[host] {
+    :leave if has_landed => in_tray
+    :join(into) if has_landed => @pose_of(into, playhead)
+    else => @pose_of(host, playhead)
+  }
+}
+
+// The whole way that a row goes, from the first clip to the last.
+pub fn Film.path_of(self, row: Size) -> List<Point> {
+  samples = 80
+  var path = [@pose_of_row(row, Playhead {}).at].list()
+  for clip in 0..@scenes.size {
+    for sample in 1..=samples {
+      at = @pose_of_row(row, Playhead { clip, progress: sample * whole / samples }).at
+      if at.distance_to(path[path.size - 1]) > 0.5 { path.push(at) }
+    }
+  }
+
+  path
+}
