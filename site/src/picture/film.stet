@@ -1,5 +1,5 @@
 // A story, laid out and staged for a screen of a certain size.
-import ../rules/story { Stage, Story }
+import ../rules/story { Story }
 import ../rules/timeline { Playhead, whole }
 import ./frame { Frame }
 import ./geometry { Box, Point }
@@ -82,13 +82,18 @@ pub fn Film.pose_of(self, dot: Size, playhead: Playhead) -> Pose {
   Pose { at: @layouts[0].spots[dot], radius: @layouts[0].radius }
 }
 
+// A dot that the playhead's step doesn't move has always landed.
+pub fn Film.has_landed(self, dot: Size, playhead: Playhead) -> Bool {
+  not @has_begun(playhead) or playhead.progress >= @scenes[playhead.clip].routes[dot].flight.end
+}
+
 // Where a row is: at its own dot, at the dot that it's in, or in a tray.
 pub fn Film.pose_of_row(self, row: Size, playhead: Playhead) -> Pose {
   if not @has_begun(playhead) { return @pose_of(row, playhead) }
   in_tray = Pose { at: @shelf.spots[row], radius: @shelf.radius }
   change = @story.changes[playhead.clip]
   host = change.before.host_of(row) else return in_tray
-  has_landed = playhead.progress >= @scenes[playhead.clip].routes[host].flight.end
+  has_landed = @has_landed(host, playhead)
   match change.moves[host] {
     :leave if has_landed => in_tray
     :join(into) if has_landed => @pose_of(into, playhead)

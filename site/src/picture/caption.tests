@@ -1,0 +1,37 @@
+import ../rules/step { Step }
+import ../rules/tasting { above_six, average, blanks, by_tea, duplicates, tell }
+import ../rules/timeline { whole }
+
+// The caption at some point in the last step.
+fn last_caption(steps: [Step], percent: Int = 100) -> Text {
+  film = Film(tell(steps), 900.0, 400.0)
+  playhead = Playhead { clip: steps.size - 1, progress: percent * whole / 100 }
+  caption_of(film, film.frame_at(playhead), playhead).text
+}
+
+test "each step says what it has done" {
+  expect last_caption([blanks], percent: 0) == "7 rows, with a dot for each."
+  expect last_caption([blanks], percent: 10) == "0 of 1 row removed, which leaves 7 dots."
+  expect last_caption([blanks]) == "1 of 1 row removed, which leaves 6 dots."
+  expect last_caption([duplicates], percent: 60)
+    == "1 of 2 duplicates merged into a first copy, which leaves 6 dots."
+  expect last_caption([blanks, by_tea], percent: 55) == "2 of 6 dots sorted into 2 groups."
+  expect last_caption([by_tea, average])
+    == "1 of 1 row removed, for having no number in score. 6 of 6 values merged into 2 averages."
+}
+
+test "a dot that holds several rows is counted both ways" {
+  expect last_caption([duplicates, blanks])
+    == "1 of 1 dot removed, holding 2 rows, which leaves 4 dots."
+  expect last_caption([duplicates, by_tea, average, above_six])
+    == "1 of 1 dot removed, holding 3 rows, which leaves 1 dot."
+}
+
+test "a step with nothing to do says so" {
+  expect last_caption([blanks, blanks]) == "There's nothing to remove, which leaves 6 dots."
+  expect last_caption([:merge_duplicates([])]) == "There are no duplicates, which leaves 7 dots."
+  expect last_caption([:average("tea")]).ends_with("There's nothing to average.")
+}
+
+expect headline(tell([by_tea, average])) == "How 7 rows became 2 bars"
+expect headline(tell([duplicates])) == "How 7 rows became 5 dots"
