@@ -87,6 +87,10 @@ pub fn Film.has_landed(self, dot: Size, playhead: Playhead) -> Bool {
   not @has_begun(playhead) or playhead.progress >= @scenes[playhead.clip].routes[dot].flight.end
 }
 
+pub fn Film.is_waiting(self, dot: Size, playhead: Playhead) -> Bool {
+  @has_begun(playhead) and @scenes[playhead.clip].routes[dot].stands_out_from > playhead.progress
+}
+
 // Where a row is: at its own dot, at the dot that it's in, or in a tray.
 pub fn Film.pose_of_row(self, row: Size, playhead: Playhead) -> Pose {
   if not @has_begun(playhead) { return @pose_of(row, playhead) }

@@ -43,8 +43,8 @@ pub data Route {
   // On its way into an average, a dot first stops at the height of its own value.
   stop: Pose? = none,
   is_arched: Bool = false,
-  // It stands out while the dots that the step doesn't concern are faded.
-  is_involved: Bool = false,
+  // Until this moment the dot is faded, so that the eye goes to the ones that matter.
+  stands_out_from: Progress = whole,
 }
 
 // An average's dots spread out on a scale that covers all their values. Once they have merged, the
@@ -118,7 +118,7 @@ fn Scene.stage_mergers(edit self, change: Change) {
   for dot, move in change.moves {
     if move is :join(into) {
       @routes[dot].to = @routes[into].from
-      @routes[into].is_involved = true
+      @routes[into].stands_out_from = 0
     }
   }
 
@@ -130,7 +130,7 @@ fn Scene.stage_travel(edit self, dots: [Size], set: Set) {
   for dot in dots { @routes[dot].to = pose_in(set.after, dot) }
 
   @send_in_turn(dots, span(0.06, 0.92), is_arched: false)
-  for dot in dots { @routes[dot].is_involved = false }
+  for dot in dots { @routes[dot].stands_out_from = @routes[dot].flight.start }
 }
 
 fn Scene.send_in_turn(edit self, dots: [Size], during: Span, is_arched: Bool = false) {
@@ -139,7 +139,7 @@ fn Scene.send_in_turn(edit self, dots: [Size], during: Span, is_arched: Bool = f
     edit route = @routes[dot]
     route.flight = during.turn(place, dots.size, share)
     route.is_arched = is_arched
-    route.is_involved = true
+    route.stands_out_from = 0
   }
 }
 
@@ -156,6 +156,7 @@ fn Scene.stage_averages(edit self, story: Story, step: Size, set: Set) {
   for (average, figure) in story.figures_at(story.stages[step + 1]) {
     @routes[average].from.at.y = scale.y_of(figure.value, set.plot)
     @routes[average].flight = rise
+    @routes[average].stands_out_from = 0
   }
 
   for place, dot in members {
@@ -171,6 +172,7 @@ fn Scene.stage_averages(edit self, story: Story, step: Size, set: Set) {
 
     route.to = Pose { at: mean, radius: min(radius, set.after.radius) }
     route.flight = span(0.5, 0.8).turn(place, members.size, 0.55)
+    route.stands_out_from = 0
   }
 }
 

@@ -1,0 +1,27 @@
+import ../rules/model { Choice, Record, story_of }
+import ../rules/timeline { Progress }
+
+fn dots_on(strokes: [Stroke], layers: [Layer]) -> Int {
+  strokes.filter(it => layers.has(it.brush.layer)).sum(it => it.path.split('M').list().size - 1)
+}
+
+test "every dot that stands for a row is painted, and so is every removed row" (
+  first: Record,
+  rest: List<Record>,
+  choices: List<Choice>,
+  clip: u8,
+  progress: Progress,
+) {
+  film = Film(story_of([first] + rest, choices), 900.0, 400.0)
+  playhead = Playhead { clip: Int(clip) % max(choices.size, 1), progress }
+  frame = film.frame_at(playhead)
+  strokes = paint(film, frame, playhead, List.filled(film.story.dots.size, 0))
+
+  var hosts = Set<Size>()
+  for row in 0..film.story.row_count {
+    if frame.ledger.host_of(row) is some(host) { hosts.add(host) }
+  }
+
+  expect dots_on(strokes, [:solid, :waiting]) == hosts.size
+  expect dots_on(strokes, [:dropped]) == frame.tally.removed
+}
