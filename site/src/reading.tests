@@ -1,0 +1,28 @@
+// Reads things back from the page, for the page tests.
+import test_tabs { BrowserTab, css }
+
+pub fn caption(tab: BrowserTab) -> Text { tab.texts(css(".caption h2, .caption p")).join(": ") }
+
+// Visible, merged, removed, and all.
+pub fn counts(tab: BrowserTab) -> List<Int> { tab.texts(css(".counts dd")).map(number) }
+
+pub fn number(text: Text) -> Int {
+  text.replace(",", "").to_int() else panic("{text} isn't a number")
+}
+
+pub fn bars(tab: BrowserTab) -> List<Text> { tab.texts(css(".bar .figure")) }
+
+// How many dots are painted on the paths that have a class.
+pub fn painted(tab: BrowserTab, class: Str) -> Int {
+  var dots = 0
+  for place in 1..=tab.count(css(".dots path")) {
+    path = css(".dots path:nth-of-type({place})")
+    if (tab.attribute(path, "class") else "").words().list().has(class) {
+      dots += (tab.attribute(path, "d") else "").split('M').list().size - 1
+    }
+  }
+
+  dots
+}
+
+pub fn on_stage(tab: BrowserTab) -> Int { painted(tab, "solid") + painted(tab, "waiting") }

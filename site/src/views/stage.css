@@ -1,0 +1,74 @@
+.stage {
+  display: flex;
+  flex-direction: column;
+  overflow: hidden;
+  border-radius: 14px;
+  background: var(--stage);
+  color: #eef1fa;
+}
+
+header {
+  display: flex;
+  flex-wrap: wrap;
+  gap: 8px 24px;
+  align-items: start;
+  justify-content: space-between;
+  padding: 14px 18px 0;
+}
+
+.caption { flex: 1 1 18rem; min-height: 4.1rem; margin: 0; }
+.caption h2 { margin: 0; font-size: 1.2rem; color: inherit; }
+.caption p { margin: 0; line-height: 1.3; color: #b6bfd8; font-variant-numeric: tabular-nums; }
+
+.counts { display: flex; margin: 0; }
+.counts div { position: relative; display: flex; flex-direction: column-reverse; width: 5.1rem; text-align: center; }
+.counts dd { margin: 0; font-size: 1.3rem; font-weight: 650; font-variant-numeric: tabular-nums; }
+.counts dt { font-size: 0.75rem; font-weight: 400; color: var(--stage-muted); }
+.counts div + div::before { content: "+"; position: absolute; top: 0.25rem; left: -0.3rem; color: var(--stage-muted); }
+.counts div:last-child::before { content: "="; }
+
+.picture { display: block; width: 100%; height: auto; margin-block: auto; font-size: 13px; user-select: none; }
+text { fill: #eef1fa; font-variant-numeric: tabular-nums; }
+.name, .count { font-weight: 600; }
+.note, .axis text { fill: var(--stage-muted); font-size: 12px; }
+.note.small { font-size: 9px; }
+
+.dots path { fill: none; stroke: var(--ink); stroke-linecap: round; }
+.dots .trail { stroke-opacity: 0.25; }
+.dots .halo { stroke-opacity: 0.38; }
+.dots .dropped { stroke-opacity: 0.7; }
+
+.axis line { stroke: #ffffff17; }
+.axis text, .count { text-anchor: end; }
+.lane text, .bar text { text-anchor: middle; }
+
+.tray { transition: opacity 0.3s; }
+.tray.to-come { opacity: 0.6; }
+.tray rect { fill: #ffffff0a; stroke: #ffffff26; }
+.tray.to-come rect { fill: none; stroke-dasharray: 4 4; }
+
+.bar rect { fill: var(--ink); fill-opacity: 0.5; }
+.bar text { font-size: 15px; font-weight: 650; }
+
+.legend {
+  display: flex;
+  flex-wrap: wrap;
+  gap: 2px 14px;
+  min-height: 1.9rem;
+  margin: 0;
+  padding: 0 18px 10px;
+  list-style: none;
+  font-size: 0.8rem;
+}
+
+.legend li { margin: 0; }
+
+.swatch::before {
+  content: "";
+  display: inline-block;
+  width: 9px;
+  height: 9px;
+  margin-inline-end: 5px;
+  border-radius: 50%;
+  background: var(--ink);
+}

@@ -1,0 +1,153 @@
+// The picture, with its caption and its counts.
+import ../picture/paint { paint, tenths }
+import ../picture/scene { fading }
+import ../picture/scenery { Bar, Lane, Scenery, scenery_of }
+import ../picture/shelf { Tray }
+import ../state/player
+import ../state/showing
+import ../state/work
+
+pub view Stage() {
+  <section class="stage dark" aria-label="Stage">
+    <header>
+      <hgroup class="caption">
+        <h2>{showing.caption.title}</h2>
+        <p>{showing.caption.text}</p>
+      </hgroup>
+      <Counts/>
+    </header>
+    <Picture/>
+    <Legend/>
+  </section>
+}
+
+view Counts() {
+  live tally = showing.frame.tally
+
+  <dl class="counts">
+    <div><dt>"visible"</dt><dd>{@tally.visible.with_commas()}</dd></div>
+    <div><dt>"merged"</dt><dd>{@tally.merged.with_commas()}</dd></div>
+    <div><dt>"removed"</dt><dd>{@tally.removed.with_commas()}</dd></div>
+    <div><dt>"rows in all"</dt><dd>{work.story.row_count.with_commas()}</dd></div>
+  </dl>
+}
+
+view Picture() {
+  live scenery = scenery_of(showing.film, showing.frame, player.playhead)
+
+  <svg
+    class="picture"
+    viewBox="0 0 {showing.film.width} {showing.film.height}"
+    role="img"
+    aria-label={showing.caption.text}
+  >
+    <Axis scenery={@scenery}/>
+    for tray in showing.film.shelf.trays { <TrayBox tray={tray}/> }
+    for index, lane in @scenery.lanes key index { <LaneLabel lane={lane}/> }
+    for bar in @scenery.bars { <BarShape bar={bar}/> }
+    <Dots/>
+  </svg>
+}
+
+view Dots() {
+  live strokes = paint(showing.film, showing.frame, player.playhead, showing.hues.of_dot)
+  live waiting_opacity = 1.0 - 0.72 * fading(player.playhead.progress)
+
+  <g class="dots" transform="scale({1.0 / tenths})">
+    for stroke in @strokes {
+      brush = stroke.brush
+      <path
+        class="{brush.layer.name} ink-{brush.hue}"
+        stroke-width={brush.width}
+        opacity={if brush.layer == :waiting { @waiting_opacity } else { 1.0 }}
+        d={stroke.path}
+      />
+    }
+  </g>
+}
+
+view Axis(scenery: Scenery) {
+  live plot = showing.film.plot
+
+  <g class="axis" opacity={scenery.axis_opacity}>
+    for index, tick in scenery.ticks key index {
+      <line x1={@plot.left} x2={@plot.right()} y1={tick.y} y2={tick.y}/>
+      <text x={@plot.left - 6.0} y={tick.y + 4.0}>{tick.label}</text>
+    }
+  </g>
+}
+
+view TrayBox(tray: Tray) {
+  live box = tray.box
+
+  step = work.story.steps.get(tray.step) else return
+
+  <g
+    class="tray"
+    class.to-come={not showing.film.has_begun(player.playhead) or tray.step > player.playhead.clip}
+  >
+    <rect x={@box.left} y={@box.top} width={@box.width} height={@box.height} rx="8"/>
+    <text class="name" x={@box.left + 9.0} y={@box.top + 17.0}>{step.kind().verb}</text>
+    <text class="note" x={@box.left + 9.0} y={@box.top + 32.0}>
+      {shortened(step.detail(), @box.width - 12.0)}
+    </text>
+    <text class="count" x={@box.right() - 9.0} y={@box.top + 17.0}>
+      {showing.frame.dropped_by(tray.step).with_commas()}
+    </text>
+  </g>
+}
+
+view LaneLabel(lane: Lane) {
+  live box = lane.box
+
+  <g class="lane">
+    <text class="name" x={@box.center_x()} y={@box.bottom() + 21.0}>
+      {shortened(lane.label, @box.width)}
+    </text>
+    if @box.width >= 48.0 {
+      <text
+        class="note"
+        class.small={@box.width < 76.0}
+        x={@box.center_x()}
+        y={@box.bottom() + 37.0}
+      >
+        {lane.note}
+      </text>
+    }
+  </g>
+}
+
+view BarShape(bar: Bar) {
+  live box = bar.box
+
+  <g class="bar ink-{showing.hues.of_dot.get(bar.dot) else 0}" opacity={bar.opacity}>
+    <rect x={@box.left} y={@box.top} width={@box.width} height={@box.height} rx="3"/>
+    <text
+      class="figure"
+      x={@box.center_x()}
+      y={if bar.is_negative { @box.bottom() + 25.0 } else { @box.top - 15.0 }}
+    >
+      {bar.figure}
+    </text>
+  </g>
+}
+
+view Legend() {
+  <ul class="legend" aria-label="Colors">
+    if not showing.hues.legend.is_empty() { <li class="muted">{showing.hues.column}</li> }
+    for (hue, label) in showing.hues.legend key hue { <li class="swatch ink-{hue}">{label}</li> }
+  </ul>
+}
+
+// SVG doesn't cut text short by itself.
+fn shortened(text: Str, width: F64) -> Text {
+  room = (width / 6.8).floor().to_int_clamped(2)
+  if text.char_count() <= room { return text }
+  var start = ""
+  for char in text.chars {
+    if start.char_count() == room - 1 { break }
+    start.push_char(char)
+  }
+
+  "{start}…"
+}
