@@ -18,7 +18,7 @@
 .ink-7 { --ink: #ff9ee0; }
 .ink-8 { --ink: #d9ad8a; }
 
-body { background: light-dark(#f2f3f8, #090b14); }
+html, body { background: light-dark(#f2f3f8, #090b14); }
 
 /* state/screen.stet works out the stage's size from these widths. */
 .page {

@@ -37,7 +37,9 @@ pub fn plot_of(floor: Box) -> Box {
 
 // Returns a layout for each of the story's stages.
 pub fn layouts_of(story: Story, floor: Box) -> List<Layout> {
-  var layouts = [in_grid(story.stages[0], floor)].list()
+  // The first grid keeps clear of the labels that will appear under it.
+  var layouts =
+    [in_grid(story.stages[0], Box { ..floor, height: floor.height - label_room + 6.0 })].list()
   for index, step in story.steps {
     (previous, stage) = (layouts[index], story.stages[index + 1])
     layout = match step {
@@ -93,8 +95,8 @@ fn in_heaps(stage: Stage, plot: Box) -> Layout {
     var grid = lanes[index].narrowed_to(heap_width).grid(pitch)
     grid.columns = grid.columns.clamp(1, max(largest.ceil_div(3), 1))
     grid.left = lanes[index].center_x() - grid.width() / 2.0
-    for place, dot in group.dots {
-      // A heap fills from the bottom.
+    for place, dot in group.dots.reversed() {
+      // A heap fills from the bottom, with the rows that were lowest, so that few paths cross.
       spot = grid.spot(place)
       spots[dot] = Point { x: spot.x, y: plot.bottom() - (spot.y - plot.top) }
     }

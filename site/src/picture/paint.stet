@@ -45,11 +45,8 @@ pub fn paint(film: Film, frame: Frame, playhead: Playhead, hues: [Int]) -> List<
     // A new average appears when the first row reaches it.
     if weights[dot] == 0 { continue }
     pose = film.pose_of(dot, playhead)
-    painting.add_dot(
-      if film.is_waiting(dot, playhead) { :waiting } else { :solid },
-      hues[dot],
-      pose,
-    )
+    layer: Layer = if film.is_waiting(dot, playhead) { :waiting } else { :solid }
+    painting.add_dot(layer, hues[dot], pose)
     if dot < frame.ledger.row_count and weights[dot] > 1 {
       painting.add_dot(:halo, hues[dot], Pose { ..pose, radius: pose.radius * 1.5 })
     }
