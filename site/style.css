@@ -40,3 +40,13 @@ html, body { background: light-dark(#f2f3f8, #090b14); }
 @media (width < 1000px) {
   .page { grid-template-columns: minmax(0, 1fr); }
 }
+
+.timeline { padding: 10px 12px 4px; border: 1px solid var(--border); border-radius: 14px; background: var(--card); }
+.timeline > header { display: flex; flex-wrap: wrap; gap: 8px; justify-content: space-between; }
+.toolbar { --gap: 4px; }
+
+/* Each kind of clip has a color. */
+.kind-blanks, .kind-matching { --tint: light-dark(#c8452f, #ff8f78); }
+.kind-duplicates { --tint: light-dark(#a86a00, #f0b552); }
+.kind-group { --tint: light-dark(#0b7f74, #4fd1b5); }
+.kind-average { --tint: light-dark(#4f5bd5, #9aa5ff); }

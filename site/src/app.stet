@@ -2,8 +2,10 @@
 import widgets/tooltips
 import ./picture/caption { headline }
 import ./state/work
+import ./views/clip_tools { ClipTools }
 import ./views/stage { Stage }
-import ./views/transport { Scrubber, Transport }
+import ./views/track { Track }
+import ./views/transport { Transport }
 
 view Page() {
   <main class="page">
@@ -15,8 +17,11 @@ view Page() {
     </header>
     <Stage/>
     <section class="timeline" aria-label="Timeline">
-      <Transport/>
-      <Scrubber/>
+      <header>
+        <Transport/>
+        <ClipTools/>
+      </header>
+      <Track/>
     </section>
     <tooltips.Tooltips/>
   </main>

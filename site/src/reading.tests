@@ -26,3 +26,9 @@ pub fn painted(tab: BrowserTab, class: Str) -> Int {
 }
 
 pub fn on_stage(tab: BrowserTab) -> Int { painted(tab, "solid") + painted(tab, "waiting") }
+
+pub fn clips(tab: BrowserTab) -> List<Text> { tab.texts(css(".clip strong")) }
+
+pub fn lengths(tab: BrowserTab) -> List<Text> { tab.texts(css(".clip small")) }
+
+pub fn go_to_end(tab: BrowserTab) { tab.type("Time", tab.attribute("Time", "max") else "0") }

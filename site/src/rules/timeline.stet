@@ -8,6 +8,11 @@ pub const max_clips = 10
 
 pub type Length = Int where shortest <= it <= longest
 
+// The nearest length that a clip can have, in tenths of a second.
+pub fn length_near(time: F64) -> Length {
+  (time / 100.0).round().to_int_clamped(shortest / 100, longest / 100) * 100
+}
+
 pub data Clip { key id: Int, step: Step, length: Length }
 pub Clip is Json
 
@@ -119,6 +124,11 @@ pub fn Timeline.playhead_at(self, time: Int) -> Playhead {
 
 pub fn Timeline.end(self) -> Playhead {
   if @clips.is_empty() { Playhead {} } else { Playhead { clip: @clips.size - 1, progress: whole } }
+}
+
+// The nearest place that this timeline has, for a playhead whose clip may have been removed.
+pub fn Timeline.nearest(self, playhead: Playhead) -> Playhead {
+  if playhead.clip < @clips.size { playhead } else { @end() }
 }
 
 pub fn Timeline.time_of(self, playhead: Playhead) -> Int {

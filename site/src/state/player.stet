@@ -2,19 +2,22 @@
 import ../rules/timeline { Playhead, whole }
 import ./work
 
-pub var playhead = Playhead {}
+var place = Playhead {}
 pub var is_playing = false
 
+pub live playhead = work.timeline.nearest(@place)
 pub live time = work.timeline.time_of(@playhead)
 pub live is_at_end = @playhead == work.timeline.end()
 
 pub fn seek(to: Int) {
   @is_playing = false
-  @playhead = work.timeline.playhead_at(to)
+  @place = work.timeline.playhead_at(to)
 }
 
+pub fn pause() { @is_playing = false }
+
 pub fn toggle() {
-  if @is_at_end { @playhead = Playhead {} }
+  if @is_at_end { @place = Playhead {} }
   @is_playing = not @is_playing
 }
 
@@ -35,7 +38,7 @@ task play {
     // A hidden tab gets no frames, so a long gap counts as a short one.
     elapsed = (now.round() - last_frame.round()).to_int_clamped(0, 250)
     last_frame = now
-    @playhead = work.timeline.playhead_at(@time + elapsed)
+    @place = work.timeline.playhead_at(@time + elapsed)
   }
 
   @is_playing = false
