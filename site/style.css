@@ -50,3 +50,25 @@ html, body { background: light-dark(#f2f3f8, #090b14); }
 .kind-duplicates { --tint: light-dark(#a86a00, #f0b552); }
 .kind-group { --tint: light-dark(#0b7f74, #4fd1b5); }
 .kind-average { --tint: light-dark(#4f5bd5, #9aa5ff); }
+
+/* The stage sets the height of its row, and the panel scrolls inside that. */
+.side-panel {
+  display: flex;
+  flex-direction: column;
+  overflow: hidden;
+  border: 1px solid var(--border);
+  border-radius: 14px;
+  background: var(--card);
+  contain: size;
+}
+
+.side-panel [role=tablist] { flex: none; margin: 0; padding: 4px 14px 0; }
+.side-panel [role=tabpanel] { flex: 1; overflow-y: auto; margin: 0; padding: 14px; font-size: 0.9rem; }
+.side-panel p { margin: 0; }
+
+.figures table { font-size: 0.86rem; }
+.figures :is(th, td) { height: auto; padding: 5px 6px; }
+
+@media (width < 1000px) {
+  .side-panel { order: 1; contain: none; }
+}

@@ -3,6 +3,7 @@ import widgets/tooltips
 import ./picture/caption { headline }
 import ./state/work
 import ./views/clip_tools { ClipTools }
+import ./views/side_panel { SidePanel }
 import ./views/stage { Stage }
 import ./views/track { Track }
 import ./views/transport { Transport }
@@ -16,6 +17,7 @@ view Page() {
       </hgroup>
     </header>
     <Stage/>
+    <SidePanel/>
     <section class="timeline" aria-label="Timeline">
       <header>
         <Transport/>

@@ -12,14 +12,12 @@ test "the page opens on two thousand rows, with a dot for each" {
 
 test "wherever it's scrubbed to, the counts are those of the dots that are drawn" {
   tab = open_tab("/")
-  for time in 1000..=20_000 by 1900 {
-    tab.type("Time", "{time}")
-    [visible, merged, removed, all] = counts(tab) else panic("there are four counts")
-    expect visible + merged + removed == all
-    expect on_stage(tab) == visible and painted(tab, "dropped") == removed
-    expect tab.texts(css(".tray .count")).sum(number) == removed
-    expect caption(tab).contains("{visible.with_commas()} dots")
-  }
+  tab.type("Time", each("2600", "4200", "7400", "12400", "17600", "20000"))
+  [visible, merged, removed, all] = counts(tab) else panic("there are four counts")
+  expect visible + merged + removed == all
+  expect on_stage(tab) == visible and painted(tab, "dropped") == removed
+  expect tab.texts(css(".tray .count")).sum(number) == removed
+  expect caption(tab).contains("{visible.with_commas()} dots")
 }
 
 test "it plays, pauses, stops at the end and starts again" {

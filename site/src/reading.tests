@@ -32,3 +32,7 @@ pub fn clips(tab: BrowserTab) -> List<Text> { tab.texts(css(".clip strong")) }
 pub fn lengths(tab: BrowserTab) -> List<Text> { tab.texts(css(".clip small")) }
 
 pub fn go_to_end(tab: BrowserTab) { tab.type("Time", tab.attribute("Time", "max") else "0") }
+
+pub fn figures(tab: BrowserTab) -> List<Text> {
+  tab.texts(css(".figures tbody td")).filter(it => not it.is_empty())
+}

@@ -1,10 +1,41 @@
 // What a person can do to the clips, with all that it means for the playhead and the rest of the
 // page.
+import ../rules/step { Kind, Step }
+import ../rules/suggestions { suggested_step }
 import ../rules/timeline { Length }
+import ./panel
 import ./player
 import ./work
 
-pub fn choose(index: Size) { player.seek(work.timeline.start_of(index + 1)) }
+// Goes to the end of a clip, where its effect can be seen, and opens its settings.
+pub fn choose(index: Size) {
+  player.seek(work.timeline.start_of(index + 1))
+  panel.open(:clip)
+}
+
+// The new clip goes after the one that the playhead is in.
+pub fn add(kind: Kind) {
+  index = min(player.playhead.clip + 1, work.timeline.clips.size)
+  step = suggested_step(work.sheet, kind)
+  work.commit(timeline => _ = timeline.insert(index, step))
+  choose(index)
+}
+
+pub fn remove(id: Int) {
+  player.pause()
+  work.commit(timeline => timeline.remove(id))
+}
+
+pub fn set_step(id: Int, step: Step) { work.commit(timeline => timeline.set_step(id, step)) }
+
+// The picture follows each key, but Undo takes back a whole burst of typing.
+pub action type_step(id: Int, step: Step) {
+  restart if running
+
+  work.adjust(timeline => timeline.set_step(id, step))
+  await sleep(800ms)
+  work.settle()
+}
 
 pub fn move(from: Size, to: Size) {
   player.pause()

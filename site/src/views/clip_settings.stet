@@ -1,0 +1,139 @@
+// The settings of the clip that the playhead is in.
+import icons { Icon }
+import text_search
+import widgets/combobox { MultiSelect, Option }
+import ../rules/step { Comparison, Condition, Kind, Step }
+import ../rules/timeline { Clip, length_near, longest, shortest }
+import ../state/editing
+import ../state/player
+import ../state/work
+import ./track { KindIcon }
+import ./transport { seconds }
+
+table explanation(kind: Kind) -> Str {
+  :blanks     => "Removes each dot that has a blank in one of these columns, with any rows that were merged into it."
+  :matching   => "Removes each dot that meets this condition. A blank never does. After an average, it's the bars that are tested."
+  :duplicates => "Merges dots that match in these columns into the first of them, which keeps its own values. It only looks within a group."
+  :group      => "Sorts the dots into a group for each value, in place of any earlier grouping."
+  :average    => "Merges each group into one dot at its mean. A dot that has no number in this column is removed."
+}
+
+pub view ClipSettings() {
+  if work.timeline.clips.get(player.playhead.clip) is some(clip) {
+    <Settings key={clip.id} clip={clip}/>
+  } else {
+    <p class="empty">"There are no clips yet. Add one under the stage."</p>
+  }
+}
+
+view Settings(clip: Clip) {
+  live kind = clip.step.kind()
+
+  // Playing on would swap the fields for the next clip's while they were in use.
+  <div class="stack settings kind-{@kind.name}" on.focusin={player.pause()}>
+    <div>
+      <h3><KindIcon kind={@kind}/>{@kind.verb}</h3>
+      <p class="muted">{explanation(@kind)}</p>
+    </div>
+    <StepFields id={clip.id} step={clip.step}/>
+    <label>
+      <span>"Length: {seconds(clip.length)}"</span>
+      <input
+        type="range"
+        aria-label="Length"
+        min={shortest}
+        max={longest}
+        step="100"
+        value={Int(clip.length)}
+        on.input={editing.retime(clip.id, length_near(F64(value)))}
+        on.change={work.settle()}
+      />
+      <small>"This sets the pace, and never changes a result."</small>
+    </label>
+    <button class="small" on.click={editing.remove(clip.id)}>
+      <Icon name={icons.trash}/>"Delete this clip"
+    </button>
+  </div>
+}
+
+view StepFields(id: Int, step: Step) {
+  match step {
+    :remove_blanks(columns) => <Columns
+      chosen={columns}
+      if_none="With none chosen, a blank in any column counts."
+      on.choose={editing.set_step(id, :remove_blanks(value))}
+    />
+    :merge_duplicates(columns) => <Columns
+      chosen={columns}
+      if_none="With none chosen, whole rows have to match."
+      on.choose={editing.set_step(id, :merge_duplicates(value))}
+    />
+    :group(columns) => <Columns
+      chosen={columns}
+      if_none="With none chosen, all the dots are one group."
+      on.choose={editing.set_step(id, :group(value))}
+    />
+    :remove_matching(condition) => <ConditionFields id={id} condition={condition}/>
+    :average(column) => <Column chosen={column} on.choose={editing.set_step(id, :average(value))}/>
+  }
+}
+
+view Columns(chosen: [Text], if_none: Str, on.choose: List<Text>) {
+  var typed = ""
+  live offered = work.sheet.columns.filter(name => text_search.contains(name, @typed))
+
+  <div class="field">
+    <label for="columns">"Columns"</label>
+    <MultiSelect
+      id="columns"
+      chosen={chosen.map(option_for)}
+      options={@offered.map(option_for)}
+      no_options="No other column has that name."
+      on.search={@typed = value}
+      on.change={on.choose(value.map(option => option.value))}
+    />
+    <small class="muted">{if_none}</small>
+  </div>
+}
+
+fn option_for(name: Text) -> Option { Option { value: name, label: name } }
+
+view Column(chosen: Text, on.choose: Text) {
+  <label>
+    "Column"
+    <select value={chosen} on.change={on.choose(value)}>
+      for name in work.sheet.columns { <option value={name}>{name}</option> }
+    </select>
+  </label>
+}
+
+view ConditionFields(id: Int, condition: Condition) {
+  <Column
+    chosen={condition.column}
+    on.choose={editing.set_step(id, :remove_matching(Condition { ..condition, column: value }))}
+  />
+  <div class="pair">
+    <select
+      aria-label="Comparison"
+      value={condition.comparison}
+      on.change={editing.set_step(id, :remove_matching(Condition {
+        ..condition,
+        comparison: value,
+      }))}
+    >
+      for comparison in Comparison.all {
+        <option value={comparison.name}>{comparison.words}</option>
+      }
+    </select>
+    <input
+      aria-label="Value"
+      value={condition.value}
+      on.input={editing.type_step(id, :remove_matching(Condition { ..condition, value }))}
+    />
+  </div>
+  if not condition.is_complete() {
+    <small class="warning" role="status">
+      "Nothing is removed until you give a {if condition.comparison is :above | :below { "number" } else { "value" }}."
+    </small>
+  }
+}

@@ -1,0 +1,25 @@
+// The panel beside the stage.
+import widgets/tabs
+import ../state/panel { Tab }
+import ./clip_settings { ClipSettings }
+import ./result { Result }
+
+pub view SidePanel() {
+  <aside class="side-panel">
+    <tabs.Tabs
+      id="details"
+      aria-label="Details"
+      items={Tab.all}
+      selected={panel.tab}
+      on.select={panel.open(value)}
+    >
+      view label(tab) { {tab.label} }
+    </tabs.Tabs>
+    <tabs.Panel id="details">
+      match panel.tab {
+        :result => <Result/>
+        :clip => <ClipSettings/>
+      }
+    </tabs.Panel>
+  </aside>
+}
