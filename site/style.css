@@ -72,3 +72,5 @@ html, body { background: light-dark(#f2f3f8, #090b14); }
 @media (width < 1000px) {
   .side-panel { order: 1; contain: none; }
 }
+
+.side-panel, .timeline { --background: var(--card); }

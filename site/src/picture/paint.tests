@@ -15,7 +15,8 @@ test "every dot that stands for a row is painted, and so is every removed row" (
   film = Film(story_of([first] + rest, choices), 900.0, 400.0)
   playhead = Playhead { clip: Int(clip) % max(choices.size, 1), progress }
   frame = film.frame_at(playhead)
-  strokes = paint(film, frame, playhead, List.filled(film.story.dots.size, 0))
+  hues = List.filled(film.story.dots.size, 0)
+  strokes = paint(film, frame, playhead, Look { hues })
 
   var hosts = Set<Size>()
   for row in 0..film.story.row_count {

@@ -10,7 +10,7 @@ pub fn Scale.covering(values: [F64]) -> Scale {
   if high - low < 1e-280 { return Scale { low: 0.0, high: 1.0 } }
 
   // The margin leaves room for a figure beyond the end of its bar.
-  margin = (high - low) * 0.1
+  margin = (high - low) * 0.13
   Scale {
     low: if low < 0.0 { low - margin } else { 0.0 },
     high: if high > 0.0 { high + margin } else { 0.0 },
@@ -50,14 +50,18 @@ pub fn figure_text(value: F64) -> Text {
   value.round_to(3 - size).without_exponent()
 }
 
+// It has as many decimals as the figures do, unless it would then look like nothing.
 pub fn difference_text(from: F64, to: F64) -> Text {
-  "{if to < from { "−" } else { "+" }}{figure_text((to - from).abs())}"
+  gap = (to - from).abs()
+  rounded = gap.round_to((3 - magnitude(max(from.abs(), to.abs()))).clamp(0, 15))
+  "{if to < from { "−" } else { "+" }}{figure_text(if rounded == 0.0 { gap } else { rounded })}"
 }
 
 expect [0.0, 6.0, 6.5, 27.4349, -0.012345, 1234567.8, 2.5e20, 3e-9].map(figure_text)
   == ["0", "6", "6.5", "27.43", "-0.01235", "1,234,568", "2.5e20", "3e-9"]
 
-expect difference_text(6.5, 5.0) == "−1.5"
-expect Scale.covering([12.0, 54.0]).ticks() == [0.0, 10.0, 20.0, 30.0, 40.0, 50.0]
+expect difference_text(19.9341, 19.4913) == "−0.44"
+expect difference_text(19.9341, 19.9343) == "+0.0002"
+expect Scale.covering([12.0, 54.0]).ticks() == [0.0, 10.0, 20.0, 30.0, 40.0, 50.0, 60.0]
 expect Scale.covering([-3.0, 2.0]).ticks() == [-3.0, -2.0, -1.0, 0.0, 1.0, 2.0]
 expect Scale.covering([0.0]) == Scale { low: 0.0, high: 1.0 }

@@ -1,4 +1,5 @@
 // What's drawn around the dots: the groups' labels, the axis and the bars.
+import ../rules/comparison { FigurePair }
 import ../rules/timeline { Playhead }
 import ./caption { counted }
 import ./film { Film }
@@ -11,7 +12,17 @@ pub data Lane { box: Box, label: Text, note: Text }
 pub data Tick { y: F64, label: Text }
 
 // `figure` is blank until the bar has risen.
-pub data Bar { key dot: Size, box: Box, is_negative: Bool, opacity: F64, figure: Text }
+pub data Bar {
+  key dot: Size,
+  box: Box,
+  is_negative: Bool,
+  opacity: F64,
+  figure: Text,
+  was: Was? = none,
+}
+
+// What a bar's figure was before a swap. It has no `y` if that's off the scale.
+pub data Was { y: F64?, figure: Text }
 
 pub data Scenery {
   lanes: List<Lane> = [],
@@ -23,14 +34,32 @@ pub data Scenery {
 // In less room than this, words would run into their neighbors.
 const narrowest_label = 24.0
 
-pub fn scenery_of(film: Film, frame: Frame, playhead: Playhead) -> Scenery {
+pub fn scenery_of(
+  film: Film,
+  frame: Frame,
+  playhead: Playhead,
+  pairs: [FigurePair] = [],
+) -> Scenery {
   if not film.has_begun(playhead) { return Scenery {} }
   lanes = lanes_of(film, frame, playhead)
   (scale, axis_opacity) = axis_at(film, playhead) else return Scenery { lanes }
   ticks =
     scale.ticks().map(value => Tick { y: scale.y_of(value, film.plot), label: figure_text(value) })
-  bars = frame.dots.filter_map(dot => bar_of(film, dot, playhead, scale))
+  var bars = frame.dots.filter_map(dot => bar_of(film, dot, playhead, scale))
+  for edit bar in bars {
+    if not bar.figure.is_empty() { bar.was = earlier_figure(film, bar.dot, pairs, scale) }
+  }
+
   Scenery { lanes, ticks, axis_opacity, bars }
+}
+
+// Only the bars that are there at the end are compared.
+fn earlier_figure(film: Film, dot: Size, pairs: [FigurePair], scale: Scale) -> Was? {
+  if film.story.ending().ledger.fates[dot] != :visible { return none }
+  pair = try pairs.first_where(it => it.has_changed() and it.after == film.story.dots[dot].figure)
+  value = (try pair.before).value
+  y = if scale.low <= value <= scale.high { some(scale.y_of(value, film.plot)) } else { none }
+  Was { y, figure: figure_text(value) }
 }
 
 // Returns the scale, and how far it has faded in.

@@ -1,6 +1,6 @@
 // What differs between two orders of the same steps.
 import ./dot { Figure }
-import ./journey { Outcome }
+import ./journey { Outcome, outcomes }
 import ./story { Story }
 
 pub fn changed_rows(before: [Outcome], after: [Outcome]) -> List<Size> {
@@ -46,4 +46,22 @@ pub fn pair_figures(before: Story, after: Story) -> List<FigurePair> {
   }
 
   pairs.values()
+}
+
+pub data Difference {
+  // What each row's outcome was in the earlier order.
+  before: List<Outcome>,
+  rows: List<Size>,
+  shifts: List<Shift>,
+  figures: List<FigurePair>,
+}
+
+pub fn Difference.between(before: Story, after: Story) -> Difference {
+  (earlier, later) = (outcomes(before), outcomes(after))
+  Difference {
+    rows: changed_rows(earlier, later),
+    shifts: shifts(earlier, later),
+    figures: pair_figures(before, after),
+    before: earlier,
+  }
 }

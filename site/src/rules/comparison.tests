@@ -1,4 +1,3 @@
-import ./journey { outcomes }
 import ./tasting { above_six, average, blanks, by_tea, duplicates, tell }
 
 fn values(pairs: [FigurePair]) -> List<(Text, F64?, F64?)> {

@@ -43,6 +43,12 @@ pub fn Timeline.ids(self) -> List<Int> { @clips.map(clip => clip.id) }
 
 pub fn Timeline.index_of(self, id: Int) -> Size? { @clips.find_where(clip => clip.id == id) }
 
+// The steps as they'd be in another order of the same clips. It's none if `ids` is no such order.
+pub fn Timeline.steps_in(self, ids: [Int]) -> List<Step>? {
+  if ids == @ids() or ids.sorted() != @ids().sorted() { return none }
+  ids.filter_map(id => @clips.first_where(clip => clip.id == id)?.step)
+}
+
 pub fn Timeline.is_full(self) -> Bool { @clips.size == max_clips }
 
 pub fn Timeline.retime(edit self, id: Int, length: Length) {

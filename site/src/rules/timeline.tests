@@ -38,3 +38,9 @@ test "an empty timeline has one moment" {
   expect Timeline([]).playhead_at(3000) == Playhead {}
   expect Timeline([]).time_of(Playhead {}) == 0
 }
+
+test "only another order of the same clips can be compared with" {
+  timeline = three_clips()
+  expect timeline.steps_in([1, 0, 2]) == [:group(["tea"]), :remove_blanks([]), :average("score")]
+  expect timeline.steps_in([0, 1, 2]) is none and timeline.steps_in([1, 0]) is none
+}

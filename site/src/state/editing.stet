@@ -3,8 +3,10 @@
 import ../rules/step { Kind, Step }
 import ../rules/suggestions { suggested_step }
 import ../rules/timeline { Length }
+import ./comparing
 import ./panel
 import ./player
+import ./spotlight
 import ./work
 
 // Goes to the end of a clip, where its effect can be seen, and opens its settings.
@@ -17,13 +19,12 @@ pub fn choose(index: Size) {
 pub fn add(kind: Kind) {
   index = min(player.playhead.clip + 1, work.timeline.clips.size)
   step = suggested_step(work.sheet, kind)
-  work.commit(timeline => _ = timeline.insert(index, step))
+  rearrange(() => work.commit(timeline => _ = timeline.insert(index, step)))
   choose(index)
 }
 
 pub fn remove(id: Int) {
-  player.pause()
-  work.commit(timeline => timeline.remove(id))
+  rearrange(() => work.commit(timeline => timeline.remove(id)))
 }
 
 pub fn set_step(id: Int, step: Step) { work.commit(timeline => timeline.set_step(id, step)) }
@@ -38,13 +39,26 @@ pub action type_step(id: Int, step: Step) {
 }
 
 pub fn move(from: Size, to: Size) {
-  player.pause()
-  work.commit(timeline => timeline.move(from, to))
+  rearrange(() => work.commit(timeline => timeline.move(from, to)))
 }
 
 // A drag calls this many times, and then `work.settle`.
 pub fn retime(id: Int, length: Length) { work.adjust(timeline => timeline.retime(id, length)) }
 
-pub fn undo() { work.go_back() }
+pub fn undo() { rearrange(() => work.go_back()) }
 
-pub fn redo() { work.go_forward() }
+pub fn redo() { rearrange(() => work.go_forward()) }
+
+// Makes a change. If that puts the same clips in another order, the page shows what it did.
+fn rearrange(change: fn()) {
+  player.pause()
+  order = work.timeline.ids()
+  change()
+  if work.timeline.steps_in(order) is not none {
+    comparing.start(order)
+    spotlight.show(:changes)
+    panel.open(:result)
+  } else if work.timeline.ids() != order {
+    comparing.stop()
+  }
+}

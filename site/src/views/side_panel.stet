@@ -1,6 +1,8 @@
 // The panel beside the stage.
 import widgets/tabs
+import ../state/comparing
 import ../state/panel { Tab }
+import ./changes { Changes }
 import ./clip_settings { ClipSettings }
 import ./result { Result }
 
@@ -17,7 +19,11 @@ pub view SidePanel() {
     </tabs.Tabs>
     <tabs.Panel id="details">
       match panel.tab {
-        :result => <Result/>
+        :result => if comparing.difference is some(difference) {
+          <Changes difference={difference}/>
+        } else {
+          <Result/>
+        }
         :clip => <ClipSettings/>
       }
     </tabs.Panel>

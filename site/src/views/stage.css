@@ -36,7 +36,8 @@ text { fill: #eef1fa; font-variant-numeric: tabular-nums; }
 .dots path { fill: none; stroke: var(--ink); stroke-linecap: round; }
 .dots .trail { stroke-opacity: 0.25; }
 .dots .halo { stroke-opacity: 0.38; }
-.dots .dropped { stroke-opacity: 0.7; }
+.dots .dropped { stroke-opacity: 0.8; }
+.dots .dim { stroke-opacity: 0.17; }
 
 .axis line { stroke: #ffffff17; }
 .axis text, .count { text-anchor: end; }
@@ -50,16 +51,22 @@ text { fill: #eef1fa; font-variant-numeric: tabular-nums; }
 .bar rect { fill: var(--ink); fill-opacity: 0.5; }
 .bar text { font-size: 15px; font-weight: 650; }
 
-.legend {
+.bar .was { font-size: 11px; font-weight: 400; fill: var(--stage-muted); }
+.bar line { stroke: #eef1fa; stroke-opacity: 0.75; stroke-dasharray: 4 3; }
+
+footer {
   display: flex;
   flex-wrap: wrap;
-  gap: 2px 14px;
+  gap: 2px 20px;
+  justify-content: space-between;
   min-height: 1.9rem;
-  margin: 0;
   padding: 0 18px 10px;
-  list-style: none;
   font-size: 0.8rem;
 }
+
+.lit-note { display: flex; gap: 10px; margin: 0; }
+.lit-note button { height: auto; min-height: 0; font-size: inherit; }
+.legend { display: flex; flex-wrap: wrap; gap: 2px 14px; margin: 0; padding: 0; list-style: none; }
 
 .legend li { margin: 0; }
 

@@ -1,10 +1,12 @@
 // The picture, with its caption and its counts.
-import ../picture/paint { paint, tenths }
+import ../picture/paint { Look, paint, tenths }
 import ../picture/scene { fading }
 import ../picture/scenery { Bar, Lane, Scenery, scenery_of }
 import ../picture/shelf { Tray }
+import ../state/comparing
 import ../state/player
 import ../state/showing
+import ../state/spotlight
 import ../state/work
 
 pub view Stage() {
@@ -17,7 +19,10 @@ pub view Stage() {
       <Counts/>
     </header>
     <Picture/>
-    <Legend/>
+    <footer>
+      <Legend/>
+      <SpotlightNote/>
+    </footer>
   </section>
 }
 
@@ -33,7 +38,12 @@ view Counts() {
 }
 
 view Picture() {
-  live scenery = scenery_of(showing.film, showing.frame, player.playhead)
+  live scenery = scenery_of(
+    showing.film,
+    showing.frame,
+    player.playhead,
+    pairs: comparing.difference?.figures else [],
+  )
 
   <svg
     class="picture"
@@ -50,7 +60,11 @@ view Picture() {
 }
 
 view Dots() {
-  live strokes = paint(showing.film, showing.frame, player.playhead, showing.hues.of_dot)
+  live strokes = paint(showing.film, showing.frame, player.playhead, Look {
+    hues: showing.hues.of_dot,
+    is_lit: spotlight.is_lit,
+  })
+
   live waiting_opacity = 1.0 - 0.72 * fading(player.playhead.progress)
 
   <g class="dots" transform="scale({1.0 / tenths})">
@@ -58,6 +72,7 @@ view Dots() {
       brush = stroke.brush
       <path
         class="{brush.layer.name} ink-{brush.hue}"
+        class.dim={brush.is_dim}
         stroke-width={brush.width}
         opacity={if brush.layer == :waiting { @waiting_opacity } else { 1.0 }}
         d={stroke.path}
@@ -129,6 +144,18 @@ view BarShape(bar: Bar) {
     >
       {bar.figure}
     </text>
+    if bar.was is some(was) {
+      if was.y is some(y) {
+        <line x1={@box.left - 5.0} x2={@box.right() + 5.0} y1={y} y2={y}/>
+      }
+      <text
+        class="was"
+        x={@box.center_x()}
+        y={if bar.is_negative { @box.bottom() + 39.0 } else { @box.top - 32.0 }}
+      >
+        "was {was.figure}"
+      </text>
+    }
   </g>
 }
 
@@ -137,6 +164,15 @@ view Legend() {
     if not showing.hues.legend.is_empty() { <li class="muted">{showing.hues.column}</li> }
     for (hue, label) in showing.hues.legend key hue { <li class="swatch ink-{hue}">{label}</li> }
   </ul>
+}
+
+view SpotlightNote() {
+  if not spotlight.rows.is_empty() {
+    <p class="lit-note">
+      <span>"Lit: {spotlight.description}"</span>
+      <button class="link" on.click={spotlight.show(none)}>"Light all"</button>
+    </p>
+  }
 }
 
 // SVG doesn't cut text short by itself.

@@ -1,0 +1,34 @@
+// The rows that are picked out on the stage, while the others are dimmed.
+import ../picture/caption { counted }
+import ./comparing
+import ./work
+
+pub type Subject = changes | shift(from: Text, to: Text)
+
+pub var subject: Subject? = none
+
+// These are empty when there's nothing to pick out, and then no row is dimmed.
+pub live rows = @subject.map(it => rows_of(it)) else []
+pub live is_lit = if @rows.is_empty() { List<Bool>() } else { flags_for(@rows) }
+
+pub live description = "{counted(@rows.size, "row")} that the swap changed"
+
+fn rows_of(wanted: Subject) -> List<Size> {
+  match wanted {
+    :changes => comparing.difference?.rows else []
+    :shift(from, to) =>
+      comparing.difference?.shifts.first_where(it => it.from == from and it.to == to)?.rows else []
+  }
+}
+
+fn flags_for(found: [Size]) -> List<Bool> {
+  var flags = List.filled(work.story.row_count, false)
+  for row in found { flags[row] = true }
+  flags
+}
+
+pub fn show(wanted: Subject?) { @subject = wanted }
+
+pub fn toggle(wanted: Subject) {
+  @subject = if @subject == wanted { none } else { wanted }
+}

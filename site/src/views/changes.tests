@@ -1,0 +1,51 @@
+import test_tabs { css, open_tab, role }
+import ../reading { bars, go_to_end, on_stage, painted }
+
+with test_tabs
+
+const first_swap = "Swap Remove blanks in minutes with Merge duplicates by person"
+
+test "a swap that makes no difference says so, and dims nothing" {
+  tab = open_tab("/")
+  tab.click("Swap Merge duplicates by person with Group by travel")
+  expect tab.is_visible("Nothing changed")
+  expect tab.is_visible("“Group by travel” now comes before “Merge duplicates by person”.")
+  expect painted(tab, "dim") == 0
+}
+
+test "the rows that a swap changes are the ones that stay lit" {
+  tab = open_tab("/")
+  tab.click(first_swap)
+  changed = tab.texts(css(".shifts strong")).sum(text => text.cut(' ').0.to_int() else 0)
+  expect tab.is_visible("{changed} rows and 6 figures changed")
+  expect on_stage(tab) - painted(tab, "dim") == changed
+  tab.click("Light all")
+  expect painted(tab, "dim") == 0
+}
+
+test "each bar says what it was before the swap" {
+  tab = open_tab("/")
+  go_to_end(tab)
+  before = bars(tab)
+  tab.click(first_swap)
+  expect bars(tab) != before
+  expect tab.texts(css(".bar .was")) == before.map(figure => "was {figure}")
+  tab.click("Stop comparing")
+  expect tab.count(css(".bar .was")) == 0
+}
+
+test "a comparison outlasts retiming, and ends when a clip is deleted" {
+  tab = open_tab("/")
+  tab.click(first_swap)
+  verdict = tab.texts(css(".changes h3"))
+  tab.click(role(:tab, "Clip"))
+  tab.type("Length", "9000")
+  tab.click(role(:tab, "Result"))
+  expect tab.texts(css(".changes h3")) == verdict
+
+  tab.click(role(:tab, "Clip"))
+  tab.click("Delete this clip")
+  tab.click("Undo")
+  tab.click(role(:tab, "Result"))
+  expect tab.count(css(".changes")) == 0 and painted(tab, "dim") == 0
+}
