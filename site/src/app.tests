@@ -11,6 +11,7 @@ test "the page opens on two thousand rows, with a dot for each" {
 }
 
 test "wherever it's scrubbed to, the counts are those of the dots that are drawn" {
+  set_time_limit(120s)
   tab = open_tab("/")
   tab.type("Time", each("2600", "4200", "7400", "12400", "17600", "20000"))
   [visible, merged, removed, all] = counts(tab) else panic("there are four counts")

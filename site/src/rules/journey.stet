@@ -1,4 +1,5 @@
 // What happens to one row, step by step, and how it ends up.
+import ./ledger { Ledger }
 import ./story { Story }
 
 pub type Event = passed | grouped(label: Text) | merged(into: Size) | averaged(into: Size) | removed
@@ -89,4 +90,20 @@ pub fn Outcome.heading(self) -> Text {
     :duplicate(_, _) => "Merged as a duplicate"
     :removed(_) => @words()
   }
+}
+
+// Where a row is in one ledger, in words.
+pub fn whereabouts(story: Story, ledger: Ledger, row: Size) -> Text {
+  match ledger.fates[row] {
+    :visible => "Visible"
+    :merged(host) => "Merged into {story.dots[host].name}"
+    :removed(step) => Outcome.removed(story.steps[step].title()).words()
+  }
+}
+
+// The rows that go into the average that has this name.
+pub fn rows_in_average(story: Story, name: Str) -> List<Size> {
+  average = story.dots.find_last_where(dot => dot.name == name) else return []
+  first = story.stages.first_where(stage => average < stage.ledger.fates.size) else return []
+  story.stages[0].ledger.visible_dots().filter(row => first.ledger.fates[row] == :merged(average))
 }

@@ -29,3 +29,9 @@ test "every outcome names a dot or a step" {
   expect outcomes(tell([duplicates, by_tea]))[2..4].map(it => it.words())
     == ["Visible, in black", "Merged into Row 2"]
 }
+
+test "an average holds its duplicates too" {
+  story = tell([blanks, duplicates, by_tea, average])
+  expect rows_in_average(story, "Average score for green") == [0, 3, 4, 6]
+  expect rows_in_average(story, "Average score for white").is_empty()
+}

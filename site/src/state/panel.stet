@@ -3,6 +3,7 @@
 pub table Tab | label: Str {
   result      | "Result"
   clip        | "Clip"
+  row         | "Follow a row"
 }
 
 pub var tab = Tab.result

@@ -1,9 +1,10 @@
 // The rows that are picked out on the stage, while the others are dimmed.
 import ../picture/caption { counted }
+import ../rules/journey { rows_in_average }
 import ./comparing
 import ./work
 
-pub type Subject = changes | shift(from: Text, to: Text)
+pub type Subject = changes | shift(from: Text, to: Text) | average(name: Text)
 
 pub var subject: Subject? = none
 
@@ -11,10 +12,14 @@ pub var subject: Subject? = none
 pub live rows = @subject.map(it => rows_of(it)) else []
 pub live is_lit = if @rows.is_empty() { List<Bool>() } else { flags_for(@rows) }
 
-pub live description = "{counted(@rows.size, "row")} that the swap changed"
+pub live description = match @subject {
+  some(:average(name)) => "{counted(@rows.size, "row")} in {name}"
+  else => "{counted(@rows.size, "row")} that the swap changed"
+}
 
 fn rows_of(wanted: Subject) -> List<Size> {
   match wanted {
+    :average(name) => rows_in_average(work.story, name)
     :changes => comparing.difference?.rows else []
     :shift(from, to) =>
       comparing.difference?.shifts.first_where(it => it.from == from and it.to == to)?.rows else []

@@ -5,6 +5,7 @@ import ../state/panel { Tab }
 import ./changes { Changes }
 import ./clip_settings { ClipSettings }
 import ./result { Result }
+import ./row_story { RowStory }
 
 pub view SidePanel() {
   <aside class="side-panel">
@@ -25,6 +26,7 @@ pub view SidePanel() {
           <Result/>
         }
         :clip => <ClipSettings/>
+        :row => <RowStory/>
       }
     </tabs.Panel>
   </aside>

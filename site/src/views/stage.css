@@ -79,3 +79,4 @@ footer {
   border-radius: 50%;
   background: var(--ink);
 }
+.picture.pointing { cursor: pointer; }

@@ -1,13 +1,17 @@
 // The picture, with its caption and its counts.
+import ../picture/geometry { Point }
 import ../picture/paint { Look, paint, tenths }
+import ../picture/pointing { Target, target_at }
 import ../picture/scene { fading }
 import ../picture/scenery { Bar, Lane, Scenery, scenery_of }
 import ../picture/shelf { Tray }
 import ../state/comparing
+import ../state/following
 import ../state/player
 import ../state/showing
 import ../state/spotlight
 import ../state/work
+import ./tracing { Hovered, Numbers, Trace }
 
 pub view Stage() {
   <section class="stage dark" aria-label="Stage">
@@ -38,6 +42,8 @@ view Counts() {
 }
 
 view Picture() {
+  var pointer: Point? = none
+  live target = if @pointer is some(point) { found_at(point) } else { none }
   live scenery = scenery_of(
     showing.film,
     showing.frame,
@@ -45,8 +51,19 @@ view Picture() {
     pairs: comparing.difference?.figures else [],
   )
 
+  fn found_at(point: Point) -> Target? {
+    target_at(point, showing.film, showing.frame, player.playhead, @scenery.bars)
+  }
+
   <svg
     class="picture"
+    class.pointing={@target is not none}
+    on.pointermove={@pointer = if event.touch { none } else { point_of(event) }}
+    on.pointerleave={@pointer = none}
+    on.click={
+      @pointer = none
+      if found_at(point_of(event)) is some(picked) { following.pick(picked.dot) }
+    }
     viewBox="0 0 {showing.film.width} {showing.film.height}"
     role="img"
     aria-label={showing.caption.text}
@@ -56,7 +73,15 @@ view Picture() {
     for index, lane in @scenery.lanes key index { <LaneLabel lane={lane}/> }
     for bar in @scenery.bars { <BarShape bar={bar}/> }
     <Dots/>
+    <Numbers/>
+    if following.row is some(row) { <Trace row={row}/> }
+    if @target is some(hovered) { <Hovered target={hovered}/> }
   </svg>
+}
+
+fn point_of(event: PointerEvent) -> Point {
+  scale = showing.film.width / event.width
+  Point { x: event.x * scale, y: event.y * scale }
 }
 
 view Dots() {
@@ -176,7 +201,7 @@ view SpotlightNote() {
 }
 
 // SVG doesn't cut text short by itself.
-fn shortened(text: Str, width: F64) -> Text {
+pub fn shortened(text: Str, width: F64) -> Text {
   room = (width / 6.8).floor().to_int_clamped(2)
   if text.char_count() <= room { return text }
   var start = ""

@@ -1,0 +1,46 @@
+import test_tabs { css, open_tab, role }
+import ../reading { go_to_end, on_stage, painted }
+
+with test_tabs
+
+test "a dot is named when it's pointed at, and followed when it's clicked" {
+  tab = open_tab("/")
+  tab.resize(1440, 900)
+  tab.point_at(css(".picture"), 22.0, 19.0)
+  expect tab.texts(css(".hovered .title")) == ["Row 1"]
+  tab.pointer_down()
+  tab.pointer_up()
+  expect tab.texts(css(".story h3")) == ["Row 1"] and tab.texts(css(".story dd"))[0] == "P0001"
+
+  // The ring goes with the row, and ends on top of its bar.
+  go_to_end(tab)
+  expect tab.is_visible("At the playhead: Merged into Average minutes for Train")
+  (ring, bar) = (tab.bounding_box(css(".trace .ring")), tab.bounding_boxes(css(".bar rect"))[4])
+  expect (ring.x + ring.width / 2.0).is_near(bar.x + bar.width / 2.0, 1.0)
+  expect (ring.y + ring.height / 2.0).is_near(bar.y, 1.0)
+}
+
+test "clicking a bar lights its rows, all the way back to the table" {
+  tab = open_tab("/")
+  tab.resize(1440, 900)
+  go_to_end(tab)
+  tab.point_at(css(".bar.ink-4 rect"), 20.0, 60.0)
+  tab.pointer_down()
+  tab.pointer_up()
+  tab.type("Time", "0")
+  lit = on_stage(tab) - painted(tab, "dim")
+  expect lit > 125 and tab.is_visible("Lit: {lit} rows in Average minutes for Ferry")
+}
+
+test "a row number that the table doesn't have is refused" {
+  tab = open_tab("/")
+  tab.click(role(:tab, "Follow a row"))
+  tab.type("Row number", each("0", "2001", "x", ""))
+  tab.click("Follow")
+  expect tab.is_visible("The rows go from 1 to 2,000.") and tab.count(css(".trace")) == 0
+  tab.type("Row number", "2,000")
+  tab.click("Follow")
+  expect tab.texts(css(".trace .title")) == ["Row 2,000"]
+  tab.click("Let go")
+  expect tab.count(css(".trace")) == 0
+}
