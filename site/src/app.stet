@@ -1,21 +1,21 @@
 // An animation timeline that shows a table's rows being dropped, merged, grouped and averaged.
 import widgets/tooltips
-import ./picture/caption { headline }
-import ./state/work
 import ./views/clip_tools { ClipTools }
+import ./views/masthead { Masthead }
+import ./views/paste { PasteDialog }
 import ./views/side_panel { SidePanel }
 import ./views/stage { Stage }
 import ./views/track { Track }
 import ./views/transport { Transport }
 
 view Page() {
-  <main class="page">
-    <header class="masthead">
-      <hgroup>
-        <p>"Rows as Moving Dots · {work.source.title()}"</p>
-        <h1>{headline(work.story)}</h1>
-      </hgroup>
-    </header>
+  <main
+    class="page"
+    on.paste={
+      if not event.in_text_field and not event.text.is_blank() { paste.open_with(event.text) }
+    }
+  >
+    <Masthead/>
     <Stage/>
     <SidePanel/>
     <section class="timeline" aria-label="Timeline">
@@ -25,6 +25,7 @@ view Page() {
       </header>
       <Track/>
     </section>
+    if paste.is_open { <PasteDialog/> }
     <tooltips.Tooltips/>
   </main>
 }

@@ -1,5 +1,5 @@
 // Reads things back from the page, for the page tests.
-import test_tabs { BrowserTab, css }
+import test_tabs { BrowserTab, css, open_tab, role }
 
 pub fn caption(tab: BrowserTab) -> Text { tab.texts(css(".caption h2, .caption p")).join(": ") }
 
@@ -35,4 +35,18 @@ pub fn go_to_end(tab: BrowserTab) { tab.type("Time", tab.attribute("Time", "max"
 
 pub fn figures(tab: BrowserTab) -> List<Text> {
   tab.texts(css(".figures tbody td")).filter(it => not it.is_empty())
+}
+
+// Opens the page on the example that's small enough to work out by hand.
+pub fn open_tea() -> BrowserTab {
+  tab = open_tab("/")
+  tab.click("Examples")
+  tab.click(role(:menuitem, "Tea tasting"))
+  tab
+}
+
+pub fn paste_table(tab: BrowserTab, text: Str) {
+  tab.click(role(:button, "Paste a table"))
+  tab.type("Table", text)
+  tab.click("Use this table")
 }

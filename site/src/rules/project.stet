@@ -1,6 +1,8 @@
 // A table and its clips: everything that someone has made, and that Undo goes back through.
 import json { Json }
 import ./samples { Sample }
+import ./sheet { Sheet, Unreadable }
+import ./suggestions { opening_steps }
 import ./timeline { Timeline }
 
 pub type Source = sample(Sample) | pasted(text: Text)
@@ -22,4 +24,35 @@ pub Project is Json
 
 pub fn Project.of(sample: Sample) -> Project {
   Project { source: :sample(sample), timeline: Timeline(sample.steps()) }
+}
+
+// A table with the same columns as this one keeps its clips, as when last month's is replaced.
+pub fn Project.with_table(self, text: Str) -> Project fails Unreadable {
+  sheet = Sheet.read(text)
+  is_alike = Sheet.read(@source.text()).columns == sheet.columns
+  Project {
+    source: :pasted(text),
+    timeline: if is_alike { @timeline } else { Timeline(opening_steps(sheet)) },
+  }
+}
+
+// Saved text may have been changed by hand, so it's only opened if its clips fit its table.
+pub fn read_saved(text: Str) -> Project? {
+  project = try json.try_decode<Project>(text)
+  sheet = Sheet.read(project.source.text()) catch _ { return none }
+  fits = project.timeline.steps().all(step => step.columns().all(name => sheet.columns.has(name)))
+  if fits { project } else { none }
+}
+
+test "a new table keeps the clips only if it has the same columns" {
+  tea = Project.of(:tea)
+  expect tea.with_table("taster,tea,score\nAnn,Green,1").timeline == tea.timeline
+  expect tea.with_table("shop,sales\nA,1").timeline.steps().last() == :average("sales")
+}
+
+test "a saved project whose clips don't fit its table isn't opened" {
+  tea = Project.of(:tea)
+  expect read_saved(json.encode(tea)) == tea
+  expect read_saved(json.encode(Project { ..tea, source: :sample(:schools) })) is none
+  expect read_saved(json.encode(Project { ..tea, source: :pasted("") })) is none
 }

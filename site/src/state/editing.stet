@@ -1,9 +1,11 @@
 // What a person can do to the clips, with all that it means for the playhead and the rest of the
 // page.
+import ../rules/project { Project }
 import ../rules/step { Kind, Step }
 import ../rules/suggestions { suggested_step }
 import ../rules/timeline { Length }
 import ./comparing
+import ./following
 import ./panel
 import ./player
 import ./spotlight
@@ -45,6 +47,11 @@ pub fn move(from: Size, to: Size) {
 // A drag calls this many times, and then `work.settle`.
 pub fn retime(id: Int, length: Length) { work.adjust(timeline => timeline.retime(id, length)) }
 
+pub fn open(project: Project) {
+  work.open(project)
+  start_over()
+}
+
 pub fn undo() { rearrange(() => work.go_back()) }
 
 pub fn redo() { rearrange(() => work.go_forward()) }
@@ -52,13 +59,25 @@ pub fn redo() { rearrange(() => work.go_forward()) }
 // Makes a change. If that puts the same clips in another order, the page shows what it did.
 fn rearrange(change: fn()) {
   player.pause()
+  source = copy work.source
   order = work.timeline.ids()
   change()
-  if work.timeline.steps_in(order) is not none {
+  if work.source != source {
+    start_over()
+  } else if work.timeline.steps_in(order) is not none {
     comparing.start(order)
     spotlight.show(:changes)
     panel.open(:result)
   } else if work.timeline.ids() != order {
     comparing.stop()
   }
+}
+
+// Nothing that was picked out in one table means anything in another.
+fn start_over() {
+  comparing.stop()
+  spotlight.show(none)
+  following.follow(none)
+  panel.open(:result)
+  player.seek(0)
 }

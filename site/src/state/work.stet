@@ -1,11 +1,15 @@
 // The project that's open, its history, and what's worked out from it.
+import storage
 import extra/undo
-import ../rules/project { Project }
+import ../rules/project { Project, read_saved }
 import ../rules/sheet { Sheet }
 import ../rules/story { Story }
 import ../rules/timeline { Timeline }
 
-var project = Project.of(:commutes)
+// Each tab has its own project. A new tab starts from whichever was changed last.
+live saved = storage.slot("project", Project.of(:commutes), from_text: read_saved)
+
+pub var project = @saved.value
 
 // A drag or a burst of typing takes `project` ahead of this, and becomes one step of the history
 // when it settles.
@@ -28,7 +32,18 @@ pub fn adjust(change: fn(edit Timeline)) { change(edit @project.timeline) }
 pub fn settle() {
   if @project == @settled { return }
   @history.record(@settled)
+  keep()
+}
+
+fn keep() {
   @settled = @project
+  @saved.set(@project)
+}
+
+pub fn open(other: Project) {
+  settle()
+  @project = other
+  settle()
 }
 
 // Makes a change that's one step of the history.
@@ -40,12 +55,10 @@ pub fn commit(change: fn(edit Timeline)) {
 
 pub fn go_back() {
   settle()
-  @history.undo(edit @project)
-  @settled = @project
+  if @history.undo(edit @project) { keep() }
 }
 
 pub fn go_forward() {
   settle()
-  @history.redo(edit @project)
-  @settled = @project
+  if @history.redo(edit @project) { keep() }
 }

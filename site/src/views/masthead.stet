@@ -1,0 +1,29 @@
+// The page's title, and the ways to open another table.
+import icons { Icon }
+import widgets/menus
+import ../picture/caption { headline }
+import ../rules/project { Project }
+import ../rules/samples { Sample }
+import ../state/editing
+import ../state/work
+import ./paste
+
+pub view Masthead() {
+  <header class="masthead">
+    <hgroup>
+      <p>"Rows as Moving Dots · {work.source.title()}"</p>
+      <h1>{headline(work.story)}</h1>
+    </hgroup>
+    <div class="row toolbar">
+      <menus.Menu class="ghost">
+        view label() { "Examples"<Icon name={icons.chevron_down}/> }
+        for sample in Sample.all {
+          <menus.MenuItem on.click={editing.open(Project.of(sample))}>
+            {sample.title}
+          </menus.MenuItem>
+        }
+      </menus.Menu>
+      <button on.click={paste.open()}><Icon name={icons.clipboard_paste}/>"Paste a table"</button>
+    </div>
+  </header>
+}

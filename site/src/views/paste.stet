@@ -1,0 +1,102 @@
+// The dialog in which someone gives the page a table of their own.
+import icons { Icon }
+import uploads
+import widgets/dialog
+import ../picture/caption { counted }
+import ../rules/sheet { Sheet, Unreadable, max_bytes, max_rows }
+import ../state/editing
+import ../state/player
+import ../state/work
+
+pub var is_open = false
+
+// The text outlasts the dialog, so closing that by accident loses nothing.
+var draft = ""
+var file_problem = ""
+
+pub fn open() {
+  player.pause()
+  @file_problem = ""
+  @is_open = true
+}
+
+pub fn open_with(text: Str) {
+  @draft = text
+  open()
+}
+
+type Reading = empty | fine(summary: Text) | faulty(reason: Text)
+
+fn reading_of(text: Str) -> Reading {
+  if text.is_blank() { return :empty }
+  sheet = Sheet.read(text) catch problem { return :faulty(problem.message()) }
+  :fine("{counted(sheet.rows.size, "row")}, under {sheet.columns.join(", ")}")
+}
+
+action read_file(file: File) {
+  restart if running
+
+  if Files.size(file) > max_bytes {
+    @file_problem = Unreadable.too_large.message()
+  } else if await Files.read_text(file) is some(text) {
+    @draft = text
+    @file_problem = ""
+  } else {
+    @file_problem = "That file isn't UTF-8 text. Save it as CSV, or copy its cells and paste them."
+  }
+}
+
+fn submit() {
+  project = work.project.with_table(@draft) catch _ { return }
+  editing.open(project)
+  @draft = ""
+  @is_open = false
+}
+
+pub view PasteDialog() {
+  live reading = reading_of(@draft)
+
+  <dialog.Dialog class="paste" aria-label="Paste a table" on.close={@is_open = false}>
+    <form on.submit={submit()}>
+      <h2>"Paste a table"</h2>
+      <p class="muted">
+        "Copy cells from a spreadsheet, or use CSV. The first line names the columns, and up to "
+        "{max_rows.with_commas()} rows can follow. Nothing leaves this browser."
+      </p>
+      <uploads.DropZone on.files={if value.first() is some(file) { read_file(file) }}>
+        <textarea
+          aria-label="Table"
+          autofocus
+          wrap="off"
+          spellcheck="false"
+          placeholder="shop,month,sales"
+          value={edit @draft}
+          on.input={@file_problem = ""}
+        ></textarea>
+      </uploads.DropZone>
+      <p role="status">
+        if not @file_problem.is_empty() { <span class="danger">{@file_problem}</span> }
+        match @reading {
+          :empty => <span class="muted">"You can also drop a file on the box."</span>
+          :fine(summary) => <span class="success">{summary}</span>
+          :faulty(reason) => <span class="danger">{reason}</span>
+        }
+      </p>
+      <footer>
+        <uploads.FileButton
+          class="ghost"
+          accept=".csv,.tsv,.txt"
+          multiple={false}
+          on.files={if value.first() is some(file) { read_file(file) }}
+        >
+          <Icon name={icons.folder_open}/>"Open a file"
+        </uploads.FileButton>
+        <button type="button" class="ghost" on.click={@draft = work.source.text()}>
+          "Edit the current table"
+        </button>
+        <button type="button" class="end" on.click={@is_open = false}>"Cancel"</button>
+        <button class="primary" disabled={@reading is not :fine(_)}>"Use this table"</button>
+      </footer>
+    </form>
+  </dialog.Dialog>
+}
