@@ -30,7 +30,7 @@ html, body { background: light-dark(#f2f3f8, #090b14); }
   padding: 10px 16px 40px;
 }
 
-.masthead, .timeline { grid-column: 1 / -1; }
+.masthead, .timeline, .rows { grid-column: 1 / -1; }
 
 .masthead { display: flex; flex-wrap: wrap; gap: 8px; align-items: center; justify-content: space-between; }
 .masthead hgroup { margin: 0; }
@@ -73,4 +73,10 @@ html, body { background: light-dark(#f2f3f8, #090b14); }
   .side-panel { order: 1; contain: none; }
 }
 
-.side-panel, .timeline { --background: var(--card); }
+.rows { order: 2; display: grid; grid-template-columns: minmax(0, 1fr); gap: 10px; padding: 14px; border: 1px solid var(--border); border-radius: 14px; background: var(--card); }
+.rows h2 { margin: 0; font-size: 1.05rem; }
+.rows table { font-size: 0.86rem; }
+.rows td { height: auto; padding-block: 5px; }
+
+:is(.side-panel, .rows) :is(tr, th, td) { --row-background: var(--card); }
+:is(.side-panel, .rows) th { background: var(--card); }

@@ -1,8 +1,10 @@
 // An animation timeline that shows a table's rows being dropped, merged, grouped and averaged.
 import widgets/tooltips
+import ./state/work
 import ./views/clip_tools { ClipTools }
 import ./views/masthead { Masthead }
 import ./views/paste { PasteDialog }
+import ./views/rows { Rows }
 import ./views/side_panel { SidePanel }
 import ./views/stage { Stage }
 import ./views/track { Track }
@@ -25,6 +27,7 @@ view Page() {
       </header>
       <Track/>
     </section>
+    <Rows key={work.sheet.columns.join("\n")}/>
     if paste.is_open { <PasteDialog/> }
     <tooltips.Tooltips/>
   </main>

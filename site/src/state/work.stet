@@ -1,6 +1,7 @@
 // The project that's open, its history, and what's worked out from it.
 import storage
 import extra/undo
+import ../rules/journey
 import ../rules/project { Project, read_saved }
 import ../rules/sheet { Sheet }
 import ../rules/story { Story }
@@ -23,6 +24,7 @@ pub live sheet = Sheet.read(@source.text()) catch _ { panic("a table is read bef
 // The story follows the steps alone, so a clip's length can't reach it.
 live steps = @timeline.steps()
 pub live story = Story(@sheet, @steps)
+pub live outcomes = journey.outcomes(@story)
 
 pub live can_undo = @history.can_undo() or @project != @settled
 pub live can_redo = @history.can_redo() and @project == @settled

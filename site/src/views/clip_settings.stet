@@ -83,7 +83,7 @@ view Columns(chosen: [Text], if_none: Str, on.choose: List<Text>) {
   live offered = work.sheet.columns.filter(name => text_search.contains(name, @typed))
 
   <div class="field">
-    <label for="columns">"Columns"</label>
+    <label for="columns">"Columns to use"</label>
     <MultiSelect
       id="columns"
       chosen={chosen.map(option_for)}

@@ -6,7 +6,7 @@ with test_tabs
 test "a clip's columns can be changed" {
   tab = open_tab("/")
   tab.click("Group by travel")
-  tab.type("Columns", "dist")
+  tab.type("Columns to use", "dist")
   tab.click(role(:option, "district"))
   expect caption(tab) == "Group by travel and district: 1,584 of 1,584 dots sorted into 24 groups."
   expect tab.texts(css("h1")) == ["How 2,000 rows became 24 bars"]
@@ -66,6 +66,6 @@ test "using a field stops the film from playing on to another clip" {
   tab = open_tab("/")
   tab.click(role(:tab, "Clip"))
   tab.click("Play")
-  tab.focus("Columns")
+  tab.focus("Columns to use")
   expect tab.is_visible("Play")
 }

@@ -14,7 +14,7 @@ import ../state/work
 import ./tracing { Hovered, Numbers, Trace }
 
 pub view Stage() {
-  <section class="stage dark" aria-label="Stage">
+  <section id="stage" class="stage dark" aria-label="Stage">
     <header>
       <hgroup class="caption">
         <h2>{showing.caption.title}</h2>
