@@ -4,6 +4,7 @@ import ../rules/timeline { Playhead, whole }
 import ./film { Film }
 import ./frame { Frame }
 import ./geometry { Point }
+import ./glide { Glide }
 import ./scene { Pose }
 
 // Paths are written in tenths of a unit, since whole numbers are quicker to write and to read.
@@ -17,7 +18,7 @@ pub data Stroke { key brush: Brush, path: Text }
 
 // `hues` has an entry for each dot. If some rows are in the spotlight, `is_lit` has one for each
 // row.
-pub data Look { hues: [Int], is_lit: [Bool] = [] }
+pub data Look { hues: [Int], is_lit: [Bool] = [], glide: read Glide }
 
 // A trail goes back to where its dot was this much earlier in the clip.
 const trail_length = whole / 70
@@ -39,10 +40,10 @@ pub fn paint(film: Film, frame: Frame, playhead: Playhead, look: Look) -> List<S
       is_dim: is_dim[dot],
     }
 
-    pose = film.pose_of(dot, playhead)
+    pose = look.glide.pose_of(dot, film.pose_of(dot, playhead))
     painting.add_dot(brush, pose)
     if dot < frame.ledger.row_count and weights[dot] > 1 { painting.add_halo(brush, pose) }
-    if not film.has_landed(dot, playhead) {
+    if look.glide.is_over() and not film.has_landed(dot, playhead) {
       painting.add_trail(brush, film.pose_of(dot, earlier).at, pose)
     }
   }
@@ -54,7 +55,7 @@ pub fn paint(film: Film, frame: Frame, playhead: Playhead, look: Look) -> List<S
       is_dim: look.is_lit.get(it.row) == false,
     }
 
-    painting.add_dot(brush, film.pose_of_row(it.row, playhead))
+    painting.add_dot(brush, look.glide.pose_of(it.row, film.pose_of_row(it.row, playhead)))
   }
 
   painting.strokes()

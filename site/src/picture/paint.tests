@@ -16,7 +16,8 @@ test "every dot that stands for a row is painted, and so is every removed row" (
   playhead = Playhead { clip: Int(clip) % max(choices.size, 1), progress }
   frame = film.frame_at(playhead)
   hues = List.filled(film.story.dots.size, 0)
-  strokes = paint(film, frame, playhead, Look { hues })
+  glide = Glide {}
+  strokes = paint(film, frame, playhead, Look { hues, glide })
 
   var hosts = Set<Size>()
   for row in 0..film.story.row_count {

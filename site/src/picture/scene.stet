@@ -65,7 +65,7 @@ pub fn Scene.pose_of(self, dot: Size, progress: Int) -> Pose {
   start.toward(route.to, route.flight.amount(progress), route.is_arched)
 }
 
-fn Pose.toward(self, other: Pose, amount: F64, is_arched: Bool) -> Pose {
+pub fn Pose.toward(self, other: Pose, amount: F64, is_arched: Bool) -> Pose {
   at = if is_arched { @at.arch_to(other.at, amount) } else { @at.toward(other.at, amount) }
   Pose { at, radius: mix(@radius, other.radius, amount) }
 }

@@ -8,6 +8,7 @@ import ./comparing
 import ./following
 import ./panel
 import ./player
+import ./showing
 import ./spotlight
 import ./work
 
@@ -61,10 +62,12 @@ fn rearrange(change: fn()) {
   player.pause()
   source = copy work.source
   order = work.timeline.ids()
+  poses = showing.poses()
   change()
-  if work.source != source {
-    start_over()
-  } else if work.timeline.steps_in(order) is not none {
+  if work.source != source { return start_over() }
+
+  showing.glide_from(poses)
+  if work.timeline.steps_in(order) is not none {
     comparing.start(order)
     spotlight.show(:changes)
     panel.open(:result)
@@ -80,4 +83,5 @@ fn start_over() {
   following.follow(none)
   panel.open(:result)
   player.seek(0)
+  showing.stop_gliding()
 }

@@ -1,7 +1,9 @@
 // What the stage shows now.
 import ../picture/caption { caption_of }
 import ../picture/film { Film }
+import ../picture/glide { Glide }
 import ../picture/hues { Hues }
+import ../picture/scene { Pose }
 import ./player
 import ./screen
 import ./work
@@ -12,3 +14,33 @@ pub live hues = Hues(work.sheet, work.story)
 // The dots, the counts and the caption all come from this one frame.
 pub live frame = @film.frame_at(player.playhead)
 pub live caption = caption_of(@film, @frame, player.playhead)
+
+const glide_time = 700.0
+
+pub var glide = Glide {}
+
+// These are where things are drawn at this moment, even in the middle of a glide.
+pub fn pose_of_row(row: Size) -> Pose {
+  @glide.pose_of(row, @film.pose_of_row(row, player.playhead))
+}
+
+pub fn poses() -> List<Pose> {
+  List.filled_by(work.story.row_count, row => pose_of_row(row))
+}
+
+pub action glide_from(from: List<Pose>) {
+  restart if running
+
+  if Window.matches_media("(prefers-reduced-motion: reduce)") { return }
+  @glide = Glide { from, amount: 0.0 }
+  start = await Window.next_frame()
+  while not @glide.is_over() {
+    now = await Window.next_frame()
+    @glide.amount = (now - start) / glide_time
+  }
+}
+
+pub fn stop_gliding() {
+  glide_from.stop()
+  @glide = Glide {}
+}

@@ -88,6 +88,7 @@ view Dots() {
   live strokes = paint(showing.film, showing.frame, player.playhead, Look {
     hues: showing.hues.of_dot,
     is_lit: spotlight.is_lit,
+    glide: showing.glide,
   })
 
   live waiting_opacity = 1.0 - 0.72 * fading(player.playhead.progress)

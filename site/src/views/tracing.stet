@@ -21,7 +21,7 @@ pub view Numbers() {
 
   if @has_room {
     for dot in showing.frame.dots {
-      pose = showing.film.pose_of(dot, player.playhead)
+      pose = showing.glide.pose_of(dot, showing.film.pose_of(dot, player.playhead))
       if dot < work.story.row_count and pose.radius >= least_numbered_radius {
         <text class="number" x={pose.at.x} y={pose.at.y} font-size={min(pose.radius * 0.9, 15.0)}>
           {dot + 1}
@@ -34,7 +34,7 @@ pub view Numbers() {
 pub view Trace(row: Size) {
   live path = showing.film.path_of(row)
   live points = @path.map(point => "{point.x.to_fixed(1)},{point.y.to_fixed(1)}").join(" ")
-  live pose = showing.film.pose_of_row(row, player.playhead)
+  live pose = showing.pose_of_row(row)
 
   <g class="trace">
     <polyline class="casing" points={@points}/>
@@ -65,9 +65,18 @@ view Tag(pose: Pose, title: Str, detail: Str = "") {
   live width = F64(max(title.char_count(), detail.char_count())) * 6.8 + 18.0
   live height = if detail.is_empty() { 22.0 } else { 38.0 }
   live above = pose.at.y - pose.radius - @height - 9.0
+
+  // Above the dot, it could hide a tray's name or a bar's figure.
+  live goes_below = @above < 0.0
+    or showing.film.shelf.trays.any(tray => tray.box.contains(pose.at))
+    or (showing.film.layouts.get(player.playhead.clip + 1)?.scale is not none)
   live corner = Point {
     x: max(min(pose.at.x - @width / 2.0, showing.film.width - @width - 2.0), 2.0),
-    y: if @above >= 0.0 { @above } else { pose.at.y + pose.radius + 9.0 },
+    y: if @goes_below {
+      min(pose.at.y + pose.radius + 9.0, showing.film.height - @height)
+    } else {
+      @above
+    },
   }
 
   <circle class="ring" cx={pose.at.x} cy={pose.at.y} r={pose.radius + 3.5}/>

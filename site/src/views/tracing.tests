@@ -1,5 +1,5 @@
-import test_tabs { css, open_tab, role }
-import ../reading { go_to_end, on_stage, painted }
+import test_tabs { BrowserTab, css, open_tab, role, wait }
+import ../reading { go_to_end, on_stage, open_tea, painted }
 
 with test_tabs
 
@@ -43,4 +43,21 @@ test "a row number that the table doesn't have is refused" {
   expect tab.texts(css(".trace .title")) == ["Row 2,000"]
   tab.click("Let go")
   expect tab.count(css(".trace")) == 0
+}
+
+test "a swap carries the followed row to its new place, and doesn't cut to it" {
+  tab = open_tea()
+  tab.click("Follow Row 7")
+  tab.type("Time", "15000")
+  in_green = ring_x(tab)
+  tab.click("Swap Merge duplicates by taster with Group by tea")
+  expect ring_x(tab) == in_green
+  wait(350ms)
+  halfway = ring_x(tab)
+  wait(1s)
+  expect ring_x(tab) < halfway < in_green
+}
+
+fn ring_x(tab: BrowserTab) -> F64 {
+  tab.attribute(css(".trace .ring"), "cx")?.to_float() else panic("a row is being followed")
 }
