@@ -1,4 +1,5 @@
 // An animation timeline that shows a table's rows being dropped, merged, grouped and averaged.
+import widgets/toasts
 import widgets/tooltips
 import ./state/work
 import ./views/clip_tools { ClipTools }
@@ -29,6 +30,7 @@ view Page() {
     </section>
     <Rows key={work.sheet.columns.join("\n")}/>
     if paste.is_open { <PasteDialog/> }
+    <toasts.ToastList/>
     <tooltips.Tooltips/>
   </main>
 }

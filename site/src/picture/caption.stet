@@ -1,9 +1,10 @@
 // The words over the picture. Every count of what has happened so far is taken from the frame.
 import ../rules/ledger { Move }
 import ../rules/story { Story }
-import ../rules/timeline { Playhead }
+import ../rules/timeline { Playhead, whole }
 import ./film { Film }
 import ./frame { Frame }
+import ./scale { figure_text }
 
 pub data Caption { title: Text, text: Text }
 
@@ -111,4 +112,28 @@ fn about_averaging(film: Film, frame: Frame, step: Size, column: Str) -> Text {
   )
 
   sentences.join(" ")
+}
+
+// The caption that each clip ends on.
+pub fn closing_captions(film: Film) -> List<Caption> {
+  List.filled_by(film.story.steps.size, clip => {
+    playhead = Playhead { clip, progress: whole }
+    caption_of(film, film.frame_at(playhead), playhead)
+  })
+}
+
+// The whole story as plain text, to send to whoever asked.
+pub fn in_words(film: Film) -> Text {
+  var lines = [headline(film.story)].list()
+  for index, caption in closing_captions(film) {
+    lines.push("{index + 1}. {caption.title}: {caption.text}")
+  }
+
+  for (dot, figure) in film.story.figures_at(film.story.ending()) {
+    lines.push(
+      "{film.story.dots[dot].name}: {figure_text(figure.value)}, from {counted(figure.count, "value")}"
+    )
+  }
+
+  lines.join("\n")
 }

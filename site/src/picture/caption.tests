@@ -1,6 +1,5 @@
 import ../rules/step { Step }
 import ../rules/tasting { above_six, average, blanks, by_tea, duplicates, tell }
-import ../rules/timeline { whole }
 
 // The caption at some point in the last step.
 fn last_caption(steps: [Step], percent: Int = 100) -> Text {

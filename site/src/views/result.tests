@@ -1,0 +1,37 @@
+import test_tabs { css, role }
+import ../reading { figures, go_to_end, on_stage, open_tea, painted }
+
+with test_tabs
+
+test "the result says how many dots each clip leaves, and can be copied" {
+  tab = open_tea()
+  expect tab.texts(css(".funnel strong")) == ["10 dots", "8 dots", "8 dots", "3 dots"]
+  tab.click("Copy the story as text")
+  expect tab.copied() == """
+    How 12 rows became 3 bars
+    1. Remove blanks in score: 2 of 2 rows removed, which leaves 10 dots.
+    2. Merge duplicates by taster: 2 of 2 duplicates merged into a first copy, which leaves 8 dots.
+    3. Group by tea: 8 of 8 dots sorted into 3 groups.
+    4. Average score: 8 of 8 values merged into 3 averages.
+    Average score for Black: 6, from 3 values
+    Average score for Green: 5, from 3 values
+    Average score for Oolong: 7.5, from 2 values
+    """
+}
+
+test "a figure lights and lists the rows that are in it" {
+  tab = open_tea()
+  tab.click("Light the rows in Average score for Green")
+  expect tab.texts(css(".rows tbody tr > :first-child")) == ["1", "5", "7", "9"]
+  expect on_stage(tab) - painted(tab, "dim") == 4
+}
+
+test "with no average there are no figures, and the page says how to get some" {
+  tab = open_tea()
+  tab.click("Average score")
+  tab.click("Delete this clip")
+  tab.click(role(:tab, "Result"))
+  go_to_end(tab)
+  expect figures(tab).is_empty() and on_stage(tab) == 8
+  expect tab.has_text(css(".result"), "No bars are left at the end.")
+}
