@@ -3,6 +3,7 @@ import widgets/toasts
 import widgets/tooltips
 import ./state/work
 import ./views/clip_tools { ClipTools }
+import ./views/help { HelpDialog }
 import ./views/masthead { Masthead }
 import ./views/paste { PasteDialog }
 import ./views/rows { Rows }
@@ -14,6 +15,7 @@ import ./views/transport { Transport }
 view Page() {
   <main
     class="page"
+    on.keydown={help.press(event)}
     on.paste={
       if not event.in_text_field and not event.text.is_blank() { paste.open_with(event.text) }
     }
@@ -30,6 +32,7 @@ view Page() {
     </section>
     <Rows key={work.sheet.columns.join("\n")}/>
     if paste.is_open { <PasteDialog/> }
+    if help.is_open { <HelpDialog/> }
     <toasts.ToastList/>
     <tooltips.Tooltips/>
   </main>

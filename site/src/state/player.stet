@@ -17,6 +17,7 @@ pub fn seek(to: Int) {
 pub fn pause() { @is_playing = false }
 
 pub fn toggle() {
+  if work.timeline.clips.is_empty() { return }
   if @is_at_end { @place = Playhead {} }
   @is_playing = not @is_playing
 }

@@ -6,6 +6,7 @@ import ../rules/project { Project }
 import ../rules/samples { Sample }
 import ../state/editing
 import ../state/work
+import ./help
 import ./paste
 
 pub view Masthead() {
@@ -24,6 +25,9 @@ pub view Masthead() {
         }
       </menus.Menu>
       <button on.click={paste.open()}><Icon name={icons.clipboard_paste}/>"Paste a table"</button>
+      <button class="ghost icon" aria-label="Help" data-tip="Help" on.click={help.open()}>
+        <Icon name={icons.circle_question_mark}/>
+      </button>
     </div>
   </header>
 }

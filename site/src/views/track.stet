@@ -33,7 +33,19 @@ fn width_of(time: Int) -> F64 {
 pub view Track() {
   live length = work.timeline.length()
 
-  <div class="track" class.listed={screen.is_narrow}>
+  // A track that's too long for the window keeps the clip that's playing in sight.
+  task follow_playing {
+    run while player.is_playing
+    restart on player.playhead.clip
+
+    Window.scroll(
+      "track",
+      width_of(work.timeline.start_of(player.playhead.clip) - shortest).to_int_clamped(0),
+      0,
+    )
+  }
+
+  <div id="track" class="track" class.listed={screen.is_narrow}>
     <div class="reel" style.width="{width_of(@length)}px">
       <Scrubber/>
       <Sortable

@@ -3,6 +3,9 @@ import icons { Icon }
 import ../state/player
 import ../state/work
 
+// An arrow key moves the playhead by this many milliseconds.
+const nudge = 200
+
 pub fn seconds(time: Int) -> Text { "{(F64(time) / 1000.0).to_fixed(1)} s" }
 
 pub view Transport() {
@@ -49,5 +52,8 @@ pub view Scrubber() {
     step="20"
     value={player.time}
     on.input={player.seek(value)}
+    on.keydown.left.prevent={player.seek(player.time - nudge)}
+    on.keydown.right.prevent={player.seek(player.time + nudge)}
+    on.keydown.space.prevent={player.toggle()}
   />
 }
