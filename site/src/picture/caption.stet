@@ -5,12 +5,9 @@ import ../rules/timeline { Playhead, whole }
 import ./film { Film }
 import ./frame { Frame }
 import ./scale { figure_text }
+import ./wording { counted }
 
 pub data Caption { title: Text, text: Text }
-
-pub fn counted(count: Int, noun: Str) -> Text {
-  "{count.with_commas()} {noun}{if count == 1 { "" } else { "s" }}"
-}
 
 // What the whole story comes to.
 pub fn headline(story: Story) -> Text {

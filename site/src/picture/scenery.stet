@@ -1,7 +1,7 @@
 // What's drawn around the dots: the groups' labels, the axis and the bars.
 import ../rules/comparison { FigurePair }
 import ../rules/timeline { Playhead }
-import ./caption { counted }
+import ./wording { counted }
 import ./film { Film }
 import ./frame { Frame }
 import ./geometry { Box, mix }

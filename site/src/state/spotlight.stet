@@ -1,5 +1,5 @@
 // The rows that are picked out on the stage, while the others are dimmed.
-import ../picture/caption { counted }
+import ../picture/wording { counted }
 import ../rules/journey { rows_in_average }
 import ./comparing
 import ./work

@@ -2,7 +2,7 @@
 import fields
 import icons { Icon }
 import extra/data_table
-import ../picture/caption { counted }
+import ../picture/wording { counted }
 import ../picture/scale { difference_text, figure_text }
 import ../rules/comparison { Difference, FigurePair, Shift }
 import ../rules/step { Step }

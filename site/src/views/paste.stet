@@ -2,7 +2,7 @@
 import icons { Icon }
 import uploads
 import widgets/dialog
-import ../picture/caption { counted }
+import ../picture/wording { counted }
 import ../rules/sheet { Sheet, Unreadable, max_bytes, max_rows }
 import ../state/editing
 import ../state/player

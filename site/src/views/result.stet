@@ -3,7 +3,8 @@ import fields
 import icons { Icon }
 import extra/data_table
 import widgets/toasts
-import ../picture/caption { counted, in_words }
+import ../picture/caption { in_words }
+import ../picture/wording { counted }
 import ../picture/scale { figure_text }
 import ../state/showing
 import ../state/spotlight

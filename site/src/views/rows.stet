@@ -3,7 +3,7 @@ import browser
 import fields
 import icons { Icon }
 import extra/data_table { Column, DataTable }
-import ../picture/caption { counted }
+import ../picture/wording { counted }
 import ../rules/audit { audit_file }
 import ../rules/dot { row_name }
 import ../rules/journey { whereabouts }

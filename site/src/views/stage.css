@@ -27,33 +27,6 @@ header {
 .counts div + div::before { content: "+"; position: absolute; top: 0.25rem; left: -0.3rem; color: var(--stage-muted); }
 .counts div:last-child::before { content: "="; }
 
-.picture { display: block; width: 100%; height: auto; margin-block: auto; font-size: 13px; user-select: none; }
-text { fill: #eef1fa; font-variant-numeric: tabular-nums; }
-.name, .count { font-weight: 600; }
-.note, .axis text { fill: var(--stage-muted); font-size: 12px; }
-.note.small { font-size: 9px; }
-
-.dots path { fill: none; stroke: var(--ink); stroke-linecap: round; }
-.dots .trail { stroke-opacity: 0.25; }
-.dots .halo { stroke-opacity: 0.38; }
-.dots .dropped { stroke-opacity: 0.8; }
-.dots .dim { stroke-opacity: 0.17; }
-
-.axis line { stroke: #ffffff17; }
-.axis text, .count { text-anchor: end; }
-.lane text, .bar text { text-anchor: middle; }
-
-.tray { transition: opacity 0.3s; }
-.tray.to-come { opacity: 0.6; }
-.tray rect { fill: #ffffff0a; stroke: #ffffff26; }
-.tray.to-come rect { fill: none; stroke-dasharray: 4 4; }
-
-.bar rect { fill: var(--ink); fill-opacity: 0.5; }
-.bar text { font-size: 15px; font-weight: 650; }
-
-.bar .was { font-size: 11px; font-weight: 400; fill: var(--stage-muted); }
-.bar line { stroke: #eef1fa; stroke-opacity: 0.75; stroke-dasharray: 4 3; }
-
 footer {
   display: flex;
   flex-wrap: wrap;
@@ -79,4 +52,3 @@ footer {
   border-radius: 50%;
   background: var(--ink);
 }
-.picture.pointing { cursor: pointer; }

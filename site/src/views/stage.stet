@@ -1,17 +1,8 @@
 // The picture, with its caption and its counts.
-import ../picture/geometry { Point }
-import ../picture/paint { Look, paint, tenths }
-import ../picture/pointing { Target, target_at }
-import ../picture/scene { fading }
-import ../picture/scenery { Bar, Lane, Scenery, scenery_of }
-import ../picture/shelf { Tray }
-import ../state/comparing
-import ../state/following
-import ../state/player
 import ../state/showing
 import ../state/spotlight
 import ../state/work
-import ./tracing { Hovered, Numbers, Trace }
+import ./picture { Picture }
 
 pub view Stage() {
   <section id="stage" class="stage dark" aria-label="Stage">
@@ -41,150 +32,6 @@ view Counts() {
   </dl>
 }
 
-view Picture() {
-  var pointer: Point? = none
-  live target = if @pointer is some(point) { found_at(point) } else { none }
-  live scenery = scenery_of(
-    showing.film,
-    showing.frame,
-    player.playhead,
-    pairs: comparing.difference?.figures else [],
-  )
-
-  fn found_at(point: Point) -> Target? {
-    target_at(point, showing.film, showing.frame, player.playhead, @scenery.bars)
-  }
-
-  <svg
-    class="picture"
-    class.pointing={@target is not none}
-    on.pointermove={@pointer = if event.touch { none } else { point_of(event) }}
-    on.pointerleave={@pointer = none}
-    on.click={
-      @pointer = none
-      if found_at(point_of(event)) is some(picked) { following.pick(picked.dot) }
-    }
-    viewBox="0 0 {showing.film.width} {showing.film.height}"
-    role="img"
-    aria-label={showing.caption.text}
-  >
-    <Axis scenery={@scenery}/>
-    for tray in showing.film.shelf.trays { <TrayBox tray={tray}/> }
-    for index, lane in @scenery.lanes key index { <LaneLabel lane={lane}/> }
-    for bar in @scenery.bars { <BarShape bar={bar}/> }
-    <Dots/>
-    <Numbers/>
-    if following.row is some(row) { <Trace row={row}/> }
-    if @target is some(hovered) { <Hovered target={hovered}/> }
-  </svg>
-}
-
-fn point_of(event: PointerEvent) -> Point {
-  scale = showing.film.width / event.width
-  Point { x: event.x * scale, y: event.y * scale }
-}
-
-view Dots() {
-  live strokes = paint(showing.film, showing.frame, player.playhead, Look {
-    hues: showing.hues.of_dot,
-    is_lit: spotlight.is_lit,
-    glide: showing.glide,
-  })
-
-  live waiting_opacity = 1.0 - 0.72 * fading(player.playhead.progress)
-
-  <g class="dots" transform="scale({1.0 / tenths})">
-    for stroke in @strokes {
-      brush = stroke.brush
-      <path
-        class="{brush.layer.name} ink-{brush.hue}"
-        class.dim={brush.is_dim}
-        stroke-width={brush.width}
-        opacity={if brush.layer == :waiting { @waiting_opacity } else { 1.0 }}
-        d={stroke.path}
-      />
-    }
-  </g>
-}
-
-view Axis(scenery: Scenery) {
-  live plot = showing.film.plot
-
-  <g class="axis" opacity={scenery.axis_opacity}>
-    for index, tick in scenery.ticks key index {
-      <line x1={@plot.left} x2={@plot.right()} y1={tick.y} y2={tick.y}/>
-      <text x={@plot.left - 6.0} y={tick.y + 4.0}>{tick.label}</text>
-    }
-  </g>
-}
-
-view TrayBox(tray: Tray) {
-  live box = tray.box
-
-  step = work.story.steps.get(tray.step) else return
-
-  <g
-    class="tray"
-    class.to-come={not showing.film.has_begun(player.playhead) or tray.step > player.playhead.clip}
-  >
-    <rect x={@box.left} y={@box.top} width={@box.width} height={@box.height} rx="8"/>
-    <text class="name" x={@box.left + 9.0} y={@box.top + 17.0}>{step.kind().verb}</text>
-    <text class="note" x={@box.left + 9.0} y={@box.top + 32.0}>
-      {shortened(step.detail(), @box.width - 12.0)}
-    </text>
-    <text class="count" x={@box.right() - 9.0} y={@box.top + 17.0}>
-      {showing.frame.dropped_by(tray.step).with_commas()}
-    </text>
-  </g>
-}
-
-view LaneLabel(lane: Lane) {
-  live box = lane.box
-
-  <g class="lane">
-    <text class="name" x={@box.center_x()} y={@box.bottom() + 21.0}>
-      {shortened(lane.label, @box.width)}
-    </text>
-    if @box.width >= 48.0 {
-      <text
-        class="note"
-        class.small={@box.width < 76.0}
-        x={@box.center_x()}
-        y={@box.bottom() + 37.0}
-      >
-        {lane.note}
-      </text>
-    }
-  </g>
-}
-
-view BarShape(bar: Bar) {
-  live box = bar.box
-
-  <g class="bar ink-{showing.hues.of_dot.get(bar.dot) else 0}" opacity={bar.opacity}>
-    <rect x={@box.left} y={@box.top} width={@box.width} height={@box.height} rx="3"/>
-    <text
-      class="figure"
-      x={@box.center_x()}
-      y={if bar.is_negative { @box.bottom() + 25.0 } else { @box.top - 15.0 }}
-    >
-      {bar.figure}
-    </text>
-    if bar.was is some(was) {
-      if was.y is some(y) {
-        <line x1={@box.left - 5.0} x2={@box.right() + 5.0} y1={y} y2={y}/>
-      }
-      <text
-        class="was"
-        x={@box.center_x()}
-        y={if bar.is_negative { @box.bottom() + 39.0 } else { @box.top - 32.0 }}
-      >
-        "was {was.figure}"
-      </text>
-    }
-  </g>
-}
-
 view Legend() {
   <ul class="legend" aria-label="Colors">
     if not showing.hues.legend.is_empty() { <li class="muted">{showing.hues.column}</li> }
@@ -199,17 +46,4 @@ view SpotlightNote() {
       <button class="link" on.click={spotlight.show(none)}>"Light all"</button>
     </p>
   }
-}
-
-// SVG doesn't cut text short by itself.
-pub fn shortened(text: Str, width: F64) -> Text {
-  room = (width / 6.8).floor().to_int_clamped(2)
-  if text.char_count() <= room { return text }
-  var start = ""
-  for char in text.chars {
-    if start.char_count() == room - 1 { break }
-    start.push_char(char)
-  }
-
-  "{start}…"
 }

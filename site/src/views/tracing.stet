@@ -1,6 +1,6 @@
 // What's drawn over the dots to tell them apart: their numbers, a followed row's path, and name
 // tags.
-import ../picture/caption { counted }
+import ../picture/wording { counted, shortened }
 import ../picture/geometry { Point }
 import ../picture/pointing { Target }
 import ../picture/scale { figure_text }
@@ -9,7 +9,6 @@ import ../rules/dot { row_name }
 import ../state/player
 import ../state/showing
 import ../state/work
-import ./stage { shortened }
 
 // A smaller dot has no room for its number.
 const least_numbered_radius = 9.5

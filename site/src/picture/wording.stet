@@ -1,0 +1,21 @@
+// Small helpers for the words on the stage.
+
+pub fn counted(count: Int, noun: Str) -> Text {
+  "{count.with_commas()} {noun}{if count == 1 { "" } else { "s" }}"
+}
+
+// SVG doesn't cut text short by itself.
+pub fn shortened(text: Str, width: F64) -> Text {
+  room = (width / 6.8).floor().to_int_clamped(2)
+  if text.char_count() <= room { return text }
+  var start = ""
+  for char in text.chars {
+    if start.char_count() == room - 1 { break }
+    start.push_char(char)
+  }
+
+  "{start}…"
+}
+
+expect counted(1, "dot") == "1 dot" and counted(1200, "dot") == "1,200 dots"
+expect shortened("Crème brûlée", 42.0) == "Crème…" and shortened("Crème", 42.0) == "Crème"

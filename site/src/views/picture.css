@@ -1,0 +1,28 @@
+.picture { display: block; width: 100%; height: auto; margin-block: auto; font-size: 13px; user-select: none; }
+.picture.pointing { cursor: pointer; }
+
+text { fill: #eef1fa; font-variant-numeric: tabular-nums; }
+.name, .count { font-weight: 600; }
+.note, .axis text { fill: var(--stage-muted); font-size: 12px; }
+.note.small { font-size: 9px; }
+
+.dots path { fill: none; stroke: var(--ink); stroke-linecap: round; }
+.dots .trail { stroke-opacity: 0.25; }
+.dots .halo { stroke-opacity: 0.38; }
+.dots .dropped { stroke-opacity: 0.8; }
+.dots .dim { stroke-opacity: 0.17; }
+
+.axis line { stroke: #ffffff17; }
+.axis text, .count { text-anchor: end; }
+.lane text, .bar text { text-anchor: middle; }
+
+.tray { transition: opacity 0.3s; }
+.tray.to-come { opacity: 0.6; }
+.tray rect { fill: #ffffff0a; stroke: #ffffff26; }
+.tray.to-come rect { fill: none; stroke-dasharray: 4 4; }
+
+.bar rect { fill: var(--ink); fill-opacity: 0.5; }
+.bar text { font-size: 15px; font-weight: 650; }
+
+.bar .was { font-size: 11px; font-weight: 400; fill: var(--stage-muted); }
+.bar line { stroke: #eef1fa; stroke-opacity: 0.75; stroke-dasharray: 4 3; }
