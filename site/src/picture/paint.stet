@@ -29,9 +29,6 @@ pub fn paint(film: Film, frame: Frame, playhead: Playhead, look: Look) -> List<S
   is_dim = dim_dots(frame, look.is_lit)
   earlier = Playhead { ..playhead, progress: max(playhead.progress - trail_length, 1) }
   for dot in frame.dots {
-    // A new average appears when the first row reaches it.
-    if weights[dot] == 0 { continue }
-
     // The spotlight takes the place of a step's own fading.
     is_waiting = look.is_lit.is_empty() and film.is_waiting(dot, playhead)
     brush = Brush {

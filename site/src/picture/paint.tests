@@ -5,7 +5,7 @@ fn dots_on(strokes: [Stroke], layers: [Layer]) -> Int {
   strokes.filter(it => layers.has(it.brush.layer)).sum(it => it.path.split('M').list().size - 1)
 }
 
-test "every dot that stands for a row is painted, and so is every removed row" (
+test "every dot of the frame is painted, and so is every removed row" (
   first: Record,
   rest: List<Record>,
   choices: List<Choice>,
@@ -19,11 +19,6 @@ test "every dot that stands for a row is painted, and so is every removed row" (
   glide = Glide {}
   strokes = paint(film, frame, playhead, Look { hues, glide })
 
-  var hosts = Set<Size>()
-  for row in 0..film.story.row_count {
-    if frame.ledger.host_of(row) is some(host) { hosts.add(host) }
-  }
-
-  expect dots_on(strokes, [:solid, :waiting]) == hosts.size
+  expect dots_on(strokes, [:solid, :waiting]) == frame.dots.size
   expect dots_on(strokes, [:dropped]) == frame.tally.removed
 }

@@ -19,10 +19,7 @@ pub fn target_at(
   playhead: Playhead,
   bars: [Bar],
 ) -> Target? {
-  weights = frame.ledger.weights()
-  shown = frame.dots
-    .filter(dot => weights[dot] > 0)
-    .map(dot => Target { dot, pose: film.pose_of(dot, playhead) })
+  shown = frame.dots.map(dot => Target { dot, pose: film.pose_of(dot, playhead) })
   dropped =
     frame.dropped.map(it => Target { dot: it.row, pose: film.pose_of_row(it.row, playhead) })
   near = (shown + dropped).filter(it => it.pose.at.distance_to(point) <= max(it.pose.radius, reach))

@@ -155,9 +155,16 @@ fn Scene.stage_averages(edit self, story: Story, step: Size, set: Set) {
   @spread = Spread { span: span(if change.moves.has(:leave) { 0.22 } else { 0.06 }, 0.42), scale }
 
   for (average, figure) in story.figures_at(story.stages[step + 1]) {
-    @routes[average].from.at.y = scale.y_of(figure.value, set.plot)
-    @routes[average].flight = rise
-    @routes[average].stands_out_from = 0
+    // An average grows from nothing, at the mean, while its dots spread out around it.
+    to = pose_in(set.after, average)
+    mean = Point { x: to.at.x, y: scale.y_of(figure.value, set.plot) }
+    @routes[average] = Route {
+      from: Pose { at: mean, radius: 0.0 },
+      stop: Pose { ..to, at: mean },
+      to,
+      flight: rise,
+      stands_out_from: 0,
+    }
   }
 
   for place, dot in members {

@@ -12,6 +12,8 @@ pub data Figure {
   group_key: List<Text>,
   value: F64,
   count: Size,
+  // It's 1 for an average of rows, 2 for an average of those, and so on.
+  depth: Size,
 }
 
 // Figures from two orders of the steps are the same bar if they have the same identity.
@@ -28,9 +30,10 @@ pub fn average_of(members: [Dot], group: Group, column: Str, position: Size) -> 
   value = mean(members.map(dot => dot.cells[position].number() else panic("members have numbers")))
   var cells = List.filled_by(members[0].cells.size, at => shared_cell(members, at))
   cells[position] = :filled(value.without_exponent(), value)
-  subject: Text = if members[0].figure is none { column } else { "of averages" }
+  depth = (members[0].figure?.depth else 0) + 1
+  subject = if depth == 1 { " {column}" } else { " of averages".repeat(depth - 1) }
   Dot {
-    name: "Average {subject} for {group.label}",
+    name: "Average{subject} for {group.label}",
     cells,
     figure: Figure {
       column,
@@ -39,6 +42,7 @@ pub fn average_of(members: [Dot], group: Group, column: Str, position: Size) -> 
       group_key: group.key,
       value,
       count: members.size,
+      depth,
     },
   }
 }

@@ -48,3 +48,8 @@ test "whole rows are duplicates even if they have blanks" {
   story = Story(Sheet.read("a,b\n1,\n1,\n01,"), [:merge_duplicates([])])
   expect story.ending().ledger.fates == [:visible, :merged(0), :visible]
 }
+
+test "no two dots have the same name, however often they're averaged" {
+  names = tell([by_tea, average, average, average]).dots.map(dot => dot.name)
+  expect Set.of(names).size == names.size
+}
