@@ -1,6 +1,6 @@
 @import "stet/look";
 
-@palette { color: #4f5bd5; gray: cool }
+@palette { color: #4f5bd5 }
 
 :root {
   --stage: #111629;
@@ -34,6 +34,7 @@ html, body { background: light-dark(#f2f3f8, #090b14); }
 
 .masthead { display: flex; flex-wrap: wrap; gap: 8px; align-items: center; justify-content: space-between; }
 .masthead hgroup { margin: 0; }
+.masthead button:not(.ghost) { border: 1px solid var(--border); background: var(--card); }
 .masthead p { margin: 0; font-size: 0.78rem; color: var(--muted-foreground); }
 .masthead h1 { margin: 0; font-size: 1.45rem; line-height: 1.15; }
 

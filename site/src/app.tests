@@ -51,3 +51,16 @@ test "skipping goes from the end of one clip to the next" {
   tab.click("Back one clip")
   expect tab.value("Time") == "5000"
 }
+
+test "the page fits a phone, where clips can still be swapped" {
+  tab = open_tab("/")
+  tab.resize(360, 760)
+  tab.click("Swap Remove blanks in minutes with Merge duplicates by person")
+  expect tab.is_visible("166 rows and 6 figures changed")
+  expect not tab.overflows_horizontally(css("html"))
+
+  tab.type("Time", "0")
+  top = tab.bounding_box(css(".picture")).y - tab.bounding_box(css(".stage")).y
+  tab.type("Time", each("8000", "18000", "24000"))
+  expect (tab.bounding_box(css(".picture")).y - tab.bounding_box(css(".stage")).y).is_near(top, 0.5)
+}

@@ -46,7 +46,7 @@ fn divide(width: F64, height: F64, tray_count: Int) -> (Box, Box) {
 
   trays_height = F64(tray_count) * least_tray_height
   if width < narrowest_with_shelf or tray_count == 0 {
-    return (all, Box { ..all, top: all.bottom(), height: trays_height * 1.3 })
+    return (all, Box { ..all, top: all.bottom(), height: trays_height + min(trays_height, 50.0) })
   }
 
   floor = Box { ..all, width: all.width - shelf_width - 2.0 * margin }

@@ -5,7 +5,7 @@ import ../rules/story { Stage, Story }
 import ./geometry { Box, Point }
 import ./scale { Scale }
 
-const widest_pitch = 56.0
+const widest_pitch = 64.0
 const radius_per_pitch = 0.38
 const narrowest_lane = 24.0
 const widest_bar = 84.0
@@ -70,7 +70,11 @@ fn lanes_of(stage: Stage, plot: Box) -> List<Box> {
 fn in_grid(stage: Stage, floor: Box) -> Layout {
   places = max(stage.groups.sum(group => group.dots.size + 1) - 1, 1)
   var grid = floor.grid(floor.pitch_for(places, widest_pitch))
-  grid.columns = min(grid.columns, places)
+
+  // A few dots make a block, and not one long line.
+  lines = (floor.height / grid.pitch).floor().to_int_clamped(1)
+  block = (F64(places) * 2.5).sqrt().ceil().to_int_clamped(1, places)
+  grid.columns = min(grid.columns, max(block, places.ceil_div(lines)))
   grid.left += (floor.width - grid.width()) / 2.0
   grid.top += (floor.height - grid.height_for(places)) / 2.0
 

@@ -11,7 +11,7 @@ import ./scene { Pose }
 pub const tenths = 10.0
 
 // They're painted in this order. A halo marks a row that has taken in its duplicates.
-pub type Layer = trail | halo | waiting | dropped | solid
+pub type Layer = trail | halo | waiting | dropped | solid | dash
 
 pub data Brush { layer: Layer, hue: Int, is_dim: Bool, width: Int = 0 }
 pub data Stroke { key brush: Brush, path: Text }
@@ -38,7 +38,7 @@ pub fn paint(film: Film, frame: Frame, playhead: Playhead, look: Look) -> List<S
     }
 
     pose = look.glide.pose_of(dot, film.pose_of(dot, playhead))
-    painting.add_dot(brush, pose)
+    if weights[dot] == 0 { painting.add_dash(brush, pose) } else { painting.add_dot(brush, pose) }
     if dot < frame.ledger.row_count and weights[dot] > 1 { painting.add_halo(brush, pose) }
     if look.glide.is_over() and not film.has_landed(dot, playhead) {
       painting.add_trail(brush, film.pose_of(dot, earlier).at, pose)
@@ -74,6 +74,14 @@ fn Painting.add_dot(edit self, brush: Brush, pose: Pose) {
   // Sizes are rounded, so that there are few brushes.
   width = (pose.radius * 4.0).round().to_int_clamped(2) * 5
   @paths.get_or_insert(Brush { ..brush, width }, "").add("M{written(pose.at)}h0")
+}
+
+// Until a row reaches it, an average is only a dash at the mean, and can't be taken for a row.
+fn Painting.add_dash(edit self, brush: Brush, pose: Pose) {
+  start = Point { ..pose.at, x: pose.at.x - pose.radius * 3.0 }
+  length = (pose.radius * 6.0 * tenths).round().to_int_clamped()
+  @paths.get_or_insert(Brush { ..brush, layer: :dash, width: 20 }, "")
+    .add("M{written(start)}h{length}")
 }
 
 fn Painting.add_halo(edit self, brush: Brush, pose: Pose) {

@@ -19,6 +19,6 @@ test "every dot of the frame is painted, and so is every removed row" (
   glide = Glide {}
   strokes = paint(film, frame, playhead, Look { hues, glide })
 
-  expect dots_on(strokes, [:solid, :waiting]) == frame.dots.size
+  expect dots_on(strokes, [:solid, :waiting, :dash]) == frame.dots.size
   expect dots_on(strokes, [:dropped]) == frame.tally.removed
 }

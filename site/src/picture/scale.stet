@@ -50,6 +50,13 @@ pub fn figure_text(value: F64) -> Text {
   value.round_to(3 - size).without_exponent()
 }
 
+// An axis has little room, and its values are round, so large ones are abbreviated.
+pub fn tick_text(value: F64) -> Text {
+  if not 1e4 <= value.abs() < 1e15 { return figure_text(value) }
+  thousands = magnitude(value) / 3
+  "{figure_text(value / F64.from_decimal(1, thousands * 3))}{["k", "M", "B", "T"][thousands - 1]}"
+}
+
 // It has as many decimals as the figures do, unless it would then look like nothing.
 pub fn difference_text(from: F64, to: F64) -> Text {
   gap = (to - from).abs()
@@ -64,4 +71,5 @@ expect difference_text(19.9341, 19.4913) == "−0.44"
 expect difference_text(19.9341, 19.9343) == "+0.0002"
 expect Scale.covering([12.0, 54.0]).ticks() == [0.0, 10.0, 20.0, 30.0, 40.0, 50.0, 60.0]
 expect Scale.covering([-3.0, 2.0]).ticks() == [-3.0, -2.0, -1.0, 0.0, 1.0, 2.0]
+expect [2000.0, 50_000.0, -1_500_000.0].map(tick_text) == ["2,000", "50k", "-1.5M"]
 expect Scale.covering([0.0]) == Scale { low: 0.0, high: 1.0 }

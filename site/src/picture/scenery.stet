@@ -1,12 +1,12 @@
 // What's drawn around the dots: the groups' labels, the axis and the bars.
 import ../rules/comparison { FigurePair }
 import ../rules/timeline { Playhead }
-import ./wording { counted }
 import ./film { Film }
 import ./frame { Frame }
 import ./geometry { Box, mix }
-import ./scale { Scale, figure_text }
+import ./scale { Scale, figure_text, tick_text }
 import ./scene { rise, span }
+import ./wording { counted }
 
 pub data Lane { box: Box, label: Text, note: Text }
 pub data Tick { y: F64, label: Text }
@@ -44,7 +44,7 @@ pub fn scenery_of(
   lanes = lanes_of(film, frame, playhead)
   (scale, axis_opacity) = axis_at(film, playhead) else return Scenery { lanes }
   ticks =
-    scale.ticks().map(value => Tick { y: scale.y_of(value, film.plot), label: figure_text(value) })
+    scale.ticks().map(value => Tick { y: scale.y_of(value, film.plot), label: tick_text(value) })
   var bars = frame.dots.filter_map(dot => bar_of(film, dot, playhead, scale))
   for edit bar in bars {
     if not bar.figure.is_empty() { bar.was = earlier_figure(film, bar.dot, pairs, scale) }
@@ -99,7 +99,7 @@ fn note_on(film: Film, dots: [Size]) -> Text {
   match dots.filter_map(dot => film.story.dots[dot].figure) {
     [] => counted(dots.size, "dot")
     [figure] => counted(figure.count, "value")
-    else => counted(dots.size, "bar")
+    else => counted(dots.size, "average")
   }
 }
 

@@ -4,6 +4,13 @@ pub fn counted(count: Int, noun: Str) -> Text {
   "{count.with_commas()} {noun}{if count == 1 { "" } else { "s" }}"
 }
 
+// The largest type, up to `most`, in which the text fits. It's none if that would be too small to
+// read.
+pub fn size_to_fit(text: Str, width: F64, most: F64) -> F64? {
+  size = min(width / (F64(text.char_count()) * 0.56), most)
+  if size >= 8.5 { size } else { none }
+}
+
 // SVG doesn't cut text short by itself.
 pub fn shortened(text: Str, width: F64) -> Text {
   room = (width / 6.8).floor().to_int_clamped(2)

@@ -24,7 +24,7 @@ pub live stage_width = @page_width
   - if @size.0 < narrowest_with_panel { 0.0 } else { F64(side_panel) }
 
 pub live stage_height = if @is_narrow {
-  340.0
+  290.0
 } else {
   F64((@size.1 - other_heights).clamp(300, 720))
 }

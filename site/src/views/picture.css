@@ -4,12 +4,13 @@
 text { fill: #eef1fa; font-variant-numeric: tabular-nums; }
 .name, .count { font-weight: 600; }
 .note, .axis text { fill: var(--stage-muted); font-size: 12px; }
-.note.small { font-size: 9px; }
+.lane .small { font-size: 10px; }
 
 .dots path { fill: none; stroke: var(--ink); stroke-linecap: round; }
 .dots .trail { stroke-opacity: 0.25; }
 .dots .halo { stroke-opacity: 0.38; }
 .dots .dropped { stroke-opacity: 0.8; }
+.dots .dash { stroke: #eef1fa; stroke-linecap: butt; }
 .dots .dim { stroke-opacity: 0.17; }
 
 .axis line { stroke: #ffffff17; }
@@ -22,7 +23,7 @@ text { fill: #eef1fa; font-variant-numeric: tabular-nums; }
 .tray.to-come rect { fill: none; stroke-dasharray: 4 4; }
 
 .bar rect { fill: var(--ink); fill-opacity: 0.5; }
-.bar text { font-size: 15px; font-weight: 650; }
+.bar .figure { font-weight: 650; }
 
-.bar .was { font-size: 11px; font-weight: 400; fill: var(--stage-muted); }
+.bar .was { fill: var(--stage-muted); }
 .bar line { stroke: #eef1fa; stroke-opacity: 0.75; stroke-dasharray: 4 3; }

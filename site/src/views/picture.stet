@@ -5,7 +5,7 @@ import ../picture/pointing { Target, target_at }
 import ../picture/scene { fading }
 import ../picture/scenery { Bar, Lane, Scenery, scenery_of }
 import ../picture/shelf { Tray }
-import ../picture/wording { shortened }
+import ../picture/wording { shortened, size_to_fit }
 import ../state/comparing
 import ../state/following
 import ../state/player
@@ -115,19 +115,15 @@ view TrayBox(tray: Tray) {
 view LaneLabel(lane: Lane) {
   live box = lane.box
 
-  <g class="lane">
-    <text class="name" x={@box.center_x()} y={@box.bottom() + 21.0}>
-      {shortened(lane.label, @box.width)}
-    </text>
-    if @box.width >= 48.0 {
-      <text
-        class="note"
-        class.small={@box.width < 76.0}
-        x={@box.center_x()}
-        y={@box.bottom() + 37.0}
-      >
-        {lane.note}
-      </text>
+  <g class="lane" transform="translate({@box.center_x()} {@box.bottom()})">
+    if size_to_fit(lane.note, @box.width, 12.0) is some(size) {
+      <text class="name" y="21">{shortened(lane.label, @box.width)}</text>
+      <text class="note" y="37" style.font-size="{size}px">{lane.note}</text>
+    } else {
+      // With no room for the note, a label of two parts can have both lines.
+      (first, rest) = lane.label.cut_text(" · ")
+      <text class="name small" y="19">{shortened(first, @box.width * 1.2)}</text>
+      <text class="note small" y="32">{shortened(rest else "", @box.width * 1.2)}</text>
     }
   </g>
 }
@@ -137,24 +133,27 @@ view BarShape(bar: Bar) {
 
   <g class="bar ink-{showing.hues.of_dot.get(bar.dot) else 0}" opacity={bar.opacity}>
     <rect x={@box.left} y={@box.top} width={@box.width} height={@box.height} rx="3"/>
-    <text
-      class="figure"
-      x={@box.center_x()}
-      y={if bar.is_negative { @box.bottom() + 25.0 } else { @box.top - 15.0 }}
-    >
-      {bar.figure}
-    </text>
-    if bar.was is some(was) {
-      if was.y is some(y) {
-        <line x1={@box.left - 5.0} x2={@box.right() + 5.0} y1={y} y2={y}/>
-      }
-      <text
-        class="was"
-        x={@box.center_x()}
-        y={if bar.is_negative { @box.bottom() + 39.0 } else { @box.top - 32.0 }}
-      >
-        "was {was.figure}"
-      </text>
-    }
+    if not bar.figure.is_empty() { <BarFigures bar={bar}/> }
   </g>
+}
+
+// They go beyond the bar's end, which is its bottom if it's negative.
+view BarFigures(bar: Bar) {
+  live box = bar.box
+  live room = @box.width * 1.3
+
+  if size_to_fit(bar.figure, @room, 15.0) is some(size) {
+    y = if bar.is_negative { @box.bottom() + 25.0 } else { @box.top - 15.0 }
+    <text class="figure" x={@box.center_x()} y={y} style.font-size="{size}px">{bar.figure}</text>
+  }
+
+  was = bar.was else return
+
+  if was.y is some(y) {
+    <line x1={@box.left - 5.0} x2={@box.right() + 5.0} y1={y} y2={y}/>
+  }
+  if size_to_fit("was {was.figure}", @room * 1.1, 11.0) is some(size) {
+    y = if bar.is_negative { @box.bottom() + 39.0 } else { @box.top - 32.0 }
+    <text class="was" x={@box.center_x()} y={y} style.font-size="{size}px">"was {was.figure}"</text>
+  }
 }

@@ -52,3 +52,15 @@ footer {
   border-radius: 50%;
   background: var(--ink);
 }
+
+/* The caption keeps one height, or the scrubber would shift under a finger as the words changed. */
+@media (width < 700px) {
+  header { gap: 0; padding: 10px 12px 0; }
+  .caption { min-height: 4.7rem; font-size: 0.85rem; }
+  .caption h2 { font-size: 0.95rem; }
+  .caption p { font-size: inherit; }
+  .counts { width: 100%; }
+  .counts div { flex: 1; }
+  .counts dd { font-size: 1.1rem; }
+  footer { padding-inline: 12px; }
+}

@@ -33,6 +33,13 @@ fn width_of(time: Int) -> F64 {
 pub view Track() {
   live length = work.timeline.length()
 
+  // An edge that's taken away in the middle of a drag, as by Undo, is never released.
+  task end_stretch {
+    restart on work.timeline.ids()
+
+    @stretch = none
+  }
+
   // A track that's too long for the window keeps the clip that's playing in sight.
   task follow_playing {
     run while player.is_playing
