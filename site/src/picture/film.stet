@@ -22,6 +22,8 @@ pub type Film {
   pub readonly shelf: Shelf,
   pub readonly scenes: List<Scene>,
 }
+  claim @scenes.size == @story.steps.size
+  claim every step, scene in @scenes { scene.routes.size == @story.changes[step].moves.size }
 
 // The film is taller than `height` if its trays need the room.
 pub fn Film.new(story: Story, width: F64, height: F64) -> Film {
@@ -68,6 +70,11 @@ pub fn Film.has_begun(self, playhead: Playhead) -> Bool {
 
 pub fn Film.frame_at(self, playhead: Playhead) -> Frame {
   claim result.ledger.row_count == @story.row_count
+
+  // At the end of a clip, the picture is that step's result, whatever the screen and the staging.
+  claim if playhead.progress == whole and playhead.clip < @story.steps.size {
+    result.ledger == @story.stages[playhead.clip + 1].ledger
+  }
 
   if not @has_begun(playhead) { return Frame(@story.stages[0].ledger) }
   landings = @scenes[playhead.clip].routes.map(route => route.flight.end)

@@ -81,6 +81,8 @@ fn pose_in(layout: Layout, dot: Size) -> Pose {
 const travel = span(0.16, 0.88)
 
 pub fn Scene.new(story: Story, step: Size, set: Set) -> Scene {
+  claim result.routes.size == story.changes[step].moves.size
+
   change = story.changes[step]
   var scene = Scene {
     routes: List.filled_by(change.moves.size, dot => {

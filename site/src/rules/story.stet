@@ -35,6 +35,7 @@ pub type Story {
       and change.before.fates.size <= @dots.size
   }
   claim @stages[@steps.size].ledger.fates.size == @dots.size
+  claim every index, change in @changes { @stages[index + 1].ledger == change.after() }
 
 pub fn Story.new(sheet: Sheet, steps: [Step]) -> Story {
   claim result.row_count == sheet.rows.size and result.steps == steps
