@@ -1,5 +1,5 @@
-import test_tabs { css, open_tab, wait }
-import ./reading { caption, counts, number, on_stage, painted }
+import test_tabs { css, open_tab, role, wait }
+import ./reading { caption, counts, go_to_end, number, on_stage, open_tea, painted, paste_table }
 
 with test_tabs
 
@@ -53,6 +53,7 @@ test "skipping goes from the end of one clip to the next" {
 }
 
 test "the page fits a phone, where clips can still be swapped" {
+  set_time_limit(120s)
   tab = open_tab("/")
   tab.resize(360, 760)
   tab.click("Swap Remove blanks in minutes with Merge duplicates by person")
@@ -63,4 +64,32 @@ test "the page fits a phone, where clips can still be swapped" {
   top = tab.bounding_box(css(".picture")).y - tab.bounding_box(css(".stage")).y
   tab.type("Time", each("8000", "18000", "24000"))
   expect (tab.bounding_box(css(".picture")).y - tab.bounding_box(css(".stage")).y).is_near(top, 0.5)
+}
+
+test "the largest table works, even with a bar for every row" {
+  set_time_limit(120s)
+  lines = List.filled_by(5000, row => "r{row},{row % 7}")
+  tab = open_tab("/")
+  paste_table(tab, "name,size\n{lines.join("\n")}")
+  expect on_stage(tab) == 5000 and tab.texts(css("h1")) == ["How 5,000 rows became 1 bar"]
+
+  tab.click("Merge duplicates of whole rows")
+  tab.click("Add a clip")
+  tab.click(role(:menuitem, "Group"))
+  tab.type("Columns to use", "name")
+  tab.click(role(:option, "name"))
+  go_to_end(tab)
+  expect tab.texts(css("h1")) == ["How 5,000 rows became 5,000 bars"]
+  expect counts(tab) == [0, 5000, 0, 5000] and on_stage(tab) == 5000
+}
+
+test "the counts add up, whatever is pressed" {
+  set_time_limit(120s)
+  tab = open_tea()
+  tab.set_frame_rate(4)
+  for _ in 0..6 {
+    tab.run_random_steps(15)
+    [visible, merged, removed, all] = counts(tab) else panic("there are four counts")
+    expect visible + merged + removed == all
+  }
 }

@@ -47,6 +47,6 @@ pub fn open_tea() -> BrowserTab {
 
 pub fn paste_table(tab: BrowserTab, text: Str) {
   tab.click(role(:button, "Paste a table"))
-  tab.type("Table", text)
+  tab.paste("Table", text)
   tab.click("Use this table")
 }
