@@ -47,3 +47,7 @@ test "any text is either refused or read into rows of one width" (text: Text) {
   sheet = Sheet.read(text) catch _ { return }
   expect sheet.rows.all(cells => cells.size == sheet.columns.size)
 }
+
+test "a blank beside a quoted cell keeps its column" {
+  expect labels("a\tb\tc\n1\t\t\"x\"\n\"y\"\t\t2") == ["1|(blank)|x", "y|(blank)|2"]
+}

@@ -84,11 +84,13 @@ pub fn Condition.matches(self, cell: Cell) -> Bool {
   :filled(text, number) = cell else return false
   if not @is_complete() { return false }
   if number is some(left) and read_number(@value.trim()) is some(right) {
+    // A long id has more digits than a number keeps, so it has to be spelled the same too.
+    is_same = left == right and (left.abs() < 1e15 or text == @value.trim())
     return match @comparison {
       :above => left > right
       :below => left < right
-      :equal => left == right
-      :unequal => left != right
+      :equal => is_same
+      :unequal => not is_same
     }
   }
 

@@ -23,3 +23,10 @@ test "a condition that's half written matches nothing" {
 expect Step.remove_blanks(["tea", "score"]).title() == "Remove blanks in tea or score"
 expect Step.merge_duplicates([]).title() == "Merge duplicates of whole rows"
 expect Step.group(["tea", "cup"]).title() == "Group by tea and cup"
+
+test "long ids that differ in their last digit aren't the same" {
+  condition = Condition { column: "id", comparison: :equal, value: "12345678901234567890" }
+  cells: List<Cell> =
+    ["12345678901234567890", "12345678901234567891"].map(id => :filled(id, read_number(id)))
+  expect cells.map(cell => condition.matches(cell)) == [true, false]
+}

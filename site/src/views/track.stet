@@ -99,6 +99,7 @@ view ClipCard(clip: Clip) {
       aria-current={@is_current}
       on.click={editing.choose(@index)}
       on.keydown.enter={editing.choose(@index)}
+      on.keydown.space.prevent={editing.choose(@index)}
     >
       <strong><KindIcon kind={clip.step.kind()}/>{clip.step.kind().verb}</strong>
       <span>{clip.step.detail()}</span>

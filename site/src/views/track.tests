@@ -68,3 +68,9 @@ test "the needle is at the end of a clip that's clicked" {
   clip = tab.bounding_box(css(".clip.current"))
   expect (tab.bounding_box(css(".needle")).x + 1.0).is_near(clip.x + clip.width, 1.0)
 }
+
+test "a clip can be chosen from the keyboard" {
+  tab = open_tab("/")
+  tab.press_in("Group by travel", each("enter", "space"))
+  expect tab.value("Time") == "15000" and tab.is_visible("Play")
+}
