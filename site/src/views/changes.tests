@@ -49,3 +49,17 @@ test "a comparison outlasts retiming, and ends when a clip is deleted" {
   tab.click(role(:tab, "Result"))
   expect tab.count(css(".changes")) == 0 and painted(tab, "dim") == 0
 }
+
+test "each kind of change says what it was and what it is, and lights just its own rows" {
+  tab = open_tab("/")
+  tab.click(first_swap)
+  expect tab.texts(css(".shifts button > span")) == [
+    "Counted → Removed by “Remove blanks in minutes”",
+    "Removed by “Remove rows where minutes is above 120” → Removed by “Remove blanks in minutes”",
+  ]
+
+  // The second kind are the late answers of 999, which are now lost with their blank first copies.
+  tab.click(css(".shifts li:last-child button"))
+  expect tab.texts(css(".rows tbody tr > :nth-child(5)")) == List.filled(6, "999")
+  expect on_stage(tab) - painted(tab, "dim") == 6
+}
