@@ -35,7 +35,7 @@ fn columns_now() -> List<Column> {
     columns.push(data_table.column("{position}", name, numeric: is_numeric, has_data: false))
   }
 
-  columns.push(data_table.column("now", "At the playhead", width: 300, has_data: false))
+  columns.push(data_table.column("now", "At the playhead", width: 420, has_data: false))
   columns.push(data_table.column("outcome", "In the end"))
   if comparing.difference is not none {
     columns.push(data_table.column("before", "Before the swap"))
