@@ -1,5 +1,5 @@
 // What differs between two orders of the same steps.
-import ./dot { Figure }
+import ./dot { Figure, Identity }
 import ./journey { Outcome, outcomes }
 import ./story { Story }
 
@@ -35,7 +35,7 @@ pub data FigurePair { label: Text, before: Figure?, after: Figure? }
 pub fn FigurePair.has_changed(self) -> Bool { @before?.value != @after?.value }
 
 pub fn pair_figures(before: Story, after: Story) -> List<FigurePair> {
-  var pairs = Map<List<Text>, FigurePair>()
+  var pairs = Map<Identity, FigurePair>()
   for (_, figure) in after.figures_at(after.ending()) {
     pairs[figure.identity()] = FigurePair { label: figure.label, before: none, after: figure }
   }

@@ -1,6 +1,6 @@
 // A dot is one of the table's rows, or an average that a step has made.
 import ./cell { Cell }
-import ./grouping { Group }
+import ./grouping { Group, GroupKey }
 
 const significant_digits = 12
 
@@ -9,15 +9,19 @@ pub data Figure {
   column: Text,
   position: Size,
   label: Text,
-  group_key: List<Text>,
+  group_key: GroupKey,
   value: F64,
   count: Size,
   // It's 1 for an average of rows, 2 for an average of those, and so on.
   depth: Size,
 }
 
+// Which dot this is, in terms that hold in any order of the steps. Names are only for people to
+// read, and nothing is looked up or compared by one.
+pub type Identity = row(Size) | average(group: GroupKey, column: Text, depth: Size)
+
 // Figures from two orders of the steps are the same bar if they have the same identity.
-pub fn Figure.identity(self) -> List<Text> { @group_key + [@column] }
+pub fn Figure.identity(self) -> Identity { :average(@group_key, @column, @depth) }
 
 pub data Dot { name: Text, cells: List<Cell>, figure: Figure? = none }
 

@@ -1,9 +1,11 @@
 // How the dots on show are divided into groups.
 import ./cell { Cell }
 
-// `key` tells a group from any other, however its label reads, and is the same in any order of
-// steps.
-pub data Group { key: List<Text>, label: Text, dots: List<Size> }
+// This tells a group from any other, however its label reads, and is the same in any order of
+// steps. `cells` has the key of the group's cell in each of the columns.
+pub data GroupKey { columns: List<Text> = [], cells: List<Text> = [] }
+
+pub data Group { key: GroupKey, label: Text, dots: List<Size> }
 
 // A group's dots are in ascending order.
 pub fn Group.has(self, dot: Size) -> Bool {
@@ -11,7 +13,7 @@ pub fn Group.has(self, dot: Size) -> Bool {
 }
 
 pub fn one_group(take dots: List<Size>) -> List<Group> {
-  [Group { key: [], label: "all rows", dots }]
+  [Group { key: GroupKey {}, label: "all rows", dots }]
 }
 
 // Numbers come first, by size, then words, and then the dots that have no value.
@@ -22,7 +24,7 @@ pub fn groups_by(columns: [Text], dots: [Size], cells_of: fn(Size) -> List<Cell>
   heaps.map(heap => {
     cells = cells_of(heap[0])
     Group {
-      key: columns.list() + cells.map(cell => cell.key()),
+      key: GroupKey { columns: columns.list(), cells: cells.map(cell => cell.key()) },
       label: cells.map(cell => cell.label()).join(" · "),
       dots: heap,
     }

@@ -101,9 +101,8 @@ pub fn whereabouts(story: Story, ledger: Ledger, row: Size) -> Text {
   }
 }
 
-// The rows that go into the average that has this name.
-pub fn rows_in_average(story: Story, name: Str) -> List<Size> {
-  average = story.dots.find_last_where(dot => dot.name == name) else return []
+// The rows that go into an average, as the step that makes it ends.
+pub fn rows_in_average(story: Story, average: Size) -> List<Size> {
   first = story.stages.first_where(stage => average < stage.ledger.fates.size) else return []
   story.stages[0].ledger.visible_dots().filter(row => first.ledger.fates[row] == :merged(average))
 }

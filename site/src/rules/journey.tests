@@ -32,6 +32,13 @@ test "every outcome names a dot or a step" {
 
 test "an average holds its duplicates too" {
   story = tell([blanks, duplicates, by_tea, average])
-  expect rows_in_average(story, "Average score for green") == [0, 3, 4, 6]
-  expect rows_in_average(story, "Average score for white").is_empty()
+  expect story.dots[8].name == "Average score for green"
+  expect rows_in_average(story, 8) == [0, 3, 4, 6]
+}
+
+test "an average is found again in another order of the steps, if it's there at all" {
+  green = tell([blanks, by_tea, average]).identity_of(8)
+  expect tell([by_tea, blanks, average]).dot_with(green) == 8
+  expect tell([blanks, average, by_tea]).dot_with(green) is none
+  expect tell([by_tea, average, average]).dot_with(green) == 8
 }

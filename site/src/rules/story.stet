@@ -1,6 +1,6 @@
 // What a list of steps does to a table. Nothing here knows how long a clip lasts.
 import ./cell { Cell }
-import ./dot { Dot, Figure, average_of, row_name }
+import ./dot { Dot, Figure, Identity, average_of, row_name }
 import ./grouping { Group, groups_by, one_group }
 import ./ledger { Change, Ledger, Move }
 import ./moves { mergers, poolings, removals }
@@ -52,6 +52,23 @@ pub fn Story.new(sheet: Sheet, steps: [Step]) -> Story {
 }
 
 pub fn Story.ending(self) -> read Stage { @stages[@steps.size] }
+
+pub fn Story.identity_of(self, dot: Size) -> Identity {
+  @dots[dot].figure?.identity() else :row(dot)
+}
+
+pub fn Story.dot_with(self, identity: Identity) -> Size? {
+  claim if result is some(dot) { dot < @dots.size and @identity_of(dot) == identity }
+  claim if result is none {
+    every dot in 0..@dots.size { @identity_of(dot) != identity }
+  }
+
+  for dot in reverse 0..@dots.size {
+    if @identity_of(dot) == identity { return dot }
+  }
+
+  none
+}
 
 // The averages that are on show at a stage, in the order of their groups.
 pub fn Story.figures_at(self, stage: Stage) -> List<(Size, Figure)> {

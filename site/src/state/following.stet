@@ -15,7 +15,10 @@ pub fn follow(chosen: Size?) { @wanted = chosen }
 
 // A row is followed, and an average has its rows lit.
 pub fn pick(dot: Size) {
-  if dot >= work.story.row_count { return spotlight.toggle(:average(work.story.dots[dot].name)) }
+  if dot >= work.story.row_count {
+    return spotlight.toggle(:average(work.story.identity_of(dot)))
+  }
+
   @wanted = dot
   panel.open(:row)
 }

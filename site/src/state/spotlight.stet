@@ -1,10 +1,11 @@
 // The rows that are picked out on the stage, while the others are dimmed.
 import ../picture/wording { counted }
+import ../rules/dot { Identity }
 import ../rules/journey { rows_in_average }
 import ./comparing
 import ./work
 
-pub type Subject = changes | shift(from: Text, to: Text) | average(name: Text)
+pub type Subject = changes | shift(from: Text, to: Text) | average(Identity)
 
 pub var subject: Subject? = none
 
@@ -13,13 +14,15 @@ pub live rows = @subject.map(it => rows_of(it)) else []
 pub live is_lit = if @rows.is_empty() { List<Bool>() } else { flags_for(@rows) }
 
 pub live description = match @subject {
-  some(:average(name)) => "{counted(@rows.size, "row")} in {name}"
+  some(:average(identity)) if work.story.dot_with(identity) is some(dot) =>
+    "{counted(@rows.size, "row")} in {work.story.dots[dot].name}"
   else => "{counted(@rows.size, "row")} that the swap changed"
 }
 
 fn rows_of(wanted: Subject) -> List<Size> {
   match wanted {
-    :average(name) => rows_in_average(work.story, name)
+    :average(identity) =>
+      work.story.dot_with(identity).map(dot => rows_in_average(work.story, dot)) else []
     :changes => comparing.difference?.rows else []
     :shift(from, to) =>
       comparing.difference?.shifts.first_where(it => it.from == from and it.to == to)?.rows else []

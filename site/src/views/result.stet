@@ -66,7 +66,7 @@ view Figures() {
         "group" => <button
           class="link"
           aria-label="Light the rows in {row.name}"
-          on.click={spotlight.toggle(:average(row.name))}
+          on.click={spotlight.toggle(:average(work.story.identity_of(row.id)))}
         >
           {row.group}
         </button>

@@ -1,5 +1,5 @@
 import test_tabs { css, role }
-import ../reading { figures, go_to_end, on_stage, open_tea, painted }
+import ../reading { figures, go_to_end, on_stage, open_tea, painted, paste_table }
 
 with test_tabs
 
@@ -34,4 +34,13 @@ test "with no average there are no figures, and the page says how to get some" {
   go_to_end(tab)
   expect figures(tab).is_empty() and on_stage(tab) == 8
   expect tab.has_text(css(".result"), "No bars are left at the end.")
+}
+
+test "bars whose groups read alike each light their own rows" {
+  tab = open_tea()
+  paste_table(tab, "g,v\n(blank),1\n,3\n(blank),5\n,9")
+  tab.click(css(".figures tbody tr:first-child button"))
+  expect tab.texts(css(".rows tbody tr > :first-child")) == ["1", "3"]
+  tab.click(css(".figures tbody tr:last-child button"))
+  expect tab.texts(css(".rows tbody tr > :first-child")) == ["2", "4"]
 }
