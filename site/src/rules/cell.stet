@@ -17,6 +17,8 @@ pub fn Cell.label(self) -> Text {
   match self {
     :blank => "(blank)"
     :mixed => "(mixed)"
+    // A pivot table writes "(blank)" out, and that's a word like any other.
+    :filled(text, _) if text == "(blank)" or text == "(mixed)" => "“{text}”"
     :filled(text, _) => text
   }
 }

@@ -27,6 +27,13 @@ pub data Dot { name: Text, cells: List<Cell>, figure: Figure? = none }
 
 pub fn row_name(row: Size) -> Text { "Row {(row + 1).with_commas()}" }
 
+pub proof fn rows_are_named_apart(one: Size, other: Size) {
+  claim if row_name(one) == row_name(other) { one == other }
+
+  decimal_without_commas(one + 1)
+  decimal_without_commas(other + 1)
+}
+
 // Every one of the members has a number at `position`, which is the place of `column`.
 pub fn average_of(members: [Dot], group: Group, column: Str, position: Size) -> Dot {
   require not members.is_empty()

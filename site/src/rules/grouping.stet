@@ -1,5 +1,6 @@
 // How the dots on show are divided into groups.
 import ./cell { Cell }
+import ./names { distinct_names }
 
 // This tells a group from any other, however its label reads, and is the same in any order of
 // steps. `cells` has the key of the group's cell in each of the columns.
@@ -21,12 +22,14 @@ pub fn groups_by(columns: [Text], dots: [Size], cells_of: fn(Size) -> List<Cell>
   if columns.is_empty() { return one_group(dots.list()) }
   var heaps = dots.group_by(dot => cells_of(dot).map(cell => cell.key())).values()
   heaps.sort_by(heap => cells_of(heap[0]).map(rank))
-  heaps.map(heap => {
-    cells = cells_of(heap[0])
+  labels =
+    distinct_names(heaps.map(heap => cells_of(heap[0]).map(cell => cell.label()).join(" · ")))
+  List.filled_by(heaps.size, index => {
+    cells = cells_of(heaps[index][0]).map(cell => cell.key())
     Group {
-      key: GroupKey { columns: columns.list(), cells: cells.map(cell => cell.key()) },
-      label: cells.map(cell => cell.label()).join(" · "),
-      dots: heap,
+      key: GroupKey { columns: columns.list(), cells },
+      label: labels[index],
+      dots: heaps[index],
     }
   })
 }

@@ -2,6 +2,7 @@
 import csv
 import unicode
 import ./cell { Cell, Notation, read_number }
+import ./names { distinct_names }
 
 pub const max_rows = 5000
 pub const max_columns = 60
@@ -54,7 +55,7 @@ pub fn Sheet.read(text: Str) -> Sheet fails Unreadable {
   })
 
   rows = List.filled_by(body.size, row => columns.map(cells => cells[row]))
-  Sheet { columns: distinct_names(names), rows }
+  Sheet { columns: column_names(names), rows }
 }
 
 fn read_lines(text: Str, separator: csv.Separator) -> List<List<Text>> {
@@ -105,25 +106,11 @@ fn count_numbers(texts: [Text], notation: Notation) -> Int {
 }
 
 // Steps refer to columns by name, so every column needs one of its own.
-fn distinct_names(written: [Text]) -> List<Text> {
-  var names = List<Text>()
-  for index, text in written {
-    base: Text = if unicode.trim(text).is_empty() {
-      "column {index + 1}"
-    } else {
-      unicode.trim(text)
-    }
-
-    var name = copy base, attempt = 1
-    while names.has(name) {
-      attempt += 1
-      name = "{base} {attempt}"
-    }
-
-    names.push(name)
-  }
-
-  names
+fn column_names(written: [Text]) -> List<Text> {
+  distinct_names(List.filled_by(written.size, index => {
+    name: Text = unicode.trim(written[index])
+    if name.is_empty() { "column {index + 1}" } else { name }
+  }))
 }
 
 pub fn Sheet.position_of(self, column: Str) -> Size {

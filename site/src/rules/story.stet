@@ -1,9 +1,10 @@
 // What a list of steps does to a table. Nothing here knows how long a clip lasts.
 import ./cell { Cell }
-import ./dot { Dot, Figure, Identity, average_of, row_name }
+import ./dot { Dot, Figure, Identity, average_of, row_name, rows_are_named_apart }
 import ./grouping { Group, groups_by, one_group }
 import ./ledger { Change, Ledger, Move }
 import ./moves { mergers, poolings, removals }
+import ./names { are_distinct, distinct_names }
 import ./sheet { Sheet }
 import ./step { Step }
 
@@ -36,11 +37,19 @@ pub type Story {
   }
   claim @stages[@steps.size].ledger.fates.size == @dots.size
   claim every index, change in @changes { @stages[index + 1].ledger == change.after() }
+  // Every dot has a name of its own.
+  claim are_distinct(@dots.map(dot => dot.name))
 
 pub fn Story.new(sheet: Sheet, steps: [Step]) -> Story {
   claim result.row_count == sheet.rows.size and result.steps == steps
 
   dots = List.filled_by(sheet.rows.size, row => Dot { name: row_name(row), cells: sheet.rows[row] })
+  prove every later in 0..dots.size {
+    every earlier in 0..later { dots[earlier].name != dots[later].name }
+  } by {
+    rows_are_named_apart(earlier, later)
+  }
+
   ledger = Ledger(dots.size)
   first = Stage { ledger, groups: one_group(ledger.visible_dots()) }
   var story = Story { row_count: dots.size, dots, steps: [], changes: [], stages: [first] }
@@ -96,10 +105,16 @@ fn Story.perform(edit self, step: Step, positions: [Size]) {
     Group { ..group, dots: group.dots.filter(dot => ledger.fates[dot] == :visible) }
   })
 
-  @dots.extend(averages)
+  @dots.extend(named_apart(averages, @dots))
   @steps.push(step)
   @changes.push(change)
   @stages.push(Stage { ledger, groups: remaining })
+}
+
+fn named_apart(averages: [Dot], others: [Dot]) -> List<Dot> {
+  if averages.is_empty() { return [] }
+  names = distinct_names(averages.map(dot => dot.name), taken: others.map(dot => dot.name))
+  List.filled_by(averages.size, index => Dot { ..averages[index], name: names[index] })
 }
 
 data Plan { moves: List<Move>, groups: List<Group>, averages: List<Dot> = [] }

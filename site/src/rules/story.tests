@@ -53,3 +53,17 @@ test "no two dots have the same name, however often they're averaged" {
   names = tell([by_tea, average, average, average]).dots.map(dot => dot.name)
   expect Set.of(names).size == names.size
 }
+
+fn average_names(table: Str, steps: [Step]) -> List<Text> {
+  story = Story(Sheet.read(table), steps)
+  story.dots[story.row_count..].map(dot => dot.name)
+}
+
+test "averages that would read alike are told apart" {
+  expect average_names("g,v\n(blank),1\n,3\n(blank),5\n,9", [:group(["g"]), :average("v")])
+    == ["Average v for “(blank)”", "Average v for (blank)"]
+  expect average_names("g,h,v\na · b,c,1\na,b · c,3", [:group(["g", "h"]), :average("v")])
+    == ["Average v for a · b · c", "Average v for a · b · c 2"]
+  expect average_names("of averages\n1", [:average("of averages"), :average("of averages")])
+    == ["Average of averages for all rows", "Average of averages for all rows 2"]
+}
