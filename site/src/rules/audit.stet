@@ -16,8 +16,8 @@ pub fn audit_file(sheet: Sheet, outcomes: [Outcome], before: [Outcome]) -> Text 
       writer.write_cell(if cell is :filled(text, _) { text } else { "" })
     }
 
-    writer.write_cell(outcomes[row].words())
-    if before.get(row) is some(earlier) { writer.write_cell(earlier.words()) }
+    writer.write_cell(outcomes[row].words)
+    if before.get(row) is some(earlier) { writer.write_cell(earlier.words) }
     writer.end_row()
   }
 

@@ -5,14 +5,14 @@ import ./story { Story }
 
 pub fn changed_rows(before: [Outcome], after: [Outcome]) -> List<Size> {
   require before.size == after.size
-  claim every row in result { row < after.size and before[row] != after[row] }
+  claim every row in result { row < after.size and before[row].end != after[row].end }
   claim every row in 0..after.size {
-    if before[row] != after[row] { result.has(row) }
+    if before[row].end != after[row].end { result.has(row) }
   }
 
   var rows = List<Size>()
   for row, outcome in after {
-    if before[row] != outcome { rows.push(row) }
+    if before[row].end != outcome.end { rows.push(row) }
   }
 
   rows
@@ -62,6 +62,6 @@ pub fn Difference.between(before: Story, after: Story) -> Difference {
     rows: changed_rows(earlier, later),
     shifts: shifts(earlier, later),
     figures: pair_figures(before, after),
-    before: earlier,
+    before: List.filled_by(earlier.size, row => earlier[row].told_from(later[row])),
   }
 }

@@ -1,3 +1,5 @@
+import ./sheet { Sheet }
+import ./step { Step }
 import ./tasting { above_six, average, blanks, by_tea, duplicates, tell }
 
 fn values(pairs: [FigurePair]) -> List<(Text, F64?, F64?)> {
@@ -24,4 +26,40 @@ test "a bar that has gone is still listed" {
   before = tell([duplicates, by_tea, above_six, average])
   after = tell([duplicates, by_tea, average, above_six])
   expect values(pair_figures(before, after)) == [("black", 3.0, 6.0), ("green", 5.0, none)]
+}
+
+// What happens when the clip at `first` is swapped with the next.
+fn swapping(table: Str, steps: [Step], first: Size) -> Difference {
+  var swapped = steps.list()
+  swapped.swap(first, first + 1)
+  Difference.between(Story(Sheet.read(table), steps), Story(Sheet.read(table), swapped))
+}
+
+const habits = "smokes,drinks,v\nyes,yes,1\nyes,no,3\nno,no,8"
+
+test "a row has changed if it's in another bar, even one that has the same name" {
+  difference = swapping(habits, [:group(["smokes"]), :group(["drinks"]), :average("v")], 0)
+  expect values(difference.figures)
+    == [("no", none, 8.0), ("yes", none, 2.0), ("no", 5.5, none), ("yes", 1.0, none)]
+  expect difference.rows == [0, 1, 2]
+  expect difference.before.map(it => it.words) == [
+    "Counted in Average v for yes (v, by drinks)",
+    "Counted in Average v for no",
+    "Counted in Average v for no (v, by drinks)",
+  ]
+}
+
+test "a row has changed if it's in another group, even one that has the same name" {
+  difference = swapping(habits, [:group(["smokes"]), :group(["drinks"])], 0)
+  expect difference.rows == [0, 1, 2]
+  expect difference.before[0].words == "Visible, in yes (by drinks)"
+}
+
+test "a row has changed if another step removes it, even one that has the same title" {
+  steps: List<Step> = [:remove_blanks(["a", "b"]), :remove_blanks(["a or b"])]
+  expect swapping("a,b,a or b\n,,\n1,1,1", steps, 0).rows == [0]
+}
+
+test "swapping two clips that are alike changes no row" {
+  expect swapping("a,b\n,1\n1,1", [:remove_blanks(["a"]), :remove_blanks(["a"])], 0).rows.is_empty()
 }

@@ -1,5 +1,8 @@
 // What happens to one row, step by step, and how it ends up.
+import ./dot { Identity }
+import ./grouping { GroupKey }
 import ./ledger { Ledger }
+import ./step { Step }
 import ./story { Story }
 
 pub type Event = passed | grouped(label: Text) | merged(into: Size) | averaged(into: Size) | removed
@@ -42,13 +45,16 @@ pub fn Leg.words(self, story: Story, row: Size) -> Text {
   }
 }
 
-// This names things, and doesn't number them, so it can be compared between two orders of steps.
-pub type Outcome =
-  | shown(group: Text)
-  | counted(average: Text)
+// Where a row ends, in terms that can be compared between two orders of the steps.
+pub type End =
+  | shown(group: GroupKey)
+  | counted(average: Identity)
   // Its own values aren't used. It ends in `host`, which is `original` or has taken that in.
-  | duplicate(original: Text, host: Text)
-  | removed(step: Text)
+  | duplicate(original: Identity, host: Identity)
+  | removed(step: Step)
+
+// Two ends may be different and still read alike, so the words are never compared.
+pub data Outcome { end: End, words: Text }
 
 pub fn outcomes(story: Story) -> List<Outcome> {
   claim result.size == story.row_count
@@ -58,38 +64,64 @@ pub fn outcomes(story: Story) -> List<Outcome> {
 
 fn outcome_of(story: Story, row: Size) -> Outcome {
   match story.ending().ledger.fates[row] {
-    :visible => :shown(story.ending().group_of(row).label)
-    :removed(step) => :removed(story.steps[step].title())
+    :visible => {
+      group = story.ending().group_of(row)
+      Outcome { end: :shown(group.key), words: "Visible, in {group.label}" }
+    }
+    :removed(step) => Outcome {
+      end: :removed(story.steps[step]),
+      words: removed_by(story.steps[step]),
+    }
     :merged(host) => {
-      for leg in journey_of(story, row) {
-        if leg.event is :merged(original) {
-          return :duplicate(story.dots[original].name, story.dots[host].name)
-        }
-      }
+      name = story.dots[host].name
+      original = original_of(story, row)
+        else return Outcome { end: :counted(story.identity_of(host)), words: "Counted in {name}" }
 
-      :counted(story.dots[host].name)
+      first = "Merged into {story.dots[original].name}"
+      Outcome {
+        end: :duplicate(story.identity_of(original), story.identity_of(host)),
+        words: if original == host { first } else { "{first}, in {name}" },
+      }
     }
   }
 }
 
-pub fn Outcome.words(self) -> Text {
-  match self {
-    :shown(group) => "Visible, in {group}"
-    :counted(average) => "Counted in {average}"
-    :duplicate(original, host) if original == host => "Merged into {original}"
-    :duplicate(original, host) => "Merged into {original}, in {host}"
-    :removed(step) => "Removed by “{step}”"
+// The first dot that took the row in as a duplicate.
+fn original_of(story: Story, row: Size) -> Size? {
+  for step, change in story.changes {
+    if story.steps[step] is :merge_duplicates(_)
+        and change.before.host_of(row) is some(carrier)
+        and change.moves[carrier] is :join(original) {
+      return original
+    }
   }
+
+  none
 }
 
-// The same without the name of the dot, so that rows can be gathered under it.
+fn removed_by(step: Step) -> Text { "Removed by “{step.title()}”" }
+
+// The words without the name of the dot, so that rows can be gathered under them.
 pub fn Outcome.heading(self) -> Text {
-  match self {
+  match @end {
     :shown(_) => "Visible"
     :counted(_) => "Counted"
     :duplicate(_, _) => "Merged as a duplicate"
-    :removed(_) => @words()
+    :removed(_) => @words
   }
+}
+
+// The same outcome, saying which group or bar is meant if it would read like a different one.
+pub fn Outcome.told_from(self, other: Outcome) -> Outcome {
+  if @words != other.words or @end == other.end { return self }
+  which = match @end {
+    :shown(group) => Step.group(group.columns).detail()
+    :counted(:average(group, column, _)) | :duplicate(_, :average(group, column, _)) =>
+      "{column}, {Step.group(group.columns).detail()}"
+    else => return self
+  }
+
+  Outcome { ..self, words: "{@words} ({which})" }
 }
 
 // Where a row is in one ledger, in words.
@@ -97,7 +129,7 @@ pub fn whereabouts(story: Story, ledger: Ledger, row: Size) -> Text {
   match ledger.fates[row] {
     :visible => "Visible"
     :merged(host) => "Merged into {story.dots[host].name}"
-    :removed(step) => Outcome.removed(story.steps[step].title()).words()
+    :removed(step) => removed_by(story.steps[step])
   }
 }
 

@@ -19,14 +19,14 @@ test "a journey ends at the step that removes the row" {
 }
 
 test "every outcome names a dot or a step" {
-  expect outcomes(tell([blanks, duplicates, by_tea, average]))[..5].map(it => it.words()) == [
+  expect outcomes(tell([blanks, duplicates, by_tea, average]))[..5].map(it => it.words) == [
     "Counted in Average score for green",
     "Removed by “Remove blanks in score”",
     "Counted in Average score for black",
     "Counted in Average score for green",
     "Merged into Row 1, in Average score for green",
   ]
-  expect outcomes(tell([duplicates, by_tea]))[2..4].map(it => it.words())
+  expect outcomes(tell([duplicates, by_tea]))[2..4].map(it => it.words)
     == ["Visible, in black", "Merged into Row 2"]
 }
 

@@ -1,5 +1,5 @@
 import test_tabs { css, open_tab, role }
-import ../reading { bars, go_to_end, on_stage, painted }
+import ../reading { bars, go_to_end, on_stage, open_tea, painted, paste_table }
 
 with test_tabs
 
@@ -62,4 +62,19 @@ test "each kind of change says what it was and what it is, and lights just its o
   tab.click(css(".shifts li:last-child button"))
   expect tab.texts(css(".rows tbody tr > :nth-child(5)")) == List.filled(6, "999")
   expect on_stage(tab) - painted(tab, "dim") == 6
+}
+
+test "rows that move to another bar of the same name are listed" {
+  tab = open_tea()
+  paste_table(tab, "smokes,drinks,v\nyes,yes,1\nyes,no,3\nno,no,8")
+  tab.click("Group by smokes")
+  tab.click("Add a clip")
+  tab.click(role(:menuitem, "Group"))
+  tab.press_in("Columns to use", "backspace")
+  tab.type("Columns to use", "drinks")
+  tab.click(role(:option, "drinks"))
+  tab.click("Swap Group by smokes with Group by drinks")
+  expect tab.is_visible("3 rows and 4 figures changed")
+  expect tab.texts(css(".rows tbody tr:first-child > *"))[5..]
+    == ["Counted in Average v for yes", "Counted in Average v for yes (v, by drinks)"]
 }

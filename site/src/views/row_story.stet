@@ -85,6 +85,6 @@ view Legs(row: Size) {
     }
   </ol>
   if comparing.difference is some(difference) and difference.rows.has(row) {
-    <p class="earlier">"Before the swap: {difference.before[row].words()}"</p>
+    <p class="earlier">"Before the swap: {difference.before[row].words}"</p>
   }
 }

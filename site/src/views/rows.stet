@@ -23,8 +23,8 @@ fn record_for(row: Size) -> Record {
     number: row + 1,
     cells: work.sheet.rows[row].map(cell => cell.label()).join(" "),
     fate: work.outcomes[row].heading(),
-    outcome: work.outcomes[row].words(),
-    before: comparing.difference?.before.get(row)?.words() else "",
+    outcome: work.outcomes[row].words,
+    before: comparing.difference?.before.get(row)?.words else "",
   }
 }
 
