@@ -27,6 +27,8 @@ pub type Film {
 
 // The film is taller than `height` if its trays need the room.
 pub fn Film.new(story: Story, width: F64, height: F64) -> Film {
+  claim identical(result.story, story)
+
   (floor, shelf_box) = divide(width, height, removals_of(story).size)
   layouts = layouts_of(story, floor)
   shelf = Shelf(story, shelf_box)
@@ -74,6 +76,20 @@ pub fn Film.frame_at(self, playhead: Playhead) -> Frame {
   // At the end of a clip, the picture is that step's result, whatever the screen and the staging.
   claim if playhead.progress == whole and playhead.clip < @story.steps.size {
     result.ledger == @story.stages[playhead.clip + 1].ledger
+  }
+
+  // Before that, a row is where the step puts it if its dot has landed, and otherwise where it was.
+  claim if playhead != Playhead {} and playhead.clip < @story.steps.size {
+    before = @story.changes[playhead.clip].before
+    after = @story.stages[playhead.clip + 1].ledger
+    result.ledger.steps_begun == playhead.clip + 1
+      and result.ledger.fates.size == after.fates.size
+      and every dot, fate in result.ledger.fates {
+        landing = @scenes[playhead.clip].routes[before.carrier_of(dot)].flight.end
+        fate == if playhead.progress >= landing { after.fates[dot] } else { before.fates[dot] }
+      }
+  } else {
+    result.ledger == @story.stages[0].ledger
   }
 
   if not @has_begun(playhead) { return Frame(@story.stages[0].ledger) }

@@ -48,7 +48,7 @@ pub fn Frame.during(change: Change, landings: [Progress], progress: Progress) ->
   claim result.ledger.row_count == change.before.row_count
 
   // However a step is staged, it ends in the same result.
-  claim if progress == whole { result.ledger == change.after() }
+  claim if progress == whole { change.ends_in(result.ledger) }
 
   Frame(change.partway(landings.map(landing => progress >= landing)))
 }

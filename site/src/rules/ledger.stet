@@ -95,15 +95,20 @@ pub fn Ledger.tally(self) -> Tally {
 // What a step does with one dot, and so with all the rows that are in it.
 pub type Move = stay | leave | join(Size)
 
-// A dot may only join one that's on show and stays there. Any moves past the end of the ledger are
-// those of new dots.
+// Only a dot that's on show can move, and it may only join one that's on show and stays there. Any
+// moves past the end of the ledger are those of new dots.
 pub fn are_sound(moves: [Move], ledger: Ledger) -> Bool {
-  moves.size >= ledger.fates.size and moves.all(move => match move {
-    :join(into) => into < moves.size
-      and moves[into] == :stay
-      and (into >= ledger.fates.size or ledger.fates[into] == :visible)
-    else => true
-  })
+  moves.size >= ledger.fates.size and every dot, move in moves {
+    is_on_show = dot < ledger.fates.size and ledger.fates[dot] == :visible
+    match move {
+      :stay => true
+      :leave => is_on_show
+      :join(into) => is_on_show
+        and into < moves.size
+        and moves[into] == :stay
+        and (into >= ledger.fates.size or ledger.fates[into] == :visible)
+    }
+  }
 }
 
 // One step's moves, and the ledger as that step begins.
@@ -111,12 +116,42 @@ pub type Change { pub readonly before: Ledger, pub readonly moves: List<Move> }
   claim @before.steps_begun > 0
   claim @moves.size == @before.fates.size and are_sound(@moves, @before)
 
+// As a step begins, every dot is where the last step left it, and any new ones are on show.
+pub spec fn Change.starts_from(self, ledger: Ledger) -> Bool {
+  @before.row_count == ledger.row_count
+    and @before.steps_begun == ledger.steps_begun + 1
+    and @before.fates.size >= ledger.fates.size
+    and every dot, fate in @before.fates {
+      if dot < ledger.fates.size {
+        fate == ledger.fates[dot]
+      } else {
+        fate == :visible and @moves[dot] == :stay
+      }
+    }
+}
+
+// The dot whose move this one goes along with.
+pub spec fn Ledger.carrier_of(self, dot: Int) -> Int {
+  if @fates[dot] is :merged(into) { into } else { dot }
+}
+
+// As a step ends, every row has gone where its dot was sent.
+pub spec fn Change.ends_in(self, ledger: Ledger) -> Bool {
+  ledger.row_count == @before.row_count
+    and ledger.steps_begun == @before.steps_begun
+    and ledger.fates.size == @before.fates.size
+    and every dot, fate in ledger.fates {
+      match @moves[@before.carrier_of(dot)] {
+        :stay => fate == @before.fates[dot]
+        :leave => fate is :removed(by) and by == @before.steps_begun - 1
+        :join(into) => fate == :merged(into)
+      }
+    }
+}
+
 pub fn Change.new(ledger: Ledger, take moves: List<Move>) -> Change {
   proved require are_sound(moves, ledger)
-  claim result.moves == moves
-  claim result.before.row_count == ledger.row_count
-  claim result.before.steps_begun == ledger.steps_begun + 1
-  claim every dot, fate in ledger.fates { result.before.fates[dot] == fate }
+  claim result.moves == moves and result.starts_from(ledger)
 
   before = Ledger {
     row_count: ledger.row_count,
@@ -166,4 +201,8 @@ fn Change.fate_of(self, dot: Size, has_landed: [Bool]) -> Fate {
   }
 }
 
-pub fn Change.after(self) -> Ledger { @partway(List.filled(@moves.size, true)) }
+pub fn Change.after(self) -> Ledger {
+  claim @ends_in(result)
+
+  @partway(List.filled(@moves.size, true))
+}

@@ -21,6 +21,11 @@ test "a dot is visible until it lands" {
   expect ledger.fates == [:visible, :merged(0), :removed(1), :visible]
 }
 
+test "a dot that has gone can't move again" {
+  expect are_sound([:stay, :stay, :leave, :join(0)], after_a_merge())
+  expect not are_sound([:stay, each(Move.leave, :join(2)), :stay, :stay], after_a_merge())
+}
+
 test "no dot can join one that's leaving, or has gone" {
   expect not are_sound([:leave, :stay, :join(0), :stay], after_a_merge())
   expect not are_sound([:stay, :stay, :join(1), :stay], after_a_merge())

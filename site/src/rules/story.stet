@@ -36,7 +36,12 @@ pub type Story {
       and change.before.fates.size <= @dots.size
   }
   claim @stages[@steps.size].ledger.fates.size == @dots.size
-  claim every index, change in @changes { @stages[index + 1].ledger == change.after() }
+  // The story starts with a dot on show for each row, and each step takes over from the last.
+  claim @stages[0].ledger.fates.size == @row_count
+  claim every fate in @stages[0].ledger.fates { fate == :visible }
+  claim every index, change in @changes {
+    change.starts_from(@stages[index].ledger) and change.ends_in(@stages[index + 1].ledger)
+  }
   // Every dot has a name of its own.
   claim are_distinct(@dots.map(dot => dot.name))
 
