@@ -1,7 +1,8 @@
 // Where the dots rest between steps. A dot only moves when a step moves it, so the rows that have
 // gone leave gaps, and the eye can keep its place.
 import ../rules/grouping { Group }
-import ../rules/story { Stage, Story }
+import ../rules/stage { Stage }
+import ../rules/story { Story }
 import ./geometry { Box, Point }
 import ./scale { Scale }
 

@@ -32,6 +32,29 @@ pub fn Cell.key(self) -> Text {
   }
 }
 
+pub spec fn are_keys_of(keys: [Text], cells: [Cell]) -> Bool {
+  opaque
+
+  keys.size == cells.size and every at, cell in cells {
+    match cell {
+      :blank => keys[at] == ""
+      :mixed => keys[at] == "?"
+      :filled(text, _) => keys[at] == "={text}"
+    }
+  }
+}
+
+pub proof fn keys_are_unique(one: [Text], other: [Text], cells: [Cell]) {
+  about are_keys_of(one, cells), are_keys_of(other, cells)
+  claim if are_keys_of(one, cells) and are_keys_of(other, cells) { one == other }
+}
+
+pub fn keys_of(cells: [Cell]) -> List<Text> {
+  claim are_keys_of(result, cells)
+
+  cells.map(cell => cell.key())
+}
+
 pub table Notation | decimal_mark: u8 | thousands_mark: u8 {
   point            | '.'              | ','
   comma            | ','              | '.'

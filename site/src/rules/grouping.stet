@@ -1,6 +1,6 @@
 // How the dots on show are divided into groups.
-import ./cell { Cell }
-import ./names { distinct_names }
+import ./cell { Cell, are_keys_of, keys_of }
+import ./names { are_distinct, distinct_names }
 
 // This tells a group from any other, however its label reads, and is the same in any order of
 // steps. `cells` has the key of the group's cell in each of the columns.
@@ -8,8 +8,28 @@ pub data GroupKey { columns: List<Text> = [], cells: List<Text> = [] }
 
 pub data Group { key: GroupKey, label: Text, dots: List<Size> }
 
-// A group's dots are in ascending order.
+pub spec fn are_ascending(dots: [Size]) -> Bool {
+  every later in 0..dots.size {
+    every earlier in 0..later { dots[earlier] < dots[later] }
+  }
+}
+
+proof fn filtering_keeps_order(dots: [Size], is_kept: fn(Size) -> Bool) {
+  claim if are_ascending(dots) { are_ascending(dots.filter(is_kept)) }
+}
+
+// No two groups share a key or a dot, and none has a dot twice.
+pub spec fn are_apart(groups: [Group]) -> Bool {
+  every index, group in groups {
+    are_ascending(group.dots) and every other in 0..index {
+      groups[other].key != group.key and every dot in group.dots { not groups[other].dots.has(dot) }
+    }
+  }
+}
+
 pub fn Group.has(self, dot: Size) -> Bool {
+  claim if are_ascending(@dots) { result == @dots.has(dot) }
+
   @dots.get(@dots.partition_point(other => other < dot)) == dot
 }
 
@@ -17,21 +37,85 @@ pub fn one_group(take dots: List<Size>) -> List<Group> {
   [Group { key: GroupKey {}, label: "all rows", dots }]
 }
 
+// Each of the dots is in the group for its own cells, and there's no other dot or group.
+pub spec fn are_sorted_into(
+  groups: [Group],
+  columns: [Text],
+  dots: [Size],
+  cells_of: fn(Size) -> List<Cell>,
+) -> Bool {
+  groups.all_distinct(group => group.key.cells)
+    and (every dot in dots {
+      any group in groups { group.dots.has(dot) }
+    })
+    and every group in groups {
+      group.key.columns == columns
+        and not group.dots.is_empty()
+        and are_ascending(group.dots)
+        and every dot in group.dots {
+          dots.has(dot) and are_keys_of(group.key.cells, cells_of(dot))
+        }
+    }
+}
+
 // Numbers come first, by size, then words, and then the dots that have no value.
 pub fn groups_by(columns: [Text], dots: [Size], cells_of: fn(Size) -> List<Cell>) -> List<Group> {
-  if columns.is_empty() { return one_group(dots.list()) }
-  var heaps = dots.group_by(dot => cells_of(dot).map(cell => cell.key())).values()
-  heaps.sort_by(heap => cells_of(heap[0]).map(rank))
-  labels =
-    distinct_names(heaps.map(heap => cells_of(heap[0]).map(cell => cell.label()).join(" · ")))
-  List.filled_by(heaps.size, index => {
-    cells = cells_of(heaps[index][0]).map(cell => cell.key())
-    Group {
-      key: GroupKey { columns: columns.list(), cells },
-      label: labels[index],
-      dots: heaps[index],
-    }
+  claim if are_ascending(dots) {
+    are_sorted_into(result, columns, dots, cells_of) and are_apart(result)
+  }
+
+  claim are_distinct(result.map(group => group.label))
+
+  var groups = heaps_of(columns, dots, cells_of)
+  spec heaps = groups
+  groups.sort_by(group => cells_of(group.dots[0]).map(rank))
+  proof permutation_distinct(groups, heaps, group => group.key.cells)
+  proof permutation_has_same_items(groups, heaps)
+  prove if are_ascending(dots) { are_sorted_into(groups, columns, dots, cells_of) }
+  prove if are_ascending(dots) { are_apart(groups) }
+  labeled_apart(groups)
+}
+
+fn heaps_of(columns: [Text], dots: [Size], cells_of: fn(Size) -> List<Cell>) -> List<Group> {
+  claim if are_ascending(dots) { are_sorted_into(result, columns, dots, cells_of) }
+
+  heaps = dots.group_by(dot => keys_of(cells_of(dot))).map((cells, members) => Group {
+    key: GroupKey { columns: columns.list(), cells },
+    label: cells_of(members[0]).map(cell => cell.label()).join(" · "),
+    dots: members,
   })
+
+  prove every heap in heaps {
+    every dot in heap.dots { dots.has(dot) and heap.key.cells == keys_of(cells_of(dot)) }
+  }
+
+  prove every heap in heaps {
+    every dot in heap.dots { are_keys_of(heap.key.cells, cells_of(dot)) }
+  }
+
+  prove heaps.all_distinct(group => group.key.cells)
+  prove every dot in dots {
+    any group in heaps { group.dots.has(dot) }
+  }
+
+  prove every heap in heaps {
+    if are_ascending(dots) { are_ascending(heap.dots) }
+  } by {
+    prove heap.dots == dots.filter(dot => keys_of(cells_of(dot)) == heap.key.cells)
+    filtering_keeps_order(dots, dot => keys_of(cells_of(dot)) == heap.key.cells)
+  }
+
+  heaps
+}
+
+fn labeled_apart(groups: [Group]) -> List<Group> {
+  claim result.size == groups.size and are_distinct(result.map(group => group.label))
+  claim every index, group in groups {
+    result[index].key == group.key and result[index].dots == group.dots
+  }
+
+  labels = distinct_names(groups.map(group => group.label))
+  List.filled_by(groups.size, index => Group { ..groups[index], label: labels[index] })
 }
 
 fn rank(cell: Cell) -> (Int, u64, Text) {

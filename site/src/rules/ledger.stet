@@ -28,6 +28,8 @@ pub fn Ledger.new(row_count: Size) -> Ledger {
   Ledger { row_count, steps_begun: 0, fates: List.filled(row_count, Fate.visible) }
 }
 
+pub fn Ledger.shows(self, dot: Size) -> Bool { dot < @fates.size and @fates[dot] == :visible }
+
 // The dot on show that stands for this one, which may be itself. It's none once that's removed.
 pub fn Ledger.host_of(self, dot: Size) -> Size? {
   require dot < @fates.size
@@ -45,6 +47,10 @@ pub fn Ledger.visible_dots(self) -> List<Size> {
   claim every dot in result { dot < @fates.size and @fates[dot] == :visible }
   claim every dot in 0..@fates.size {
     if @fates[dot] == :visible { result.has(dot) }
+  }
+
+  claim every later in 0..result.size {
+    every earlier in 0..later { result[earlier] < result[later] }
   }
 
   claim result.size == @fates.count(fate => fate == :visible)
@@ -99,11 +105,10 @@ pub type Move = stay | leave | join(Size)
 // moves past the end of the ledger are those of new dots.
 pub fn are_sound(moves: [Move], ledger: Ledger) -> Bool {
   moves.size >= ledger.fates.size and every dot, move in moves {
-    is_on_show = dot < ledger.fates.size and ledger.fates[dot] == :visible
     match move {
       :stay => true
-      :leave => is_on_show
-      :join(into) => is_on_show
+      :leave => ledger.shows(dot)
+      :join(into) => ledger.shows(dot)
         and into < moves.size
         and moves[into] == :stay
         and (into >= ledger.fates.size or ledger.fates[into] == :visible)

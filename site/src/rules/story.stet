@@ -1,19 +1,13 @@
 // What a list of steps does to a table. Nothing here knows how long a clip lasts.
-import ./cell { Cell }
+import ./cell { Cell, keys_of }
 import ./dot { Dot, Figure, Identity, average_of, row_name, rows_are_named_apart }
-import ./grouping { Group, groups_by, one_group }
-import ./ledger { Change, Ledger, Move }
+import ./grouping { Group, are_apart, groups_by, one_group }
+import ./ledger { Change, Ledger, Move, are_sound }
 import ./moves { mergers, poolings, removals }
 import ./names { are_distinct, distinct_names }
 import ./sheet { Sheet }
+import ./stage { Stage }
 import ./step { Step }
-
-// How things stand between two steps.
-pub data Stage { ledger: Ledger, groups: List<Group> }
-
-pub fn Stage.group_of(self, dot: Size) -> read Group {
-  @groups.first_where(group => group.has(dot)) else panic("every dot on show is in a group")
-}
 
 // Step `i` makes change `i`, which leads from stage `i` to the next.
 pub type Story {
@@ -56,7 +50,7 @@ pub fn Story.new(sheet: Sheet, steps: [Step]) -> Story {
   }
 
   ledger = Ledger(dots.size)
-  first = Stage { ledger, groups: one_group(ledger.visible_dots()) }
+  first = Stage(ledger, one_group(ledger.visible_dots()))
   var story = Story { row_count: dots.size, dots, steps: [], changes: [], stages: [first] }
   for step in steps {
     story.perform(step, step.columns().map(name => sheet.position_of(name)))
@@ -105,15 +99,12 @@ fn Story.perform(edit self, step: Step, positions: [Size]) {
   stage = copy @ending()
   Plan { moves, groups, averages } = plan(step, positions, @dots, stage)
   change = Change(stage.ledger, moves)
-  ledger = change.after()
-  remaining = groups.map(group => {
-    Group { ..group, dots: group.dots.filter(dot => ledger.fates[dot] == :visible) }
-  })
+  next = Stage(change.after(), groups)
 
   @dots.extend(named_apart(averages, @dots))
   @steps.push(step)
   @changes.push(change)
-  @stages.push(Stage { ledger, groups: remaining })
+  @stages.push(next)
 }
 
 fn named_apart(averages: [Dot], others: [Dot]) -> List<Dot> {
@@ -124,12 +115,31 @@ fn named_apart(averages: [Dot], others: [Dot]) -> List<Dot> {
 
 data Plan { moves: List<Move>, groups: List<Group>, averages: List<Dot> = [] }
 
+// Its moves can be made, and each dot that they leave on show has a group.
+spec fn Plan.fits(self, stage: Stage) -> Bool {
+  are_sound(@moves, stage.ledger)
+    and @moves.size == stage.ledger.fates.size + @averages.size
+    and are_apart(@groups)
+    and every dot, move in @moves {
+      if move == :stay and (dot >= stage.ledger.fates.size or stage.ledger.shows(dot)) {
+        any group in @groups { group.dots.has(dot) }
+      }
+    }
+}
+
 fn plan(step: Step, positions: [Size], dots: [Dot], stage: Stage) -> Plan {
+  proved require dots.size == stage.ledger.fates.size
+  claim result.fits(stage)
+
   moves = match step {
     :remove_blanks(_) => removals(stage.ledger, dots.map(dot => pick(dot, positions).has(:blank)))
     :remove_matching(condition) =>
       removals(stage.ledger, dots.map(dot => condition.matches(dot.cells[positions[0]])))
     :merge_duplicates(_) => mergers(stage.ledger, duplicate_keys(dots, stage.groups, positions))
+    :group([]) => return Plan {
+      moves: List.filled(dots.size, Move.stay),
+      groups: one_group(stage.ledger.visible_dots()),
+    }
     :group(columns) => {
       groups = groups_by(columns, stage.ledger.visible_dots(), dot => pick(dots[dot], positions))
       return Plan { moves: List.filled(dots.size, Move.stay), groups }
@@ -153,7 +163,7 @@ fn duplicate_keys(dots: [Dot], groups: [Group], positions: [Size]) -> List<(Size
     for dot in group.dots {
       cells = pick(dots[dot], positions)
       if cells.has(:mixed) or (cells.has(:blank) and not positions.is_empty()) { continue }
-      keys[dot] = (index, cells.map(cell => cell.key()))
+      keys[dot] = (index, keys_of(cells))
     }
   }
 
@@ -162,12 +172,25 @@ fn duplicate_keys(dots: [Dot], groups: [Group], positions: [Size]) -> List<(Size
 
 // A dot that has no number can't be part of an average, so this step is the one that removes it.
 fn plan_averages(column: Str, position: Size, dots: [Dot], stage: Stage) -> Plan {
+  proved require dots.size == stage.ledger.fates.size
+  claim result.fits(stage)
+
   var assigned: List<Size?> = List.filled(dots.size, none)
   var averages = List<Dot>(), groups = List<Group>()
-  for group in stage.groups {
+  for index, group in stage.groups {
+    invariant groups.size == index and are_apart(groups)
+    invariant every done, made in groups {
+      made.key == stage.groups[done].key
+        and every dot in made.dots { dot < dots.size + averages.size }
+    }
+
+    invariant every dot in dots.size..dots.size + averages.size {
+      any made in groups { made.dots.has(dot) }
+    }
+
     members = group.dots.filter(dot => dots[dot].cells[position].number() is not none)
     if members.is_empty() {
-      groups.push(group)
+      groups.push(Group { ..group, dots: [] })
       continue
     }
 
