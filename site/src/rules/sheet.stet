@@ -113,8 +113,10 @@ fn column_names(written: [Text]) -> List<Text> {
   }))
 }
 
-pub fn Sheet.position_of(self, column: Str) -> Size {
-  @columns.find(column) else panic("a step only names the columns of its own table")
+pub fn Sheet.position_of(self, column: Str) -> Size { position_among(@columns, column) }
+
+pub fn position_among(columns: [Text], column: Str) -> Size {
+  columns.find(column) else panic("a step only names the columns of its own table")
 }
 
 // Whether most of what's filled in is numbers.

@@ -44,3 +44,22 @@ pub fn Stage.group_of(self, dot: Size) -> read Group {
 
   @groups.first_where(group => group.has(dot)) else panic("every dot on show is in a group")
 }
+
+// The number of each dot's group, which is none for a dot that isn't on show.
+pub fn Stage.group_numbers(self) -> List<Size?> {
+  claim result.size == @ledger.fates.size
+  claim every dot, number in result {
+    if number is some(index) { index < @groups.size and @groups[index].dots.has(dot) }
+  }
+
+  claim every index, group in @groups {
+    every dot in group.dots { result[dot] == index }
+  }
+
+  var numbers: List<Size?> = List.filled(@ledger.fates.size, none)
+  for index, group in @groups {
+    for dot in group.dots { numbers[dot] = index }
+  }
+
+  numbers
+}

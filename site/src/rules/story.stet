@@ -1,16 +1,17 @@
 // What a list of steps does to a table. Nothing here knows how long a clip lasts.
-import ./cell { Cell, keys_of }
-import ./dot { Dot, Figure, Identity, average_of, row_name, rows_are_named_apart }
-import ./grouping { Group, are_apart, groups_by, one_group }
-import ./ledger { Change, Ledger, Move, are_sound }
-import ./moves { mergers, poolings, removals }
-import ./names { are_distinct, distinct_names }
+import ./dot { Dot, Figure, Identity, row_name, rows_are_named_apart }
+import ./effect { Effect, effect_of }
+import ./grouping { one_group }
+import ./ledger { Change, Ledger }
+import ./meaning { is_carried_out }
+import ./names { are_distinct }
 import ./sheet { Sheet }
 import ./stage { Stage }
 import ./step { Step }
 
 // Step `i` makes change `i`, which leads from stage `i` to the next.
 pub type Story {
+  pub readonly columns: List<Text>,
   pub readonly row_count: Size,
   pub readonly dots: List<Dot>,
   pub readonly steps: List<Step>,
@@ -36,11 +37,21 @@ pub type Story {
   claim every index, change in @changes {
     change.starts_from(@stages[index].ledger) and change.ends_in(@stages[index + 1].ledger)
   }
+  // Each step does to the dots what its kind of clip is meant to.
+  claim every index, step in @steps {
+    (before, after) = (@stages[index], @stages[index + 1])
+    (earlier, made) =
+      (@dots[..before.ledger.fates.size], @dots[before.ledger.fates.size..after.ledger.fates.size])
+    is_carried_out(step, @columns, earlier, made, before, @changes[index].moves, after)
+  }
   // Every dot has a name of its own.
   claim are_distinct(@dots.map(dot => dot.name))
 
 pub fn Story.new(sheet: Sheet, steps: [Step]) -> Story {
-  claim result.row_count == sheet.rows.size and result.steps == steps
+  claim result.row_count == sheet.rows.size
+    and result.steps == steps
+    and result.columns == sheet.columns
+  claim every row, cells in sheet.rows { identical(result.dots[row].cells, cells) }
 
   dots = List.filled_by(sheet.rows.size, row => Dot { name: row_name(row), cells: sheet.rows[row] })
   prove every later in 0..dots.size {
@@ -51,10 +62,16 @@ pub fn Story.new(sheet: Sheet, steps: [Step]) -> Story {
 
   ledger = Ledger(dots.size)
   first = Stage(ledger, one_group(ledger.visible_dots()))
-  var story = Story { row_count: dots.size, dots, steps: [], changes: [], stages: [first] }
-  for step in steps {
-    story.perform(step, step.columns().map(name => sheet.position_of(name)))
+  var story = Story {
+    columns: sheet.columns,
+    row_count: dots.size,
+    dots,
+    steps: [],
+    changes: [],
+    stages: [first],
   }
+
+  for step in steps { story.perform(step) }
 
   story
 }
@@ -92,112 +109,13 @@ pub fn Story.values_at(self, step: Size, members: [Size]) -> List<F64> {
   })
 }
 
-// `positions` are the places of the step's columns in the table.
-fn Story.perform(edit self, step: Step, positions: [Size]) {
-  claim @row_count == old @row_count and @steps == old @steps + [step]
+fn Story.perform(edit self, step: Step) {
+  claim @row_count == old @row_count and @columns == old @columns and @steps == old @steps + [step]
+  claim @dots.size >= old @dots.size and identical(@dots[..old @dots.size], old @dots[..])
 
-  stage = copy @ending()
-  Plan { moves, groups, averages } = plan(step, positions, @dots, stage)
-  change = Change(stage.ledger, moves)
-  next = Stage(change.after(), groups)
-
-  @dots.extend(named_apart(averages, @dots))
+  Effect { change, after, averages } = effect_of(step, @columns, @dots, @ending())
+  @dots.extend(averages)
   @steps.push(step)
   @changes.push(change)
-  @stages.push(next)
-}
-
-fn named_apart(averages: [Dot], others: [Dot]) -> List<Dot> {
-  if averages.is_empty() { return [] }
-  names = distinct_names(averages.map(dot => dot.name), taken: others.map(dot => dot.name))
-  List.filled_by(averages.size, index => Dot { ..averages[index], name: names[index] })
-}
-
-data Plan { moves: List<Move>, groups: List<Group>, averages: List<Dot> = [] }
-
-// Its moves can be made, and each dot that they leave on show has a group.
-spec fn Plan.fits(self, stage: Stage) -> Bool {
-  are_sound(@moves, stage.ledger)
-    and @moves.size == stage.ledger.fates.size + @averages.size
-    and are_apart(@groups)
-    and every dot, move in @moves {
-      if move == :stay and (dot >= stage.ledger.fates.size or stage.ledger.shows(dot)) {
-        any group in @groups { group.dots.has(dot) }
-      }
-    }
-}
-
-fn plan(step: Step, positions: [Size], dots: [Dot], stage: Stage) -> Plan {
-  proved require dots.size == stage.ledger.fates.size
-  claim result.fits(stage)
-
-  moves = match step {
-    :remove_blanks(_) => removals(stage.ledger, dots.map(dot => pick(dot, positions).has(:blank)))
-    :remove_matching(condition) =>
-      removals(stage.ledger, dots.map(dot => condition.matches(dot.cells[positions[0]])))
-    :merge_duplicates(_) => mergers(stage.ledger, duplicate_keys(dots, stage.groups, positions))
-    :group([]) => return Plan {
-      moves: List.filled(dots.size, Move.stay),
-      groups: one_group(stage.ledger.visible_dots()),
-    }
-    :group(columns) => {
-      groups = groups_by(columns, stage.ledger.visible_dots(), dot => pick(dots[dot], positions))
-      return Plan { moves: List.filled(dots.size, Move.stay), groups }
-    }
-    :average(column) => return plan_averages(column, positions[0], dots, stage)
-  }
-
-  Plan { moves, groups: stage.groups }
-}
-
-// A step that names no columns looks at them all.
-fn pick(dot: Dot, positions: [Size]) -> List<Cell> {
-  if positions.is_empty() { dot.cells } else { positions.map(position => dot.cells[position]) }
-}
-
-// Duplicates are only looked for within a group. Two rows aren't the same person just because
-// neither has an id, so a blank only matches a blank when whole rows are compared.
-fn duplicate_keys(dots: [Dot], groups: [Group], positions: [Size]) -> List<(Size, List<Text>)?> {
-  var keys: List<(Size, List<Text>)?> = List.filled(dots.size, none)
-  for index, group in groups {
-    for dot in group.dots {
-      cells = pick(dots[dot], positions)
-      if cells.has(:mixed) or (cells.has(:blank) and not positions.is_empty()) { continue }
-      keys[dot] = (index, keys_of(cells))
-    }
-  }
-
-  keys
-}
-
-// A dot that has no number can't be part of an average, so this step is the one that removes it.
-fn plan_averages(column: Str, position: Size, dots: [Dot], stage: Stage) -> Plan {
-  proved require dots.size == stage.ledger.fates.size
-  claim result.fits(stage)
-
-  var assigned: List<Size?> = List.filled(dots.size, none)
-  var averages = List<Dot>(), groups = List<Group>()
-  for index, group in stage.groups {
-    invariant groups.size == index and are_apart(groups)
-    invariant every done, made in groups {
-      made.key == stage.groups[done].key
-        and every dot in made.dots { dot < dots.size + averages.size }
-    }
-
-    invariant every dot in dots.size..dots.size + averages.size {
-      any made in groups { made.dots.has(dot) }
-    }
-
-    members = group.dots.filter(dot => dots[dot].cells[position].number() is not none)
-    if members.is_empty() {
-      groups.push(Group { ..group, dots: [] })
-      continue
-    }
-
-    for dot in members { assigned[dot] = averages.size }
-    groups.push(Group { ..group, dots: [dots.size + averages.size] })
-    averages.push(average_of(members.map(dot => dots[dot]), group, column, position))
-  }
-
-  Plan { moves: poolings(stage.ledger, assigned, averages.size), groups, averages }
+  @stages.push(after)
 }

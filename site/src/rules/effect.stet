@@ -1,0 +1,170 @@
+// Carries out one step.
+import ./cell { Cell, are_keys_of, keys_of }
+import ./dot { Dot, average_of }
+import ./grouping { Group, are_apart, groups_by, one_group }
+import ./ledger { Change, Move, are_sound }
+import ./meaning {
+  are_duplicates, are_spelled_alike, can_match, cell_under, cells_under, is_carried_out,
+  merges_just,
+}
+import ./moves { mergers, poolings, removals }
+import ./names { are_distinct, distinct_names }
+import ./sheet { position_among }
+import ./stage { Stage }
+import ./step { Step }
+
+pub data Effect { change: Change, after: Stage, averages: List<Dot> = [] }
+
+// It takes over from the stage, and its new dots are the averages.
+pub spec fn Effect.follows(self, stage: Stage) -> Bool {
+  @change.starts_from(stage.ledger)
+    and @change.ends_in(@after.ledger)
+    and @change.moves.size == stage.ledger.fates.size + @averages.size
+}
+
+pub fn effect_of(step: Step, columns: [Text], dots: [Dot], stage: Stage) -> Effect {
+  proved require dots.size == stage.ledger.fates.size
+  claim result.follows(stage)
+  claim is_carried_out(
+    step, columns, dots, result.averages, stage, result.change.moves, result.after,
+  )
+  claim if are_distinct(dots.map(dot => dot.name)) {
+    are_distinct((dots + result.averages).map(dot => dot.name))
+  }
+
+  match step {
+    :remove_blanks(names) => {
+      has_blank = pick(names, columns, dots).map(cells => cells.any(cell => cell is :blank))
+      moving(stage, removals(stage.ledger, has_blank))
+    }
+    :remove_matching(condition) => {
+      position = position_among(columns, condition.column)
+      moving(stage, removals(stage.ledger, dots.map(dot => condition.matches(dot.cells[position]))))
+    }
+    :merge_duplicates(names) => moving(stage, merge_moves(names, columns, dots, stage))
+    :group(names) => grouping(names, columns, dots, stage)
+    :average(column) => averaging(column, position_among(columns, column), dots, stage)
+  }
+}
+
+// Each dot's cells in the named columns.
+fn pick(names: [Text], columns: [Text], dots: [Dot]) -> List<List<Cell>> {
+  claim result.size == dots.size
+  claim every dot, cells in result { identical(cells[..], cells_under(names, columns, dots[dot])) }
+
+  if names.is_empty() { return dots.map(dot => dot.cells) }
+  positions = names.map(name => position_among(columns, name))
+  dots.map(dot => positions.map(position => dot.cells[position]))
+}
+
+// Makes moves that leave the groups as they are.
+fn moving(stage: Stage, take moves: List<Move>) -> Effect {
+  proved require are_sound(moves, stage.ledger) and moves.size == stage.ledger.fates.size
+  claim result.follows(stage) and result.change.moves == moves and result.after.keeps(stage.groups)
+
+  change = Change(stage.ledger, moves)
+  Effect { after: Stage(change.after(), stage.groups), change }
+}
+
+fn merge_moves(names: [Text], columns: [Text], dots: [Dot], stage: Stage) -> List<Move> {
+  proved require dots.size == stage.ledger.fates.size
+  claim are_sound(result, stage.ledger) and result.size == dots.size
+  claim merges_just(result, (one, other) => are_duplicates(names, columns, dots, stage, one, other))
+
+  cells = pick(names, columns, dots)
+  places = stage.group_numbers()
+  keys = List.filled_by(dots.size, dot => duplicate_key(places[dot], cells[dot], names.is_empty()))
+  prove every other in 0..dots.size {
+    every one in 0..other {
+      are_duplicates(names, columns, dots, stage, one, other)
+        == (keys[other] is not none and keys[one] == keys[other])
+    }
+  } by {
+    if keys[one] is some((_, first)) and keys[other] is some((_, second)) {
+      keys_tell_spelling(first, cells[one], second, cells[other])
+    }
+
+    alike_cells_match_alike(cells[one], cells[other], names.is_empty())
+  }
+
+  mergers(stage.ledger, keys)
+}
+
+// Duplicates are only looked for within a group. Two rows aren't the same person just because
+// neither has an id, so a blank only matches a blank when whole rows are compared.
+fn duplicate_key(group: Size?, cells: [Cell], is_whole_row: Bool) -> (Size, List<Text>)? {
+  claim (result is not none) == (group is not none and can_match(cells, is_whole_row))
+  claim if result is some((number, keys)) { group == number and are_keys_of(keys, cells) }
+
+  if cells.any(cell => cell is :mixed or (cell is :blank and not is_whole_row)) { return none }
+  (try group, keys_of(cells))
+}
+
+fn grouping(names: [Text], columns: [Text], dots: [Dot], stage: Stage) -> Effect {
+  proved require dots.size == stage.ledger.fates.size
+  claim result.follows(stage) and result.averages.is_empty()
+
+  shown = stage.ledger.visible_dots()
+  groups = if names.is_empty() {
+    one_group(shown)
+  } else {
+    cells = pick(names, columns, dots)
+    groups_by(names, shown, dot => cells[dot])
+  }
+
+  change = Change(stage.ledger, List.filled(dots.size, Move.stay))
+  Effect { after: Stage(change.after(), groups), change }
+}
+
+// A dot that has no number can't be part of an average, so this step is the one that removes it.
+fn averaging(column: Str, position: Size, dots: [Dot], stage: Stage) -> Effect {
+  proved require dots.size == stage.ledger.fates.size
+  claim result.follows(stage)
+  claim if are_distinct(dots.map(dot => dot.name)) {
+    are_distinct((dots + result.averages).map(dot => dot.name))
+  }
+
+  var assigned: List<Size?> = List.filled(dots.size, none)
+  var averages = List<Dot>(), groups = List<Group>()
+  for index, group in stage.groups {
+    invariant groups.size == index and are_apart(groups)
+    invariant every done, made in groups {
+      made.key == stage.groups[done].key
+        and every dot in made.dots { dot < dots.size + averages.size }
+    }
+
+    invariant every dot in dots.size..dots.size + averages.size {
+      any made in groups { made.dots.has(dot) }
+    }
+
+    members = group.dots.filter(dot => dots[dot].cells[position].number() is not none)
+    if members.is_empty() {
+      groups.push(Group { ..group, dots: [] })
+      continue
+    }
+
+    for dot in members { assigned[dot] = averages.size }
+    groups.push(Group { ..group, dots: [dots.size + averages.size] })
+    averages.push(average_of(members.map(dot => dots[dot]), group, column, position))
+  }
+
+  change = Change(stage.ledger, poolings(stage.ledger, assigned, averages.size))
+  Effect { after: Stage(change.after(), groups), change, averages: named_apart(averages, dots) }
+}
+
+fn named_apart(averages: [Dot], others: [Dot]) -> List<Dot> {
+  names = distinct_names(averages.map(dot => dot.name), taken: others.map(dot => dot.name))
+  List.filled_by(averages.size, index => Dot { ..averages[index], name: names[index] })
+}
+
+proof fn keys_tell_spelling(one: [Text], ones: [Cell], other: [Text], others: [Cell]) {
+  require are_keys_of(one, ones) and are_keys_of(other, others)
+
+  claim (one == other) == are_spelled_alike(ones, others)
+}
+
+proof fn alike_cells_match_alike(ones: [Cell], others: [Cell], are_whole_rows: Bool) {
+  claim if are_spelled_alike(ones, others) {
+    can_match(ones, are_whole_rows) == can_match(others, are_whole_rows)
+  }
+}
