@@ -65,7 +65,7 @@ fn shared_cell(members: [Dot], position: Size) -> Cell {
 
 // The last digits of a sum are noise. They're rounded away, or the mean of 0.1, 0.2 and 0.3 would
 // be "above 0.2", and a swap could seem to change a figure that it hasn't.
-fn mean(values: [F64]) -> F64 {
+pub fn mean(values: [F64]) -> F64 {
   largest = values.map(value => value.abs()).max() else 0.0
   if largest == 0.0 { return 0.0 }
   exponent = largest.log10().floor().to_int_clamped(-280, 280) + 1 - significant_digits

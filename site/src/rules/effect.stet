@@ -5,7 +5,7 @@ import ./grouping { Group, are_apart, groups_by, one_group }
 import ./ledger { Change, Move, are_sound }
 import ./meaning {
   are_duplicates, are_spelled_alike, can_match, cell_under, cells_under, is_carried_out,
-  merges_just,
+  merges_just, is_grouped_by, has_true_keys, are_together, is_averaged, number_under, is_pool_of,
 }
 import ./moves { mergers, poolings, removals }
 import ./names { are_distinct, distinct_names }
@@ -43,7 +43,7 @@ pub fn effect_of(step: Step, columns: [Text], dots: [Dot], stage: Stage) -> Effe
     }
     :merge_duplicates(names) => moving(stage, merge_moves(names, columns, dots, stage))
     :group(names) => grouping(names, columns, dots, stage)
-    :average(column) => averaging(column, position_among(columns, column), dots, stage)
+    :average(column) => averaging(column, columns, dots, stage)
   }
 }
 
@@ -103,53 +103,69 @@ fn duplicate_key(group: Size?, cells: [Cell], is_whole_row: Bool) -> (Size, List
 fn grouping(names: [Text], columns: [Text], dots: [Dot], stage: Stage) -> Effect {
   proved require dots.size == stage.ledger.fates.size
   claim result.follows(stage) and result.averages.is_empty()
+  claim result.change.moves.all(move => move == :stay)
+  claim is_grouped_by(names, columns, dots, result.after)
 
   shown = stage.ledger.visible_dots()
   groups = if names.is_empty() {
     one_group(shown)
   } else {
-    cells = pick(names, columns, dots)
-    groups_by(names, shown, dot => cells[dot])
+    groups_by(names, shown, pick(names, columns, dots))
   }
 
   change = Change(stage.ledger, List.filled(dots.size, Move.stay))
-  Effect { after: Stage(change.after(), groups), change }
+  after = Stage(change.after(), groups)
+  prove every index, group in after.groups { group.dots == groups[index].dots }
+  prove has_true_keys(names, columns, dots, after)
+  proof true_keys_sort_by_spelling(names, columns, dots, after)
+  Effect { after, change }
 }
 
 // A dot that has no number can't be part of an average, so this step is the one that removes it.
-fn averaging(column: Str, position: Size, dots: [Dot], stage: Stage) -> Effect {
+fn averaging(column: Text, columns: [Text], dots: [Dot], stage: Stage) -> Effect {
   proved require dots.size == stage.ledger.fates.size
   claim result.follows(stage)
+  claim is_averaged(
+    column, columns, dots, result.averages, stage, result.change.moves, result.after,
+  )
   claim if are_distinct(dots.map(dot => dot.name)) {
     are_distinct((dots + result.averages).map(dot => dot.name))
   }
 
-  var assigned: List<Size?> = List.filled(dots.size, none)
+  position = position_among(columns, column)
+  numbers = dots.map(dot => dot.cells[position].number())
+  prove every dot, number in numbers { identical(number, number_under(column, columns, dots[dot])) }
   var averages = List<Dot>(), groups = List<Group>()
   for index, group in stage.groups {
     invariant groups.size == index and are_apart(groups)
-    invariant every done, made in groups {
-      made.key == stage.groups[done].key
-        and every dot in made.dots { dot < dots.size + averages.size }
+    invariant every done, pooled in groups {
+      is_pool_of(pooled, stage.groups[done], column, columns, dots, averages)
     }
 
     invariant every dot in dots.size..dots.size + averages.size {
-      any made in groups { made.dots.has(dot) }
+      any pooled in groups { pooled.dots.has(dot) }
     }
 
-    members = group.dots.filter(dot => dots[dot].cells[position].number() is not none)
+    members = group.dots.filter(dot => numbers[dot] is not none)
     if members.is_empty() {
       groups.push(Group { ..group, dots: [] })
       continue
     }
 
-    for dot in members { assigned[dot] = averages.size }
     groups.push(Group { ..group, dots: [dots.size + averages.size] })
     averages.push(average_of(members.map(dot => dots[dot]), group, column, position))
   }
 
+  places = stage.group_numbers()
+  assigned: List<Size?> = List.filled_by(dots.size, dot => {
+    if numbers[dot] is none { return none }
+    groups[try places[dot]].dots[0] - dots.size
+  })
+
   change = Change(stage.ledger, poolings(stage.ledger, assigned, averages.size))
-  Effect { after: Stage(change.after(), groups), change, averages: named_apart(averages, dots) }
+  after = Stage(change.after(), groups)
+  prove every index, group in after.groups { group.dots == groups[index].dots }
+  Effect { after, change, averages: named_apart(averages, dots) }
 }
 
 fn named_apart(averages: [Dot], others: [Dot]) -> List<Dot> {
@@ -166,5 +182,32 @@ proof fn keys_tell_spelling(one: [Text], ones: [Cell], other: [Text], others: [C
 proof fn alike_cells_match_alike(ones: [Cell], others: [Cell], are_whole_rows: Bool) {
   claim if are_spelled_alike(ones, others) {
     can_match(ones, are_whole_rows) == can_match(others, are_whole_rows)
+  }
+}
+
+proof fn true_keys_sort_by_spelling(names: [Text], columns: [Text], dots: [Dot], stage: Stage) {
+  require dots.size == stage.ledger.fates.size and has_true_keys(names, columns, dots, stage)
+
+  claim is_grouped_by(names, columns, dots, stage)
+
+  prove every one in 0..dots.size {
+    every other in 0..dots.size {
+      if stage.ledger.shows(one) and stage.ledger.shows(other) and not names.is_empty() {
+        are_together(stage, one, other) == are_spelled_alike(
+          cells_under(names, columns, dots[one]),
+          cells_under(names, columns, dots[other]),
+        )
+      }
+    }
+  } by {
+    if stage.groups.first_where(group => group.dots.has(one)) is some(first)
+        and stage.groups.first_where(group => group.dots.has(other)) is some(second) {
+      keys_tell_spelling(
+        first.key.cells,
+        cells_under(names, columns, dots[one]),
+        second.key.cells,
+        cells_under(names, columns, dots[other]),
+      )
+    }
   }
 }

@@ -42,7 +42,7 @@ pub spec fn are_sorted_into(
   groups: [Group],
   columns: [Text],
   dots: [Size],
-  cells_of: fn(Size) -> List<Cell>,
+  cells: [List<Cell>],
 ) -> Bool {
   groups.all_distinct(group => group.key.cells)
     and (every dot in dots {
@@ -53,44 +53,47 @@ pub spec fn are_sorted_into(
         and not group.dots.is_empty()
         and are_ascending(group.dots)
         and every dot in group.dots {
-          dots.has(dot) and are_keys_of(group.key.cells, cells_of(dot))
+          dots.has(dot) and dot < cells.size and are_keys_of(group.key.cells, cells[dot])
         }
     }
 }
 
 // Numbers come first, by size, then words, and then the dots that have no value.
-pub fn groups_by(columns: [Text], dots: [Size], cells_of: fn(Size) -> List<Cell>) -> List<Group> {
+pub fn groups_by(columns: [Text], dots: [Size], cells: [List<Cell>]) -> List<Group> {
+  require dots.all(dot => dot < cells.size)
   claim if are_ascending(dots) {
-    are_sorted_into(result, columns, dots, cells_of) and are_apart(result)
+    are_sorted_into(result, columns, dots, cells) and are_apart(result)
   }
 
   claim are_distinct(result.map(group => group.label))
 
-  var groups = heaps_of(columns, dots, cells_of)
+  var groups = heaps_of(columns, dots, cells)
   spec heaps = groups
-  groups.sort_by(group => cells_of(group.dots[0]).map(rank))
+  groups.sort_by(group => cells[group.dots[0]].map(rank))
   proof permutation_distinct(groups, heaps, group => group.key.cells)
   proof permutation_has_same_items(groups, heaps)
-  prove if are_ascending(dots) { are_sorted_into(groups, columns, dots, cells_of) }
+  prove if are_ascending(dots) { are_sorted_into(groups, columns, dots, cells) }
   prove if are_ascending(dots) { are_apart(groups) }
   labeled_apart(groups)
 }
 
-fn heaps_of(columns: [Text], dots: [Size], cells_of: fn(Size) -> List<Cell>) -> List<Group> {
-  claim if are_ascending(dots) { are_sorted_into(result, columns, dots, cells_of) }
+fn heaps_of(columns: [Text], dots: [Size], cells: [List<Cell>]) -> List<Group> {
+  proved require dots.all(dot => dot < cells.size)
+  claim if are_ascending(dots) { are_sorted_into(result, columns, dots, cells) }
 
-  heaps = dots.group_by(dot => keys_of(cells_of(dot))).map((cells, members) => Group {
-    key: GroupKey { columns: columns.list(), cells },
-    label: cells_of(members[0]).map(cell => cell.label()).join(" · "),
+  keys = cells.map(keys_of)
+  heaps = dots.group_by(dot => keys[dot]).map((shared, members) => Group {
+    key: GroupKey { columns: columns.list(), cells: shared },
+    label: cells[members[0]].map(cell => cell.label()).join(" · "),
     dots: members,
   })
 
   prove every heap in heaps {
-    every dot in heap.dots { dots.has(dot) and heap.key.cells == keys_of(cells_of(dot)) }
+    every dot in heap.dots { dots.has(dot) and heap.key.cells == keys[dot] }
   }
 
   prove every heap in heaps {
-    every dot in heap.dots { are_keys_of(heap.key.cells, cells_of(dot)) }
+    every dot in heap.dots { are_keys_of(heap.key.cells, cells[dot]) }
   }
 
   prove heaps.all_distinct(group => group.key.cells)
@@ -101,8 +104,8 @@ fn heaps_of(columns: [Text], dots: [Size], cells_of: fn(Size) -> List<Cell>) -> 
   prove every heap in heaps {
     if are_ascending(dots) { are_ascending(heap.dots) }
   } by {
-    prove heap.dots == dots.filter(dot => keys_of(cells_of(dot)) == heap.key.cells)
-    filtering_keeps_order(dots, dot => keys_of(cells_of(dot)) == heap.key.cells)
+    prove heap.dots == dots.filter(dot => keys.get(dot) == heap.key.cells)
+    filtering_keeps_order(dots, dot => keys.get(dot) == heap.key.cells)
   }
 
   heaps
@@ -132,7 +135,7 @@ test "groups come in a natural order, and keep their dots in the table's" {
     :blank, :filled("b", none), :filled("10", 10.0), :filled("C", none), :filled("9", 9.0),
     :filled("b", none),
   ]
-  groups = groups_by(["size"], [0, 1, 2, 3, 4, 5], dot => [cells[dot]])
+  groups = groups_by(["size"], [0, 1, 2, 3, 4, 5], cells.map(cell => [cell].list()))
   expect groups.map(group => group.label) == ["9", "10", "b", "C", "(blank)"]
   expect groups[2].dots == [1, 5]
 }

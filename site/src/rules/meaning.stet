@@ -1,6 +1,7 @@
 // What each kind of clip is meant to do. A story claims that every one of its steps does just this.
-import ./cell { Cell }
-import ./dot { Dot }
+import ./cell { Cell, are_keys_of }
+import ./dot { Dot, mean }
+import ./grouping { Group }
 import ./ledger { Move }
 import ./stage { Stage }
 import ./step { Step }
@@ -38,7 +39,10 @@ pub spec fn is_carried_out(
         moves,
         (one, other) => are_duplicates(names, columns, dots, before, one, other),
       )
-    :group(_) | :average(_) => true
+    :group(names) => made.is_empty()
+      and moves.all(move => move == :stay)
+      and is_grouped_by(names, columns, dots, after)
+    :average(column) => is_averaged(column, columns, dots, made, before, moves, after)
   }
 }
 
@@ -106,4 +110,97 @@ pub spec fn are_spelled_alike(ones: [Cell], others: [Cell]) -> Bool {
       else => false
     }
   }
+}
+
+// Two dots on show are in one group if their cells are spelled alike, and only then.
+pub spec fn is_grouped_by(names: [Text], columns: [Text], dots: [Dot], stage: Stage) -> Bool {
+  has_true_keys(names, columns, dots, stage) and every one in 0..dots.size {
+    every other in 0..dots.size {
+      if stage.ledger.shows(one) and stage.ledger.shows(other) {
+        are_together(stage, one, other)
+          == (names.is_empty()
+            or are_spelled_alike(
+              cells_under(names, columns, dots[one]),
+              cells_under(names, columns, dots[other]),
+            ))
+      }
+    }
+  }
+}
+
+// A group's key, by which a swap knows it again, says what its dots have in common.
+pub spec fn has_true_keys(names: [Text], columns: [Text], dots: [Dot], stage: Stage) -> Bool {
+  every group in stage.groups {
+    group.key.columns == names
+      and if names.is_empty() {
+        group.key.cells.is_empty()
+      } else {
+        every dot in group.dots {
+          dot < dots.size and are_keys_of(group.key.cells, cells_under(names, columns, dots[dot]))
+        }
+      }
+  }
+}
+
+// A dot that has a number joins its own group's average, and one that has none is removed.
+pub spec fn is_averaged(
+  column: Text,
+  columns: [Text],
+  dots: [Dot],
+  made: [Dot],
+  before: Stage,
+  moves: [Move],
+  after: Stage,
+) -> Bool {
+  after.groups.size == before.groups.size and every index, group in before.groups {
+    pool = after.groups[index]
+    is_pool_of(pool, group, column, columns, dots, made) and every dot in group.dots {
+      dot < dots.size
+        and dot < moves.size
+        and if number_under(column, columns, dots[dot]) is none {
+          moves[dot] == :leave
+        } else {
+          moves[dot] is :join(average) and pool.dots.has(average)
+        }
+    }
+  }
+}
+
+// A group is left with one new dot, whose figure counts each of its dots' numbers once, or with
+// none if it had no numbers. The arithmetic of `mean` is only tested.
+pub spec fn is_pool_of(
+  pool: Group,
+  group: Group,
+  column: Text,
+  columns: [Text],
+  dots: [Dot],
+  made: [Dot],
+) -> Bool {
+  numbers = numbers_in(group, column, columns, dots)
+  pool.key == group.key and pool.label == group.label and match pool.dots {
+    [] => numbers.is_empty()
+    [average] => not numbers.is_empty()
+      and 0 <= average - dots.size < made.size
+      and made[average - dots.size].figure is some(figure)
+      and figure.column == column
+      and figure.group_key == group.key
+      and figure.label == group.label
+      and figure.count == numbers.size
+      and identical(figure.value, mean(numbers))
+    else => false
+  }
+}
+
+pub spec fn numbers_in(group: Group, column: Text, columns: [Text], dots: [Dot]) -> [F64] {
+  group.dots
+    .filter(dot => dot < dots.size and number_under(column, columns, dots[dot]) is not none)
+    .map(dot => if dot < dots.size {
+      number_under(column, columns, dots[dot]) else 0.0
+    } else {
+      0.0
+    })
+}
+
+pub spec fn number_under(column: Text, columns: [Text], dot: Dot) -> F64? {
+  if cell_under(column, columns, dot) is :filled(_, number) { number } else { none }
 }
