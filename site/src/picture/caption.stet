@@ -1,13 +1,16 @@
-// The words over the picture. Every count of what has happened so far is taken from the frame.
-import ../rules/ledger { Move }
+// The words over the picture.
 import ../rules/story { Story }
 import ../rules/timeline { Playhead, whole }
+import ./counts { Counts, Exits, Share, counts_of }
 import ./film { Film }
 import ./frame { Frame }
 import ./scale { figure_text }
 import ./wording { counted }
 
 pub data Caption { title: Text, text: Text }
+
+// A frame, with the caption that's counted from it.
+pub data Shot { frame: Frame, caption: Caption }
 
 // What the whole story comes to.
 pub fn headline(story: Story) -> Text {
@@ -17,106 +20,61 @@ pub fn headline(story: Story) -> Text {
   "How {counted(story.row_count, "row")} became {ending}"
 }
 
-pub fn caption_of(film: Film, frame: Frame, playhead: Playhead) -> Caption {
-  if not film.has_begun(playhead) {
-    return Caption {
-      title: "The table as it came",
-      text: "{counted(frame.dots.size, "row")}, with a dot for each.",
-    }
+pub fn shot_at(film: Film, playhead: Playhead) -> Shot {
+  claim result.frame.ledger == film.frame_at(playhead).ledger
+  claim result.caption.text == sentence(counts_of(film, result.frame, playhead))
+
+  frame = film.frame_at(playhead)
+  title: Text = if film.has_begun(playhead) {
+    film.story.steps[playhead.clip].title()
+  } else {
+    "The table as it came"
   }
 
-  step = film.story.steps[playhead.clip]
-  text = match step {
-    :remove_blanks(_) | :remove_matching(_) => about_removing(film, frame, playhead.clip)
-    :merge_duplicates(_) => about_merging(film, frame, playhead.clip)
-    :group(_) => about_grouping(film, frame, playhead)
-    :average(column) => about_averaging(film, frame, playhead.clip, column)
+  Shot { caption: Caption { title, text: sentence(counts_of(film, frame, playhead)) }, frame }
+}
+
+fn sentence(counts: Counts) -> Text {
+  match counts {
+    :opening(rows) => "{counted(rows, "row")}, with a dot for each."
+    :removing(exits, left) if exits.dots.total == 0 => "There's nothing to remove, {leaving(left)}"
+    :removing(exits, left) => "{about_exits(exits)}, {leaving(left)}"
+    :merging(duplicates, left) if duplicates.total == 0 =>
+      "There are no duplicates, {leaving(left)}"
+    :merging(duplicates, left) =>
+      "{out_of(duplicates, "duplicate")} merged into a first copy, {leaving(left)}"
+    :grouping(arrivals, groups) =>
+      "{out_of(arrivals, "dot")} sorted into {counted(groups, "group")}."
+    :averaging(exits, values, averages, _) if exits.dots.total == 0 =>
+      about_values(values, averages)
+    :averaging(exits, values, averages, column) =>
+      "{about_exits(exits)}, for having no number in {column}. {about_values(values, averages)}"
   }
-
-  Caption { title: step.title(), text }
 }
 
-// How many dots make a kind of move in a step, and how many of those the frame no longer shows.
-data Share { done: Int, total: Int }
-
-fn share_that(film: Film, frame: Frame, step: Size, does: fn(Move) -> Bool) -> Share {
-  var share = Share { done: 0, total: 0 }
-  for dot, move in film.story.changes[step].moves {
-    if not does(move) { continue }
-    share.total += 1
-    if frame.ledger.fates[dot] != :visible { share.done += 1 }
-  }
-
-  share
+fn out_of(share: Share, noun: Str) -> Text {
+  "{share.done.with_commas()} of {counted(share.total, noun)}"
 }
 
-fn Share.words(self, noun: Str) -> Text { "{@done.with_commas()} of {counted(@total, noun)}" }
+fn leaving(dots: Int) -> Text { "which leaves {counted(dots, "dot")}." }
 
-fn about_removing(film: Film, frame: Frame, step: Size) -> Text {
-  left = counted(frame.dots.size, "dot")
-  removed =
-    about_exits(film, frame, step) else return "There's nothing to remove, which leaves {left}."
-  "{removed}, which leaves {left}."
+// Where each dot that leaves is one row, it's enough to count the rows.
+fn about_exits(exits: Exits) -> Text {
+  if exits.rows.total == exits.dots.total { return "{out_of(exits.rows, "row")} removed" }
+  "{out_of(exits.dots, "dot")} removed, holding {counted(exits.rows.done, "row")}"
 }
 
-// A dot takes with it the rows that were merged into it, and then both numbers are given.
-fn about_exits(film: Film, frame: Frame, step: Size) -> Text? {
-  exits = share_that(film, frame, step, move => move == :leave)
-  if exits.total == 0 { return none }
-  story = film.story
-  rows = frame.dropped_by(step)
-  all_rows =
-    story.stages[step + 1].ledger.tally().removed - story.stages[step].ledger.tally().removed
-  if all_rows == exits.total {
-    return "{Share { ..exits, done: rows }.words("row")} removed"
-  }
-
-  "{exits.words("dot")} removed, holding {counted(rows, "row")}"
-}
-
-fn about_merging(film: Film, frame: Frame, step: Size) -> Text {
-  left = counted(frame.dots.size, "dot")
-  mergers = share_that(film, frame, step, move => move is :join(_))
-  if mergers.total == 0 { return "There are no duplicates, which leaves {left}." }
-  "{mergers.words("duplicate")} merged into a first copy, which leaves {left}."
-}
-
-fn about_grouping(film: Film, frame: Frame, playhead: Playhead) -> Text {
-  arrivals = Share {
-    done: frame.dots.count(dot => film.has_landed(dot, playhead)),
-    total: frame.dots.size,
-  }
-
-  groups = film.story.stages[playhead.clip + 1].groups.size
-  "{arrivals.words("dot")} sorted into {counted(groups, "group")}."
-}
-
-fn about_averaging(film: Film, frame: Frame, step: Size, column: Str) -> Text {
-  var sentences = List<Text>()
-  if about_exits(film, frame, step) is some(removed) {
-    sentences.push("{removed}, for having no number in {column}.")
-  }
-
-  values = share_that(film, frame, step, move => move is :join(_))
-  first_average = film.story.stages[step].ledger.fates.size
-  averages = frame.dots.count(dot => dot >= first_average)
-  sentences.push(
-    if values.total == 0 {
-      "There's nothing to average."
-    } else {
-      "{values.words("value")} merged into {counted(averages, "average")}."
-    }
-  )
-
-  sentences.join(" ")
+fn about_values(values: Share, averages: Int) -> Text {
+  if values.total == 0 { return "There's nothing to average." }
+  "{out_of(values, "value")} merged into {counted(averages, "average")}."
 }
 
 // The caption that each clip ends on.
 pub fn closing_captions(film: Film) -> List<Caption> {
-  List.filled_by(film.story.steps.size, clip => {
-    playhead = Playhead { clip, progress: whole }
-    caption_of(film, film.frame_at(playhead), playhead)
-  })
+  List.filled_by(
+    film.story.steps.size,
+    clip => shot_at(film, Playhead { clip, progress: whole }).caption,
+  )
 }
 
 // The whole story as plain text, to send to whoever asked.

@@ -5,7 +5,7 @@ import ../rules/tasting { above_six, average, blanks, by_tea, duplicates, tell }
 fn last_caption(steps: [Step], percent: Int = 100) -> Text {
   film = Film(tell(steps), 900.0, 400.0)
   playhead = Playhead { clip: steps.size - 1, progress: percent * whole / 100 }
-  caption_of(film, film.frame_at(playhead), playhead).text
+  shot_at(film, playhead).caption.text
 }
 
 test "each step says what it has done" {
@@ -34,3 +34,25 @@ test "a step with nothing to do says so" {
 
 expect headline(tell([by_tea, average])) == "How 7 rows became 2 bars"
 expect headline(tell([duplicates])) == "How 7 rows became 5 dots"
+
+test "each count has its own place in the sentence" {
+  exits = Exits { dots: Share { done: 2, total: 3 }, rows: Share { done: 4, total: 5000 } }
+  one_each = Exits { dots: Share { done: 2, total: 3 }, rows: Share { done: 2, total: 3 } }
+  share = Share { done: 1006, total: 1007 }
+  expect sentence(:removing(exits, 8))
+    == "2 of 3 dots removed, holding 4 rows, which leaves 8 dots."
+  expect sentence(:removing(one_each, 8)) == "2 of 3 rows removed, which leaves 8 dots."
+  expect sentence(:merging(share, 8))
+    == "1,006 of 1,007 duplicates merged into a first copy, which leaves 8 dots."
+  expect sentence(:grouping(share, 8)) == "1,006 of 1,007 dots sorted into 8 groups."
+  expect sentence(:averaging(exits, share, 8, "v"))
+    == "2 of 3 dots removed, holding 4 rows, for having no number in v. 1,006 of 1,007 values merged into 8 averages."
+}
+
+test "a step that has yet to move anything doesn't say that it has nothing to do" {
+  waiting = Share { done: 0, total: 2 }
+  expect sentence(:merging(waiting, 8))
+    == "0 of 2 duplicates merged into a first copy, which leaves 8 dots."
+  expect sentence(:averaging(Exits { dots: waiting, rows: waiting }, waiting, 1, "v"))
+    == "0 of 2 rows removed, for having no number in v. 0 of 2 values merged into 1 average."
+}

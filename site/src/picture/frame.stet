@@ -20,12 +20,17 @@ pub type Frame {
       :removed(step) => @dropped.has(Dropped { row, step })
     }
   }
-  // Nothing else is.
+  // So is every average that's on show.
+  claim every dot, fate in @ledger.fates {
+    if fate == :visible { @dots.has(dot) }
+  }
+  // Nothing else is, and nothing is there twice.
   claim every dot in @dots { dot < @ledger.fates.size and @ledger.fates[dot] == :visible }
   claim every it in @dropped {
     it.row < @ledger.row_count and @ledger.fates[it.row] == :removed(it.step)
   }
   claim @dots.size == @ledger.fates.count(fate => fate == :visible)
+  claim @dropped.size == @ledger.fates[..@ledger.row_count].count(fate => fate is :removed(_))
   // The counts are those of the picture, and they add up to the table.
   claim @tally.visible == @dots.count(dot => dot < @ledger.row_count)
   claim @tally.removed == @dropped.size

@@ -1,5 +1,5 @@
 // What the stage shows now.
-import ../picture/caption { caption_of }
+import ../picture/caption { shot_at }
 import ../picture/film { Film }
 import ../picture/glide { Glide }
 import ../picture/hues { Hues }
@@ -12,8 +12,9 @@ pub live film = Film(work.story, screen.stage_width, screen.stage_height)
 pub live hues = Hues(work.sheet, work.story)
 
 // The dots, the counts and the caption all come from this one frame.
-pub live frame = @film.frame_at(player.playhead)
-pub live caption = caption_of(@film, @frame, player.playhead)
+live shot = shot_at(@film, player.playhead)
+pub live frame = @shot.frame
+pub live caption = @shot.caption
 
 const glide_time = 700.0
 
