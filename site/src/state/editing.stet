@@ -46,7 +46,7 @@ pub fn move(from: Size, to: Size) {
 }
 
 // A drag calls this many times, and then `work.settle`.
-pub fn retime(id: Int, length: Length) { work.adjust(timeline => timeline.retime(id, length)) }
+pub fn retime(id: Int, length: Length) { work.retime(id, length) }
 
 pub fn open(project: Project) {
   work.open(project)

@@ -5,7 +5,7 @@ import ../rules/journey
 import ../rules/project { Project, read_saved }
 import ../rules/sheet { Sheet }
 import ../rules/story { Story }
-import ../rules/timeline { Timeline }
+import ../rules/timeline { Length, Timeline }
 
 // Each tab has its own project. A new tab starts from whichever was changed last.
 live saved = storage.slot("project", Project.of(:commutes), from_text: read_saved)
@@ -30,6 +30,10 @@ pub live can_undo = @history.can_undo() or @project != @settled
 pub live can_redo = @history.can_redo() and @project == @settled
 
 pub fn adjust(change: fn(edit Timeline)) { change(edit @project.timeline) }
+
+// This doesn't go through `adjust`, so that the edge and the slider can claim never to use that. Any
+// new way to change `project` belongs in their claims too.
+pub fn retime(id: Int, length: Length) { @project.timeline.retime(id, length) }
 
 pub fn settle() {
   if @project == @settled { return }

@@ -36,24 +36,34 @@ view Settings(clip: Clip) {
       <p class="muted">{explanation(@kind)}</p>
     </div>
     <StepFields id={clip.id} step={clip.step}/>
-    <label>
-      <span>"Length: {seconds(clip.length)}"</span>
-      <input
-        type="range"
-        aria-label="Length"
-        min={shortest}
-        max={longest}
-        step="100"
-        value={Int(clip.length)}
-        on.input={editing.retime(clip.id, length_near(F64(value)))}
-        on.change={work.settle()}
-      />
-      <small>"This sets the pace, and never changes a result."</small>
-    </label>
+    <LengthSlider clip={clip}/>
     <button class="small" on.click={editing.remove(clip.id)}>
       <Icon name={icons.trash}/>"Delete this clip"
     </button>
   </div>
+}
+
+view LengthSlider(clip: Clip) {
+  // These are all the ways to change the project, apart from retiming.
+  claim never uses work.adjust
+  claim never uses work.open
+  claim never uses work.go_back
+  claim never uses work.go_forward
+
+  <label>
+    <span>"Length: {seconds(clip.length)}"</span>
+    <input
+      type="range"
+      aria-label="Length"
+      min={shortest}
+      max={longest}
+      step="100"
+      value={Int(clip.length)}
+      on.input={editing.retime(clip.id, length_near(F64(value)))}
+      on.change={work.settle()}
+    />
+    <small>"This sets the pace, and never changes a result."</small>
+  </label>
 }
 
 view StepFields(id: Int, step: Step) {

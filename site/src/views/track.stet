@@ -111,6 +111,12 @@ view ClipCard(clip: Clip) {
 
 view Edge(clip: Clip) {
   fn follow(distance: Int) {
+    // These are all the ways to change the project, apart from retiming.
+    claim never uses work.adjust
+    claim never uses work.open
+    claim never uses work.go_back
+    claim never uses work.go_forward
+
     held = @stretch else return
     editing.retime(clip.id, length_near(F64(held.length) + F64(distance) / held.pixels_per_ms))
   }

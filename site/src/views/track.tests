@@ -1,5 +1,6 @@
 import test_tabs { BrowserTab, css, open_tab, wait }
-import ../reading { bars, caption, clips, counts, go_to_end, lengths }
+import ../reading { bars, caption, clips, counts, go_to_end, lengths, open_tea }
+import ../rules/project { Project, read_saved }
 
 with test_tabs
 
@@ -50,6 +51,32 @@ test "retiming changes neither the picture under the playhead nor the result" {
 
   tab.click("Undo")
   expect lengths(tab)[0] == "5.0 s" and tab.is_disabled("Undo")
+}
+
+fn saved_project(tab: BrowserTab) -> Project {
+  read_saved(tab.stored(:local, "project") else "") else panic("a project has been saved")
+}
+
+test "an edge and the slider each change their own clip's length, and nothing else in the project" {
+  tab = open_tea()
+  tab.resize(1440, 900)
+
+  // After this, a clip's id isn't its place.
+  tab.click("Swap Merge duplicates by taster with Group by tea")
+  var expected = copy saved_project(tab)
+  expect expected.timeline.ids() == [0, 2, 1, 3]
+
+  tab.point_at("Length of Group by tea", 7.0, 20.0)
+  tab.pointer_down()
+  tab.point_at("Length of Group by tea", -300.0, 20.0)
+  tab.pointer_up()
+  expected.timeline.retime(2, shortest)
+  expect saved_project(tab) == expected
+
+  tab.click("Merge duplicates by taster")
+  tab.type("Length", "9100")
+  expected.timeline.retime(1, 9100)
+  expect saved_project(tab) == expected
 }
 
 test "a stretch stops at the shortest length, and Escape leaves no trace of it" {
