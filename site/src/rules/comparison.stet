@@ -1,6 +1,6 @@
 // What differs between two orders of the same steps.
 import ./dot { Figure, Identity }
-import ./journey { Outcome, outcomes }
+import ./journey { Outcome, ends_in, original_of, outcomes }
 import ./story { Story }
 
 pub fn changed_rows(before: [Outcome], after: [Outcome]) -> List<Size> {
@@ -57,11 +57,41 @@ pub data Difference {
 }
 
 pub fn Difference.between(before: Story, after: Story) -> Difference {
+  require before.row_count == after.row_count
+  claim every row in result.rows { row < after.row_count }
+  claim every row in 0..after.row_count {
+    result.rows.has(row) == not ends_alike(before, after, row)
+  }
+
+  claim result.before.size == before.row_count
+  claim every row, outcome in result.before { ends_in(before, row, outcome.end) }
+
   (earlier, later) = (outcomes(before), outcomes(after))
   Difference {
     rows: changed_rows(earlier, later),
     shifts: shifts(earlier, later),
     figures: pair_figures(before, after),
     before: List.filled_by(earlier.size, row => earlier[row].told_from(later[row])),
+  }
+}
+
+// In both stories the row is on show in the same group, is removed by the same step, or is inside
+// the same dot by way of the same first copy. No name comes into it.
+spec fn ends_alike(before: Story, after: Story, row: Size) -> Bool {
+  require row < before.row_count and row < after.row_count
+
+  match (before.ending().ledger.fates[row], after.ending().ledger.fates[row]) {
+    (:visible, :visible) => any one in before.ending().groups {
+      one.dots.has(row)
+        and any other in after.ending().groups { other.dots.has(row) and other.key == one.key }
+    }
+    (:removed(one), :removed(other)) => before.steps[one] == after.steps[other]
+    (:merged(one), :merged(other)) => before.identity_of(one) == after.identity_of(other)
+      and match (original_of(before, row), original_of(after, row)) {
+        (some(first), some(second)) => before.identity_of(first) == after.identity_of(second)
+        (none, none) => true
+        else => false
+      }
+    else => false
   }
 }

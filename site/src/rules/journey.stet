@@ -58,11 +58,29 @@ pub data Outcome { end: End, words: Text }
 
 pub fn outcomes(story: Story) -> List<Outcome> {
   claim result.size == story.row_count
+  claim every row, outcome in result { ends_in(story, row, outcome.end) }
 
   List.filled_by(story.row_count, row => outcome_of(story, row))
 }
 
+// The end is where the story's last ledger has the row.
+pub spec fn ends_in(story: Story, row: Size, end: End) -> Bool {
+  stage = story.ending()
+  row < story.row_count and match stage.ledger.fates[row] {
+    :visible => end is :shown(key)
+      and any group in stage.groups { group.key == key and group.dots.has(row) }
+    :removed(step) => end == :removed(story.steps[step])
+    :merged(host) => end == match original_of(story, row) {
+      some(original) => End.duplicate(story.identity_of(original), story.identity_of(host))
+      none => End.counted(story.identity_of(host))
+    }
+  }
+}
+
 fn outcome_of(story: Story, row: Size) -> Outcome {
+  require row < story.row_count
+  claim ends_in(story, row, result.end)
+
   match story.ending().ledger.fates[row] {
     :visible => {
       group = story.ending().group_of(row)
@@ -87,7 +105,16 @@ fn outcome_of(story: Story, row: Size) -> Outcome {
 }
 
 // The first dot that took the row in as a duplicate.
-fn original_of(story: Story, row: Size) -> Size? {
+pub fn original_of(story: Story, row: Size) -> Size? {
+  require row < story.row_count
+  claim match result {
+    none => every step in 0..story.steps.size { merged_into(story, step, row) is none }
+    some(original) => original < story.dots.size and any step in 0..story.steps.size {
+      merged_into(story, step, row) == original
+        and every earlier in 0..step { merged_into(story, earlier, row) is none }
+    }
+  }
+
   for step, change in story.changes {
     if story.steps[step] is :merge_duplicates(_)
         and change.before.host_of(row) is some(carrier)
@@ -97,6 +124,18 @@ fn original_of(story: Story, row: Size) -> Size? {
   }
 
   none
+}
+
+spec fn merged_into(story: Story, step: Int, row: Size) -> Size? {
+  require 0 <= step < story.steps.size and row < story.row_count
+
+  change = story.changes[step]
+  if story.steps[step] is :merge_duplicates(_)
+      and change.moves[change.before.carrier_of(row)] is :join(original) {
+    original
+  } else {
+    none
+  }
 }
 
 fn removed_by(step: Step) -> Text { "Removed by “{step.title()}”" }
@@ -113,6 +152,8 @@ pub fn Outcome.heading(self) -> Text {
 
 // The same outcome, saying which group or bar is meant if it would read like a different one.
 pub fn Outcome.told_from(self, other: Outcome) -> Outcome {
+  claim result.end == @end
+
   if @words != other.words or @end == other.end { return self }
   which = match @end {
     :shown(group) => Step.group(group.columns).detail()
@@ -135,6 +176,15 @@ pub fn whereabouts(story: Story, ledger: Ledger, row: Size) -> Text {
 
 // The rows that go into an average, as the step that makes it ends.
 pub fn rows_in_average(story: Story, average: Size) -> List<Size> {
+  claim every step in 0..story.steps.size {
+    (before, after) = (story.stages[step].ledger, story.stages[step + 1].ledger)
+    if before.fates.size <= average < after.fates.size {
+      every row: Size {
+        result.has(row) == (row < story.row_count and after.fates[row] == :merged(average))
+      }
+    }
+  }
+
   first = story.stages.first_where(stage => average < stage.ledger.fates.size) else return []
   story.stages[0].ledger.visible_dots().filter(row => first.ledger.fates[row] == :merged(average))
 }

@@ -31,6 +31,11 @@ pub type Story {
       and change.before.fates.size <= @dots.size
   }
   claim @stages[@steps.size].ledger.fates.size == @dots.size
+  claim every later, stage in @stages {
+    every earlier in 0..later {
+      @stages[earlier].ledger.fates.size <= stage.ledger.fates.size
+    }
+  }
   // The story starts with a dot on show for each row, and each step takes over from the last.
   claim @stages[0].ledger.fates.size == @row_count
   claim every fate in @stages[0].ledger.fates { fate == :visible }

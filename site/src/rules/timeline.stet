@@ -45,8 +45,16 @@ pub fn Timeline.index_of(self, id: Int) -> Size? { @clips.find_where(clip => cli
 
 // The steps as they'd be in another order of the same clips. It's none if `ids` is no such order.
 pub fn Timeline.steps_in(self, ids: [Int]) -> List<Step>? {
+  claim if result is some(steps) {
+    steps.size == ids.size and every index, id in ids {
+      any clip in @clips { clip.id == id and clip.step == steps[index] }
+    }
+  }
+
   if ids == @ids() or ids.sorted() != @ids().sorted() { return none }
-  ids.filter_map(id => @clips.first_where(clip => clip.id == id)?.step)
+  var steps = List<Step>()
+  for id in ids { steps.push(@clips[try @index_of(id)].step) }
+  steps
 }
 
 pub fn Timeline.is_full(self) -> Bool { @clips.size == max_clips }
@@ -63,6 +71,10 @@ pub fn Timeline.retime(edit self, id: Int, length: Length) {
 
 pub fn Timeline.set_step(edit self, id: Int, step: Step) {
   claim @ids() == old @ids()
+  claim every index, clip in @clips {
+    clip.length == old @clips[index].length
+      and clip.step == if clip.id == id { step } else { old @clips[index].step }
+  }
 
   index = @index_of(id) else return
   @clips[index].step = step
@@ -72,6 +84,7 @@ pub fn Timeline.set_step(edit self, id: Int, step: Step) {
 pub fn Timeline.move(edit self, from: Size, to: Size) {
   require from < @clips.size and to < @clips.size
   claim is_permutation(@clips, old @clips) and @clips[to] == old @clips[from]
+  claim @clips.without(to) == (old @clips).without(from)
 
   clip = @clips.remove(from)
   @clips.insert(to, clip)
