@@ -35,17 +35,81 @@ pub data FigurePair { label: Text, before: Figure?, after: Figure? }
 pub fn FigurePair.has_changed(self) -> Bool { @before?.value != @after?.value }
 
 pub fn pair_figures(before: Story, after: Story) -> List<FigurePair> {
+  claim are_paired(result, final_figures(before), final_figures(after))
+
+  (earlier, later) = (final_figures(before), final_figures(after))
   var pairs = Map<Identity, FigurePair>()
-  for (_, figure) in after.figures_at(after.ending()) {
+  for done, figure in later {
+    invariant every identity, pair in pairs {
+      pair.before is none
+        and pair.after is some(bar)
+        and bar.identity() == identity
+        and is_among(bar, later)
+    }
+
+    invariant every bar in later[..done] { pairs.has(bar.identity()) }
+
     pairs[figure.identity()] = FigurePair { label: figure.label, before: none, after: figure }
   }
 
-  for (_, figure) in before.figures_at(before.ending()) {
+  for done, figure in earlier {
+    invariant every identity, pair in pairs {
+      (pair.before is not none or pair.after is not none)
+        and (pair.before is not some(bar)
+          or (bar.identity() == identity and is_among(bar, earlier)))
+        and (pair.after is not some(bar) or (bar.identity() == identity and is_among(bar, later)))
+    }
+
+    invariant every bar in later { pairs.get(bar.identity())?.after is not none }
+    invariant every bar in earlier[..done] { pairs.get(bar.identity())?.before is not none }
+
     lone = FigurePair { label: figure.label, before: none, after: none }
     pairs.get_or_insert(figure.identity(), lone).before = figure
   }
 
   pairs.values()
+}
+
+fn final_figures(story: Story) -> List<Figure> {
+  spec ledger = story.stages[story.steps.size].ledger
+  claim every index, dot in story.dots {
+    if ledger.shows(index) and dot.figure is some(bar) { is_among(bar, result) }
+  }
+
+  claim every bar in result {
+    any index, dot in story.dots { ledger.shows(index) and identical(dot.figure, some(bar)) }
+  }
+
+  claim every one in result {
+    every other in result { one.identity() != other.identity() or identical(one, other) }
+  }
+
+  story.figures_at(story.ending()).map(((_, figure)) => figure)
+}
+
+// Every bar is listed and nothing else is, and two are side by side just if they're the same bar.
+spec fn are_paired(pairs: [FigurePair], earlier: [Figure], later: [Figure]) -> Bool {
+  (every bar in earlier {
+    any pair in pairs { identical(pair.before, some(bar)) }
+  })
+    and (every bar in later {
+      any pair in pairs { identical(pair.after, some(bar)) }
+    })
+    and every pair in pairs {
+      match (pair.before, pair.after) {
+        (some(was), some(now)) =>
+          is_among(was, earlier) and is_among(now, later) and was.identity() == now.identity()
+        (some(was), none) =>
+          is_among(was, earlier) and later.all(bar => bar.identity() != was.identity())
+        (none, some(now)) =>
+          is_among(now, later) and earlier.all(bar => bar.identity() != now.identity())
+        (none, none) => false
+      }
+    }
+}
+
+spec fn is_among(bar: Figure, bars: [Figure]) -> Bool {
+  any other in bars { identical(other, bar) }
 }
 
 pub data Difference {
@@ -63,6 +127,7 @@ pub fn Difference.between(before: Story, after: Story) -> Difference {
     result.rows.has(row) == not ends_alike(before, after, row)
   }
 
+  claim are_paired(result.figures, final_figures(before), final_figures(after))
   claim result.before.size == before.row_count
   claim every row, outcome in result.before { ends_in(before, row, outcome.end) }
 

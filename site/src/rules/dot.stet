@@ -25,6 +25,9 @@ pub fn Figure.identity(self) -> Identity { :average(@group_key, @column, @depth)
 
 pub data Dot { name: Text, cells: List<Cell>, figure: Figure? = none }
 
+// How many rounds of averaging went into the dot.
+pub fn Dot.depth(self) -> Size { @figure?.depth else 0 }
+
 pub fn row_name(row: Size) -> Text { "Row {(row + 1).with_commas()}" }
 
 pub proof fn rows_are_named_apart(one: Size, other: Size) {
@@ -41,7 +44,7 @@ pub fn average_of(members: [Dot], group: Group, column: Str, position: Size) -> 
   value = mean(members.map(dot => dot.cells[position].number() else panic("members have numbers")))
   var cells = List.filled_by(members[0].cells.size, at => shared_cell(members, at))
   cells[position] = :filled(value.without_exponent(), value)
-  depth = (members[0].figure?.depth else 0) + 1
+  depth = members[0].depth() + 1
   subject = if depth == 1 { " {column}" } else { " of averages".repeat(depth - 1) }
   Dot {
     name: "Average{subject} for {group.label}",

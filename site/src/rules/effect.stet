@@ -6,6 +6,7 @@ import ./ledger { Change, Move, are_sound }
 import ./meaning {
   are_duplicates, are_spelled_alike, can_match, cell_under, cells_under, is_carried_out,
   merges_just, is_grouped_by, has_true_keys, are_together, is_averaged, number_under, is_pool_of,
+  are_told_apart,
 }
 import ./moves { mergers, poolings, removals }
 import ./names { are_distinct, distinct_names }
@@ -28,6 +29,7 @@ pub fn effect_of(step: Step, columns: [Text], dots: [Dot], stage: Stage) -> Effe
   claim is_carried_out(
     step, columns, dots, result.averages, stage, result.change.moves, result.after,
   )
+  claim if are_told_apart(dots, stage) { are_told_apart(dots + result.averages, result.after) }
   claim if are_distinct(dots.map(dot => dot.name)) {
     are_distinct((dots + result.averages).map(dot => dot.name))
   }
@@ -128,6 +130,7 @@ fn averaging(column: Text, columns: [Text], dots: [Dot], stage: Stage) -> Effect
   claim is_averaged(
     column, columns, dots, result.averages, stage, result.change.moves, result.after,
   )
+  claim if are_told_apart(dots, stage) { are_told_apart(dots + result.averages, result.after) }
   claim if are_distinct(dots.map(dot => dot.name)) {
     are_distinct((dots + result.averages).map(dot => dot.name))
   }
@@ -144,6 +147,15 @@ fn averaging(column: Text, columns: [Text], dots: [Dot], stage: Stage) -> Effect
 
     invariant every dot in dots.size..dots.size + averages.size {
       any pooled in groups { pooled.dots.has(dot) }
+    }
+
+    invariant every at, average in averages {
+      average.figure is some(figure)
+        and (any dot in 0..dots.size {
+          stage.ledger.shows(dot) and figure.depth == dots[dot].depth() + 1
+        })
+        and (any done in 0..index { figure.group_key == stage.groups[done].key })
+        and every earlier in 0..at { averages[earlier].figure?.group_key != figure.group_key }
     }
 
     members = group.dots.filter(dot => numbers[dot] is not none)

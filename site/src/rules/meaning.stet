@@ -46,6 +46,21 @@ pub spec fn is_carried_out(
   }
 }
 
+// No two averages are of the same group and as deep, so no two have the same identity. That lasts,
+// since the dots on show are the deepest, and any new average is made from those.
+pub spec fn are_told_apart(dots: [Dot], stage: Stage) -> Bool {
+  every index, dot in dots {
+    every at, other in dots {
+      (not stage.ledger.shows(index) or other.depth() <= dot.depth())
+        and if at != index and dot.figure is some(one) and other.figure is some(two) {
+          one.depth != two.depth or one.group_key != two.group_key
+        } else {
+          true
+        }
+    }
+  }
+}
+
 pub spec fn cell_under(name: Text, columns: [Text], dot: Dot) -> Cell {
   position = columns.find(name) else return :blank
   dot.cells.get(position) else :blank

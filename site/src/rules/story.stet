@@ -3,7 +3,7 @@ import ./dot { Dot, Figure, Identity, row_name, rows_are_named_apart }
 import ./effect { Effect, effect_of }
 import ./grouping { one_group }
 import ./ledger { Change, Ledger }
-import ./meaning { is_carried_out }
+import ./meaning { are_told_apart, is_carried_out }
 import ./names { are_distinct }
 import ./sheet { Sheet }
 import ./stage { Stage }
@@ -49,7 +49,8 @@ pub type Story {
       (@dots[..before.ledger.fates.size], @dots[before.ledger.fates.size..after.ledger.fates.size])
     is_carried_out(step, @columns, earlier, made, before, @changes[index].moves, after)
   }
-  // Every dot has a name of its own.
+  // Every dot has a name and an identity of its own.
+  claim are_told_apart(@dots, @stages[@steps.size])
   claim are_distinct(@dots.map(dot => dot.name))
 
 pub fn Story.new(sheet: Sheet, steps: [Step]) -> Story {
@@ -88,10 +89,8 @@ pub fn Story.identity_of(self, dot: Size) -> Identity {
 }
 
 pub fn Story.dot_with(self, identity: Identity) -> Size? {
-  claim if result is some(dot) { dot < @dots.size and @identity_of(dot) == identity }
-  claim if result is none {
-    every dot in 0..@dots.size { @identity_of(dot) != identity }
-  }
+  claim if result is some(dot) { dot < @dots.size }
+  claim every dot in 0..@dots.size { (@identity_of(dot) == identity) == (result == dot) }
 
   for dot in reverse 0..@dots.size {
     if @identity_of(dot) == identity { return dot }
@@ -102,6 +101,16 @@ pub fn Story.dot_with(self, identity: Identity) -> Size? {
 
 // The averages that are on show at a stage, in the order of their groups.
 pub fn Story.figures_at(self, stage: Stage) -> List<(Size, Figure)> {
+  claim every it in result {
+    stage.ledger.shows(it.0) and it.0 < @dots.size and identical(@dots[it.0].figure, some(it.1))
+  }
+
+  claim every index, dot in @dots {
+    if stage.ledger.shows(index) and dot.figure is not none {
+      any it in result { it.0 == index }
+    }
+  }
+
   stage.groups.flat_map(group => group.dots.filter_map(dot => some((dot, try @dots[dot].figure))))
 }
 
