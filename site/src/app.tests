@@ -21,6 +21,25 @@ test "wherever it's scrubbed to, the counts are those of the dots that are drawn
   expect caption(tab).contains("{visible.with_commas()} dots")
 }
 
+test "as each dot lands, the caption's sentence agrees with the dots that are drawn" {
+  tab = open_tea()
+  var seen = Set<Int>()
+  for time in 500..=10_000 by 500 {
+    tab.type("Time", "{time}")
+    (left, in_tray) = (on_stage(tab), painted(tab, "dropped"))
+    expect tab.texts(css(".caption p"))
+      == if time <= 5000 {
+        ["{in_tray} of 2 rows removed, which leaves {left} dots."]
+      } else {
+        ["{10 - left} of 2 duplicates merged into a first copy, which leaves {left} dots."]
+      }
+
+    seen.add(left)
+  }
+
+  expect seen == Set.of([12, 11, 10, 9, 8])
+}
+
 test "it plays, pauses, stops at the end and starts again" {
   tab = open_tab("/")
   tab.set_frame_rate(5)

@@ -45,3 +45,27 @@ test "every dot stays on the stage, and none jumps from one clip to the next" (
     }
   }
 }
+
+test "a dot is only counted as gone once it has reached its tray, or the dot that takes it in" (
+  first: Record,
+  rest: List<Record>,
+  choices: List<Choice>,
+) {
+  film = Film(story_of([first] + rest, choices), 900.0, 400.0)
+  for clip, change in film.story.changes {
+    for dot, move in change.moves {
+      if move == :stay { continue }
+      last_seen = Playhead { clip, progress: film.scenes[clip].routes[dot].flight.end - 1 }
+      expect film.frame_at(last_seen).dots.has(dot)
+      ends = if move is :join(into) {
+        [film.pose_of(into, last_seen).at].list()
+      } else {
+        rows = film.story.stages[0].ledger.visible_dots()
+          .filter(row => change.before.host_of(row) == dot)
+        rows.map(row => film.shelf.spots[row])
+      }
+
+      expect ends.any(end => end.distance_to(film.pose_of(dot, last_seen).at) < 0.1)
+    }
+  }
+}

@@ -1,3 +1,4 @@
+import ../rules/model { Choice, Record, story_of }
 import ../rules/step { Step }
 import ../rules/tasting { above_six, average, blanks, by_tea, duplicates, tell }
 import ../rules/timeline { whole }
@@ -31,4 +32,26 @@ test "a bar runs from the axis's 0 to its figure" {
 
 test "no figure is given before its values have merged" {
   expect last_scenery([by_tea, average], percent: 70).bars.all(bar => bar.figure.is_empty())
+}
+
+test "a lane that holds several averages counts those" {
+  expect notes(last_scenery([by_tea, average, Step.group([])])) == ["all rows: 2 averages"]
+}
+
+test "while rows are removed or merged, each lane counts the dots that the frame has in it" (
+  first: Record,
+  rest: List<Record>,
+  last: Choice,
+  percent: u8,
+) {
+  if last is :group(_) | :ungroup | :average { return }
+  film = Film(story_of([first] + rest, [:group(:a), last]), 900.0, 400.0)
+  playhead = Playhead { clip: 1, progress: Int(percent) % 101 * whole / 100 }
+  frame = film.frame_at(playhead)
+  lanes = scenery_of(film, frame, playhead).lanes
+  expect lanes.size == Set.of(([first] + rest).map(it => it.a)).size
+  for lane in lanes {
+    dots = frame.dots.count(dot => film.story.dots[dot].cells[0].label() == lane.label)
+    expect lane.note == counted(dots, "dot")
+  }
 }

@@ -1,3 +1,4 @@
+import ./model { Choice, Record, story_of }
 import ./sheet { Sheet }
 import ./step { Step }
 import ./tasting { above_six, average, blanks, by_tea, duplicates, tell }
@@ -41,6 +42,7 @@ test "a row has changed if it's in another bar, even one that has the same name"
   difference = swapping(habits, [:group(["smokes"]), :group(["drinks"]), :average("v")], 0)
   expect values(difference.figures)
     == [("no", none, 8.0), ("yes", none, 2.0), ("no", 5.5, none), ("yes", 1.0, none)]
+  expect difference.figures.all(pair => pair.has_changed())
   expect difference.rows == [0, 1, 2]
   expect difference.before.map(it => it.words) == [
     "Counted in Average v for yes (v, by drinks)",
@@ -62,4 +64,45 @@ test "a row has changed if another step removes it, even one that has the same t
 
 test "swapping two clips that are alike changes no row" {
   expect swapping("a,b\n,1\n1,1", [:remove_blanks(["a"]), :remove_blanks(["a"])], 0).rows.is_empty()
+}
+
+test "any swap puts each changed row under one heading, and lists the rows of each bar that's new" (
+  first: Record,
+  rest: List<Record>,
+  earlier: List<Choice>,
+  one: Choice,
+  other: Choice,
+  later: List<Choice>,
+) {
+  (start, end) = (earlier.first_items(2).list(), later.first_items(2).list())
+  before = story_of([first] + rest, start + [one, other] + end)
+  after = story_of([first] + rest, start + [other, one] + end)
+  difference = Difference.between(before, after)
+  expect difference.shifts.flat_map(shift => shift.rows).sorted() == difference.rows
+
+  now = outcomes(after)
+  for shift in difference.shifts {
+    expect shift.rows.all(row => difference.before[row].heading() == shift.from)
+    expect shift.rows.all(row => now[row].heading() == shift.to)
+  }
+
+  for row in 0..after.row_count {
+    // Someone who reads the list can see what changed, and nothing that's left off it reads
+    // differently.
+    expect difference.rows.has(row) == (difference.before[row].words != now[row].words)
+    host = after.ending().ledger.host_of(row) else continue
+    is_new =
+      difference.figures.any(pair => pair.before is none and pair.after == after.dots[host].figure)
+    if is_new { expect difference.rows.has(row) }
+  }
+}
+
+test "every kind of change is listed, with the commonest first" {
+  table = "a,b,c\n,,1\n1,1,1\n1,2,1\n1,,1\n1,,2\n2,,1\n2,1,1\n2,2,1\n2,3,1\n2,3,1"
+  difference = swapping(table, [:remove_blanks(["b"]), :merge_duplicates(["a"])], 0)
+  expect difference.shifts.map(it => (it.from, it.to, it.rows)) == [
+    ("Merged as a duplicate", "Removed by “Remove blanks in b”", [7, 8, 9]),
+    ("Removed by “Remove blanks in b”", "Merged as a duplicate", [3, 4]),
+    ("Visible", "Removed by “Remove blanks in b”", [6]),
+  ]
 }

@@ -81,3 +81,14 @@ expect mean([0.1, 0.2, -0.3]) == 0.0
 expect mean([1.0, 2.0, 6.0]) == 3.0
 expect mean([2e-9, 4e-9]) == 3e-9
 expect mean([1e100, 1e100]) == 1e100
+expect mean([-0.1, -0.2, -0.3]) == -0.2
+
+test "a mean of sums of money is right to eleven digits of the largest" (
+  first: i32,
+  rest: List<i32>,
+) {
+  cents = ([first] + rest).map(it => Int(it))
+  exact = F64(cents.sum()) / F64(cents.size * 100)
+  largest = F64(cents.map(it => it.abs()).max() else 0) / 100.0
+  expect (mean(cents.map(it => F64(it) / 100.0)) - exact).abs() <= largest * 1e-11
+}

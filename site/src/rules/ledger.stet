@@ -70,8 +70,21 @@ pub fn Ledger.visible_dots(self) -> List<Size> {
 
 // How many of the table's rows each dot stands for, which is 0 for one that isn't on show.
 pub fn Ledger.weights(self) -> List<Int> {
+  claim result.size == @fates.size
+  claim every dot, weight in result {
+    weight
+      == Int(dot < @row_count and @fates[dot] == :visible)
+        + @fates[..@row_count].count(fate => fate == :merged(dot))
+  }
+
   var weights = List.filled(@fates.size, 0)
   for row in 0..@row_count {
+    invariant every dot, weight in weights {
+      weight
+        == Int(dot < row and @fates[dot] == :visible)
+          + @fates[..row].count(fate => fate == :merged(dot))
+    }
+
     if @host_of(row) is some(host) { weights[host] += 1 }
   }
 

@@ -30,3 +30,10 @@ test "long ids that differ in their last digit aren't the same" {
     ["12345678901234567890", "12345678901234567891"].map(id => :filled(id, read_number(id)))
   expect cells.map(cell => condition.matches(cell)) == [true, false]
 }
+
+test "a word has to match in case, and spaces around the value don't count" {
+  expect matching(:equal, " many ") == ["many"]
+  expect matching(:unequal, " many ") == ["4", "5.0", "10"]
+  condition = Condition { column: "cups", comparison: :equal, value: "many" }
+  expect not condition.matches(:filled("Many", none)) and matching(:equal, "Many").is_empty()
+}

@@ -67,3 +67,10 @@ test "averages that would read alike are told apart" {
   expect average_names("of averages\n1", [:average("of averages"), :average("of averages")])
     == ["Average of averages for all rows", "Average of averages for all rows 2"]
 }
+
+test "averages are duplicates only if they agree in every digit" {
+  table = "g,v\na,0.31\nb,0.32\nc,0.3\nc,0.32"
+  story =
+    Story(Sheet.read(table), [:group(["g"]), :average("v"), :group([]), :merge_duplicates(["v"])])
+  expect story.ending().ledger.fates[4..] == [:visible, :visible, :merged(4)]
+}
