@@ -180,9 +180,10 @@ fn averaging(column: Text, columns: [Text], dots: [Dot], stage: Stage) -> Effect
   Effect { after, change, averages: named_apart(averages, dots) }
 }
 
-fn named_apart(averages: [Dot], others: [Dot]) -> List<Dot> {
+fn named_apart(take averages: List<Dot>, others: [Dot]) -> List<Dot> {
   names = distinct_names(averages.map(dot => dot.name), taken: others.map(dot => dot.name))
-  List.filled_by(averages.size, index => Dot { ..averages[index], name: names[index] })
+  for index, name in take names { averages[index].name = name }
+  averages
 }
 
 proof fn keys_tell_spelling(one: [Text], ones: [Cell], other: [Text], others: [Cell]) {

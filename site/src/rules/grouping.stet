@@ -111,14 +111,15 @@ fn heaps_of(columns: [Text], dots: [Size], cells: [List<Cell>]) -> List<Group> {
   heaps
 }
 
-fn labeled_apart(groups: [Group]) -> List<Group> {
-  claim result.size == groups.size and are_distinct(result.map(group => group.label))
-  claim every index, group in groups {
+fn labeled_apart(take groups: List<Group>) -> List<Group> {
+  claim result.size == old groups.size and are_distinct(result.map(group => group.label))
+  claim every index, group in old groups {
     result[index].key == group.key and result[index].dots == group.dots
   }
 
   labels = distinct_names(groups.map(group => group.label))
-  List.filled_by(groups.size, index => Group { ..groups[index], label: labels[index] })
+  for index, label in take labels { groups[index].label = label }
+  groups
 }
 
 fn rank(cell: Cell) -> (Int, u64, Text) {
