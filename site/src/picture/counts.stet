@@ -59,6 +59,7 @@ fn share_that(moves: [Move], frame: Frame, does: fn(Move) -> Bool) -> Share {
 
   var share = Share { done: 0, total: 0 }
   for dot, move in moves {
+    // Both counts are right for the dots so far.
     invariant share.total == moves[..dot].count(does)
     invariant share.done == gone(moves, frame, does, dot)
 

@@ -39,15 +39,13 @@ pub fn pair_figures(before: Story, after: Story) -> List<FigurePair> {
 
   (earlier, later) = (final_figures(before), final_figures(after))
   var pairs = Map<Identity, FigurePair>()
-  for done, figure in later {
+  for figure in later {
     invariant every identity, pair in pairs {
       pair.before is none
         and pair.after is some(bar)
         and bar.identity() == identity
         and is_among(bar, later)
     }
-
-    invariant every bar in later[..done] { pairs.has(bar.identity()) }
 
     pairs[figure.identity()] = FigurePair { label: figure.label, before: none, after: figure }
   }

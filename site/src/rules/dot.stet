@@ -33,6 +33,7 @@ pub fn row_name(row: Size) -> Text { "Row {(row + 1).with_commas()}" }
 pub proof fn rows_are_named_apart(one: Size, other: Size) {
   claim if row_name(one) == row_name(other) { one == other }
 
+  // Each number can be read back from its name.
   decimal_without_commas(one + 1)
   decimal_without_commas(other + 1)
 }

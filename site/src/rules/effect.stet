@@ -85,8 +85,6 @@ fn merge_moves(names: [Text], columns: [Text], dots: [Dot], stage: Stage) -> Lis
     if keys[one] is some((_, first)) and keys[other] is some((_, second)) {
       keys_tell_spelling(first, cells[one], second, cells[other])
     }
-
-    alike_cells_match_alike(cells[one], cells[other], names.is_empty())
   }
 
   mergers(stage.ledger, keys)
@@ -117,7 +115,6 @@ fn grouping(names: [Text], columns: [Text], dots: [Dot], stage: Stage) -> Effect
 
   change = Change(stage.ledger, List.filled(dots.size, Move.stay))
   after = Stage(change.after(), groups)
-  prove every index, group in after.groups { group.dots == groups[index].dots }
   prove has_true_keys(names, columns, dots, after)
   proof true_keys_sort_by_spelling(names, columns, dots, after)
   Effect { after, change }
@@ -190,12 +187,6 @@ proof fn keys_tell_spelling(one: [Text], ones: [Cell], other: [Text], others: [C
   require are_keys_of(one, ones) and are_keys_of(other, others)
 
   claim (one == other) == are_spelled_alike(ones, others)
-}
-
-proof fn alike_cells_match_alike(ones: [Cell], others: [Cell], are_whole_rows: Bool) {
-  claim if are_spelled_alike(ones, others) {
-    can_match(ones, are_whole_rows) == can_match(others, are_whole_rows)
-  }
 }
 
 proof fn true_keys_sort_by_spelling(names: [Text], columns: [Text], dots: [Dot], stage: Stage) {

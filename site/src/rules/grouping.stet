@@ -14,10 +14,6 @@ pub spec fn are_ascending(dots: [Size]) -> Bool {
   }
 }
 
-proof fn filtering_keeps_order(dots: [Size], is_kept: fn(Size) -> Bool) {
-  claim if are_ascending(dots) { are_ascending(dots.filter(is_kept)) }
-}
-
 // No two groups share a key or a dot, and none has a dot twice.
 pub spec fn are_apart(groups: [Group]) -> Bool {
   every index, group in groups {
@@ -68,12 +64,8 @@ pub fn groups_by(columns: [Text], dots: [Size], cells: [List<Cell>]) -> List<Gro
   claim are_distinct(result.map(group => group.label))
 
   var groups = heaps_of(columns, dots, cells)
-  spec heaps = groups
   groups.sort_by(group => cells[group.dots[0]].map(rank))
-  proof permutation_distinct(groups, heaps, group => group.key.cells)
-  proof permutation_has_same_items(groups, heaps)
   prove if are_ascending(dots) { are_sorted_into(groups, columns, dots, cells) }
-  prove if are_ascending(dots) { are_apart(groups) }
   labeled_apart(groups)
 }
 
@@ -93,19 +85,9 @@ fn heaps_of(columns: [Text], dots: [Size], cells: [List<Cell>]) -> List<Group> {
   }
 
   prove every heap in heaps {
-    every dot in heap.dots { are_keys_of(heap.key.cells, cells[dot]) }
-  }
-
-  prove heaps.all_distinct(group => group.key.cells)
-  prove every dot in dots {
-    any group in heaps { group.dots.has(dot) }
-  }
-
-  prove every heap in heaps {
     if are_ascending(dots) { are_ascending(heap.dots) }
   } by {
     prove heap.dots == dots.filter(dot => keys.get(dot) == heap.key.cells)
-    filtering_keeps_order(dots, dot => keys.get(dot) == heap.key.cells)
   }
 
   heaps

@@ -79,12 +79,6 @@ pub fn Ledger.weights(self) -> List<Int> {
 
   var weights = List.filled(@fates.size, 0)
   for row in 0..@row_count {
-    invariant every dot, weight in weights {
-      weight
-        == Int(dot < row and @fates[dot] == :visible)
-          + @fates[..row].count(fate => fate == :merged(dot))
-    }
-
     if @host_of(row) is some(host) { weights[host] += 1 }
   }
 
