@@ -31,8 +31,8 @@ pub live can_redo = @history.can_redo() and @project == @settled
 
 pub fn adjust(change: fn(edit Timeline)) { change(edit @project.timeline) }
 
-// This doesn't go through `adjust`, so that the edge and the slider can claim never to use that. Any
-// new way to change `project` belongs in their claims too.
+// This doesn't go through `adjust`, so that the edge and the slider can claim never to use that.
+// Any new way to change `project` belongs in their claims too.
 pub fn retime(id: Int, length: Length) { @project.timeline.retime(id, length) }
 
 pub fn settle() {
