@@ -1,5 +1,5 @@
 // What a person has made is still there after a reload.
-import test_tabs { css, open_tab, role }
+import test_tabs { BrowserTab, css, open_tab, role }
 import ./reading { counts, open_tea, paste_table }
 
 with test_tabs
@@ -20,4 +20,52 @@ test "a value that has just been typed outlasts a reload" {
   tab.type("Value", "60")
   tab.reload()
   expect tab.texts(css(".clip span"))[3] == "where minutes is above 60"
+}
+
+type Deed = paste(u8) | swap | type_value(u8) | retime | undo | reload
+
+fn carry_out(tab: BrowserTab, deed: Deed) {
+  match deed {
+    :paste(score) => paste_table(tab, "taster,tea,score\nAnn,Green,{score}")
+    :swap => tab.click(css(".swap:first-of-type"))
+    :type_value(limit) => {
+      tab.press_in(css(".kind-matching .face"), "enter")
+      tab.type("Value", "{limit}")
+    }
+    :retime => tab.press_in(css(".kind-average .edge"), "right")
+    :undo => tab.press_in("Play", "ctrl+z")
+    :reload => tab.reload()
+  }
+}
+
+// The table and the clips, as the page shows them.
+fn work_in(tab: BrowserTab) -> List<Text> {
+  tab.texts(css(".rows tbody tr > :nth-child(-n+4), .clip .face"))
+}
+
+test "whatever is done in two tabs, each comes back as it was, and a third opens the last change" (
+  deeds: List<(Bool, Deed)>,
+) {
+  set_time_limit(120s)
+  first = open_tea()
+  first.click("Add a clip")
+  first.click(role(:menuitem, "Remove rows"))
+  first.reload()
+  tabs = [first, open_tab("/")]
+  var latest = work_in(first)
+  for (is_second, deed) in deeds.first_items(6) {
+    tab = tabs[Int(is_second)]
+    before = work_in(tab)
+    carry_out(tab, deed)
+    if deed == :reload { expect work_in(tab) == before }
+    if work_in(tab) != before { latest = work_in(tab) }
+  }
+
+  for tab in tabs {
+    before = work_in(tab)
+    tab.reload()
+    expect work_in(tab) == before
+  }
+
+  expect work_in(open_tab("/")) == latest
 }
