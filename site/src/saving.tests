@@ -1,4 +1,5 @@
 // What a person has made is still there after a reload.
+import random
 import test_tabs { BrowserTab, css, open_tab, role }
 import ./reading { counts, open_tea, paste_table }
 
@@ -22,15 +23,15 @@ test "a value that has just been typed outlasts a reload" {
   expect tab.texts(css(".clip span"))[3] == "where minutes is above 60"
 }
 
-type Deed = paste(u8) | swap | type_value(u8) | retime | undo | reload
+type Deed = paste | swap | type_value | retime | undo | reload
 
-fn carry_out(tab: BrowserTab, deed: Deed) {
+fn carry_out(tab: BrowserTab, deed: Deed, number: Int) {
   match deed {
-    :paste(score) => paste_table(tab, "taster,tea,score\nAnn,Green,{score}")
+    :paste => paste_table(tab, "taster,tea,score\nAnn,Green,{number}")
     :swap => tab.click(css(".swap:first-of-type"))
-    :type_value(limit) => {
+    :type_value => {
       tab.press_in(css(".kind-matching .face"), "enter")
-      tab.type("Value", "{limit}")
+      tab.type("Value", "{number}")
     }
     :retime => tab.press_in(css(".kind-average .edge"), "right")
     :undo => tab.press_in("Play", "ctrl+z")
@@ -43,20 +44,19 @@ fn work_in(tab: BrowserTab) -> List<Text> {
   tab.texts(css(".rows tbody tr > :nth-child(-n+4), .clip .face"))
 }
 
-test "whatever is done in two tabs, each comes back as it was, and a third opens the last change" (
-  deeds: List<(Bool, Deed)>,
-) {
+test "whatever is done in two tabs, each comes back as it was, and a third opens the last change" {
   set_time_limit(120s)
+  var rng = random.new(each(1, 2, 3, 4))
   first = open_tea()
   first.click("Add a clip")
   first.click(role(:menuitem, "Remove rows"))
   first.reload()
   tabs = [first, open_tab("/")]
   var latest = work_in(first)
-  for (is_second, deed) in deeds.first_items(6) {
-    tab = tabs[Int(is_second)]
+  for turn in 0..20 {
+    (tab, deed) = (tabs[rng.below(2)], Deed.all[rng.below(Deed.all.size)])
     before = work_in(tab)
-    carry_out(tab, deed)
+    carry_out(tab, deed, turn)
     if deed == :reload { expect work_in(tab) == before }
     if work_in(tab) != before { latest = work_in(tab) }
   }

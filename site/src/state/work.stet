@@ -7,10 +7,17 @@ import ../rules/sheet { Sheet }
 import ../rules/story { Story }
 import ../rules/timeline { Length, Timeline }
 
-// Each tab has its own project. A new tab starts from whichever was changed last.
-live saved = storage.slot("project", Project.of(:commutes), from_text: read_saved)
+// Each tab has its own project, which a reload brings back. A new tab starts from whichever was
+// changed last.
+live own = storage.slot("project", Project.of(:commutes), from_text: read_saved, area: :session)
+live latest = storage.slot("project", Project.of(:commutes), from_text: read_saved)
 
-pub var project = @saved.value
+pub var project = @own.found else @latest.value
+
+// Another tab may replace the latest project before this one has changed anything.
+task save_on_opening {
+  if @own.found is none { @own.set(@project) }
+}
 
 // A drag or a burst of typing takes `project` ahead of this, and becomes one step of the history
 // when it settles.
@@ -29,7 +36,10 @@ pub live outcomes = journey.outcomes(@story)
 pub live can_undo = @history.can_undo() or @project != @settled
 pub live can_redo = @history.can_redo() and @project == @settled
 
-pub fn adjust(change: fn(edit Timeline)) { change(edit @project.timeline) }
+pub fn adjust(change: fn(edit Timeline)) {
+  change(edit @project.timeline)
+  save()
+}
 
 // This doesn't go through `adjust`, so that the edge and the slider can claim never to use that.
 // Any new way to change `project` belongs in their claims too.
@@ -43,7 +53,13 @@ pub fn settle() {
 
 fn keep() {
   @settled = @project
-  @saved.set(@project)
+  save()
+}
+
+fn save() {
+  if @own.found == @project { return }
+  @own.set(@project)
+  @latest.set(@project)
 }
 
 pub fn open(other: Project) {

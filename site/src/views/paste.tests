@@ -46,7 +46,9 @@ test "the table and its clips outlast a reload" {
 
 test "saved text that's damaged gives way to the first example" {
   tab = open_tea()
-  tab.store(:local, "project", (tab.stored(:local, "project") else "").replace("score", "price"))
+  damaged = (tab.stored(:local, "project") else "").replace("score", "price")
+  tab.store(:local, "project", damaged)
+  tab.store(:session, "project", damaged)
   tab.reload()
   expect tab.texts(css("h1")) == ["How 2,000 rows became 6 bars"]
 }
