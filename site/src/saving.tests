@@ -69,3 +69,26 @@ test "whatever is done in two tabs, each comes back as it was, and a third opens
 
   expect work_in(open_tab("/")) == latest
 }
+
+test "a pasted table and its clips can be had back after trying an example and reloading" {
+  tab = open_tea()
+  paste_table(tab, "shop,sales\nA,1\nA,2\nB,4")
+  tab.click("Swap Group by shop with Average sales")
+  mine = work_in(tab)
+  tab.click("Examples")
+  tab.click(role(:menuitem, "Tea tasting"))
+  tab.reload()
+  expect counts(tab)[3] == 12
+  tab.click("Examples")
+  tab.click(role(:menuitem, "Your table"))
+  expect work_in(tab) == mine
+}
+
+test "adding a column to the current table keeps its clips" {
+  tab = open_tea()
+  paste_table(tab, "shop,sales\nA,1\nA,2\nB,4")
+  tab.click("Swap Group by shop with Average sales")
+  mine = tab.texts(css(".clip .face"))
+  paste_table(tab, "shop,sales,note\nA,1,late\nA,2,\nB,4,")
+  expect tab.texts(css(".clip .face")) == mine
+}
