@@ -26,8 +26,35 @@ pub fn Project.of(sample: Sample) -> Project {
   Project { source: :sample(sample), timeline: Timeline(sample.steps()) }
 }
 
+// The table that was pasted last, with its clips.
+pub fn Project.own_work(self) -> Project? {
+  if @source is :pasted(_) { self } else { none }
+}
+
+pub fn Project.with_sample(self, sample: Sample) -> Project {
+  claim result.source == :sample(sample) and result.timeline.steps() == sample.steps()
+
+  // Trying an example loses nothing.
+  claim result.own_work() == @own_work()
+
+  Project.of(sample)
+}
+
+fn can_run_on(timeline: Timeline, sheet: Sheet) -> Bool {
+  timeline.steps().all(step => step.columns().all(name => sheet.columns.has(name)))
+}
+
 // A table with the same columns as this one keeps its clips, as when last month's is replaced.
 pub fn Project.with_table(self, text: Str) -> Project fails Unreadable {
+  claim if succeeds { result.source == :pasted(text) }
+
+  // Clips are only given up if they can't be used, or the new table has nothing to do with the old.
+  claim if succeeds and Sheet.read(text) returns next and Sheet.read(@source.text()) returns last {
+    result.timeline == @timeline
+      or not can_run_on(@timeline, next)
+      or every name in next.columns { not last.columns.has(name) }
+  }
+
   sheet = Sheet.read(text)
   is_alike = Sheet.read(@source.text()).columns == sheet.columns
   Project {
@@ -40,8 +67,7 @@ pub fn Project.with_table(self, text: Str) -> Project fails Unreadable {
 pub fn read_saved(text: Str) -> Project? {
   project = try json.try_decode<Project>(text)
   sheet = Sheet.read(project.source.text()) catch _ { return none }
-  fits = project.timeline.steps().all(step => step.columns().all(name => sheet.columns.has(name)))
-  if fits { project } else { none }
+  if can_run_on(project.timeline, sheet) { project } else { none }
 }
 
 test "a new table keeps the clips only if it has the same columns" {

@@ -2,7 +2,6 @@
 import icons { Icon }
 import widgets/menus
 import ../picture/caption { headline }
-import ../rules/project { Project }
 import ../rules/samples { Sample }
 import ../state/editing
 import ../state/work
@@ -19,7 +18,7 @@ pub view Masthead() {
       <menus.Menu class="ghost">
         view label() { "Examples"<Icon name={icons.chevron_down}/> }
         for sample in Sample.all {
-          <menus.MenuItem on.click={editing.open(Project.of(sample))}>
+          <menus.MenuItem on.click={editing.open(work.project.with_sample(sample))}>
             {sample.title}
           </menus.MenuItem>
         }
