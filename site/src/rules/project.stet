@@ -19,32 +19,45 @@ pub fn Source.title(self) -> Text {
   if self is :sample(sample) { sample.title } else { "Your table" }
 }
 
-pub data Project { source: Source, timeline: Timeline }
+// A pasted table and its clips, which are kept while an example is open.
+pub data SetAside { text: Text, timeline: Timeline }
+pub SetAside is Json
+
+pub data Project { source: Source, timeline: Timeline, set_aside: SetAside? = none }
 pub Project is Json
 
 pub fn Project.of(sample: Sample) -> Project {
-  Project { source: :sample(sample), timeline: Timeline(sample.steps()) }
+  Project { source: :sample(sample), timeline: Timeline(sample.steps()), set_aside: none }
 }
 
 // The table that was pasted last, with its clips.
 pub fn Project.own_work(self) -> Project? {
-  if @source is :pasted(_) { self } else { none }
+  if @source is :pasted(_) { return self }
+  aside = try @set_aside
+  Project { source: :pasted(aside.text), timeline: aside.timeline, set_aside: none }
 }
 
 pub fn Project.with_sample(self, sample: Sample) -> Project {
   claim result.source == :sample(sample) and result.timeline.steps() == sample.steps()
 
   // Trying an example loses nothing.
-  claim result.own_work() == @own_work()
+  claim result.own_work()?.source == @own_work()?.source
+  claim result.own_work()?.timeline == @own_work()?.timeline
 
-  Project.of(sample)
+  set_aside = if @source is :pasted(text) {
+    some(SetAside { text, timeline: @timeline })
+  } else {
+    @set_aside
+  }
+
+  Project { ..Project.of(sample), set_aside }
 }
 
 fn can_run_on(timeline: Timeline, sheet: Sheet) -> Bool {
   timeline.steps().all(step => step.columns().all(name => sheet.columns.has(name)))
 }
 
-// A table with the same columns as this one keeps its clips, as when last month's is replaced.
+// The clips are kept when last month's table is replaced, or a column is added or left out.
 pub fn Project.with_table(self, text: Str) -> Project fails Unreadable {
   claim if succeeds { result.source == :pasted(text) }
 
@@ -56,23 +69,34 @@ pub fn Project.with_table(self, text: Str) -> Project fails Unreadable {
   }
 
   sheet = Sheet.read(text)
-  is_alike = Sheet.read(@source.text()).columns == sheet.columns
+  columns = Sheet.read(@source.text()).columns
+  is_alike = can_run_on(@timeline, sheet) and sheet.columns.any(name => columns.has(name))
   Project {
     source: :pasted(text),
     timeline: if is_alike { @timeline } else { Timeline(opening_steps(sheet)) },
+    set_aside: none,
   }
 }
 
-// Saved text may have been changed by hand, so it's only opened if its clips fit its table.
+// Saved text may have been changed by hand, so it's only opened if its clips fit its tables.
 pub fn read_saved(text: Str) -> Project? {
   project = try json.try_decode<Project>(text)
-  sheet = Sheet.read(project.source.text()) catch _ { return none }
-  if can_run_on(project.timeline, sheet) { project } else { none }
+  if not project.can_open() { return none }
+  if project.set_aside is not none and project.own_work()?.can_open() == false { return none }
+  project
 }
 
-test "a new table keeps the clips only if it has the same columns" {
+fn Project.can_open(self) -> Bool {
+  sheet = Sheet.read(@source.text()) catch _ { return false }
+  can_run_on(@timeline, sheet)
+}
+
+test "a new table keeps the clips only if it has their columns" {
   tea = Project.of(:tea)
   expect tea.with_table("taster,tea,score\nAnn,Green,1").timeline == tea.timeline
+  expect tea.with_table("score,cup,tea,taster\n1,2,Green,Ann").timeline == tea.timeline
+  expect tea.with_table("taster,tea,price\nAnn,Green,1").timeline.steps().last()
+    == :average("price")
   expect tea.with_table("shop,sales\nA,1").timeline.steps().last() == :average("sales")
 }
 
@@ -81,4 +105,7 @@ test "a saved project whose clips don't fit its table isn't opened" {
   expect read_saved(json.encode(tea)) == tea
   expect read_saved(json.encode(Project { ..tea, source: :sample(:schools) })) is none
   expect read_saved(json.encode(Project { ..tea, source: :pasted("") })) is none
+
+  set_aside = SetAside { text: "a\n1", timeline: tea.timeline }
+  expect read_saved(json.encode(Project { ..tea, set_aside })) is none
 }

@@ -22,6 +22,11 @@ pub view Masthead() {
             {sample.title}
           </menus.MenuItem>
         }
+        if work.project.set_aside is not none {
+          <menus.MenuItem on.click={if work.project.own_work() is some(own) { editing.open(own) }}>
+            "Your table"
+          </menus.MenuItem>
+        }
       </menus.Menu>
       <button on.click={paste.open()}><Icon name={icons.clipboard_paste}/>"Paste a table"</button>
       <button class="ghost icon" aria-label="Help" data-tip="Help" on.click={help.open()}>
