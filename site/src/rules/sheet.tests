@@ -51,3 +51,13 @@ test "any text is either refused or read into rows of one width" (text: Text) {
 test "a blank beside a quoted cell keeps its column" {
   expect labels("a\tb\tc\n1\t\t\"x\"\n\"y\"\t\t2") == ["1|(blank)|x", "y|(blank)|2"]
 }
+
+test "a quote at the start of a spreadsheet's cell doesn't swallow the rows below it" {
+  expect labels("size\tn\nbig\t1\n\"\t2\n\"\t3") == ["big|1", "\"|2", "\"|3"]
+  expect labels("part\tn\n\"long one\t1\nbolt\t7\nnail 5\"\t2")
+    == ["\"long one|1", "bolt|7", "nail 5\"|2"]
+}
+
+test "a blank that's written out at the end of a single column is a row" {
+  expect labels("a\n1\n\"\"\n\"\"\n") == ["1", "(blank)", "(blank)"]
+}
