@@ -61,3 +61,34 @@ test "a quote at the start of a spreadsheet's cell doesn't swallow the rows belo
 test "a blank that's written out at the end of a single column is a row" {
   expect labels("a\n1\n\"\"\n\"\"\n") == ["1", "(blank)", "(blank)"]
 }
+
+const awkward_cells: List<Text> = [
+  "", "x", "7", "a,b", "a;b", "5\"", "\"", "\"open", "\"big\" one", "two\nlines",
+]
+
+// Each pick is a cell. The last row is filled up with blanks.
+fn rows_of(picks: [u8], width: Int) -> List<List<Text>> {
+  List.filled_by(picks.size / width + 1, row => List.filled_by(width, column => {
+    awkward_cells[Int(picks.get(row * width + column) else 0) % awkward_cells.size]
+  }))
+}
+
+fn in_quotes(cell: Text) -> Text { "\"{cell.replace("\"", "\"\"")}\"" }
+
+fn read_back(rows: [List<Text>], mark: Str) -> List<List<Text>> {
+  names: List<Text> = List.filled_by(rows[0].size, column => "c{column}")
+  text = "{names.join(mark)}\n{rows.map(cells => cells.join(mark)).join("\n")}\n"
+  Sheet.read(text).rows
+    .map(cells => cells.map(cell => if cell is :filled(it, _) { it } else { "" }))
+}
+
+test "a table whose cells are all in quotes is read back row for row" (picks: List<u8>) {
+  width = each(1, 2, 3)
+  rows = rows_of(picks, width)
+  expect read_back(rows.map(cells => cells.map(in_quotes)), each(",", "\t", ";")) == rows
+}
+
+test "cells that are copied with tabs and no quoting are read back row for row" (picks: List<u8>) {
+  rows = rows_of(picks, each(2, 3)).map(cells => cells.map(cell => cell.replace("\n", " ")))
+  expect read_back(rows, "\t") == rows
+}
