@@ -37,8 +37,13 @@ pub fn Unreadable.message(self) -> Text {
 // Reads cells that are separated by commas, tabs, semicolons or bars, under a line of names.
 pub fn Sheet.read(text: Str) -> Sheet fails Unreadable {
   if text.size > max_bytes { fail Unreadable.too_large }
-  separator = csv.guess_separator(text)
-  lines = read_lines(text, separator) catch csv.ParseError(error) {
+  is_copied = is_from_spreadsheet(text)
+  separator: csv.Separator = if is_copied { '\t' } else { csv.guess_separator(text) }
+  lines = (if is_copied {
+    read_copied_lines(text)
+  } else {
+    read_lines(text, separator)
+  }) catch csv.ParseError(error) {
     fail Unreadable.bad_line(error.line, "{error.kind.message()}")
   }
 
@@ -58,9 +63,28 @@ pub fn Sheet.read(text: Str) -> Sheet fails Unreadable {
   Sheet { columns: column_names(names), rows }
 }
 
-fn read_lines(text: Str, separator: csv.Separator) -> List<List<Text>> {
-  lenient = csv.Leniency { quotes: :allow_bare, trim_around_quotes: true }
-  repaired = csv.repair(text.strip_prefix("\u{feff}") else text, separator, lenient)
+// Cells that are copied from a spreadsheet have as many tabs on each line as on the first.
+fn is_from_spreadsheet(text: Str) -> Bool {
+  lines = text.lines().filter(line => not line.is_empty())
+  tabs = lines.map(line => line.bytes.count(byte => byte == '\t'))
+  tabs.first() is some(first) and first > 0 and tabs.all(count => count == first)
+}
+
+// A spreadsheet may copy a quote as it is, so one that would run on into other cells is only text.
+fn read_copied_lines(text: Str) -> List<List<Text>> {
+  quoted = read_lines(text, '\t') catch _ { return read_lines(text, '\t', quotes: :off) }
+  has_run_on = quoted.size < text.lines().count(line => not line.is_empty())
+    or quoted.any(cells => cells.any(cell => cell.has('\t')))
+  if has_run_on { read_lines(text, '\t', quotes: :off) } else { quoted }
+}
+
+fn read_lines(
+  text: Str,
+  separator: csv.Separator,
+  quotes: csv.QuoteMode = :allow_bare,
+) -> List<List<Text>> {
+  lenient = csv.Leniency { quotes, trim_around_quotes: quotes != :off }
+  repaired = csv.repair(without_margins(text), separator, lenient)
   var reader = csv.reader_with_blank_lines(repaired, separator)
   var lines = List<List<Text>>()
   while reader.next() {
@@ -77,8 +101,14 @@ fn read_lines(text: Str, separator: csv.Separator) -> List<List<Text>> {
     lines.push(reader.row)
   }
 
-  while lines.last() is some(last) and is_empty_line(last) { _ = lines.pop() }
   lines
+}
+
+// The empty lines at the end go before it's parsed, since afterward they'd look like a quoted
+// blank.
+fn without_margins(text: Str) -> Str {
+  last = text.bytes.find_last_where(byte => byte is not ' ' | '\r' | '\n') else return ""
+  text[..last + 1].strip_prefix("\u{feff}") else text[..last + 1]
 }
 
 fn is_empty_line(cells: [Text]) -> Bool { cells.size == 1 and cells[0].is_blank() }

@@ -54,8 +54,18 @@ test "a blank beside a quoted cell keeps its column" {
 
 test "a quote at the start of a spreadsheet's cell doesn't swallow the rows below it" {
   expect labels("size\tn\nbig\t1\n\"\t2\n\"\t3") == ["big|1", "\"|2", "\"|3"]
+  expect labels("a\tb\n\"\t\"\n1\t2") == ["\"|\"", "1|2"]
   expect labels("part\tn\n\"long one\t1\nbolt\t7\nnail 5\"\t2")
     == ["\"long one|1", "bolt|7", "nail 5\"|2"]
+}
+
+test "a spreadsheet's cell of several lines is still one cell" {
+  expect labels("a\tb\n\"one\ntwo\"\t1\n2\t\"x\ty\nz\"") == ["one\ntwo|1", "2|x\ty\nz"]
+}
+
+test "tabs on every line separate the cells, whatever else is in them" {
+  expect labels("a\tb\tc\nx\t\"\ta,b\na,b\t\t") == ["x|\"|a,b", "a,b|(blank)|(blank)"]
+  expect labels("last, first, title\tscore\nLee, Ann, Dr\t5") == ["Lee, Ann, Dr|5"]
 }
 
 test "a blank that's written out at the end of a single column is a row" {
@@ -68,7 +78,7 @@ const awkward_cells: List<Text> = [
 
 // Each pick is a cell. The last row is filled up with blanks.
 fn rows_of(picks: [u8], width: Int) -> List<List<Text>> {
-  List.filled_by(picks.size / width + 1, row => List.filled_by(width, column => {
+  List.filled_by(min(picks.size / width + 1, max_rows), row => List.filled_by(width, column => {
     awkward_cells[Int(picks.get(row * width + column) else 0) % awkward_cells.size]
   }))
 }
