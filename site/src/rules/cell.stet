@@ -103,3 +103,7 @@ test "what isn't plainly a number isn't read as one" {
   text = each("", "-", "1,5", "0,123", "--4", "inf", "NaN", "1e200", "12 kg", "2026-01-09")
   expect read_number(text) is none
 }
+
+test "a sign doesn't count as one of the digits before a thousands mark" {
+  expect ["+100,000", "$-100,000"].map(text => read_number(text)) == [100_000.0, -100_000.0]
+}

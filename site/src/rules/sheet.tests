@@ -102,3 +102,9 @@ test "cells that are copied with tabs and no quoting are read back row for row" 
   rows = rows_of(picks, each(2, 3)).map(cells => cells.map(cell => cell.replace("\n", " ")))
   expect read_back(rows, "\t") == rows
 }
+
+test "a column that could have either decimal mark has the one that the rest of the table has" {
+  expect numbers("hours\tpay\n3,5\t1.250\n4,25\t980") == [1250.0, 980.0]
+  expect numbers("hours\tkilos\n3,5\t1,250\n4,25\t2,125") == [1.25, 2.125]
+  expect numbers("hours;kilos\n3.5;1.250\n4.25;2.125") == [1.25, 2.125]
+}
