@@ -108,3 +108,29 @@ test "a column that could have either decimal mark has the one that the rest of 
   expect numbers("hours\tkilos\n3,5\t1,250\n4,25\t2,125") == [1.25, 2.125]
   expect numbers("hours;kilos\n3.5;1.250\n4.25;2.125") == [1.25, 2.125]
 }
+
+// A number of thousandths, as a spreadsheet shows it with three decimals or with none.
+fn shown(thousandths: Int, is_whole: Bool, notation: Notation, signs: (Str, Str)) -> Text {
+  size = thousandths.abs()
+  whole = (size / 1000).with_commas().replace(",", "{Char(notation.thousands_mark)}")
+  fraction: Text = if is_whole {
+    ""
+  } else {
+    "{Char(notation.decimal_mark)}{(size % 1000).zero_pad(3)}"
+  }
+
+  "{if thousandths < 0 { signs.1 } else { signs.0 }}{whole}{fraction}"
+}
+
+test "a table that shows its decimal mark anywhere has every number read as it was meant" (
+  first: i32,
+  rest: List<i32>,
+  is_whole: Bool,
+  notation: Notation,
+) {
+  (mark, signs) = (each("\t", ";"), each(("", "-"), ("+", "-"), ("$", "-$"), ("$", "$-")))
+  meant = ([first] + rest.first_items(20)).map(it => Int(it) * if is_whole { 1000 } else { 1 })
+  lines =
+    meant.map(it => "2{Char(notation.decimal_mark)}5{mark}{shown(it, is_whole, notation, signs)}")
+  expect numbers("a{mark}b\n{lines.join("\n")}") == meant.map(it => some(F64(it) / 1000.0))
+}
