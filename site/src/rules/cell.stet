@@ -88,7 +88,8 @@ fn without_unit(text: Str) -> Str {
 fn without_thousands(whole: Str, notation: Notation) -> Text? {
   parts = whole.split(notation.thousands_mark).list()
   if parts.size <= 1 { return whole }
-  if not 1 <= parts[0].size <= 3 or parts[0].starts_with("0") { return none }
+  first = parts[0].strip_prefix("+") else parts[0].strip_prefix("-") else parts[0]
+  if not 1 <= first.size <= 3 or first.starts_with("0") { return none }
   if parts[1..].any(part => part.size != 3) { return none }
   parts.join("")
 }
@@ -100,7 +101,20 @@ expect read_number("2.5e3") == 2500.0
 expect read_number("1.200,5", notation: :comma) == 1200.5
 
 test "what isn't plainly a number isn't read as one" {
-  text = each("", "-", "1,5", "0,123", "--4", "inf", "NaN", "1e200", "12 kg", "2026-01-09")
+  text = each(
+    "",
+    "-",
+    "1,5",
+    "0,123",
+    "+0,123",
+    "+,123",
+    "--4",
+    "inf",
+    "NaN",
+    "1e200",
+    "12 kg",
+    "2026-01-09",
+  )
   expect read_number(text) is none
 }
 

@@ -52,13 +52,12 @@ pub fn Sheet.read(text: Str) -> Sheet fails Unreadable {
   if body.size > max_rows { fail Unreadable.too_many_rows(body.size) }
   if names.size > max_columns { fail Unreadable.too_many_columns(names.size) }
 
-  // Spreadsheets write semicolons in the countries that have a decimal comma.
-  likelier: Notation = if separator == ';' { :comma } else { :point }
-  columns = List.filled_by(names.size, column => {
-    texts: List<Text> = body.map(line => unicode.trim(line.get(column) else ""))
-    read_column(texts, likelier)
+  texts: List<List<Text>> = List.filled_by(names.size, column => {
+    body.map(line => unicode.trim(line.get(column) else ""))
   })
 
+  notations = notations_of(texts, separator)
+  columns = List.filled_by(names.size, column => read_column(texts[column], notations[column]))
   rows = List.filled_by(body.size, row => columns.map(cells => cells[row]))
   Sheet { columns: column_names(names), rows }
 }
@@ -113,10 +112,8 @@ fn without_margins(text: Str) -> Str {
 
 fn is_empty_line(cells: [Text]) -> Bool { cells.size == 1 and cells[0].is_blank() }
 
-fn read_column(texts: [Text], likelier: Notation) -> List<Cell> {
-  notation = best_notation(texts, likelier)
-  values = texts.count(text => not text.is_empty() and not means_missing(text))
-  is_numeric = count_numbers(texts, notation) * 2 > values
+fn read_column(texts: [Text], notation: Notation) -> List<Cell> {
+  is_numeric = are_mostly_numbers(texts, notation)
   texts.map(text => {
     if text.is_empty() or (is_numeric and means_missing(text)) { return :blank }
     :filled(text, read_number(text, notation))
@@ -125,10 +122,37 @@ fn read_column(texts: [Text], likelier: Notation) -> List<Cell> {
 
 fn means_missing(text: Str) -> Bool { missing_numbers.has(text.lower_ascii()) }
 
-// A whole column is read in one notation, so 1,250 can't mean two things in it.
-fn best_notation(texts: [Text], likelier: Notation) -> Notation {
-  other: Notation = if likelier == :point { :comma } else { :point }
-  if count_numbers(texts, other) > count_numbers(texts, likelier) { other } else { likelier }
+fn are_mostly_numbers(texts: [Text], notation: Notation) -> Bool {
+  values = texts.count(text => not text.is_empty() and not means_missing(text))
+  count_numbers(texts, notation) * 2 > values
+}
+
+// A whole column is read in one notation, so 1,250 can't mean two things in it. If it could be in
+// either, it goes with the table's other numbers.
+fn notations_of(columns: [List<Text>], separator: csv.Separator) -> List<Notation> {
+  own = columns.map(texts => better_notation(texts))
+  var shown = List<Notation>()
+  for column, found in own {
+    notation = found else continue
+    if not shown.has(notation) and are_mostly_numbers(columns[column], notation) {
+      shown.push(notation)
+    }
+  }
+
+  likelier: Notation = match shown {
+    [only] => only
+    // Spreadsheets write semicolons in the countries that have a decimal comma.
+    else => if separator == ';' { :comma } else { :point }
+  }
+
+  own.map(found => found else likelier)
+}
+
+// The one in which more of the texts are numbers, if there is one.
+fn better_notation(texts: [Text]) -> Notation? {
+  (points, commas) = (count_numbers(texts, :point), count_numbers(texts, :comma))
+  if points == commas { return none }
+  if points > commas { Notation.point } else { Notation.comma }
 }
 
 fn count_numbers(texts: [Text], notation: Notation) -> Int {
