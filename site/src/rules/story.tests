@@ -1,3 +1,4 @@
+import ./step { Comparison, Condition }
 import ./tasting { above_six, average, blanks, by_tea, duplicates, tell }
 
 fn figures(steps: [Step]) -> List<Text> {
@@ -73,4 +74,20 @@ test "averages are duplicates only if they agree in every digit" {
   story =
     Story(Sheet.read(table), [:group(["g"]), :average("v"), :group([]), :merge_duplicates(["v"])])
   expect story.ending().ledger.fates[4..] == [:visible, :visible, :merged(4)]
+}
+
+fn left_by(table: Str, comparison: Comparison, value: Str) -> List<Size> {
+  condition = Condition { column: "v", comparison, value }
+  Story(Sheet.read(table), [:remove_matching(condition)]).ending().ledger.visible_dots()
+}
+
+test "a condition's number is read as its column's are" {
+  table = "g;v\na;1,250\nb;2,5\nc;1.000"
+  expect left_by(table, :unequal, "1,250") == [0]
+  expect left_by(table, :above, "1.000") == [0, 1, 2]
+  expect left_by(table, :above, "2,4") == [0] and left_by(table, :above, "2.4") == [0]
+}
+
+test "a no-break space after a condition's value counts for no more than one after a cell" {
+  expect left_by("v\nBus\u{a0}\nCar", :unequal, "Bus\u{a0}") == [0]
 }
