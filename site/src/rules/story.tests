@@ -91,3 +91,27 @@ test "a condition's number is read as its column's are" {
 test "a no-break space after a condition's value counts for no more than one after a cell" {
   expect left_by("v\nBus\u{a0}\nCar", :unequal, "Bus\u{a0}") == [0]
 }
+
+const spellings: List<Text> = [
+  "7", "-7", "1,250", "1.250", "2,5", "2.5", "1.000,5", "1,000.5", "$3", "35%", "Bus", " Bus\u{a0}",
+  "\u{2003}8", "12345678901234567890", "12345678901234567891",
+]
+
+test "whatever a column holds, a cell is its own text, and is neither above nor below it" (
+  first: u8,
+  rest: List<u8>,
+) {
+  texts = ([first] + rest.first_items(6)).map(pick => spellings[Int(pick) % spellings.size])
+  mark = each("\t", ";")
+  table = "g{mark}v\n{texts.map(text => "a{mark}{text}").join("\n")}"
+  numbers = Sheet.read(table).rows.map(cells => cells[1].number())
+  for row, text in texts {
+    expect not left_by(table, :equal, text).has(row) and left_by(table, :unequal, text).has(row)
+
+    limit = numbers[row] else continue
+    for other, number in numbers {
+      expect left_by(table, :above, text).has(other) == not (number is some(it) and it > limit)
+      expect left_by(table, :below, text).has(other) == not (number is some(it) and it < limit)
+    }
+  }
+}
