@@ -62,6 +62,8 @@ pub table Notation | decimal_mark: u8 | thousands_mark: u8 {
 
 // Reads a number as a spreadsheet shows it, such as 12, -0.5, 1e6, $1,200.50 or 35%.
 pub fn read_number(text: Str, notation: Notation = :point) -> F64? {
+  claim if result is some(number) { number.abs() <= largest_number }
+
   unsigned = text.strip_prefix("-") else text
   digits = without_unit(unsigned)
   if unsigned.size < text.size and (digits.starts_with("-") or digits.starts_with("+")) {

@@ -23,11 +23,17 @@ pub spec fn Effect.follows(self, stage: Stage) -> Bool {
     and @change.moves.size == stage.ledger.fates.size + @averages.size
 }
 
-pub fn effect_of(step: Step, columns: [Text], dots: [Dot], stage: Stage) -> Effect {
+pub fn effect_of(
+  step: Step,
+  columns: [Text],
+  comma_columns: [Text],
+  dots: [Dot],
+  stage: Stage,
+) -> Effect {
   proved require dots.size == stage.ledger.fates.size
   claim result.follows(stage)
   claim is_carried_out(
-    step, columns, dots, result.averages, stage, result.change.moves, result.after,
+    step, columns, comma_columns, dots, result.averages, stage, result.change.moves, result.after,
   )
   claim if are_told_apart(dots, stage) { are_told_apart(dots + result.averages, result.after) }
   claim if are_distinct(dots.map(dot => dot.name)) {
@@ -41,7 +47,9 @@ pub fn effect_of(step: Step, columns: [Text], dots: [Dot], stage: Stage) -> Effe
     }
     :remove_matching(condition) => {
       position = position_among(columns, condition.column)
-      moving(stage, removals(stage.ledger, dots.map(dot => condition.matches(dot.cells[position]))))
+      notation = condition.notation(comma_columns)
+      is_met = dots.map(dot => condition.matches(dot.cells[position], notation))
+      moving(stage, removals(stage.ledger, is_met))
     }
     :merge_duplicates(names) => moving(stage, merge_moves(names, columns, dots, stage))
     :group(names) => grouping(names, columns, dots, stage)

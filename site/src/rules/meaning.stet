@@ -10,6 +10,7 @@ import ./step { Step }
 pub spec fn is_carried_out(
   step: Step,
   columns: [Text],
+  comma_columns: [Text],
   dots: [Dot],
   made: [Dot],
   before: Stage,
@@ -31,7 +32,10 @@ pub spec fn is_carried_out(
       and removes_just(
         before,
         moves,
-        dot => condition.matches(cell_under(condition.column, columns, dots[dot])),
+        dot => condition.matches(
+          cell_under(condition.column, columns, dots[dot]),
+          condition.notation(comma_columns),
+        ),
       )
     :merge_duplicates(names) => made.is_empty()
       and after.keeps(before.groups)

@@ -11,7 +11,12 @@ pub const max_bytes = 2_000_000
 // These mean "no value", but only among numbers. Among words, NA may well be North America.
 const missing_numbers: List<Text> = ["na", "n/a", "#n/a", "nan", "null", "none", "-"]
 
-pub type Sheet { pub readonly columns: List<Text>, pub readonly rows: List<List<Cell>> }
+pub type Sheet {
+  pub readonly columns: List<Text>,
+  // The columns whose numbers have decimal commas.
+  pub readonly comma_columns: List<Text>,
+  pub readonly rows: List<List<Cell>>,
+}
 
 pub type Unreadable =
   | no_rows
@@ -59,7 +64,9 @@ pub fn Sheet.read(text: Str) -> Sheet fails Unreadable {
   notations = notations_of(texts, separator)
   columns = List.filled_by(names.size, column => read_column(texts[column], notations[column]))
   rows = List.filled_by(body.size, row => columns.map(cells => cells[row]))
-  Sheet { columns: column_names(names), rows }
+  named = column_names(names)
+  comma_columns = named.filter(name => notations[position_among(named, name)] == :comma)
+  Sheet { columns: named, comma_columns, rows }
 }
 
 // Cells that are copied from a spreadsheet have as many tabs on each line as on the first.

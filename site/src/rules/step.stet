@@ -1,6 +1,7 @@
 // What a clip does to the rows, apart from how long it takes.
 import json { Json }
-import ./cell { Cell, read_number }
+import unicode
+import ./cell { Cell, Notation, read_number }
 
 pub table Comparison | words: Str {
   above              | "is above"
@@ -66,26 +67,46 @@ pub fn Step.detail(self) -> Text {
 pub fn Step.title(self) -> Text { "{@kind().verb} {@detail()}" }
 
 pub fn Condition.words(self) -> Text {
-  "{@column} {@comparison.words} {if @value.is_blank() { "…" } else { @value.trim() }}"
+  "{@column} {@comparison.words} {if @wanted().is_empty() { "…" } else { @wanted() }}"
+}
+
+// The value is trimmed as a cell is.
+fn Condition.wanted(self) -> Text { unicode.trim(@value) }
+
+pub fn Condition.notation(self, comma_columns: [Text]) -> Notation {
+  if comma_columns.has(@column) { :comma } else { :point }
+}
+
+// The value is read as its column is. Bars are written with a decimal point, so that will do too.
+pub fn Condition.number(self, notation: Notation) -> F64? {
+  read_number(@wanted(), notation) else read_number(@wanted())
 }
 
 // Whether there's enough in the value to compare with. Until there is, nothing matches.
-pub fn Condition.is_complete(self) -> Bool {
+pub fn Condition.is_complete(self, notation: Notation) -> Bool {
   match @comparison {
-    :above | :below => read_number(@value.trim()) is not none
-    :equal | :unequal => not @value.is_blank()
+    :above | :below => @number(notation) is not none
+    :equal | :unequal => not @wanted().is_empty()
   }
 }
 
-pub fn Condition.matches(self, cell: Cell) -> Bool {
+pub fn Condition.matches(self, cell: Cell, notation: Notation) -> Bool {
   // A row is never dropped for a value that it doesn't have.
   claim if result { cell is :filled(_, _) }
 
+  // Type a cell as the value, and that cell is equal to it, and neither above nor below it.
+  claim if cell is :filled(spelling, figure)
+      and spelling == @wanted()
+      and not spelling.is_empty()
+      and identical(figure, read_number(spelling, notation)) {
+    result == (@comparison == :equal)
+  }
+
   :filled(text, number) = cell else return false
-  if not @is_complete() { return false }
-  if number is some(left) and read_number(@value.trim()) is some(right) {
+  if not @is_complete(notation) { return false }
+  if number is some(left) and @number(notation) is some(right) {
     // A long id has more digits than a number keeps, so it has to be spelled the same too.
-    is_same = left == right and (left.abs() < 1e15 or text == @value.trim())
+    is_same = left == right and (left.abs() < 1e15 or text == @wanted())
     return match @comparison {
       :above => left > right
       :below => left < right
@@ -96,7 +117,7 @@ pub fn Condition.matches(self, cell: Cell) -> Bool {
 
   match @comparison {
     :above | :below => false
-    :equal => text == @value.trim()
-    :unequal => text != @value.trim()
+    :equal => text == @wanted()
+    :unequal => text != @wanted()
   }
 }

@@ -4,7 +4,7 @@ fn matching(comparison: Comparison, value: Str) -> List<Text> {
     :mixed,
   ]
   condition = Condition { column: "cups", comparison, value }
-  cells.filter(cell => condition.matches(cell)).map(cell => cell.label())
+  cells.filter(cell => condition.matches(cell, :point)).map(cell => cell.label())
 }
 
 test "numbers are compared by value, and words by spelling" {
@@ -28,12 +28,13 @@ test "long ids that differ in their last digit aren't the same" {
   condition = Condition { column: "id", comparison: :equal, value: "12345678901234567890" }
   cells: List<Cell> =
     ["12345678901234567890", "12345678901234567891"].map(id => :filled(id, read_number(id)))
-  expect cells.map(cell => condition.matches(cell)) == [true, false]
+  expect cells.map(cell => condition.matches(cell, :point)) == [true, false]
 }
 
 test "a word has to match in case, and spaces around the value don't count" {
   expect matching(:equal, " many ") == ["many"]
   expect matching(:unequal, " many ") == ["4", "5.0", "10"]
   condition = Condition { column: "cups", comparison: :equal, value: "many" }
-  expect not condition.matches(:filled("Many", none)) and matching(:equal, "Many").is_empty()
+  expect not condition.matches(:filled("Many", none), :point)
+    and matching(:equal, "Many").is_empty()
 }

@@ -118,6 +118,8 @@ view Column(chosen: Text, on.choose: Text) {
 }
 
 view ConditionFields(id: Int, condition: Condition) {
+  live notation = condition.notation(work.sheet.comma_columns)
+
   <Column
     chosen={condition.column}
     on.choose={editing.set_step(id, :remove_matching(Condition { ..condition, column: value }))}
@@ -141,9 +143,15 @@ view ConditionFields(id: Int, condition: Condition) {
       on.input={editing.type_step(id, :remove_matching(Condition { ..condition, value }))}
     />
   </div>
-  if not condition.is_complete() {
+  if not condition.is_complete(@notation) {
     <small class="warning" role="status">
       "Nothing is removed until you give a {if condition.comparison is :above | :below { "number" } else { "value" }}."
+    </small>
+  } else if condition.number(@notation) is some(number)
+      and condition.number(:point) is some(other)
+      and other != number {
+    <small class="muted" role="status">
+      "This column has decimal commas, so that's read as {number.without_exponent()}."
     </small>
   }
 }

@@ -1,5 +1,5 @@
 import test_tabs { css, open_tab, role, wait }
-import ../reading { caption, clips, counts, figures, lengths }
+import ../reading { caption, clips, counts, figures, lengths, open_tea, paste_table }
 
 with test_tabs
 
@@ -68,4 +68,17 @@ test "using a field stops the film from playing on to another clip" {
   tab.click("Play")
   tab.focus("Columns to use")
   expect tab.is_visible("Play")
+}
+
+test "a value that could be read in two ways says which it is" {
+  tab = open_tea()
+  paste_table(tab, "g;v\na;1,250\nb;2,5")
+  tab.click("Add a clip")
+  tab.click(role(:menuitem, "Remove rows"))
+  tab.type("Value", "1,250")
+  expect tab.texts(css(".settings [role=status]"))
+    == ["This column has decimal commas, so that's read as 1.25."]
+  expect counts(tab) == [1, 0, 1, 2]
+  tab.type("Value", "1,2")
+  expect tab.count(css(".settings [role=status]")) == 0 and counts(tab) == [0, 0, 2, 2]
 }

@@ -30,7 +30,12 @@ type Reading = empty | fine(summary: Text) | faulty(reason: Text)
 fn reading_of(text: Str) -> Reading {
   if text.is_blank() { return :empty }
   sheet = Sheet.read(text) catch problem { return :faulty(problem.message()) }
-  :fine("{counted(sheet.rows.size, "row")}, under {sheet.columns.join(", ")}")
+  summary = "{counted(sheet.rows.size, "row")}, under {sheet.columns.join(", ")}"
+
+  // The notation is a guess, and a wrong one is out by a factor of a thousand.
+  with_commas = sheet.comma_columns.filter(name => sheet.is_numeric(sheet.position_of(name)))
+  if with_commas.is_empty() { return :fine(summary) }
+  :fine("{summary}. Commas are read as decimal marks in {with_commas.join(", ")}.")
 }
 
 action read_file(file: File) {

@@ -74,3 +74,12 @@ test "two tabs don't change each other's work" {
   first.click("Swap Group by tea with Average score")
   expect counts(first)[3] == 12 and counts(second)[3] == 6
 }
+
+test "the dialog says which columns it reads with decimal commas" {
+  tab = open_tea()
+  tab.click(role(:button, "Paste a table"))
+  tab.paste("Table", "name\thours\tpay\nAnn\t3,5\t1.250")
+  expect tab.is_visible(
+    "1 row, under name, hours, pay. Commas are read as decimal marks in hours, pay."
+  )
+}
