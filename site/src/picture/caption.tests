@@ -1,3 +1,4 @@
+import ../rules/sheet { Sheet }
 import ../rules/step { Step }
 import ../rules/tasting { above_six, average, blanks, by_tea, duplicates, tell }
 
@@ -55,4 +56,10 @@ test "a step that has yet to move anything doesn't say that it has nothing to do
     == "0 of 2 duplicates merged into a first copy, which leaves 8 dots."
   expect sentence(:averaging(Exits { dots: waiting, rows: waiting }, waiting, 1, "v"))
     == "0 of 2 rows removed, for having no number in v. 0 of 2 values merged into 1 average."
+}
+
+test "every digit of a large figure is true" {
+  film =
+    Film(Story(Sheet.read("gdp\n1234567890123\n1234567890125"), [:average("gdp")]), 900.0, 400.0)
+  expect in_words(film).ends_with("1,234,567,890,124, from 2 values")
 }

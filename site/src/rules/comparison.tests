@@ -106,3 +106,22 @@ test "every kind of change is listed, with the commonest first" {
     ("Visible", "Removed by “Remove blanks in b”", [6]),
   ]
 }
+
+fn changed_figures(table: Str, steps: [Step], first: Size) -> Int {
+  swapping(table, steps, first).figures.count(pair => pair.has_changed())
+}
+
+test "a figure that's only rounded differently hasn't changed" {
+  // Either way it's 12/9, from three groups of three.
+  grid = "a,b,v\nx,p,1\nx,q,1\nx,r,0\ny,p,1\ny,q,2\ny,r,2\nz,p,2\nz,q,1\nz,r,2"
+  steps: List<Step> = [:group(["a"]), :group(["b"]), :average("v"), :group([]), :average("v")]
+  expect changed_figures(grid, steps, 0) == 0
+
+  // It's 10/3, with or without the last three rows.
+  late = "id,ok,v\n1,y,3\n2,y,3\n3,y,4\n4,,0\n5,,0\n6,,0\n4,y,10\n5,y,0\n6,y,0"
+  expect changed_figures(
+    late,
+    [:remove_blanks(["ok"]), :merge_duplicates(["id"]), :average("v")],
+    0,
+  ) == 0
+}
