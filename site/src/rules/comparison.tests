@@ -125,3 +125,27 @@ test "a figure that's only rounded differently hasn't changed" {
     0,
   ) == 0
 }
+
+data Mark { a: Int, b: Int, v: Int }
+
+// The mean of three groups' means, times 180, which is whole while no group has over six rows.
+fn exact_mean(marks: [Mark], group_of: fn(Mark) -> Int) -> Int {
+  [0, 1, 2].sum(group => {
+    members = marks.filter(mark => group_of(mark) == group)
+    members.sum(mark => mark.v) * 60 / members.size
+  })
+}
+
+test "a figure is marked as changed just if its exact value has changed" (
+  values: List<i16>,
+  extra: List<(u8, u8, i16)>,
+) {
+  // With no extra rows, it makes no difference which way the grid is averaged.
+  grid = List.filled_by(9, at => Mark { a: at / 3, b: at % 3, v: Int(values.get(at) else 0) })
+  marks = grid + extra.first_items(each(0, 3))
+    .map(((a, b, v)) => Mark { a: Int(a) % 3, b: Int(b) % 3, v: Int(v) })
+  table = "a,b,v\n{marks.map(it => "{it.a},{it.b},{it.v}").join("\n")}"
+  steps: List<Step> = [:group(["a"]), :group(["b"]), :average("v"), :group([]), :average("v")]
+  has_changed = exact_mean(marks, it => it.a) != exact_mean(marks, it => it.b)
+  expect changed_figures(table, steps, 0) == Int(has_changed)
+}

@@ -93,3 +93,11 @@ test "a mean of sums of money is right to eleven digits of the largest" (
   largest = F64(cents.map(it => it.abs()).max() else 0) / 100.0
   expect (mean(cents.map(it => F64(it) / 100.0)) - exact).abs() <= largest * 1e-11
 }
+
+// A figure below 1e15 is written out in full.
+test "a mean is right to the unit, however many digits it has" (first: Int, rest: List<Int>) {
+  limit = Int(10).pow(each(3, 12, 13, 15))
+  values = ([first] + rest.first_items(7)).map(it => it % limit)
+  exact = F64(values.sum()) / F64(values.size)
+  expect (mean(values.map(it => F64(it))) - exact).abs() <= 0.5
+}
