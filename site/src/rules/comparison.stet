@@ -32,7 +32,11 @@ pub fn shifts(before: [Outcome], after: [Outcome]) -> List<Shift> {
 // A bar may be there in only one of the two orders.
 pub data FigurePair { label: Text, before: Figure?, after: Figure? }
 
-pub fn FigurePair.has_changed(self) -> Bool { @before?.value != @after?.value }
+// The same figure may have been rounded differently in the two orders.
+pub fn FigurePair.has_changed(self) -> Bool {
+  (some(was), some(now)) = (@before, @after) else return true
+  (now.value - was.value).abs() > was.margin + now.margin
+}
 
 pub fn pair_figures(before: Story, after: Story) -> List<FigurePair> {
   claim are_paired(result, final_figures(before), final_figures(after))

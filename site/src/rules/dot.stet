@@ -11,6 +11,8 @@ pub data Figure {
   label: Text,
   group_key: GroupKey,
   value: F64,
+  // How far rounding may have moved the value, here and in the averages that it's made from.
+  margin: F64,
   count: Size,
   // It's 1 for an average of rows, 2 for an average of those, and so on.
   depth: Size,
@@ -42,7 +44,16 @@ pub proof fn rows_are_named_apart(one: Size, other: Size) {
 pub fn average_of(members: [Dot], group: Group, column: Str, position: Size) -> Dot {
   require not members.is_empty()
 
-  value = mean(members.map(dot => dot.cells[position].number() else panic("members have numbers")))
+  values = members.map(dot => dot.cells[position].number() else panic("members have numbers"))
+  value = mean(values)
+  inherited = members.map(dot => if dot.figure is some(it) and it.position == position {
+    it.margin
+  } else {
+    0.0
+  })
+
+  // That's half of the last digit, and a little more for the noise in the sum.
+  margin = F64.from_decimal(6, last_digit(values) - 1) + (inherited.max() else 0.0)
   var cells = List.filled_by(members[0].cells.size, at => shared_cell(members, at))
   cells[position] = :filled(value.without_exponent(), value)
   depth = members[0].depth() + 1
@@ -56,6 +67,7 @@ pub fn average_of(members: [Dot], group: Group, column: Str, position: Size) -> 
       label: group.label,
       group_key: group.key,
       value,
+      margin,
       count: members.size,
       depth,
     },
@@ -68,15 +80,23 @@ fn shared_cell(members: [Dot], position: Size) -> Cell {
 }
 
 // The last digits of a sum are noise. They're rounded away, or the mean of 0.1, 0.2 and 0.3 would
-// be "above 0.2", and a swap could seem to change a figure that it hasn't.
+// be "above 0.2".
 pub fn mean(values: [F64]) -> F64 {
-  largest = values.map(value => value.abs()).max() else 0.0
-  if largest == 0.0 { return 0.0 }
-  exponent = largest.log10().floor().to_int_clamped(-280, 280) + 1 - significant_digits
+  exponent = last_digit(values)
   digits = values.sum() / F64(values.size) / F64.from_decimal(1, exponent)
   F64.from_decimal(digits.round().to_int_clamped(), exponent)
 }
 
+// The power of ten that the mean of these is rounded to.
+fn last_digit(values: [F64]) -> Int {
+  largest = values.map(value => value.abs()).max() else 0.0
+  exponent = max(largest, 1e-280).log10().floor().to_int_clamped(-280, 280) + 1 - significant_digits
+
+  // Below 1e15 a figure is written out in full, so its units have to be right.
+  if largest < 1e15 { min(exponent, -1) } else { exponent }
+}
+
+expect mean([0.0, 0.0]) == 0.0
 expect mean([0.1, 0.2, 0.3]) == 0.2
 expect mean([0.1, 0.2, -0.3]) == 0.0
 expect mean([1.0, 2.0, 6.0]) == 3.0

@@ -48,7 +48,12 @@ PairRow is fields.Fields
 
 fn row_for(id: Int, pair: FigurePair) -> PairRow {
   (before, now) = (pair.before?.value, pair.after?.value)
-  change = if before is some(from) and now is some(to) { some(to - from) } else { none }
+  change = if before is some(from) and now is some(to) {
+    some(if pair.has_changed() { to - from } else { 0.0 })
+  } else {
+    none
+  }
+
   PairRow { id, group: pair.label, before, now, change }
 }
 
@@ -57,7 +62,7 @@ fn figure_or_dash(value: F64?) -> Text { value.map(figure_text) else "–" }
 fn change_text(row: PairRow) -> Text {
   from = row.before else return "new"
   to = row.now else return "gone"
-  if from == to { "same" } else { difference_text(from, to) }
+  if row.change == 0.0 { "same" } else { difference_text(from, to) }
 }
 
 view FigureChanges(pairs: [FigurePair]) {
@@ -79,7 +84,7 @@ view FigureChanges(pairs: [FigurePair]) {
         "group" => "{row.group}"
         "before" => "{figure_or_dash(row.before)}"
         "now" => "{figure_or_dash(row.now)}"
-        else => <span class={if row.before == row.now { "muted" } else { "changed" }}>
+        else => <span class={if row.change == 0.0 { "muted" } else { "changed" }}>
           {change_text(row)}
         </span>
       }

@@ -1,5 +1,5 @@
 import test_tabs { css, open_tab, role }
-import ../reading { bars, go_to_end, on_stage, open_tea, painted, paste_table }
+import ../reading { bars, figures, go_to_end, on_stage, open_tea, painted, paste_table }
 
 with test_tabs
 
@@ -77,4 +77,17 @@ test "rows that move to another bar of the same name are listed" {
   expect tab.is_visible("3 rows and 4 figures changed")
   expect tab.texts(css(".rows tbody tr:first-child > *"))[5..]
     == ["Counted in Average v for yes", "Counted in Average v for yes (v, by drinks)"]
+}
+
+test "a figure that's only rounded differently is listed as the same" {
+  tab = open_tea()
+  paste_table(tab, "id,v\n1,3\n2,3\n3,4\n4,\n5,\n6,\n4,10\n5,0\n6,0")
+  tab.click("Merge duplicates of whole rows")
+  tab.type("Columns to use", "id")
+  tab.click(role(:option, "id"))
+  tab.click("Group by id")
+  tab.click("Delete this clip")
+  tab.click("Swap Remove blanks in v with Merge duplicates by id")
+  expect tab.is_visible("3 rows and 0 figures changed")
+  expect figures(tab) == ["all rows", "3.333", "3.333", "same"]
 }
