@@ -149,3 +149,11 @@ test "a figure is marked as changed just if its exact value has changed" (
   has_changed = exact_mean(marks, it => it.a) != exact_mean(marks, it => it.b)
   expect changed_figures(table, steps, 0) == Int(has_changed)
 }
+
+test "groups by the same columns are the same, in whichever order those were chosen" {
+  steps: List<Step> = [:group(["smokes", "drinks"]), :group(["drinks", "smokes"]), :average("v")]
+  difference = swapping(habits, steps, 0)
+  expect difference.rows.is_empty()
+  expect values(difference.figures)
+    == [("no · no", 8.0, 8.0), ("yes · no", 3.0, 3.0), ("yes · yes", 1.0, 1.0)]
+}
