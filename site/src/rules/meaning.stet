@@ -45,7 +45,8 @@ pub spec fn is_carried_out(
       )
     :group(names) => made.is_empty()
       and moves.all(move => move == :stay)
-      and is_grouped_by(names, columns, dots, after)
+      // The order in which the columns were chosen only affects the groups' labels and places.
+      and is_grouped_by(names.sorted(), columns, dots, after)
     :average(column) => is_averaged(column, columns, dots, made, before, moves, after)
   }
 }
