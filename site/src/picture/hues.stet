@@ -20,7 +20,8 @@ pub fn Hues.new(sheet: Sheet, story: Story) -> Hues {
 
   column = sheet.columns[position]
   filled = story.stages[0].ledger.visible_dots().filter(row => sheet.rows[row][position] != :blank)
-  groups = groups_by([column], filled, sheet.rows.map(cells => [cells[position]].list()))
+  picked = sheet.rows.map(cells => [cells[position]].list())
+  groups = groups_by([column], filled, picked, picked)
   var hue_of_key = Map<Text, Int>(), legend = List<(Int, Text)>()
   for index, group in groups {
     hue = index % hue_count + 1

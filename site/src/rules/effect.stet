@@ -108,17 +108,18 @@ fn duplicate_key(group: Size?, cells: [Cell], is_whole_row: Bool) -> (Size, List
   (try group, keys_of(cells))
 }
 
-fn grouping(names: [Text], columns: [Text], dots: [Dot], stage: Stage) -> Effect {
+fn grouping(chosen: [Text], columns: [Text], dots: [Dot], stage: Stage) -> Effect {
   proved require dots.size == stage.ledger.fates.size
   claim result.follows(stage) and result.averages.is_empty()
   claim result.change.moves.all(move => move == :stay)
-  claim is_grouped_by(names, columns, dots, result.after)
+  claim is_grouped_by(chosen.sorted(), columns, dots, result.after)
 
+  names = chosen.sorted()
   shown = stage.ledger.visible_dots()
   groups = if names.is_empty() {
     one_group(shown)
   } else {
-    groups_by(names, shown, pick(names, columns, dots))
+    groups_by(names, shown, pick(names, columns, dots), pick(chosen, columns, dots))
   }
 
   change = Change(stage.ledger, List.filled(dots.size, Move.stay))

@@ -3,7 +3,7 @@ import ./cell { Cell, are_keys_of, keys_of }
 import ./names { are_distinct, distinct_names }
 
 // This tells a group from any other, however its label reads, and is the same in any order of
-// steps. `cells` has the key of the group's cell in each of the columns.
+// steps. The columns are sorted by name, and `cells` has the key of the group's cell in each.
 pub data GroupKey { columns: List<Text> = [], cells: List<Text> = [] }
 
 pub data Group { key: GroupKey, label: Text, dots: List<Size> }
@@ -54,8 +54,14 @@ pub spec fn are_sorted_into(
     }
 }
 
-// Numbers come first, by size, then words, and then the dots that have no value.
-pub fn groups_by(columns: [Text], dots: [Size], cells: [List<Cell>]) -> List<Group> {
+// Numbers come first, by size, then words, and then the dots that have no value. `as_chosen` has
+// the same cells in the order in which their columns were chosen, to label and sort the groups by.
+pub fn groups_by(
+  columns: [Text],
+  dots: [Size],
+  cells: [List<Cell>],
+  as_chosen: [List<Cell>],
+) -> List<Group> {
   require dots.all(dot => dot < cells.size)
   claim if are_ascending(dots) {
     are_sorted_into(result, columns, dots, cells) and are_apart(result)
@@ -63,20 +69,25 @@ pub fn groups_by(columns: [Text], dots: [Size], cells: [List<Cell>]) -> List<Gro
 
   claim are_distinct(result.map(group => group.label))
 
-  var groups = heaps_of(columns, dots, cells)
-  groups.sort_by(group => cells[group.dots[0]].map(rank))
+  var groups = heaps_of(columns, dots, cells, as_chosen)
+  groups.sort_by(group => as_chosen[group.dots[0]].map(rank))
   prove if are_ascending(dots) { are_sorted_into(groups, columns, dots, cells) }
   labeled_apart(groups)
 }
 
-fn heaps_of(columns: [Text], dots: [Size], cells: [List<Cell>]) -> List<Group> {
+fn heaps_of(
+  columns: [Text],
+  dots: [Size],
+  cells: [List<Cell>],
+  as_chosen: [List<Cell>],
+) -> List<Group> {
   proved require dots.all(dot => dot < cells.size)
   claim if are_ascending(dots) { are_sorted_into(result, columns, dots, cells) }
 
   keys = cells.map(keys_of)
   heaps = dots.group_by(dot => keys[dot]).map((shared, members) => Group {
     key: GroupKey { columns: columns.list(), cells: shared },
-    label: cells[members[0]].map(cell => cell.label()).join(" · "),
+    label: as_chosen[members[0]].map(cell => cell.label()).join(" · "),
     dots: members,
   })
 
@@ -118,7 +129,8 @@ test "groups come in a natural order, and keep their dots in the table's" {
     :blank, :filled("b", none), :filled("10", 10.0), :filled("C", none), :filled("9", 9.0),
     :filled("b", none),
   ]
-  groups = groups_by(["size"], [0, 1, 2, 3, 4, 5], cells.map(cell => [cell].list()))
+  rows = cells.map(cell => [cell].list())
+  groups = groups_by(["size"], [0, 1, 2, 3, 4, 5], rows, rows)
   expect groups.map(group => group.label) == ["9", "10", "b", "C", "(blank)"]
   expect groups[2].dots == [1, 5]
 }
