@@ -1,4 +1,4 @@
-import test_tabs { css, role }
+import test_tabs { BrowserTab, css, role }
 import ../reading { figures, go_to_end, on_stage, open_tea, painted, paste_table }
 
 with test_tabs
@@ -43,4 +43,27 @@ test "bars whose groups read alike each light their own rows" {
   expect tab.texts(css(".rows tbody tr > :first-child")) == ["1", "3"]
   tab.click(css(".figures tbody tr:last-child button"))
   expect tab.texts(css(".rows tbody tr > :first-child")) == ["2", "4"]
+}
+
+// The schools example, with its last clip replaced by one that leaves each school's first class.
+fn open_merged_classes() -> BrowserTab {
+  tab = open_tea()
+  tab.click("Examples")
+  tab.click(role(:menuitem, "Averages of averages"))
+  go_to_end(tab)
+  tab.click(role(:tab, "Clip"))
+  tab.click("Delete this clip")
+  tab.click("Add a clip")
+  tab.click(role(:menuitem, "Merge duplicates"))
+  tab.type("Columns to use", "school")
+  tab.click(role(:option, "school"))
+  tab.press("escape")
+  tab
+}
+
+test "a bar that has taken in other bars as duplicates lights their rows too" {
+  tab = open_merged_classes()
+  tab.click(role(:tab, "Result"))
+  tab.click("Light the rows in Average mark for East · 1")
+  expect tab.texts(css(".lit-note span")) == ["Lit: 124 rows in Average mark for East · 1"]
 }
