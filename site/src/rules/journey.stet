@@ -174,11 +174,20 @@ pub fn whereabouts(story: Story, ledger: Ledger, row: Size) -> Text {
   }
 }
 
-// The rows that go into an average, as the step that makes it ends.
-pub fn rows_in_average(story: Story, average: Size) -> List<Size> {
+// The rows that are in an average after so many steps. It may have taken in other averages by then,
+// as duplicates.
+pub fn rows_in_average(story: Story, average: Size, steps_done: Size) -> List<Size> {
+  // While it's on show, they're just the rows that the picture has in it.
+  claim if story.stages.get(steps_done) is some(stage) and stage.ledger.shows(average) {
+    every row: Size {
+      result.has(row) == (row < story.row_count and stage.ledger.fates[row] == :merged(average))
+    }
+  }
+
+  // Until it has been made, they're the rows that will go into it.
   claim every step in 0..story.steps.size {
     (before, after) = (story.stages[step].ledger, story.stages[step + 1].ledger)
-    if before.fates.size <= average < after.fates.size {
+    if steps_done <= step + 1 and before.fates.size <= average < after.fates.size {
       every row: Size {
         result.has(row) == (row < story.row_count and after.fates[row] == :merged(average))
       }

@@ -33,7 +33,7 @@ test "every outcome names a dot or a step" {
 test "an average holds its duplicates too" {
   story = tell([blanks, duplicates, by_tea, average])
   expect story.dots[8].name == "Average score for green"
-  expect rows_in_average(story, 8) == [0, 3, 4, 6]
+  expect rows_in_average(story, 8, 4) == [0, 3, 4, 6]
 }
 
 test "an average is found again in another order of the steps, if it's there at all" {

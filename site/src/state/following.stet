@@ -1,5 +1,6 @@
 // The row that's being followed. It stays the same row however the clips are rearranged.
 import ./panel
+import ./player
 import ./spotlight
 import ./work
 
@@ -15,9 +16,7 @@ pub fn follow(chosen: Size?) { @wanted = chosen }
 
 // A row is followed, and an average has its rows lit.
 pub fn pick(dot: Size) {
-  if dot >= work.story.row_count {
-    return spotlight.toggle(:average(work.story.identity_of(dot)))
-  }
+  if dot >= work.story.row_count { return spotlight.toggle_bar(dot, player.playhead.clip + 1) }
 
   @wanted = dot
   panel.open(:row)

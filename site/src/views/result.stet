@@ -66,7 +66,7 @@ view Figures() {
         "group" => <button
           class="link"
           aria-label="Light the rows in {row.name}"
-          on.click={spotlight.toggle(:average(work.story.identity_of(row.id)))}
+          on.click={spotlight.toggle_bar(row.id, work.story.steps.size)}
         >
           {row.group}
         </button>
