@@ -195,5 +195,11 @@ pub fn rows_in_average(story: Story, average: Size, steps_done: Size) -> List<Si
   }
 
   first = story.stages.first_where(stage => average < stage.ledger.fates.size) else return []
-  story.stages[0].ledger.visible_dots().filter(row => first.ledger.fates[row] == :merged(average))
+  ledger = if story.stages.get(steps_done) is some(stage) and stage.ledger.shows(average) {
+    stage.ledger
+  } else {
+    first.ledger
+  }
+
+  story.stages[0].ledger.visible_dots().filter(row => ledger.fates[row] == :merged(average))
 }
