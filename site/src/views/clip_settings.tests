@@ -82,3 +82,12 @@ test "a value that could be read in two ways says which it is" {
   tab.type("Value", "1,2")
   expect tab.count(css(".settings [role=status]")) == 0 and counts(tab) == [0, 0, 2, 2]
 }
+
+test "the keyboard can light the rows of a bar that isn't there at the end" {
+  tab = open_tea()
+  tab.click("Examples")
+  tab.click(role(:menuitem, "Averages of averages"))
+  tab.press_in(css(".clips li:nth-child(2) .face"), "enter")
+  tab.press_in("Light the rows in Average mark for East · 2", "enter")
+  expect tab.texts(css(".lit-note span")) == ["Lit: 24 rows in Average mark for East · 2"]
+}
