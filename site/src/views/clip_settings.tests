@@ -1,5 +1,6 @@
 import test_tabs { css, open_tab, role, wait }
-import ../reading { caption, clips, counts, figures, lengths, open_tea, paste_table }
+import ../reading { bars, caption, clips, counts, figures, lengths, open_tea, paste_table }
+import ../rules/samples { Sample }
 
 with test_tabs
 
@@ -90,4 +91,17 @@ test "the keyboard can light the rows of a bar that isn't there at the end" {
   tab.press_in(css(".clips li:nth-child(2) .face"), "enter")
   tab.press_in("Light the rows in Average mark for East · 2", "enter")
   expect tab.texts(css(".lit-note span")) == ["Lit: 24 rows in Average mark for East · 2"]
+}
+
+test "every bar that a clip leaves on the stage has its figure listed, with a button to light it" {
+  tab = open_tea()
+  tab.click("Examples")
+  tab.click(role(:menuitem, each(Sample.tea, Sample.schools).title))
+  swap = each(1, 2, 3)
+  tab.click(css(".swap:nth-of-type({swap})"))
+  for place in 1..=4 {
+    tab.press_in(css(".clips li:nth-child({place}) .face"), "enter")
+    expect tab.texts(css(".figures tbody tr > :nth-child(3)")) == bars(tab)
+    expect tab.count(css(".figures tbody button")) == tab.count(css(".bar"))
+  }
 }
