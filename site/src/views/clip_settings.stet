@@ -7,6 +7,7 @@ import ../rules/timeline { Clip, length_near, longest, shortest }
 import ../state/editing
 import ../state/player
 import ../state/work
+import ./figures { Figures }
 import ./track { KindIcon }
 import ./transport { seconds }
 
@@ -40,6 +41,7 @@ view Settings(clip: Clip) {
     <button class="small" on.click={editing.remove(clip.id)}>
       <Icon name={icons.trash}/>"Delete this clip"
     </button>
+    <Figures steps_done={player.playhead.clip + 1} label="Figures after this clip"/>
   </div>
 }
 
