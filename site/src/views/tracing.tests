@@ -61,3 +61,12 @@ test "a swap carries the followed row to its new place, and doesn't cut to it" {
 fn ring_x(tab: BrowserTab) -> F64 {
   tab.attribute(css(".trace .ring"), "cx")?.to_float() else panic("a row is being followed")
 }
+
+test "a dot is named where it's drawn, even as it glides after a swap" {
+  tab = open_tea()
+  tab.resize(1440, 900)
+  tab.type("Time", "15000")
+  tab.click("Swap Merge duplicates by taster with Group by tea")
+  tab.hover(css(".picture .number", text: "9"))
+  expect tab.texts(css(".hovered .title")) == ["Row 9"]
+}
