@@ -3,6 +3,7 @@ import ../rules/timeline { Playhead }
 import ./film { Film }
 import ./frame { Frame }
 import ./geometry { Point }
+import ./glide { Glide }
 import ./scene { Pose }
 import ./scenery { Bar }
 
@@ -17,6 +18,7 @@ pub fn target_at(
   film: Film,
   frame: Frame,
   playhead: Playhead,
+  glide: Glide,
   bars: [Bar],
 ) -> Target? {
   shown = frame.dots.map(dot => Target { dot, pose: film.pose_of(dot, playhead) })

@@ -25,7 +25,7 @@ pub view Picture() {
   )
 
   fn found_at(point: Point) -> Target? {
-    target_at(point, showing.film, showing.frame, player.playhead, @scenery.bars)
+    target_at(point, showing.film, showing.frame, player.playhead, showing.glide, @scenery.bars)
   }
 
   // allow(a11y): with a keyboard, rows and bars are picked from the tables.
