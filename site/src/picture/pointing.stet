@@ -21,9 +21,13 @@ pub fn target_at(
   glide: Glide,
   bars: [Bar],
 ) -> Target? {
-  shown = frame.dots.map(dot => Target { dot, pose: film.pose_of(dot, playhead) })
-  dropped =
-    frame.dropped.map(it => Target { dot: it.row, pose: film.pose_of_row(it.row, playhead) })
+  shown =
+    frame.dots.map(dot => Target { dot, pose: glide.pose_of(dot, film.pose_of(dot, playhead)) })
+  dropped = frame.dropped.map(it => Target {
+    dot: it.row,
+    pose: glide.pose_of(it.row, film.pose_of_row(it.row, playhead)),
+  })
+
   near = (shown + dropped).filter(it => it.pose.at.distance_to(point) <= max(it.pose.radius, reach))
   if near.min_by(it => it.pose.at.distance_to(point).ordered_bits()) is some(nearest) {
     return nearest
