@@ -207,6 +207,8 @@ pub spec fn is_pool_of(
       and figure.label == group.label
       and figure.count == numbers.size
       and identical(figure.value, mean(numbers))
+      // Later clips go by the figure that the bar shows.
+      and identical(number_under(column, columns, made[average - dots.size]), some(figure.value))
     else => false
   }
 }

@@ -40,6 +40,8 @@ pub type Story {
   // The story starts with a dot on show for each row, and each step takes over from the last.
   claim @stages[0].ledger.fates.size == @row_count
   claim every fate in @stages[0].ledger.fates { fate == :visible }
+  // Until they're grouped, the rows are all together, so any two may be merged or averaged.
+  claim @stages[0].groups.size == 1
   claim every index, change in @changes {
     change.starts_from(@stages[index].ledger) and change.ends_in(@stages[index + 1].ledger)
   }

@@ -109,9 +109,18 @@ view ClipCard(clip: Clip) {
   </div>
 }
 
+// Each handler claims to use none of the ways to change the project, apart from retiming.
 view Edge(clip: Clip) {
+  fn grab() {
+    claim never uses work.adjust
+    claim never uses work.open
+    claim never uses work.go_back
+    claim never uses work.go_forward
+
+    @stretch = Stretch { length: clip.length, pixels_per_ms: @pixels_per_ms }
+  }
+
   fn follow(distance: Int) {
-    // These are all the ways to change the project, apart from retiming.
     claim never uses work.adjust
     claim never uses work.open
     claim never uses work.go_back
@@ -121,6 +130,16 @@ view Edge(clip: Clip) {
     editing.retime(clip.id, length_near(F64(held.length) + F64(distance) / held.pixels_per_ms))
   }
 
+  fn release() {
+    claim never uses work.adjust
+    claim never uses work.open
+    claim never uses work.go_back
+    claim never uses work.go_forward
+
+    @stretch = none
+    work.settle()
+  }
+
   <Divider
     class="edge"
     label="Length of {clip.step.title()}"
@@ -128,12 +147,9 @@ view Edge(clip: Clip) {
     least={shortest}
     most={longest}
     on.pointerdown={event.stop_propagation()}
-    on.grab={@stretch = Stretch { length: clip.length, pixels_per_ms: @pixels_per_ms }}
+    on.grab={grab()}
     on.move={follow(value)}
-    on.release={
-      @stretch = none
-      work.settle()
-    }
+    on.release={release()}
   />
 }
 
