@@ -1,5 +1,9 @@
 // Reads things back from the page, for the page tests.
-import test_tabs { BrowserTab, css, open_tab, role }
+import json
+import test_tabs { BrowserTab, css, open_blank_tab, open_tab, role }
+import ./rules/project { Project }
+import ./rules/step { Step }
+import ./rules/timeline { Timeline }
 
 pub fn caption(tab: BrowserTab) -> Text { tab.texts(css(".caption h2, .caption p")).join(": ") }
 
@@ -43,6 +47,18 @@ pub fn open_tea() -> BrowserTab {
   tab.click("Examples")
   tab.click(role(:menuitem, "Tea tasting"))
   tab
+}
+
+// Opens the page on the text of a saved project.
+pub fn open_saved(text: Str) -> BrowserTab {
+  tab = open_blank_tab()
+  tab.store(:local, "project", text)
+  tab.visit("/")
+  tab
+}
+
+pub fn open_table(text: Str, steps: [Step]) -> BrowserTab {
+  open_saved(json.encode(Project { source: :pasted(text), timeline: Timeline(steps) }))
 }
 
 pub fn paste_table(tab: BrowserTab, text: Str) {

@@ -1,5 +1,5 @@
-import test_tabs { css, open_tab, role }
-import ../reading { bars, clips, counts, figures, go_to_end, open_tea, paste_table }
+import test_tabs { BrowserTab, css, open_tab, role }
+import ../reading { bars, clips, counts, figures, go_to_end, open_table, open_tea, paste_table }
 
 with test_tabs
 
@@ -82,4 +82,32 @@ test "the dialog says which columns it reads with decimal commas" {
   expect tab.is_visible(
     "1 row, under name, hours, pay. Commas are read as decimal marks in hours, pay."
   )
+}
+
+const mistyped = "dept\tpay\nA\t1,200\nA\t1,400\nB\t2,000\nB\t12,34\nB\t3,000"
+
+fn edit_current(tab: BrowserTab) {
+  tab.click(role(:button, "Paste a table"))
+  tab.click("Edit the current table")
+}
+
+fn use_with(tab: BrowserTab, mark: Str) {
+  edit_current(tab)
+  tab.type("Decimal mark", mark)
+  tab.click("Use this table")
+}
+
+fn final_bars(tab: BrowserTab) -> List<Text> {
+  go_to_end(tab)
+  bars(tab)
+}
+
+fn outcomes(tab: BrowserTab) -> List<Text> { tab.texts(css(".rows tbody tr > :nth-child(4)")) }
+
+test "with Point, one mistyped number is removed, and doesn't turn the others into decimals" {
+  tab = open_table(mistyped, [:group(["dept"]), :average("pay")])
+  expect final_bars(tab) == ["1.3", "5.78"]
+  use_with(tab, "Point")
+  expect final_bars(tab) == ["1,300", "2,500"] and counts(tab) == [0, 4, 1, 5]
+  expect outcomes(tab)[3] == "Removed by “Average pay”"
 }
