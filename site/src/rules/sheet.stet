@@ -1,5 +1,6 @@
 // The table that someone has pasted, and how it's read from their text.
 import csv
+import json { Json }
 import unicode
 import ./cell { Cell, Notation, read_number }
 import ./names { distinct_names }
@@ -10,6 +11,15 @@ pub const max_bytes = 2_000_000
 
 // These mean "no value", but only among numbers. Among words, NA may well be North America.
 const missing_numbers: List<Text> = ["na", "n/a", "#n/a", "nan", "null", "none", "-"]
+
+// How someone has asked for a table's numbers to be read.
+pub table DecimalMark | label: Str | notation: Notation? {
+  guess               | "Guess"    | none
+  point               | "Point"    | Notation.point
+  comma               | "Comma"    | Notation.comma
+}
+
+pub DecimalMark is Json
 
 pub type Sheet {
   pub readonly columns: List<Text>,
@@ -40,7 +50,9 @@ pub fn Unreadable.message(self) -> Text {
 }
 
 // Reads cells that are separated by commas, tabs, semicolons or bars, under a line of names.
-pub fn Sheet.read(text: Str) -> Sheet fails Unreadable {
+pub fn Sheet.read(text: Str, mark: DecimalMark = :guess) -> Sheet fails Unreadable {
+  claim if succeeds { result.keeps_to(mark) }
+
   if text.size > max_bytes { fail Unreadable.too_large }
   is_copied = is_from_spreadsheet(text)
   separator: csv.Separator = if is_copied { '\t' } else { csv.guess_separator(text) }
@@ -67,6 +79,19 @@ pub fn Sheet.read(text: Str) -> Sheet fails Unreadable {
   named = column_names(names)
   comma_columns = named.filter(name => notations[position_among(named, name)] == :comma)
   Sheet { columns: named, comma_columns, rows }
+}
+
+// A mark that was chosen is the one for every cell, and for a condition on any column.
+pub spec fn Sheet.keeps_to(self, mark: DecimalMark) -> Bool {
+  notation = mark.notation else return true
+  (every name in @columns { @comma_columns.has(name) == (notation == :comma) })
+    and every cells in @rows {
+      every cell in cells { is_read_in(cell, notation) }
+    }
+}
+
+spec fn is_read_in(cell: Cell, notation: Notation) -> Bool {
+  cell is not :filled(text, number) or identical(number, read_number(text, notation))
 }
 
 // Cells that are copied from a spreadsheet have as many tabs on each line as on the first.

@@ -134,3 +134,23 @@ test "a table that shows its decimal mark anywhere has every number read as it w
     meant.map(it => "2{Char(notation.decimal_mark)}5{mark}{shown(it, is_whole, notation, signs)}")
   expect numbers("a{mark}b\n{lines.join("\n")}") == meant.map(it => some(F64(it) / 1000.0))
 }
+
+// Each spelling, with what it means with a decimal point and with a decimal comma.
+const meanings: List<(Text, F64?, F64?)> = [
+  ("7", 7.0, 7.0), ("1,200", 1200.0, 1.2), ("1.250", 1.25, 1250.0), ("12,34", none, 12.34),
+  ("2.5", 2.5, none), ("$1,000.5", 1000.5, none), ("-1.000,5", none, -1000.5), ("Bus", none, none),
+]
+
+test "with a chosen mark, what a cell means doesn't depend on any other cell" (
+  first: (u8, u8),
+  rest: List<(u8, u8)>,
+) {
+  rows = ([first] + rest.first_items(20)).map(
+    ((a, b)) => [a, b].map(pick => meanings[Int(pick) % meanings.size])
+  )
+  between = each("\t", ";")
+  text = "a{between}b\n{rows.map(cells => cells.map(it => it.0).join(between)).join("\n")}"
+  mark = each(DecimalMark.point, DecimalMark.comma)
+  expect Sheet.read(text, mark: mark).rows.map(cells => cells.map(cell => cell.number()))
+    == rows.map(cells => cells.map(it => if mark == :point { it.1 } else { it.2 }))
+}
