@@ -51,7 +51,7 @@ pub fn Unreadable.message(self) -> Text {
 
 // Reads cells that are separated by commas, tabs, semicolons or bars, under a line of names.
 pub fn Sheet.read(text: Str, mark: DecimalMark = :guess) -> Sheet fails Unreadable {
-  claim if succeeds { result.keeps_to(mark) }
+  claim if succeeds { not result.rows.is_empty() and result.keeps_to(mark) }
 
   if text.size > max_bytes { fail Unreadable.too_large }
   is_copied = is_from_spreadsheet(text)
@@ -73,7 +73,12 @@ pub fn Sheet.read(text: Str, mark: DecimalMark = :guess) -> Sheet fails Unreadab
     body.map(line => unicode.trim(line.get(column) else ""))
   })
 
-  notations = notations_of(texts, separator)
+  notations = if mark.notation is some(chosen) {
+    List.filled(names.size, chosen)
+  } else {
+    guessed_notations(texts, separator)
+  }
+
   columns = List.filled_by(names.size, column => read_column(texts[column], notations[column]))
   rows = List.filled_by(body.size, row => columns.map(cells => cells[row]))
   named = column_names(names)
@@ -161,7 +166,7 @@ fn are_mostly_numbers(texts: [Text], notation: Notation) -> Bool {
 
 // A whole column is read in one notation, so 1,250 can't mean two things in it. If it could be in
 // either, it goes with the table's other numbers.
-fn notations_of(columns: [List<Text>], separator: csv.Separator) -> List<Notation> {
+fn guessed_notations(columns: [List<Text>], separator: csv.Separator) -> List<Notation> {
   own = columns.map(texts => better_notation(texts))
   var shown = List<Notation>()
   for column, found in own {

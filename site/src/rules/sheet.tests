@@ -154,3 +154,9 @@ test "with a chosen mark, what a cell means doesn't depend on any other cell" (
   expect Sheet.read(text, mark: mark).rows.map(cells => cells.map(cell => cell.number()))
     == rows.map(cells => cells.map(it => if mark == :point { it.1 } else { it.2 }))
 }
+
+test "a guess goes by which mark makes more numbers, however few, and then by the separator" {
+  expect numbers("a\tb\nx\t88,400\ny\t52,00\nz\t91,000") == [88.4, 52.0, 91.0]
+  expect numbers("a\tb\nx\t1,5\ny\t2.5") == [none, 2.5]
+  expect numbers("a;b\nx;1,5\ny;2.5") == [1.5, none]
+}

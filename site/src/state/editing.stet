@@ -61,10 +61,11 @@ pub fn redo() { rearrange(() => work.go_forward()) }
 fn rearrange(change: fn()) {
   player.pause()
   source = copy work.source
+  mark = work.mark
   order = work.timeline.ids()
   poses = showing.poses()
   change()
-  if work.source != source { return start_over() }
+  if work.source != source or work.mark != mark { return start_over() }
 
   showing.glide_from(poses)
   if work.timeline.steps_in(order) is not none {

@@ -2,6 +2,8 @@
 form { max-width: none; gap: 10px; }
 h2, p { margin: 0; }
 [role=status] { display: grid; max-height: 6rem; overflow-y: auto; }
+.mark { display: flex; gap: 10px; align-items: center; }
+.mark select { width: auto; }
 footer { flex-wrap: wrap; }
 
 textarea {

@@ -3,15 +3,16 @@ import icons { Icon }
 import uploads
 import widgets/dialog
 import ../picture/wording { counted }
-import ../rules/sheet { Sheet, Unreadable, max_bytes, max_rows }
+import ../rules/sheet { DecimalMark, Sheet, Unreadable, max_bytes, max_rows }
 import ../state/editing
 import ../state/player
 import ../state/work
 
 pub var is_open = false
 
-// The text outlasts the dialog, so closing that by accident loses nothing.
+// The text and its mark outlast the dialog, so closing that by accident loses nothing.
 var draft = ""
+var draft_mark = DecimalMark.guess
 var file_problem = ""
 
 pub fn open() {
@@ -22,17 +23,18 @@ pub fn open() {
 
 pub fn open_with(text: Str) {
   @draft = text
+  @draft_mark = :guess
   open()
 }
 
 type Reading = empty | fine(summary: Text) | faulty(reason: Text)
 
-fn reading_of(text: Str) -> Reading {
+fn reading_of(text: Str, mark: DecimalMark) -> Reading {
   if text.is_blank() { return :empty }
-  sheet = Sheet.read(text) catch problem { return :faulty(problem.message()) }
+  sheet = Sheet.read(text, mark: mark) catch problem { return :faulty(problem.message()) }
   summary = "{counted(sheet.rows.size, "row")}, under {sheet.columns.join(", ")}"
 
-  // The notation is a guess, and a wrong one is out by a factor of a thousand.
+  // A wrong mark is out by a factor of a thousand.
   with_commas = sheet.comma_columns.filter(name => sheet.is_numeric(sheet.position_of(name)))
   if with_commas.is_empty() { return :fine(summary) }
   :fine("{summary}. Commas are read as decimal marks in {with_commas.join(", ")}.")
@@ -51,15 +53,21 @@ action read_file(file: File) {
   }
 }
 
+fn load_current() {
+  @draft = work.source.text()
+  @draft_mark = work.mark
+}
+
 fn submit() {
-  project = work.project.with_table(@draft) catch _ { return }
+  project = work.project.with_table(@draft, @draft_mark) catch _ { return }
   editing.open(project)
   @draft = ""
+  @draft_mark = :guess
   @is_open = false
 }
 
 pub view PasteDialog() {
-  live reading = reading_of(@draft)
+  live reading = reading_of(@draft, @draft_mark)
 
   <dialog.Dialog class="paste" aria-label="Paste a table" on.close={@is_open = false}>
     <form on.submit={submit()}>
@@ -79,6 +87,12 @@ pub view PasteDialog() {
           on.input={@file_problem = ""}
         ></textarea>
       </uploads.DropZone>
+      <label class="mark">
+        "Decimal mark"
+        <select value={edit @draft_mark}>
+          for mark in DecimalMark.all { <option value={mark.name}>{mark.label}</option> }
+        </select>
+      </label>
       <p role="status">
         if not @file_problem.is_empty() { <span class="danger">{@file_problem}</span> }
         match @reading {
@@ -96,7 +110,7 @@ pub view PasteDialog() {
         >
           <Icon name={icons.folder_open}/>"Open a file"
         </uploads.FileButton>
-        <button type="button" class="ghost" on.click={@draft = work.source.text()}>
+        <button type="button" class="ghost" on.click={load_current()}>
           "Edit the current table"
         </button>
         <button type="button" class="end" on.click={@is_open = false}>"Cancel"</button>

@@ -1,5 +1,8 @@
 import test_tabs { BrowserTab, css, open_tab, role }
-import ../reading { bars, clips, counts, figures, go_to_end, open_table, open_tea, paste_table }
+import ../rules/step { Condition, Step }
+import ../reading {
+  bars, clips, counts, figures, go_to_end, open_saved, open_table, open_tea, paste_table,
+}
 
 with test_tabs
 
@@ -102,7 +105,10 @@ fn final_bars(tab: BrowserTab) -> List<Text> {
   bars(tab)
 }
 
-fn outcomes(tab: BrowserTab) -> List<Text> { tab.texts(css(".rows tbody tr > :nth-child(4)")) }
+fn outcomes(tab: BrowserTab) -> List<Text> {
+  go_to_end(tab)
+  tab.texts(css(".rows tbody tr > :nth-child(4)"))
+}
 
 test "with Point, one mistyped number is removed, and doesn't turn the others into decimals" {
   tab = open_table(mistyped, [:group(["dept"]), :average("pay")])
@@ -110,4 +116,93 @@ test "with Point, one mistyped number is removed, and doesn't turn the others in
   use_with(tab, "Point")
   expect final_bars(tab) == ["1,300", "2,500"] and counts(tab) == [0, 4, 1, 5]
   expect outcomes(tab)[3] == "Removed by “Average pay”"
+}
+
+fn mark_shown(tab: BrowserTab) -> Text {
+  edit_current(tab)
+  mark = tab.value("Decimal mark")
+  tab.click("Cancel")
+  mark
+}
+
+fn choose_from_examples(tab: BrowserTab, title: Str) {
+  tab.click("Examples")
+  tab.click(role(:menuitem, title))
+}
+
+fn removed_rows(tab: BrowserTab) -> List<Int> {
+  ends = outcomes(tab)
+  [1, 2, 3, 4, 5].filter(row => ends[row - 1].starts_with("Removed by “Remove rows"))
+}
+
+test "the mark stays with its table through an example, a reload, a change and Undo" {
+  above = Step.remove_matching(Condition { column: "pay", comparison: :above, value: "2,500" })
+  tab = open_table(mistyped, [above, :group(["dept"]), :average("pay")])
+  use_with(tab, "Point")
+  expect removed_rows(tab) == [5] and final_bars(tab) == ["1,300", "2,000"]
+  tab.reload()
+  expect final_bars(tab) == ["1,300", "2,000"]
+
+  choose_from_examples(tab, "Tea tasting")
+  expect mark_shown(tab) == "guess"
+  tab.reload()
+  choose_from_examples(tab, "Your table")
+  expect removed_rows(tab) == [5] and final_bars(tab) == ["1,300", "2,000"]
+  expect mark_shown(tab) == "point"
+
+  use_with(tab, "Comma")
+  expect clips(tab) == ["Remove rows", "Group", "Average"]
+  expect removed_rows(tab) == [4, 5] and final_bars(tab) == ["1.3", "2"]
+  tab.click("Undo")
+  expect final_bars(tab) == ["1,300", "2,000"] and mark_shown(tab) == "point"
+  tab.click("Redo")
+  expect final_bars(tab) == ["1.3", "2"] and mark_shown(tab) == "comma"
+}
+
+test "undoing a change of mark leaves nothing picked out, as for any other table" {
+  tab = open_table(mistyped, [:group(["dept"]), :average("pay")])
+  use_with(tab, "Point")
+  tab.click("Swap Group by dept with Average pay")
+  tab.click("Undo")
+  expect tab.count(css(".changes")) == 1
+  tab.click("Undo")
+  expect tab.count(css(".changes")) == 0
+}
+
+test "the dialog keeps a mark with its text, and is at Guess for the next table" {
+  tab = open_tea()
+  tab.click(role(:button, "Paste a table"))
+  expect tab.value("Decimal mark") == "guess"
+  tab.type("Decimal mark", "Comma")
+  tab.paste("Table", mistyped)
+  tab.press("escape")
+  tab.click(role(:button, "Paste a table"))
+  expect tab.value("Decimal mark") == "comma" and tab.value("Table") == mistyped
+  tab.click("Use this table")
+  tab.click(role(:button, "Paste a table"))
+  expect tab.value("Decimal mark") == "guess"
+  tab.click("Cancel")
+
+  expect mark_shown(tab) == "comma"
+  tab.paste(role(:button, "Play"), sales)
+  expect tab.value("Decimal mark") == "guess"
+}
+
+const old_table = `"g;v\nA;1.250\nA;2.500"`
+const old_clips = `{"clips":[{"id":0,"step":{"average":"v"},"length":5000}]}`
+
+test "work that was saved with no mark opens as Guess, and can be given one" {
+  tab = open_saved(`{"source":{"pasted":` + old_table + `},"timeline":` + old_clips + `}`)
+  expect final_bars(tab) == ["1,875"] and mark_shown(tab) == "guess"
+  use_with(tab, "Point")
+  expect final_bars(tab) == ["1.875"]
+  use_with(tab, "Comma")
+  expect final_bars(tab) == ["1,875"]
+}
+
+test "a table that was set aside with no mark comes back as Guess" {
+  aside = `{"text":` + old_table + `,"timeline":` + old_clips + `}`
+  tab = open_saved(`{"source":{"sample":"tea"},"timeline":{"clips":[]},"set_aside":` + aside + `}`)
+  choose_from_examples(tab, "Your table")
+  expect final_bars(tab) == ["1,875"] and mark_shown(tab) == "guess"
 }
