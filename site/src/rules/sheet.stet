@@ -215,3 +215,10 @@ pub fn Sheet.is_numeric(self, column: Size) -> Bool {
   numbers = @rows.count(cells => cells[column].number() is not none)
   numbers * 2 > @rows.count(cells => cells[column] is :filled(_, _))
 }
+
+// The first row whose cell in this column is a number with a decimal comma, and not with a point.
+pub fn Sheet.first_needing_comma(self, column: Size) -> Size? {
+  @rows.find_where(cells => cells[column] is :filled(text, _)
+    and read_number(text, :comma) is not none
+    and read_number(text, :point) is none)
+}

@@ -27,7 +27,7 @@ pub fn open_with(text: Str) {
   open()
 }
 
-type Reading = empty | fine(summary: Text) | faulty(reason: Text)
+type Reading = empty | fine(summary: Text, quotes: List<Text>) | faulty(reason: Text)
 
 fn reading_of(text: Str, mark: DecimalMark) -> Reading {
   if text.is_blank() { return :empty }
@@ -36,8 +36,19 @@ fn reading_of(text: Str, mark: DecimalMark) -> Reading {
 
   // A wrong mark is out by a factor of a thousand.
   with_commas = sheet.comma_columns.filter(name => sheet.is_numeric(sheet.position_of(name)))
-  if with_commas.is_empty() { return :fine(summary) }
-  :fine("{summary}. Commas are read as decimal marks in {with_commas.join(", ")}.")
+  if with_commas.is_empty() { return :fine(summary, []) }
+  :fine(
+    "{summary}. Commas are read as decimal marks in {with_commas.join(", ")}.",
+    if mark == :guess { with_commas.filter_map(name => quote_from(sheet, name)) } else { [] },
+  )
+}
+
+// One such cell can decide a guess, and it may be a typo.
+fn quote_from(sheet: Sheet, column: Str) -> Text? {
+  position = sheet.position_of(column)
+  row = try sheet.first_needing_comma(position)
+  cell = sheet.rows[row][position].label()
+  "In {column}, “{cell}” in row {(row + 1).with_commas()} is a number only with a decimal comma."
 }
 
 action read_file(file: File) {
@@ -97,7 +108,10 @@ pub view PasteDialog() {
         if not @file_problem.is_empty() { <span class="danger">{@file_problem}</span> }
         match @reading {
           :empty => <span class="muted">"You can also drop a file on the box."</span>
-          :fine(summary) => <span class="success">{summary}</span>
+          :fine(summary, quotes) => {
+            <span class="success">{summary}</span>
+            for index, quote in quotes key index { <span>{quote}</span> }
+          }
           :faulty(reason) => <span class="danger">{reason}</span>
         }
       </p>
@@ -114,7 +128,7 @@ pub view PasteDialog() {
           "Edit the current table"
         </button>
         <button type="button" class="end" on.click={@is_open = false}>"Cancel"</button>
-        <button class="primary" disabled={@reading is not :fine(_)}>"Use this table"</button>
+        <button class="primary" disabled={@reading is not :fine(_, _)}>"Use this table"</button>
       </footer>
     </form>
   </dialog.Dialog>

@@ -206,3 +206,34 @@ test "a table that was set aside with no mark comes back as Guess" {
   choose_from_examples(tab, "Your table")
   expect final_bars(tab) == ["1,875"] and mark_shown(tab) == "guess"
 }
+
+fn summary_with(tab: BrowserTab, table: Str, mark: Str) -> List<Text> {
+  tab.paste("Table", table)
+  tab.type("Decimal mark", mark)
+  lines = tab.texts(css(".paste [role=status] span"))
+  tab.type("Table", "")
+  lines
+}
+
+test "the summary follows the mark, and quotes the cell that a guess of commas rests on" {
+  tab = open_tea()
+  tab.click(role(:button, "Paste a table"))
+  with_commas = "5 rows, under dept, pay. Commas are read as decimal marks in pay."
+  expect summary_with(tab, mistyped, "Guess")
+    == [with_commas, "In pay, “12,34” in row 4 is a number only with a decimal comma."]
+  expect summary_with(tab, mistyped, "Point") == ["5 rows, under dept, pay"]
+  expect summary_with(tab, mistyped, "Comma") == [with_commas]
+  expect summary_with(tab, "g;v\nA;1.250\nA;2.500", "Guess")
+    == ["2 rows, under g, v. Commas are read as decimal marks in v."]
+}
+
+test "each column of numbers has its own first such cell quoted, and a column of words has none" {
+  tab = open_tea()
+  tab.click(role(:button, "Paste a table"))
+  table = "note;a;b;c\n1,5;1,250;;7\n\nx;n/a;2,5;8\ny;3,25;4,5;9"
+  expect summary_with(tab, table, "Guess") == [
+    "3 rows, under note, a, b, c. Commas are read as decimal marks in a, b, c.",
+    "In a, “3,25” in row 3 is a number only with a decimal comma.",
+    "In b, “2,5” in row 2 is a number only with a decimal comma.",
+  ]
+}
