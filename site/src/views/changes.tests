@@ -1,5 +1,5 @@
-import test_tabs { css, open_tab, role }
-import ../reading { bars, figures, go_to_end, on_stage, open_tea, painted, paste_table }
+import test_tabs { BrowserTab, css, open_tab, role }
+import ../reading { bars, figures, go_to_end, on_stage, open_table, open_tea, painted, paste_table }
 
 with test_tabs
 
@@ -90,4 +90,41 @@ test "a figure that's only rounded differently is listed as the same" {
   tab.click("Swap Remove blanks in v with Merge duplicates by id")
   expect tab.is_visible("3 rows and 0 figures changed")
   expect figures(tab) == ["all rows", "3.333", "3.333", "same"]
+}
+
+const first_two = "Swap Remove blanks in pay with Merge duplicates by id"
+
+// The swap loses the pay of id 1, so the figure goes from the mean of the two to `kept`.
+fn swap_pay(dept: Str, lost: Str, kept: Str) -> BrowserTab {
+  tab = open_table("id,dept,pay\n1,{dept},\n1,{dept},{lost}\n2,{dept},{kept}", [
+    :remove_blanks(["pay"]),
+    :merge_duplicates(["id"]),
+    :group(["dept"]),
+    :average("pay"),
+  ])
+  tab.click(first_two)
+  tab
+}
+
+fn expect_whole_table_in_view(tab: BrowserTab) {
+  frame = tab.bounding_box(css(".changes"))
+  cells = tab.bounding_boxes(css(".changes :is(th, td)")).filter(box => box.width > 0.0)
+  expect cells.size >= 8
+  expect cells.all(
+    box => box.x >= frame.x - 0.5 and box.x + box.width <= frame.x + frame.width + 0.5
+  )
+  expect not tab.overflows_horizontally(css("html"))
+  for column in 1..=4 {
+    expect not tab.overflows_horizontally(css(".changes tbody td:nth-child({column})"))
+  }
+}
+
+test "a long name doesn't push the Change column out of view" {
+  set_time_limit(120s)
+  tab = swap_pay("Finance and Accounting", "90000", "80000")
+  expect figures(tab) == ["Finance and Accounting", "85,000", "80,000", "−5,000"]
+  for width in [1440, 390] {
+    tab.resize(width, 900)
+    expect_whole_table_in_view(tab)
+  }
 }
