@@ -128,3 +128,19 @@ test "a long name doesn't push the Change column out of view" {
     expect_whole_table_in_view(tab)
   }
 }
+
+test "a swap's figures are wholly in view, whatever the name, up to seven digits and beyond" {
+  set_time_limit(120s)
+  dept = each("HR", "Finance and Accounting", "W".repeat(60))
+  (lost, kept) = each(
+    ("9", "8"),
+    ("-29999997", "9999999"),
+    ("-9999999", "-7777777"),
+    ("-8888888.44", "-8888888.42"),
+  )
+  tab = swap_pay(dept, lost, kept)
+  for width in [1440, 390] {
+    tab.resize(width, 900)
+    expect_whole_table_in_view(tab)
+  }
+}
