@@ -70,6 +70,14 @@ html, body { background: light-dark(#f2f3f8, #090b14); }
 .figures table { font-size: 0.86rem; }
 .figures :is(th, td) { height: auto; padding: 5px 6px; }
 
+/* A name gives way to the figures, which are never broken. */
+.figures td:first-child, .figures td:first-child button { height: auto; white-space: normal; overflow-wrap: anywhere; text-align: start; }
+
+/* Each name has a line of its own, above its figures. */
+.crowded table { display: grid; grid-template-columns: repeat(3, auto); }
+.crowded :is(thead, tbody, tr) { display: grid; grid-column: 1 / -1; grid-template-columns: subgrid; }
+.crowded tr > :first-child { grid-column: 1 / -1; padding-bottom: 0; border-bottom: 0; box-shadow: none; }
+
 @media (width < 1000px) {
   .side-panel { order: 1; contain: none; }
 }

@@ -65,6 +65,13 @@ fn change_text(row: PairRow) -> Text {
   if row.change == 0.0 { "same" } else { difference_text(from, to) }
 }
 
+// Longer figures than 1,234,567 leave no room for a name beside them.
+fn is_crowded(row: PairRow) -> Bool {
+  [figure_or_dash(row.before), figure_or_dash(row.now), change_text(row)].any(
+    text => text.char_count() > 9
+  )
+}
+
 view FigureChanges(pairs: [FigurePair]) {
   live rows = List.filled_by(pairs.size, id => row_for(id, pairs[id]))
   live columns = [
@@ -74,7 +81,7 @@ view FigureChanges(pairs: [FigurePair]) {
   live table = data_table.table(@rows, row => "{row.id}", @columns)
 
   <data_table.Table
-    class="figures"
+    class={if @rows.any(is_crowded) { "figures crowded" } else { "figures" }}
     table={@table}
     label="Final figures, before and now"
     cards={false}

@@ -94,9 +94,13 @@ test "a figure that's only rounded differently is listed as the same" {
 
 const first_two = "Swap Remove blanks in pay with Merge duplicates by id"
 
-// The swap loses the pay of id 1, so the figure goes from the mean of the two to `kept`.
-fn swap_pay(dept: Str, lost: Str, kept: Str) -> BrowserTab {
-  tab = open_table("id,dept,pay\n1,{dept},\n1,{dept},{lost}\n2,{dept},{kept}", [
+// The swap loses each department's first pay, so its figure goes from the mean of two to `kept`.
+fn swap_pay(depts: [Text], lost: Str, kept: Str) -> BrowserTab {
+  lines: List<Text> = List.filled_by(depts.size, at => {
+    "{at * 2 + 1},{depts[at]},\n{at * 2 + 1},{depts[at]},{lost}\n{at * 2 + 2},{depts[at]},{kept}"
+  })
+
+  tab = open_table("id,dept,pay\n{lines.join("\n")}", [
     :remove_blanks(["pay"]),
     :merge_duplicates(["id"]),
     :group(["dept"]),
@@ -107,40 +111,33 @@ fn swap_pay(dept: Str, lost: Str, kept: Str) -> BrowserTab {
 }
 
 fn expect_whole_table_in_view(tab: BrowserTab) {
-  frame = tab.bounding_box(css(".changes"))
-  cells = tab.bounding_boxes(css(".changes :is(th, td)")).filter(box => box.width > 0.0)
-  expect cells.size >= 8
-  expect cells.all(
-    box => box.x >= frame.x - 0.5 and box.x + box.width <= frame.x + frame.width + 0.5
-  )
-  expect not tab.overflows_horizontally(css("html"))
-  for column in 1..=4 {
-    expect not tab.overflows_horizontally(css(".changes tbody td:nth-child({column})"))
+  for width in [1440, 390] {
+    tab.resize(width, 900)
+    panel = tab.bounding_box(css(".side-panel"))
+    cells = tab.bounding_boxes(css(".figures :is(th, td)"))
+    expect cells.size >= 6
+    expect cells.all(box => box.x >= panel.x and box.x + box.width <= panel.x + panel.width)
+    for part in ["html", ".figures", ".figures tbody tr:first-child > :last-child"] {
+      expect not tab.overflows_horizontally(css(part))
+    }
   }
 }
 
 test "a long name doesn't push the Change column out of view" {
   set_time_limit(120s)
-  tab = swap_pay("Finance and Accounting", "90000", "80000")
+  tab = swap_pay(["Finance and Accounting"], "90000", "80000")
   expect figures(tab) == ["Finance and Accounting", "85,000", "80,000", "−5,000"]
-  for width in [1440, 390] {
-    tab.resize(width, 900)
-    expect_whole_table_in_view(tab)
-  }
+  expect_whole_table_in_view(tab)
 }
 
-test "a swap's figures are wholly in view, whatever the name, up to seven digits and beyond" {
+test "figures of seven digits and their decimals are wholly in view, whatever the names" {
   set_time_limit(120s)
-  dept = each("HR", "Finance and Accounting", "W".repeat(60))
-  (lost, kept) = each(
-    ("9", "8"),
-    ("-29999997", "9999999"),
-    ("-9999999", "-7777777"),
-    ("-8888888.44", "-8888888.42"),
-  )
-  tab = swap_pay(dept, lost, kept)
-  for width in [1440, 390] {
-    tab.resize(width, 900)
-    expect_whole_table_in_view(tab)
-  }
+  depts: List<Text> = ["Finance and Accounting", "HR", "M".repeat(60)]
+  more: List<Text> = List.filled_by(30, number => "Office {number}")
+  (lost, kept) =
+    each(("9999999", "8888888"), ("-29999997", "9999999"), ("-8888888.44", "-8888888.42"))
+  tab = swap_pay(depts + more, lost, kept)
+  expect_whole_table_in_view(tab)
+  tab.click("Stop comparing")
+  expect_whole_table_in_view(tab)
 }
