@@ -141,3 +141,17 @@ test "figures of seven digits and their decimals are wholly in view, whatever th
   tab.click("Stop comparing")
   expect_whole_table_in_view(tab)
 }
+
+test "a small change to a large figure can be read, in the table and on the stage" {
+  tab = open_table("id,v\n1,\n1,1000.6\n2,1000.2", [
+    :remove_blanks(["v"]),
+    :merge_duplicates(["id"]),
+    :average("v"),
+  ])
+  go_to_end(tab)
+  tab.click("Swap Remove blanks in v with Merge duplicates by id")
+  expect figures(tab) == ["all rows", "1,000.4", "1,000.2", "−0.2"]
+  expect bars(tab) == ["1,000.2"] and tab.texts(css(".bar .was")) == ["was 1,000.4"]
+  tab.click("Stop comparing")
+  expect bars(tab) == ["1,000"]
+}
