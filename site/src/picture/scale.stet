@@ -57,8 +57,20 @@ pub fn tick_text(value: F64) -> Text {
   "{figure_text(value / F64.from_decimal(1, thousands * 3))}{["k", "M", "B", "T"][thousands - 1]}"
 }
 
+// How a figure that has changed is written, wherever it's shown beside what it was.
+pub data Contrast { before: Text, now: Text, change: Text }
+
+pub fn Contrast.between(from: F64, to: F64) -> Contrast {
+  claim as_read(result.before) != as_read(result.now)
+
+  Contrast { before: figure_text(from), now: figure_text(to), change: difference_text(from, to) }
+}
+
+// What a reader takes a figure for. 1000 and 1,000 are spelled differently, but read the same.
+fn as_read(text: Str) -> F64? { text.replace(",", "").to_float() }
+
 // It has as many decimals as the figures do, unless it would then look like nothing.
-pub fn difference_text(from: F64, to: F64) -> Text {
+fn difference_text(from: F64, to: F64) -> Text {
   gap = (to - from).abs()
   rounded = gap.round_to((3 - magnitude(max(from.abs(), to.abs()))).clamp(0, 15))
   "{if to < from { "−" } else { "+" }}{figure_text(if rounded == 0.0 { gap } else { rounded })}"

@@ -4,7 +4,7 @@ import ../rules/timeline { Playhead }
 import ./film { Film }
 import ./frame { Frame }
 import ./geometry { Box, mix }
-import ./scale { Scale, figure_text, tick_text }
+import ./scale { Contrast, Scale, figure_text, tick_text }
 import ./scene { rise, span }
 import ./wording { counted }
 
@@ -47,19 +47,22 @@ pub fn scenery_of(
     scale.ticks().map(value => Tick { y: scale.y_of(value, film.plot), label: tick_text(value) })
   var bars = frame.dots.filter_map(dot => bar_of(film, dot, playhead, scale))
   for edit bar in bars {
-    if not bar.figure.is_empty() { bar.was = earlier_figure(film, bar.dot, pairs, scale) }
+    if not bar.figure.is_empty() { bar.compare(film, pairs, scale) }
   }
 
   Scenery { lanes, ticks, axis_opacity, bars }
 }
 
 // Only the bars that are there at the end are compared.
-fn earlier_figure(film: Film, dot: Size, pairs: [FigurePair], scale: Scale) -> Was? {
-  if film.story.ending().ledger.fates[dot] != :visible { return none }
-  pair = try pairs.first_where(it => it.has_changed() and it.after == film.story.dots[dot].figure)
-  value = (try pair.before).value
-  y = if scale.low <= value <= scale.high { some(scale.y_of(value, film.plot)) } else { none }
-  Was { y, figure: figure_text(value) }
+fn Bar.compare(edit self, film: Film, pairs: [FigurePair], scale: Scale) {
+  if film.story.ending().ledger.fates[@dot] != :visible { return }
+  pair = pairs.first_where(it => it.has_changed() and it.after == film.story.dots[@dot].figure)
+    else return
+  (some(from), some(to)) = (pair.before?.value, pair.after?.value) else return
+  contrast = Contrast.between(from, to)
+  y = if scale.low <= from <= scale.high { some(scale.y_of(from, film.plot)) } else { none }
+  @figure = contrast.now
+  @was = Was { y, figure: contrast.before }
 }
 
 // Returns the scale, and how far it has faded in.

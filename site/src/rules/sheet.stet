@@ -218,7 +218,9 @@ pub fn Sheet.is_numeric(self, column: Size) -> Bool {
 
 // The first row whose cell in this column is a number with a decimal comma, and not with a point.
 pub fn Sheet.first_needing_comma(self, column: Size) -> Size? {
-  @rows.find_where(cells => cells[column] is :filled(text, _)
-    and read_number(text, :comma) is not none
-    and read_number(text, :point) is none)
+  @rows.find_where(
+    cells => cells[column] is :filled(text, _)
+      and read_number(text, :comma) is not none
+      and read_number(text, :point) is none
+  )
 }

@@ -27,7 +27,10 @@ var history = undo.History<Project>.new(max_steps: 100)
 pub live source = @project.source
 pub live mark = @project.mark
 pub live timeline = @project.timeline
-pub live sheet = Sheet.read(@source.text(), mark: @mark) catch _ { panic("a table is read before it's opened") }
+
+pub live sheet = Sheet.read(@source.text(), mark: @mark) catch _ {
+  panic("a table is read before it's opened")
+}
 
 // The story follows the steps alone, so a clip's length can't reach it.
 live steps = @timeline.steps()

@@ -3,7 +3,7 @@ import fields
 import icons { Icon }
 import extra/data_table
 import ../picture/wording { counted }
-import ../picture/scale { difference_text, figure_text }
+import ../picture/scale { Contrast, figure_text }
 import ../rules/comparison { Difference, FigurePair, Shift }
 import ../rules/step { Step }
 import ../state/comparing
@@ -57,19 +57,21 @@ fn row_for(id: Int, pair: FigurePair) -> PairRow {
   PairRow { id, group: pair.label, before, now, change }
 }
 
-fn figure_or_dash(value: F64?) -> Text { value.map(figure_text) else "–" }
-
-fn change_text(row: PairRow) -> Text {
-  from = row.before else return "new"
-  to = row.now else return "gone"
-  if row.change == 0.0 { "same" } else { difference_text(from, to) }
+fn written(row: PairRow) -> Contrast {
+  (before, now) = (row.before.map(figure_text) else "–", row.now.map(figure_text) else "–")
+  from = row.before else return Contrast { before, now, change: "new" }
+  to = row.now else return Contrast { before, now, change: "gone" }
+  if row.change == 0.0 {
+    Contrast { before, now, change: "same" }
+  } else {
+    Contrast.between(from, to)
+  }
 }
 
 // Longer figures than 1,234,567 leave no room for a name beside them.
 fn is_crowded(row: PairRow) -> Bool {
-  [figure_or_dash(row.before), figure_or_dash(row.now), change_text(row)].any(
-    text => text.char_count() > 9
-  )
+  texts = written(row)
+  [texts.before, texts.now, texts.change].any(text => text.char_count() > 9)
 }
 
 view FigureChanges(pairs: [FigurePair]) {
@@ -89,10 +91,10 @@ view FigureChanges(pairs: [FigurePair]) {
     view cell(row, field) {
       match field {
         "group" => "{row.group}"
-        "before" => "{figure_or_dash(row.before)}"
-        "now" => "{figure_or_dash(row.now)}"
+        "before" => "{written(row).before}"
+        "now" => "{written(row).now}"
         else => <span class={if row.change == 0.0 { "muted" } else { "changed" }}>
-          {change_text(row)}
+          {written(row).change}
         </span>
       }
     }

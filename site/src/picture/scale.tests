@@ -1,0 +1,24 @@
+import ../rules/cell { read_number }
+
+fn reading(text: Str) -> F64 { read_number(text) else panic("{text} isn't a number") }
+
+// Whether the text is the value, rounded no further than to `step`.
+fn is_within(text: Str, value: F64, step: F64) -> Bool { (reading(text) - value).abs() <= step }
+
+test "figures that differ in any of their digits read differently, the right way round" (
+  start: Int,
+  step: i16,
+  power: i8,
+) {
+  // The figures have up to twelve digits, and some lie on either side of a power of ten.
+  digits = each(start % 1_000_000, start % 1_000_000_000_000, 1_000_000_000 - Int(step) / 2)
+  exponent = each(Int(power) % 8 - 6, Int(power) % 80)
+  if step == 0 { return }
+  (from, to) = (F64.from_decimal(digits, exponent), F64.from_decimal(digits + Int(step), exponent))
+  contrast = Contrast.between(from, to)
+  expect reading(contrast.before) != reading(contrast.now)
+  expect (reading(contrast.before) < reading(contrast.now)) == (step > 0)
+  expect contrast.change.starts_with(if step > 0 { "+" } else { "−" })
+  expect is_within(contrast.before, from, from.abs() * 0.00051)
+  expect is_within(contrast.now, to, to.abs() * 0.00051)
+}
