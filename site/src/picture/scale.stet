@@ -39,16 +39,24 @@ pub fn Scale.ticks(self) -> List<F64> {
 fn magnitude(value: F64) -> Int { value.abs().log10().floor().to_int_clamped(-300, 300) }
 
 // Four significant digits, or the whole number if that has more.
-pub fn figure_text(value: F64) -> Text {
+pub fn figure_text(value: F64) -> Text { with_extra_digits(value, 0) }
+
+fn with_extra_digits(value: F64, extra: Int) -> Text {
   if value == 0.0 { return "0" }
   size = magnitude(value)
   if size >= 15 or size < -6 {
-    return "{figure_text(value / F64.from_decimal(1, size))}e{size}"
+    return "{with_extra_digits(value / F64.from_decimal(1, size), extra)}e{size}"
   }
 
-  if size >= 3 { return value.round().to_int_clamped().with_commas() }
-  value.round_to(3 - size).without_exponent()
+  places = places_for(value) + extra
+  rounded = if places <= 15 { value.round_to(places) } else { value }
+  plain = rounded.without_exponent()
+  if size < 3 { return plain }
+  whole = rounded.trunc().to_int_clamped().with_commas()
+  if plain.cut('.').1 is some(fraction) { "{whole}.{fraction}" } else { whole }
 }
+
+fn places_for(value: F64) -> Int { max(3 - magnitude(value), 0) }
 
 // An axis has little room, and its values are round, so large ones are abbreviated.
 pub fn tick_text(value: F64) -> Text {
@@ -60,19 +68,27 @@ pub fn tick_text(value: F64) -> Text {
 // How a figure that has changed is written, wherever it's shown beside what it was.
 pub data Contrast { before: Text, now: Text, change: Text }
 
+// Both figures get as many more digits as it takes to tell them apart.
 pub fn Contrast.between(from: F64, to: F64) -> Contrast {
   claim as_read(result.before) != as_read(result.now)
 
-  Contrast { before: figure_text(from), now: figure_text(to), change: difference_text(from, to) }
+  for extra in 0..=16 {
+    (before, now) = (with_extra_digits(from, extra), with_extra_digits(to, extra))
+    if as_read(before) != as_read(now) {
+      return Contrast { before, now, change: difference_text(from, to, extra: extra) }
+    }
+  }
+
+  panic("a figure that has changed differs in one of its digits")
 }
 
 // What a reader takes a figure for. 1000 and 1,000 are spelled differently, but read the same.
 fn as_read(text: Str) -> F64? { text.replace(",", "").to_float() }
 
 // It has as many decimals as the figures do, unless it would then look like nothing.
-fn difference_text(from: F64, to: F64) -> Text {
+fn difference_text(from: F64, to: F64, extra: Int = 0) -> Text {
   gap = (to - from).abs()
-  rounded = gap.round_to((3 - magnitude(max(from.abs(), to.abs()))).clamp(0, 15))
+  rounded = gap.round_to(min(places_for(max(from.abs(), to.abs())) + extra, 15))
   "{if to < from { "−" } else { "+" }}{figure_text(if rounded == 0.0 { gap } else { rounded })}"
 }
 

@@ -22,3 +22,18 @@ test "figures that differ in any of their digits read differently, the right way
   expect is_within(contrast.before, from, from.abs() * 0.00051)
   expect is_within(contrast.now, to, to.abs() * 0.00051)
 }
+
+fn texts(from: F64, to: F64) -> List<Text> {
+  contrast = Contrast.between(from, to)
+  [contrast.before, contrast.now, contrast.change]
+}
+
+test "a figure gets no more digits than it needs, and its change has as many decimals" {
+  expect texts(19.9341, 19.4913) == ["19.93", "19.49", "−0.44"]
+  expect texts(19.9341, 19.9343) == ["19.9341", "19.9343", "+0.0002"]
+  expect texts(-1000.6, -1001.4) == ["-1,000.6", "-1,001.4", "−0.8"]
+  expect texts(999.96, 1000.2) == ["999.96", "1,000.2", "+0.2"]
+  expect texts(2.50001e20, 2.50002e20) == ["2.50001e20", "2.50002e20", "+1e15"]
+  expect texts(99_999_999_999_999.1, 99_999_999_999_999.3)
+    == ["99,999,999,999,999.1", "99,999,999,999,999.3", "+0.2"]
+}
