@@ -155,3 +155,18 @@ test "a small change to a large figure can be read, in the table and on the stag
   tab.click("Stop comparing")
   expect bars(tab) == ["1,000"]
 }
+
+test "lines that would have the same name say which columns they come from" {
+  tab = open_table("smokes,drinks,v\nyes,yes,1\nyes,no,3\nno,no,8", [
+    :group(["smokes"]),
+    :group(["drinks"]),
+    :average("v"),
+  ])
+  tab.click("Swap Group by smokes with Group by drinks")
+  expect figures(tab).chunks(4).map(line => line.join(" | ")) == [
+    "smokes: no | – | 8 | new",
+    "smokes: yes | – | 2 | new",
+    "drinks: no | 5.5 | – | gone",
+    "drinks: yes | 1 | – | gone",
+  ]
+}
