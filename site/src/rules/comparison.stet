@@ -1,6 +1,7 @@
 // What differs between two orders of the same steps.
 import ./dot { Figure, Identity }
 import ./journey { Outcome, ends_in, original_of, outcomes }
+import ./names { are_distinct }
 import ./story { Story }
 
 pub fn changed_rows(before: [Outcome], after: [Outcome]) -> List<Size> {
@@ -130,6 +131,7 @@ pub fn Difference.between(before: Story, after: Story) -> Difference {
   }
 
   claim are_paired(result.figures, final_figures(before), final_figures(after))
+  claim are_distinct(result.figures.map(pair => pair.label))
   claim result.before.size == before.row_count
   claim every row, outcome in result.before { ends_in(before, row, outcome.end) }
 

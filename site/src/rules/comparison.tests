@@ -1,4 +1,4 @@
-import ./model { Choice, Record, story_of }
+import ./model { Choice, Column, Record, story_of }
 import ./sheet { Sheet }
 import ./step { Step }
 import ./tasting { above_six, average, blanks, by_tea, duplicates, tell }
@@ -156,4 +156,22 @@ test "groups by the same columns are the same, in whichever order those were cho
   expect difference.rows.is_empty()
   expect values(difference.figures)
     == [("no · no", 8.0, 8.0), ("yes · no", 3.0, 3.0), ("yes · yes", 1.0, 1.0)]
+}
+
+test "a line says its column just if a bar of the other grouping has the same name" (
+  first: Record,
+  rest: List<Record>,
+  one: Column,
+  other: Column,
+) {
+  before = story_of([first] + rest, [:group(one), :group(other), :average])
+  after = story_of([first] + rest, [:group(other), :group(one), :average])
+  pairs = Difference.between(before, after).figures
+  names = pairs.filter_map(pair => pair.after?.label else pair.before?.label)
+  for line, pair in pairs {
+    name = names[line]
+    column = if pair.after is none { other } else { one }
+    expect pair.label
+      == if names.count(it => it == name) > 1 { "{column.name}: {name}" } else { name }
+  }
 }
