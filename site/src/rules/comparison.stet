@@ -1,7 +1,7 @@
 // What differs between two orders of the same steps.
 import ./dot { Figure, Identity }
 import ./journey { Outcome, ends_in, original_of, outcomes }
-import ./names { are_distinct }
+import ./names { are_distinct, distinct_names }
 import ./story { Story }
 
 pub fn changed_rows(before: [Outcome], after: [Outcome]) -> List<Size> {
@@ -115,6 +115,45 @@ spec fn is_among(bar: Figure, bars: [Figure]) -> Bool {
   any other in bars { identical(other, bar) }
 }
 
+// The columns that the final bars come from. `grouped` is in the order of a label's parts.
+data Origin { grouped: List<Text> = [], averaged: Text = "" }
+
+fn origin_of(story: Story) -> Origin {
+  var grouped = List<Text>(), origin = Origin {}
+  for step in story.steps {
+    if step is :group(columns) { grouped = columns }
+    if step is :average(averaged) { origin = Origin { grouped, averaged } }
+  }
+
+  origin
+}
+
+// A label, with the columns in which this origin differs from the other.
+fn Origin.told_from(self, other: Origin, label: Text) -> Text {
+  is_plain = @grouped == other.grouped or @grouped.is_empty()
+  group = if is_plain { label } else { "{@grouped.join(" · ")}: {label}" }
+  if @averaged == other.averaged { group } else { "Average {@averaged} for {group}" }
+}
+
+fn named_apart(pairs: [FigurePair], earlier: Origin, later: Origin) -> List<FigurePair> {
+  claim result.size == pairs.size and are_distinct(result.map(pair => pair.label))
+  claim every index, pair in pairs {
+    identical(result[index].before, pair.before) and identical(result[index].after, pair.after)
+  }
+
+  namesakes = pairs.group_by(pair => pair.label)
+  labels = distinct_names(pairs.map(pair => {
+    if namesakes.get(pair.label)?.size == 1 { return pair.label }
+    if pair.after is none {
+      earlier.told_from(later, pair.label)
+    } else {
+      later.told_from(earlier, pair.label)
+    }
+  }))
+
+  List.filled_by(pairs.size, index => FigurePair { ..pairs[index], label: labels[index] })
+}
+
 pub data Difference {
   // What each row's outcome was in the earlier order.
   before: List<Outcome>,
@@ -139,7 +178,7 @@ pub fn Difference.between(before: Story, after: Story) -> Difference {
   Difference {
     rows: changed_rows(earlier, later),
     shifts: shifts(earlier, later),
-    figures: pair_figures(before, after),
+    figures: named_apart(pair_figures(before, after), origin_of(before), origin_of(after)),
     before: List.filled_by(earlier.size, row => earlier[row].told_from(later[row])),
   }
 }

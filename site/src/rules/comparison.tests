@@ -40,8 +40,10 @@ const habits = "smokes,drinks,v\nyes,yes,1\nyes,no,3\nno,no,8"
 
 test "a row has changed if it's in another bar, even one that has the same name" {
   difference = swapping(habits, [:group(["smokes"]), :group(["drinks"]), :average("v")], 0)
-  expect values(difference.figures)
-    == [("no", none, 8.0), ("yes", none, 2.0), ("no", 5.5, none), ("yes", 1.0, none)]
+  expect values(difference.figures) == [
+    ("smokes: no", none, 8.0), ("smokes: yes", none, 2.0), ("drinks: no", 5.5, none),
+    ("drinks: yes", 1.0, none),
+  ]
   expect difference.figures.all(pair => pair.has_changed())
   expect difference.rows == [0, 1, 2]
   expect difference.before.map(it => it.words) == [
@@ -174,4 +176,20 @@ test "a line says its column just if a bar of the other grouping has the same na
     expect pair.label
       == if names.count(it => it == name) > 1 { "{column.name}: {name}" } else { name }
   }
+}
+
+fn labels(table: Str, steps: [Step], first: Size) -> List<Text> {
+  swapping(table, steps, first).figures.map(pair => pair.label)
+}
+
+test "a line's columns are those that made its bar, in the order of its name's parts" {
+  table = "a,b,c,v\nx,y,x,1\nz,y,w,2"
+  expect labels(table, [:group(["c", "b"]), :group(["a", "b"]), :average("v"), :group(["a"])], 0)
+    == ["c · b: x · y", "w · y", "a · b: x · y", "z · y"]
+  expect labels("g,v\nall rows,1", [:group(["g"]), :average("v")], 0) == ["all rows", "g: all rows"]
+}
+
+test "lines that differ in the column that was averaged say which it was" {
+  expect labels("g,a,b\nx,1,2", [:group(["g"]), :average("a"), :average("b")], 1)
+    == ["Average a for x", "Average b for x"]
 }
