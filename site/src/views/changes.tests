@@ -170,3 +170,24 @@ test "lines that would have the same name say which columns they come from" {
     "drinks: yes | 1 | – | gone",
   ]
 }
+
+const three_ids = "id,g,h,v\n1,A,x,10\n2,B,x,20\n3,C,y,40"
+
+test "a swap that only moves the bars into other groups says so" {
+  tab = open_table(three_ids, [:group(["id"]), :average("v"), :group(["g"]), :group(["h"])])
+  tab.click("Swap Group by g with Group by h")
+  expect tab.texts(css(".changes h3")) == ["Only the grouping of the bars changed"]
+  expect tab.count(css(".shifts li")) == 0
+  expect figures(tab) == ["1", "10", "10", "same", "2", "20", "20", "same", "3", "40", "40", "same"]
+}
+
+test "bars that are grouped by the same columns in another order haven't moved" {
+  tab = open_table(three_ids, [
+    :group(["id"]),
+    :average("v"),
+    :group(["g", "h"]),
+    :group(["h", "g"]),
+  ])
+  tab.click("Swap Group by g and h with Group by h and g")
+  expect tab.texts(css(".changes h3")) == ["Nothing changed"]
+}
