@@ -160,6 +160,7 @@ pub data Difference {
   rows: List<Size>,
   shifts: List<Shift>,
   figures: List<FigurePair>,
+  has_regrouped_bars: Bool,
 }
 
 pub fn Difference.between(before: Story, after: Story) -> Difference {
@@ -171,6 +172,7 @@ pub fn Difference.between(before: Story, after: Story) -> Difference {
 
   claim are_paired(result.figures, final_figures(before), final_figures(after))
   claim are_distinct(result.figures.map(pair => pair.label))
+  claim result.has_regrouped_bars == is_a_bar_regrouped(before, after)
   claim result.before.size == before.row_count
   claim every row, outcome in result.before { ends_in(before, row, outcome.end) }
 
@@ -179,6 +181,7 @@ pub fn Difference.between(before: Story, after: Story) -> Difference {
     rows: changed_rows(earlier, later),
     shifts: shifts(earlier, later),
     figures: named_apart(pair_figures(before, after), origin_of(before), origin_of(after)),
+    has_regrouped_bars: false,
     before: List.filled_by(earlier.size, row => earlier[row].told_from(later[row])),
   }
 }
@@ -201,5 +204,20 @@ spec fn ends_alike(before: Story, after: Story, row: Size) -> Bool {
         else => false
       }
     else => false
+  }
+}
+
+// Some bar is there at the end of both stories, in groups that aren't the same.
+spec fn is_a_bar_regrouped(before: Story, after: Story) -> Bool {
+  any one in before.ending().groups {
+    any other in after.ending().groups {
+      one.key != other.key and any was in one.dots {
+        any now in other.dots {
+          before.dots.get(was)?.figure is some(first)
+            and after.dots.get(now)?.figure is some(second)
+            and first.identity() == second.identity()
+        }
+      }
+    }
   }
 }

@@ -1,3 +1,4 @@
+import ./grouping { GroupKey }
 import ./model { Choice, Column, Record, story_of }
 import ./sheet { Sheet }
 import ./step { Step }
@@ -192,4 +193,26 @@ test "a line's columns are those that made its bar, in the order of its name's p
 test "lines that differ in the column that was averaged say which it was" {
   expect labels("g,a,b\nx,1,2", [:group(["g"]), :average("a"), :average("b")], 1)
     == ["Average a for x", "Average b for x"]
+}
+
+// Each dot that's on show at the end, with the key of its group.
+fn last_picture(story: Story) -> Set<(Identity, GroupKey)> {
+  Set.of(
+    story.ending().groups
+      .flat_map(group => group.dots.map(dot => (story.identity_of(dot), group.key)))
+  )
+}
+
+test "a swap that lists no row or figure says that bars moved just if the last picture differs" (
+  first: Record,
+  rest: List<Record>,
+  column: Column,
+  one: Choice,
+  other: Choice,
+) {
+  before = story_of([first] + rest, [:group(column), :average, one, other])
+  after = story_of([first] + rest, [:group(column), :average, other, one])
+  difference = Difference.between(before, after)
+  if not difference.rows.is_empty() or difference.figures.any(pair => pair.has_changed()) { return }
+  expect difference.has_regrouped_bars == (last_picture(before) != last_picture(after))
 }
