@@ -1,5 +1,6 @@
 // What differs between two orders of the same steps.
 import ./dot { Figure, Identity }
+import ./grouping { GroupKey }
 import ./journey { Outcome, ends_in, original_of, outcomes }
 import ./names { are_distinct, distinct_names }
 import ./story { Story }
@@ -154,6 +155,48 @@ fn named_apart(pairs: [FigurePair], earlier: Origin, later: Origin) -> List<Figu
   List.filled_by(pairs.size, index => FigurePair { ..pairs[index], label: labels[index] })
 }
 
+data Place { bar: Identity, group: GroupKey }
+
+fn final_places(story: Story) -> List<Place> {
+  claim every group in story.ending().groups {
+    every dot in group.dots {
+      if story.dots.get(dot)?.figure is some(bar) {
+        any place in result { place.bar == bar.identity() and place.group == group.key }
+      }
+    }
+  }
+
+  claim every place in result {
+    any group in story.ending().groups {
+      group.key == place.group and any dot in group.dots {
+        story.dots.get(dot)?.figure is some(bar) and bar.identity() == place.bar
+      }
+    }
+  }
+
+  var places = List<Place>()
+  for group in story.ending().groups {
+    for dot in group.dots {
+      if story.dots[dot].figure is some(bar) {
+        places.push(Place { bar: bar.identity(), group: group.key })
+      }
+    }
+  }
+
+  places
+}
+
+fn has_moved(earlier: [Place], later: [Place]) -> Bool {
+  claim result == any was in earlier {
+    any now in later { was.bar == now.bar and was.group != now.group }
+  }
+
+  by_bar = earlier.group_by(place => place.bar)
+  later.any(
+    now => by_bar.get(now.bar) is some(places) and places.any(was => was.group != now.group)
+  )
+}
+
 pub data Difference {
   // What each row's outcome was in the earlier order.
   before: List<Outcome>,
@@ -181,7 +224,7 @@ pub fn Difference.between(before: Story, after: Story) -> Difference {
     rows: changed_rows(earlier, later),
     shifts: shifts(earlier, later),
     figures: named_apart(pair_figures(before, after), origin_of(before), origin_of(after)),
-    has_regrouped_bars: false,
+    has_regrouped_bars: has_moved(final_places(before), final_places(after)),
     before: List.filled_by(earlier.size, row => earlier[row].told_from(later[row])),
   }
 }

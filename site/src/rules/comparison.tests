@@ -1,4 +1,3 @@
-import ./grouping { GroupKey }
 import ./model { Choice, Column, Record, story_of }
 import ./sheet { Sheet }
 import ./step { Step }

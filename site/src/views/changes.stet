@@ -33,7 +33,14 @@ pub view Changes(difference: Difference) {
 
 fn verdict(difference: Difference) -> Text {
   figures = difference.figures.count(pair => pair.has_changed())
-  if figures == 0 and difference.rows.is_empty() { return "Nothing changed" }
+  if figures == 0 and difference.rows.is_empty() {
+    return if difference.has_regrouped_bars {
+      "Only the grouping of the bars changed"
+    } else {
+      "Nothing changed"
+    }
+  }
+
   "{counted(difference.rows.size, "row")} and {counted(figures, "figure")} changed"
 }
 
