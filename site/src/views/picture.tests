@@ -1,6 +1,6 @@
 // Measures the drawing against its own axis, on the table that's small enough to work out by hand.
 import test_tabs { BrowserTab, BoundingBox, css }
-import ../reading { go_to_end, open_tea }
+import ../reading { go_to_end, open_table, open_tea }
 
 with test_tabs
 
@@ -32,4 +32,82 @@ test "before they merge, numbered dots stand at their own rows' scores" {
   expect tab.texts(css(".picture .number")) == ["1", "3", "4", "5", "6", "9", "10", "12"]
   heights = tab.bounding_boxes(css(".picture .number")).map(box => reading_at(tab, middle(box)))
   expect heights == [8.0, 3.0, 9.0, 2.0, 6.0, 5.0, 9.0, 6.0]
+}
+
+// A bar for each name. The last row has no number, so a tray takes some of the stage's width.
+fn open_bars(names: [Text]) -> BrowserTab {
+  lines: List<Text> = List.filled_by(names.size, at => "{names[at]}\t{at + 5}")
+  tab = open_table("name\tv\n{lines.join("\n")}\n{names[0]}\t", [:group(["name"]), :average("v")])
+  tab.resize(1440, 900)
+  go_to_end(tab)
+  tab
+}
+
+fn labels(tab: BrowserTab) -> List<Text> { tab.texts(css(".lane .name")) }
+
+fn is_inside(box: BoundingBox, outer: BoundingBox) -> Bool {
+  box.x >= outer.x
+    and box.y >= outer.y
+    and box.x + box.width <= outer.x + outer.width
+    and box.y + box.height <= outer.y + outer.height
+}
+
+// How far the names are turned, in degrees.
+fn slant(tab: BrowserTab) -> F64 {
+  transform = tab.attribute(css(".lane:not(.lane ~ .lane) .name"), "transform") else return 0.0
+  (transform.cut_text("rotate(-").1 else "").cut(')').0.to_float()
+    else panic("a name is only turned")
+}
+
+// Returns how many bars there are to each label.
+fn expect_labels_clear(tab: BrowserTab) -> Int {
+  words = tab.bounding_boxes(css(".lane text")).filter(box => box.width > 0.0)
+  others = tab.bounding_boxes(css(".legend, .tray, .bar rect, .axis text"))
+  picture = tab.bounding_box(css(".picture"))
+  expect not words.is_empty() and words.all(box => is_inside(box, picture))
+  expect words.all(box => not others.any(other => box.overlaps(other)))
+
+  // The boxes of slanted names may overlap, so those have to be a line's height apart.
+  (names, turn) = (tab.bounding_boxes(css(".lane .name")), slant(tab))
+  places = names.map(box => box.x + if turn == 0.0 { box.width / 2.0 } else { box.width })
+  if turn == 0.0 {
+    for at, box in words { expect not words[..at].any(other => box.overlaps(other)) }
+  } else {
+    for at in 1..places.size {
+      expect (places[at] - places[at - 1]) * turn.to_radians().sin() >= 13.0
+    }
+  }
+
+  // They're evenly spaced, from the first bar to within a space of the last.
+  bars = tab.bounding_boxes(css(".bar rect")).map(box => box.x + box.width / 2.0)
+  stride = if places.size == 1 {
+    bars.size
+  } else {
+    ((places[1] - places[0]) / (bars[1] - bars[0])).round().to_int_clamped(1)
+  }
+
+  expect places.size == bars.size.ceil_div(stride)
+  for at, place in places {
+    expect place.is_near(bars[at * stride], if turn == 0.0 { 2.0 } else { 8.0 })
+  }
+
+  stride
+}
+
+test "eighteen offices are each named whole" {
+  set_time_limit(120s)
+  offices: List<Text> = List.filled_by(18, at => "Office number {at + 1}")
+  tab = open_bars(offices)
+  expect labels(tab) == offices.sorted() and expect_labels_clear(tab) == 1
+  tab.resize(390, 800)
+  expect labels(tab)[0] == "Office number 1" and expect_labels_clear(tab) <= 2
+}
+
+test "forty-four ages have labels, starting with the first" {
+  set_time_limit(120s)
+  ages: List<Text> = List.filled_by(44, at => "{at + 21}")
+  tab = open_bars(ages)
+  expect labels(tab) == ages and expect_labels_clear(tab) == 1
+  tab.resize(390, 800)
+  expect labels(tab)[..3] == ["21", "24", "27"] and expect_labels_clear(tab) == 3
 }
