@@ -1,4 +1,5 @@
 // Measures the drawing against its own axis, on the table that's small enough to work out by hand.
+import random
 import test_tabs { BrowserTab, BoundingBox, css }
 import ../reading { go_to_end, open_table, open_tea }
 
@@ -110,4 +111,46 @@ test "forty-four ages have labels, starting with the first" {
   expect labels(tab) == ages and expect_labels_clear(tab) == 1
   tab.resize(390, 800)
   expect labels(tab)[..3] == ["21", "24", "27"] and expect_labels_clear(tab) == 3
+}
+
+// Ordinary words, the widest and narrowest letters, figures, and another alphabet.
+const alphabets: List<Text> = [
+  "etaoinshrdlumwBT  ", "WM@", "ABCDEGHKNOQ ", "il'", "0123456789", "жшщмабвгдеЖБé ",
+]
+
+fn drawn_names(edit rng: random.Rng, alphabet: Str, count: Int, longest: Int) -> List<Text> {
+  letters = alphabet.chars.list()
+  var names = Set<Text>()
+  for _ in 0..count {
+    var name = ""
+    for _ in 0..longest - rng.below(2) * rng.below(longest) {
+      name.push_char(letters[rng.below(letters.size)])
+    }
+
+    if not name.is_blank() { names.add(name.words().list().join(" ")) }
+  }
+
+  names.keys()
+}
+
+test "whatever the names, labels keep clear, and up to twenty of 24 characters are whole" {
+  set_time_limit(120s)
+  at = each(0..alphabets.size)
+  var rng = random.new(at)
+  for (count, longest) in [
+    (20, 24),
+    (3 + rng.below(17), 4 + rng.below(20)),
+    (21 + rng.below(99), 40),
+  ] {
+    names = drawn_names(edit rng, alphabets[at], count, longest)
+    tab = open_bars(names)
+    stride = expect_labels_clear(tab)
+    if count <= 20 {
+      expect stride == 1 and labels(tab).sorted() == names.sorted()
+    }
+
+    tab.resize(390, 800)
+    _ = expect_labels_clear(tab)
+    tab.close()
+  }
 }
