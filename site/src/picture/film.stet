@@ -3,7 +3,8 @@ import ../rules/story { Story }
 import ../rules/timeline { Playhead, whole }
 import ./frame { Frame }
 import ./geometry { Box, Point }
-import ./layout { Layout, layouts_of, plot_of }
+import ./labels { Label, labels_of }
+import ./layout { Layout, label_room, layouts_of, plot_of }
 import ./scene { Pose, Scene, Set }
 import ./shelf { Shelf, least_tray_height, removals_of }
 
@@ -13,31 +14,46 @@ const shelf_width = 196.0
 // On a narrower stage than this, the trays go under the floor and not beside it.
 const narrowest_with_shelf = 640.0
 
+// Long labels take their room from the floor, until it's down to this height.
+const lowest_floor = 266.0
+
 pub type Film {
   pub readonly story: Story,
   pub readonly width: F64,
   pub readonly height: F64,
   pub readonly plot: Box,
   pub readonly layouts: List<Layout>,
+  pub readonly labels: List<List<Label>>,
   pub readonly shelf: Shelf,
   pub readonly scenes: List<Scene>,
 }
   claim @scenes.size == @story.steps.size
   claim every step, scene in @scenes { scene.routes.size == @story.changes[step].moves.size }
 
-// The film is taller than `height` if its trays need the room.
+// The film is taller than `height` if its trays or its labels need the room.
 pub fn Film.new(story: Story, width: F64, height: F64) -> Film {
   claim identical(result.story, story)
 
-  (floor, shelf_box) = divide(width, height, removals_of(story).size)
-  layouts = layouts_of(story, floor)
+  tray_count = removals_of(story).size
+  var (floor, shelf_box) = divide(width, height, tray_count)
+  var layouts = layouts_of(story, floor)
+  labels = labels_of(story, layouts)
+
+  // Labels depend only on the lanes' widths, so they still fit once the floor has been raised.
+  extra = (labels.flat_map(stage => stage.map(label => label.depth())).max() else 0.0).ceil() - label_room
+  if extra > 0.0 {
+    (floor, shelf_box) = divide(width, max(height, lowest_floor + extra + 2.0 * margin), tray_count)
+    floor.height -= extra
+    layouts = layouts_of(story, floor)
+  }
+
   shelf = Shelf(story, shelf_box)
   plot = plot_of(floor)
   scenes = List.filled_by(story.steps.size, step => {
     Scene(story, step, Set { before: layouts[step], after: layouts[step + 1], shelf, plot })
   })
 
-  Film { story, width, height: shelf_box.bottom() + margin, plot, layouts, shelf, scenes }
+  Film { story, width, height: shelf_box.bottom() + margin, plot, layouts, labels, shelf, scenes }
 }
 
 fn divide(width: F64, height: F64, tray_count: Int) -> (Box, Box) {

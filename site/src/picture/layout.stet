@@ -13,7 +13,7 @@ const widest_bar = 84.0
 
 // The room that's kept for the axis on the left, and for the groups' labels underneath.
 const axis_room = 44.0
-const label_room = 44.0
+pub const label_room = 44.0
 
 pub data Layout {
   // There's a spot for each dot, which only means something if that dot is on show.
@@ -38,16 +38,16 @@ pub fn plot_of(floor: Box) -> Box {
 
 // Returns a layout for each of the story's stages.
 pub fn layouts_of(story: Story, floor: Box) -> List<Layout> {
-  // The first grid keeps clear of the labels that will appear under it.
-  var layouts =
-    [in_grid(story.stages[0], Box { ..floor, height: floor.height - label_room + 6.0 })].list()
+  // A grid keeps clear of the labels that will appear under it.
+  grid_box = Box { ..floor, height: floor.height - label_room + 6.0 }
+  var layouts = [in_grid(story.stages[0], grid_box)].list()
   for index, step in story.steps {
     (previous, stage) = (layouts[index], story.stages[index + 1])
     layout = match step {
       :average(_) => as_bars(story, stage, plot_of(floor))
       :group(_) if previous.scale is some(scale) => on_scale(story, stage, plot_of(floor), scale)
       :group(_) if has_room(stage.groups, plot_of(floor)) => in_heaps(stage, plot_of(floor))
-      :group(_) => in_grid(stage, floor)
+      :group(_) => in_grid(stage, grid_box)
       else => copy previous
     }
 

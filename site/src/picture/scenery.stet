@@ -4,11 +4,11 @@ import ../rules/timeline { Playhead }
 import ./film { Film }
 import ./frame { Frame }
 import ./geometry { Box, mix }
+import ./labels { Style, note_on }
 import ./scale { Contrast, Scale, figure_text, tick_text }
 import ./scene { rise, span }
-import ./wording { counted }
 
-pub data Lane { box: Box, label: Text, note: Text }
+pub data Lane { box: Box, label: Text, note: Text, style: Style }
 pub data Tick { y: F64, label: Text }
 
 // `figure` is blank until the bar has risen.
@@ -31,8 +31,8 @@ pub data Scenery {
   bars: List<Bar> = [],
 }
 
-// In less room than this, words would run into their neighbors.
-const narrowest_label = 24.0
+// In less room than this, a bar's figure would run into its neighbors.
+const narrowest_figure = 24.0
 
 pub fn scenery_of(
   film: Film,
@@ -80,12 +80,12 @@ fn axis_at(film: Film, playhead: Playhead) -> (Scale, F64)? {
 
 fn lanes_of(film: Film, frame: Frame, playhead: Playhead) -> List<Lane> {
   boxes = film.layouts[playhead.clip + 1].lanes
-  if boxes.any(box => box.width < narrowest_label) { return [] }
 
   // A grouping's lanes fill up as dots land. In any other step they empty as dots go.
   is_grouping = film.story.steps[playhead.clip] is :group(_)
   (before, after) = (film.story.stages[playhead.clip], film.story.stages[playhead.clip + 1])
-  List.filled_by(boxes.size, index => {
+  film.labels[playhead.clip + 1].map(label => {
+    index = label.lane
     group = after.groups[index]
     present = if is_grouping {
       group.dots.filter(dot => film.has_landed(dot, playhead))
@@ -94,16 +94,8 @@ fn lanes_of(film: Film, frame: Frame, playhead: Playhead) -> List<Lane> {
     }
 
     shown = if present.is_empty() and not is_grouping { group.dots } else { present }
-    Lane { box: boxes[index], label: group.label, note: note_on(film, shown) }
+    Lane { box: boxes[index], label: group.label, note: note_on(film.story, shown), style: label.style }
   })
-}
-
-fn note_on(film: Film, dots: [Size]) -> Text {
-  match dots.filter_map(dot => film.story.dots[dot].figure) {
-    [] => counted(dots.size, "dot")
-    [figure] => counted(figure.count, "value")
-    else => counted(dots.size, "average")
-  }
 }
 
 // A bar follows its dot from lane to lane, but stays behind and fades if the dot leaves or merges.
@@ -127,6 +119,6 @@ fn bar_of(film: Film, dot: Size, playhead: Playhead, scale: Scale) -> Bar? {
     box: Box { left: x - width / 2.0, top: min(base, tip), width, height: (base - tip).abs() },
     is_negative: figure.value < 0.0,
     opacity: if is_staying { 1.0 } else { 1.0 - going },
-    figure: if growth == 1.0 and width >= narrowest_label { figure_text(figure.value) } else { "" },
+    figure: if growth == 1.0 and width >= narrowest_figure { figure_text(figure.value) } else { "" },
   }
 }

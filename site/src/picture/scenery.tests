@@ -2,6 +2,7 @@ import ../rules/model { Choice, Record, story_of }
 import ../rules/step { Step }
 import ../rules/tasting { above_six, average, blanks, by_tea, duplicates, tell }
 import ../rules/timeline { whole }
+import ./wording { counted }
 
 // The scenery at some point in the last step.
 fn last_scenery(steps: [Step], percent: Int = 100) -> Scenery {

@@ -1,4 +1,5 @@
 // Small helpers for the words on the stage.
+import unicode
 
 pub fn counted(count: Int, noun: Str) -> Text {
   "{count.with_commas()} {noun}{if count == 1 { "" } else { "s" }}"
@@ -22,6 +23,34 @@ pub fn shortened(text: Str, width: F64) -> Text {
   }
 
   "{start}…"
+}
+
+// The page can't measure text as it lays out the stage, so this goes by the widths of Arial Bold.
+pub fn text_width(text: Str, size: F64) -> F64 {
+  var ems = 0.0
+  for char in text.chars { ems += ems_of(char) }
+  ems * size
+}
+
+// Outside ASCII, these are rough.
+fn ems_of(char: Char) -> F64 {
+  match char {
+    ' ' | ',' | '.' | '/' | '\'' | '|' | 'I' | 'i' | 'j' | 'l' => 0.28
+    '!' | '(' | ')' | '-' | ':' | ';' | '[' | ']' | '·' | 'f' | 't' => 0.334
+    '*' | 'r' => 0.39
+    '0'..='9' | '$' | '_' | 'J' | 'a' | 'c' | 'e' | 'k' | 's' | 'v' | 'x' | 'y' | 'z' => 0.557
+    'E' | 'P' | 'S' | 'V' | 'X' | 'Y' => 0.667
+    '&' | 'A'..='D' | 'H' | 'K' | 'N' | 'R' | 'U' => 0.723
+    'G' | 'O' | 'Q' | 'w' => 0.778
+    '%' | 'M' | 'm' | 'æ' | 'ж' | 'м' | 'ф' | 'ш' | 'щ' | 'ы' | 'ю' | 'ω' | 'ψ' => 0.89
+    '@' | 'W' | 'œ' | '—' | '…' | 'Æ' | 'Œ' | 'Ж' | 'М' | 'Ф' | 'Ш' | 'Щ' | 'Ы' | 'Ю' => 1.03
+    ' '..='~' => 0.611
+    else => match unicode.char_width(char) {
+      0 => 0.0
+      1 => if unicode.is_lower(char) { 0.62 } else { 0.8 }
+      else => if unicode.is_letter(char) { 1.0 } else { 1.3 }
+    }
+  }
 }
 
 expect counted(1, "dot") == "1 dot" and counted(1200, "dot") == "1,200 dots"

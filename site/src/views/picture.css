@@ -5,6 +5,7 @@ text { fill: #eef1fa; font-variant-numeric: tabular-nums; }
 .name, .count { font-weight: 600; }
 .note, .axis text { fill: var(--stage-muted); font-size: 12px; }
 .lane .small { font-size: 10px; }
+.lane .fitted { font-size: 11px; }
 
 .dots path { fill: none; stroke: var(--ink); stroke-linecap: round; }
 .dots .trail { stroke-opacity: 0.25; }
@@ -16,6 +17,7 @@ text { fill: #eef1fa; font-variant-numeric: tabular-nums; }
 .axis line { stroke: #ffffff17; }
 .axis text, .count { text-anchor: end; }
 .lane text, .bar text { text-anchor: middle; }
+.lane .slanted { text-anchor: end; dominant-baseline: central; }
 
 .tray { transition: opacity 0.3s; }
 .tray.to-come { opacity: 0.6; }

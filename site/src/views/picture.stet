@@ -1,5 +1,6 @@
 // The picture itself: the dots, and the scenery and the trays that they move among.
 import ../picture/geometry { Point }
+import ../picture/labels { first_line, line_height, note_size }
 import ../picture/paint { Look, paint, tenths }
 import ../picture/pointing { Target, target_at }
 import ../picture/scene { fading }
@@ -116,16 +117,42 @@ view LaneLabel(lane: Lane) {
   live box = lane.box
 
   <g class="lane" transform="translate({@box.center_x()} {@box.bottom()})">
-    if size_to_fit(lane.note, @box.width, 12.0) is some(size) {
-      <text class="name" y="21">{shortened(lane.label, @box.width)}</text>
-      <text class="note" y="37" style.font-size="{size}px">{lane.note}</text>
-    } else {
-      // With no room for the note, a label of two parts can have both lines.
-      (first, rest) = lane.label.cut_text(" · ")
-      <text class="name small" y="19">{shortened(first, @box.width * 1.2)}</text>
-      <text class="note small" y="32">{shortened(rest else "", @box.width * 1.2)}</text>
+    match lane.style {
+      :plain(true) if note_size(lane.note, @box) is not none => {
+        <text class="name" y="21">{lane.label}</text>
+        <LaneNote lane={lane} y={37.0}/>
+      }
+      :plain(_) => {
+        // With no room for the note, a label of two parts can have both lines.
+        (first, rest) = lane.label.cut_text(" · ")
+        <text class="name small" y="19">{first}</text>
+        <text class="note small" y="32">{rest else ""}</text>
+      }
+      :stacked(lines, note_y) => {
+        <text class="name fitted">
+          for index, line in lines key index {
+            // The space keeps the words apart for whoever copies or searches them.
+            <tspan x="0" y={first_line + line_height * F64(index)}>
+              {if index + 1 < lines.size { "{line} " } else { line }}
+            </tspan>
+          }
+        </text>
+        <LaneNote lane={lane} y={note_y}/>
+      }
+      :slanted(text, degrees, y, note_y) => {
+        <text class="name fitted slanted" transform="translate(0 {y}) rotate({0.0 - degrees})">
+          {text}
+        </text>
+        if note_y is some(level) { <LaneNote lane={lane} y={level}/> }
+      }
     }
   </g>
+}
+
+view LaneNote(lane: Lane, y: F64) {
+  if note_size(lane.note, lane.box) is some(size) {
+    <text class="note" y={y} style.font-size="{size}px">{lane.note}</text>
+  }
 }
 
 view BarShape(bar: Bar) {
