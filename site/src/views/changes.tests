@@ -191,3 +191,16 @@ test "bars that are grouped by the same columns in another order haven't moved" 
   tab.click("Swap Group by g and h with Group by h and g")
   expect tab.texts(css(".changes h3")) == ["Nothing changed"]
 }
+
+test "a long column name, in the words around the table, doesn't widen it" {
+  set_time_limit(120s)
+  pay = "monthly_pay_".repeat(6)
+  tab = open_table("id,{pay}\n1,\n1,90000\n2,80000", [
+    :remove_blanks([pay]),
+    :merge_duplicates(["id"]),
+    :average(pay),
+  ])
+  tab.click(css(".swap:first-of-type"))
+  expect figures(tab) == ["all rows", "85,000", "80,000", "−5,000"]
+  expect_whole_table_in_view(tab)
+}
