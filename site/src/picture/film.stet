@@ -40,7 +40,8 @@ pub fn Film.new(story: Story, width: F64, height: F64) -> Film {
   labels = labels_of(story, layouts)
 
   // Labels depend only on the lanes' widths, so they still fit once the floor has been raised.
-  extra = (labels.flat_map(stage => stage.map(label => label.depth())).max() else 0.0).ceil() - label_room
+  extra =
+    (labels.flat_map(stage => stage.map(label => label.depth())).max() else 0.0).ceil() - label_room
   if extra > 0.0 {
     (floor, shelf_box) = divide(width, max(height, lowest_floor + extra + 2.0 * margin), tray_count)
     floor.height -= extra

@@ -94,7 +94,12 @@ fn lanes_of(film: Film, frame: Frame, playhead: Playhead) -> List<Lane> {
     }
 
     shown = if present.is_empty() and not is_grouping { group.dots } else { present }
-    Lane { box: boxes[index], label: group.label, note: note_on(film.story, shown), style: label.style }
+    Lane {
+      box: boxes[index],
+      label: group.label,
+      note: note_on(film.story, shown),
+      style: label.style,
+    }
   })
 }
 
@@ -119,6 +124,10 @@ fn bar_of(film: Film, dot: Size, playhead: Playhead, scale: Scale) -> Bar? {
     box: Box { left: x - width / 2.0, top: min(base, tip), width, height: (base - tip).abs() },
     is_negative: figure.value < 0.0,
     opacity: if is_staying { 1.0 } else { 1.0 - going },
-    figure: if growth == 1.0 and width >= narrowest_figure { figure_text(figure.value) } else { "" },
+    figure: if growth == 1.0 and width >= narrowest_figure {
+      figure_text(figure.value)
+    } else {
+      ""
+    },
   }
 }
