@@ -1,0 +1,31 @@
+import ./tasting { above_six, average, blanks, by_tea, duplicates }
+
+fn starts(steps: [Step]) -> List<Privacy> {
+  ["name", "phone", "tea", "score"].map(column => privacy_of(steps, column, none))
+}
+
+test "a column starts as private as the clips allow, unless it's grouped" {
+  expect starts([blanks, duplicates, by_tea, average]) == [:disguise, :leave_out, :keep, :keep]
+  expect starts([blanks]) == [:leave_out, :leave_out, :leave_out, :disguise]
+  expect starts([above_six]) == [:leave_out, :leave_out, :leave_out, :keep]
+  expect starts([]) == [:leave_out, :leave_out, :leave_out, :leave_out]
+}
+
+test "a clip that looks at any column or at whole rows uses them all, and one group uses none" {
+  step = each(Step.remove_blanks([]), Step.merge_duplicates([]))
+  expect starts([step, average]) == [:disguise, :disguise, :disguise, :keep]
+  expect starts([:group([])]) == starts([])
+}
+
+test "each choice is ruled out by the first clip that can't do with it" {
+  steps = [blanks, duplicates, by_tea, average]
+  expect Privacy.all.map(it => obstacle(steps, "score", it)) == [none, average, blanks]
+  expect Privacy.all.map(it => obstacle(steps, "tea", it)) == [none, none, by_tea]
+}
+
+test "a choice stands for as long as it's allowed" {
+  expect privacy_of([by_tea], "tea", Privacy.disguise) == :disguise
+  expect privacy_of([duplicates], "name", Privacy.keep) == :keep
+  expect privacy_of([duplicates], "name", Privacy.leave_out) == :disguise
+  expect privacy_of([average], "score", Privacy.disguise) == :keep
+}
