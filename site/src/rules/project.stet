@@ -71,10 +71,6 @@ pub fn Project.with_sample(self, sample: Sample) -> Project {
   Project { ..Project.of(sample), set_aside }
 }
 
-fn can_run_on(timeline: Timeline, sheet: Sheet) -> Bool {
-  timeline.steps().all(step => step.columns().all(name => sheet.columns.has(name)))
-}
-
 // The clips are kept when last month's table is replaced, or a column is added or left out.
 pub fn Project.with_table(self, text: Str, mark: DecimalMark) -> Project fails Unreadable {
   claim if succeeds { result.source == :pasted(text) and result.mark == mark }
@@ -84,13 +80,13 @@ pub fn Project.with_table(self, text: Str, mark: DecimalMark) -> Project fails U
       and Sheet.read(text, mark: mark) returns next
       and Sheet.read(@source.text(), mark: @mark) returns last {
     result.timeline == @timeline
-      or not can_run_on(@timeline, next)
+      or not @timeline.can_run_on(next.columns)
       or every name in next.columns { not last.columns.has(name) }
   }
 
   sheet = Sheet.read(text, mark: mark)
   columns = Sheet.read(@source.text(), mark: @mark).columns
-  is_alike = can_run_on(@timeline, sheet) and sheet.columns.any(name => columns.has(name))
+  is_alike = @timeline.can_run_on(sheet.columns) and sheet.columns.any(name => columns.has(name))
   Project {
     source: :pasted(text),
     mark,
@@ -109,7 +105,7 @@ pub fn read_saved(text: Str) -> Project? {
 
 fn Project.can_open(self) -> Bool {
   sheet = Sheet.read(@source.text(), mark: @mark) catch _ { return false }
-  can_run_on(@timeline, sheet)
+  @timeline.can_run_on(sheet.columns)
 }
 
 test "a new table keeps the clips only if it has their columns" {

@@ -86,6 +86,34 @@ pub fn Sheet.read(text: Str, mark: DecimalMark = :guess) -> Sheet fails Unreadab
   Sheet { columns: named, comma_columns, rows }
 }
 
+// A column whose blanks and decimal mark are settled, so that it reads the same in any table.
+pub data Spelled { name: Text, has_decimal_commas: Bool, cells: List<Text> }
+pub Spelled is Json
+
+pub fn Spelled.cell(self, row: Size) -> Cell {
+  text = @cells[row]
+  if text.is_empty() { return :blank }
+  :filled(text, read_number(text, if @has_decimal_commas { :comma } else { :point }))
+}
+
+// The columns have to be equally long. Nothing about them is guessed.
+pub fn Sheet.of(columns: [Spelled]) -> Sheet fails Unreadable {
+  claim if succeeds { not result.rows.is_empty() }
+
+  row_count = columns.first()?.cells.size else 0
+  if row_count == 0 { fail Unreadable.no_rows }
+  if row_count > max_rows { fail Unreadable.too_many_rows(row_count) }
+  if columns.size > max_columns { fail Unreadable.too_many_columns(columns.size) }
+  bytes = columns.sum(column => column.name.size + column.cells.sum(text => text.size))
+  if bytes > max_bytes { fail Unreadable.too_large }
+
+  Sheet {
+    columns: columns.map(column => column.name),
+    comma_columns: columns.filter(column => column.has_decimal_commas).map(column => column.name),
+    rows: List.filled_by(row_count, row => columns.map(column => column.cell(row))),
+  }
+}
+
 // A mark that was chosen is the one for every cell, and for a condition on any column.
 pub spec fn Sheet.keeps_to(self, mark: DecimalMark) -> Bool {
   notation = mark.notation else return true

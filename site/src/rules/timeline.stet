@@ -39,6 +39,10 @@ pub fn Timeline.new(steps: [Step]) -> Timeline {
 // This is all of a timeline that a result is worked out from.
 pub fn Timeline.steps(self) -> List<Step> { @clips.map(clip => clip.step) }
 
+pub fn Timeline.can_run_on(self, columns: [Text]) -> Bool {
+  @steps().all(step => step.columns().all(name => columns.has(name)))
+}
+
 pub fn Timeline.ids(self) -> List<Int> { @clips.map(clip => clip.id) }
 
 pub fn Timeline.index_of(self, id: Int) -> Size? { @clips.find_where(clip => clip.id == id) }
