@@ -13,7 +13,7 @@ pub fn audit_file(sheet: Sheet, outcomes: [Outcome], before: [Outcome]) -> Text 
   for row, cells in sheet.rows {
     writer.write_cell("{row + 1}")
     for cell in cells {
-      writer.write_cell(if cell is :filled(text, _) { text } else { "" })
+      writer.write_cell(cell.spelling())
     }
 
     writer.write_cell(outcomes[row].words)

@@ -13,6 +13,10 @@ pub fn Cell.number(self) -> F64? {
   if self is :filled(_, number) { number } else { none }
 }
 
+pub fn Cell.spelling(self) -> Text {
+  if self is :filled(text, _) { text } else { "" }
+}
+
 pub fn Cell.label(self) -> Text {
   match self {
     :blank => "(blank)"

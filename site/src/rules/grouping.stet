@@ -115,7 +115,7 @@ fn labeled_apart(take groups: List<Group>) -> List<Group> {
   groups
 }
 
-fn rank(cell: Cell) -> (Int, u64, Text) {
+pub fn rank(cell: Cell) -> (Int, u64, Text) {
   match cell {
     :filled(text, some(number)) => (0, number.ordered_bits(), text)
     :filled(text, none) => (1, 0, "{text.lower_ascii()} {text}")
