@@ -66,3 +66,18 @@ pub fn paste_table(tab: BrowserTab, text: Str) {
   tab.paste("Table", text)
   tab.click("Use this table")
 }
+
+pub fn choose_from_examples(tab: BrowserTab, title: Str) {
+  tab.click("Examples")
+  tab.click(role(:menuitem, title))
+}
+
+pub fn final_bars(tab: BrowserTab) -> List<Text> {
+  go_to_end(tab)
+  bars(tab)
+}
+
+pub fn open_story(tab: BrowserTab, file: [u8]) {
+  tab.add_file("story.json", "application/json", file)
+  tab.type(css(".masthead input[type=file]"), "story.json")
+}

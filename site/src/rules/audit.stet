@@ -12,9 +12,7 @@ pub fn audit_file(sheet: Sheet, outcomes: [Outcome], before: [Outcome]) -> Text 
 
   for row, cells in sheet.rows {
     writer.write_cell("{row + 1}")
-    for cell in cells {
-      writer.write_cell(cell.spelling())
-    }
+    for cell in cells { writer.write_cell(cell.spelling()) }
 
     writer.write_cell(outcomes[row].words)
     if before.get(row) is some(earlier) { writer.write_cell(earlier.words) }

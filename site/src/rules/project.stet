@@ -1,33 +1,45 @@
 // A table and its clips: everything that someone has made, and that Undo goes back through.
 import json { Json }
+import ./parcel { Parcel }
 import ./samples { Sample }
 import ./sheet { DecimalMark, Sheet, Unreadable }
 import ./suggestions { opening_steps }
 import ./timeline { Timeline }
 
-pub type Source = sample(Sample) | pasted(text: Text)
+pub type Source = sample(Sample) | pasted(text: Text) | received(Parcel)
 pub Source is Json
 
-pub fn Source.text(self) -> Text {
+// A received table brings its own decimal marks.
+pub fn Source.sheet(self, mark: DecimalMark) -> Sheet fails Unreadable {
   match self {
-    :sample(sample) => sample.text()
-    :pasted(text) => text
+    :sample(sample) => Sheet.read(sample.text(), mark: mark)
+    :pasted(text) => Sheet.read(text, mark: mark)
+    :received(parcel) => Sheet.of(parcel.columns)
   }
 }
 
 pub fn Source.title(self) -> Text {
-  if self is :sample(sample) { sample.title } else { "Your table" }
+  match self {
+    :sample(sample) => sample.title
+    :pasted(_) => "Your table"
+    :received(parcel) => parcel.title
+  }
 }
 
-// A pasted table and its clips, which are kept while an example is open.
+// A pasted table and its clips, which are kept while an example or a story is open.
 pub data SetAside { text: Text, mark: DecimalMark = :guess, timeline: Timeline }
 pub SetAside is Json
+
+// A story as it was sent, and its clips as they are now.
+pub data KeptStory { parcel: Parcel, timeline: Timeline }
+pub KeptStory is Json
 
 pub data Project {
   source: Source,
   mark: DecimalMark = :guess,
   timeline: Timeline,
   set_aside: SetAside? = none,
+  story_aside: KeptStory? = none,
 }
 
 pub Project is Json
@@ -38,11 +50,34 @@ pub fn Project.of(sample: Sample) -> Project {
     mark: :guess,
     timeline: Timeline(sample.steps()),
     set_aside: none,
+    story_aside: none,
+  }
+}
+
+pub fn Project.own_table(self) -> SetAside? {
+  if @source is :pasted(text) {
+    SetAside { text, mark: @mark, timeline: @timeline }
+  } else {
+    @set_aside
+  }
+}
+
+pub fn Project.kept_story(self) -> KeptStory? {
+  if @source is :received(parcel) {
+    KeptStory { parcel, timeline: @timeline }
+  } else {
+    @story_aside
   }
 }
 
 // The table that was pasted last, with its clips.
 pub fn Project.own_work(self) -> Project? {
+  claim if result is some(own) {
+    own.source is :pasted(_) and own.kept_story() == @kept_story()
+  }
+
+  claim result?.own_table() == @own_table()
+
   if @source is :pasted(_) { return self }
   aside = try @set_aside
   Project {
@@ -50,6 +85,7 @@ pub fn Project.own_work(self) -> Project? {
     mark: aside.mark,
     timeline: aside.timeline,
     set_aside: none,
+    story_aside: @kept_story(),
   }
 }
 
@@ -61,37 +97,51 @@ pub fn Project.with_sample(self, sample: Sample) -> Project {
   claim result.own_work()?.source == @own_work()?.source
   claim result.own_work()?.mark == @own_work()?.mark
   claim result.own_work()?.timeline == @own_work()?.timeline
+  claim result.kept_story() == @kept_story()
 
-  set_aside = if @source is :pasted(text) {
-    some(SetAside { text, mark: @mark, timeline: @timeline })
-  } else {
-    @set_aside
+  Project { ..Project.of(sample), set_aside: @own_table(), story_aside: @kept_story() }
+}
+
+pub fn Project.with_story(self, story: KeptStory) -> Project {
+  claim result.source == :received(story.parcel) and result.timeline == story.timeline
+
+  // Opening a story never costs anyone their own table or clips.
+  claim result.own_work()?.source == @own_work()?.source
+  claim result.own_work()?.mark == @own_work()?.mark
+  claim result.own_work()?.timeline == @own_work()?.timeline
+
+  Project {
+    source: :received(story.parcel),
+    mark: :guess,
+    timeline: story.timeline,
+    set_aside: @own_table(),
+    story_aside: none,
   }
-
-  Project { ..Project.of(sample), set_aside }
 }
 
 // The clips are kept when last month's table is replaced, or a column is added or left out.
 pub fn Project.with_table(self, text: Str, mark: DecimalMark) -> Project fails Unreadable {
   claim if succeeds { result.source == :pasted(text) and result.mark == mark }
+  claim if succeeds { result.kept_story() == @kept_story() }
 
   // Clips are only given up if they can't be used, or the new table has nothing to do with the old.
   claim if succeeds
       and Sheet.read(text, mark: mark) returns next
-      and Sheet.read(@source.text(), mark: @mark) returns last {
+      and @source.sheet(@mark) returns last {
     result.timeline == @timeline
       or not @timeline.can_run_on(next.columns)
       or every name in next.columns { not last.columns.has(name) }
   }
 
   sheet = Sheet.read(text, mark: mark)
-  columns = Sheet.read(@source.text(), mark: @mark).columns
+  columns = @source.sheet(@mark).columns
   is_alike = @timeline.can_run_on(sheet.columns) and sheet.columns.any(name => columns.has(name))
   Project {
     source: :pasted(text),
     mark,
     timeline: if is_alike { @timeline } else { Timeline(opening_steps(sheet)) },
     set_aside: none,
+    story_aside: @kept_story(),
   }
 }
 
@@ -100,29 +150,18 @@ pub fn read_saved(text: Str) -> Project? {
   project = try json.try_decode<Project>(text)
   if not project.can_open() { return none }
   if project.set_aside is not none and project.own_work()?.can_open() == false { return none }
+  if project.story_aside is some(story) and not project.with_story(story).can_open() { return none }
   project
 }
 
 fn Project.can_open(self) -> Bool {
-  sheet = Sheet.read(@source.text(), mark: @mark) catch _ { return false }
+  sheet = (if @source is :received(parcel) {
+    parcel.sheet()
+  } else {
+    @source.sheet(@mark)
+  }) catch _ {
+    return false
+  }
+
   @timeline.can_run_on(sheet.columns)
-}
-
-test "a new table keeps the clips only if it has their columns" {
-  tea = Project.of(:tea)
-  expect tea.with_table("taster,tea,score\nAnn,Green,1", :guess).timeline == tea.timeline
-  expect tea.with_table("score,cup,tea,taster\n1,2,Green,Ann", :guess).timeline == tea.timeline
-  expect tea.with_table("taster,tea,price\nAnn,Green,1", :guess).timeline.steps().last()
-    == :average("price")
-  expect tea.with_table("shop,sales\nA,1", :guess).timeline.steps().last() == :average("sales")
-}
-
-test "a saved project whose clips don't fit its table isn't opened" {
-  tea = Project.of(:tea)
-  expect read_saved(json.encode(tea)) == tea
-  expect read_saved(json.encode(Project { ..tea, source: :sample(:schools) })) is none
-  expect read_saved(json.encode(Project { ..tea, source: :pasted("") })) is none
-
-  set_aside = SetAside { text: "a\n1", timeline: tea.timeline }
-  expect read_saved(json.encode(Project { ..tea, set_aside })) is none
 }

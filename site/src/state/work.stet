@@ -3,7 +3,6 @@ import storage
 import extra/undo
 import ../rules/journey
 import ../rules/project { Project, read_saved }
-import ../rules/sheet { Sheet }
 import ../rules/story { Story }
 import ../rules/timeline { Length, Timeline }
 
@@ -27,10 +26,9 @@ var history = undo.History<Project>.new(max_steps: 100)
 pub live source = @project.source
 pub live mark = @project.mark
 pub live timeline = @project.timeline
+pub live received = if @source is :received(parcel) { some(parcel) } else { none }
 
-pub live sheet = Sheet.read(@source.text(), mark: @mark) catch _ {
-  panic("a table is read before it's opened")
-}
+pub live sheet = @source.sheet(@mark) catch _ { panic("a table is read before it's opened") }
 
 // The story follows the steps alone, so a clip's length can't reach it.
 live steps = @timeline.steps()

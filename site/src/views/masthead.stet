@@ -1,7 +1,11 @@
 // The page's title, and the ways to open another table.
 import icons { Icon }
+import uploads
 import widgets/menus
+import widgets/toasts
 import ../picture/caption { headline }
+import ../rules/parcel { Parcel, Refusal, max_file_bytes }
+import ../rules/project { KeptStory }
 import ../rules/samples { Sample }
 import ../state/editing
 import ../state/work
@@ -15,19 +19,14 @@ pub view Masthead() {
       <h1>{headline(work.story)}</h1>
     </hgroup>
     <div class="row toolbar">
-      <menus.Menu class="ghost">
-        view label() { "Examples"<Icon name={icons.chevron_down}/> }
-        for sample in Sample.all {
-          <menus.MenuItem on.click={editing.open(work.project.with_sample(sample))}>
-            {sample.title}
-          </menus.MenuItem>
-        }
-        if work.project.set_aside is not none {
-          <menus.MenuItem on.click={if work.project.own_work() is some(own) { editing.open(own) }}>
-            "Your table"
-          </menus.MenuItem>
-        }
-      </menus.Menu>
+      <Examples/>
+      <uploads.FileButton
+        class="ghost"
+        multiple={false}
+        on.files={if value.first() is some(file) { open_story(file) }}
+      >
+        <Icon name={icons.folder_open}/>"Open a story"
+      </uploads.FileButton>
       <button on.click={paste.open()}><Icon name={icons.clipboard_paste}/>"Paste a table"</button>
       <button class="ghost icon" aria-label="Help" data-tip="Help" on.click={help.open()}>
         <Icon name={icons.circle_question_mark}/>
@@ -35,3 +34,49 @@ pub view Masthead() {
     </div>
   </header>
 }
+
+view Examples() {
+  live story_title = work.project.kept_story()?.parcel.title
+  live offers_own = if work.source is :pasted(_) {
+    @story_title is not none
+  } else {
+    work.project.set_aside is not none
+  }
+
+  <menus.Menu class="ghost">
+    view label() { "Examples"<Icon name={icons.chevron_down}/> }
+    for sample in Sample.all {
+      <menus.MenuItem on.click={editing.open(work.project.with_sample(sample))}>
+        {sample.title}
+      </menus.MenuItem>
+    }
+    if @offers_own {
+      <menus.MenuItem on.click={if work.project.own_work() is some(own) { editing.open(own) }}>
+        "Your table"
+      </menus.MenuItem>
+    }
+    if @story_title is some(title) {
+      <menus.MenuItem
+        class="story-item"
+        on.click={
+          if work.project.kept_story() is some(story) {
+            editing.open(work.project.with_story(story))
+          }
+        }
+      >
+        <span>{title}</span><Icon name={icons.mail_open}/>
+      </menus.MenuItem>
+    }
+  </menus.Menu>
+}
+
+action open_story(file: File) {
+  restart if running
+
+  if Files.size(file) > max_file_bytes { return refuse(Refusal.large_file.message()) }
+  bytes = await Files.read_bytes(file) else return refuse("That file couldn't be read.")
+  parcel = Parcel.read(bytes) catch refusal { return refuse(refusal.message()) }
+  editing.open(work.project.with_story(KeptStory { timeline: parcel.timeline, parcel }))
+}
+
+fn refuse(reason: Str) { toasts.show(reason, kind: :error, duration: 15s) }

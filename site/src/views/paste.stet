@@ -3,6 +3,7 @@ import icons { Icon }
 import uploads
 import widgets/dialog
 import ../picture/wording { counted }
+import ../rules/draft { Draft }
 import ../rules/sheet { DecimalMark, Sheet, Unreadable, max_bytes, max_rows }
 import ../state/editing
 import ../state/player
@@ -65,8 +66,17 @@ action read_file(file: File) {
 }
 
 fn load_current() {
-  @draft = work.source.text()
-  @draft_mark = work.mark
+  current = match work.source {
+    :sample(sample) => Draft { text: sample.text(), mark: work.mark }
+    :pasted(text) => Draft { text, mark: work.mark }
+    :received(_) => Draft.of(work.sheet)
+  }
+
+  @draft = current.text
+  @draft_mark = current.mark
+  if not current.misread.is_empty() {
+    @file_problem = "No one decimal mark reads every column as it was sent, so check the numbers in {current.misread.join(", ")}."
+  }
 }
 
 fn submit() {

@@ -1,7 +1,8 @@
 import test_tabs { BrowserTab, css, open_tab, role }
 import ../rules/step { Condition, Step }
 import ../reading {
-  bars, clips, counts, figures, go_to_end, open_saved, open_table, open_tea, paste_table,
+  bars, choose_from_examples, clips, counts, figures, final_bars, go_to_end, open_saved, open_table,
+  open_tea, paste_table,
 }
 
 with test_tabs
@@ -100,11 +101,6 @@ fn use_with(tab: BrowserTab, mark: Str) {
   tab.click("Use this table")
 }
 
-fn final_bars(tab: BrowserTab) -> List<Text> {
-  go_to_end(tab)
-  bars(tab)
-}
-
 fn outcomes(tab: BrowserTab) -> List<Text> {
   go_to_end(tab)
   tab.texts(css(".rows tbody tr > :nth-child(4)"))
@@ -123,11 +119,6 @@ fn mark_shown(tab: BrowserTab) -> Text {
   mark = tab.value("Decimal mark")
   tab.click("Cancel")
   mark
-}
-
-fn choose_from_examples(tab: BrowserTab, title: Str) {
-  tab.click("Examples")
-  tab.click(role(:menuitem, title))
 }
 
 fn removed_rows(tab: BrowserTab) -> List<Int> {

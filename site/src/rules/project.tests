@@ -1,0 +1,33 @@
+import ./packing { Cover, pack }
+
+test "a new table keeps the clips only if it has their columns" {
+  tea = Project.of(:tea)
+  expect tea.with_table("taster,tea,score\nAnn,Green,1", :guess).timeline == tea.timeline
+  expect tea.with_table("score,cup,tea,taster\n1,2,Green,Ann", :guess).timeline == tea.timeline
+  expect tea.with_table("taster,tea,price\nAnn,Green,1", :guess).timeline.steps().last()
+    == :average("price")
+  expect tea.with_table("shop,sales\nA,1", :guess).timeline.steps().last() == :average("sales")
+}
+
+test "a saved project whose clips don't fit its table isn't opened" {
+  tea = Project.of(:tea)
+  expect read_saved(json.encode(tea)) == tea
+  expect read_saved(json.encode(Project { ..tea, source: :sample(:schools) })) is none
+  expect read_saved(json.encode(Project { ..tea, source: :pasted("") })) is none
+
+  set_aside = SetAside { text: "a\n1", timeline: tea.timeline }
+  expect read_saved(json.encode(Project { ..tea, set_aside })) is none
+}
+
+test "a saved story is checked as its file was, whether it's open or set aside" {
+  tea = Project.of(:tea)
+  parcel = pack(tea.source.sheet(:guess), tea.timeline, [:disguise, :keep, :keep], Cover {})
+  for (story, is_sound) in [
+    (KeptStory { parcel, timeline: tea.timeline }, true),
+    (KeptStory { parcel, timeline: Timeline([:average("price")]) }, false),
+    (KeptStory { parcel: Parcel { ..parcel, left_out: -1 }, timeline: tea.timeline }, false),
+  ] {
+    project = each(tea.with_story(story), tea.with_story(story).with_sample(:tea))
+    expect read_saved(json.encode(project)) == if is_sound { some(project) } else { none }
+  }
+}

@@ -1,0 +1,44 @@
+// The stories that the page tests send and receive.
+import ./rules/packing { Cover, pack }
+import ./rules/privacy { Privacy }
+import ./rules/sheet { Sheet }
+import ./rules/step { Step }
+import ./rules/timeline { Timeline }
+
+pub const pay_table = """
+  badge,phone,dept,pay
+  KX7,555-0101,Sales,
+  KX7,555-0101,Sales,90
+  AB2,555-0102,Sales,70
+  MM4,555-0103,Legal,50
+  ,555-0104,Legal,60
+  """
+
+pub const pay_steps: List<Step> = [
+  :remove_blanks(["pay"]),
+  :merge_duplicates(["badge"]),
+  :group(["dept"]),
+  :average("pay"),
+]
+
+pub const swap_first_two = "Swap Remove blanks in pay with Merge duplicates by badge"
+pub const swap_back = "Swap Merge duplicates by badge with Remove blanks in pay"
+
+pub const rates_table = """
+  who,rate,v
+  a,"2,5","1,250"
+  b,"3,5",
+  c,"4,5","2,500"
+  d,"5,5",
+  """
+
+pub fn story_file(table: Str, steps: [Step], choices: [Privacy], cover: Cover = Cover {}) -> Text {
+  pack(Sheet.read(table), Timeline(steps), choices, cover).file()
+}
+
+pub fn pay_story(title: Str = "Pay by department", note: Str = "") -> Text {
+  story_file(pay_table, pay_steps, [:disguise, :leave_out, :keep, :keep], cover: Cover {
+    title,
+    note,
+  })
+}
