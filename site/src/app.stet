@@ -6,6 +6,7 @@ import ./views/clip_tools { ClipTools }
 import ./views/help { HelpDialog }
 import ./views/masthead { Masthead }
 import ./views/paste { PasteDialog }
+import ./views/received { Received }
 import ./views/rows { Rows }
 import ./views/side_panel { SidePanel }
 import ./views/stage { Stage }
@@ -21,6 +22,7 @@ view Page() {
     }
   >
     <Masthead/>
+    if work.received is some(parcel) { <Received parcel={parcel}/> }
     <Stage/>
     <SidePanel/>
     <section class="timeline" aria-label="Timeline">

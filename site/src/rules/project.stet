@@ -119,6 +119,11 @@ pub fn Project.with_story(self, story: KeptStory) -> Project {
   }
 }
 
+// Whether a received story's figures may no longer be its sender's. Lengths can't change those.
+pub fn Project.has_changed_since_sent(self) -> Bool {
+  @source is :received(parcel) and @timeline.steps() != parcel.timeline.steps()
+}
+
 // The clips are kept when last month's table is replaced, or a column is added or left out.
 pub fn Project.with_table(self, text: Str, mark: DecimalMark) -> Project fails Unreadable {
   claim if succeeds { result.source == :pasted(text) and result.mark == mark }

@@ -53,6 +53,13 @@ pub fn open(project: Project) {
   start_over()
 }
 
+// The sender's figures are shown by themselves, and not beside those of the order that's given up.
+pub fn restore_sent() {
+  sent = work.received?.timeline else return
+  rearrange(() => work.commit(timeline => timeline = sent))
+  comparing.stop()
+}
+
 pub fn undo() { rearrange(() => work.go_back()) }
 
 pub fn redo() { rearrange(() => work.go_forward()) }

@@ -1,4 +1,6 @@
 // How much room the window has for the stage. These follow the layout in style.css.
+import ./work
+
 const widest_page = 1680
 const page_margin = 16
 const side_panel = 360
@@ -7,6 +9,9 @@ const narrowest_with_track = 700
 
 // The header, the caption and the timeline share the window's height with the stage.
 const other_heights = 372
+
+// So does a received story's notice, which is this high if its note is short.
+const notice_height = 56
 
 var size = Window.size()
 
@@ -26,5 +31,6 @@ pub live stage_width = @page_width
 pub live stage_height = if @is_narrow {
   290.0
 } else {
-  F64((@size.1 - other_heights).clamp(300, 720))
+  taken = other_heights + if work.received is none { 0 } else { notice_height }
+  F64((@size.1 - taken).clamp(300, 720))
 }

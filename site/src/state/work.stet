@@ -28,6 +28,8 @@ pub live mark = @project.mark
 pub live timeline = @project.timeline
 pub live received = if @source is :received(parcel) { some(parcel) } else { none }
 
+pub live has_changed_since_sent = @project.has_changed_since_sent()
+
 pub live sheet = @source.sheet(@mark) catch _ { panic("a table is read before it's opened") }
 
 // The story follows the steps alone, so a clip's length can't reach it.

@@ -6,6 +6,7 @@ import ../picture/wording { counted }
 import ../state/showing
 import ../state/work
 import ./figures { Figures }
+import ./received { changed_notice }
 
 pub view Result() {
   <div class="stack result">
@@ -30,7 +31,9 @@ pub view Result() {
 action copy_story() {
   skip if running
 
-  if await Clipboard.write(in_words(showing.film)) {
+  story = in_words(showing.film)
+  text = if work.has_changed_since_sent { "{changed_notice}\n{story}" } else { story }
+  if await Clipboard.write(text) {
     toasts.show("The captions and figures are copied.", kind: :success)
   } else {
     toasts.show("This browser wouldn't copy the text.", kind: :error)
