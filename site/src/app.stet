@@ -8,6 +8,7 @@ import ./views/masthead { Masthead }
 import ./views/paste { PasteDialog }
 import ./views/received { Received }
 import ./views/rows { Rows }
+import ./views/sending { SendDialog }
 import ./views/side_panel { SidePanel }
 import ./views/stage { Stage }
 import ./views/track { Track }
@@ -34,6 +35,7 @@ view Page() {
     </section>
     <Rows key={work.sheet.columns.join("\n")}/>
     if paste.is_open { <PasteDialog/> }
+    if sending.is_open { <SendDialog/> }
     if help.is_open { <HelpDialog/> }
     <toasts.ToastList/>
     <tooltips.Tooltips/>

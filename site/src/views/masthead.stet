@@ -1,4 +1,4 @@
-// The page's title, and the ways to open another table.
+// The page's title, the ways to open another table, and the way to send this one.
 import icons { Icon }
 import uploads
 import widgets/menus
@@ -11,6 +11,7 @@ import ../state/editing
 import ../state/work
 import ./help
 import ./paste
+import ./sending
 
 pub view Masthead() {
   <header class="masthead">
@@ -28,6 +29,7 @@ pub view Masthead() {
         <Icon name={icons.folder_open}/>"Open a story"
       </uploads.FileButton>
       <button on.click={paste.open()}><Icon name={icons.clipboard_paste}/>"Paste a table"</button>
+      <button on.click={sending.open()}><Icon name={icons.send}/>"Send the story"</button>
       <button class="ghost icon" aria-label="Help" data-tip="Help" on.click={help.open()}>
         <Icon name={icons.circle_question_mark}/>
       </button>
