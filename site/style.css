@@ -79,6 +79,11 @@ html, body { background: light-dark(#f2f3f8, #090b14); }
 .crowded :is(thead, tbody, tr) { display: grid; grid-column: 1 / -1; grid-template-columns: subgrid; }
 .crowded tr > :first-child { grid-column: 1 / -1; padding-bottom: 0; border-bottom: 0; box-shadow: none; }
 
+/* The rows that will be sent share the dialog's width, and a very long cell shows just its start. */
+.preview table { width: 100%; table-layout: fixed; font-size: 0.8rem; }
+.preview :is(th, td) { height: auto; padding: 5px 3px; white-space: normal; overflow-wrap: anywhere; }
+.preview td > * { display: -webkit-box; -webkit-box-orient: vertical; -webkit-line-clamp: 8; overflow: hidden; }
+
 @media (width < 1000px) {
   .side-panel { order: 1; contain: none; }
 }

@@ -1,6 +1,6 @@
 // Reads things back from the page, for the page tests.
 import json
-import test_tabs { BrowserTab, css, open_blank_tab, open_tab, role }
+import test_tabs { BoundingBox, BrowserTab, css, open_blank_tab, open_tab, role }
 import ./rules/project { Project }
 import ./rules/step { Step }
 import ./rules/timeline { Timeline }
@@ -80,4 +80,17 @@ pub fn final_bars(tab: BrowserTab) -> List<Text> {
 pub fn open_story(tab: BrowserTab, file: [u8]) {
   tab.add_file("story.json", "application/json", file)
   tab.type(css(".masthead input[type=file]"), "story.json")
+}
+
+// No two of the elements overlap.
+pub fn are_apart(boxes: [BoundingBox]) -> Bool {
+  for index, one in boxes {
+    for other in boxes[..index] {
+      across = min(one.x + one.width, other.x + other.width) - max(one.x, other.x)
+      down = min(one.y + one.height, other.y + other.height) - max(one.y, other.y)
+      if across > 0.5 and down > 0.5 { return false }
+    }
+  }
+
+  true
 }

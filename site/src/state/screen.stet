@@ -11,7 +11,7 @@ const narrowest_with_track = 700
 const other_heights = 372
 
 // So does a received story's notice, which is this high if its note is short.
-const notice_height = 56
+const notice_height = 63
 
 var size = Window.size()
 

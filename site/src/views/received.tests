@@ -1,5 +1,5 @@
 import test_tabs { BrowserTab, css, open_tab, role }
-import ../reading { counts, final_bars, lengths, open_story, open_tea, paste_table }
+import ../reading { are_apart, counts, final_bars, lengths, open_story, open_tea, paste_table }
 import ../stories { pay_story, story_file, swap_back, swap_first_two }
 
 with test_tabs
@@ -80,4 +80,34 @@ test "a story's rows can be downloaded as they were received" {
     "1,#2,Sales,,Removed by “Remove blanks in pay”",
     "2,#2,Sales,90,Counted in Average pay for Sales",
   ]
+}
+
+test "the longest title and note fit the window, and a swap doesn't move what's under them" {
+  set_time_limit(120s)
+  (width, height) = each((1440, 900), (390, 800))
+  tab = open_tea()
+  tab.resize(width, height)
+  open_story(tab, pay_story(title: "W".repeat(80), note: "{"W".repeat(250)}{" word".repeat(50)}"))
+  notice = tab.bounding_box(css(".received")).height
+  tab.click(swap_first_two)
+  expect tab.bounding_box(css(".received")).height == notice
+  expect are_apart(
+    tab.bounding_boxes(
+      css(".masthead hgroup > *, .toolbar > button, .about p, .standing > *, .stage, .side-panel")
+    )
+  )
+
+  tab.click("Examples")
+  item = tab.bounding_box(css(".story-item"))
+  expect item.x >= 0.0 and item.x + item.width <= F64(width)
+  for part in ["html", ".masthead hgroup", ".received", ".received .note", ".story-item"] {
+    expect not tab.overflows_horizontally(css(part))
+  }
+}
+
+test "a note keeps its line breaks" {
+  tab = open_pay(note: "One")
+  line = tab.bounding_box(css(".received .note")).height
+  open_story(tab, pay_story(note: "One\n\nThree"))
+  expect tab.bounding_box(css(".received .note")).height.is_near(3.0 * line, 1.0)
 }

@@ -15,9 +15,5 @@ textarea { min-height: 4rem; }
 .options { display: flex; gap: 16px; white-space: nowrap; }
 .options label:has(:disabled) { color: var(--muted-foreground); }
 
-.preview table { width: 100%; table-layout: fixed; font-size: 0.82rem; }
-.preview :is(th, td) { height: auto; padding: 5px 4px; white-space: normal; overflow-wrap: anywhere; }
-.preview td > * { display: -webkit-box; -webkit-box-orient: vertical; -webkit-line-clamp: 6; overflow: hidden; }
-
 footer { flex-wrap: wrap; justify-content: end; align-items: center; margin: 0; padding: 12px 18px; border-top: 1px solid var(--border); }
 footer p { flex: 1 1 16rem; }

@@ -1,7 +1,7 @@
 import test_tabs { BrowserTab, css, open_tab, role }
 import ../reading {
-  choose_from_examples, counts, figures, final_bars, go_to_end, lengths, open_story, open_table,
-  paste_table,
+  are_apart, choose_from_examples, counts, figures, final_bars, go_to_end, lengths, open_story,
+  open_table, paste_table,
 }
 import ../rules/step { Step }
 import ../stories { pay_steps, pay_story, pay_table, rates_table, swap_first_two }
@@ -212,4 +212,31 @@ test "the dialog starts afresh after a reload, or for another table, however tha
 
   start_sending(tab)
   expect tab.value("Title") == "" and tab.is_checked("Leave out phone")
+}
+
+test "the dialog for sixty columns fits the window, with every column in its preview" {
+  set_time_limit(120s)
+  names = List.filled_by(60, at => "{"W".repeat(at)}{at}")
+  row = List.filled_by(60, at => "{"m".repeat(at)}1").join(",")
+  tab = open_table("{names.join(",")}\n{"{row}\n".repeat(6)}", [
+    :merge_duplicates([]),
+    :group([names[59]]),
+  ])
+  start_sending(tab)
+  tab.paste("Title", "W".repeat(80))
+  tab.paste("Note", "W".repeat(500))
+  expect preview(tab).size == 60
+  for (width, height) in [(1440, 900), (390, 800)] {
+    tab.resize(width, height)
+    for part in ["html", ".sending", ".parts", ".choices", ".preview", ".preview table"] {
+      expect not tab.overflows_horizontally(css(part))
+    }
+
+    (dialog, table) = (tab.bounding_box(css(".sending")), tab.bounding_box(css(".preview table")))
+    expect dialog.x >= 0.0 and dialog.x + dialog.width <= F64(width)
+    expect table.x + table.width <= dialog.x + dialog.width
+    button = tab.bounding_box("Download")
+    expect button.y + button.height <= min(dialog.y + dialog.height, F64(height))
+    expect are_apart(tab.bounding_boxes(css(".choices strong, .choices label, .choices small")))
+  }
 }
