@@ -1,7 +1,8 @@
 // What a person has made is still there after a reload.
 import random
 import test_tabs { BrowserTab, css, open_tab, role }
-import ./reading { counts, open_tea, paste_table }
+import ./reading { choose_from_examples, counts, final_bars, open_story, open_tea, paste_table }
+import ./stories { pay_story, swap_first_two }
 
 with test_tabs
 
@@ -91,4 +92,45 @@ test "adding a column to the current table keeps its clips" {
   mine = tab.texts(css(".clip .face"))
   paste_table(tab, "shop,sales,note\nA,1,late\nA,2,\nB,4,")
   expect tab.texts(css(".clip .face")) == mine
+}
+
+const shop = "shop,sales\nA,1\nA,3"
+
+test "a story that's opened in an older tab doesn't cost the table that was pasted in another" {
+  older = open_tea()
+  if each(false, true) { paste_table(older, "size\n9") }
+  newer = open_tab("/")
+  paste_table(newer, shop)
+  mine = work_in(newer)
+  newer.close()
+  open_story(older, pay_story())
+  older.click(swap_first_two)
+
+  later = open_tab("/")
+  expect final_bars(later) == ["55", "70"]
+  choose_from_examples(later, "Your table")
+  expect work_in(later) == mine
+}
+
+test "work in an older tab doesn't cost the story that was opened in another" {
+  older = open_tea()
+  newer = open_tab("/")
+  open_story(newer, pay_story())
+  newer.click(swap_first_two)
+  newer.close()
+  paste_table(older, shop)
+
+  later = open_tab("/")
+  expect final_bars(later) == ["2"]
+  choose_from_examples(later, "Pay by department")
+  expect final_bars(later) == ["55", "70"]
+}
+
+test "a story that Undo has taken back isn't in a new tab" {
+  tab = open_tea()
+  open_story(tab, pay_story())
+  tab.click("Undo")
+  later = open_tab("/")
+  later.click("Examples")
+  expect later.texts(role(:menuitem)) == ["Commute survey", "Tea tasting", "Averages of averages"]
 }

@@ -150,6 +150,38 @@ pub fn Project.with_table(self, text: Str, mark: DecimalMark) -> Project fails U
   }
 }
 
+// What a new tab opens, once this tab has gone from `before` to this project. `latest` may have a
+// table or a story from another tab, and neither is given up for a change to the other.
+pub fn Project.shared_over(self, before: Project, latest: Project) -> Project {
+  claim result.source == @source and result.mark == @mark and result.timeline == @timeline
+  claim if @source is :received(_)
+      and @own_table() == before.own_table()
+      and latest.own_table() is not none {
+    result.own_table() == latest.own_table()
+  }
+
+  claim if @source is not :received(_)
+      and @kept_story() == before.kept_story()
+      and latest.kept_story() is not none {
+    result.kept_story() == latest.kept_story()
+  }
+
+  var shared = copy self
+  if @source is not :received(_)
+      and @kept_story() == before.kept_story()
+      and latest.kept_story() is some(story) {
+    shared.story_aside = story
+  }
+
+  if (@source is :received(_) or (@source is :sample(_) and before.source is :received(_)))
+      and @own_table() == before.own_table()
+      and latest.own_table() is some(own) {
+    shared.set_aside = own
+  }
+
+  shared
+}
+
 // Saved text may have been changed by hand, so it's only opened if its clips fit its tables.
 pub fn read_saved(text: Str) -> Project? {
   project = try json.try_decode<Project>(text)

@@ -56,14 +56,14 @@ pub fn settle() {
 }
 
 fn keep() {
-  @settled = @project
   save()
+  @settled = @project
 }
 
 fn save() {
   if @own.found == @project { return }
   @own.set(@project)
-  @latest.set(@project)
+  @latest.set(@project.shared_over(@settled, @latest.value))
 }
 
 pub fn open(other: Project) {
