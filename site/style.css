@@ -34,6 +34,7 @@ html, body { background: light-dark(#f2f3f8, #090b14); }
 
 .masthead { display: flex; flex-wrap: wrap; gap: 8px; align-items: center; justify-content: space-between; }
 .masthead hgroup { flex: 1 1 20rem; min-width: 0; margin: 0; overflow-wrap: anywhere; }
+.masthead .alert { flex-basis: 100%; margin: 0; }
 .masthead .story-item span { flex: 1; max-width: 16rem; white-space: normal; overflow-wrap: anywhere; }
 .masthead button:not(.ghost) { border: 1px solid var(--border); background: var(--card); }
 .masthead p { margin: 0; font-size: 0.78rem; color: var(--muted-foreground); }

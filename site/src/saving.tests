@@ -1,8 +1,8 @@
 // What a person has made is still there after a reload.
 import random
-import test_tabs { BrowserTab, css, open_tab, role }
+import test_tabs { BrowserTab, becomes_true, css, open_tab, role }
 import ./reading { choose_from_examples, counts, final_bars, open_story, open_tea, paste_table }
-import ./stories { pay_story, swap_first_two }
+import ./stories { pay_story, story_file, swap_first_two }
 
 with test_tabs
 
@@ -133,4 +133,29 @@ test "a story that Undo has taken back isn't in a new tab" {
   later = open_tab("/")
   later.click("Examples")
   expect later.texts(role(:menuitem)) == ["Commute survey", "Tea tasting", "Averages of averages"]
+}
+
+test "a story that there's no room to save doesn't stop someone's own work from being saved" {
+  set_time_limit(120s)
+  tab = open_tea()
+
+  // This takes the test to Chromium, whose storage has a real limit.
+  _ = tab.bounding_box(css(".stage"))
+  paste_table(tab, shop)
+
+  // Each of these characters takes six to save.
+  open_story(tab, story_file("a\n{"1\n".repeat(30)}x{"\u{1}".repeat(1_000_000)}x", [], [:keep]))
+  expect becomes_true(10s, () => counts(tab)[3] == 31)
+  warning = "This browser has no room to save the received story, so a reload will lose it."
+  expect tab.is_visible(warning)
+  tab.click("Undo")
+  expect not tab.is_visible(warning)
+  tab.click("Redo")
+
+  choose_from_examples(tab, "Your table")
+  tab.click("Swap Merge duplicates of whole rows with Average sales")
+  mine = work_in(tab)
+  expect work_in(open_tab("/")) == mine
+  tab.reload()
+  expect work_in(tab) == mine and not tab.is_visible(warning)
 }

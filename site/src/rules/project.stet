@@ -119,6 +119,13 @@ pub fn Project.with_story(self, story: KeptStory) -> Project {
   }
 }
 
+pub fn Project.without_story(self) -> Project {
+  claim result.kept_story() is none and result.own_table() == @own_table()
+
+  other = if @source is :received(_) { @own_work() else Project.of(:commutes) } else { self }
+  Project { ..other, story_aside: none }
+}
+
 // Whether a received story's figures may no longer be its sender's. Lengths can't change those.
 pub fn Project.has_changed_since_sent(self) -> Bool {
   @source is :received(parcel) and @timeline.steps() != parcel.timeline.steps()

@@ -30,6 +30,10 @@ pub live received = if @source is :received(parcel) { some(parcel) } else { none
 
 pub live has_changed_since_sent = @project.has_changed_since_sent()
 
+pub live is_story_unsaved = @project.kept_story() is not none
+  and @own.found is some(saved)
+  and saved.kept_story() is none
+
 pub live sheet = @source.sheet(@mark) catch _ { panic("a table is read before it's opened") }
 
 // The story follows the steps alone, so a clip's length can't reach it.
@@ -62,8 +66,13 @@ fn keep() {
 
 fn save() {
   if @own.found == @project { return }
+  shared = @project.shared_over(@settled, @latest.value)
   @own.set(@project)
-  @latest.set(@project.shared_over(@settled, @latest.value))
+  @latest.set(shared)
+
+  // Where there isn't room for both, someone's own table comes before a story.
+  if @own.has_failed and @project.kept_story() is not none { @own.set(@project.without_story()) }
+  if @latest.has_failed and shared.kept_story() is not none { @latest.set(shared.without_story()) }
 }
 
 pub fn open(other: Project) {

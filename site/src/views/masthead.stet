@@ -34,6 +34,11 @@ pub view Masthead() {
         <Icon name={icons.circle_question_mark}/>
       </button>
     </div>
+    if work.is_story_unsaved {
+      <div class="alert warning" role="alert">
+        "This browser has no room to save the received story, so a reload will lose it."
+      </div>
+    }
   </header>
 }
 

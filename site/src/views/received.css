@@ -18,3 +18,4 @@
 /* This keeps one size, or the clips would shift under the pointer as they were swapped. */
 .standing { display: flex; flex: 0 1 22.5rem; gap: 8px; align-items: center; justify-content: space-between; height: 2.2rem; line-height: 1.2; }
 .standing button { flex: none; }
+@media (width >= 780px) { .standing { justify-content: end; gap: 12px; } }
