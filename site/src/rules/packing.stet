@@ -10,10 +10,30 @@ import ./timeline { Timeline }
 pub const usual_title = "Shared story"
 
 // Group sorts words as text, so codes of one length come in the order of their numbers.
-fn code(number: Int, count: Size) -> Text { "#{number.zero_pad("{count}".size)}" }
+fn code(number: Size, count: Size) -> Text {
+  claim number_in(result) == number
+
+  "#{number.zero_pad("{count}".size)}"
+}
+
+spec fn number_in(text: Str) -> Int? { (try text.strip_prefix("#")).to_int() }
+
+// Each blank stays a blank, and each spelling gives way to a # and a number that's its own.
+spec fn are_codes_for(sent: [Text], cells: [Cell]) -> Bool {
+  sent.size == cells.size and every row, cell in cells {
+    match cell {
+      :filled(text, _) => number_in(sent[row]) is not none and every other, namesake in cells {
+        namesake is not :filled(spelling, _) or (sent[other] == sent[row]) == (spelling == text)
+      }
+      else => sent[row] == ""
+    }
+  }
+}
 
 // The order matters, since it decides which of two averages a later merge keeps.
 fn disguised(cells: [Cell]) -> List<Text> {
+  claim are_codes_for(result, cells)
+
   var ranks = Map<Text, (Int, u64, Text)>()
   for cell in cells {
     if cell is :filled(text, _) and not ranks.has(text) { ranks[text] = rank(cell) }
@@ -21,11 +41,48 @@ fn disguised(cells: [Cell]) -> List<Text> {
 
   spellings = ranks.keys().sorted_by(text => ranks[text])
   var codes = Map<Text, Text>()
-  for index, text in spellings { codes[text] = code(index + 1, spellings.size) }
+  for index, text in spellings {
+    invariant every spelling, given in codes {
+      number_in(given) is some(number)
+        and 1 <= number <= index
+        and spellings[number - 1] == spelling
+    }
+
+    codes[text] = code(index + 1, spellings.size)
+  }
+
   cells.map(cell => if cell is :filled(text, _) { codes[text] } else { "" })
 }
 
+spec fn is_sent_as(column: Spelled, sheet: Sheet, position: Size, privacy: Privacy) -> Bool {
+  cells = sheet.rows.map(row => row.get(position) else :blank)
+  sheet.columns.get(position) == column.name and match privacy {
+    :keep => column.has_decimal_commas == sheet.comma_columns.has(column.name)
+      and column.cells.size == cells.size
+      and every row, cell in cells {
+        if cell is :filled(text, _) { column.cells[row] == text } else { column.cells[row] == "" }
+      }
+    :disguise => are_codes_for(column.cells, cells)
+    :leave_out => false
+  }
+}
+
+// The columns that are kept or disguised are all there, as that, and nothing else is.
+spec fn are_sent_as(columns: [Spelled], sheet: Sheet, choices: [Privacy]) -> Bool {
+  columns.size == choices.count(privacy => privacy != :leave_out)
+    and (every column in columns {
+      any position, privacy in choices { is_sent_as(column, sheet, position, privacy) }
+    })
+    and every position, privacy in choices {
+      privacy == :leave_out
+        or any column in columns { is_sent_as(column, sheet, position, privacy) }
+    }
+}
+
 fn sent_column(sheet: Sheet, position: Size, privacy: Privacy) -> Spelled? {
+  claim (result is none) == (privacy == :leave_out)
+  claim if result is some(column) { is_sent_as(column, sheet, position, privacy) }
+
   name = sheet.columns[position]
   cells = sheet.rows.map(row => row[position])
   match privacy {
@@ -42,6 +99,7 @@ fn sent_column(sheet: Sheet, position: Size, privacy: Privacy) -> Spelled? {
 // There's a choice for each of the table's columns.
 pub fn sent_columns(sheet: Sheet, choices: [Privacy]) -> List<Spelled> {
   require choices.size == sheet.columns.size
+  claim are_sent_as(result, sheet, choices)
 
   var columns = List<Spelled>()
   for position, privacy in choices {
@@ -67,6 +125,12 @@ pub fn pack(
   received: Parcel? = none,
 ) -> Parcel {
   require choices.size == sheet.columns.size
+  claim are_sent_as(result.columns, sheet, choices) and result.timeline == timeline
+
+  // No list of names has one that was left out.
+  claim every name in result.disguised + result.columns.map(column => column.name) {
+    any position, privacy in choices { sheet.columns[position] == name and privacy != :leave_out }
+  }
 
   Cover { title, note } = cover.trimmed()
   columns = sent_columns(sheet, choices)

@@ -128,6 +128,11 @@ pub fn Project.without_story(self) -> Project {
 
 // Whether a received story's figures may no longer be its sender's. Lengths can't change those.
 pub fn Project.has_changed_since_sent(self) -> Bool {
+  claim result
+    == (@source is :received(parcel)
+      and (@timeline.clips.size != parcel.timeline.clips.size
+        or any index, clip in @timeline.clips { clip.step != parcel.timeline.clips[index].step }))
+
   @source is :received(parcel) and @timeline.steps() != parcel.timeline.steps()
 }
 

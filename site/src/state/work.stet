@@ -30,9 +30,8 @@ pub live received = if @source is :received(parcel) { some(parcel) } else { none
 
 pub live has_changed_since_sent = @project.has_changed_since_sent()
 
-pub live is_story_unsaved = @project.kept_story() is not none
-  and @own.found is some(saved)
-  and saved.kept_story() is none
+pub live is_story_unsaved =
+  @project.kept_story() is not none and @own.found is some(saved) and saved.kept_story() is none
 
 pub live sheet = @source.sheet(@mark) catch _ { panic("a table is read before it's opened") }
 
