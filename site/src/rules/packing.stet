@@ -126,6 +126,8 @@ pub fn pack(
 ) -> Parcel {
   require choices.size == sheet.columns.size
   claim are_sent_as(result.columns, sheet, choices) and result.timeline == timeline
+  claim result.note == unicode.trim(cover.note)
+  claim result.title == unicode.trim(cover.title) or result.title == "Shared story"
 
   // No list of names has one that was left out.
   claim every name in result.disguised + result.columns.map(column => column.name) {

@@ -117,6 +117,11 @@ pub fn Parcel.file(self) -> Text fails Refusal {
   // The page never writes a file that it would refuse.
   claim if succeeds { Parcel.read(result) returns opened and opened == self }
 
+  // It holds nothing but the parcel.
+  claim if succeeds {
+    result == json.encode(StoryFile { rows_as_moving_dots: self })
+  }
+
   text = json.encode(StoryFile { rows_as_moving_dots: self })
   _ = Parcel.read(text)
   text
