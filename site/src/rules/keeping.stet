@@ -1,0 +1,57 @@
+// Which of a set of copies a merge keeps, when that isn't simply the first.
+import json { Json }
+import ./cell { Cell }
+import ./grouping { rank }
+
+pub table Extreme | label: Str {
+  highest         | "Highest"
+  lowest          | "Lowest"
+}
+
+pub data Keep { extreme: Extreme, column: Text }
+
+pub Extreme is Json
+pub Keep is Json
+
+// What a cell competes with. Each case holds something that sorts from the lowest to the highest.
+pub type Standing = no_value | word((Int, u64, Text)) | number((u64, i128))
+
+pub fn standing_of(cell: Cell) -> Standing {
+  match cell {
+    :filled(text, some(number)) => {
+      // The bits of -0 would put it below 0.
+      value = if number == 0.0 { 0.0 } else { number }
+      :number((value.ordered_bits(), long_digits(text, number)))
+    }
+    :filled(_, none) => :word(rank(cell))
+    :blank | :mixed => :no_value
+  }
+}
+
+// A long id has more digits than a number keeps. These are its first 37, to settle what would be a
+// tie.
+fn long_digits(text: Str, number: F64) -> i128 {
+  if number.abs() < 1e15 { return 0 }
+  var digits = ""
+  for byte in text.lower_ascii().cut('e').0.bytes {
+    if byte is '1'..='9' or (byte == '0' and not digits.is_empty()) { digits.push_char(Char(byte)) }
+  }
+
+  size = i128.parse(digits.first_bytes(37).pad_end(37, fill: '0')) catch _ {
+    panic("37 digits fit")
+  }
+
+  // 99999999999999999 is read as 1e17, though it's a digit shorter.
+  is_shorter = digits.starts_with("9") and number.abs().without_exponent().starts_with("1")
+  scaled = if is_shorter { size } else { size * 10 }
+  if number < 0.0 { -scaled } else { scaled }
+}
+
+pub fn Extreme.prefers(self, one: Standing, other: Standing) -> Bool {
+  match (one, other) {
+    (:number(mine), :number(theirs)) => if self == :highest { mine > theirs } else { mine < theirs }
+    (:word(mine), :word(theirs)) => if self == :highest { mine > theirs } else { mine < theirs }
+    (:number(_), _) | (:word(_), :no_value) => true
+    else => false
+  }
+}

@@ -1,0 +1,62 @@
+import ./cell { read_number }
+import ./grouping { groups_by }
+
+fn cell(text: Str) -> Cell { :filled(text, read_number(text)) }
+
+fn winners(one: Cell, other: Cell) -> List<Extreme> {
+  Extreme.all.filter(it => it.prefers(standing_of(one), standing_of(other)))
+}
+
+fn expect_ascending(texts: [Text]) {
+  for at, high in texts {
+    for low in texts[..at] {
+      expect winners(cell(high), cell(low)) == [:highest]
+      expect winners(cell(low), cell(high)) == [:lowest]
+    }
+  }
+}
+
+test "numbers go by value" {
+  expect_ascending(["-1e20", "-10", "-9", "0", "0.5", "9", "10", "$1,200", "1e20"])
+}
+
+test "one value ties with itself, however it's spelled" {
+  (one, other) = each<(Text, Text)>(
+    ("5", "5.0"),
+    ("007", "7"),
+    ("0", "$-0"),
+    ("1.5E17", "0150000000000000000.0"),
+    ("late", "late"),
+  )
+
+  expect winners(cell(one), cell(other)).is_empty() and winners(cell(other), cell(one)).is_empty()
+}
+
+test "long ids go by their last digit too" {
+  expect_ascending([
+    "-100000000000000000", "-99999999999999999", "-9007199254740993", "-9007199254740992",
+    "9007199254740992", "9007199254740993", "99999999999999999", "1e17", "100000000000000001",
+    "199999999999999999", "200000000000000000", "{"9".repeat(36)}8", "9".repeat(37), "1e100",
+  ])
+}
+
+test "any two whole numbers compete by value" (one: Int, step: u8) {
+  expect_ascending(["{one}", "{i128(one) + 1 + i128(step)}"])
+}
+
+test "words go in Group's order, which finds the latest of dates that start with the year" {
+  words: List<Text> = ["(mixed)", "2025-12-31", "2026-03-09", "2026-11-20", "a", "B", "b", "C"]
+  rows = words.reversed().map(word => [cell(word)].list())
+  groups = groups_by(["w"], [0, 1, 2, 3, 4, 5, 6, 7], rows, rows)
+  expect groups.map(group => group.label) == words.map(word => cell(word).label())
+  expect_ascending(words)
+}
+
+test "at either extreme, a number beats a word, and both beat a cell that has no value" {
+  nothing = each(Cell.blank, Cell.mixed)
+  for (winner, loser) in [(cell("9"), cell("oops")), (cell("-9"), nothing), (cell("a"), nothing)] {
+    expect winners(winner, loser) == [:highest, :lowest] and winners(loser, winner).is_empty()
+  }
+
+  expect winners(nothing, :blank).is_empty() and winners(nothing, :mixed).is_empty()
+}
