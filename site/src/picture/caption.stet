@@ -39,10 +39,12 @@ fn sentence(counts: Counts) -> Text {
     :opening(rows) => "{counted(rows, "row")}, with a dot for each."
     :removing(exits, left) if exits.dots.total == 0 => "There's nothing to remove, {leaving(left)}"
     :removing(exits, left) => "{about_exits(exits)}, {leaving(left)}"
-    :merging(duplicates, left) if duplicates.total == 0 =>
+    :merging(duplicates, left, _) if duplicates.total == 0 =>
       "There are no duplicates, {leaving(left)}"
-    :merging(duplicates, left) =>
-      "{out_of(duplicates, "duplicate")} merged into a first copy, {leaving(left)}"
+    :merging(duplicates, left, keeps_first) => {
+      which = if keeps_first { "first" } else { "kept" }
+      "{out_of(duplicates, "duplicate")} merged into a {which} copy, {leaving(left)}"
+    }
     :grouping(arrivals, groups) =>
       "{out_of(arrivals, "dot")} sorted into {counted(groups, "group")}."
     :averaging(exits, values, averages, _) if exits.dots.total == 0 =>

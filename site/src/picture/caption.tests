@@ -1,3 +1,4 @@
+import ../rules/keeping { Keep }
 import ../rules/sheet { Sheet }
 import ../rules/step { Step }
 import ../rules/tasting { above_six, average, blanks, by_tea, duplicates, tell }
@@ -18,6 +19,12 @@ test "each step says what it has done" {
   expect last_caption([blanks, by_tea], percent: 55) == "2 of 6 dots sorted into 2 groups."
   expect last_caption([by_tea, average])
     == "1 of 1 row removed, for having no number in score. 6 of 6 values merged into 2 averages."
+}
+
+test "a merge that goes by a column speaks of a kept copy" {
+  step = Step.merge_keeping(["name"], Keep { extreme: :lowest, column: "score" })
+  expect last_caption([step], percent: 60)
+    == "1 of 2 duplicates merged into a kept copy, which leaves 6 dots."
 }
 
 test "a dot that holds several rows is counted both ways" {
@@ -43,7 +50,7 @@ test "each count has its own place in the sentence" {
   expect sentence(:removing(exits, 8))
     == "2 of 3 dots removed, holding 4 rows, which leaves 8 dots."
   expect sentence(:removing(one_each, 8)) == "2 of 3 rows removed, which leaves 8 dots."
-  expect sentence(:merging(share, 8))
+  expect sentence(:merging(share, 8, true))
     == "1,006 of 1,007 duplicates merged into a first copy, which leaves 8 dots."
   expect sentence(:grouping(share, 8)) == "1,006 of 1,007 dots sorted into 8 groups."
   expect sentence(:averaging(exits, share, 8, "v"))
@@ -52,7 +59,7 @@ test "each count has its own place in the sentence" {
 
 test "a step that has yet to move anything doesn't say that it has nothing to do" {
   waiting = Share { done: 0, total: 2 }
-  expect sentence(:merging(waiting, 8))
+  expect sentence(:merging(waiting, 8, true))
     == "0 of 2 duplicates merged into a first copy, which leaves 8 dots."
   expect sentence(:averaging(Exits { dots: waiting, rows: waiting }, waiting, 1, "v"))
     == "0 of 2 rows removed, for having no number in v. 0 of 2 values merged into 1 average."

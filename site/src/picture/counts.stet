@@ -13,7 +13,7 @@ pub data Exits { dots: Share, rows: Share }
 pub type Counts =
   | opening(rows: Int)
   | removing(exits: Exits, left: Int)
-  | merging(duplicates: Share, left: Int)
+  | merging(duplicates: Share, left: Int, keeps_first: Bool)
   | grouping(arrivals: Share, groups: Int)
   | averaging(exits: Exits, values: Share, averages: Int, column: Text)
 
@@ -27,7 +27,11 @@ pub fn counts_of(film: Film, frame: Frame, playhead: Playhead) -> Counts {
   match film.story.steps[clip] {
     :remove_blanks(_) | :remove_matching(_) =>
       :removing(exits_of(film, frame, clip), frame.dots.size)
-    :merge_duplicates(_) => :merging(share_that(moves, frame, is_joining), frame.dots.size)
+    :merge_duplicates(_) | :merge_keeping(_, _) => :merging(
+      share_that(moves, frame, is_joining),
+      frame.dots.size,
+      film.story.steps[clip] is :merge_duplicates(_),
+    )
     :group(_) => {
       landed = frame.dots.count(dot => film.has_landed(dot, playhead))
       :grouping(
@@ -97,8 +101,9 @@ pub spec fn Counts.are_true_of(self, film: Film, frame: Frame, playhead: Playhea
   match (story.steps[clip], self) {
     (:remove_blanks(_) | :remove_matching(_), :removing(exits, left)) =>
       exits.are_true_of(film, frame, clip) and left == frame.dots.size
-    (:merge_duplicates(_), :merging(duplicates, left)) =>
-      duplicates.is_of(moves, frame, move => move is :join(_)) and left == frame.dots.size
+    (:merge_duplicates(_), :merging(duplicates, left, true))
+      | (:merge_keeping(_, _), :merging(duplicates, left, false)) =>
+        duplicates.is_of(moves, frame, move => move is :join(_)) and left == frame.dots.size
     (:group(_), :grouping(arrivals, groups)) => arrivals.total == frame.dots.size
       and arrivals.done == frame.dots.count(
         dot => dot < moves.size and film.scenes[clip].routes[dot].flight.end <= playhead.progress
@@ -141,7 +146,7 @@ pub proof fn counts_add_up(counts: Counts, film: Film, frame: Frame, playhead: P
   claim match counts {
     :opening(rows) => rows == film.story.row_count
     :removing(exits, left) => exits.dots.done + left == at_first
-    :merging(duplicates, left) => duplicates.done + left == at_first
+    :merging(duplicates, left, _) => duplicates.done + left == at_first
     :grouping(arrivals, _) => arrivals.total == at_first
     :averaging(exits, values, _, _) => exits.dots.total + values.total == at_first
   }
@@ -155,7 +160,7 @@ pub proof fn counts_add_up(counts: Counts, film: Film, frame: Frame, playhead: P
         prove every dot, move in change.moves { (move != :stay) == stage.ledger.shows(dot) }
         all_dots_move(stage.ledger.fates, change.moves, change.moves.size)
       }
-      :merge_duplicates(_) => {
+      :merge_duplicates(_) | :merge_keeping(_, _) => {
         prove change.moves.size == size and every move in change.moves { move != :leave }
         dots_stay_or_go(stage.ledger.fates, change.moves, frame, move => move is :join(_), size)
       }

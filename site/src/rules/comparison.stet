@@ -230,7 +230,7 @@ pub fn Difference.between(before: Story, after: Story) -> Difference {
 }
 
 // In both stories the row is on show in the same group, is removed by the same step, or is inside
-// the same dot by way of the same first copy. No name comes into it.
+// the same dot by way of the same kept copy. No name comes into it.
 spec fn ends_alike(before: Story, after: Story, row: Size) -> Bool {
   require row < before.row_count and row < after.row_count
 

@@ -2,13 +2,14 @@
 import ./cell { Cell, are_keys_of, keys_of }
 import ./dot { Dot, average_of }
 import ./grouping { Group, are_apart, groups_by, one_group }
+import ./keeping { Keep, standing_of }
 import ./ledger { Change, Move, are_sound }
 import ./meaning {
   are_duplicates, are_spelled_alike, can_match, cell_under, cells_under, is_carried_out,
   merges_just, is_grouped_by, has_true_keys, are_together, is_averaged, number_under, is_pool_of,
   are_told_apart,
 }
-import ./moves { mergers, poolings, removals }
+import ./moves { mergers, poolings, removals, rerouted }
 import ./names { are_distinct, distinct_names }
 import ./sheet { position_among }
 import ./stage { Stage }
@@ -52,6 +53,7 @@ pub fn effect_of(
       moving(stage, removals(stage.ledger, is_met))
     }
     :merge_duplicates(names) => moving(stage, merge_moves(names, columns, dots, stage))
+    :merge_keeping(names, keep) => moving(stage, keeping_moves(names, keep, columns, dots, stage))
     :group(names) => grouping(names, columns, dots, stage)
     :average(column) => averaging(column, columns, dots, stage)
   }
@@ -96,6 +98,20 @@ fn merge_moves(names: [Text], columns: [Text], dots: [Dot], stage: Stage) -> Lis
   }
 
   mergers(stage.ledger, keys)
+}
+
+fn keeping_moves(
+  names: [Text],
+  keep: Keep,
+  columns: [Text],
+  dots: [Dot],
+  stage: Stage,
+) -> List<Move> {
+  proved require dots.size == stage.ledger.fates.size
+
+  position = position_among(columns, keep.column)
+  standings = dots.map(dot => standing_of(dot.cells[position]))
+  rerouted(merge_moves(names, columns, dots, stage), standings, keep.extreme)
 }
 
 // Duplicates are only looked for within a group. Two rows aren't the same person just because

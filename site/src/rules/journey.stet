@@ -116,7 +116,7 @@ pub fn original_of(story: Story, row: Size) -> Size? {
   }
 
   for step, change in story.changes {
-    if story.steps[step] is :merge_duplicates(_)
+    if story.steps[step].kind() == :duplicates
         and change.before.host_of(row) is some(carrier)
         and change.moves[carrier] is :join(original) {
       return original
@@ -130,7 +130,7 @@ spec fn merged_into(story: Story, step: Int, row: Size) -> Size? {
   require 0 <= step < story.steps.size and row < story.row_count
 
   change = story.changes[step]
-  if story.steps[step] is :merge_duplicates(_)
+  if story.steps[step] is :merge_duplicates(_) | :merge_keeping(_, _)
       and change.moves[change.before.carrier_of(row)] is :join(original) {
     original
   } else {

@@ -2,6 +2,7 @@
 import ./cell { Cell, are_keys_of }
 import ./dot { Dot, mean }
 import ./grouping { Group }
+import ./keeping { Keep, standing_of }
 import ./ledger { Move }
 import ./stage { Stage }
 import ./step { Step }
@@ -42,6 +43,13 @@ pub spec fn is_carried_out(
       and merges_just(
         moves,
         (one, other) => are_duplicates(names, columns, dots, before, one, other),
+      )
+    :merge_keeping(names, keep) => made.is_empty()
+      and after.keeps(before.groups)
+      and merges_into_best(
+        moves,
+        (one, other) => are_duplicates(names, columns, dots, before, one, other),
+        (one, other) => beats(keep, columns, dots, one, other),
       )
     :group(names) => made.is_empty()
       and moves.all(move => move == :stay)
@@ -91,6 +99,37 @@ pub spec fn merges_just(moves: [Move], are_same: fn(Size, Size) -> Bool) -> Bool
       :join(first) => first < dot and are_same(first, dot)
     }
   }
+}
+
+// Nothing is thrown away, only duplicates are merged, and none is left. No copy is better than the
+// one that's kept, and none before it is as good.
+pub spec fn merges_into_best(
+  moves: [Move],
+  are_same: fn(Size, Size) -> Bool,
+  is_better: fn(Size, Size) -> Bool,
+) -> Bool {
+  every dot, move in moves {
+    match move {
+      :stay => every other in 0..moves.size {
+        if other != dot and are_same(other, dot) {
+          moves[other] == :join(dot)
+            and not is_better(other, dot)
+            and (other > dot or is_better(dot, other))
+        }
+      }
+      :leave => false
+      :join(kept) => kept < moves.size and moves[kept] == :stay and are_same(dot, kept)
+    }
+  }
+}
+
+pub spec fn beats(keep: Keep, columns: [Text], dots: [Dot], one: Size, other: Size) -> Bool {
+  one < dots.size
+    and other < dots.size
+    and keep.extreme.prefers(
+      standing_of(cell_under(keep.column, columns, dots[one])),
+      standing_of(cell_under(keep.column, columns, dots[other])),
+    )
 }
 
 pub spec fn are_duplicates(

@@ -1,4 +1,5 @@
 // Compares stories with a slow, plain model, which has no ledger and just carries lists of rows.
+import ./keeping { Extreme, Keep }
 import ./sheet { Sheet }
 import ./step { Condition, Step }
 import ./story { Story }
@@ -12,6 +13,7 @@ pub type Choice =
   | blanks(Column)
   | above(Column, Value)
   | duplicates(Column)
+  | keeping(Column, Extreme, Column)
   | group(Column)
   | ungroup
   | average
@@ -22,6 +24,8 @@ fn Choice.step(self) -> Step {
     :above(column, limit) =>
       :remove_matching(Condition { column: column.name, comparison: :above, value: "{limit}" })
     :duplicates(column) => :merge_duplicates([column.name])
+    :keeping(column, extreme, by) =>
+      :merge_keeping([column.name], Keep { extreme, column: by.name })
     :group(column) => :group([column.name])
     :ungroup => :group([])
     :average => :average("score")
@@ -48,6 +52,26 @@ fn Model.merge(edit self, at: Int) {
       kept[index].rows.extend(item.rows)
     } else {
       kept.push(item)
+    }
+  }
+
+  @items = kept
+}
+
+fn Model.merge_keeping(edit self, at: Int, extreme: Extreme, by: Int) {
+  var kept = List<Item>()
+  for item in @items {
+    copies = @items.filter(
+      other => other.rows == item.rows
+        or (other.group == item.group
+          and other.cells[at] == item.cells[at]
+          and item.cells[at] > 0.0)
+    )
+    values = copies.map(it => it.cells[by]).filter(value => value > 0.0)
+    wanted = if extreme == :highest { values.max() } else { values.min() }
+    winner = copies.first_where(it => it.cells[by] == wanted) else copies[0]
+    if winner.rows == item.rows {
+      kept.push(Item { ..item, rows: copies.flat_map(it => it.rows) })
     }
   }
 
@@ -91,6 +115,7 @@ fn run_model(records: [Record], choices: [Choice]) -> Model {
       :blanks(column) => model.drop(step, item => item.cells[Int(column)] == 0.0)
       :above(column, limit) => model.drop(step, item => item.cells[Int(column)] > F64(limit))
       :duplicates(column) => model.merge(Int(column))
+      :keeping(column, extreme, by) => model.merge_keeping(Int(column), extreme, Int(by))
       :group(column) => for edit item in model.items { item.group = item.cells[Int(column)] }
       :ungroup => for edit item in model.items { item.group = 0.0 }
       :average => {
@@ -129,4 +154,20 @@ test "every row ends where the model puts it" (
     expect item.rows.all(row => ledger.host_of(row) == dots[index])
     expect (story.dots[dots[index]].cells[2].number() else 0.0).is_near(item.cells[2], 1e-9)
   }
+}
+
+test "the copy to keep never changes how many dots a merge leaves" (
+  first: Record,
+  rest: List<Record>,
+  earlier: List<Choice>,
+  setting: (Column, Extreme, Column),
+) {
+  (column, extreme, by) = setting
+  left = [Choice.duplicates(column), Choice.keeping(column, extreme, by)].map(last => {
+    story_of([first] + rest, earlier.first_items(3) + [last])
+      .ending().groups
+      .map(it => it.dots.size)
+  })
+
+  expect left[0] == left[1]
 }

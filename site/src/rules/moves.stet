@@ -1,4 +1,5 @@
 // Decides each dot's move, from plain facts about the dots. Each list has one entry for each dot.
+import ./keeping { Extreme, Standing }
 import ./ledger { Fate, Ledger, Move, are_sound }
 
 pub fn removals(ledger: Ledger, is_unwanted: [Bool]) -> List<Move> {
@@ -68,6 +69,26 @@ pub fn mergers<K: Key + Copy + Owned>(ledger: Ledger, keys: [K?]) -> List<Move> 
   }
 
   moves
+}
+
+// Takes moves in which each copy joins the first of its set, and sends them to the best instead.
+pub fn rerouted(firsts: [Move], standings: [Standing], extreme: Extreme) -> List<Move> {
+  // The best so far of each set is noted under its first copy.
+  var best = List.filled_by(firsts.size, dot => dot)
+  for dot, move in firsts {
+    if move is :join(first) and extreme.prefers(standings[dot], standings[best[first]]) {
+      best[first] = dot
+    }
+  }
+
+  List.filled_by(firsts.size, dot => {
+    kept = best[first_copy(firsts, dot)]
+    if kept == dot { Move.stay } else { Move.join(kept) }
+  })
+}
+
+fn first_copy(firsts: [Move], dot: Size) -> Size {
+  if firsts[dot] is :join(first) { first } else { dot }
 }
 
 // Makes `count` new dots. Each dot on show joins the one that it's assigned, or leaves if it has

@@ -12,6 +12,13 @@ test "a duplicate joins the first copy that's still on show" {
   expect mergers(without_first_row(), keys) == [:stay, :stay, :stay, :join(1)]
 }
 
+test "copies go to the first of the best, which may come after them" {
+  firsts: List<Move> = [:stay, :stay, :join(0), :join(0), :join(0)]
+  standings = [2, 9, 3, 3, 1].map(it => Standing.number((u64(it), 0)))
+  expect rerouted(firsts, standings, :highest) == [:join(2), :stay, :stay, :join(2), :join(2)]
+  expect rerouted(firsts, standings, :lowest) == [:join(4), :stay, :join(4), :join(4), :stay]
+}
+
 test "a dot that isn't pooled leaves" {
   moves = poolings(without_first_row(), [none, 1, none, 0], 2)
   expect moves == [:stay, :join(5), :leave, :join(4), :stay, :stay]

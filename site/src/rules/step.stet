@@ -2,6 +2,7 @@
 import json { Json }
 import unicode
 import ./cell { Cell, Notation, read_number }
+import ./keeping { Keep }
 
 pub table Comparison | words: Str {
   above              | "is above"
@@ -13,11 +14,13 @@ pub table Comparison | words: Str {
 pub data Condition { column: Text, comparison: Comparison, value: Text }
 
 // An empty list of columns means any column for blanks, the whole row for duplicates, and one group
-// of everything for a grouping.
+// of everything for a grouping. A merge that keeps the first copy has a case of its own, which is
+// how it has always been saved and sent.
 pub type Step =
   | remove_blanks(columns: List<Text>)
   | remove_matching(condition: Condition)
   | merge_duplicates(columns: List<Text>)
+  | merge_keeping(columns: List<Text>, keep: Keep)
   | group(columns: List<Text>)
   | average(column: Text)
 
@@ -28,7 +31,7 @@ pub Step is Json
 pub table Kind | verb: Str          | summary: Str {
   blanks       | "Remove blanks"    | "Drops rows that lack a value"
   matching     | "Remove rows"      | "Drops outliers, or one kind of row"
-  duplicates   | "Merge duplicates" | "Folds repeats into the first"
+  duplicates   | "Merge duplicates" | "Folds repeats into one copy"
   group        | "Group"            | "Sorts the dots into heaps"
   average      | "Average"          | "Turns each heap into a bar"
 }
@@ -37,7 +40,7 @@ pub fn Step.kind(self) -> Kind {
   match self {
     :remove_blanks(_) => :blanks
     :remove_matching(_) => :matching
-    :merge_duplicates(_) => :duplicates
+    :merge_duplicates(_) | :merge_keeping(_, _) => :duplicates
     :group(_) => :group
     :average(_) => :average
   }
@@ -46,6 +49,11 @@ pub fn Step.kind(self) -> Kind {
 pub fn Step.columns(self) -> List<Text> {
   match self {
     :remove_blanks(columns) | :merge_duplicates(columns) | :group(columns) => columns
+    :merge_keeping(columns, keep) => if columns.has(keep.column) {
+      columns
+    } else {
+      columns + [keep.column]
+    }
     :remove_matching(condition) => [condition.column]
     :average(column) => [column]
   }
@@ -57,11 +65,17 @@ pub fn Step.detail(self) -> Text {
     :remove_blanks([]) => "in any column"
     :remove_blanks(columns) => "in {columns.join(" or ")}"
     :remove_matching(condition) => "where {condition.words()}"
-    :merge_duplicates([]) => "of whole rows"
+    :merge_duplicates(columns) => matching_words(columns)
+    :merge_keeping(columns, keep) =>
+      "{matching_words(columns)}, keeping the {keep.extreme.name} {keep.column}"
     :group([]) => "all together"
-    :merge_duplicates(columns) | :group(columns) => "by {columns.join(" and ")}"
+    :group(columns) => "by {columns.join(" and ")}"
     :average(column) => column
   }
+}
+
+fn matching_words(columns: [Text]) -> Text {
+  if columns.is_empty() { "of whole rows" } else { "by {columns.join(" and ")}" }
 }
 
 pub fn Step.title(self) -> Text { "{@kind().verb} {@detail()}" }

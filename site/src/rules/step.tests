@@ -38,3 +38,14 @@ test "a word has to match in case, and spaces around the value don't count" {
   expect not condition.matches(:filled("Many", none), :point)
     and matching(:equal, "Many").is_empty()
 }
+
+test "a merge's title says which copy it keeps, and it uses that column once" {
+  by_id = Step.merge_keeping(["id"], Keep { extreme: :highest, column: "updated" })
+  expect by_id.title() == "Merge duplicates by id, keeping the highest updated"
+  expect by_id.columns() == ["id", "updated"]
+
+  lowest = Keep { extreme: :lowest, column: "id" }
+  expect Step.merge_keeping([], lowest).title()
+    == "Merge duplicates of whole rows, keeping the lowest id"
+  expect Step.merge_keeping(["id"], lowest).columns() == ["id"]
+}

@@ -80,6 +80,11 @@ view StepFields(id: Int, step: Step) {
       if_none="With none chosen, whole rows have to match."
       on.choose={editing.set_step(id, :merge_duplicates(value))}
     />
+    :merge_keeping(columns, keep) => <Columns
+      chosen={columns}
+      if_none="With none chosen, whole rows have to match."
+      on.choose={editing.set_step(id, :merge_keeping(value, keep))}
+    />
     :group(columns) => <Columns
       chosen={columns}
       if_none="With none chosen, all the dots are one group."
