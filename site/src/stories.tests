@@ -32,6 +32,18 @@ pub const rates_table = """
   d,"5,5",
   """
 
+// A's record was corrected twice, and its latest copy is in the middle.
+pub const corrected_table = """
+  id,updated,dept,pay
+  A,2026-01-05,Sales,50
+  B,2026-02-01,Sales,70
+  A,2026-11-20,Legal,90
+  A,2026-03-09,Sales,60
+  C,2026-04-01,Legal,40
+  """
+
+pub const corrected_steps: List<Step> = [:merge_duplicates(["id"]), :group(["dept"]), :average("pay")]
+
 pub fn story_file(table: Str, steps: [Step], choices: [Privacy], cover: Cover = Cover {}) -> Text {
   pack(Sheet.read(table), Timeline(steps), choices, cover).file()
 }

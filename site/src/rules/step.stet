@@ -46,6 +46,15 @@ pub fn Step.kind(self) -> Kind {
   }
 }
 
+// With no `keep`, the first copy is kept.
+pub fn Step.merging(columns: [Text], keep: Keep?) -> Step {
+  if keep is some(chosen) { :merge_keeping(columns, chosen) } else { :merge_duplicates(columns) }
+}
+
+pub fn Step.keep(self) -> Keep? {
+  if self is :merge_keeping(_, keep) { keep } else { none }
+}
+
 pub fn Step.columns(self) -> List<Text> {
   match self {
     :remove_blanks(columns) | :merge_duplicates(columns) | :group(columns) => columns

@@ -23,6 +23,11 @@ pub fn opening_steps(sheet: Sheet) -> List<Step> {
   kinds.map(kind => suggested_step(sheet, kind))
 }
 
+// Copies are alike in the columns that they match in, so those can't tell them apart.
+pub fn suggested_decider(sheet: Sheet, matched: [Text]) -> Text {
+  sheet.columns.first_where(name => not matched.has(name)) else sheet.columns[0]
+}
+
 // Ids and years tend to come first, so this is the last column of numbers.
 fn measure_of(sheet: Sheet) -> Text? {
   for position, name in reverse sheet.columns {

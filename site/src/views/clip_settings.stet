@@ -2,7 +2,9 @@
 import icons { Icon }
 import text_search
 import widgets/combobox { MultiSelect, Option }
+import ../rules/keeping { Extreme, Keep }
 import ../rules/step { Comparison, Condition, Kind, Step }
+import ../rules/suggestions { suggested_decider }
 import ../rules/timeline { Clip, length_near, longest, shortest }
 import ../state/editing
 import ../state/player
@@ -14,7 +16,7 @@ import ./transport { seconds }
 table explanation(kind: Kind) -> Str {
   :blanks     => "Removes each dot that has a blank in one of these columns, with any rows that were merged into it."
   :matching   => "Removes each dot that meets this condition. A blank never does. After an average, it's the bars that are tested."
-  :duplicates => "Merges dots that match in these columns into the first of them, which keeps its own values. It only looks within a group."
+  :duplicates => "Merges dots that match in these columns into one of them, which keeps its own values. It only looks within a group."
   :group      => "Sorts the dots into a group for each value, in place of any earlier grouping."
   :average    => "Merges each group into one dot at its mean. A dot that has no number in this column is removed."
 }
@@ -75,15 +77,11 @@ view StepFields(id: Int, step: Step) {
       if_none="With none chosen, a blank in any column counts."
       on.choose={editing.set_step(id, :remove_blanks(value))}
     />
-    :merge_duplicates(columns) => <Columns
-      chosen={columns}
-      if_none="With none chosen, whole rows have to match."
-      on.choose={editing.set_step(id, :merge_duplicates(value))}
-    />
-    :merge_keeping(columns, keep) => <Columns
-      chosen={columns}
-      if_none="With none chosen, whole rows have to match."
-      on.choose={editing.set_step(id, :merge_keeping(value, keep))}
+    // These share an arm, so that a field keeps the focus when one becomes the other.
+    :merge_duplicates(columns) | :merge_keeping(columns, _) => <MergeFields
+      id={id}
+      columns={columns}
+      keep={step.keep()}
     />
     :group(columns) => <Columns
       chosen={columns}
@@ -122,6 +120,40 @@ view Column(chosen: Text, on.choose: Text) {
       for name in work.sheet.columns { <option value={name}>{name}</option> }
     </select>
   </label>
+}
+
+view MergeFields(id: Int, columns: [Text], keep: Keep?) {
+  fn choose_copy(name: Str) {
+    column = keep?.column else suggested_decider(work.sheet, columns)
+    chosen = Extreme.from_name(name).map(extreme => Keep { extreme, column })
+    editing.set_step(id, Step.merging(columns, chosen))
+  }
+
+  <Columns
+    chosen={columns}
+    if_none="With none chosen, whole rows have to match."
+    on.choose={editing.set_step(id, Step.merging(value, keep))}
+  />
+  <div class="pair">
+    <label>
+      "Copy to keep"
+      <select value={keep?.extreme.name else "first"} on.change={choose_copy(value)}>
+        <option value="first">"First"</option>
+        for extreme in Extreme.all { <option value={extreme.name}>{extreme.label}</option> }
+      </select>
+    </label>
+    if keep is some(chosen) {
+      <Column
+        chosen={chosen.column}
+        on.choose={editing.set_step(id, :merge_keeping(columns, Keep { ..chosen, column: value }))}
+      />
+    }
+  </div>
+  if keep is not none {
+    <small class="muted">
+      "Numbers go by value, and beat words. Dates must be written like 2026-03-09 for Highest to find the latest."
+    </small>
+  }
 }
 
 view ConditionFields(id: Int, condition: Condition) {

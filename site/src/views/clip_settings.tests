@@ -1,6 +1,10 @@
-import test_tabs { css, open_tab, role, wait }
-import ../reading { bars, caption, clips, counts, figures, lengths, open_tea, paste_table }
+import test_tabs { BrowserTab, css, open_tab, role, wait }
+import ../reading {
+  are_apart, bars, caption, clips, counts, figures, final_bars, lengths, open_saved, open_table,
+  open_tea, paste_table,
+}
 import ../rules/samples { Sample }
+import ../stories { corrected_steps, corrected_table }
 
 with test_tabs
 
@@ -104,4 +108,152 @@ test "every bar that a clip leaves on the stage has its figure listed, with a bu
     expect tab.texts(css(".figures tbody tr > :nth-child(3)")) == bars(tab)
     expect tab.count(css(".figures tbody button")) == tab.count(css(".bar"))
   }
+}
+
+fn open_merge(tab: BrowserTab) { tab.press_in(css(".kind-duplicates .face"), "enter") }
+
+fn keep_highest(tab: BrowserTab, column: Str) {
+  open_merge(tab)
+  tab.type("Copy to keep", "Highest")
+  tab.type("Column", column)
+}
+
+// Opens a table whose merge has been set to keep the highest in a column.
+fn keeping_highest(table: Str, steps: [Step], column: Str) -> BrowserTab {
+  tab = open_table(table, steps)
+  keep_highest(tab, column)
+  tab
+}
+
+fn ends(tab: BrowserTab) -> List<Text> { tab.texts(css(".rows tbody tr > :last-child")) }
+
+fn listed_rows(tab: BrowserTab) -> List<Text> { tab.texts(css(".rows tbody tr > :first-child")) }
+
+test "a merge can keep the latest copy, also after a reload" {
+  tab = open_table(corrected_table, corrected_steps)
+  expect figures(tab) == ["Legal", "1", "40", "Sales", "2", "60"]
+  keep_highest(tab, "updated")
+  for _ in 0..2 {
+    open_merge(tab)
+    expect tab.value("Copy to keep") == "highest" and tab.value("Column") == "updated"
+    expect tab.has_text(css(".settings"), "Dates must be written like 2026-03-09")
+    expect counts(tab) == [3, 2, 0, 5]
+    expect caption(tab)
+      == "Merge duplicates by id, keeping the highest updated: 2 of 2 duplicates merged into a kept copy, which leaves 3 dots."
+
+    (legal, sales) = ("Average pay for Legal", "Average pay for Sales")
+    merged = "Merged into Row 3, in {legal}"
+    expect ends(tab)
+      == [merged, "Counted in {sales}", "Counted in {legal}", merged, "Counted in {legal}"]
+    expect final_bars(tab) == ["65", "70"]
+    tab.reload()
+  }
+}
+
+test "after grouping, the latest copy in each group is kept" {
+  tab = keeping_highest(corrected_table, corrected_steps, "updated")
+  tab.click("Swap Merge duplicates by id, keeping the highest updated with Group by dept")
+  expect figures(tab) == ["Legal", "65", "65", "same", "Sales", "70", "65", "−5"]
+  expect listed_rows(tab) == ["1", "4"]
+  expect tab.texts(css(".rows tbody tr > :nth-last-child(2)"))[0]
+    == "Merged into Row 4, in Average pay for Sales"
+}
+
+test "a number beats a word or a blank, and each change of the copy to keep is one step of Undo" {
+  steps: List<Step> = [:merge_duplicates(["id"]), :average("score")]
+  tab = keeping_highest("id,score\na,oops\na,10\na,\na,9", steps, "score")
+  counted = "Counted in Average score for all rows"
+  expect ends(tab).find(counted) == 1 and final_bars(tab) == ["10"]
+  open_merge(tab)
+  tab.type("Copy to keep", "Lowest")
+  expect ends(tab).find(counted) == 3 and final_bars(tab) == ["9"]
+  tab.click("Undo")
+  expect final_bars(tab) == ["10"]
+
+  if each(false, true) {
+    tab.click("Undo")
+    expect tab.is_disabled("Undo")
+  } else {
+    open_merge(tab)
+    tab.type("Copy to keep", "First")
+    expect tab.is_visible("Merge duplicates by id") and tab.count(css(".settings select")) == 1
+  }
+
+  expect ends(tab) == List.filled(4, "Removed by “Average score”")
+}
+
+test "the first of a tie is kept, as is the first if none has a value, and blank ids don't match" {
+  table = "id,rank,v\na,1,10\na,5,20\na,5.0,30\nb,,40\nb,,50\n,7,60\n,8,70"
+  tab = keeping_highest(table, [:merge_duplicates(["id"]), :average("v")], "rank")
+  expect ends(tab).map(end => end.replace(" in Average v for all rows", "")) == [
+    "Merged into Row 2,", "Counted", "Merged into Row 2,", "Counted", "Merged into Row 4,",
+    "Counted", "Counted",
+  ]
+  expect final_bars(tab) == ["47.5"]
+}
+
+test "a kept copy that's removed takes the earlier ones with it" {
+  table = "id,updated,pay\nA,2026-01-05,50\nA,2026-06-01,\nB,2026-02-01,70"
+  steps: List<Step> = [:remove_blanks(["pay"]), :merge_duplicates(["id"]), :average("pay")]
+  tab = keeping_highest(table, steps, "updated")
+  expect final_bars(tab) == ["60"]
+  tab.click("Swap Remove blanks in pay with Merge duplicates by id, keeping the highest updated")
+  expect final_bars(tab) == ["70"] and listed_rows(tab) == ["1"]
+  tab.click("Stop comparing")
+  expect ends(tab)[..2] == List.filled(2, "Removed by “Remove blanks in pay”")
+}
+
+test "averages compete as rows do" {
+  tab = open_table("p,team,v\na,T,10\na,T,20\nz,T,40", [
+    :group(["p"]),
+    :average("v"),
+    :group(["team"]),
+    :merge_duplicates(["team"]),
+  ])
+  expect figures(tab) == ["a", "2", "15"]
+  keep_highest(tab, "v")
+  expect figures(tab) == ["z", "1", "40"]
+}
+
+test "copies compete by their column's decimal mark, and the settings fit the window" {
+  set_time_limit(120s)
+  name = each("v", "Date on which the record was last corrected by the payroll office")
+  steps: List<Step> = [:merge_duplicates(["id"]), :average(name)]
+  tab = keeping_highest("id;{name}\na;9,5\na;10,25", steps, name)
+  expect ends(tab)[0].starts_with("Merged into Row 2") and final_bars(tab) == ["10.25"]
+  open_merge(tab)
+  for width in [1440, 390] {
+    tab.resize(width, 900)
+    for part in ["html", ".side-panel [role=tabpanel]", ".settings", ".pair", ".caption"] {
+      expect not tab.overflows_horizontally(css(part))
+    }
+
+    expect are_apart(tab.bounding_boxes(css(".settings > *")))
+    expect are_apart(tab.bounding_boxes(css(".settings :is(select, input, small), .caption > *")))
+  }
+}
+
+test "the copy to keep, its column and the columns that match are changed one at a time" {
+  tab = open_table(corrected_table, corrected_steps)
+  open_merge(tab)
+  tab.focus("Copy to keep")
+  tab.type("Copy to keep", "Lowest")
+  expect tab.is_focused("Copy to keep") and tab.value("Column") == "updated"
+  tab.type("Column", "pay")
+  tab.type("Copy to keep", "Highest")
+  tab.type("Columns to use", "dept")
+  tab.click(css("[role=option]", text: "dept"))
+  expect tab.texts(css(".clip span"))[0] == "by id and dept, keeping the highest pay"
+}
+
+test "a merge that was saved before there was a choice is at First, and so is a new one" {
+  tab = open_saved(
+    `{"source":{"pasted":"id,v\na,1\na,2"},"timeline":{"clips":[{"id":0,"step":{"merge_duplicates":["id"]},"length":5000}]}}`
+  )
+  open_merge(tab)
+  expect tab.value("Copy to keep") == "first" and ends(tab)[1] == "Merged into Row 1"
+  keep_highest(tab, "v")
+  tab.click("Add a clip")
+  tab.click(role(:menuitem, "Merge duplicates"))
+  expect tab.value("Copy to keep") == "first"
 }
