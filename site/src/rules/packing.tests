@@ -1,5 +1,6 @@
 import random
 import ./comparison { Difference }
+import ./keeping { Extreme, Keep }
 import ./privacy { privacy_of }
 import ./sheet { DecimalMark }
 import ./step { Comparison, Condition, Step }
@@ -45,6 +46,7 @@ type Pick =
   | blanks(Column?)
   | matching(Column, Comparison, u8)
   | duplicates(Column?)
+  | keeping(Column?, Extreme, Column)
   | group(Column?)
   | group_twice
   | average
@@ -61,6 +63,8 @@ fn Pick.step(self) -> Step {
     :matching(column, comparison, value) =>
       :remove_matching(Condition { column: column.name, comparison, value: spelling(value) })
     :duplicates(column) => :merge_duplicates(names(column))
+    :keeping(column, extreme, by) =>
+      :merge_keeping(names(column), Keep { extreme, column: by.name })
     :group(column) => :group(names(column))
     :group_twice => :group(["q", "p"])
     :average => :average("v")

@@ -1,3 +1,4 @@
+import ./keeping { Keep }
 import ./step { Step }
 
 fn column(name: Str, cells: [Text]) -> Spelled {
@@ -89,6 +90,15 @@ test "a story's table has the limits of a pasted one" {
 test "clips that don't fit the table are refused" {
   step = each(Step.average("phone"), Step.group(["who", "phone"]), Step.group(["who", "who"]))
   expect refusal(Parcel { ..small(), timeline: Timeline([step]) }) == Refusal.misfit_clips
+}
+
+test "a merge may go by any of the table's columns, even one that it matches in, and by no other" {
+  refusals = ["who", "pay", "phone"].map(name => {
+    step = Step.merge_keeping(["who"], Keep { extreme: :highest, column: name })
+    refusal(Parcel { ..small(), timeline: Timeline([step]) })
+  })
+
+  expect refusals == [none, none, Refusal.misfit_clips]
 }
 
 test "a file that has been changed by hand is refused if the page couldn't show it" {

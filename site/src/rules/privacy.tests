@@ -1,3 +1,4 @@
+import ./keeping { Keep }
 import ./tasting { above_six, average, blanks, by_tea, duplicates }
 
 fn starts(steps: [Step]) -> List<Privacy> {
@@ -15,6 +16,14 @@ test "a clip that looks at any column or at whole rows uses them all, and one gr
   step = each(Step.remove_blanks([]), Step.merge_duplicates([]))
   expect starts([step, average]) == [:disguise, :disguise, :disguise, :keep]
   expect starts([:group([])]) == starts([])
+}
+
+// Codes are words, so 5 would no longer tie with 5.0, nor a number beat a word.
+test "the column that decides which copy is kept can only be kept" {
+  keep = Keep { extreme: :lowest, column: "score" }
+  expect starts([:merge_keeping(["name"], keep)]) == [:disguise, :leave_out, :leave_out, :keep]
+  expect starts([:merge_keeping(["score"], keep)]) == [:leave_out, :leave_out, :leave_out, :keep]
+  expect starts([:merge_keeping([], keep)]) == [:disguise, :disguise, :disguise, :keep]
 }
 
 test "each choice is ruled out by the first clip that can't do with it" {

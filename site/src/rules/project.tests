@@ -1,3 +1,4 @@
+import ./keeping { Keep }
 import ./packing { Cover, pack }
 
 test "a new table keeps the clips only if it has their columns" {
@@ -7,6 +8,13 @@ test "a new table keeps the clips only if it has their columns" {
   expect tea.with_table("taster,tea,price\nAnn,Green,1", :guess).timeline.steps().last()
     == :average("price")
   expect tea.with_table("shop,sales\nA,1", :guess).timeline.steps().last() == :average("sales")
+}
+
+test "a new table needs the column that decides which copy is kept" {
+  timeline = Timeline([:merge_keeping(["id"], Keep { extreme: :highest, column: "updated" })])
+  project = Project { source: :pasted("id,updated\nA,1"), timeline }
+  expect project.with_table("updated,id\n2,B", :guess).timeline == timeline
+  expect project.with_table("id,pay\nB,2", :guess).timeline.can_run_on(["id", "pay"])
 }
 
 test "a saved project whose clips don't fit its table isn't opened" {

@@ -3,8 +3,11 @@ import ../reading {
   are_apart, choose_from_examples, counts, figures, final_bars, go_to_end, lengths, open_story,
   open_table, paste_table,
 }
+import ../rules/keeping { Keep }
 import ../rules/step { Step }
-import ../stories { pay_steps, pay_story, pay_table, rates_table, swap_first_two }
+import ../stories {
+  corrected_steps, corrected_table, pay_steps, pay_story, pay_table, rates_table, swap_first_two,
+}
 
 with test_tabs
 
@@ -71,6 +74,22 @@ test "a colleague gets the same bars, and nothing of the private columns" {
   expect figures(colleague) == ["Legal", "2", "55", "Sales", "2", "80"]
   expect counts(colleague) == [0, 4, 1, 5]
   expect colleague.is_visible("The column badge is disguised. 1 column was left out.")
+}
+
+test "a colleague keeps the same copies, and is told when that's changed" {
+  latest = Step.merge_keeping(["id"], Keep { extreme: :highest, column: "updated" })
+  tab = sending(corrected_table, [latest] + corrected_steps[1..])
+  expect offered(tab)[..2] == ["id: Disguise (Keep)", "updated: Keep ()"]
+  expect tab.texts(css(".choices small"))[1]
+    == "Can only be kept, since “Merge duplicates by id, keeping the highest updated” needs its values."
+
+  colleague = deliver(tab)
+  expect final_bars(colleague) == ["65", "70"]
+  colleague.press_in(css(".kind-duplicates .face"), "enter")
+  colleague.type("Copy to keep", "First")
+  expect final_bars(colleague) == ["40", "60"]
+  colleague.click("Back to what was sent")
+  expect final_bars(colleague) == ["65", "70"]
 }
 
 test "clips that use every column leave none out, and NA stays a blank in a disguise" {
