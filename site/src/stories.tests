@@ -42,7 +42,11 @@ pub const corrected_table = """
   C,2026-04-01,Legal,40
   """
 
-pub const corrected_steps: List<Step> = [:merge_duplicates(["id"]), :group(["dept"]), :average("pay")]
+pub const corrected_steps: List<Step> = [
+  :merge_duplicates(["id"]),
+  :group(["dept"]),
+  :average("pay"),
+]
 
 pub fn story_file(table: Str, steps: [Step], choices: [Privacy], cover: Cover = Cover {}) -> Text {
   pack(Sheet.read(table), Timeline(steps), choices, cover).file()

@@ -7,9 +7,9 @@ import ./ledger { Change, Move, are_sound }
 import ./meaning {
   are_duplicates, are_spelled_alike, can_match, cell_under, cells_under, is_carried_out,
   merges_just, is_grouped_by, has_true_keys, are_together, is_averaged, number_under, is_pool_of,
-  are_told_apart,
+  are_told_apart, beats, merges_into_best,
 }
-import ./moves { mergers, poolings, removals, rerouted }
+import ./moves { are_in_one_set, mergers, poolings, removals, rerouted }
 import ./names { are_distinct, distinct_names }
 import ./sheet { position_among }
 import ./stage { Stage }
@@ -39,6 +39,12 @@ pub fn effect_of(
   claim if are_told_apart(dots, stage) { are_told_apart(dots + result.averages, result.after) }
   claim if are_distinct(dots.map(dot => dot.name)) {
     are_distinct((dots + result.averages).map(dot => dot.name))
+  }
+
+  // The copy to keep never changes how many dots a merge leaves.
+  claim if step is :merge_keeping(names, _) {
+    result.change.moves.count(move => move == :stay)
+      == merge_moves(names, columns, dots, stage).count(move => move == :stay)
   }
 
   match step {
@@ -82,12 +88,20 @@ fn merge_moves(names: [Text], columns: [Text], dots: [Dot], stage: Stage) -> Lis
   proved require dots.size == stage.ledger.fates.size
   claim are_sound(result, stage.ledger) and result.size == dots.size
   claim merges_just(result, (one, other) => are_duplicates(names, columns, dots, stage, one, other))
+  claim every one in 0..dots.size {
+    every other in 0..dots.size {
+      if one != other {
+        are_in_one_set(result, one, other)
+          == are_duplicates(names, columns, dots, stage, one, other)
+      }
+    }
+  }
 
   cells = pick(names, columns, dots)
   places = stage.group_numbers()
   keys = List.filled_by(dots.size, dot => duplicate_key(places[dot], cells[dot], names.is_empty()))
   prove every other in 0..dots.size {
-    every one in 0..other {
+    every one in 0..dots.size {
       are_duplicates(names, columns, dots, stage, one, other)
         == (keys[other] is not none and keys[one] == keys[other])
     }
@@ -108,6 +122,15 @@ fn keeping_moves(
   stage: Stage,
 ) -> List<Move> {
   proved require dots.size == stage.ledger.fates.size
+  claim are_sound(result, stage.ledger) and result.size == dots.size
+  claim merges_into_best(
+    result,
+    (one, other) => are_duplicates(names, columns, dots, stage, one, other),
+    (one, other) => beats(keep, columns, dots, one, other),
+  )
+
+  claim result.count(move => move == :stay)
+    == merge_moves(names, columns, dots, stage).count(move => move == :stay)
 
   position = position_among(columns, keep.column)
   standings = dots.map(dot => standing_of(dot.cells[position]))

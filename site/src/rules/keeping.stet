@@ -55,3 +55,25 @@ pub fn Extreme.prefers(self, one: Standing, other: Standing) -> Bool {
     else => false
   }
 }
+
+// What it takes to win, in terms of the cells.
+pub proof fn cells_compete(extreme: Extreme, one: Cell, other: Cell) {
+  claim if standing_of(one) returns first and standing_of(other) returns second {
+    wins = extreme.prefers(first, second)
+    match (one, other) {
+      (:blank | :mixed, _) => not wins
+      (_, :blank | :mixed) => wins
+      (:filled(_, some(_)), :filled(_, none)) => wins
+      (:filled(_, none), :filled(_, some(_))) => not wins
+      (:filled(_, none), :filled(_, none)) => wins
+        == if extreme == :highest { rank(one) > rank(other) } else { rank(one) < rank(other) }
+      (:filled(_, some(mine)), :filled(_, some(theirs))) => if mine > theirs {
+        wins == (extreme == :highest)
+      } else if mine < theirs {
+        wins == (extreme == :lowest)
+      } else if mine == theirs and mine.abs() < 1e15 {
+        not wins
+      }
+    }
+  }
+}

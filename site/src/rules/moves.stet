@@ -1,6 +1,7 @@
 // Decides each dot's move, from plain facts about the dots. Each list has one entry for each dot.
 import ./keeping { Extreme, Standing }
 import ./ledger { Fate, Ledger, Move, are_sound }
+import ./meaning { merges_into_best }
 
 pub fn removals(ledger: Ledger, is_unwanted: [Bool]) -> List<Move> {
   require is_unwanted.size == ledger.fates.size
@@ -73,22 +74,109 @@ pub fn mergers<K: Key + Copy + Owned>(ledger: Ledger, keys: [K?]) -> List<Move> 
 
 // Takes moves in which each copy joins the first of its set, and sends them to the best instead.
 pub fn rerouted(firsts: [Move], standings: [Standing], extreme: Extreme) -> List<Move> {
+  proved require standings.size == firsts.size
+  proved require every dot, move in firsts {
+    move == :stay or (move is :join(first) and first < dot and firsts[first] == :stay)
+  }
+
+  claim result.size == firsts.size
+  claim result.count(move => move == :stay) == firsts.count(move => move == :stay)
+  claim merges_into_best(
+    result,
+    (one, other) => are_in_one_set(firsts, one, other),
+    (one, other) => one < standings.size
+      and other < standings.size
+      and extreme.prefers(standings[one], standings[other]),
+  )
+
   // The best so far of each set is noted under its first copy.
   var best = List.filled_by(firsts.size, dot => dot)
   for dot, move in firsts {
+    invariant best.size == firsts.size
+    invariant every first, kept in best {
+      if firsts[first] == :stay {
+        kept < firsts.size and (kept == first or kept < dot) and first_copy(firsts, kept) == first
+      }
+    }
+
+    invariant every done in 0..dot {
+      kept = best[first_copy(firsts, done)]
+      not extreme.prefers(standings[done], standings[kept])
+        and (done >= kept or extreme.prefers(standings[kept], standings[done]))
+    }
+
     if move is :join(first) and extreme.prefers(standings[dot], standings[best[first]]) {
       best[first] = dot
     }
   }
 
-  List.filled_by(firsts.size, dot => {
+  moves = List.filled_by(firsts.size, dot => {
     kept = best[first_copy(firsts, dot)]
     if kept == dot { Move.stay } else { Move.join(kept) }
   })
+
+  proof one_stays_in_each_set(firsts, best, moves, firsts.size)
+  proof all_sets_are_counted(firsts, moves, moves.size)
+  moves
 }
 
 fn first_copy(firsts: [Move], dot: Size) -> Size {
   if firsts[dot] is :join(first) { first } else { dot }
+}
+
+pub spec fn are_in_one_set(firsts: [Move], one: Size, other: Size) -> Bool {
+  one < firsts.size and other < firsts.size and first_copy(firsts, one) == first_copy(firsts, other)
+}
+
+// Of the dots before `end`, how many stay whose set starts before `sets`.
+spec fn staying(firsts: [Move], moves: [Move], sets: Int, end: Int) -> Int {
+  range_list(0, end).count(
+    dot => 0 <= dot < min(firsts.size, moves.size)
+      and moves[dot] == :stay
+      and first_copy(firsts, dot) < sets
+  )
+}
+
+spec fn keeps_just(firsts: [Move], best: [Size], moves: [Move]) -> Bool {
+  best.size == firsts.size and moves.size == firsts.size and every dot in 0..firsts.size {
+    first = first_copy(firsts, dot)
+    first <= dot
+      and firsts[first] == :stay
+      and firsts[dot] != :leave
+      and best[first] < firsts.size
+      and first_copy(firsts, best[first]) == first
+      and (moves[dot] == :stay) == (best[first] == dot)
+  }
+}
+
+// Each set leaves one dot, whichever that is.
+proof fn one_stays_in_each_set(firsts: [Move], best: [Size], moves: [Move], sets: Int) {
+  require keeps_just(firsts, best, moves) and 0 <= sets <= firsts.size
+
+  claim staying(firsts, moves, sets, moves.size) == firsts[..sets].count(move => move == :stay)
+
+  if sets > 0 {
+    one_stays_in_each_set(firsts, best, moves, sets - 1)
+    a_set_adds_its_best(firsts, best, moves, sets - 1, moves.size)
+  }
+}
+
+proof fn a_set_adds_its_best(firsts: [Move], best: [Size], moves: [Move], set: Int, end: Int) {
+  require keeps_just(firsts, best, moves) and 0 <= set < firsts.size and 0 <= end <= moves.size
+
+  claim staying(firsts, moves, set + 1, end)
+    == staying(firsts, moves, set, end) + Int(firsts[set] == :stay and best[set] < end)
+
+  if end > 0 { a_set_adds_its_best(firsts, best, moves, set, end - 1) }
+}
+
+proof fn all_sets_are_counted(firsts: [Move], moves: [Move], end: Int) {
+  require moves.size == firsts.size and 0 <= end <= moves.size
+  require every dot in 0..firsts.size { first_copy(firsts, dot) <= dot }
+
+  claim staying(firsts, moves, firsts.size, end) == moves[..end].count(move => move == :stay)
+
+  if end > 0 { all_sets_are_counted(firsts, moves, end - 1) }
 }
 
 // Makes `count` new dots. Each dot on show joins the one that it's assigned, or leaves if it has
