@@ -92,7 +92,6 @@ pub fn rerouted(firsts: [Move], standings: [Standing], extreme: Extreme) -> List
   // The best so far of each set is noted under its first copy.
   var best = List.filled_by(firsts.size, dot => dot)
   for dot, move in firsts {
-    invariant best.size == firsts.size
     invariant every first, kept in best {
       if firsts[first] == :stay {
         kept < firsts.size and (kept == first or kept < dot) and first_copy(firsts, kept) == first
