@@ -40,6 +40,37 @@ test "a table can be pasted anywhere on the page, or dropped as a file" {
   expect tab.is_visible("1 row, under x, y")
 }
 
+// `tab.paste` only fires the event. After the real keys, the browser puts the text in as well, so
+// this copies it with those, from the dialog's own box.
+fn copy_with_keys(tab: BrowserTab, text: Str) {
+  tab.click(role(:button, "Paste a table"))
+  tab.type("Table", text)
+  tab.press_in("Table", "ctrl+a")
+  tab.press("ctrl+c")
+  tab.type("Table", "an earlier draft")
+  tab.click("Cancel")
+}
+
+test "Ctrl+V on the page opens the dialog with the text once, in place of any earlier draft" {
+  set_time_limit(120s)
+  tab = open_tea()
+  for (ending, is_on_button) in [("\n", false), ("", true)] {
+    text = "dept\tpay\nSales\t50\nSales\t70\nLegal\t90{ending}"
+    copy_with_keys(tab, text)
+    if is_on_button { tab.focus("Play") } else { tab.click(css("h1")) }
+    tab.press("ctrl+v")
+    expect tab.value("Table") == text and tab.is_visible("3 rows, under dept, pay")
+    tab.click("Cancel")
+  }
+
+  // In the box, the keys do what they do in any other.
+  copy_with_keys(tab, "\n7")
+  tab.click(role(:button, "Paste a table"))
+  tab.press_in("Table", "ctrl+end")
+  tab.press("ctrl+v")
+  expect tab.value("Table") == "an earlier draft\n7"
+}
+
 test "the table and its clips outlast a reload" {
   tab = open_tea()
   paste_table(tab, sales)
