@@ -19,7 +19,11 @@ view Page() {
     class="page"
     on.keydown={help.press(event)}
     on.paste={
-      if not event.in_text_field and not event.text.is_blank() { paste.open_with(event.text) }
+      if event.in_text_field or event.text.is_blank() { return }
+
+      // The dialog's box takes the focus as it opens, so the browser would paste there too.
+      event.prevent_default()
+      paste.open_with(event.text)
     }
   >
     <Masthead/>
