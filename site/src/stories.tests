@@ -48,6 +48,11 @@ pub const corrected_steps: List<Step> = [
   :average("pay"),
 ]
 
+// A has two copies, with these for their dates.
+pub fn undated_table(first: Str, second: Str) -> Text {
+  "id,updated,pay\nA,{first},50\nA,{second},90\nB,2026-02-01,70"
+}
+
 pub fn story_file(table: Str, steps: [Step], choices: [Privacy], cover: Cover = Cover {}) -> Text {
   pack(Sheet.read(table), Timeline(steps), choices, cover).file()
 }

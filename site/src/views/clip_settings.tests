@@ -4,7 +4,7 @@ import ../reading {
   open_tea, paste_table,
 }
 import ../rules/samples { Sample }
-import ../stories { corrected_steps, corrected_table }
+import ../stories { corrected_steps, corrected_table, undated_table }
 
 with test_tabs
 
@@ -190,6 +190,37 @@ test "the first of a tie is kept, as is the first if none has a value, and blank
     "Counted", "Counted",
   ]
   expect final_bars(tab) == ["47.5"]
+}
+
+test "a date that's written as missing competes as a blank does" {
+  (missing, extreme) = each<(Text, Text)>(
+    ("NA", "Highest"),
+    ("NULL", "Highest"),
+    ("NaT", "Highest"),
+    ("<NA>", "Highest"),
+    ("-", "Lowest"),
+  )
+
+  steps: List<Step> = [:merge_duplicates(["id"]), :average("pay")]
+  tab = keeping_highest(undated_table(missing, "2026-03-09"), steps, "updated")
+  tab.type("Copy to keep", extreme)
+  expect ends(tab)[0] == "Merged into Row 2, in Average pay for all rows"
+  expect final_bars(tab) == ["80"]
+
+  // Neither copy has a value now.
+  paste_table(tab, undated_table(missing, ""))
+  expect ends(tab)[1] == "Merged into Row 1, in Average pay for all rows"
+  expect final_bars(tab) == ["60"]
+}
+
+test "<NA> is a blank among numbers, while NA is still a region" {
+  tab = open_table("id,region,pay\nA,NA,50\nB,EU,90\nC,,70\nD,EU,<NA>", [
+    :remove_blanks(["region", "pay"]),
+    :group(["region"]),
+    :average("pay"),
+  ])
+  expect ends(tab)[2..] == List.filled(2, "Removed by “Remove blanks in region or pay”")
+  expect figures(tab) == ["EU", "1", "90", "NA", "1", "50"]
 }
 
 test "a kept copy that's removed takes the earlier ones with it" {

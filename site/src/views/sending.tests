@@ -7,6 +7,7 @@ import ../rules/keeping { Keep }
 import ../rules/step { Step }
 import ../stories {
   corrected_steps, corrected_table, pay_steps, pay_story, pay_table, rates_table, swap_first_two,
+  undated_table,
 }
 
 with test_tabs
@@ -90,6 +91,12 @@ test "a colleague keeps the same copies, and is told when that's changed" {
   expect final_bars(colleague) == ["40", "60"]
   colleague.click("Back to what was sent")
   expect final_bars(colleague) == ["65", "70"]
+}
+
+test "a missing date doesn't win for a colleague either" {
+  latest = Step.merge_keeping(["id"], Keep { extreme: :highest, column: "updated" })
+  colleague = deliver(sending(undated_table("NA", "2026-03-09"), [latest, :average("pay")]))
+  expect cells(colleague, 2)[0] == "NA" and final_bars(colleague) == ["80"]
 }
 
 test "clips that use every column leave none out, and NA stays a blank in a disguise" {
