@@ -2,6 +2,7 @@
 import json { Json }
 import ./cell { Cell }
 import ./grouping { rank }
+import ./sheet { means_missing }
 
 pub table Extreme | label: Str {
   highest         | "Highest"
@@ -62,7 +63,9 @@ pub proof fn cells_compete(extreme: Extreme, one: Cell, other: Cell) {
     wins = extreme.prefers(first, second)
     match (one, other) {
       (:blank | :mixed, _) => not wins
+      (:filled(text, none), _) if means_missing(text) => not wins
       (_, :blank | :mixed) => wins
+      (_, :filled(text, none)) if means_missing(text) => wins
       (:filled(_, some(_)), :filled(_, none)) => wins
       (:filled(_, none), :filled(_, some(_))) => not wins
       (:filled(_, none), :filled(_, none)) => wins

@@ -1,5 +1,8 @@
 import ./cell { read_number }
 import ./grouping { groups_by }
+import ./sheet { Sheet }
+import ./step { Step }
+import ./story { Story }
 
 fn cell(text: Str) -> Cell { :filled(text, read_number(text)) }
 
@@ -59,4 +62,35 @@ test "at either extreme, a number beats a word, and both beat a cell that has no
   }
 
   expect winners(nothing, :blank).is_empty() and winners(nothing, :mixed).is_empty()
+}
+
+const missing: List<Text> = ["NA", "n/a", "#N/A", "NaN", "NULL", "None", "-", "NaT", "<NA>", "nat"]
+const present: List<Text> = ["2026-03-09", "2025-12-31", "7", "-7", "Nate", "<N>", "--", "!", "zoo"]
+
+test "however a missing value is spelled, a merge keeps the copy that it would with a blank" (
+  first: (Bool, u8),
+  rest: List<(Bool, u8)>,
+  extreme: Extreme,
+) {
+  picks = [first] + rest.first_items(5)
+  fates = [true, false].map(is_spelled => {
+    lines = picks.map(((has_value, pick)) => {
+      if has_value { return "a,{present[Int(pick) % present.size]}" }
+      if is_spelled { "a,{missing[Int(pick) % missing.size]}" } else { "a," }
+    })
+
+    merge = Step.merge_keeping(["id"], Keep { extreme, column: "v" })
+    Story(Sheet.read("id,v\n{lines.join("\n")}"), [merge]).ending().ledger.fates
+  })
+
+  expect fates[0] == fates[1]
+}
+
+test "just the spellings that are blanks among numbers have no value among words" {
+  for text in missing + present {
+    is_blank = Sheet.read("id,v\na,{text}\na,1\na,2").rows[0][1] == :blank
+    among_words = Sheet.read("id,v\na,{text}\na,x\na,y").rows[0][1]
+    expect is_blank == missing.has(text) and among_words.spelling() == text
+    expect winners(among_words, :blank).is_empty() == is_blank
+  }
 }

@@ -185,7 +185,7 @@ fn read_column(texts: [Text], notation: Notation) -> List<Cell> {
   })
 }
 
-fn means_missing(text: Str) -> Bool { missing_numbers.has(text.lower_ascii()) }
+pub fn means_missing(text: Str) -> Bool { missing_numbers.has(text.lower_ascii()) }
 
 fn are_mostly_numbers(texts: [Text], notation: Notation) -> Bool {
   values = texts.count(text => not text.is_empty() and not means_missing(text))
