@@ -24,7 +24,7 @@ pub fn standing_of(cell: Cell) -> Standing {
       value = if number == 0.0 { 0.0 } else { number }
       :number((value.ordered_bits(), long_digits(text, number)))
     }
-    :filled(_, none) => :word(rank(cell))
+    :filled(text, none) => if means_missing(text) { :no_value } else { :word(rank(cell)) }
     :blank | :mixed => :no_value
   }
 }

@@ -9,8 +9,9 @@ pub const max_rows = 5000
 pub const max_columns = 60
 pub const max_bytes = 2_000_000
 
-// These mean "no value", but only among numbers. Among words, NA may well be North America.
-const missing_numbers: List<Text> = ["na", "n/a", "#n/a", "nan", "null", "none", "-"]
+// These mean "no value" among numbers, and when copies compete. Anywhere else, NA may well be North
+// America.
+const missing_values: List<Text> = ["na", "<na>", "n/a", "#n/a", "nan", "nat", "null", "none", "-"]
 
 // How someone has asked for a table's numbers to be read.
 pub table DecimalMark | label: Str | notation: Notation? {
@@ -185,7 +186,7 @@ fn read_column(texts: [Text], notation: Notation) -> List<Cell> {
   })
 }
 
-pub fn means_missing(text: Str) -> Bool { missing_numbers.has(text.lower_ascii()) }
+pub fn means_missing(text: Str) -> Bool { missing_values.has(text.lower_ascii()) }
 
 fn are_mostly_numbers(texts: [Text], notation: Notation) -> Bool {
   values = texts.count(text => not text.is_empty() and not means_missing(text))
