@@ -1,7 +1,12 @@
 // What a person has made is still there after a reload.
 import random
 import test_tabs { BrowserTab, becomes_true, css, open_tab, role }
-import ./reading { choose_from_examples, counts, final_bars, open_story, open_tea, paste_table }
+import ./reading {
+  choose_from_examples, clips, counts, final_bars, lengths, open_story, open_table, open_tea,
+  paste_table,
+}
+import ./rules/keeping { Keep }
+import ./rules/step { Step }
 import ./stories { pay_story, story_file, swap_first_two }
 
 with test_tabs
@@ -92,6 +97,33 @@ test "adding a column to the current table keeps its clips" {
   mine = tab.texts(css(".clip .face"))
   paste_table(tab, "shop,sales,note\nA,1,late\nA,2,\nB,4,")
   expect tab.texts(css(".clip .face")) == mine
+}
+
+const updates = "id,updated,pay\nA,2026-01-05,50\nA,2026-11-20,90"
+
+type Visit = example | other_story | alike_story
+
+test "pasting while an example or a story is open keeps one's own clips, unless the open ones fit" {
+  latest = Step.merge_keeping(["id"], Keep { extreme: :highest, column: "updated" })
+  tab = open_table(updates, [latest, :average("pay")])
+  tab.click("Merge duplicates by id, keeping the highest updated")
+  tab.type("Length", "8000")
+
+  visit = each(Visit.example, Visit.other_story, Visit.alike_story)
+  match visit {
+    :example => choose_from_examples(tab, "Tea tasting")
+    :other_story => open_story(tab, story_file(shop, [:average("sales")], [:keep, :keep]))
+    :alike_story => open_story(tab, story_file(updates, [:average("pay")], [:keep, :keep, :keep]))
+  }
+
+  tab.reload()
+  paste_table(tab, updates)
+  if visit == :alike_story {
+    expect clips(tab) == ["Average"] and final_bars(tab) == ["70"]
+  } else {
+    expect clips(tab) == ["Merge duplicates", "Average"] and final_bars(tab) == ["90"]
+    expect lengths(tab) == ["8.0 s", "5.0 s"]
+  }
 }
 
 const shop = "shop,sales\nA,1\nA,3"
