@@ -141,13 +141,15 @@ pub fn Project.with_table(self, text: Str, mark: DecimalMark) -> Project fails U
   claim if succeeds { result.source == :pasted(text) and result.mark == mark }
   claim if succeeds { result.kept_story() == @kept_story() }
 
-  // Clips are only given up if they can't be used, or the new table has nothing to do with the old.
-  claim if succeeds
-      and Sheet.read(text, mark: mark) returns next
-      and @source.sheet(@mark) returns last {
-    result.timeline == @timeline
-      or not @timeline.can_run_on(next.columns)
-      or every name in next.columns { not last.columns.has(name) }
+  // Whatever is open, someone's own clips only give way to others that fit, or if they don't.
+  claim if succeeds and Sheet.read(text, mark: mark) returns next {
+    if fit(@timeline, @source, @mark, next) {
+      result.timeline == @timeline
+    } else if @own_table() is some(own) and fit(own.timeline, :pasted(own.text), own.mark, next) {
+      result.timeline == own.timeline
+    } else {
+      result.timeline.steps() == opening_steps(next)
+    }
   }
 
   sheet = Sheet.read(text, mark: mark)
@@ -160,6 +162,13 @@ pub fn Project.with_table(self, text: Str, mark: DecimalMark) -> Project fails U
     set_aside: none,
     story_aside: @kept_story(),
   }
+}
+
+// The clips can be used on the new table, and that has something to do with the one they're from.
+spec fn fit(clips: Timeline, source: Source, mark: DecimalMark, next: Sheet) -> Bool {
+  source.sheet(mark) returns last
+    and clips.can_run_on(next.columns)
+    and any name in next.columns { last.columns.has(name) }
 }
 
 // What a new tab opens, once this tab has gone from `before` to this project. `latest` may have a
