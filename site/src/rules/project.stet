@@ -153,15 +153,20 @@ pub fn Project.with_table(self, text: Str, mark: DecimalMark) -> Project fails U
   }
 
   sheet = Sheet.read(text, mark: mark)
-  columns = @source.sheet(@mark).columns
-  is_alike = @timeline.can_run_on(sheet.columns) and sheet.columns.any(name => columns.has(name))
-  Project {
-    source: :pasted(text),
-    mark,
-    timeline: if is_alike { @timeline } else { Timeline(opening_steps(sheet)) },
-    set_aside: none,
-    story_aside: @kept_story(),
+  timeline = if @has_clips_for(sheet) {
+    @timeline
+  } else if @own_work() is some(own) and own.has_clips_for(sheet) {
+    own.timeline
+  } else {
+    Timeline(opening_steps(sheet))
   }
+
+  Project { source: :pasted(text), mark, timeline, set_aside: none, story_aside: @kept_story() }
+}
+
+fn Project.has_clips_for(self, sheet: Sheet) -> Bool fails Unreadable {
+  @timeline.can_run_on(sheet.columns)
+    and @source.sheet(@mark).columns.any(name => sheet.columns.has(name))
 }
 
 // The clips can be used on the new table, and that has something to do with the one they're from.

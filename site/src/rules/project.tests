@@ -17,6 +17,13 @@ test "a new table needs the column that decides which copy is kept" {
   expect project.with_table("id,pay\nB,2", :guess).timeline.can_run_on(["id", "pay"])
 }
 
+test "clips that name no column are only kept for a table that shares one with their own" {
+  own = Project { source: :pasted("a,b\n1,2"), timeline: Timeline([:merge_duplicates([])]) }
+  project = each(own, own.with_sample(:tea))
+  expect project.with_table("b,c\n1,2", :guess).timeline == own.timeline
+  expect project.with_table("tea,c\nGreen,2", :guess).timeline.steps().last() == :average("c")
+}
+
 test "a saved project whose clips don't fit its table isn't opened" {
   tea = Project.of(:tea)
   expect read_saved(json.encode(tea)) == tea
