@@ -1,5 +1,7 @@
 import test_tabs { BrowserTab, css, role, wait }
-import ../reading { figures, open_tea }
+import ../reading { figures, open_table, open_tea }
+import ../rules/keeping { Keep }
+import ../rules/step { Step }
 
 with test_tabs
 
@@ -72,4 +74,60 @@ test "the download has every row, with its outcome" {
   expect lines.size == 13 and lines[0].ends_with("Row,taster,tea,score,In the end,Before the swap")
   expect lines[5]
     == "5,Bo,Green,2,Removed by “Remove blanks in score”,Counted in Average score for Green"
+}
+
+fn highest(matched: Text, column: Text) -> Step {
+  :merge_keeping([matched], Keep { extreme: :highest, column })
+}
+
+fn open_merged_thrice() -> BrowserTab {
+  open_table("id,updated,pay\nA,2026-01-05,50\nA,2026-01-05,50\nA,2026-06-01,70\nA,2026-11-20,40", [
+    :merge_duplicates([]),
+    highest("id", "updated"),
+    highest("id", "pay"),
+    :average("pay"),
+  ])
+}
+
+test "after several merges, the list, a swap and the download go by the copy that's kept last" {
+  tab = open_merged_thrice()
+  counted = "Counted in Average pay for all rows"
+  in_third = "Merged into Row 3, in Average pay for all rows"
+  in_fourth = "Merged into Row 4, in Average pay for all rows"
+  expect column(tab, 6) == [in_fourth, in_fourth, in_fourth, counted]
+
+  tab.click(css(".swap:nth-of-type(2)"))
+  expect tab.is_visible("4 rows and 1 figure changed")
+  expect figures(tab) == ["all rows", "40", "70", "+30"]
+  expect column(tab, 6) == [in_third, in_third, counted, in_third]
+  expect column(tab, 7) == [in_fourth, in_fourth, in_fourth, counted]
+  tab.click("Download all rows")
+  expect tab.downloads()[0].text().lines()[2] == "2,A,2026-01-05,50,\"{in_third}\",\"{in_fourth}\""
+
+  tab.click("Follow Row 2")
+  expect tab.texts(css(".legs span")) == [
+    "It is merged into Row 1.",
+    "It's inside Row 1, which is merged into Row 3.",
+    "It's inside Row 3, which stays.",
+    "It's inside Row 3, which is counted in Average pay for all rows.",
+  ]
+}
+
+test "a swap doesn't list a row that only takes another way to the same kept copy" {
+  tab = open_merged_thrice()
+  tab.click(css(".swap:nth-of-type(1)"))
+  expect tab.is_visible("Nothing changed")
+}
+
+test "the kept copy can be an average" {
+  tab = open_table("p,team,v\na,T,10\na,T,10\nz,T,40", [
+    :merge_duplicates([]),
+    :group(["p"]),
+    :average("v"),
+    :group(["team"]),
+    highest("team", "v"),
+  ])
+  merged = "Merged into Average v for z"
+  expect figures(tab) == ["z", "1", "40"]
+  expect column(tab, 6) == [merged, merged, "Counted in Average v for z"]
 }
