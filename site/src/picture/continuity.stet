@@ -1,4 +1,5 @@
 // The rules that hold from one instant to any later one, however many clips lie between them.
+import ../rules/journey { End, ends_in }
 import ../rules/ledger { Ledger }
 import ../rules/story { Story }
 import ../rules/timeline { Playhead }
@@ -36,6 +37,15 @@ pub proof fn removals_are_blamed_fairly(film: Film, playhead: Playhead, row: Siz
   }
 
   if playhead.clip < film.story.steps.size { stages_blame_fairly(film.story, playhead.clip, row) }
+}
+
+// No outcome names as the kept copy a dot that any Merge duplicates merges away.
+pub proof fn kept_copies_stay_kept(story: Story, row: Size, end: End, dot: Size, step: Size) {
+  require ends_in(story, row, end) and dot < story.dots.size and step < story.steps.size
+  require end is :duplicate(kept, _) and kept == story.identity_of(dot)
+  require story.steps[step].kind() == :duplicates
+
+  claim story.changes[step].moves.get(dot) is not :join(_)
 }
 
 spec fn was_sent_away(story: Story, row: Size, step: Size) -> Bool {

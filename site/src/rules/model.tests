@@ -1,4 +1,5 @@
 // Compares stories with a slow, plain model, which has no ledger and just carries lists of rows.
+import ./journey { outcomes }
 import ./keeping { Extreme, Keep }
 import ./sheet { Sheet }
 import ./step { Condition, Step }
@@ -33,8 +34,14 @@ fn Choice.step(self) -> Step {
 }
 
 // In the model a blank is 0 and a mixed cell is -1.
-data Item { cells: List<F64>, rows: List<Int>, group: F64 = 0.0 }
-data Model { items: List<Item>, removed_by: Map<Int, Int> = Map() }
+data Item { dot: Size, cells: List<F64>, rows: List<Int>, group: F64 = 0.0 }
+
+data Model {
+  items: List<Item>,
+  dots_made: Size,
+  removed_by: Map<Int, Int> = Map(),
+  kept_copy: Map<Int, Size> = Map(),
+}
 
 fn Model.drop(edit self, step: Int, is_unwanted: fn(Item) -> Bool) {
   for item in @items.filter(is_unwanted) {
@@ -50,6 +57,7 @@ fn Model.merge(edit self, at: Int) {
     same = kept.find_where(other => other.group == item.group and other.cells[at] == item.cells[at])
     if same is some(index) and item.cells[at] > 0.0 {
       kept[index].rows.extend(item.rows)
+      for row in item.rows { @kept_copy[row] = kept[index].dot }
     } else {
       kept.push(item)
     }
@@ -72,6 +80,8 @@ fn Model.merge_keeping(edit self, at: Int, extreme: Extreme, by: Int) {
     winner = copies.first_where(it => it.cells[by] == wanted) else copies[0]
     if winner.rows == item.rows {
       kept.push(Item { ..item, rows: copies.flat_map(it => it.rows) })
+    } else {
+      for row in item.rows { @kept_copy[row] = winner.dot }
     }
   }
 
@@ -86,13 +96,15 @@ fn Model.average(edit self) {
 
   // Groups are in order of value, and then come the mixed and the blank.
   groups.sort_with((x, y) => place_of(x) < place_of(y))
-  averages = groups.map(group => {
+  averages = List.filled_by(groups.size, index => {
+    group = groups[index]
     members = @items.filter(item => item.group == group)
     mean = (members.sum(item => item.cells[2]) / F64(members.size)).round_to(11)
     cells: List<F64> = [agreed(members, 0), agreed(members, 1), mean]
-    Item { cells, rows: members.flat_map(item => item.rows), group }
+    Item { dot: @dots_made + index, cells, rows: members.flat_map(item => item.rows), group }
   })
 
+  @dots_made += averages.size
   @items = averages
 }
 
@@ -105,9 +117,9 @@ fn agreed(items: [Item], at: Int) -> F64 {
 }
 
 fn run_model(records: [Record], choices: [Choice]) -> Model {
-  var model = Model { items: [] }
+  var model = Model { items: [], dots_made: records.size }
   for row, it in records {
-    model.items.push(Item { cells: [F64(it.a), F64(it.b), F64(it.score)], rows: [row] })
+    model.items.push(Item { dot: row, cells: [F64(it.a), F64(it.b), F64(it.score)], rows: [row] })
   }
 
   for step, choice in choices {
@@ -153,6 +165,23 @@ test "every row ends where the model puts it" (
   for index, item in model.items {
     expect item.rows.all(row => ledger.host_of(row) == dots[index])
     expect (story.dots[dots[index]].cells[2].number() else 0.0).is_near(item.cells[2], 1e-9)
+  }
+}
+
+test "each row's outcome names the copy that the model kept for it last" (
+  first: Record,
+  rest: List<Record>,
+  choices: List<Choice>,
+) {
+  model = run_model([first] + rest, choices)
+  story = story_of([first] + rest, choices)
+  for row, outcome in outcomes(story) {
+    if model.removed_by.has(row) { continue }
+    named = if outcome.end is :duplicate(kept, _) { story.dot_with(kept) } else { none }
+    expect named == model.kept_copy.get(row)
+    if named is some(dot) {
+      expect outcome.words.cut(',').0 == "Merged into {story.dots[dot].name}"
+    }
   }
 }
 
