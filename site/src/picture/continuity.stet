@@ -1,5 +1,5 @@
 // The rules that hold from one instant to any later one, however many clips lie between them.
-import ../rules/journey { End, ends_in }
+import ../rules/journey { End, ends_in, kept_copy_of }
 import ../rules/ledger { Ledger }
 import ../rules/story { Story }
 import ../rules/timeline { Playhead }
@@ -46,6 +46,20 @@ pub proof fn kept_copies_stay_kept(story: Story, row: Size, end: End, dot: Size,
   require story.steps[step].kind() == :duplicates
 
   claim story.changes[step].moves.get(dot) is not :join(_)
+
+  // The copy was on show when it took the row in, and the two have gone everywhere together since.
+  prove kept_copy_of(story, row) == dot
+  prove every later in step + 1..story.stages.size {
+    follows(story.stages[later].ledger, story.stages[step + 1].ledger)
+  } by {
+    stages_follow(story, step + 1, later)
+  }
+
+  prove every earlier in 0..=step {
+    follows(story.stages[step].ledger, story.stages[earlier].ledger)
+  } by {
+    stages_follow(story, earlier, step)
+  }
 }
 
 spec fn was_sent_away(story: Story, row: Size, step: Size) -> Bool {

@@ -1,7 +1,7 @@
 // What differs between two orders of the same steps.
 import ./dot { Figure, Identity }
 import ./grouping { GroupKey }
-import ./journey { Outcome, ends_in, original_of, outcomes }
+import ./journey { Outcome, ends_in, kept_copy_of, outcomes }
 import ./names { are_distinct, distinct_names }
 import ./story { Story }
 
@@ -241,7 +241,7 @@ spec fn ends_alike(before: Story, after: Story, row: Size) -> Bool {
     }
     (:removed(one), :removed(other)) => before.steps[one] == after.steps[other]
     (:merged(one), :merged(other)) => before.identity_of(one) == after.identity_of(other)
-      and match (original_of(before, row), original_of(after, row)) {
+      and match (kept_copy_of(before, row), kept_copy_of(after, row)) {
         (some(first), some(second)) => before.identity_of(first) == after.identity_of(second)
         (none, none) => true
         else => false

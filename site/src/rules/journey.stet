@@ -49,8 +49,8 @@ pub fn Leg.words(self, story: Story, row: Size) -> Text {
 pub type End =
   | shown(group: GroupKey)
   | counted(average: Identity)
-  // Its own values aren't used. It ends in `host`, which is `original` or has taken that in.
-  | duplicate(original: Identity, host: Identity)
+  // Its own values aren't used. It ends in `host`, which is `kept` or has taken that in.
+  | duplicate(kept: Identity, host: Identity)
   | removed(step: Step)
 
 // Two ends may be different and still read alike, so the words are never compared.
@@ -70,8 +70,8 @@ pub spec fn ends_in(story: Story, row: Size, end: End) -> Bool {
     :visible => end is :shown(key)
       and any group in stage.groups { group.key == key and group.dots.has(row) }
     :removed(step) => end == :removed(story.steps[step])
-    :merged(host) => end == match original_of(story, row) {
-      some(original) => End.duplicate(story.identity_of(original), story.identity_of(host))
+    :merged(host) => end == match kept_copy_of(story, row) {
+      some(kept) => End.duplicate(story.identity_of(kept), story.identity_of(host))
       none => End.counted(story.identity_of(host))
     }
   }
@@ -92,34 +92,34 @@ fn outcome_of(story: Story, row: Size) -> Outcome {
     }
     :merged(host) => {
       name = story.dots[host].name
-      original = original_of(story, row)
+      kept = kept_copy_of(story, row)
         else return Outcome { end: :counted(story.identity_of(host)), words: "Counted in {name}" }
 
-      first = "Merged into {story.dots[original].name}"
+      merged = "Merged into {story.dots[kept].name}"
       Outcome {
-        end: :duplicate(story.identity_of(original), story.identity_of(host)),
-        words: if original == host { first } else { "{first}, in {name}" },
+        end: :duplicate(story.identity_of(kept), story.identity_of(host)),
+        words: if kept == host { merged } else { "{merged}, in {name}" },
       }
     }
   }
 }
 
-// The first dot that took the row in as a duplicate.
-pub fn original_of(story: Story, row: Size) -> Size? {
+// The last dot that took the row in as a duplicate. Any earlier one was merged away with it.
+pub fn kept_copy_of(story: Story, row: Size) -> Size? {
   require row < story.row_count
   claim match result {
     none => every step in 0..story.steps.size { merged_into(story, step, row) is none }
-    some(original) => original < story.dots.size and any step in 0..story.steps.size {
-      merged_into(story, step, row) == original
-        and every earlier in 0..step { merged_into(story, earlier, row) is none }
+    some(kept) => kept < story.dots.size and any step in 0..story.steps.size {
+      merged_into(story, step, row) == kept
+        and every later in step + 1..story.steps.size { merged_into(story, later, row) is none }
     }
   }
 
-  for step, change in story.changes {
+  for step, change in reverse story.changes {
     if story.steps[step].kind() == :duplicates
         and change.before.host_of(row) is some(carrier)
-        and change.moves[carrier] is :join(original) {
-      return original
+        and change.moves[carrier] is :join(kept) {
+      return kept
     }
   }
 
@@ -131,8 +131,8 @@ spec fn merged_into(story: Story, step: Int, row: Size) -> Size? {
 
   change = story.changes[step]
   if story.steps[step] is :merge_duplicates(_) | :merge_keeping(_, _)
-      and change.moves[change.before.carrier_of(row)] is :join(original) {
-    original
+      and change.moves[change.before.carrier_of(row)] is :join(kept) {
+    kept
   } else {
     none
   }
