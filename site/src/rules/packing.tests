@@ -15,6 +15,13 @@ test "codes go in Group's order: numbers by size, and then words" {
   expect codes("1 NA 2,5 1.000") == ["#1", "", "#2", "#3"]
 }
 
+test "a word's group and its code come before those of a longer one that starts with it" {
+  sheet = Sheet.read("g\nLevel B\nLevel 3\nlevel\nLevel\nLevel 2")
+  expect Story(sheet, [:group(["g"])]).ending().groups.map(group => group.label)
+    == ["Level", "level", "Level 2", "Level 3", "Level B"]
+  expect sent_columns(sheet, [:disguise])[0].cells == ["#5", "#4", "#2", "#1", "#3"]
+}
+
 test "a column's codes are equally long, and its blanks don't count" {
   expect codes("1 2 3 4 5 6 7 8 9 ").first() == "#1"
   expect codes("12 11 10 9 8 7 6 5 4 3 2 1")

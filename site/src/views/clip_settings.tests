@@ -223,6 +223,16 @@ test "<NA> is a blank among numbers, while NA is still a region" {
   expect figures(tab) == ["EU", "1", "90", "NA", "1", "50"]
 }
 
+test "a word is lower than a longer one that starts with it" {
+  (short, long) = each<(Text, Text)>(("final", "final 2"), ("2026-03-09", "2026-03-09 14:30"))
+  steps: List<Step> = [:merge_duplicates(["id"]), :average("pay")]
+  tab = keeping_highest("id,version,pay\nA,{short},50\nA,{long},90", steps, "version")
+  expect ends(tab)[0].starts_with("Merged into Row 2") and final_bars(tab) == ["90"]
+  open_merge(tab)
+  tab.type("Copy to keep", "Lowest")
+  expect final_bars(tab) == ["50"]
+}
+
 test "a kept copy that's removed takes the earlier ones with it" {
   table = "id,updated,pay\nA,2026-01-05,50\nA,2026-06-01,\nB,2026-02-01,70"
   steps: List<Step> = [:remove_blanks(["pay"]), :merge_duplicates(["id"]), :average("pay")]
