@@ -1,4 +1,5 @@
 // How the dots on show are divided into groups.
+import unicode
 import ./cell { Cell, are_keys_of, keys_of }
 import ./names { are_distinct, distinct_names }
 
@@ -121,6 +122,14 @@ pub fn rank(cell: Cell) -> (Int, u64, Text) {
     :filled(text, none) => (1, 0, "{text.lower_ascii()} {text}")
     :mixed => (2, 0, "")
     :blank => (3, 0, "")
+  }
+}
+
+// Groups, copies and codes all go by this, whatever the words' capitals.
+pub proof fn words_come_before_longer_ones(short: Text, long: Text) {
+  (start, whole) = (unicode.fold_simple(short), unicode.fold_simple(long))
+  claim if whole.starts_with(start) and whole != start {
+    rank(:filled(short, none)) < rank(:filled(long, none))
   }
 }
 

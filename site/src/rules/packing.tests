@@ -22,6 +22,48 @@ test "a word's group and its code come before those of a longer one that starts 
   expect sent_columns(sheet, [:disguise])[0].cells == ["#5", "#4", "#2", "#1", "#3"]
 }
 
+// Each character, small and as a capital. Some sort before the letters, and some between the two.
+const characters: List<(Text, Text)> = [
+  ("a", "A"), ("z", "Z"), ("é", "É"), ("è", "È"), ("я", "Я"), (" ", " "), ("2", "2"), ("(", "("),
+  ("_", "_"), ("\t", "\t"),
+]
+
+// A word in small letters, and as it's spelled.
+fn word_of(picks: [u8], capitals: u8) -> (Text, Text) {
+  var small = "w", spelled = "w"
+  for at, pick in picks {
+    (lower, upper) = characters[Int(pick) % characters.size]
+    small.add(lower)
+    spelled.add(if ((capitals >> at) & 1) == 1 { upper } else { lower })
+  }
+
+  (small, spelled)
+}
+
+test "groups, codes and copies all put words in the order of their small letters" (
+  stem: List<u8>,
+  endings: List<(List<u8>, u8)>,
+) {
+  words = [word_of(stem.first_items(2), 0)] + endings.first_items(8).map(
+    ((ending, capitals)) => word_of(stem.first_items(2).list() + ending.first_items(2), capitals)
+  )
+  sheet = Sheet.of([
+    Spelled { name: "id", has_decimal_commas: false, cells: words.map(_ => Text("A")) },
+    Spelled { name: "word", has_decimal_commas: false, cells: words.map(it => it.1) },
+  ])
+
+  rows = Story(sheet, [:group(["word"])]).ending().groups.flat_map(group => group.dots)
+  expect rows.map(row => words[row].0).is_sorted()
+
+  sent = sent_columns(sheet, [:leave_out, :disguise])[0].cells
+  expect rows.map(row => sent[row]).is_sorted()
+
+  for (extreme, row) in [(Extreme.lowest, rows[0]), (Extreme.highest, rows[rows.size - 1])] {
+    merged = Story(sheet, [:merge_keeping(["id"], Keep { extreme, column: "word" })])
+    expect merged.ending().ledger.visible_dots().map(kept => words[kept]) == [words[row]]
+  }
+}
+
 test "a column's codes are equally long, and its blanks don't count" {
   expect codes("1 2 3 4 5 6 7 8 9 ").first() == "#1"
   expect codes("12 11 10 9 8 7 6 5 4 3 2 1")
