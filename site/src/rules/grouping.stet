@@ -116,12 +116,15 @@ fn labeled_apart(take groups: List<Group>) -> List<Group> {
   groups
 }
 
-pub fn rank(cell: Cell) -> (Int, u64, Text) {
+// A cell's kind, its number, its letters whatever their capitals, and then what settles a tie.
+pub type Rank = (Int, u64, Text, (Text, Text))
+
+pub fn rank(cell: Cell) -> Rank {
   match cell {
-    :filled(text, some(number)) => (0, number.ordered_bits(), text)
-    :filled(text, none) => (1, 0, "{text.lower_ascii()} {text}")
-    :mixed => (2, 0, "")
-    :blank => (3, 0, "")
+    :filled(text, some(number)) => (0, number.ordered_bits(), "", ("", text))
+    :filled(text, none) => (1, 0, unicode.fold_simple(text), (text.lower_ascii(), text))
+    :mixed => (2, 0, "", ("", ""))
+    :blank => (3, 0, "", ("", ""))
   }
 }
 

@@ -1,7 +1,7 @@
 // Which of a set of copies a merge keeps, when that isn't simply the first.
 import json { Json }
 import ./cell { Cell }
-import ./grouping { rank }
+import ./grouping { Rank, rank }
 import ./sheet { means_missing }
 
 pub table Extreme | label: Str {
@@ -15,7 +15,7 @@ pub Extreme is Json
 pub Keep is Json
 
 // What a cell competes with. Each case holds something that sorts from the lowest to the highest.
-pub type Standing = no_value | word((Int, u64, Text)) | number((u64, i128))
+pub type Standing = no_value | word(Rank) | number((u64, i128))
 
 pub fn standing_of(cell: Cell) -> Standing {
   match cell {

@@ -1,7 +1,7 @@
 // Makes the story that's sent, with its private columns disguised or left out.
 import unicode
 import ./cell { Cell }
-import ./grouping { rank }
+import ./grouping { Rank, rank }
 import ./parcel { Parcel }
 import ./privacy { Privacy }
 import ./sheet { Sheet, Spelled }
@@ -34,7 +34,7 @@ spec fn are_codes_for(sent: [Text], cells: [Cell]) -> Bool {
 fn disguised(cells: [Cell]) -> List<Text> {
   claim are_codes_for(result, cells)
 
-  var ranks = Map<Text, (Int, u64, Text)>()
+  var ranks = Map<Text, Rank>()
   for cell in cells {
     if cell is :filled(text, _) and not ranks.has(text) { ranks[text] = rank(cell) }
   }

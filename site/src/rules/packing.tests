@@ -64,6 +64,11 @@ test "groups, codes and copies all put words in the order of their small letters
   }
 }
 
+test "words that differ only in capitals stand side by side, and accents come after z" {
+  expect codes("école Zoo Ère École écoles cafÉ Café CAFÉ")
+    == ["#7", "#4", "#5", "#6", "#8", "#2", "#3", "#1"]
+}
+
 test "a column's codes are equally long, and its blanks don't count" {
   expect codes("1 2 3 4 5 6 7 8 9 ").first() == "#1"
   expect codes("12 11 10 9 8 7 6 5 4 3 2 1")
