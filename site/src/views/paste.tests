@@ -145,6 +145,23 @@ test "with Point, one mistyped number is removed, and doesn't turn the others in
   expect outcomes(tab)[3] == "Removed by “Average pay”"
 }
 
+test "an exponent isn't taken for the digits after a thousands mark" {
+  (table, theirs, its_own) = each<(Text, Text, Text)>(
+    ("v\n1.5e3\n\"2,5\"\n\"3,5\"", "Comma", "Point"),
+    ("v\n\"1,5e3\"\n2.5\n3.5", "Point", "Comma"),
+  )
+
+  tab = open_table(table, [:average("v")])
+  for mark in ["Guess", theirs] {
+    use_with(tab, mark)
+    expect final_bars(tab) == ["3"]
+    expect tab.texts(css(".rows tbody tr > :last-child"))[0] == "Removed by “Average v”"
+  }
+
+  use_with(tab, its_own)
+  expect final_bars(tab) == ["1,500"]
+}
+
 fn mark_shown(tab: BrowserTab) -> Text {
   edit_current(tab)
   mark = tab.value("Decimal mark")
