@@ -127,3 +127,19 @@ test "what isn't plainly a number isn't read as one" {
 test "a sign doesn't count as one of the digits before a thousands mark" {
   expect ["+100,000", "$-100,000"].map(text => read_number(text)) == [100_000.0, -100_000.0]
 }
+
+// Every kind of character that a number can have is here.
+const pieces: List<Text> = ["", "1", "50", "005", ".", ",", "e", "-", "+", "$", "%"]
+
+test "in any number, a thousands mark comes after digits and before just three more" {
+  notation = each(Notation.point, Notation.comma)
+  mark = "{Char(notation.thousands_mark)}"
+  pairs = pieces.flat_map(one => pieces.map(other => "{one}{other}"))
+  before = pairs[each(0..pairs.size)]
+  for after in pairs + pairs.map(pair => "{pair}3") {
+    number = read_number("{before}{mark}{after}", notation) else continue
+    expect before.bytes.last()?.is_digit() == true
+    expect (after.bytes.find_where(byte => not byte.is_digit()) else after.size) == 3
+    expect number == read_number("{before}{after}".replace(mark, ""), notation)
+  }
+}
