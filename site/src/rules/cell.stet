@@ -96,9 +96,14 @@ fn without_thousands(whole: Str, notation: Notation) -> Text? {
   if parts.size <= 1 { return whole }
   first = parts[0].strip_prefix("+") else parts[0].strip_prefix("-") else parts[0]
   if not 1 <= first.size <= 3 or first.starts_with("0") { return none }
-  if parts[1..].any(part => part.size != 3) { return none }
+  if not are_digits(first) or parts[1..].any(part => part.size != 3 or not are_digits(part)) {
+    return none
+  }
+
   parts.join("")
 }
+
+fn are_digits(text: Str) -> Bool { text.bytes.all(byte => byte.is_digit()) }
 
 expect read_number("12") == 12.0
 expect read_number("-$1,200.50") == -1200.5
