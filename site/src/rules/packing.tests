@@ -92,6 +92,7 @@ test "a story that's sent on still says what was hidden the first time" {
 // These sort differently as text and as numbers, and some depend on the rest of the table.
 const spellings: List<Text> = [
   "", "NA", "2", "10", "007", "7", "1,250", "2,5", "2.5", "b", "B", "a", "#1", "(blank)", "-3",
+  "b 2", "NaT", "<NA>", "1.5e3", "é", "É (EU)",
 ]
 
 type Column = p | q | r | v
