@@ -2,12 +2,12 @@
 import random
 import test_tabs { BrowserTab, becomes_true, css, open_tab, role }
 import ./reading {
-  choose_from_examples, clips, counts, final_bars, lengths, open_story, open_table, open_tea,
-  paste_table,
+  choose_from_examples, clips, counts, final_bars, lengths, open_saved, open_story, open_table,
+  open_tea, paste_table,
 }
 import ./rules/keeping { Keep }
 import ./rules/step { Step }
-import ./stories { pay_story, story_file, swap_first_two }
+import ./stories { merges_parcel, merges_story, pay_story, story_file, swap_first_two }
 
 with test_tabs
 
@@ -144,6 +144,22 @@ test "a story that's opened in an older tab doesn't cost the table that was past
   expect work_in(later) == mine
 }
 
+test "going on from a story to an example doesn't cost the table that was pasted in another tab" {
+  older = open_tab("/")
+  open_story(older, merges_story)
+  newer = open_tab("/")
+  paste_table(newer, shop)
+  newer.close()
+  choose_from_examples(older, "Tea tasting")
+
+  later = open_tab("/")
+  expect later.is_visible("Rows as Moving Dots · Tea tasting")
+  later.click("Examples")
+  expect later.texts(role(:menuitem))[3..] == ["Your table", "Shared story"]
+  later.click(role(:menuitem, "Your table"))
+  expect final_bars(later) == ["2"]
+}
+
 test "work in an older tab doesn't cost the story that was opened in another" {
   older = open_tea()
   newer = open_tab("/")
@@ -190,4 +206,17 @@ test "a story that there's no room to save doesn't stop someone's own work from 
   expect work_in(open_tab("/")) == mine
   tab.reload()
   expect work_in(tab) == mine and not tab.is_visible(warning)
+}
+
+test "saved work with a table and a story set aside opens, and has both as they were left" {
+  tab = open_saved(
+    `{"source":{"sample":"tea"},"mark":"guess","timeline":{"clips":[]},"set_aside":{"text":"g;v\na;1.250\nb;2.250","mark":"point","timeline":{"clips":[{"id":0,"step":{"average":"v"},"length":8000}]}},"story_aside":{"parcel":`
+      + merges_parcel
+      + `,"timeline":{"clips":[{"id":2,"step":{"average":"v"},"length":5000}]}}}`
+  )
+  expect tab.texts(css("h1")) == ["How 12 rows became 12 dots"]
+  choose_from_examples(tab, "Your table")
+  expect lengths(tab) == ["8.0 s"] and final_bars(tab) == ["1.75"]
+  choose_from_examples(tab, "Shared story")
+  expect final_bars(tab) == ["1.833"] and tab.is_visible("Changed since it was sent")
 }

@@ -63,3 +63,7 @@ pub fn pay_story(title: Str = "Pay by department", note: Str = "") -> Text {
     note,
   })
 }
+
+// A story's file, byte for byte. It has both ways of saving a merge, and both decimal marks.
+pub const merges_parcel = `{"title":"Shared story","note":"","timeline":{"clips":[{"id":0,"step":{"merge_duplicates":[]},"length":5000},{"id":1,"step":{"merge_keeping":[["id"],{"extreme":"highest","column":"day"}]},"length":5000},{"id":2,"step":{"average":"v"},"length":5000}]},"disguised":["id"],"left_out":0,"columns":[{"name":"id","has_decimal_commas":false,"cells":["#1","#1","#1","#2"]},{"name":"day","has_decimal_commas":true,"cells":["1","1","2","1"]},{"name":"v","has_decimal_commas":true,"cells":["1,5","1,5","2,5",""]}]}`
+pub const merges_story = `{"rows_as_moving_dots":` + merges_parcel + `}`

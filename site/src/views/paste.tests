@@ -18,6 +18,25 @@ test "a pasted table gets clips that suit it" {
   expect bars(tab) == ["15", "-2.5"] and counts(tab) == [0, 5, 1, 6]
 }
 
+test "bars can separate the cells, and euros, pounds and percentages are numbers" {
+  tab = open_tea()
+  paste_table(tab, "g|v\na|€10\na|£20\nb|35%\nb|NA")
+  expect clips(tab) == ["Remove blanks", "Merge duplicates", "Group", "Average"]
+  expect tab.texts(css(".clip span")) == ["in v", "of whole rows", "by g", "v"]
+  expect outcomes(tab)[3] == "Removed by “Remove blanks in v”"
+  expect figures(tab) == ["a", "2", "15", "b", "1", "35"] and final_bars(tab) == ["15", "35"]
+}
+
+test "NA is a blank only if more than half of its column's values are numbers" {
+  (table, removed) = each<(Text, List<Text>)>(
+    ("v\n1\nx\nNA", []),
+    ("v\n1\n2\nx\nNA", ["Removed by “Remove blanks in v”"]),
+  )
+  tab = open_table(table, [:remove_blanks(["v"])])
+  expect tab.texts(css(".rows tbody tr > :last-child"))
+    == List.filled(3, Text("Visible, in all rows")) + removed
+}
+
 test "a table that can't be read is explained, and kept until it's mended" {
   tab = open_tea()
   tab.click(role(:button, "Paste a table"))

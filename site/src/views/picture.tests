@@ -1,7 +1,7 @@
 // Measures the drawing against its own axis, on the table that's small enough to work out by hand.
 import random
 import test_tabs { BrowserTab, BoundingBox, css }
-import ../reading { go_to_end, open_table, open_tea }
+import ../reading { choose_from_examples, go_to_end, open_table, open_tea }
 
 with test_tabs
 
@@ -93,6 +93,31 @@ fn expect_labels_clear(tab: BrowserTab) -> Int {
   }
 
   stride
+}
+
+test "groups are shown by size, then by their letters, then by their capitals, and blanks last" {
+  table = "g,v\n7.0,1\nécole,1\n7,1\nÉCOLE,1\n007,1\néCOLE,1\nÉcole,1\n,1"
+  tab = open_table(table, [:group(["g"])])
+  go_to_end(tab)
+  expect labels(tab) == ["007", "7", "7.0", "ÉCOLE", "École", "éCOLE", "école", "(blank)"]
+}
+
+test "a name of two parts takes both lines where there's no room for its note" {
+  tab = open_tea()
+  choose_from_examples(tab, "Averages of averages")
+  tab.resize(1440, 900)
+  tab.type("Time", "10000")
+  expect tab.texts(css(".lane text"))[..2] == ["East · 1", "90 values"]
+  tab.resize(390, 800)
+  expect tab.texts(css(".lane text"))[..2] == ["East", "1"]
+}
+
+test "a tray cuts a long column name short" {
+  pay = "monthly_pay_before_tax_in_euros"
+  tab = open_table("id,{pay}\n1,\n2,50", [:remove_blanks([pay])])
+  tab.resize(1440, 900)
+  expect tab.texts(css(".tray :is(.name, .note)"))
+    == ["Remove blanks", "in monthly_pay_before_tax_…"]
 }
 
 test "eighteen offices are each named whole" {

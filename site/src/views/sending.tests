@@ -6,8 +6,8 @@ import ../reading {
 import ../rules/keeping { Keep }
 import ../rules/step { Step }
 import ../stories {
-  corrected_steps, corrected_table, pay_steps, pay_story, pay_table, rates_table, swap_first_two,
-  undated_table,
+  corrected_steps, corrected_table, merges_story, pay_steps, pay_story, pay_table, rates_table,
+  swap_first_two, undated_table,
 }
 
 with test_tabs
@@ -91,6 +91,18 @@ test "a colleague keeps the same copies, and is told when that's changed" {
   expect final_bars(colleague) == ["40", "60"]
   colleague.click("Back to what was sent")
   expect final_bars(colleague) == ["65", "70"]
+}
+
+test "a story's file is spelled as it always has been" {
+  latest = Step.merge_keeping(["id"], Keep { extreme: :highest, column: "day" })
+  table = "id;day;v\na;1;1,5\na;1;1,5\na;2;2,5\nb;1;NA"
+  tab = sending(table, [:merge_duplicates([]), latest, :average("v")])
+  colleague = deliver(tab)
+  expect tab.downloads()[0].text() == merges_story
+  expect final_bars(colleague) == ["2.5"]
+  merged = "Merged into Row 3, in Average v for all rows"
+  expect cells(colleague, 5)
+    == [merged, merged, "Counted in Average v for all rows", "Removed by “Average v”"]
 }
 
 test "a missing date doesn't win for a colleague either" {

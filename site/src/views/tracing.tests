@@ -20,6 +20,17 @@ test "a dot is named when it's pointed at, and followed when it's clicked" {
   expect (ring.y + ring.height / 2.0).is_near(bar.y, 1.0)
 }
 
+test "a dot's tag has its cells and its duplicates, and a bar's has its figure and its rows" {
+  tab = open_tea()
+  tab.resize(1440, 900)
+  tab.click("Merge duplicates by taster")
+  tab.hover(css(".picture .number", text: "1"))
+  expect tab.texts(css(".hovered text")) == ["Row 1", "Ann, Green, 8 (+1 merged)"]
+  go_to_end(tab)
+  tab.point_at(css(".bar.ink-2 rect"), 20.0, 60.0)
+  expect tab.texts(css(".hovered text")) == ["Average score for Green", "5, holding 4 rows"]
+}
+
 test "clicking a bar lights its rows, all the way back to the table" {
   tab = open_tab("/")
   tab.resize(1440, 900)
