@@ -104,7 +104,7 @@ const updates = "id,updated,pay\nA,2026-01-05,50\nA,2026-11-20,90"
 type Visit = example | other_story | alike_story
 
 test "pasting while an example or a story is open keeps one's own clips, unless the open ones fit" {
-  latest = Step.merge_keeping(["id"], Keep { extreme: :highest, column: "updated" })
+  latest = Step.merge_duplicates(["id"], :best(:highest, "updated"))
   tab = open_table(updates, [latest, :average("pay")])
   tab.click("Merge duplicates by id, keeping the highest updated")
   tab.type("Length", "8000")

@@ -16,7 +16,7 @@ pub const pay_table = """
 
 pub const pay_steps: List<Step> = [
   :remove_blanks(["pay"]),
-  :merge_duplicates(["badge"]),
+  :merge_duplicates(["badge"], :first),
   :group(["dept"]),
   :average("pay"),
 ]
@@ -43,7 +43,7 @@ pub const corrected_table = """
   """
 
 pub const corrected_steps: List<Step> = [
-  :merge_duplicates(["id"]),
+  :merge_duplicates(["id"], :first),
   :group(["dept"]),
   :average("pay"),
 ]

@@ -41,8 +41,8 @@ fn sentence(counts: Counts) -> Text {
     :removing(exits, left) => "{about_exits(exits)}, {leaving(left)}"
     :merging(duplicates, left, _) if duplicates.total == 0 =>
       "There are no duplicates, {leaving(left)}"
-    :merging(duplicates, left, keeps_first) => {
-      which = if keeps_first { "first" } else { "kept" }
+    :merging(duplicates, left, keep) => {
+      which = if keep == :first { "first" } else { "kept" }
       "{out_of(duplicates, "duplicate")} merged into a {which} copy, {leaving(left)}"
     }
     :grouping(arrivals, groups) =>

@@ -1,4 +1,3 @@
-import ../rules/keeping { Keep }
 import ../rules/sheet { Sheet }
 import ../rules/step { Step }
 import ../rules/tasting { above_six, average, blanks, by_tea, duplicates, tell }
@@ -22,7 +21,7 @@ test "each step says what it has done" {
 }
 
 test "a merge that goes by a column speaks of a kept copy" {
-  step = Step.merge_keeping(["name"], Keep { extreme: :lowest, column: "score" })
+  step = Step.merge_duplicates(["name"], :best(:lowest, "score"))
   expect last_caption([step], percent: 60)
     == "1 of 2 duplicates merged into a kept copy, which leaves 6 dots."
 }
@@ -36,7 +35,8 @@ test "a dot that holds several rows is counted both ways" {
 
 test "a step with nothing to do says so" {
   expect last_caption([blanks, blanks]) == "There's nothing to remove, which leaves 6 dots."
-  expect last_caption([:merge_duplicates([])]) == "There are no duplicates, which leaves 7 dots."
+  expect last_caption([:merge_duplicates([], :first)])
+    == "There are no duplicates, which leaves 7 dots."
   expect last_caption([:average("tea")]).ends_with("There's nothing to average.")
 }
 
@@ -50,7 +50,7 @@ test "each count has its own place in the sentence" {
   expect sentence(:removing(exits, 8))
     == "2 of 3 dots removed, holding 4 rows, which leaves 8 dots."
   expect sentence(:removing(one_each, 8)) == "2 of 3 rows removed, which leaves 8 dots."
-  expect sentence(:merging(share, 8, true))
+  expect sentence(:merging(share, 8, :first))
     == "1,006 of 1,007 duplicates merged into a first copy, which leaves 8 dots."
   expect sentence(:grouping(share, 8)) == "1,006 of 1,007 dots sorted into 8 groups."
   expect sentence(:averaging(exits, share, 8, "v"))
@@ -59,7 +59,7 @@ test "each count has its own place in the sentence" {
 
 test "a step that has yet to move anything doesn't say that it has nothing to do" {
   waiting = Share { done: 0, total: 2 }
-  expect sentence(:merging(waiting, 8, true))
+  expect sentence(:merging(waiting, 8, :first))
     == "0 of 2 duplicates merged into a first copy, which leaves 8 dots."
   expect sentence(:averaging(Exits { dots: waiting, rows: waiting }, waiting, 1, "v"))
     == "0 of 2 rows removed, for having no number in v. 0 of 2 values merged into 1 average."

@@ -1,4 +1,5 @@
 // The numbers in a caption. Its sentence is written from these alone.
+import ../rules/keeping { Keep }
 import ../rules/ledger { Fate, Move }
 import ../rules/timeline { Playhead, whole }
 import ./film { Film }
@@ -13,7 +14,7 @@ pub data Exits { dots: Share, rows: Share }
 pub type Counts =
   | opening(rows: Int)
   | removing(exits: Exits, left: Int)
-  | merging(duplicates: Share, left: Int, keeps_first: Bool)
+  | merging(duplicates: Share, left: Int, keep: Keep)
   | grouping(arrivals: Share, groups: Int)
   | averaging(exits: Exits, values: Share, averages: Int, column: Text)
 
@@ -27,11 +28,8 @@ pub fn counts_of(film: Film, frame: Frame, playhead: Playhead) -> Counts {
   match film.story.steps[clip] {
     :remove_blanks(_) | :remove_matching(_) =>
       :removing(exits_of(film, frame, clip), frame.dots.size)
-    :merge_duplicates(_) | :merge_keeping(_, _) => :merging(
-      share_that(moves, frame, is_joining),
-      frame.dots.size,
-      film.story.steps[clip] is :merge_duplicates(_),
-    )
+    :merge_duplicates(_, keep) =>
+      :merging(share_that(moves, frame, is_joining), frame.dots.size, keep)
     :group(_) => {
       landed = frame.dots.count(dot => film.has_landed(dot, playhead))
       :grouping(
@@ -101,9 +99,13 @@ pub spec fn Counts.are_true_of(self, film: Film, frame: Frame, playhead: Playhea
   match (story.steps[clip], self) {
     (:remove_blanks(_) | :remove_matching(_), :removing(exits, left)) =>
       exits.are_true_of(film, frame, clip) and left == frame.dots.size
-    (:merge_duplicates(_), :merging(duplicates, left, true))
-      | (:merge_keeping(_, _), :merging(duplicates, left, false)) =>
-        duplicates.is_of(moves, frame, move => move is :join(_)) and left == frame.dots.size
+    (:merge_duplicates(_, chosen), :merging(duplicates, left, keep)) => duplicates.is_of(
+      moves,
+      frame,
+      move => move is :join(_),
+    )
+      and left == frame.dots.size
+      and keep == chosen
     (:group(_), :grouping(arrivals, groups)) => arrivals.total == frame.dots.size
       and arrivals.done == frame.dots.count(
         dot => dot < moves.size and film.scenes[clip].routes[dot].flight.end <= playhead.progress
@@ -160,7 +162,7 @@ pub proof fn counts_add_up(counts: Counts, film: Film, frame: Frame, playhead: P
         prove every dot, move in change.moves { (move != :stay) == stage.ledger.shows(dot) }
         all_dots_move(stage.ledger.fates, change.moves, change.moves.size)
       }
-      :merge_duplicates(_) | :merge_keeping(_, _) => {
+      :merge_duplicates(_, _) => {
         prove change.moves.size == size and every move in change.moves { move != :leave }
         dots_stay_or_go(stage.ledger.fates, change.moves, frame, move => move is :join(_), size)
       }

@@ -93,7 +93,7 @@ pub fn Scene.new(story: Story, step: Size, set: Set) -> Scene {
 
   match story.steps[step] {
     :remove_blanks(_) | :remove_matching(_) => scene.stage_exits(change, set, travel)
-    :merge_duplicates(_) | :merge_keeping(_, _) => scene.stage_mergers(change)
+    :merge_duplicates(_, _) => scene.stage_mergers(change)
     :group(_) =>
       scene.stage_travel(story.stages[step + 1].groups.flat_map(it => it.dots.reversed()), set)
     :average(_) => scene.stage_averages(story, step, set)

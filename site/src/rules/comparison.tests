@@ -101,7 +101,7 @@ test "any swap puts each changed row under one heading, and lists the rows of ea
 
 test "every kind of change is listed, with the commonest first" {
   table = "a,b,c\n,,1\n1,1,1\n1,2,1\n1,,1\n1,,2\n2,,1\n2,1,1\n2,2,1\n2,3,1\n2,3,1"
-  difference = swapping(table, [:remove_blanks(["b"]), :merge_duplicates(["a"])], 0)
+  difference = swapping(table, [:remove_blanks(["b"]), :merge_duplicates(["a"], :first)], 0)
   expect difference.shifts.map(it => (it.from, it.to, it.rows)) == [
     ("Merged as a duplicate", "Removed by “Remove blanks in b”", [7, 8, 9]),
     ("Removed by “Remove blanks in b”", "Merged as a duplicate", [3, 4]),
@@ -123,7 +123,7 @@ test "a figure that's only rounded differently hasn't changed" {
   late = "id,ok,v\n1,y,3\n2,y,3\n3,y,4\n4,,0\n5,,0\n6,,0\n4,y,10\n5,y,0\n6,y,0"
   expect changed_figures(
     late,
-    [:remove_blanks(["ok"]), :merge_duplicates(["id"]), :average("v")],
+    [:remove_blanks(["ok"]), :merge_duplicates(["id"], :first), :average("v")],
     0,
   ) == 0
 }

@@ -7,7 +7,7 @@ import ./ledger { Change, Move, are_sound }
 import ./meaning {
   are_duplicates, are_spelled_alike, can_match, cell_under, cells_under, is_carried_out,
   merges_just, is_grouped_by, has_true_keys, are_together, is_averaged, number_under, is_pool_of,
-  are_told_apart, beats, merges_into_best,
+  are_told_apart, is_merged,
 }
 import ./moves { are_in_one_set, mergers, poolings, removals, rerouted }
 import ./names { are_distinct, distinct_names }
@@ -42,9 +42,9 @@ pub fn effect_of(
   }
 
   // The copy to keep never changes how many dots a merge leaves.
-  claim if step is :merge_keeping(names, _) {
+  claim if step is :merge_duplicates(names, _) {
     result.change.moves.count(move => move == :stay)
-      == merge_moves(names, columns, dots, stage).count(move => move == :stay)
+      == moves_to_first(names, columns, dots, stage).count(move => move == :stay)
   }
 
   match step {
@@ -58,8 +58,7 @@ pub fn effect_of(
       is_met = dots.map(dot => condition.matches(dot.cells[position], notation))
       moving(stage, removals(stage.ledger, is_met))
     }
-    :merge_duplicates(names) => moving(stage, merge_moves(names, columns, dots, stage))
-    :merge_keeping(names, keep) => moving(stage, keeping_moves(names, keep, columns, dots, stage))
+    :merge_duplicates(names, keep) => moving(stage, merge_moves(names, keep, columns, dots, stage))
     :group(names) => grouping(names, columns, dots, stage)
     :average(column) => averaging(column, columns, dots, stage)
   }
@@ -84,7 +83,27 @@ fn moving(stage: Stage, take moves: List<Move>) -> Effect {
   Effect { after: Stage(change.after(), stage.groups), change }
 }
 
-fn merge_moves(names: [Text], columns: [Text], dots: [Dot], stage: Stage) -> List<Move> {
+fn merge_moves(
+  names: [Text],
+  keep: Keep,
+  columns: [Text],
+  dots: [Dot],
+  stage: Stage,
+) -> List<Move> {
+  proved require dots.size == stage.ledger.fates.size
+  claim are_sound(result, stage.ledger) and result.size == dots.size
+  claim is_merged(names, keep, columns, dots, stage, result)
+  claim result.count(move => move == :stay)
+    == moves_to_first(names, columns, dots, stage).count(move => move == :stay)
+
+  firsts = moves_to_first(names, columns, dots, stage)
+  :best(extreme, column) = keep else return firsts
+  position = position_among(columns, column)
+  rerouted(firsts, dots.map(dot => standing_of(dot.cells[position])), extreme)
+}
+
+// Each duplicate joins the first of its set.
+fn moves_to_first(names: [Text], columns: [Text], dots: [Dot], stage: Stage) -> List<Move> {
   proved require dots.size == stage.ledger.fates.size
   claim are_sound(result, stage.ledger) and result.size == dots.size
   claim merges_just(result, (one, other) => are_duplicates(names, columns, dots, stage, one, other))
@@ -112,29 +131,6 @@ fn merge_moves(names: [Text], columns: [Text], dots: [Dot], stage: Stage) -> Lis
   }
 
   mergers(stage.ledger, keys)
-}
-
-fn keeping_moves(
-  names: [Text],
-  keep: Keep,
-  columns: [Text],
-  dots: [Dot],
-  stage: Stage,
-) -> List<Move> {
-  proved require dots.size == stage.ledger.fates.size
-  claim are_sound(result, stage.ledger) and result.size == dots.size
-  claim merges_into_best(
-    result,
-    (one, other) => are_duplicates(names, columns, dots, stage, one, other),
-    (one, other) => beats(keep, columns, dots, one, other),
-  )
-
-  claim result.count(move => move == :stay)
-    == merge_moves(names, columns, dots, stage).count(move => move == :stay)
-
-  position = position_among(columns, keep.column)
-  standings = dots.map(dot => standing_of(dot.cells[position]))
-  rerouted(merge_moves(names, columns, dots, stage), standings, keep.extreme)
 }
 
 // Duplicates are only looked for within a group. Two rows aren't the same person just because

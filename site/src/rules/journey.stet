@@ -130,7 +130,7 @@ spec fn merged_into(story: Story, step: Int, row: Size) -> Size? {
   require 0 <= step < story.steps.size and row < story.row_count
 
   change = story.changes[step]
-  if story.steps[step] is :merge_duplicates(_) | :merge_keeping(_, _)
+  if story.steps[step] is :merge_duplicates(_, _)
       and change.moves[change.before.carrier_of(row)] is :join(kept) {
     kept
   } else {

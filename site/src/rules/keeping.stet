@@ -1,4 +1,4 @@
-// Which of a set of copies a merge keeps, when that isn't simply the first.
+// Which of a set of copies a merge keeps.
 import json { Json }
 import ./cell { Cell }
 import ./grouping { Rank, rank }
@@ -9,10 +9,14 @@ pub table Extreme | label: Str {
   lowest          | "Lowest"
 }
 
-pub data Keep { extreme: Extreme, column: Text }
-
 pub Extreme is Json
-pub Keep is Json
+
+pub type Keep = first | best(extreme: Extreme, column: Text)
+
+// The column that decides which copy is kept.
+pub fn Keep.column(self) -> Text? {
+  if self is :best(_, column) { column } else { none }
+}
 
 // What a cell competes with. Each case holds something that sorts from the lowest to the highest.
 pub type Standing = no_value | word(Rank) | number((u64, i128))

@@ -79,7 +79,7 @@ test "however a missing value is spelled, a merge keeps the copy that it would w
       if is_spelled { "a,{missing[Int(pick) % missing.size]}" } else { "a," }
     })
 
-    merge = Step.merge_keeping(["id"], Keep { extreme, column: "v" })
+    merge = Step.merge_duplicates(["id"], :best(extreme, "v"))
     Story(Sheet.read("id,v\n{lines.join("\n")}"), [merge]).ending().ledger.fates
   })
 

@@ -2,7 +2,7 @@
 import ./cell { Cell, are_keys_of }
 import ./dot { Dot, mean }
 import ./grouping { Group }
-import ./keeping { Keep, standing_of }
+import ./keeping { Extreme, Keep, standing_of }
 import ./ledger { Move }
 import ./stage { Stage }
 import ./step { Step }
@@ -38,19 +38,9 @@ pub spec fn is_carried_out(
           condition.notation(comma_columns),
         ),
       )
-    :merge_duplicates(names) => made.is_empty()
+    :merge_duplicates(names, keep) => made.is_empty()
       and after.keeps(before.groups)
-      and merges_just(
-        moves,
-        (one, other) => are_duplicates(names, columns, dots, before, one, other),
-      )
-    :merge_keeping(names, keep) => made.is_empty()
-      and after.keeps(before.groups)
-      and merges_into_best(
-        moves,
-        (one, other) => are_duplicates(names, columns, dots, before, one, other),
-        (one, other) => beats(keep, columns, dots, one, other),
-      )
+      and is_merged(names, keep, columns, dots, before, moves)
     :group(names) => made.is_empty()
       and moves.all(move => move == :stay)
       // The order in which the columns were chosen only affects the groups' labels and places.
@@ -90,6 +80,26 @@ pub spec fn removes_just(before: Stage, moves: [Move], is_unwanted: fn(Size) -> 
   }
 }
 
+// Each set of duplicates is merged into the copy that the clip says to keep.
+pub spec fn is_merged(
+  names: [Text],
+  keep: Keep,
+  columns: [Text],
+  dots: [Dot],
+  before: Stage,
+  moves: [Move],
+) -> Bool {
+  match keep {
+    :first =>
+      merges_just(moves, (one, other) => are_duplicates(names, columns, dots, before, one, other))
+    :best(extreme, column) => merges_into_best(
+      moves,
+      (one, other) => are_duplicates(names, columns, dots, before, one, other),
+      (one, other) => beats(extreme, column, columns, dots, one, other),
+    )
+  }
+}
+
 // Nothing is thrown away, only duplicates are merged, and none is left.
 pub spec fn merges_just(moves: [Move], are_same: fn(Size, Size) -> Bool) -> Bool {
   every dot, move in moves {
@@ -123,12 +133,19 @@ pub spec fn merges_into_best(
   }
 }
 
-pub spec fn beats(keep: Keep, columns: [Text], dots: [Dot], one: Size, other: Size) -> Bool {
+spec fn beats(
+  extreme: Extreme,
+  column: Text,
+  columns: [Text],
+  dots: [Dot],
+  one: Size,
+  other: Size,
+) -> Bool {
   one < dots.size
     and other < dots.size
-    and keep.extreme.prefers(
-      standing_of(cell_under(keep.column, columns, dots[one])),
-      standing_of(cell_under(keep.column, columns, dots[other])),
+    and extreme.prefers(
+      standing_of(cell_under(column, columns, dots[one])),
+      standing_of(cell_under(column, columns, dots[other])),
     )
 }
 

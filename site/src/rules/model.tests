@@ -24,9 +24,8 @@ fn Choice.step(self) -> Step {
     :blanks(column) => :remove_blanks([column.name])
     :above(column, limit) =>
       :remove_matching(Condition { column: column.name, comparison: :above, value: "{limit}" })
-    :duplicates(column) => :merge_duplicates([column.name])
-    :keeping(column, extreme, by) =>
-      :merge_keeping([column.name], Keep { extreme, column: by.name })
+    :duplicates(column) => :merge_duplicates([column.name], :first)
+    :keeping(column, extreme, by) => :merge_duplicates([column.name], :best(extreme, by.name))
     :group(column) => :group([column.name])
     :ungroup => :group([])
     :average => :average("score")

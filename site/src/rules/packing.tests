@@ -59,7 +59,7 @@ test "groups, codes and copies all put words in the order of their small letters
   expect rows.map(row => sent[row]).is_sorted()
 
   for (extreme, row) in [(Extreme.lowest, rows[0]), (Extreme.highest, rows[rows.size - 1])] {
-    merged = Story(sheet, [:merge_keeping(["id"], Keep { extreme, column: "word" })])
+    merged = Story(sheet, [:merge_duplicates(["id"], :best(extreme, "word"))])
     expect merged.ending().ledger.visible_dots().map(kept => words[kept]) == [words[row]]
   }
 }
@@ -117,9 +117,8 @@ fn Pick.step(self) -> Step {
     :blanks(column) => :remove_blanks(names(column))
     :matching(column, comparison, value) =>
       :remove_matching(Condition { column: column.name, comparison, value: spelling(value) })
-    :duplicates(column) => :merge_duplicates(names(column))
-    :keeping(column, extreme, by) =>
-      :merge_keeping(names(column), Keep { extreme, column: by.name })
+    :duplicates(column) => :merge_duplicates(names(column), :first)
+    :keeping(column, extreme, by) => :merge_duplicates(names(column), :best(extreme, by.name))
     :group(column) => :group(names(column))
     :group_twice => :group(["q", "p"])
     :average => :average("v")
@@ -179,7 +178,12 @@ test "in every order of its clips, a story that's opened ends as the sender's do
 test "which of two averages a merge keeps doesn't depend on a disguise, with many codes" {
   lines = List.filled_by(12, row => "{(row + 1) * 5 % 13 + 1},T,{row}")
   sheet = Sheet.read("p,team,v\n{lines.join("\n")}")
-  steps: List<Step> = [:group(["p"]), :average("v"), :group(["team"]), :merge_duplicates(["team"])]
+  steps: List<Step> = [
+    :group(["p"]),
+    :average("v"),
+    :group(["team"]),
+    :merge_duplicates(["team"], :first),
+  ]
   received = pack(sheet, Timeline(steps), [:disguise, :disguise, :keep], Cover {}).sheet()
   for order in orders_of(steps) { expect_alike(Story(sheet, order), Story(received, order)) }
 }

@@ -1,4 +1,3 @@
-import ./keeping { Keep }
 import ./step { Step }
 
 fn column(name: Str, cells: [Text]) -> Spelled {
@@ -94,7 +93,7 @@ test "clips that don't fit the table are refused" {
 
 test "a merge may go by any of the table's columns, even one that it matches in, and by no other" {
   refusals = ["who", "pay", "phone"].map(name => {
-    step = Step.merge_keeping(["who"], Keep { extreme: :highest, column: name })
+    step = Step.merge_duplicates(["who"], :best(:highest, name))
     refusal(Parcel { ..small(), timeline: Timeline([step]) })
   })
 

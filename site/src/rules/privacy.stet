@@ -13,9 +13,9 @@ fn rules_out(step: Step, column: Str, privacy: Privacy) -> Bool {
     (:keep, _) => false
     // These go by what a cell says. The others only ask which cells are blank or alike.
     (_, :average(_) | :remove_matching(_)) => step.columns().has(column)
-    (_, :merge_keeping(_, keep)) if keep.column == column => true
+    (_, :merge_duplicates(_, keep)) if keep.column() == column => true
     (:disguise, _) => false
-    (:leave_out, :remove_blanks([]) | :merge_duplicates([]) | :merge_keeping([], _)) => true
+    (:leave_out, :remove_blanks([]) | :merge_duplicates([], _)) => true
     (:leave_out, _) => step.columns().has(column)
   }
 }
@@ -33,10 +33,9 @@ pub spec fn can_run_with(step: Step, column: Str, privacy: Privacy) -> Bool {
     :average(averaged) => averaged != column or privacy == :keep
     :remove_matching(condition) => condition.column != column or privacy == :keep
     :group(names) => not names.has(column) or privacy != :leave_out
-    :remove_blanks(names) | :merge_duplicates(names) =>
+    :merge_duplicates(_, :best(_, decider)) if decider == column => privacy == :keep
+    :remove_blanks(names) | :merge_duplicates(names, _) =>
       (not names.is_empty() and not names.has(column)) or privacy != :leave_out
-    :merge_keeping(names, keep) => (keep.column != column or privacy == :keep)
-      and ((not names.is_empty() and not names.has(column)) or privacy != :leave_out)
   }
 }
 

@@ -13,17 +13,17 @@ test "a column starts as private as the clips allow, unless it's grouped" {
 }
 
 test "a clip that looks at any column or at whole rows uses them all, and one group uses none" {
-  step = each(Step.remove_blanks([]), Step.merge_duplicates([]))
+  step = each(Step.remove_blanks([]), Step.merge_duplicates([], :first))
   expect starts([step, average]) == [:disguise, :disguise, :disguise, :keep]
   expect starts([:group([])]) == starts([])
 }
 
 // Codes are words, so 5 would no longer tie with 5.0, nor a number beat a word.
 test "the column that decides which copy is kept can only be kept" {
-  keep = Keep { extreme: :lowest, column: "score" }
-  expect starts([:merge_keeping(["name"], keep)]) == [:disguise, :leave_out, :leave_out, :keep]
-  expect starts([:merge_keeping(["score"], keep)]) == [:leave_out, :leave_out, :leave_out, :keep]
-  expect starts([:merge_keeping([], keep)]) == [:disguise, :disguise, :disguise, :keep]
+  keep = Keep.best(:lowest, "score")
+  expect starts([:merge_duplicates(["name"], keep)]) == [:disguise, :leave_out, :leave_out, :keep]
+  expect starts([:merge_duplicates(["score"], keep)]) == [:leave_out, :leave_out, :leave_out, :keep]
+  expect starts([:merge_duplicates([], keep)]) == [:disguise, :disguise, :disguise, :keep]
 }
 
 test "each choice is ruled out by the first clip that can't do with it" {

@@ -1,4 +1,3 @@
-import ./keeping { Keep }
 import ./packing { Cover, pack }
 
 test "a new table keeps the clips only if it has their columns" {
@@ -11,14 +10,14 @@ test "a new table keeps the clips only if it has their columns" {
 }
 
 test "a new table needs the column that decides which copy is kept" {
-  timeline = Timeline([:merge_keeping(["id"], Keep { extreme: :highest, column: "updated" })])
+  timeline = Timeline([:merge_duplicates(["id"], :best(:highest, "updated"))])
   project = Project { source: :pasted("id,updated\nA,1"), timeline }
   expect project.with_table("updated,id\n2,B", :guess).timeline == timeline
   expect project.with_table("id,pay\nB,2", :guess).timeline.can_run_on(["id", "pay"])
 }
 
 test "clips that name no column are only kept for a table that shares one with their own" {
-  own = Project { source: :pasted("a,b\n1,2"), timeline: Timeline([:merge_duplicates([])]) }
+  own = Project { source: :pasted("a,b\n1,2"), timeline: Timeline([:merge_duplicates([], :first)]) }
   project = each(own, own.with_sample(:tea))
   expect project.with_table("b,c\n1,2", :guess).timeline == own.timeline
   expect project.with_table("tea,c\nGreen,2", :guess).timeline.steps().last() == :average("c")

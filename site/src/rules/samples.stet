@@ -23,14 +23,14 @@ pub fn Sample.steps(self) -> List<Step> {
   match self {
     :commutes => [
       :remove_blanks(["minutes"]),
-      :merge_duplicates(["person"]),
+      :merge_duplicates(["person"], :first),
       :group(["travel"]),
       :remove_matching(Condition { column: "minutes", comparison: :above, value: "120" }),
       :average("minutes"),
     ]
     :tea => [
       :remove_blanks(["score"]),
-      :merge_duplicates(["taster"]),
+      :merge_duplicates(["taster"], :first),
       :group(["tea"]),
       :average("score"),
     ]

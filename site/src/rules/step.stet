@@ -2,7 +2,9 @@
 import json { Json }
 import unicode
 import ./cell { Cell, Notation, read_number }
-import ./keeping { Keep }
+import ./keeping { Extreme, Keep }
+
+part saved_step
 
 pub table Comparison | words: Str {
   above              | "is above"
@@ -14,19 +16,13 @@ pub table Comparison | words: Str {
 pub data Condition { column: Text, comparison: Comparison, value: Text }
 
 // An empty list of columns means any column for blanks, the whole row for duplicates, and one group
-// of everything for a grouping. A merge that keeps the first copy has a case of its own, which is
-// how it has always been saved and sent.
+// of everything for a grouping.
 pub type Step =
   | remove_blanks(columns: List<Text>)
   | remove_matching(condition: Condition)
-  | merge_duplicates(columns: List<Text>)
-  | merge_keeping(columns: List<Text>, keep: Keep)
+  | merge_duplicates(columns: List<Text>, keep: Keep)
   | group(columns: List<Text>)
   | average(column: Text)
-
-pub Comparison is Json
-pub Condition is Json
-pub Step is Json
 
 pub table Kind | verb: Str          | summary: Str {
   blanks       | "Remove blanks"    | "Drops rows that lack a value"
@@ -40,29 +36,16 @@ pub fn Step.kind(self) -> Kind {
   match self {
     :remove_blanks(_) => :blanks
     :remove_matching(_) => :matching
-    :merge_duplicates(_) | :merge_keeping(_, _) => :duplicates
+    :merge_duplicates(_, _) => :duplicates
     :group(_) => :group
     :average(_) => :average
   }
 }
 
-// With no `keep`, the first copy is kept.
-pub fn Step.merging(columns: [Text], keep: Keep?) -> Step {
-  if keep is some(chosen) { :merge_keeping(columns, chosen) } else { :merge_duplicates(columns) }
-}
-
-pub fn Step.keep(self) -> Keep? {
-  if self is :merge_keeping(_, keep) { keep } else { none }
-}
-
 pub fn Step.columns(self) -> List<Text> {
   match self {
-    :remove_blanks(columns) | :merge_duplicates(columns) | :group(columns) => columns
-    :merge_keeping(columns, keep) => if columns.has(keep.column) {
-      columns
-    } else {
-      columns + [keep.column]
-    }
+    :merge_duplicates(columns, :best(_, column)) if not columns.has(column) => columns + [column]
+    :remove_blanks(columns) | :merge_duplicates(columns, _) | :group(columns) => columns
     :remove_matching(condition) => [condition.column]
     :average(column) => [column]
   }
@@ -74,17 +57,19 @@ pub fn Step.detail(self) -> Text {
     :remove_blanks([]) => "in any column"
     :remove_blanks(columns) => "in {columns.join(" or ")}"
     :remove_matching(condition) => "where {condition.words()}"
-    :merge_duplicates(columns) => matching_words(columns)
-    :merge_keeping(columns, keep) =>
-      "{matching_words(columns)}, keeping the {keep.extreme.name} {keep.column}"
+    :merge_duplicates([], keep) => "of whole rows{keeping_words(keep)}"
+    :merge_duplicates(columns, keep) => "by {columns.join(" and ")}{keeping_words(keep)}"
     :group([]) => "all together"
     :group(columns) => "by {columns.join(" and ")}"
     :average(column) => column
   }
 }
 
-fn matching_words(columns: [Text]) -> Text {
-  if columns.is_empty() { "of whole rows" } else { "by {columns.join(" and ")}" }
+fn keeping_words(keep: Keep) -> Text {
+  match keep {
+    :first => ""
+    :best(extreme, column) => ", keeping the {extreme.name} {column}"
+  }
 }
 
 pub fn Step.title(self) -> Text { "{@kind().verb} {@detail()}" }

@@ -21,7 +21,7 @@ test "a condition that's half written matches nothing" {
 }
 
 expect Step.remove_blanks(["tea", "score"]).title() == "Remove blanks in tea or score"
-expect Step.merge_duplicates([]).title() == "Merge duplicates of whole rows"
+expect Step.merge_duplicates([], :first).title() == "Merge duplicates of whole rows"
 expect Step.group(["tea", "cup"]).title() == "Group by tea and cup"
 
 test "long ids that differ in their last digit aren't the same" {
@@ -40,12 +40,31 @@ test "a word has to match in case, and spaces around the value don't count" {
 }
 
 test "a merge's title says which copy it keeps, and it uses that column once" {
-  by_id = Step.merge_keeping(["id"], Keep { extreme: :highest, column: "updated" })
+  by_id = Step.merge_duplicates(["id"], :best(:highest, "updated"))
   expect by_id.title() == "Merge duplicates by id, keeping the highest updated"
   expect by_id.columns() == ["id", "updated"]
 
-  lowest = Keep { extreme: :lowest, column: "id" }
-  expect Step.merge_keeping([], lowest).title()
+  lowest = Keep.best(:lowest, "id")
+  expect Step.merge_duplicates([], lowest).title()
     == "Merge duplicates of whole rows, keeping the lowest id"
-  expect Step.merge_keeping(["id"], lowest).columns() == ["id"]
+  expect Step.merge_duplicates(["id"], lowest).columns() == ["id"]
+}
+
+test "every kind of step is saved as it always has been, and is read back" {
+  (step, saved) = each<(Step, Text)>(
+    (:remove_blanks(["a", "b"]), `{"remove_blanks":["a","b"]}`),
+    (
+      :remove_matching(Condition { column: "a", comparison: :below, value: "7" }),
+      `{"remove_matching":{"column":"a","comparison":"below","value":"7"}}`,
+    ),
+    (:merge_duplicates(["a"], :first), `{"merge_duplicates":["a"]}`),
+    (
+      :merge_duplicates(["a"], :best(:lowest, "b")),
+      `{"merge_keeping":[["a"],{"extreme":"lowest","column":"b"}]}`,
+    ),
+    (:group([]), `{"group":[]}`),
+    (:average("a"), `{"average":"a"}`),
+  )
+
+  expect json.encode(step) == saved and json.try_decode<Step>(saved) == step
 }

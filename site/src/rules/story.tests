@@ -46,7 +46,7 @@ test "an average whose rows disagree is neither blank nor a duplicate" {
 }
 
 test "whole rows are duplicates even if they have blanks" {
-  story = Story(Sheet.read("a,b\n1,\n1,\n01,"), [:merge_duplicates([])])
+  story = Story(Sheet.read("a,b\n1,\n1,\n01,"), [:merge_duplicates([], :first)])
   expect story.ending().ledger.fates == [:visible, :merged(0), :visible]
 }
 
@@ -71,8 +71,12 @@ test "averages that would read alike are told apart" {
 
 test "averages are duplicates only if they agree in every digit" {
   table = "g,v\na,0.31\nb,0.32\nc,0.3\nc,0.32"
-  story =
-    Story(Sheet.read(table), [:group(["g"]), :average("v"), :group([]), :merge_duplicates(["v"])])
+  story = Story(Sheet.read(table), [
+    :group(["g"]),
+    :average("v"),
+    :group([]),
+    :merge_duplicates(["v"], :first),
+  ])
   expect story.ending().ledger.fates[4..] == [:visible, :visible, :merged(4)]
 }
 

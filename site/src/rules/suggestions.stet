@@ -9,7 +9,7 @@ pub fn suggested_step(sheet: Sheet, kind: Kind) -> Step {
   match kind {
     :blanks => :remove_blanks([measure])
     :matching => :remove_matching(Condition { column: measure, comparison: :above, value: "" })
-    :duplicates => :merge_duplicates([])
+    :duplicates => :merge_duplicates([], :first)
     :group => :group(if category_of(sheet) is some(column) { [column] } else { [] })
     :average => :average(measure)
   }
@@ -51,8 +51,12 @@ fn category_of(sheet: Sheet) -> Text? {
 
 test "a pasted table starts with clips that suit it" {
   sales = Sheet.read("id,year,shop,sales\n1,2025,A,5\n2,2026,A,7\n3,2026,B,9")
-  expect opening_steps(sales)
-    == [:remove_blanks(["sales"]), :merge_duplicates([]), :group(["shop"]), :average("sales")]
+  expect opening_steps(sales) == [
+    :remove_blanks(["sales"]),
+    :merge_duplicates([], :first),
+    :group(["shop"]),
+    :average("sales"),
+  ]
   expect opening_steps(Sheet.read("name\nAnn\nBo"))
-    == [:remove_blanks(["name"]), :merge_duplicates([])]
+    == [:remove_blanks(["name"]), :merge_duplicates([], :first)]
 }

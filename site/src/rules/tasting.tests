@@ -16,7 +16,7 @@ pub const tasting = """
   """
 
 pub const blanks = Step.remove_blanks(["score"])
-pub const duplicates = Step.merge_duplicates(["name"])
+pub const duplicates = Step.merge_duplicates(["name"], :first)
 pub const by_tea = Step.group(["tea"])
 pub const average = Step.average("score")
 

@@ -25,8 +25,8 @@ test "clips can be moved, removed and added" {
   timeline.move(2, 0)
   expect timeline.ids() == [2, 0, 1]
   timeline.remove(0)
-  expect timeline.insert(2, :merge_duplicates([])) == 0
-  expect timeline.steps() == [:average("score"), :group(["tea"]), :merge_duplicates([])]
+  expect timeline.insert(2, :merge_duplicates([], :first)) == 0
+  expect timeline.steps() == [:average("score"), :group(["tea"]), :merge_duplicates([], :first)]
 }
 
 test "a full timeline takes no more" {

@@ -102,7 +102,7 @@ fn swap_pay(depts: [Text], lost: Str, kept: Str) -> BrowserTab {
 
   tab = open_table("id,dept,pay\n{lines.join("\n")}", [
     :remove_blanks(["pay"]),
-    :merge_duplicates(["id"]),
+    :merge_duplicates(["id"], :first),
     :group(["dept"]),
     :average("pay"),
   ])
@@ -145,7 +145,7 @@ test "figures of seven digits and their decimals are wholly in view, whatever th
 test "a small change to a large figure can be read, in the table and on the stage" {
   tab = open_table("id,v\n1,\n1,1000.6\n2,1000.2", [
     :remove_blanks(["v"]),
-    :merge_duplicates(["id"]),
+    :merge_duplicates(["id"], :first),
     :average("v"),
   ])
   go_to_end(tab)
@@ -197,7 +197,7 @@ test "a long column name, in the words around the table, doesn't widen it" {
   pay = "monthly_pay_".repeat(6)
   tab = open_table("id,{pay}\n1,\n1,90000\n2,80000", [
     :remove_blanks([pay]),
-    :merge_duplicates(["id"]),
+    :merge_duplicates(["id"], :first),
     :average(pay),
   ])
   tab.click(css(".swap:first-of-type"))

@@ -77,12 +77,7 @@ view StepFields(id: Int, step: Step) {
       if_none="With none chosen, a blank in any column counts."
       on.choose={editing.set_step(id, :remove_blanks(value))}
     />
-    // These share an arm, so that a field keeps the focus when one becomes the other.
-    :merge_duplicates(columns) | :merge_keeping(columns, _) => <MergeFields
-      id={id}
-      columns={columns}
-      keep={step.keep()}
-    />
+    :merge_duplicates(columns, keep) => <MergeFields id={id} columns={columns} keep={keep}/>
     :group(columns) => <Columns
       chosen={columns}
       if_none="With none chosen, all the dots are one group."
@@ -122,34 +117,34 @@ view Column(chosen: Text, on.choose: Text) {
   </label>
 }
 
-view MergeFields(id: Int, columns: [Text], keep: Keep?) {
+view MergeFields(id: Int, columns: [Text], keep: Keep) {
+  live chosen_name = if keep is :best(extreme, _) { extreme.name } else { "first" }
+
+  fn set_keep(chosen: Keep) { editing.set_step(id, :merge_duplicates(columns, chosen)) }
+
   fn choose_copy(name: Str) {
-    column = keep?.column else suggested_decider(work.sheet, columns)
-    chosen = Extreme.from_name(name).map(extreme => Keep { extreme, column })
-    editing.set_step(id, Step.merging(columns, chosen))
+    extreme = Extreme.from_name(name) else return set_keep(:first)
+    set_keep(:best(extreme, keep.column() else suggested_decider(work.sheet, columns)))
   }
 
   <Columns
     chosen={columns}
     if_none="With none chosen, whole rows have to match."
-    on.choose={editing.set_step(id, Step.merging(value, keep))}
+    on.choose={editing.set_step(id, :merge_duplicates(value, keep))}
   />
   <div class="pair">
     <label>
       "Copy to keep"
-      <select value={keep?.extreme.name else "first"} on.change={choose_copy(value)}>
+      <select value={@chosen_name} on.change={choose_copy(value)}>
         <option value="first">"First"</option>
         for extreme in Extreme.all { <option value={extreme.name}>{extreme.label}</option> }
       </select>
     </label>
-    if keep is some(chosen) {
-      <Column
-        chosen={chosen.column}
-        on.choose={editing.set_step(id, :merge_keeping(columns, Keep { ..chosen, column: value }))}
-      />
+    if keep is :best(extreme, column) {
+      <Column chosen={column} on.choose={set_keep(:best(extreme, value))}/>
     }
   </div>
-  if keep is not none {
+  if keep != :first {
     <small class="muted">
       "Numbers go by value, and beat words. Dates must be written like 2026-03-09 for Highest to find the latest."
     </small>

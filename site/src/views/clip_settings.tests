@@ -160,7 +160,7 @@ test "after grouping, the latest copy in each group is kept" {
 }
 
 test "a number beats a word or a blank, and each change of the copy to keep is one step of Undo" {
-  steps: List<Step> = [:merge_duplicates(["id"]), :average("score")]
+  steps: List<Step> = [:merge_duplicates(["id"], :first), :average("score")]
   tab = keeping_highest("id,score\na,oops\na,10\na,\na,9", steps, "score")
   counted = "Counted in Average score for all rows"
   expect ends(tab).find(counted) == 1 and final_bars(tab) == ["10"]
@@ -184,7 +184,7 @@ test "a number beats a word or a blank, and each change of the copy to keep is o
 
 test "the first of a tie is kept, as is the first if none has a value, and blank ids don't match" {
   table = "id,rank,v\na,1,10\na,5,20\na,5.0,30\nb,,40\nb,,50\n,7,60\n,8,70"
-  tab = keeping_highest(table, [:merge_duplicates(["id"]), :average("v")], "rank")
+  tab = keeping_highest(table, [:merge_duplicates(["id"], :first), :average("v")], "rank")
   expect ends(tab).map(end => end.replace(" in Average v for all rows", "")) == [
     "Merged into Row 2,", "Counted", "Merged into Row 2,", "Counted", "Merged into Row 4,",
     "Counted", "Counted",
@@ -201,7 +201,7 @@ test "a date that's written as missing competes as a blank does" {
     ("-", "Lowest"),
   )
 
-  steps: List<Step> = [:merge_duplicates(["id"]), :average("pay")]
+  steps: List<Step> = [:merge_duplicates(["id"], :first), :average("pay")]
   tab = keeping_highest(undated_table(missing, "2026-03-09"), steps, "updated")
   tab.type("Copy to keep", extreme)
   expect ends(tab)[0] == "Merged into Row 2, in Average pay for all rows"
@@ -225,7 +225,7 @@ test "<NA> is a blank among numbers, while NA is still a region" {
 
 test "a word is lower than a longer one that starts with it" {
   (short, long) = each<(Text, Text)>(("final", "final 2"), ("2026-03-09", "2026-03-09 14:30"))
-  steps: List<Step> = [:merge_duplicates(["id"]), :average("pay")]
+  steps: List<Step> = [:merge_duplicates(["id"], :first), :average("pay")]
   tab = keeping_highest("id,version,pay\nA,{short},50\nA,{long},90", steps, "version")
   expect ends(tab)[0].starts_with("Merged into Row 2") and final_bars(tab) == ["90"]
   open_merge(tab)
@@ -235,7 +235,7 @@ test "a word is lower than a longer one that starts with it" {
 
 test "a kept copy that's removed takes the earlier ones with it" {
   table = "id,updated,pay\nA,2026-01-05,50\nA,2026-06-01,\nB,2026-02-01,70"
-  steps: List<Step> = [:remove_blanks(["pay"]), :merge_duplicates(["id"]), :average("pay")]
+  steps: List<Step> = [:remove_blanks(["pay"]), :merge_duplicates(["id"], :first), :average("pay")]
   tab = keeping_highest(table, steps, "updated")
   expect final_bars(tab) == ["60"]
   tab.click("Swap Remove blanks in pay with Merge duplicates by id, keeping the highest updated")
@@ -249,7 +249,7 @@ test "averages compete as rows do" {
     :group(["p"]),
     :average("v"),
     :group(["team"]),
-    :merge_duplicates(["team"]),
+    :merge_duplicates(["team"], :first),
   ])
   expect figures(tab) == ["a", "2", "15"]
   keep_highest(tab, "v")
@@ -259,7 +259,7 @@ test "averages compete as rows do" {
 test "copies compete by their column's decimal mark, and the settings fit the window" {
   set_time_limit(120s)
   name = each("v", "Date on which the record was last corrected by the payroll office")
-  steps: List<Step> = [:merge_duplicates(["id"]), :average(name)]
+  steps: List<Step> = [:merge_duplicates(["id"], :first), :average(name)]
   tab = keeping_highest("id;{name}\na;9,5\na;10,25", steps, name)
   expect ends(tab)[0].starts_with("Merged into Row 2") and final_bars(tab) == ["10.25"]
   open_merge(tab)

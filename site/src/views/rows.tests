@@ -1,6 +1,5 @@
 import test_tabs { BrowserTab, css, role, wait }
 import ../reading { figures, open_table, open_tea }
-import ../rules/keeping { Keep }
 import ../rules/step { Step }
 
 with test_tabs
@@ -77,12 +76,12 @@ test "the download has every row, with its outcome" {
 }
 
 fn highest(matched: Text, column: Text) -> Step {
-  :merge_keeping([matched], Keep { extreme: :highest, column })
+  :merge_duplicates([matched], :best(:highest, column))
 }
 
 fn open_merged_thrice() -> BrowserTab {
   open_table("id,updated,pay\nA,2026-01-05,50\nA,2026-01-05,50\nA,2026-06-01,70\nA,2026-11-20,40", [
-    :merge_duplicates([]),
+    :merge_duplicates([], :first),
     highest("id", "updated"),
     highest("id", "pay"),
     :average("pay"),
@@ -121,7 +120,7 @@ test "a swap doesn't list a row that only takes another way to the same kept cop
 
 test "the kept copy can be an average" {
   tab = open_table("p,team,v\na,T,10\na,T,10\nz,T,40", [
-    :merge_duplicates([]),
+    :merge_duplicates([], :first),
     :group(["p"]),
     :average("v"),
     :group(["team"]),

@@ -3,7 +3,6 @@ import ../reading {
   are_apart, choose_from_examples, counts, figures, final_bars, go_to_end, lengths, open_story,
   open_table, paste_table,
 }
-import ../rules/keeping { Keep }
 import ../rules/step { Step }
 import ../stories {
   corrected_steps, corrected_table, merges_story, pay_steps, pay_story, pay_table, rates_table,
@@ -78,7 +77,7 @@ test "a colleague gets the same bars, and nothing of the private columns" {
 }
 
 test "a colleague keeps the same copies, and is told when that's changed" {
-  latest = Step.merge_keeping(["id"], Keep { extreme: :highest, column: "updated" })
+  latest = Step.merge_duplicates(["id"], :best(:highest, "updated"))
   tab = sending(corrected_table, [latest] + corrected_steps[1..])
   expect offered(tab)[..2] == ["id: Disguise (Keep)", "updated: Keep ()"]
   expect tab.texts(css(".choices small"))[1]
@@ -94,9 +93,9 @@ test "a colleague keeps the same copies, and is told when that's changed" {
 }
 
 test "a story's file is spelled as it always has been" {
-  latest = Step.merge_keeping(["id"], Keep { extreme: :highest, column: "day" })
+  latest = Step.merge_duplicates(["id"], :best(:highest, "day"))
   table = "id;day;v\na;1;1,5\na;1;1,5\na;2;2,5\nb;1;NA"
-  tab = sending(table, [:merge_duplicates([]), latest, :average("v")])
+  tab = sending(table, [:merge_duplicates([], :first), latest, :average("v")])
   colleague = deliver(tab)
   expect tab.downloads()[0].text() == merges_story
   expect final_bars(colleague) == ["2.5"]
@@ -106,7 +105,7 @@ test "a story's file is spelled as it always has been" {
 }
 
 test "a missing date doesn't win for a colleague either" {
-  latest = Step.merge_keeping(["id"], Keep { extreme: :highest, column: "updated" })
+  latest = Step.merge_duplicates(["id"], :best(:highest, "updated"))
   colleague = deliver(sending(undated_table("NA", "2026-03-09"), [latest, :average("pay")]))
   expect cells(colleague, 2)[0] == "NA" and final_bars(colleague) == ["80"]
 }
@@ -114,7 +113,7 @@ test "a missing date doesn't win for a colleague either" {
 test "clips that use every column leave none out, and NA stays a blank in a disguise" {
   tab = sending("id,memo,v\n1,a,10\n1,b,10\n1,a,10\n2,,40\n3,c,70\nNA,c,100", [
     :remove_blanks([]),
-    :merge_duplicates([]),
+    :merge_duplicates([], :first),
     :average("v"),
   ])
   expect offered(tab) == ["id: Disguise (Keep)", "memo: Disguise (Keep)", "v: Keep ()"]
@@ -141,7 +140,7 @@ test "a disguised group keeps its place, so a merge keeps the same bar" {
     :group(["p"]),
     :average("v"),
     :group(["team"]),
-    :merge_duplicates(["team"]),
+    :merge_duplicates(["team"], :first),
   ])
   expect figures(tab) == ["a", "1", "40"] and offered(tab)[0] == "p: Keep (Disguise)"
   tab.click("Disguise p")
@@ -176,7 +175,7 @@ test "nothing is downloaded with no column, or too long a title or note, and the
 test "a table that its codes take over the limit isn't written, and the dialog says why" {
   set_time_limit(120s)
   lines = List.filled_by(1000, row => "{row},{if row == 999 { "x".repeat(1_995_000) } else { "" }}")
-  tab = sending("id,memo\n{lines.join("\n")}", [:merge_duplicates([])])
+  tab = sending("id,memo\n{lines.join("\n")}", [:merge_duplicates([], :first)])
   tab.click("Keep memo")
   tab.click("Download")
   expect tab.is_visible("The story's table comes to more than 2 MB, counting any codes.")
@@ -257,7 +256,7 @@ test "the dialog for sixty columns fits the window, with every column in its pre
   names = List.filled_by(60, at => "{"W".repeat(at)}{at}")
   row = List.filled_by(60, at => "{"m".repeat(at)}1").join(",")
   tab = open_table("{names.join(",")}\n{"{row}\n".repeat(6)}", [
-    :merge_duplicates([]),
+    :merge_duplicates([], :first),
     :group([names[59]]),
   ])
   start_sending(tab)
