@@ -1,7 +1,7 @@
 // Reads things back from the page, for the page tests.
 import json
 import test_tabs { BoundingBox, BrowserTab, css, open_blank_tab, open_tab, role }
-import ./rules/project { Project }
+import ./rules/project { Project, Work }
 import ./rules/step { Step }
 import ./rules/timeline { Timeline }
 
@@ -58,7 +58,7 @@ pub fn open_saved(text: Str) -> BrowserTab {
 }
 
 pub fn open_table(text: Str, steps: [Step]) -> BrowserTab {
-  open_saved(json.encode(Project { source: :pasted(text), timeline: Timeline(steps) }))
+  open_saved(json.encode(Project(Work { source: :pasted(text), timeline: Timeline(steps) })))
 }
 
 pub fn paste_table(tab: BrowserTab, text: Str) {

@@ -1,4 +1,5 @@
-// A story as it's sent to a colleague, and the file that holds it.
+// What's sent to a colleague, and the file that holds it. The page calls this a story, but in the
+// code it's a parcel, since a Story is what the steps do to a table.
 import json { Json }
 import ./sheet { Sheet, Spelled, Unreadable, max_bytes, max_columns }
 import ./timeline { Timeline, longest, max_clips, shortest }

@@ -1,20 +1,21 @@
-// A table and its clips: everything that someone has made, and that Undo goes back through.
+// Everything that someone has made, and that Undo goes back through.
 import json { Json }
-import ./parcel { Parcel }
+import ./parcel { Parcel, Refusal }
 import ./samples { Sample }
 import ./sheet { DecimalMark, Sheet, Unreadable }
 import ./suggestions { opening_steps }
 import ./timeline { Timeline }
 
-pub type Source = sample(Sample) | pasted(text: Text) | received(Parcel)
-pub Source is Json
+part saved_project
 
-// A received table brings its own decimal marks.
-pub fn Source.sheet(self, mark: DecimalMark) -> Sheet fails Unreadable {
+pub type Source = sample(Sample) | pasted(text: Text) | received(Parcel)
+
+// A parcel brings its own decimal marks.
+pub fn Source.sheet(self, mark: DecimalMark) -> Sheet fails Unreadable | Refusal {
   match self {
     :sample(sample) => Sheet.read(sample.text(), mark: mark)
     :pasted(text) => Sheet.read(text, mark: mark)
-    :received(parcel) => Sheet.of(parcel.columns)
+    :received(parcel) => parcel.sheet()
   }
 }
 
@@ -26,108 +27,28 @@ pub fn Source.title(self) -> Text {
   }
 }
 
-// A pasted table and its clips, which are kept while an example or a story is open.
-pub data SetAside { text: Text, mark: DecimalMark = :guess, timeline: Timeline }
-pub SetAside is Json
+// A table, and its clips as they are now. A parcel also has its clips as they were sent.
+pub data Work { source: Source, mark: DecimalMark = :guess, timeline: Timeline }
 
-// A story as it was sent, and its clips as they are now.
-pub data KeptStory { parcel: Parcel, timeline: Timeline }
-pub KeptStory is Json
-
-pub data Project {
-  source: Source,
-  mark: DecimalMark = :guess,
-  timeline: Timeline,
-  set_aside: SetAside? = none,
-  story_aside: KeptStory? = none,
-}
-
-pub Project is Json
-
-pub fn Project.of(sample: Sample) -> Project {
-  Project {
-    source: :sample(sample),
-    mark: :guess,
-    timeline: Timeline(sample.steps()),
-    set_aside: none,
-    story_aside: none,
-  }
-}
-
-pub fn Project.own_table(self) -> SetAside? {
-  if @source is :pasted(text) {
-    SetAside { text, mark: @mark, timeline: @timeline }
-  } else {
-    @set_aside
-  }
-}
-
-pub fn Project.kept_story(self) -> KeptStory? {
-  if @source is :received(parcel) {
-    KeptStory { parcel, timeline: @timeline }
-  } else {
-    @story_aside
-  }
-}
-
-// The table that was pasted last, with its clips.
-pub fn Project.own_work(self) -> Project? {
-  claim if result is some(own) {
-    own.source is :pasted(_) and own.kept_story() == @kept_story()
-  }
-
-  claim result?.own_table() == @own_table()
-
-  if @source is :pasted(_) { return self }
-  aside = try @set_aside
-  Project {
-    source: :pasted(aside.text),
-    mark: aside.mark,
-    timeline: aside.timeline,
-    set_aside: none,
-    story_aside: @kept_story(),
-  }
-}
-
-pub fn Project.with_sample(self, sample: Sample) -> Project {
+pub fn Work.of_sample(sample: Sample) -> Work {
   claim result.source == :sample(sample) and result.timeline.steps() == sample.steps()
   claim result.mark == :guess
 
-  // Trying an example loses nothing.
-  claim result.own_work()?.source == @own_work()?.source
-  claim result.own_work()?.mark == @own_work()?.mark
-  claim result.own_work()?.timeline == @own_work()?.timeline
-  claim result.kept_story() == @kept_story()
-
-  Project { ..Project.of(sample), set_aside: @own_table(), story_aside: @kept_story() }
+  Work { source: :sample(sample), timeline: Timeline(sample.steps()) }
 }
 
-pub fn Project.with_story(self, story: KeptStory) -> Project {
-  claim result.source == :received(story.parcel) and result.timeline == story.timeline
+pub fn Work.of_parcel(take parcel: Parcel) -> Work {
+  claim result.source == :received(parcel) and result.timeline == parcel.timeline
 
-  // Opening a story never costs anyone their own table or clips.
-  claim result.own_work()?.source == @own_work()?.source
-  claim result.own_work()?.mark == @own_work()?.mark
-  claim result.own_work()?.timeline == @own_work()?.timeline
-
-  Project {
-    source: :received(story.parcel),
-    mark: :guess,
-    timeline: story.timeline,
-    set_aside: @own_table(),
-    story_aside: none,
-  }
+  Work { timeline: parcel.timeline, source: :received(parcel) }
 }
 
-pub fn Project.without_story(self) -> Project {
-  claim result.kept_story() is none and result.own_table() == @own_table()
+pub fn Work.is_own(self) -> Bool { @source is :pasted(_) }
 
-  other = if @source is :received(_) { @own_work() else Project.of(:commutes) } else { self }
-  Project { ..other, story_aside: none }
-}
+pub fn Work.is_received(self) -> Bool { @source is :received(_) }
 
-// Whether a received story's figures may no longer be its sender's. Lengths can't change those.
-pub fn Project.has_changed_since_sent(self) -> Bool {
+// Whether a parcel's figures may no longer be its sender's. Lengths can't change those.
+pub fn Work.has_changed_since_sent(self) -> Bool {
   claim result
     == (@source is :received(parcel)
       and (@timeline.clips.size != parcel.timeline.clips.size
@@ -136,95 +57,130 @@ pub fn Project.has_changed_since_sent(self) -> Bool {
   @source is :received(parcel) and @timeline.steps() != parcel.timeline.steps()
 }
 
-// The clips are kept when last month's table is replaced, or a column is added or left out.
-pub fn Project.with_table(self, text: Str, mark: DecimalMark) -> Project fails Unreadable {
-  claim if succeeds { result.source == :pasted(text) and result.mark == mark }
-  claim if succeeds { result.kept_story() == @kept_story() }
+// One pasted table and one parcel are kept, and each is set aside while other work is open.
+pub type Project { pub current: Work, own_aside: Work?, received_aside: Work? }
+  claim if @own_aside is some(own) { own.source is :pasted(_) }
+  claim if @received_aside is some(received) { received.source is :received(_) }
 
-  // Whatever is open, someone's own clips only give way to others that fit, or if they don't.
+Project is Equal
+
+pub fn Project.new(take current: Work) -> Project {
+  Project { current, own_aside: none, received_aside: none }
+}
+
+// The table that was pasted last, with its clips.
+pub fn Project.own_work(self) -> Work? {
+  claim if result is some(own) { own.source is :pasted(_) }
+
+  if @current.is_own() { @current } else { @own_aside }
+}
+
+// The parcel that was opened last, with its clips.
+pub fn Project.received_work(self) -> Work? {
+  claim if result is some(received) { received.source is :received(_) }
+
+  if @current.is_received() { @current } else { @received_aside }
+}
+
+pub fn Project.opening(self, work: Work) -> Project {
+  claim result.current == work
+
+  // Only another pasted table replaces someone's own, and only another parcel replaces a parcel.
+  claim result.own_work() == if work.source is :pasted(_) { some(work) } else { @own_work() }
+  claim result.received_work()
+    == if work.source is :received(_) { some(work) } else { @received_work() }
+
+  Project {
+    current: work,
+    own_aside: if work.is_own() { none } else { @own_work() },
+    received_aside: if work.is_received() { none } else { @received_work() },
+  }
+}
+
+pub fn Project.without_received(self) -> Project {
+  claim result.received_work() is none and result.own_work() == @own_work()
+
+  if @current.is_received() { return Project(@own_work() else Work.of_sample(:commutes)) }
+  Project { ..self, received_aside: none }
+}
+
+// The clips are kept when last month's table is replaced, or a column is added or left out.
+pub fn Project.with_table(self, text: Str, mark: DecimalMark) -> Project {
+  claim if succeeds {
+    result.current.source == :pasted(text) and result.current.mark == mark
+  }
+
+  claim if succeeds { result.received_work() == @received_work() }
+
+  // The new table gets the open clips if they fit it, or else those of one's own table if they do.
+  // It only gets the starting clips if neither set fits.
   claim if succeeds and Sheet.read(text, mark: mark) returns next {
-    if fit(@timeline, @source, @mark, next) {
-      result.timeline == @timeline
-    } else if @own_table() is some(own) and fit(own.timeline, :pasted(own.text), own.mark, next) {
-      result.timeline == own.timeline
+    if fit(@current, next) {
+      result.current.timeline == @current.timeline
+    } else if @own_work() is some(own) and fit(own, next) {
+      result.current.timeline == own.timeline
     } else {
-      result.timeline.steps() == opening_steps(next)
+      result.current.timeline.steps() == opening_steps(next)
     }
   }
 
   sheet = Sheet.read(text, mark: mark)
-  timeline = if @has_clips_for(sheet) {
-    @timeline
+  timeline = if @current.has_clips_for(sheet) {
+    @current.timeline
   } else if @own_work() is some(own) and own.has_clips_for(sheet) {
     own.timeline
   } else {
     Timeline(opening_steps(sheet))
   }
 
-  Project { source: :pasted(text), mark, timeline, set_aside: none, story_aside: @kept_story() }
+  @opening(Work { source: :pasted(text), mark, timeline })
 }
 
-fn Project.has_clips_for(self, sheet: Sheet) -> Bool fails Unreadable {
-  @timeline.can_run_on(sheet.columns)
-    and @source.sheet(@mark).columns.any(name => sheet.columns.has(name))
+fn Work.has_clips_for(self, next: Sheet) -> Bool {
+  @timeline.can_run_on(next.columns)
+    and @source.sheet(@mark).columns.any(name => next.columns.has(name))
 }
 
 // The clips can be used on the new table, and that has something to do with the one they're from.
-spec fn fit(clips: Timeline, source: Source, mark: DecimalMark, next: Sheet) -> Bool {
-  source.sheet(mark) returns last
-    and clips.can_run_on(next.columns)
+spec fn fit(work: Work, next: Sheet) -> Bool {
+  work.source.sheet(work.mark) returns last
+    and work.timeline.can_run_on(next.columns)
     and any name in next.columns { last.columns.has(name) }
 }
 
 // What a new tab opens, once this tab has gone from `before` to this project. `latest` may have a
-// table or a story from another tab, and neither is given up for a change to the other.
+// table or a parcel from another tab, and neither is given up for a change to the other.
 pub fn Project.shared_over(self, before: Project, latest: Project) -> Project {
-  claim result.source == @source and result.mark == @mark and result.timeline == @timeline
-  claim if @source is :received(_)
-      and @own_table() == before.own_table()
-      and latest.own_table() is not none {
-    result.own_table() == latest.own_table()
+  claim result.current == @current
+  claim if @current.source is not :pasted(_)
+      and (@current.source is :received(_) or before.current.source is :received(_))
+      and @own_work() == before.own_work()
+      and latest.own_work() is not none {
+    result.own_work() == latest.own_work()
   }
 
-  claim if @source is not :received(_)
-      and @kept_story() == before.kept_story()
-      and latest.kept_story() is not none {
-    result.kept_story() == latest.kept_story()
+  claim if @current.source is not :received(_)
+      and @received_work() == before.received_work()
+      and latest.received_work() is not none {
+    result.received_work() == latest.received_work()
   }
 
   var shared = copy self
-  if @source is not :received(_)
-      and @kept_story() == before.kept_story()
-      and latest.kept_story() is some(story) {
-    shared.story_aside = story
+  if not @current.is_received()
+      and @received_work() == before.received_work()
+      and latest.received_work() is some(received) {
+    shared.received_aside = received
   }
 
-  if (@source is :received(_) or (@source is :sample(_) and before.source is :received(_)))
-      and @own_table() == before.own_table()
-      and latest.own_table() is some(own) {
-    shared.set_aside = own
+  // Leaving a parcel counts as well as opening or changing one. This tab never takes in the other's
+  // table, so going on to an example would otherwise erase what opening the parcel had spared.
+  involves_parcel = @current.is_received() or before.current.is_received()
+  if involves_parcel
+      and not @current.is_own()
+      and @own_work() == before.own_work()
+      and latest.own_work() is some(own) {
+    shared.own_aside = own
   }
 
   shared
-}
-
-// Saved text may have been changed by hand, so it's only opened if its clips fit its tables.
-pub fn read_saved(text: Str) -> Project? {
-  project = try json.try_decode<Project>(text)
-  if not project.can_open() { return none }
-  if project.set_aside is not none and project.own_work()?.can_open() == false { return none }
-  if project.story_aside is some(story) and not project.with_story(story).can_open() { return none }
-  project
-}
-
-fn Project.can_open(self) -> Bool {
-  sheet = (if @source is :received(parcel) {
-    parcel.sheet()
-  } else {
-    @source.sheet(@mark)
-  }) catch _ {
-    return false
-  }
-
-  @timeline.can_run_on(sheet.columns)
 }

@@ -1,47 +1,63 @@
 import ./packing { Cover, pack }
+import ./step { Step }
+
+fn on_sample(sample: Sample) -> Project { Project(Work.of_sample(sample)) }
+
+fn on_table(text: Str, step: Step) -> Project {
+  Project(Work { source: :pasted(text), timeline: Timeline([step]) })
+}
+
+fn clips_for(project: Project, text: Str) -> Timeline {
+  project.with_table(text, :guess).current.timeline
+}
 
 test "a new table keeps the clips only if it has their columns" {
-  tea = Project.of(:tea)
-  expect tea.with_table("taster,tea,score\nAnn,Green,1", :guess).timeline == tea.timeline
-  expect tea.with_table("score,cup,tea,taster\n1,2,Green,Ann", :guess).timeline == tea.timeline
-  expect tea.with_table("taster,tea,price\nAnn,Green,1", :guess).timeline.steps().last()
-    == :average("price")
-  expect tea.with_table("shop,sales\nA,1", :guess).timeline.steps().last() == :average("sales")
+  tea = on_sample(:tea)
+  expect clips_for(tea, "taster,tea,score\nAnn,Green,1") == tea.current.timeline
+  expect clips_for(tea, "score,cup,tea,taster\n1,2,Green,Ann") == tea.current.timeline
+  expect clips_for(tea, "taster,tea,price\nAnn,Green,1").steps().last() == :average("price")
+  expect clips_for(tea, "shop,sales\nA,1").steps().last() == :average("sales")
 }
 
 test "a new table needs the column that decides which copy is kept" {
-  timeline = Timeline([:merge_duplicates(["id"], :best(:highest, "updated"))])
-  project = Project { source: :pasted("id,updated\nA,1"), timeline }
-  expect project.with_table("updated,id\n2,B", :guess).timeline == timeline
-  expect project.with_table("id,pay\nB,2", :guess).timeline.can_run_on(["id", "pay"])
+  project = on_table("id,updated\nA,1", :merge_duplicates(["id"], :best(:highest, "updated")))
+  expect clips_for(project, "updated,id\n2,B") == project.current.timeline
+  expect clips_for(project, "id,pay\nB,2").can_run_on(["id", "pay"])
 }
 
 test "clips that name no column are only kept for a table that shares one with their own" {
-  own = Project { source: :pasted("a,b\n1,2"), timeline: Timeline([:merge_duplicates([], :first)]) }
-  project = each(own, own.with_sample(:tea))
-  expect project.with_table("b,c\n1,2", :guess).timeline == own.timeline
-  expect project.with_table("tea,c\nGreen,2", :guess).timeline.steps().last() == :average("c")
+  own = on_table("a,b\n1,2", :merge_duplicates([], :first))
+  project = each(own, own.opening(Work.of_sample(:tea)))
+  expect clips_for(project, "b,c\n1,2") == own.current.timeline
+  expect clips_for(project, "tea,c\nGreen,2").steps().last() == :average("c")
 }
 
 test "a saved project whose clips don't fit its table isn't opened" {
-  tea = Project.of(:tea)
-  expect read_saved(json.encode(tea)) == tea
-  expect read_saved(json.encode(Project { ..tea, source: :sample(:schools) })) is none
-  expect read_saved(json.encode(Project { ..tea, source: :pasted("") })) is none
+  tea = Work.of_sample(:tea)
+  expect read_saved(json.encode(Project(tea))) == Project(tea)
+  expect read_saved(json.encode(Project(Work { ..tea, source: :sample(:schools) }))) is none
+  expect read_saved(json.encode(Project(Work { ..tea, source: :pasted("") }))) is none
 
-  set_aside = SetAside { text: "a\n1", timeline: tea.timeline }
-  expect read_saved(json.encode(Project { ..tea, set_aside })) is none
+  misfit = Project(Work { ..tea, source: :pasted("a\n1") })
+  expect read_saved(json.encode(misfit.opening(tea))) is none
 }
 
-test "a saved story is checked as its file was, whether it's open or set aside" {
-  tea = Project.of(:tea)
+test "a saved parcel is checked as its file was, whether it's open or set aside" {
+  tea = Work.of_sample(:tea)
   parcel = pack(tea.source.sheet(:guess), tea.timeline, [:disguise, :keep, :keep], Cover {})
-  for (story, is_sound) in [
-    (KeptStory { parcel, timeline: tea.timeline }, true),
-    (KeptStory { parcel, timeline: Timeline([:average("price")]) }, false),
-    (KeptStory { parcel: Parcel { ..parcel, left_out: -1 }, timeline: tea.timeline }, false),
+  for (work, is_sound) in [
+    (Work.of_parcel(parcel), true),
+    (Work { ..Work.of_parcel(parcel), timeline: Timeline([:average("price")]) }, false),
+    (Work.of_parcel(Parcel { ..parcel, left_out: -1 }), false),
   ] {
-    project = each(tea.with_story(story), tea.with_story(story).with_sample(:tea))
+    project = each(Project(work), Project(work).opening(tea))
     expect read_saved(json.encode(project)) == if is_sound { some(project) } else { none }
   }
+}
+
+test "a table that's set aside is saved as it always has been, and is read back with its mark" {
+  own = Work { source: :pasted("a\n1"), mark: :comma, timeline: Timeline([]) }
+  project = Project(own).opening(Work { source: :sample(:tea), timeline: Timeline([]) })
+  saved = `{"source":{"sample":"tea"},"mark":"guess","timeline":{"clips":[]},"set_aside":{"text":"a\n1","mark":"comma","timeline":{"clips":[]}}}`
+  expect json.encode(project) == saved and read_saved(saved) == project
 }

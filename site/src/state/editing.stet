@@ -1,6 +1,6 @@
 // What a person can do to the clips, with all that it means for the playhead and the rest of the
 // page.
-import ../rules/project { Project }
+import ../rules/project { Project, Work }
 import ../rules/step { Kind, Step }
 import ../rules/suggestions { suggested_step }
 import ../rules/timeline { Length }
@@ -52,6 +52,9 @@ pub fn open(project: Project) {
   work.open(project)
   start_over()
 }
+
+// Opens an example, a parcel or something that was set aside.
+pub fn switch_to(other: Work) { open(work.project.opening(other)) }
 
 // The sender's figures are shown by themselves, and not beside those of the order that's given up.
 pub fn restore_sent() {

@@ -2,14 +2,16 @@
 import storage
 import extra/undo
 import ../rules/journey
-import ../rules/project { Project, read_saved }
+import ../rules/project { Project, Work, read_saved }
 import ../rules/story { Story }
 import ../rules/timeline { Length, Timeline }
 
+fn first_visit() -> Project { Project(Work.of_sample(:commutes)) }
+
 // Each tab has its own project, which a reload brings back. A new tab starts from whichever was
 // changed last.
-live own = storage.slot("project", Project.of(:commutes), from_text: read_saved, area: :session)
-live latest = storage.slot("project", Project.of(:commutes), from_text: read_saved)
+live own = storage.slot("project", first_visit(), from_text: read_saved, area: :session)
+live latest = storage.slot("project", first_visit(), from_text: read_saved)
 
 pub var project = @own.found else @latest.value
 
@@ -23,16 +25,18 @@ task save_on_opening {
 var settled = @project
 var history = undo.History<Project>.new(max_steps: 100)
 
-pub live source = @project.source
-pub live mark = @project.mark
-pub live timeline = @project.timeline
+pub live source = @project.current.source
+pub live mark = @project.current.mark
+pub live timeline = @project.current.timeline
 pub live received = if @source is :received(parcel) { some(parcel) } else { none }
 
-pub live has_changed_since_sent = @project.has_changed_since_sent()
+pub live has_changed_since_sent = @project.current.has_changed_since_sent()
 
-pub live is_story_unsaved =
-  @project.kept_story() is not none and @own.found is some(saved) and saved.kept_story() is none
+pub live is_received_unsaved = @project.received_work() is not none
+  and @own.found is some(saved)
+  and saved.received_work() is none
 
+// The sheet follows the table alone, so that it isn't read again when a clip changes.
 pub live sheet = @source.sheet(@mark) catch _ { panic("a table is read before it's opened") }
 
 // The story follows the steps alone, so a clip's length can't reach it.
@@ -44,13 +48,13 @@ pub live can_undo = @history.can_undo() or @project != @settled
 pub live can_redo = @history.can_redo() and @project == @settled
 
 pub fn adjust(change: fn(edit Timeline)) {
-  change(edit @project.timeline)
+  change(edit @project.current.timeline)
   save()
 }
 
 // This doesn't go through `adjust`, so that the edge and the slider can claim never to use that.
 // Any new way to change `project` belongs in their claims too.
-pub fn retime(id: Int, length: Length) { @project.timeline.retime(id, length) }
+pub fn retime(id: Int, length: Length) { @project.current.timeline.retime(id, length) }
 
 pub fn settle() {
   if @project == @settled { return }
@@ -69,9 +73,14 @@ fn save() {
   @own.set(@project)
   @latest.set(shared)
 
-  // Where there isn't room for both, someone's own table comes before a story.
-  if @own.has_failed and @project.kept_story() is not none { @own.set(@project.without_story()) }
-  if @latest.has_failed and shared.kept_story() is not none { @latest.set(shared.without_story()) }
+  // Where there isn't room for both, someone's own table comes before a parcel.
+  if @own.has_failed and @project.received_work() is not none {
+    @own.set(@project.without_received())
+  }
+
+  if @latest.has_failed and shared.received_work() is not none {
+    @latest.set(shared.without_received())
+  }
 }
 
 pub fn open(other: Project) {

@@ -5,7 +5,7 @@ import widgets/menus
 import widgets/toasts
 import ../picture/caption { headline }
 import ../rules/parcel { Parcel, Refusal, max_file_bytes }
-import ../rules/project { KeptStory }
+import ../rules/project { Work }
 import ../rules/samples { Sample }
 import ../state/editing
 import ../state/work
@@ -24,7 +24,7 @@ pub view Masthead() {
       <uploads.FileButton
         class="ghost"
         multiple={false}
-        on.files={if value.first() is some(file) { open_story(file) }}
+        on.files={if value.first() is some(file) { open_parcel(file) }}
       >
         <Icon name={icons.folder_open}/>"Open a story"
       </uploads.FileButton>
@@ -34,7 +34,7 @@ pub view Masthead() {
         <Icon name={icons.circle_question_mark}/>
       </button>
     </div>
-    if work.is_story_unsaved {
+    if work.is_received_unsaved {
       <div class="alert warning" role="alert">
         "This browser has no room to save the received story, so a reload will lose it."
       </div>
@@ -43,33 +43,31 @@ pub view Masthead() {
 }
 
 view Examples() {
-  live story_title = work.project.kept_story()?.parcel.title
-  live offers_own = if work.source is :pasted(_) {
-    @story_title is not none
+  live received_title = work.project.received_work()?.source.title()
+
+  // While it's open, one's own table is only listed if there's a parcel to list beside it.
+  live offers_own = if work.project.current.is_own() {
+    @received_title is not none
   } else {
-    work.project.set_aside is not none
+    work.project.own_work() is not none
   }
 
   <menus.Menu class="ghost">
     view label() { "Examples"<Icon name={icons.chevron_down}/> }
     for sample in Sample.all {
-      <menus.MenuItem on.click={editing.open(work.project.with_sample(sample))}>
+      <menus.MenuItem on.click={editing.switch_to(Work.of_sample(sample))}>
         {sample.title}
       </menus.MenuItem>
     }
     if @offers_own {
-      <menus.MenuItem on.click={if work.project.own_work() is some(own) { editing.open(own) }}>
+      <menus.MenuItem on.click={if work.project.own_work() is some(own) { editing.switch_to(own) }}>
         "Your table"
       </menus.MenuItem>
     }
-    if @story_title is some(title) {
+    if @received_title is some(title) {
       <menus.MenuItem
         class="story-item"
-        on.click={
-          if work.project.kept_story() is some(story) {
-            editing.open(work.project.with_story(story))
-          }
-        }
+        on.click={if work.project.received_work() is some(received) { editing.switch_to(received) }}
       >
         <span>{title}</span><Icon name={icons.mail_open}/>
       </menus.MenuItem>
@@ -77,13 +75,13 @@ view Examples() {
   </menus.Menu>
 }
 
-action open_story(file: File) {
+action open_parcel(file: File) {
   restart if running
 
   if Files.size(file) > max_file_bytes { return refuse(Refusal.large_file.message()) }
   bytes = await Files.read_bytes(file) else return refuse("That file couldn't be read.")
   parcel = Parcel.read(bytes) catch refusal { return refuse(refusal.message()) }
-  editing.open(work.project.with_story(KeptStory { timeline: parcel.timeline, parcel }))
+  editing.switch_to(Work.of_parcel(parcel))
 }
 
 fn refuse(reason: Str) { toasts.show(reason, kind: :error, duration: 15s) }

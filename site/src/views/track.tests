@@ -64,18 +64,18 @@ test "an edge and the slider each change their own clip's length, and nothing el
   // After this, a clip's id isn't its place.
   tab.click("Swap Merge duplicates by taster with Group by tea")
   var expected = copy saved_project(tab)
-  expect expected.timeline.ids() == [0, 2, 1, 3]
+  expect expected.current.timeline.ids() == [0, 2, 1, 3]
 
   tab.point_at("Length of Group by tea", 7.0, 20.0)
   tab.pointer_down()
   tab.point_at("Length of Group by tea", -300.0, 20.0)
   tab.pointer_up()
-  expected.timeline.retime(2, shortest)
+  expected.current.timeline.retime(2, shortest)
   expect saved_project(tab) == expected
 
   tab.click("Merge duplicates by taster")
   tab.type("Length", "9100")
-  expected.timeline.retime(1, 9100)
+  expected.current.timeline.retime(1, 9100)
   expect saved_project(tab) == expected
 }
 
