@@ -1,5 +1,6 @@
 // A received table as text, for someone who wants to edit it and make it their own.
-import ./sheet { DecimalMark, Sheet }
+import ./decimal_mark { DecimalMark }
+import ./sheet { Sheet }
 
 // `misread` names the columns that won't be read as they were.
 pub data Draft { text: Text, mark: DecimalMark, misread: List<Text> = [] }

@@ -2,7 +2,7 @@
 import json { Json }
 import ./cell { Cell }
 import ./grouping { Rank, rank }
-import ./sheet { means_missing }
+import ./values { means_missing }
 
 pub table Extreme | label: Str {
   highest         | "Highest"

@@ -4,7 +4,8 @@ import ./cell { Cell }
 import ./grouping { Rank, rank }
 import ./parcel { Parcel }
 import ./privacy { Privacy }
-import ./sheet { Sheet, Spelled }
+import ./sheet { Sheet }
+import ./spelled { Spelled }
 import ./timeline { Timeline }
 
 pub const usual_title = "Shared story"

@@ -1,8 +1,8 @@
 import random
 import ./comparison { Difference }
+import ./decimal_mark { DecimalMark }
 import ./keeping { Extreme, Keep }
 import ./privacy { privacy_of }
-import ./sheet { DecimalMark }
 import ./step { Comparison, Condition, Step }
 import ./story { Story }
 

@@ -1,8 +1,10 @@
 // What's sent to a colleague, and the file that holds it. The page calls this a story, but in the
 // code it's a parcel, since a Story is what the steps do to a table.
 import json { Json }
-import ./sheet { Sheet, Spelled, Unreadable, max_bytes, max_columns }
+import ./sheet { Sheet }
+import ./spelled { Spelled }
 import ./timeline { Timeline, longest, max_clips, shortest }
+import ./unreadable { Unreadable, max_bytes, max_columns }
 
 pub const max_title = 80
 pub const max_note = 500

@@ -1,10 +1,12 @@
 // Everything that someone has made, and that Undo goes back through.
 import json { Json }
+import ./decimal_mark { DecimalMark }
 import ./parcel { Parcel, Refusal }
 import ./samples { Sample }
-import ./sheet { DecimalMark, Sheet, Unreadable }
+import ./sheet { Sheet }
 import ./suggestions { opening_steps }
 import ./timeline { Timeline }
+import ./unreadable { Unreadable }
 
 part saved_project
 

@@ -3,8 +3,10 @@ import icons { Icon }
 import uploads
 import widgets/dialog
 import ../picture/wording { counted }
+import ../rules/decimal_mark { DecimalMark }
 import ../rules/draft { Draft }
-import ../rules/sheet { DecimalMark, Sheet, Unreadable, max_bytes, max_rows }
+import ../rules/sheet { Sheet }
+import ../rules/unreadable { Unreadable, max_bytes, max_rows }
 import ../state/editing
 import ../state/player
 import ../state/work

@@ -8,7 +8,8 @@ import widgets/toasts
 import ../rules/packing { Cover, pack, sent_columns, usual_title }
 import ../rules/parcel { check_outline, max_note, max_title }
 import ../rules/privacy { Privacy, obstacle, privacy_of }
-import ../rules/sheet { Spelled, max_columns }
+import ../rules/spelled { Spelled }
+import ../rules/unreadable { max_columns }
 import ../state/player
 import ../state/work
 
