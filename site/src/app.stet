@@ -37,7 +37,7 @@ view Page() {
       </header>
       <Track/>
     </section>
-    <Rows key={work.sheet.columns.join("\n")}/>
+    <Rows key={work.sheet.names().join("\n")}/>
     if paste.is_open { <PasteDialog/> }
     if sending.is_open { <SendDialog/> }
     if help.is_open { <HelpDialog/> }

@@ -18,7 +18,7 @@ pub fn Hues.new(sheet: Sheet, story: Story) -> Hues {
 
   position = grouped.min() else return Hues { of_dot: List.filled(story.dots.size, 0) }
 
-  column = sheet.columns[position]
+  column = sheet.columns[position].name
   filled = story.stages[0].ledger.visible_dots().filter(row => sheet.rows[row][position] != :blank)
   picked = sheet.rows.map(cells => [cells[position]].list())
   groups = groups_by([column], filled, picked, picked)

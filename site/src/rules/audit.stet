@@ -6,7 +6,7 @@ import ./sheet { Sheet }
 // `before` has the outcomes before a swap, and is empty unless there's one to compare with.
 pub fn audit_file(sheet: Sheet, outcomes: [Outcome], before: [Outcome]) -> Text {
   var writer = csv.Writer.for_people(',')
-  var names: List<Text> = ["Row"] + sheet.columns + ["In the end"]
+  var names: List<Text> = ["Row"] + sheet.names() + ["In the end"]
   if not before.is_empty() { names.push("Before the swap") }
   writer.write_row(names)
 

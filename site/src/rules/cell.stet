@@ -64,6 +64,17 @@ pub table Notation | decimal_mark: u8 | thousands_mark: u8 {
   comma            | ','              | '.'
 }
 
+// A parcel's file gives a notation as whether it has decimal commas.
+pub Notation is StandIn {
+  is_lossless = true
+
+  fn stand_in(self) -> Bool { self == :comma }
+
+  fn from_stand_in(take has_commas: Bool) -> Notation? {
+    if has_commas { Notation.comma } else { Notation.point }
+  }
+}
+
 // Reads a number as a spreadsheet shows it, such as 12, -0.5, 1e6, $1,200.50 or 35%.
 pub fn read_number(text: Str, notation: Notation = :point) -> F64? {
   claim if result is some(number) { number.abs() <= largest_number }

@@ -19,7 +19,7 @@ pub fn Draft.of(sheet: Sheet) -> Draft {
     draft = Draft {
       text,
       mark,
-      misread: sheet.columns.filter(it => not is_alike(it, sheet, reread)),
+      misread: sheet.names().filter(it => not is_alike(it, sheet, reread)),
     }
 
     if draft.misread.is_empty() { return draft }
@@ -31,15 +31,15 @@ pub fn Draft.of(sheet: Sheet) -> Draft {
 
 // Even among whole numbers the mark matters, since a condition is read with it.
 fn is_alike(column: Str, sheet: Sheet, other: Sheet) -> Bool {
-  (at, some(other_at)) = (sheet.position_of(column), other.columns.find(column)) else return false
+  (at, some(other_at)) = (sheet.position_of(column), other.names().find(column)) else return false
   cells = sheet.rows.map(row => row[at])
   cells == other.rows.map(row => row[other_at])
-    and (sheet.comma_columns.has(column) == other.comma_columns.has(column)
+    and (sheet.columns[at].notation == other.columns[other_at].notation
       or cells.all(cell => cell.number() is none))
 }
 
 fn written(sheet: Sheet, separator: Str) -> Text {
-  lines = [sheet.columns] + sheet.rows.map(cells => cells.map(cell => cell.spelling()))
+  lines = [sheet.names()] + sheet.rows.map(cells => cells.map(cell => cell.spelling()))
   lines
     .map(cells => {
       // An empty line at the end wouldn't be a row.

@@ -42,5 +42,5 @@ test "a table that has one mark is always read back cell for cell" (first: u8, r
   sheet = sent("{names}\n{lines.join("\n")}", List.filled(width, Privacy.keep), mark: mark)
   draft = Draft.of(sheet)
   reread = Sheet.read(draft.text, mark: draft.mark)
-  expect reread.columns == sheet.columns and reread.rows == sheet.rows and draft.misread.is_empty()
+  expect reread.names() == sheet.names() and reread.rows == sheet.rows and draft.misread.is_empty()
 }

@@ -1,5 +1,6 @@
 // Carries out one step.
 import ./cell { Cell, are_keys_of, keys_of }
+import ./column { Column, position_among }
 import ./dot { Dot, average_of }
 import ./grouping { Group, are_apart, groups_by, one_group }
 import ./keeping { Keep, standing_of }
@@ -11,7 +12,6 @@ import ./meaning {
 }
 import ./moves { are_in_one_set, mergers, poolings, removals, rerouted }
 import ./names { are_distinct, distinct_names }
-import ./sheet { position_among }
 import ./stage { Stage }
 import ./step { Step }
 
@@ -24,17 +24,11 @@ pub spec fn Effect.follows(self, stage: Stage) -> Bool {
     and @change.moves.size == stage.ledger.fates.size + @averages.size
 }
 
-pub fn effect_of(
-  step: Step,
-  columns: [Text],
-  comma_columns: [Text],
-  dots: [Dot],
-  stage: Stage,
-) -> Effect {
+pub fn effect_of(step: Step, columns: [Column], dots: [Dot], stage: Stage) -> Effect {
   proved require dots.size == stage.ledger.fates.size
   claim result.follows(stage)
   claim is_carried_out(
-    step, columns, comma_columns, dots, result.averages, stage, result.change.moves, result.after,
+    step, columns, dots, result.averages, stage, result.change.moves, result.after,
   )
   claim if are_told_apart(dots, stage) { are_told_apart(dots + result.averages, result.after) }
   claim if are_distinct(dots.map(dot => dot.name)) {
@@ -54,7 +48,7 @@ pub fn effect_of(
     }
     :remove_matching(condition) => {
       position = position_among(columns, condition.column)
-      notation = condition.notation(comma_columns)
+      notation = columns[position].notation
       is_met = dots.map(dot => condition.matches(dot.cells[position], notation))
       moving(stage, removals(stage.ledger, is_met))
     }
@@ -65,7 +59,7 @@ pub fn effect_of(
 }
 
 // Each dot's cells in the named columns.
-fn pick(names: [Text], columns: [Text], dots: [Dot]) -> List<List<Cell>> {
+fn pick(names: [Text], columns: [Column], dots: [Dot]) -> List<List<Cell>> {
   claim result.size == dots.size
   claim every dot, cells in result { identical(cells[..], cells_under(names, columns, dots[dot])) }
 
@@ -86,7 +80,7 @@ fn moving(stage: Stage, take moves: List<Move>) -> Effect {
 fn merge_moves(
   names: [Text],
   keep: Keep,
-  columns: [Text],
+  columns: [Column],
   dots: [Dot],
   stage: Stage,
 ) -> List<Move> {
@@ -103,7 +97,7 @@ fn merge_moves(
 }
 
 // Each duplicate joins the first of its set.
-fn moves_to_first(names: [Text], columns: [Text], dots: [Dot], stage: Stage) -> List<Move> {
+fn moves_to_first(names: [Text], columns: [Column], dots: [Dot], stage: Stage) -> List<Move> {
   proved require dots.size == stage.ledger.fates.size
   claim are_sound(result, stage.ledger) and result.size == dots.size
   claim merges_just(result, (one, other) => are_duplicates(names, columns, dots, stage, one, other))
@@ -143,7 +137,7 @@ fn duplicate_key(group: Size?, cells: [Cell], is_whole_row: Bool) -> (Size, List
   (try group, keys_of(cells))
 }
 
-fn grouping(chosen: [Text], columns: [Text], dots: [Dot], stage: Stage) -> Effect {
+fn grouping(chosen: [Text], columns: [Column], dots: [Dot], stage: Stage) -> Effect {
   proved require dots.size == stage.ledger.fates.size
   claim result.follows(stage) and result.averages.is_empty()
   claim result.change.moves.all(move => move == :stay)
@@ -165,7 +159,7 @@ fn grouping(chosen: [Text], columns: [Text], dots: [Dot], stage: Stage) -> Effec
 }
 
 // A dot that has no number can't be part of an average, so this step is the one that removes it.
-fn averaging(column: Text, columns: [Text], dots: [Dot], stage: Stage) -> Effect {
+fn averaging(column: Text, columns: [Column], dots: [Dot], stage: Stage) -> Effect {
   proved require dots.size == stage.ledger.fates.size
   claim result.follows(stage)
   claim is_averaged(
@@ -233,7 +227,7 @@ proof fn keys_tell_spelling(one: [Text], ones: [Cell], other: [Text], others: [C
   claim (one == other) == are_spelled_alike(ones, others)
 }
 
-proof fn true_keys_sort_by_spelling(names: [Text], columns: [Text], dots: [Dot], stage: Stage) {
+proof fn true_keys_sort_by_spelling(names: [Text], columns: [Column], dots: [Dot], stage: Stage) {
   require dots.size == stage.ledger.fates.size and has_true_keys(names, columns, dots, stage)
 
   claim is_grouped_by(names, columns, dots, stage)

@@ -1,5 +1,6 @@
 // What each kind of clip is meant to do. A story claims that every one of its steps does just this.
-import ./cell { Cell, are_keys_of }
+import ./cell { Cell, Notation, are_keys_of }
+import ./column { Column }
 import ./dot { Dot, mean }
 import ./grouping { Group }
 import ./keeping { Extreme, Keep, standing_of }
@@ -10,8 +11,7 @@ import ./step { Step }
 // `dots` are those that there were before the step, and `made` are the ones that it adds.
 pub spec fn is_carried_out(
   step: Step,
-  columns: [Text],
-  comma_columns: [Text],
+  columns: [Column],
   dots: [Dot],
   made: [Dot],
   before: Stage,
@@ -35,7 +35,7 @@ pub spec fn is_carried_out(
         moves,
         dot => condition.matches(
           cell_under(condition.column, columns, dots[dot]),
-          condition.notation(comma_columns),
+          notation_under(condition.column, columns),
         ),
       )
     :merge_duplicates(names, keep) => made.is_empty()
@@ -64,13 +64,18 @@ pub spec fn are_told_apart(dots: [Dot], stage: Stage) -> Bool {
   }
 }
 
-pub spec fn cell_under(name: Text, columns: [Text], dot: Dot) -> Cell {
-  position = columns.find(name) else return :blank
+pub spec fn cell_under(name: Text, columns: [Column], dot: Dot) -> Cell {
+  position = columns.find_where(column => column.name == name) else return :blank
   dot.cells.get(position) else :blank
 }
 
+spec fn notation_under(name: Text, columns: [Column]) -> Notation {
+  position = columns.find_where(column => column.name == name) else return :point
+  columns[position].notation
+}
+
 // A step that names no columns looks at them all.
-pub spec fn cells_under(names: [Text], columns: [Text], dot: Dot) -> [Cell] {
+pub spec fn cells_under(names: [Text], columns: [Column], dot: Dot) -> [Cell] {
   if names.is_empty() { dot.cells } else { names.map(name => cell_under(name, columns, dot)) }
 }
 
@@ -84,7 +89,7 @@ pub spec fn removes_just(before: Stage, moves: [Move], is_unwanted: fn(Size) -> 
 pub spec fn is_merged(
   names: [Text],
   keep: Keep,
-  columns: [Text],
+  columns: [Column],
   dots: [Dot],
   before: Stage,
   moves: [Move],
@@ -136,7 +141,7 @@ pub spec fn merges_into_best(
 spec fn beats(
   extreme: Extreme,
   column: Text,
-  columns: [Text],
+  columns: [Column],
   dots: [Dot],
   one: Size,
   other: Size,
@@ -151,7 +156,7 @@ spec fn beats(
 
 pub spec fn are_duplicates(
   names: [Text],
-  columns: [Text],
+  columns: [Column],
   dots: [Dot],
   stage: Stage,
   one: Size,
@@ -189,7 +194,7 @@ pub spec fn are_spelled_alike(ones: [Cell], others: [Cell]) -> Bool {
 }
 
 // Two dots on show are in one group if their cells are spelled alike, and only then.
-pub spec fn is_grouped_by(names: [Text], columns: [Text], dots: [Dot], stage: Stage) -> Bool {
+pub spec fn is_grouped_by(names: [Text], columns: [Column], dots: [Dot], stage: Stage) -> Bool {
   has_true_keys(names, columns, dots, stage) and every one in 0..dots.size {
     every other in 0..dots.size {
       if stage.ledger.shows(one) and stage.ledger.shows(other) {
@@ -205,7 +210,7 @@ pub spec fn is_grouped_by(names: [Text], columns: [Text], dots: [Dot], stage: St
 }
 
 // A group's key, by which a swap knows it again, says what its dots have in common.
-pub spec fn has_true_keys(names: [Text], columns: [Text], dots: [Dot], stage: Stage) -> Bool {
+pub spec fn has_true_keys(names: [Text], columns: [Column], dots: [Dot], stage: Stage) -> Bool {
   every group in stage.groups {
     group.key.columns == names
       and if names.is_empty() {
@@ -221,7 +226,7 @@ pub spec fn has_true_keys(names: [Text], columns: [Text], dots: [Dot], stage: St
 // A dot that has a number joins its own group's average, and one that has none is removed.
 pub spec fn is_averaged(
   column: Text,
-  columns: [Text],
+  columns: [Column],
   dots: [Dot],
   made: [Dot],
   before: Stage,
@@ -248,7 +253,7 @@ pub spec fn is_pool_of(
   pool: Group,
   group: Group,
   column: Text,
-  columns: [Text],
+  columns: [Column],
   dots: [Dot],
   made: [Dot],
 ) -> Bool {
@@ -269,7 +274,7 @@ pub spec fn is_pool_of(
   }
 }
 
-pub spec fn numbers_in(group: Group, column: Text, columns: [Text], dots: [Dot]) -> [F64] {
+pub spec fn numbers_in(group: Group, column: Text, columns: [Column], dots: [Dot]) -> [F64] {
   group.dots
     .filter(dot => dot < dots.size and number_under(column, columns, dots[dot]) is not none)
     .map(dot => if dot < dots.size {
@@ -279,6 +284,6 @@ pub spec fn numbers_in(group: Group, column: Text, columns: [Text], dots: [Dot])
     })
 }
 
-pub spec fn number_under(column: Text, columns: [Text], dot: Dot) -> F64? {
+pub spec fn number_under(column: Text, columns: [Column], dot: Dot) -> F64? {
   if cell_under(column, columns, dot) is :filled(_, number) { number } else { none }
 }

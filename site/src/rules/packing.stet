@@ -1,6 +1,7 @@
 // Makes the story that's sent, with its private columns disguised or left out.
 import unicode
 import ./cell { Cell }
+import ./column { Column }
 import ./grouping { Rank, rank }
 import ./parcel { Parcel }
 import ./privacy { Privacy }
@@ -57,8 +58,9 @@ fn disguised(cells: [Cell]) -> List<Text> {
 
 spec fn is_sent_as(column: Spelled, sheet: Sheet, position: Size, privacy: Privacy) -> Bool {
   cells = sheet.rows.map(row => row.get(position) else :blank)
-  sheet.columns.get(position) == column.name and match privacy {
-    :keep => column.has_decimal_commas == sheet.comma_columns.has(column.name)
+  own = sheet.columns.get(position) else return false
+  own.name == column.name and match privacy {
+    :keep => column.notation == own.notation
       and column.cells.size == cells.size
       and every row, cell in cells {
         if cell is :filled(text, _) { column.cells[row] == text } else { column.cells[row] == "" }
@@ -84,15 +86,11 @@ fn sent_column(sheet: Sheet, position: Size, privacy: Privacy) -> Spelled? {
   claim (result is none) == (privacy == :leave_out)
   claim if result is some(column) { is_sent_as(column, sheet, position, privacy) }
 
-  name = sheet.columns[position]
+  Column { name, notation } = sheet.columns[position]
   cells = sheet.rows.map(row => row[position])
   match privacy {
-    :keep => Spelled {
-      name,
-      has_decimal_commas: sheet.comma_columns.has(name),
-      cells: cells.map(cell => cell.spelling()),
-    }
-    :disguise => Spelled { name, has_decimal_commas: false, cells: disguised(cells) }
+    :keep => Spelled { name, notation, cells: cells.map(cell => cell.spelling()) }
+    :disguise => Spelled { name, notation: :point, cells: disguised(cells) }
     :leave_out => none
   }
 }
@@ -132,7 +130,9 @@ pub fn pack(
 
   // No list of names has one that was left out.
   claim every name in result.disguised + result.columns.map(column => column.name) {
-    any position, privacy in choices { sheet.columns[position] == name and privacy != :leave_out }
+    any position, privacy in choices {
+      sheet.columns[position].name == name and privacy != :leave_out
+    }
   }
 
   Cover { title, note } = cover.trimmed()

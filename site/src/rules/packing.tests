@@ -48,8 +48,8 @@ test "groups, codes and copies all put words in the order of their small letters
     ((ending, capitals)) => word_of(stem.first_items(2).list() + ending.first_items(2), capitals)
   )
   sheet = Sheet.of([
-    Spelled { name: "id", has_decimal_commas: false, cells: words.map(_ => Text("A")) },
-    Spelled { name: "word", has_decimal_commas: false, cells: words.map(it => it.1) },
+    Spelled { name: "id", notation: :point, cells: words.map(_ => Text("A")) },
+    Spelled { name: "word", notation: :point, cells: words.map(it => it.1) },
   ])
 
   rows = Story(sheet, [:group(["word"])]).ending().groups.flat_map(group => group.dots)
@@ -95,20 +95,20 @@ const spellings: List<Text> = [
   "b 2", "NaT", "<NA>", "1.5e3", "é", "É (EU)",
 ]
 
-type Column = p | q | r | v
+type Name = p | q | r | v
 
 type Pick =
-  | blanks(Column?)
-  | matching(Column, Comparison, u8)
-  | duplicates(Column?)
-  | keeping(Column?, Extreme, Column)
-  | group(Column?)
+  | blanks(Name?)
+  | matching(Name, Comparison, u8)
+  | duplicates(Name?)
+  | keeping(Name?, Extreme, Name)
+  | group(Name?)
   | group_twice
   | average
 
 fn spelling(pick: u8) -> Text { spellings[Int(pick) % spellings.size] }
 
-fn names(column: Column?) -> List<Text> {
+fn names(column: Name?) -> List<Text> {
   if column is some(it) { [it.name] } else { [] }
 }
 
@@ -162,7 +162,7 @@ test "in every order of its clips, a story that's opened ends as the sender's do
   sheet = Sheet.read("p;q;r;v\n{lines.join("\n")}", mark: mark)
   steps = [picks.0, picks.1, picks.2, Pick.average].map(pick => pick.step())
   wishes = [wanted.0, wanted.1, wanted.2, none]
-  choices = List.filled_by(4, at => privacy_of(steps, sheet.columns[at], wishes[at]))
+  choices = List.filled_by(4, at => privacy_of(steps, sheet.columns[at].name, wishes[at]))
   opened = Parcel.read(pack(sheet, Timeline(steps), choices, Cover {}).file())
   expect opened.timeline.steps() == steps
 

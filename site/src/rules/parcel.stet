@@ -67,7 +67,7 @@ pub fn check_outline(title: Str, note: Str, column_count: Size) fails Refusal {
 
 // The table, if this is a story that the page can show.
 pub fn Parcel.sheet(self) -> Sheet fails Refusal {
-  claim if succeeds { @timeline.can_run_on(result.columns) }
+  claim if succeeds { @timeline.can_run_on(result.names()) }
   claim if succeeds { @title.char_count() <= 80 and @note.char_count() <= 500 }
 
   check_outline(@title, @note, @columns.size)
@@ -77,18 +77,18 @@ pub fn Parcel.sheet(self) -> Sheet fails Refusal {
   }
 
   sheet = Sheet.of(@columns) catch problem { fail Refusal.table(problem) }
-  if has_repeats(sheet.columns) or sheet.columns.any(name => name.is_blank()) {
+  names = sheet.names()
+  if has_repeats(names) or names.any(name => name.is_blank()) {
     fail Refusal.damaged("its columns don't each have a name of their own")
   }
 
   if not 0 <= @left_out <= max_columns - @columns.size
       or has_repeats(@disguised)
-      or not @disguised.all(name => sheet.columns.has(name)) {
+      or not @disguised.all(name => names.has(name)) {
     fail Refusal.damaged("what it says was hidden doesn't fit its table")
   }
 
-  if not @timeline.can_run_on(sheet.columns)
-      or @timeline.steps().any(step => has_repeats(step.columns())) {
+  if not @timeline.can_run_on(names) or @timeline.steps().any(step => has_repeats(step.columns())) {
     fail Refusal.misfit_clips
   }
 

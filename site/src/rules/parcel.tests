@@ -1,7 +1,7 @@
 import ./step { Step }
 
 fn column(name: Str, cells: [Text]) -> Spelled {
-  Spelled { name, has_decimal_commas: false, cells: cells.list() }
+  Spelled { name, notation: :point, cells: cells.list() }
 }
 
 fn small() -> Parcel {
@@ -37,12 +37,9 @@ test "a file is read back as it was written" (title: Text, note: Text, cell: Tex
 }
 
 test "each column is read with its own mark, and only an empty cell is a blank" {
-  columns = [
-    Spelled { ..column("who", ["1,250", ""]), has_decimal_commas: true },
-    small().columns[1],
-  ]
+  columns = [Spelled { ..column("who", ["1,250", ""]), notation: :comma }, small().columns[1]]
   sheet = Parcel { ..small(), columns }.sheet()
-  expect sheet.comma_columns == ["who"]
+  expect sheet.columns.map(it => (it.name, it.notation)) == [("who", :comma), ("pay", :point)]
   expect sheet.rows
     == [[:filled("1,250", 1.25), :filled("1,250", 1250.0)], [:blank, :filled("NA", none)]]
 }

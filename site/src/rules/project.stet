@@ -139,15 +139,15 @@ pub fn Project.with_table(self, text: Str, mark: DecimalMark) -> Project {
 }
 
 fn Work.has_clips_for(self, next: Sheet) -> Bool {
-  @timeline.can_run_on(next.columns)
-    and @source.sheet(@mark).columns.any(name => next.columns.has(name))
+  names = next.names()
+  @timeline.can_run_on(names) and @source.sheet(@mark).names().any(name => names.has(name))
 }
 
 // The clips can be used on the new table, and that has something to do with the one they're from.
 spec fn fit(work: Work, next: Sheet) -> Bool {
   work.source.sheet(work.mark) returns last
-    and work.timeline.can_run_on(next.columns)
-    and any name in next.columns { last.columns.has(name) }
+    and work.timeline.can_run_on(next.names())
+    and any name in next.names() { last.names().has(name) }
 }
 
 // What a new tab opens, once this tab has gone from `before` to this project. `latest` may have a

@@ -66,5 +66,5 @@ pub fn read_saved(text: Str) -> Project? {
 
 fn Work.can_open(self) -> Bool {
   sheet = @source.sheet(@mark) catch _ { return false }
-  @timeline.can_run_on(sheet.columns)
+  @timeline.can_run_on(sheet.names())
 }

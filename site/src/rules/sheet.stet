@@ -1,6 +1,7 @@
 // The table that the clips work on, which is read from pasted text or from a parcel's columns.
 import unicode
 import ./cell { Cell, Notation, read_number }
+import ./column { Column, position_among }
 import ./decimal_mark { DecimalMark }
 import ./names { distinct_names }
 import ./spelled { Spelled }
@@ -8,12 +9,7 @@ import ./splitting { Split, split }
 import ./unreadable { Unreadable, check_bytes, check_shape }
 import ./values { is_most, read_cells }
 
-pub type Sheet {
-  pub readonly columns: List<Text>,
-  // The columns whose numbers have decimal commas.
-  pub readonly comma_columns: List<Text>,
-  pub readonly rows: List<List<Cell>>,
-}
+pub type Sheet { pub readonly columns: List<Column>, pub readonly rows: List<List<Cell>> }
 
 // The first line names the columns.
 pub fn Sheet.read(text: Str, mark: DecimalMark = :guess) -> Sheet fails Unreadable {
@@ -30,11 +26,12 @@ pub fn Sheet.read(text: Str, mark: DecimalMark = :guess) -> Sheet fails Unreadab
   })
 
   notations = mark.notations_for(texts, separator)
-  columns = List.filled_by(names.size, column => read_cells(texts[column], notations[column]))
-  rows = List.filled_by(body.size, row => columns.map(cells => cells[row]))
+  cells = List.filled_by(names.size, at => read_cells(texts[at], notations[at]))
   named = column_names(names)
-  comma_columns = named.filter(name => notations[position_among(named, name)] == :comma)
-  Sheet { columns: named, comma_columns, rows }
+  Sheet {
+    columns: List.filled_by(names.size, at => Column { name: named[at], notation: notations[at] }),
+    rows: List.filled_by(body.size, row => cells.map(column => column[row])),
+  }
 }
 
 // The columns have to be equally long. Nothing about them is guessed.
@@ -46,8 +43,7 @@ pub fn Sheet.of(columns: [Spelled]) -> Sheet fails Unreadable {
   check_bytes(columns.sum(column => column.name.size + column.cells.sum(text => text.size)))
 
   Sheet {
-    columns: columns.map(column => column.name),
-    comma_columns: columns.filter(column => column.has_decimal_commas).map(column => column.name),
+    columns: columns.map(column => Column { name: column.name, notation: column.notation }),
     rows: List.filled_by(row_count, row => columns.map(column => column.cell(row))),
   }
 }
@@ -55,10 +51,9 @@ pub fn Sheet.of(columns: [Spelled]) -> Sheet fails Unreadable {
 // A mark that was chosen is the one for every cell, and for a condition on any column.
 pub spec fn Sheet.keeps_to(self, mark: DecimalMark) -> Bool {
   notation = mark.notation else return true
-  (every name in @columns { @comma_columns.has(name) == (notation == :comma) })
-    and every cells in @rows {
-      every cell in cells { is_read_in(cell, notation) }
-    }
+  (every column in @columns { column.notation == notation }) and every cells in @rows {
+    every cell in cells { is_read_in(cell, notation) }
+  }
 }
 
 spec fn is_read_in(cell: Cell, notation: Notation) -> Bool {
@@ -73,11 +68,11 @@ fn column_names(written: [Text]) -> List<Text> {
   }))
 }
 
-pub fn Sheet.position_of(self, column: Str) -> Size { position_among(@columns, column) }
+pub fn Sheet.names(self) -> List<Text> { @columns.map(column => column.name) }
 
-pub fn position_among(columns: [Text], column: Str) -> Size {
-  columns.find(column) else panic("a step only names the columns of its own table")
-}
+pub fn Sheet.position_of(self, name: Str) -> Size { position_among(@columns, name) }
+
+pub fn Sheet.notation_of(self, name: Str) -> Notation { @columns[@position_of(name)].notation }
 
 // Whether most of what's filled in is numbers.
 pub fn Sheet.is_numeric(self, column: Size) -> Bool {

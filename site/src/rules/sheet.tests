@@ -1,5 +1,5 @@
 test "every column gets a name of its own" {
-  expect Sheet.read("a,,a,a 2\n1,2,3,4").columns == ["a", "column 2", "a 2", "a 2 2"]
+  expect Sheet.read("a,,a,a 2\n1,2,3,4").names() == ["a", "column 2", "a 2", "a 2 2"]
 }
 
 test "a table that can't be read whole is refused, so that no row goes missing" {

@@ -9,7 +9,7 @@ test "commas, tabs and semicolons all separate cells" {
   mark = each(",", "\t", ";")
   text =
     "\u{feff}tea{mark}score\r\nSencha{mark} 8\r\n\r\n\"Earl{mark} Grey\"{mark}\r\nAssam\r\n\r\n"
-  expect Sheet.read(text).columns == ["tea", "score"]
+  expect Sheet.read(text).names() == ["tea", "score"]
   expect labels(text) == ["Sencha|8", "Earl{mark} Grey|(blank)", "Assam|(blank)"]
 }
 

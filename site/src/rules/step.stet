@@ -81,10 +81,6 @@ pub fn Condition.words(self) -> Text {
 // The value is trimmed as a cell is.
 fn Condition.wanted(self) -> Text { unicode.trim(@value) }
 
-pub fn Condition.notation(self, comma_columns: [Text]) -> Notation {
-  if comma_columns.has(@column) { :comma } else { :point }
-}
-
 // The value is read as its column is. Bars are written with a decimal point, so that will do too.
 pub fn Condition.number(self, notation: Notation) -> F64? {
   read_number(@wanted(), notation) else read_number(@wanted())

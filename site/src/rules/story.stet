@@ -1,4 +1,5 @@
 // What a list of steps does to a table. Nothing here knows how long a clip lasts.
+import ./column { Column }
 import ./dot { Dot, Figure, Identity, row_name, rows_are_named_apart }
 import ./effect { Effect, effect_of }
 import ./grouping { one_group }
@@ -11,8 +12,7 @@ import ./step { Step }
 
 // Step `i` makes change `i`, which leads from stage `i` to the next.
 pub type Story {
-  pub readonly columns: List<Text>,
-  pub readonly comma_columns: List<Text>,
+  pub readonly columns: List<Column>,
   pub readonly row_count: Size,
   pub readonly dots: List<Dot>,
   pub readonly steps: List<Step>,
@@ -50,16 +50,7 @@ pub type Story {
     (before, after) = (@stages[index], @stages[index + 1])
     (earlier, made) =
       (@dots[..before.ledger.fates.size], @dots[before.ledger.fates.size..after.ledger.fates.size])
-    is_carried_out(
-      step,
-      @columns,
-      @comma_columns,
-      earlier,
-      made,
-      before,
-      @changes[index].moves,
-      after,
-    )
+    is_carried_out(step, @columns, earlier, made, before, @changes[index].moves, after)
   }
   // Every dot has a name and an identity of its own.
   claim are_told_apart(@dots, @stages[@steps.size])
@@ -69,7 +60,6 @@ pub fn Story.new(sheet: Sheet, steps: [Step]) -> Story {
   claim result.row_count == sheet.rows.size
     and result.steps == steps
     and result.columns == sheet.columns
-    and result.comma_columns == sheet.comma_columns
   claim every row, cells in sheet.rows { identical(result.dots[row].cells, cells) }
 
   dots = List.filled_by(sheet.rows.size, row => Dot { name: row_name(row), cells: sheet.rows[row] })
@@ -83,7 +73,6 @@ pub fn Story.new(sheet: Sheet, steps: [Step]) -> Story {
   first = Stage(ledger, one_group(ledger.visible_dots()))
   var story = Story {
     columns: sheet.columns,
-    comma_columns: sheet.comma_columns,
     row_count: dots.size,
     dots,
     steps: [],
@@ -139,10 +128,9 @@ pub fn Story.values_at(self, step: Size, members: [Size]) -> List<F64> {
 
 fn Story.perform(edit self, step: Step) {
   claim @row_count == old @row_count and @columns == old @columns and @steps == old @steps + [step]
-  claim @comma_columns == old @comma_columns
   claim @dots.size >= old @dots.size and identical(@dots[..old @dots.size], old @dots[..])
 
-  Effect { change, after, averages } = effect_of(step, @columns, @comma_columns, @dots, @ending())
+  Effect { change, after, averages } = effect_of(step, @columns, @dots, @ending())
   @dots.extend(averages)
   @steps.push(step)
   @changes.push(change)

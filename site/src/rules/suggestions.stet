@@ -5,7 +5,7 @@ import ./step { Condition, Kind, Step }
 const most_groups = 12
 
 pub fn suggested_step(sheet: Sheet, kind: Kind) -> Step {
-  measure = measure_of(sheet) else sheet.columns[0]
+  measure = measure_of(sheet) else sheet.columns[0].name
   match kind {
     :blanks => :remove_blanks([measure])
     :matching => :remove_matching(Condition { column: measure, comparison: :above, value: "" })
@@ -25,13 +25,13 @@ pub fn opening_steps(sheet: Sheet) -> List<Step> {
 
 // Copies are alike in the columns that they match in, so those can't tell them apart.
 pub fn suggested_decider(sheet: Sheet, matched: [Text]) -> Text {
-  sheet.columns.first_where(name => not matched.has(name)) else sheet.columns[0]
+  sheet.names().first_where(name => not matched.has(name)) else sheet.columns[0].name
 }
 
 // Ids and years tend to come first, so this is the last column of numbers.
 fn measure_of(sheet: Sheet) -> Text? {
-  for position, name in reverse sheet.columns {
-    if sheet.is_numeric(position) { return name }
+  for position, column in reverse sheet.columns {
+    if sheet.is_numeric(position) { return column.name }
   }
 
   none
@@ -40,7 +40,7 @@ fn measure_of(sheet: Sheet) -> Text? {
 // The first column that has just a few values, and preferably one of words.
 fn category_of(sheet: Sheet) -> Text? {
   measure = measure_of(sheet)
-  candidates = sheet.columns.filter(name => {
+  candidates = sheet.names().filter(name => {
     position = sheet.position_of(name)
     values = Set.of(sheet.rows.map(cells => cells[position].key())).size
     name != measure and 2 <= values <= most_groups and values < sheet.rows.size

@@ -90,7 +90,7 @@ view StepFields(id: Int, step: Step) {
 
 view Columns(chosen: [Text], if_none: Str, on.choose: List<Text>) {
   var typed = ""
-  live offered = work.sheet.columns.filter(name => text_search.contains(name, @typed))
+  live offered = work.sheet.names().filter(name => text_search.contains(name, @typed))
 
   <div class="field">
     <label for="columns">"Columns to use"</label>
@@ -112,7 +112,7 @@ view Column(chosen: Text, on.choose: Text) {
   <label>
     "Column"
     <select value={chosen} on.change={on.choose(value)}>
-      for name in work.sheet.columns { <option value={name}>{name}</option> }
+      for name in work.sheet.names() { <option value={name}>{name}</option> }
     </select>
   </label>
 }
@@ -152,7 +152,7 @@ view MergeFields(id: Int, columns: [Text], keep: Keep) {
 }
 
 view ConditionFields(id: Int, condition: Condition) {
-  live notation = condition.notation(work.sheet.comma_columns)
+  live notation = work.sheet.notation_of(condition.column)
 
   <Column
     chosen={condition.column}

@@ -1,9 +1,10 @@
 import test_tabs { BrowserTab, css, open_tab, role, wait }
 import ../reading {
-  are_apart, bars, caption, clips, counts, figures, final_bars, lengths, open_saved, open_table,
-  open_tea, paste_table,
+  are_apart, bars, caption, choose_from_examples, clips, counts, figures, final_bars, lengths,
+  open_saved, open_table, open_tea, paste_table,
 }
 import ../rules/samples { Sample }
+import ../rules/step { Condition, Step }
 import ../stories { corrected_steps, corrected_table, undated_table }
 
 with test_tabs
@@ -86,6 +87,19 @@ test "a value that could be read in two ways says which it is" {
   expect counts(tab) == [1, 0, 1, 2]
   tab.type("Value", "1,2")
   expect tab.count(css(".settings [role=status]")) == 0 and counts(tab) == [0, 0, 2, 2]
+}
+
+test "Undo can take away a condition's table while its settings are open" {
+  tab = open_table("g;v\na;1,5", [
+    :remove_matching(Condition { column: "v", comparison: :above, value: "1,250" }),
+  ])
+  choose_from_examples(tab, "Commute survey")
+  tab.click("Remove rows where minutes is above 120")
+  tab.click("Undo")
+  tab.click("Remove rows where v is above 1,250")
+  expect tab.is_visible("This column has decimal commas, so that's read as 1.25.")
+  tab.click("Redo")
+  expect counts(tab) == [2000, 0, 0, 2000]
 }
 
 test "the keyboard can light the rows of a bar that isn't there at the end" {

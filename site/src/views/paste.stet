@@ -35,10 +35,11 @@ type Reading = empty | fine(summary: Text, quotes: List<Text>) | faulty(reason: 
 fn reading_of(text: Str, mark: DecimalMark) -> Reading {
   if text.is_blank() { return :empty }
   sheet = Sheet.read(text, mark: mark) catch problem { return :faulty(problem.message()) }
-  summary = "{counted(sheet.rows.size, "row")}, under {sheet.columns.join(", ")}"
+  summary = "{counted(sheet.rows.size, "row")}, under {sheet.names().join(", ")}"
 
   // A wrong mark is out by a factor of a thousand.
-  with_commas = sheet.comma_columns.filter(name => sheet.is_numeric(sheet.position_of(name)))
+  with_commas = sheet.names()
+    .filter(name => sheet.notation_of(name) == :comma and sheet.is_numeric(sheet.position_of(name)))
   if with_commas.is_empty() { return :fine(summary, []) }
   :fine(
     "{summary}. Commas are read as decimal marks in {with_commas.join(", ")}.",

@@ -60,7 +60,7 @@ view Cells(row: Size) {
     <p class="now">"At the playhead: {whereabouts(work.story, showing.frame.ledger, row)}"</p>
   </div>
   <dl>
-    for position, name in work.sheet.columns key name {
+    for position, name in work.sheet.names() key name {
       <div><dt>{name}</dt><dd>{cells[position].label()}</dd></div>
     }
   </dl>

@@ -30,7 +30,7 @@ fn record_for(row: Size) -> Record {
 
 fn columns_now() -> List<Column> {
   var columns = [data_table.column("number", "Row", also_shows: ["cells"])].list()
-  for position, name in work.sheet.columns {
+  for position, name in work.sheet.names() {
     is_numeric = work.sheet.is_numeric(position)
     columns.push(data_table.column("{position}", name, numeric: is_numeric, has_data: false))
   }

@@ -31,14 +31,14 @@ task forget {
   @wanted = Map()
 }
 
-live choices = work.sheet.columns.map(name => privacy_of(work.story.steps, name, @wanted.get(name)))
+live choices = work.sheet.names().map(name => privacy_of(work.story.steps, name, @wanted.get(name)))
 
 pub fn open() {
   player.pause()
 
   // A column that starts out hidden stays so. One that starts at Keep may not always have to.
   for position, privacy in copy @choices {
-    name = work.sheet.columns[position]
+    name = work.sheet.columns[position].name
     if privacy != :keep and not @wanted.has(name) { @wanted[name] = privacy }
   }
 
@@ -97,7 +97,7 @@ pub view SendDialog() {
           "A disguise puts a code such as #1 in place of each value. It still shows which rows are alike, and the order of the values."
         </p>
         <ul class="choices">
-          for position, name in work.sheet.columns key name {
+          for position, name in work.sheet.names() key name {
             <Choice column={name} position={position}/>
           }
         </ul>
