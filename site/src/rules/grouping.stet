@@ -1,7 +1,7 @@
 // How the dots on show are divided into groups.
-import unicode
 import ./cell { Cell, are_keys_of, keys_of }
 import ./names { are_distinct, distinct_names }
+import ./order { rank }
 
 // This tells a group from any other, however its label reads, and is the same in any order of
 // steps. The columns are sorted by name, and `cells` has the key of the group's cell in each.
@@ -55,8 +55,8 @@ pub spec fn are_sorted_into(
     }
 }
 
-// Numbers come first, by size, then words, and then the dots that have no value. `as_chosen` has
-// the same cells in the order in which their columns were chosen, to label and sort the groups by.
+// The groups come in the order of their cells' ranks. `as_chosen` has the same cells in the order
+// in which their columns were chosen, to label and sort the groups by.
 pub fn groups_by(
   columns: [Text],
   dots: [Size],
@@ -114,35 +114,4 @@ fn labeled_apart(take groups: List<Group>) -> List<Group> {
   labels = distinct_names(groups.map(group => group.label))
   for index, label in take labels { groups[index].label = label }
   groups
-}
-
-// A cell's kind, its number, its letters whatever their capitals, and then what settles a tie.
-pub type Rank = (Int, u64, Text, (Text, Text))
-
-pub fn rank(cell: Cell) -> Rank {
-  match cell {
-    :filled(text, some(number)) => (0, number.ordered_bits(), "", ("", text))
-    :filled(text, none) => (1, 0, unicode.fold_simple(text), (text.lower_ascii(), text))
-    :mixed => (2, 0, "", ("", ""))
-    :blank => (3, 0, "", ("", ""))
-  }
-}
-
-// Groups, copies and codes all go by this, whatever the words' capitals.
-pub proof fn words_come_before_longer_ones(short: Text, long: Text) {
-  (start, whole) = (unicode.fold_simple(short), unicode.fold_simple(long))
-  claim if whole.starts_with(start) and whole != start {
-    rank(:filled(short, none)) < rank(:filled(long, none))
-  }
-}
-
-test "groups come in a natural order, and keep their dots in the table's" {
-  cells: List<Cell> = [
-    :blank, :filled("b", none), :filled("10", 10.0), :filled("C", none), :filled("9", 9.0),
-    :filled("b", none),
-  ]
-  rows = cells.map(cell => [cell].list())
-  groups = groups_by(["size"], [0, 1, 2, 3, 4, 5], rows, rows)
-  expect groups.map(group => group.label) == ["9", "10", "b", "C", "(blank)"]
-  expect groups[2].dots == [1, 5]
 }

@@ -1,7 +1,7 @@
 // Which of a set of copies a merge keeps.
 import json { Json }
 import ./cell { Cell }
-import ./grouping { Rank, rank }
+import ./order { Rank, rank }
 import ./values { means_missing }
 
 pub table Extreme | label: Str {
@@ -18,15 +18,20 @@ pub fn Keep.column(self) -> Text? {
   if self is :best(_, column) { column } else { none }
 }
 
+// A number's value, as bits that sort as it does, and then the digits that are too many for those.
+// Unlike a rank, it has no spelling, so 5 ties with 5.0.
+pub data Amount { value: u64, long_digits: i128 = 0 }
+Amount is Ordered
+
 // What a cell competes with. Each case holds something that sorts from the lowest to the highest.
-pub type Standing = no_value | word(Rank) | number((u64, i128))
+pub type Standing = no_value | word(Rank) | number(Amount)
 
 pub fn standing_of(cell: Cell) -> Standing {
   match cell {
     :filled(text, some(number)) => {
       // The bits of -0 would put it below 0.
       value = if number == 0.0 { 0.0 } else { number }
-      :number((value.ordered_bits(), long_digits(text, number)))
+      :number(Amount { value: value.ordered_bits(), long_digits: long_digits(text, number) })
     }
     :filled(text, none) => if means_missing(text) { :no_value } else { :word(rank(cell)) }
     :blank | :mixed => :no_value

@@ -1,16 +1,15 @@
 import ./cell { read_number }
-import ./grouping { groups_by }
 import ./sheet { Sheet }
 import ./step { Step }
 import ./story { Story }
 
-fn cell(text: Str) -> Cell { :filled(text, read_number(text)) }
+pub fn cell(text: Str) -> Cell { :filled(text, read_number(text)) }
 
 fn winners(one: Cell, other: Cell) -> List<Extreme> {
   Extreme.all.filter(it => it.prefers(standing_of(one), standing_of(other)))
 }
 
-fn expect_ascending(texts: [Text]) {
+pub fn expect_ascending(texts: [Text]) {
   for at, high in texts {
     for low in texts[..at] {
       expect winners(cell(high), cell(low)) == [:highest]
@@ -45,14 +44,6 @@ test "long ids go by their last digit too" {
 
 test "any two whole numbers compete by value" (one: Int, step: u8) {
   expect_ascending(["{one}", "{i128(one) + 1 + i128(step)}"])
-}
-
-test "words go in Group's order, which finds the latest of dates that start with the year" {
-  words: List<Text> = ["(mixed)", "2025-12-31", "2026-03-09", "2026-11-20", "a", "B", "b", "C"]
-  rows = words.reversed().map(word => [cell(word)].list())
-  groups = groups_by(["w"], [0, 1, 2, 3, 4, 5, 6, 7], rows, rows)
-  expect groups.map(group => group.label) == words.map(word => cell(word).label())
-  expect_ascending(words)
 }
 
 test "at either extreme, a number beats a word, and both beat a cell that has no value" {

@@ -1,3 +1,4 @@
+import ./keeping { Amount }
 import ./ledger { Change }
 
 fn without_first_row() -> Ledger { Change(Ledger(4), [:leave, :stay, :stay, :stay]).after() }
@@ -14,7 +15,7 @@ test "a duplicate joins the first copy that's still on show" {
 
 test "copies go to the first of the best, which may come after them" {
   firsts: List<Move> = [:stay, :stay, :join(0), :join(0), :join(0)]
-  standings = [2, 9, 3, 3, 1].map(it => Standing.number((u64(it), 0)))
+  standings = [2, 9, 3, 3, 1].map(it => Standing.number(Amount { value: u64(it) }))
   expect rerouted(firsts, standings, :highest) == [:join(2), :stay, :stay, :join(2), :join(2)]
   expect rerouted(firsts, standings, :lowest) == [:join(4), :stay, :join(4), :join(4), :stay]
 }

@@ -2,7 +2,7 @@
 import unicode
 import ./cell { Cell }
 import ./column { Column }
-import ./grouping { Rank, rank }
+import ./order { Rank, rank }
 import ./parcel { Parcel }
 import ./privacy { Privacy }
 import ./sheet { Sheet }

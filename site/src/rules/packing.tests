@@ -6,67 +6,8 @@ import ./privacy { privacy_of }
 import ./step { Comparison, Condition, Step }
 import ./story { Story }
 
-fn codes(cells: Str) -> List<Text> {
+pub fn codes(cells: Str) -> List<Text> {
   sent_columns(Sheet.read("a;b\n{cells.replace(" ", ";\n")};"), [:disguise, :leave_out])[0].cells
-}
-
-test "codes go in Group's order: numbers by size, and then words" {
-  expect codes("b 10 C 9 b  007 7 B") == ["#6", "#4", "#7", "#3", "#6", "", "#1", "#2", "#5"]
-  expect codes("1 NA 2,5 1.000") == ["#1", "", "#2", "#3"]
-}
-
-test "a word's group and its code come before those of a longer one that starts with it" {
-  sheet = Sheet.read("g\nLevel B\nLevel 3\nlevel\nLevel\nLevel 2")
-  expect Story(sheet, [:group(["g"])]).ending().groups.map(group => group.label)
-    == ["Level", "level", "Level 2", "Level 3", "Level B"]
-  expect sent_columns(sheet, [:disguise])[0].cells == ["#5", "#4", "#2", "#1", "#3"]
-}
-
-// Each character, small and as a capital. Some sort before the letters, and some between the two.
-const characters: List<(Text, Text)> = [
-  ("a", "A"), ("z", "Z"), ("é", "É"), ("è", "È"), ("я", "Я"), (" ", " "), ("2", "2"), ("(", "("),
-  ("_", "_"), ("\t", "\t"),
-]
-
-// A word in small letters, and as it's spelled.
-fn word_of(picks: [u8], capitals: u8) -> (Text, Text) {
-  var small = "w", spelled = "w"
-  for at, pick in picks {
-    (lower, upper) = characters[Int(pick) % characters.size]
-    small.add(lower)
-    spelled.add(if ((capitals >> at) & 1) == 1 { upper } else { lower })
-  }
-
-  (small, spelled)
-}
-
-test "groups, codes and copies all put words in the order of their small letters" (
-  stem: List<u8>,
-  endings: List<(List<u8>, u8)>,
-) {
-  words = [word_of(stem.first_items(2), 0)] + endings.first_items(8).map(
-    ((ending, capitals)) => word_of(stem.first_items(2).list() + ending.first_items(2), capitals)
-  )
-  sheet = Sheet.of([
-    Spelled { name: "id", notation: :point, cells: words.map(_ => Text("A")) },
-    Spelled { name: "word", notation: :point, cells: words.map(it => it.1) },
-  ])
-
-  rows = Story(sheet, [:group(["word"])]).ending().groups.flat_map(group => group.dots)
-  expect rows.map(row => words[row].0).is_sorted()
-
-  sent = sent_columns(sheet, [:leave_out, :disguise])[0].cells
-  expect rows.map(row => sent[row]).is_sorted()
-
-  for (extreme, row) in [(Extreme.lowest, rows[0]), (Extreme.highest, rows[rows.size - 1])] {
-    merged = Story(sheet, [:merge_duplicates(["id"], :best(extreme, "word"))])
-    expect merged.ending().ledger.visible_dots().map(kept => words[kept]) == [words[row]]
-  }
-}
-
-test "words that differ only in capitals stand side by side, and accents come after z" {
-  expect codes("école Zoo Ère École écoles cafÉ Café CAFÉ")
-    == ["#7", "#4", "#5", "#6", "#8", "#2", "#3", "#1"]
 }
 
 test "a column's codes are equally long, and its blanks don't count" {
