@@ -1,14 +1,16 @@
 // How the groups' names are fitted under their lanes. Heights are measured down from the plot.
-import unicode
 import unicode/wrapping
 import ../rules/story { Story }
 import ./geometry { Box }
 import ./layout { Layout }
-import ./wording { counted, shortened, size_to_fit, text_width }
+import ./measuring { fits_roughly, shortened, size_to_fit, text_width }
+import ./wording { counted }
 
 pub type Style =
-  // On one line over its note, or in small type if the note or `may_be_large` rules that out.
-  | plain(may_be_large: Bool)
+  // These two are the plain styles. A large name is on one line, over its note.
+  | large(name: Text)
+  // A small one has no note, so a name of two parts can have both lines.
+  | small(first: Text, second: Text)
   | stacked(lines: List<Text>, note_y: F64)
   // The text ends under the middle of its lane, at `y`.
   | slanted(text: Text, degrees: F64, y: F64, note_y: F64?)
@@ -32,6 +34,9 @@ const greatest_length = 120
 
 const narrowest_plain = 24.0
 
+// A rough width is for the usual type, and a lane holds this many times as much of the small one.
+const small_type_gain = 1.2
+
 // The stage has this much room to the right of the last lane.
 const overhang = 12.0
 
@@ -46,12 +51,26 @@ pub fn note_on(story: Story, dots: [Size]) -> Text {
 // It's none if the lane has no room for the note.
 pub fn note_size(note: Str, lane: Box) -> F64? { size_to_fit(note, lane.width, note_type) }
 
+fn has_room_for(note: Str, lane: Box) -> Bool { note_size(note, lane) is not none }
+
+// A note counts the dots as they land, so it may outgrow its lane in the middle of a clip. A large
+// name is small for as long as its note doesn't fit.
+pub fn Label.style_over(self, note: Str, lane: Box) -> Style {
+  if @style is :large(name) { plain_style(name, has_room_for(note, lane)) } else { @style }
+}
+
+fn plain_style(name: Str, is_large: Bool) -> Style {
+  if is_large { return :large(name) }
+  (first, rest) = name.cut_text(" · ")
+  :small(first, rest else "")
+}
+
 // Returns the labels for each of the story's stages.
 pub fn labels_of(story: Story, layouts: [Layout]) -> List<List<Label>> {
   List.filled_by(layouts.size, index => {
     (lanes, groups) = (layouts[index].lanes, story.stages[index].groups)
     if lanes.is_empty() { return [] }
-    has_note = groups.map(group => note_size(note_on(story, group.dots), lanes[0]) is not none)
+    has_note = groups.map(group => has_room_for(note_on(story, group.dots), lanes[0]))
     fit(groups.map(group => group.label), has_note, lanes)
   })
 }
@@ -68,43 +87,39 @@ fn fit(names: [Text], has_note: [Bool], lanes: [Box]) -> List<Label> {
   as_slanted(names, has_note.has(true), lanes, upright_stride)
 }
 
+// The names are all large if they fit that way, and otherwise those that have no note are small.
 fn as_plain(names: [Text], has_note: [Bool], lanes: [Box]) -> List<Label>? {
-  room = lanes[0].width
-  if room < narrowest_plain { return none }
-  if are_plain(names, List.filled(names.size, true), lanes) {
-    return List.filled_by(names.size, lane => Label { lane, style: :plain(true) })
-  }
-
-  if not are_plain(names, has_note, lanes) { return none }
-  List.filled_by(names.size, lane => Label { lane, style: :plain(has_note[lane]) })
+  if lanes[0].width < narrowest_plain { return none }
+  plain_labels(names, List.filled(names.size, true), lanes)
+    else plain_labels(names, has_note, lanes)
 }
 
 // A name may run over its lane, as long as its neighbors leave it the room.
-fn are_plain(names: [Text], is_large: [Bool], lanes: [Box]) -> Bool {
-  var taken = 0.0
+fn plain_labels(names: [Text], is_large: [Bool], lanes: [Box]) -> List<Label>? {
+  var labels = List<Label>(), taken = 0.0
   for lane, name in names {
-    box = lanes[lane].narrowed_to(
-      plain_width(name, is_large[lane], lanes[lane].width) else return false
-    )
-    if box.left < taken { return false }
+    style = plain_style(name, is_large[lane])
+    box = lanes[lane].narrowed_to(try plain_width(style, lanes[lane].width))
+    if box.left < taken { return none }
     taken = box.right()
+    labels.push(Label { lane, style })
   }
 
-  taken <= right_edge(lanes)
+  if taken <= right_edge(lanes) { labels } else { none }
 }
 
 // It's none if the name has too many characters for a lane of this width.
-fn plain_width(name: Str, is_large: Bool, room: F64) -> F64? {
-  if is_large {
-    return if shortened(name, room) == name { some(text_width(name, large_type)) } else { none }
+fn plain_width(style: Style, room: F64) -> F64? {
+  match style {
+    :large(name) if fits_roughly(name, room) => text_width(name, large_type)
+    :small(first, second)
+        if [first, second].all(part => fits_roughly(part, room * small_type_gain)) => {
+      // The second line is level with its neighbors' notes, so it has to keep to its own lane.
+      if text_width(second, small_type) > room { return none }
+      max(text_width(first, small_type), text_width(second, small_type))
+    }
+    else => none
   }
-
-  // In small type, a name of two parts has a second line, which is level with its neighbors' notes.
-  (first, rest) = name.cut_text(" · ")
-  second = rest else ""
-  if [first, second].any(part => shortened(part, room * 1.2) != part) { return none }
-  if text_width(second, small_type) > room { return none }
-  max(text_width(first, small_type), text_width(second, small_type))
 }
 
 fn as_stacked(names: [Text], lanes: [Box], stride: Int) -> List<Label>? {
@@ -113,8 +128,8 @@ fn as_stacked(names: [Text], lanes: [Box], stride: Int) -> List<Label>? {
     middle = lanes[lane].center_x()
     room = min(lanes[lane].width * F64(stride), 2.0 * min(middle, right_edge(lanes) - middle)) - gap
     stacks.push(
-      try (lines_of(cut(names[lane], greatest_length), room)
-        else lines_of(cut(names[lane], usual_length), room))
+      try (lines_of(shortened(names[lane], greatest_length, :grapheme), room)
+        else lines_of(shortened(names[lane], usual_length, :grapheme), room))
     )
   }
 
@@ -135,7 +150,7 @@ fn lines_of(name: Str, room: F64) -> List<Text>? {
 fn as_slanted(names: [Text], has_notes: Bool, lanes: [Box], stride: Int) -> List<Label> {
   named = List.filled_by(
     names.size.ceil_div(stride),
-    at => (at * stride, cut(names[at * stride], usual_length)),
+    at => (at * stride, shortened(names[at * stride], usual_length, :grapheme)),
   )
   degrees = [45.0, 60.0, 75.0].first_where(tried => {
     turn = tried.to_radians()
@@ -151,7 +166,7 @@ fn as_slanted(names: [Text], has_notes: Bool, lanes: [Box], stride: Int) -> List
 // How far down the label reaches. A plain one fits in the room that's always kept.
 pub fn Label.depth(self) -> F64 {
   match @style {
-    :plain(_) => 0.0
+    :large(_) | :small(_, _) => 0.0
     :stacked(_, note_y) => note_y + gap
     :slanted(text, degrees, y, _) =>
       y + fitted_width(text) * degrees.to_radians().sin() + line_height / 2.0
@@ -162,8 +177,3 @@ pub fn Label.depth(self) -> F64 {
 fn fitted_width(text: Str) -> F64 { text_width(text, fitted_type) * 1.08 }
 
 fn right_edge(lanes: [Box]) -> F64 { lanes[lanes.size - 1].right() + overhang }
-
-fn cut(name: Str, most: Int) -> Text {
-  if unicode.first_graphemes(name, most) == name { return name }
-  "{unicode.first_graphemes(name, most - 1)}…"
-}

@@ -16,15 +16,22 @@ test "the examples' names are plain, and take no room from the bars" {
   sample = each(Sample.commutes, Sample.tea, Sample.schools)
   (width, height) = each((1048.0, 528.0), (358.0, 290.0))
   film = Film(Story(Sheet.read(sample.text()), sample.steps()), width, height)
-  expect film.labels.all(labels => labels.all(label => label.style is :plain(_)))
+  expect film.labels.all(labels => labels.all(label => label.style is :large(_) | :small(_, _)))
   expect not film.labels[sample.steps().size].is_empty()
   expect film.plot.height == height - 24.0 - label_room
 }
 
 test "a plain name may run over its lane, but not into its neighbor" {
-  expect styles(["A", "MMMMMMMMMM", "X", "Y"], width: 358.0).all(style => style == :plain(true))
+  expect styles(["A", "MMMMMMMMMM", "X", "Y"], width: 358.0).all(style => style is :large(_))
   expect styles(["A", "MMMMMMMMMM", "WWWWWWWWWW", "Y"], width: 358.0)
     .all(style => style is :slanted(..))
+}
+
+test "a large name is small for as long as its note doesn't fit" {
+  label = Label { lane: 0, style: :large("A · b") }
+  lane = Box { left: 0.0, top: 0.0, width: 30.0, height: 100.0 }
+  expect label.style_over("9 dots", lane) == :large("A · b")
+  expect label.style_over("10 dots", lane) == :small("A", "b")
 }
 
 test "a name goes on several lines before it's slanted, and is only cut beyond 30 characters" {

@@ -8,7 +8,7 @@ import ./labels { Style, note_on }
 import ./scale { Contrast, Scale, figure_text, tick_text }
 import ./scene { rise, span }
 
-pub data Lane { box: Box, label: Text, note: Text, style: Style }
+pub data Lane { box: Box, note: Text, style: Style }
 pub data Tick { y: F64, label: Text }
 
 // `figure` is blank until the bar has risen.
@@ -94,12 +94,8 @@ fn lanes_of(film: Film, frame: Frame, playhead: Playhead) -> List<Lane> {
     }
 
     shown = if present.is_empty() and not is_grouping { group.dots } else { present }
-    Lane {
-      box: boxes[index],
-      label: group.label,
-      note: note_on(film.story, shown),
-      style: label.style,
-    }
+    note = note_on(film.story, shown)
+    Lane { box: boxes[index], note, style: label.style_over(note, boxes[index]) }
   })
 }
 

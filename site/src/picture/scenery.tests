@@ -11,7 +11,14 @@ fn last_scenery(steps: [Step], percent: Int = 100) -> Scenery {
   scenery_of(film, film.frame_at(playhead), playhead)
 }
 
-fn notes(scenery: Scenery) -> List<Text> { scenery.lanes.map(lane => "{lane.label}: {lane.note}") }
+fn name_of(lane: Lane) -> Text {
+  :large(name) = lane.style else panic("these lanes have room for their names")
+  name
+}
+
+fn notes(scenery: Scenery) -> List<Text> {
+  scenery.lanes.map(lane => "{name_of(lane)}: {lane.note}")
+}
 
 test "a lane counts the dots that are in it" {
   expect notes(last_scenery([blanks])).is_empty()
@@ -52,7 +59,7 @@ test "while rows are removed or merged, each lane counts the dots that the frame
   lanes = scenery_of(film, frame, playhead).lanes
   expect lanes.size == Set.of(([first] + rest).map(it => it.a)).size
   for lane in lanes {
-    dots = frame.dots.count(dot => film.story.dots[dot].cells[0].label() == lane.label)
+    dots = frame.dots.count(dot => film.story.dots[dot].cells[0].label() == name_of(lane))
     expect lane.note == counted(dots, "dot")
   }
 }

@@ -1,12 +1,12 @@
 // The picture itself: the dots, and the scenery and the trays that they move among.
 import ../picture/geometry { Point }
 import ../picture/labels { first_line, line_height, note_size }
+import ../picture/measuring { shortened_to_fit, size_to_fit }
 import ../picture/paint { Look, paint, tenths }
 import ../picture/pointing { Target, target_at }
 import ../picture/scene { fading }
 import ../picture/scenery { Bar, Lane, Scenery, scenery_of }
 import ../picture/shelf { Tray }
-import ../picture/wording { shortened, size_to_fit }
 import ../state/comparing
 import ../state/following
 import ../state/player
@@ -105,7 +105,7 @@ view TrayBox(tray: Tray) {
     <rect x={@box.left} y={@box.top} width={@box.width} height={@box.height} rx="8"/>
     <text class="name" x={@box.left + 9.0} y={@box.top + 17.0}>{step.kind().verb}</text>
     <text class="note" x={@box.left + 9.0} y={@box.top + 32.0}>
-      {shortened(step.detail(), @box.width - 12.0)}
+      {shortened_to_fit(step.detail(), @box.width - 12.0)}
     </text>
     <text class="count" x={@box.right() - 9.0} y={@box.top + 17.0}>
       {showing.frame.dropped_by(tray.step).with_commas()}
@@ -118,15 +118,13 @@ view LaneLabel(lane: Lane) {
 
   <g class="lane" transform="translate({@box.center_x()} {@box.bottom()})">
     match lane.style {
-      :plain(true) if note_size(lane.note, @box) is not none => {
-        <text class="name" y="21">{lane.label}</text>
+      :large(name) => {
+        <text class="name" y="21">{name}</text>
         <LaneNote lane={lane} y={37.0}/>
       }
-      :plain(_) => {
-        // With no room for the note, a label of two parts can have both lines.
-        (first, rest) = lane.label.cut_text(" · ")
+      :small(first, second) => {
         <text class="name small" y="19">{first}</text>
-        <text class="note small" y="32">{rest else ""}</text>
+        <text class="note small" y="32">{second}</text>
       }
       :stacked(lines, note_y) => {
         <text class="name fitted">

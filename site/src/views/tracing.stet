@@ -1,10 +1,11 @@
 // What's drawn over the dots to tell them apart: their numbers, a followed row's path, and name
 // tags.
-import ../picture/wording { counted, shortened }
 import ../picture/geometry { Point }
+import ../picture/measuring { rough_width, shortened_to_fit }
 import ../picture/pointing { Target }
 import ../picture/scale { figure_text }
 import ../picture/scene { Pose }
+import ../picture/wording { counted }
 import ../rules/dot { row_name }
 import ../state/player
 import ../state/showing
@@ -55,13 +56,13 @@ fn about(dot: Size) -> Text {
     return "{figure_text(figure.value)}, holding {counted(rows, "row")}"
   }
 
-  cells = shortened(work.story.dots[dot].cells.map(cell => cell.label()).join(", "), 260.0)
+  cells = shortened_to_fit(work.story.dots[dot].cells.map(cell => cell.label()).join(", "), 260.0)
   if rows > 1 { "{cells} (+{rows - 1} merged)" } else { cells }
 }
 
 // A ring round a dot, and a label that stays inside the stage.
 view Tag(pose: Pose, title: Str, detail: Str = "") {
-  live width = F64(max(title.char_count(), detail.char_count())) * 6.8 + 18.0
+  live width = max(rough_width(title), rough_width(detail)) + 18.0
   live height = if detail.is_empty() { 22.0 } else { 38.0 }
   live above = pose.at.y - pose.radius - @height - 9.0
 
