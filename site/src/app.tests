@@ -1,5 +1,6 @@
 import test_tabs { css, open_tab, role, wait }
-import ./reading { caption, counts, go_to_end, number, on_stage, open_tea, painted, paste_table }
+import ./testing/driving { add_clip, add_column, go_to_end, open_tea, paste_table }
+import ./testing/reading { caption, counts, number, on_stage, painted }
 
 with test_tabs
 
@@ -93,10 +94,8 @@ test "the largest table works, even with a bar for every row" {
   expect on_stage(tab) == 5000 and tab.texts(css("h1")) == ["How 5,000 rows became 1 bar"]
 
   tab.click("Merge duplicates of whole rows")
-  tab.click("Add a clip")
-  tab.click(role(:menuitem, "Group"))
-  tab.type("Columns to use", "name")
-  tab.click(role(:option, "name"))
+  add_clip(tab, "Group")
+  add_column(tab, "name")
   go_to_end(tab)
   expect tab.texts(css("h1")) == ["How 5,000 rows became 5,000 bars"]
   expect counts(tab) == [0, 5000, 0, 5000] and on_stage(tab) == 5000

@@ -1,13 +1,16 @@
 // What a person has made is still there after a reload.
 import random
 import test_tabs { BrowserTab, becomes_true, css, open_tab, role }
-import ./reading {
-  choose_from_examples, clips, counts, final_bars, lengths, open_saved, open_story, open_table,
+import ./rules/keeping { Keep }
+import ./rules/step { Step, highest }
+import ./testing/driving {
+  add_clip, choose_from_examples, final_bars, kept_in_menu, open_saved, open_story, open_table,
   open_tea, paste_table,
 }
-import ./rules/keeping { Keep }
-import ./rules/step { Step }
-import ./stories { merges_parcel, merges_story, pay_story, story_file, swap_first_two }
+import ./testing/reading { clips, counts, lengths, list_lines }
+import ./testing/stories {
+  merges_parcel, merges_story, pay_story, shop, story_file, swap_first_two,
+}
 
 with test_tabs
 
@@ -15,8 +18,7 @@ test "a reload brings back this tab's table, though another tab was changed sinc
   first = open_tea()
   paste_table(first, "shop,sales\nA,1\nB,2")
   second = open_tab("/")
-  second.click("Examples")
-  second.click(role(:menuitem, "Tea tasting"))
+  choose_from_examples(second, "Tea tasting")
   first.reload()
   expect counts(first)[3] == 2 and counts(second)[3] == 12
 }
@@ -47,15 +49,14 @@ fn carry_out(tab: BrowserTab, deed: Deed, number: Int) {
 
 // The table and the clips, as the page shows them.
 fn work_in(tab: BrowserTab) -> List<Text> {
-  tab.texts(css(".rows tbody tr > :nth-child(-n+4), .clip .face"))
+  list_lines(tab).flat_map(line => line[..4].list()) + tab.texts(css(".clip .face"))
 }
 
 test "whatever is done in two tabs, each comes back as it was, and a third opens the last change" {
   set_time_limit(120s)
   var rng = random.new(each(1, 2, 3, 4))
   first = open_tea()
-  first.click("Add a clip")
-  first.click(role(:menuitem, "Remove rows"))
+  add_clip(first, "Remove rows")
   first.reload()
   tabs = [first, open_tab("/")]
   var latest = work_in(first)
@@ -81,12 +82,10 @@ test "a pasted table and its clips can be had back after trying an example and r
   paste_table(tab, "shop,sales\nA,1\nA,2\nB,4")
   tab.click("Swap Group by shop with Average sales")
   mine = work_in(tab)
-  tab.click("Examples")
-  tab.click(role(:menuitem, "Tea tasting"))
+  choose_from_examples(tab, "Tea tasting")
   tab.reload()
   expect counts(tab)[3] == 12
-  tab.click("Examples")
-  tab.click(role(:menuitem, "Your table"))
+  choose_from_examples(tab, "Your table")
   expect work_in(tab) == mine
 }
 
@@ -104,7 +103,7 @@ const updates = "id,updated,pay\nA,2026-01-05,50\nA,2026-11-20,90"
 type Visit = example | other_story | alike_story
 
 test "pasting while an example or a story is open keeps one's own clips, unless the open ones fit" {
-  latest = Step.merge_duplicates(["id"], :best(:highest, "updated"))
+  latest = highest("id", "updated")
   tab = open_table(updates, [latest, :average("pay")])
   tab.click("Merge duplicates by id, keeping the highest updated")
   tab.type("Length", "8000")
@@ -125,8 +124,6 @@ test "pasting while an example or a story is open keeps one's own clips, unless 
     expect lengths(tab) == ["8.0 s", "5.0 s"]
   }
 }
-
-const shop = "shop,sales\nA,1\nA,3"
 
 test "a story that's opened in an older tab doesn't cost the table that was pasted in another" {
   older = open_tea()
@@ -154,9 +151,8 @@ test "going on from a story to an example doesn't cost the table that was pasted
 
   later = open_tab("/")
   expect later.is_visible("Rows as Moving Dots · Tea tasting")
-  later.click("Examples")
-  expect later.texts(role(:menuitem))[3..] == ["Your table", "Shared story"]
-  later.click(role(:menuitem, "Your table"))
+  expect kept_in_menu(later) == ["Your table", "Shared story"]
+  choose_from_examples(later, "Your table")
   expect final_bars(later) == ["2"]
 }
 

@@ -1,4 +1,4 @@
-import ./step { Step }
+import ./step { Step, highest }
 
 fn column(name: Str, cells: [Text]) -> Spelled {
   Spelled { name, notation: :point, cells: cells.list() }
@@ -90,7 +90,7 @@ test "clips that don't fit the table are refused" {
 
 test "a merge may go by any of the table's columns, even one that it matches in, and by no other" {
   refusals = ["who", "pay", "phone"].map(name => {
-    step = Step.merge_duplicates(["who"], :best(:highest, name))
+    step = highest("who", name)
     refusal(Parcel { ..small(), timeline: Timeline([step]) })
   })
 

@@ -1,5 +1,5 @@
 import ./packing { Cover, pack }
-import ./step { Step }
+import ./step { Step, highest }
 
 fn on_sample(sample: Sample) -> Project { Project(Work.of_sample(sample)) }
 
@@ -20,7 +20,7 @@ test "a new table keeps the clips only if it has their columns" {
 }
 
 test "a new table needs the column that decides which copy is kept" {
-  project = on_table("id,updated\nA,1", :merge_duplicates(["id"], :best(:highest, "updated")))
+  project = on_table("id,updated\nA,1", highest("id", "updated"))
   expect clips_for(project, "updated,id\n2,B") == project.current.timeline
   expect clips_for(project, "id,pay\nB,2").can_run_on(["id", "pay"])
 }

@@ -1,3 +1,8 @@
+// A merge by one column that keeps the highest in another.
+pub fn highest(matched: Text, decider: Text) -> Step {
+  :merge_duplicates([matched], :best(:highest, decider))
+}
+
 fn matching(comparison: Comparison, value: Str) -> List<Text> {
   cells: List<Cell> = [
     :filled("4", 4.0), :filled("5.0", 5.0), :filled("10", 10.0), :filled("many", none), :blank,
@@ -40,7 +45,7 @@ test "a word has to match in case, and spaces around the value don't count" {
 }
 
 test "a merge's title says which copy it keeps, and it uses that column once" {
-  by_id = Step.merge_duplicates(["id"], :best(:highest, "updated"))
+  by_id = highest("id", "updated")
   expect by_id.title() == "Merge duplicates by id, keeping the highest updated"
   expect by_id.columns() == ["id", "updated"]
 

@@ -1,5 +1,6 @@
 import test_tabs { BrowserTab, css, open_tab, role }
-import ../reading { bars, figures, go_to_end, on_stage, open_table, open_tea, painted, paste_table }
+import ../testing/driving { add_clip, add_column, go_to_end, open_table, open_tea, paste_table }
+import ../testing/reading { bars, figures, list_lines, listed_under, on_stage, painted }
 
 with test_tabs
 
@@ -60,7 +61,7 @@ test "each kind of change says what it was and what it is, and lights just its o
 
   // The second kind are the late answers of 999, which are now lost with their blank first copies.
   tab.click(css(".shifts li:last-child button"))
-  expect tab.texts(css(".rows tbody tr > :nth-child(5)")) == List.filled(6, "999")
+  expect listed_under(tab, "minutes") == List.filled(6, "999")
   expect on_stage(tab) - painted(tab, "dim") == 6
 }
 
@@ -68,14 +69,12 @@ test "rows that move to another bar of the same name are listed" {
   tab = open_tea()
   paste_table(tab, "smokes,drinks,v\nyes,yes,1\nyes,no,3\nno,no,8")
   tab.click("Group by smokes")
-  tab.click("Add a clip")
-  tab.click(role(:menuitem, "Group"))
+  add_clip(tab, "Group")
   tab.press_in("Columns to use", "backspace")
-  tab.type("Columns to use", "drinks")
-  tab.click(role(:option, "drinks"))
+  add_column(tab, "drinks")
   tab.click("Swap Group by smokes with Group by drinks")
   expect tab.is_visible("3 rows and 4 figures changed")
-  expect tab.texts(css(".rows tbody tr:first-child > *"))[5..]
+  expect list_lines(tab)[0][5..]
     == ["Counted in Average v for yes", "Counted in Average v for yes (v, by drinks)"]
 }
 
@@ -83,8 +82,7 @@ test "a figure that's only rounded differently is listed as the same" {
   tab = open_tea()
   paste_table(tab, "id,v\n1,3\n2,3\n3,4\n4,\n5,\n6,\n4,10\n5,0\n6,0")
   tab.click("Merge duplicates of whole rows")
-  tab.type("Columns to use", "id")
-  tab.click(role(:option, "id"))
+  add_column(tab, "id")
   tab.click("Group by id")
   tab.click("Delete this clip")
   tab.click("Swap Remove blanks in v with Merge duplicates by id")

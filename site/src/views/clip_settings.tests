@@ -1,11 +1,14 @@
 import test_tabs { BrowserTab, css, open_tab, role, wait }
-import ../reading {
-  are_apart, bars, caption, choose_from_examples, clips, counts, figures, final_bars, lengths,
-  open_saved, open_table, open_tea, paste_table,
-}
 import ../rules/samples { Sample }
 import ../rules/step { Condition, Step }
-import ../stories { corrected_steps, corrected_table, undated_table }
+import ../testing/driving {
+  add_clip, choose_from_examples, final_bars, keep_highest, open_at_highest, open_example,
+  open_merge, open_saved, open_table, open_tea, paste_table,
+}
+import ../testing/reading {
+  are_apart, bars, caption, clips, counts, figures, lengths, listed_rows, outcomes,
+}
+import ../testing/stories { corrected_steps, corrected_table, undated_table }
 
 with test_tabs
 
@@ -36,10 +39,7 @@ test "a half-written condition removes nothing, and says why" {
 test "a new clip goes after the current one, until there are ten" {
   tab = open_tab("/")
   tab.click("Group by travel")
-  for _ in 0..5 {
-    tab.click("Add a clip")
-    tab.click(role(:menuitem, "Merge duplicates"))
-  }
+  for _ in 0..5 { add_clip(tab, "Merge duplicates") }
 
   expect clips(tab)[2..4] == ["Group", "Merge duplicates"] and clips(tab).size == 10
   expect tab.is_disabled("Add a clip")
@@ -52,8 +52,7 @@ test "every clip can be deleted, and one added again" {
   expect tab.is_visible("There are no clips yet. Add one under the stage.")
     and tab.is_disabled("Play")
   expect counts(tab) == [2000, 0, 0, 2000]
-  tab.click("Add a clip")
-  tab.click(role(:menuitem, "Remove blanks"))
+  add_clip(tab, "Remove blanks")
   expect counts(tab) == [1761, 0, 239, 2000]
 }
 
@@ -79,8 +78,7 @@ test "using a field stops the film from playing on to another clip" {
 test "a value that could be read in two ways says which it is" {
   tab = open_tea()
   paste_table(tab, "g;v\na;1,250\nb;2,5")
-  tab.click("Add a clip")
-  tab.click(role(:menuitem, "Remove rows"))
+  add_clip(tab, "Remove rows")
   tab.type("Value", "1,250")
   expect tab.texts(css(".settings [role=status]"))
     == ["This column has decimal commas, so that's read as 1.25."]
@@ -103,18 +101,14 @@ test "Undo can take away a condition's table while its settings are open" {
 }
 
 test "the keyboard can light the rows of a bar that isn't there at the end" {
-  tab = open_tea()
-  tab.click("Examples")
-  tab.click(role(:menuitem, "Averages of averages"))
+  tab = open_example("Averages of averages")
   tab.press_in(css(".clips li:nth-child(2) .face"), "enter")
   tab.press_in("Light the rows in Average mark for East · 2", "enter")
   expect tab.texts(css(".lit-note span")) == ["Lit: 24 rows in Average mark for East · 2"]
 }
 
 test "every bar that a clip leaves on the stage has its figure listed, with a button to light it" {
-  tab = open_tea()
-  tab.click("Examples")
-  tab.click(role(:menuitem, each(Sample.tea, Sample.schools).title))
+  tab = open_example(each(Sample.tea, Sample.schools).title)
   swap = each(1, 2, 3)
   tab.click(css(".swap:nth-of-type({swap})"))
   for place in 1..=4 {
@@ -123,25 +117,6 @@ test "every bar that a clip leaves on the stage has its figure listed, with a bu
     expect tab.count(css(".figures tbody button")) == tab.count(css(".bar"))
   }
 }
-
-fn open_merge(tab: BrowserTab) { tab.press_in(css(".kind-duplicates .face"), "enter") }
-
-fn keep_highest(tab: BrowserTab, column: Str) {
-  open_merge(tab)
-  tab.type("Copy to keep", "Highest")
-  tab.type("Column", column)
-}
-
-// Opens a table whose merge has been set to keep the highest in a column.
-fn keeping_highest(table: Str, steps: [Step], column: Str) -> BrowserTab {
-  tab = open_table(table, steps)
-  keep_highest(tab, column)
-  tab
-}
-
-fn ends(tab: BrowserTab) -> List<Text> { tab.texts(css(".rows tbody tr > :last-child")) }
-
-fn listed_rows(tab: BrowserTab) -> List<Text> { tab.texts(css(".rows tbody tr > :first-child")) }
 
 test "a merge can keep the latest copy, also after a reload" {
   tab = open_table(corrected_table, corrected_steps)
@@ -157,7 +132,7 @@ test "a merge can keep the latest copy, also after a reload" {
 
     (legal, sales) = ("Average pay for Legal", "Average pay for Sales")
     merged = "Merged into Row 3, in {legal}"
-    expect ends(tab)
+    expect outcomes(tab)
       == [merged, "Counted in {sales}", "Counted in {legal}", merged, "Counted in {legal}"]
     expect final_bars(tab) == ["65", "70"]
     tab.reload()
@@ -165,22 +140,21 @@ test "a merge can keep the latest copy, also after a reload" {
 }
 
 test "after grouping, the latest copy in each group is kept" {
-  tab = keeping_highest(corrected_table, corrected_steps, "updated")
+  tab = open_at_highest(corrected_table, corrected_steps, "updated")
   tab.click("Swap Merge duplicates by id, keeping the highest updated with Group by dept")
   expect figures(tab) == ["Legal", "65", "65", "same", "Sales", "70", "65", "−5"]
   expect listed_rows(tab) == ["1", "4"]
-  expect tab.texts(css(".rows tbody tr > :nth-last-child(2)"))[0]
-    == "Merged into Row 4, in Average pay for Sales"
+  expect outcomes(tab)[0] == "Merged into Row 4, in Average pay for Sales"
 }
 
 test "a number beats a word or a blank, and each change of the copy to keep is one step of Undo" {
   steps: List<Step> = [:merge_duplicates(["id"], :first), :average("score")]
-  tab = keeping_highest("id,score\na,oops\na,10\na,\na,9", steps, "score")
+  tab = open_at_highest("id,score\na,oops\na,10\na,\na,9", steps, "score")
   counted = "Counted in Average score for all rows"
-  expect ends(tab).find(counted) == 1 and final_bars(tab) == ["10"]
+  expect outcomes(tab).find(counted) == 1 and final_bars(tab) == ["10"]
   open_merge(tab)
   tab.type("Copy to keep", "Lowest")
-  expect ends(tab).find(counted) == 3 and final_bars(tab) == ["9"]
+  expect outcomes(tab).find(counted) == 3 and final_bars(tab) == ["9"]
   tab.click("Undo")
   expect final_bars(tab) == ["10"]
 
@@ -193,13 +167,13 @@ test "a number beats a word or a blank, and each change of the copy to keep is o
     expect tab.is_visible("Merge duplicates by id") and tab.count(css(".settings select")) == 1
   }
 
-  expect ends(tab) == List.filled(4, "Removed by “Average score”")
+  expect outcomes(tab) == List.filled(4, "Removed by “Average score”")
 }
 
 test "the first of a tie is kept, as is the first if none has a value, and blank ids don't match" {
   table = "id,rank,v\na,1,10\na,5,20\na,5.0,30\nb,,40\nb,,50\n,7,60\n,8,70"
-  tab = keeping_highest(table, [:merge_duplicates(["id"], :first), :average("v")], "rank")
-  expect ends(tab).map(end => end.replace(" in Average v for all rows", "")) == [
+  tab = open_at_highest(table, [:merge_duplicates(["id"], :first), :average("v")], "rank")
+  expect outcomes(tab).map(end => end.replace(" in Average v for all rows", "")) == [
     "Merged into Row 2,", "Counted", "Merged into Row 2,", "Counted", "Merged into Row 4,",
     "Counted", "Counted",
   ]
@@ -216,14 +190,14 @@ test "a date that's written as missing competes as a blank does" {
   )
 
   steps: List<Step> = [:merge_duplicates(["id"], :first), :average("pay")]
-  tab = keeping_highest(undated_table(missing, "2026-03-09"), steps, "updated")
+  tab = open_at_highest(undated_table(missing, "2026-03-09"), steps, "updated")
   tab.type("Copy to keep", extreme)
-  expect ends(tab)[0] == "Merged into Row 2, in Average pay for all rows"
+  expect outcomes(tab)[0] == "Merged into Row 2, in Average pay for all rows"
   expect final_bars(tab) == ["80"]
 
   // Neither copy has a value now.
   paste_table(tab, undated_table(missing, ""))
-  expect ends(tab)[1] == "Merged into Row 1, in Average pay for all rows"
+  expect outcomes(tab)[1] == "Merged into Row 1, in Average pay for all rows"
   expect final_bars(tab) == ["60"]
 }
 
@@ -233,15 +207,15 @@ test "<NA> is a blank among numbers, while NA is still a region" {
     :group(["region"]),
     :average("pay"),
   ])
-  expect ends(tab)[2..] == List.filled(2, "Removed by “Remove blanks in region or pay”")
+  expect outcomes(tab)[2..] == List.filled(2, "Removed by “Remove blanks in region or pay”")
   expect figures(tab) == ["EU", "1", "90", "NA", "1", "50"]
 }
 
 test "a word is lower than a longer one that starts with it" {
   (short, long) = each<(Text, Text)>(("final", "final 2"), ("2026-03-09", "2026-03-09 14:30"))
   steps: List<Step> = [:merge_duplicates(["id"], :first), :average("pay")]
-  tab = keeping_highest("id,version,pay\nA,{short},50\nA,{long},90", steps, "version")
-  expect ends(tab)[0].starts_with("Merged into Row 2") and final_bars(tab) == ["90"]
+  tab = open_at_highest("id,version,pay\nA,{short},50\nA,{long},90", steps, "version")
+  expect outcomes(tab)[0].starts_with("Merged into Row 2") and final_bars(tab) == ["90"]
   open_merge(tab)
   tab.type("Copy to keep", "Lowest")
   expect final_bars(tab) == ["50"]
@@ -250,12 +224,12 @@ test "a word is lower than a longer one that starts with it" {
 test "a kept copy that's removed takes the earlier ones with it" {
   table = "id,updated,pay\nA,2026-01-05,50\nA,2026-06-01,\nB,2026-02-01,70"
   steps: List<Step> = [:remove_blanks(["pay"]), :merge_duplicates(["id"], :first), :average("pay")]
-  tab = keeping_highest(table, steps, "updated")
+  tab = open_at_highest(table, steps, "updated")
   expect final_bars(tab) == ["60"]
   tab.click("Swap Remove blanks in pay with Merge duplicates by id, keeping the highest updated")
   expect final_bars(tab) == ["70"] and listed_rows(tab) == ["1"]
   tab.click("Stop comparing")
-  expect ends(tab)[..2] == List.filled(2, "Removed by “Remove blanks in pay”")
+  expect outcomes(tab)[..2] == List.filled(2, "Removed by “Remove blanks in pay”")
 }
 
 test "averages compete as rows do" {
@@ -274,8 +248,8 @@ test "copies compete by their column's decimal mark, and the settings fit the wi
   set_time_limit(120s)
   name = each("v", "Date on which the record was last corrected by the payroll office")
   steps: List<Step> = [:merge_duplicates(["id"], :first), :average(name)]
-  tab = keeping_highest("id;{name}\na;9,5\na;10,25", steps, name)
-  expect ends(tab)[0].starts_with("Merged into Row 2") and final_bars(tab) == ["10.25"]
+  tab = open_at_highest("id;{name}\na;9,5\na;10,25", steps, name)
+  expect outcomes(tab)[0].starts_with("Merged into Row 2") and final_bars(tab) == ["10.25"]
   open_merge(tab)
   for width in [1440, 390] {
     tab.resize(width, 900)
@@ -306,9 +280,8 @@ test "a merge that was saved before there was a choice is at First, and so is a 
     `{"source":{"pasted":"id,v\na,1\na,2"},"timeline":{"clips":[{"id":0,"step":{"merge_duplicates":["id"]},"length":5000}]}}`
   )
   open_merge(tab)
-  expect tab.value("Copy to keep") == "first" and ends(tab)[1] == "Merged into Row 1"
+  expect tab.value("Copy to keep") == "first" and outcomes(tab)[1] == "Merged into Row 1"
   keep_highest(tab, "v")
-  tab.click("Add a clip")
-  tab.click(role(:menuitem, "Merge duplicates"))
+  add_clip(tab, "Merge duplicates")
   expect tab.value("Copy to keep") == "first"
 }

@@ -1,5 +1,6 @@
 import test_tabs { css, open_tab, role, wait }
-import ../reading { clips, open_tea }
+import ../testing/driving { open_tea }
+import ../testing/reading { clips }
 
 with test_tabs
 

@@ -1,24 +1,12 @@
 import test_tabs { BrowserTab, css, open_tab, role, wait }
-import ../reading {
-  choose_from_examples, clips, counts, final_bars, open_story, open_table, open_tea, paste_table,
+import ../testing/driving {
+  choose_from_examples, edit_current, final_bars, kept_in_menu, open_shop, open_story, open_tea,
+  paste_table,
 }
-import ../stories { pay_story, pay_table, rates_table, story_file, swap_first_two }
+import ../testing/reading { clips, counts, title }
+import ../testing/stories { pay_story, pay_table, rates_table, story_file, swap_first_two }
 
 with test_tabs
-
-fn title(tab: BrowserTab) -> Text {
-  tab.texts(css(".masthead hgroup p"))[0].replace("Rows as Moving Dots · ", "")
-}
-
-// What the menu has, apart from the three examples.
-fn kept(tab: BrowserTab) -> List<Text> {
-  tab.click("Examples")
-  items = tab.texts(role(:menuitem))[3..].list()
-  tab.press("escape")
-  items
-}
-
-fn open_shop() -> BrowserTab { open_table("shop,sales\nA,1\nA,3", [:average("sales")]) }
 
 test "a story opens paused at the start, under its title, in one step of Undo" {
   tab = open_tea()
@@ -29,30 +17,30 @@ test "a story opens paused at the start, under its title, in one step of Undo" {
   expect title(tab) == "Pay by department" and tab.value("Time") == "0" and tab.is_visible("Play")
   expect counts(tab) == [5, 0, 0, 5] and final_bars(tab) == ["55", "80"]
   tab.click("Undo")
-  expect title(tab) == "Tea tasting" and kept(tab) == []
+  expect title(tab) == "Tea tasting" and kept_in_menu(tab) == []
 }
 
 test "a story and someone's own table are both kept, and each is only replaced by its own kind" {
   tab = open_shop()
   open_story(tab, pay_story())
-  expect kept(tab) == ["Your table", "Pay by department"]
+  expect kept_in_menu(tab) == ["Your table", "Pay by department"]
   tab.click(swap_first_two)
   choose_from_examples(tab, "Tea tasting")
   tab.reload()
-  expect kept(tab) == ["Your table", "Pay by department"]
+  expect kept_in_menu(tab) == ["Your table", "Pay by department"]
   choose_from_examples(tab, "Your table")
   expect final_bars(tab) == ["2"] and clips(tab) == ["Average"]
   choose_from_examples(tab, "Pay by department")
   expect final_bars(tab) == ["55", "70"]
 
   paste_table(tab, "size\n4\n6")
-  expect final_bars(tab) == ["5"] and kept(tab) == ["Your table", "Pay by department"]
+  expect final_bars(tab) == ["5"] and kept_in_menu(tab) == ["Your table", "Pay by department"]
   choose_from_examples(tab, "Pay by department")
   expect final_bars(tab) == ["55", "70"]
 
   open_story(tab, pay_story(title: "Second thoughts"))
   tab.reload()
-  expect final_bars(tab) == ["55", "80"] and kept(tab) == ["Your table", "Second thoughts"]
+  expect final_bars(tab) == ["55", "80"] and kept_in_menu(tab) == ["Your table", "Second thoughts"]
   choose_from_examples(tab, "Your table")
   expect final_bars(tab) == ["5"]
 }
@@ -83,17 +71,12 @@ test "a file that's refused is explained, and changes neither the work nor Undo"
   expect final_bars(tab) == ["2"] and tab.is_disabled("Undo") and not tab.is_disabled("Redo")
 }
 
-fn edit_current(tab: BrowserTab) {
-  tab.click(role(:button, "Paste a table"))
-  tab.click("Edit the current table")
-}
-
 test "a table that's edited from a story is one's own, with the same rows and figures" {
   tab = open_shop()
   open_story(tab, story_file(rates_table, [:average("v")], [:leave_out, :leave_out, :keep]))
   edit_current(tab)
   tab.click("Use this table")
-  expect title(tab) == "Your table" and kept(tab) == ["Your table", "Shared story"]
+  expect title(tab) == "Your table" and kept_in_menu(tab) == ["Your table", "Shared story"]
   expect final_bars(tab) == ["1.875"] and counts(tab) == [0, 2, 2, 4]
 }
 

@@ -1,9 +1,10 @@
 import test_tabs { BrowserTab, css, open_tab, role }
 import ../rules/step { Condition, Step }
-import ../reading {
-  bars, choose_from_examples, clips, counts, figures, final_bars, go_to_end, open_saved, open_table,
-  open_tea, paste_table,
+import ../testing/driving {
+  choose_from_examples, choose_mark, final_bars, go_to_end, mark_shown, open_saved, open_table,
+  open_tea, paste_table, start_pasting,
 }
+import ../testing/reading { bars, clips, counts, figures, listed_under, outcomes }
 
 with test_tabs
 
@@ -33,20 +34,19 @@ test "NA is a blank only if more than half of its column's values are numbers" {
     ("v\n1\n2\nx\nNA", ["Removed by “Remove blanks in v”"]),
   )
   tab = open_table(table, [:remove_blanks(["v"])])
-  expect tab.texts(css(".rows tbody tr > :last-child"))
-    == List.filled(3, Text("Visible, in all rows")) + removed
+  expect outcomes(tab) == List.filled(3, Text("Visible, in all rows")) + removed
 }
 
 test "a table that can't be read is explained, and kept until it's mended" {
   tab = open_tea()
-  tab.click(role(:button, "Paste a table"))
+  start_pasting(tab)
   expect tab.is_disabled("Use this table")
   tab.type("Table", "a,b\n1,2\n3,4,5")
   expect tab.is_visible("Line 3 has more cells than there are column names.")
   expect tab.is_disabled("Use this table")
   tab.press("escape")
   expect counts(tab) == [12, 0, 0, 12]
-  tab.click(role(:button, "Paste a table"))
+  start_pasting(tab)
   expect tab.value("Table") == "a,b\n1,2\n3,4,5"
 }
 
@@ -62,7 +62,7 @@ test "a table can be pasted anywhere on the page, or dropped as a file" {
 // `tab.paste` only fires the event. After the real keys, the browser puts the text in as well, so
 // this copies it with those, from the dialog's own box.
 fn copy_with_keys(tab: BrowserTab, text: Str) {
-  tab.click(role(:button, "Paste a table"))
+  start_pasting(tab)
   tab.type("Table", text)
   tab.press_in("Table", "ctrl+a")
   tab.press("ctrl+c")
@@ -84,7 +84,7 @@ test "Ctrl+V on the page opens the dialog with the text once, in place of any ea
 
   // In the box, the keys do what they do in any other.
   copy_with_keys(tab, "\n7")
-  tab.click(role(:button, "Paste a table"))
+  start_pasting(tab)
   tab.press_in("Table", "ctrl+end")
   tab.press("ctrl+v")
   expect tab.value("Table") == "an earlier draft\n7"
@@ -131,7 +131,7 @@ test "two tabs don't change each other's work" {
 
 test "the dialog says which columns it reads with decimal commas" {
   tab = open_tea()
-  tab.click(role(:button, "Paste a table"))
+  start_pasting(tab)
   tab.paste("Table", "name\thours\tpay\nAnn\t3,5\t1.250")
   expect tab.is_visible(
     "1 row, under name, hours, pay. Commas are read as decimal marks in hours, pay."
@@ -140,28 +140,12 @@ test "the dialog says which columns it reads with decimal commas" {
 
 const mistyped = "dept\tpay\nA\t1,200\nA\t1,400\nB\t2,000\nB\t12,34\nB\t3,000"
 
-fn edit_current(tab: BrowserTab) {
-  tab.click(role(:button, "Paste a table"))
-  tab.click("Edit the current table")
-}
-
-fn use_with(tab: BrowserTab, mark: Str) {
-  edit_current(tab)
-  tab.type("Decimal mark", mark)
-  tab.click("Use this table")
-}
-
-fn outcomes(tab: BrowserTab) -> List<Text> {
-  go_to_end(tab)
-  tab.texts(css(".rows tbody tr > :nth-child(4)"))
-}
-
 test "with Point, one mistyped number is removed, and doesn't turn the others into decimals" {
   tab = open_table(mistyped, [:group(["dept"]), :average("pay")])
   expect final_bars(tab) == ["1.3", "5.78"]
-  use_with(tab, "Point")
+  choose_mark(tab, "Point")
   expect final_bars(tab) == ["1,300", "2,500"] and counts(tab) == [0, 4, 1, 5]
-  expect outcomes(tab)[3] == "Removed by “Average pay”"
+  expect listed_under(tab, "At the playhead")[3] == "Removed by “Average pay”"
 }
 
 test "an exponent isn't taken for the digits after a thousands mark" {
@@ -172,31 +156,25 @@ test "an exponent isn't taken for the digits after a thousands mark" {
 
   tab = open_table(table, [:average("v")])
   for mark in ["Guess", theirs] {
-    use_with(tab, mark)
+    choose_mark(tab, mark)
     expect final_bars(tab) == ["3"]
-    expect tab.texts(css(".rows tbody tr > :last-child"))[0] == "Removed by “Average v”"
+    expect outcomes(tab)[0] == "Removed by “Average v”"
   }
 
-  use_with(tab, its_own)
+  choose_mark(tab, its_own)
   expect final_bars(tab) == ["1,500"]
 }
 
-fn mark_shown(tab: BrowserTab) -> Text {
-  edit_current(tab)
-  mark = tab.value("Decimal mark")
-  tab.click("Cancel")
-  mark
-}
-
 fn removed_rows(tab: BrowserTab) -> List<Int> {
-  ends = outcomes(tab)
-  [1, 2, 3, 4, 5].filter(row => ends[row - 1].starts_with("Removed by “Remove rows"))
+  go_to_end(tab)
+  places = listed_under(tab, "At the playhead")
+  [1, 2, 3, 4, 5].filter(row => places[row - 1].starts_with("Removed by “Remove rows"))
 }
 
 test "the mark stays with its table through an example, a reload, a change and Undo" {
   above = Step.remove_matching(Condition { column: "pay", comparison: :above, value: "2,500" })
   tab = open_table(mistyped, [above, :group(["dept"]), :average("pay")])
-  use_with(tab, "Point")
+  choose_mark(tab, "Point")
   expect removed_rows(tab) == [5] and final_bars(tab) == ["1,300", "2,000"]
   tab.reload()
   expect final_bars(tab) == ["1,300", "2,000"]
@@ -208,7 +186,7 @@ test "the mark stays with its table through an example, a reload, a change and U
   expect removed_rows(tab) == [5] and final_bars(tab) == ["1,300", "2,000"]
   expect mark_shown(tab) == "point"
 
-  use_with(tab, "Comma")
+  choose_mark(tab, "Comma")
   expect clips(tab) == ["Remove rows", "Group", "Average"]
   expect removed_rows(tab) == [4, 5] and final_bars(tab) == ["1.3", "2"]
   tab.click("Undo")
@@ -219,7 +197,7 @@ test "the mark stays with its table through an example, a reload, a change and U
 
 test "undoing a change of mark leaves nothing picked out, as for any other table" {
   tab = open_table(mistyped, [:group(["dept"]), :average("pay")])
-  use_with(tab, "Point")
+  choose_mark(tab, "Point")
   tab.click("Swap Group by dept with Average pay")
   tab.click("Undo")
   expect tab.count(css(".changes")) == 1
@@ -229,15 +207,15 @@ test "undoing a change of mark leaves nothing picked out, as for any other table
 
 test "the dialog keeps a mark with its text, and is at Guess for the next table" {
   tab = open_tea()
-  tab.click(role(:button, "Paste a table"))
+  start_pasting(tab)
   expect tab.value("Decimal mark") == "guess"
   tab.type("Decimal mark", "Comma")
   tab.paste("Table", mistyped)
   tab.press("escape")
-  tab.click(role(:button, "Paste a table"))
+  start_pasting(tab)
   expect tab.value("Decimal mark") == "comma" and tab.value("Table") == mistyped
   tab.click("Use this table")
-  tab.click(role(:button, "Paste a table"))
+  start_pasting(tab)
   expect tab.value("Decimal mark") == "guess"
   tab.click("Cancel")
 
@@ -252,9 +230,9 @@ const old_clips = `{"clips":[{"id":0,"step":{"average":"v"},"length":5000}]}`
 test "work that was saved with no mark opens as Guess, and can be given one" {
   tab = open_saved(`{"source":{"pasted":` + old_table + `},"timeline":` + old_clips + `}`)
   expect final_bars(tab) == ["1,875"] and mark_shown(tab) == "guess"
-  use_with(tab, "Point")
+  choose_mark(tab, "Point")
   expect final_bars(tab) == ["1.875"]
-  use_with(tab, "Comma")
+  choose_mark(tab, "Comma")
   expect final_bars(tab) == ["1,875"]
 }
 
@@ -275,7 +253,7 @@ fn summary_with(tab: BrowserTab, table: Str, mark: Str) -> List<Text> {
 
 test "the summary follows the mark, and quotes the cell that a guess of commas rests on" {
   tab = open_tea()
-  tab.click(role(:button, "Paste a table"))
+  start_pasting(tab)
   with_commas = "5 rows, under dept, pay. Commas are read as decimal marks in pay."
   expect summary_with(tab, mistyped, "Guess")
     == [with_commas, "In pay, “12,34” in row 4 is a number only with a decimal comma."]
@@ -287,7 +265,7 @@ test "the summary follows the mark, and quotes the cell that a guess of commas r
 
 test "each column of numbers has its own first such cell quoted, and a column of words has none" {
   tab = open_tea()
-  tab.click(role(:button, "Paste a table"))
+  start_pasting(tab)
   table = "note;a;b;c\n1,5;1,250;;7\n\nx;n/a;2,5;8\ny;3,25;4,5;9"
   expect summary_with(tab, table, "Guess") == [
     "3 rows, under note, a, b, c. Commas are read as decimal marks in a, b, c.",

@@ -1,7 +1,8 @@
 // Measures the drawing against its own axis, on the table that's small enough to work out by hand.
 import random
 import test_tabs { BrowserTab, BoundingBox, css }
-import ../reading { choose_from_examples, go_to_end, open_table, open_tea }
+import ../testing/driving { go_to_end, open_example, open_table, open_tea }
+import ../testing/reading { labels }
 
 with test_tabs
 
@@ -18,7 +19,7 @@ test "bars run from 0 to their averages, with a line where one was before a swap
   tab = open_tea()
   go_to_end(tab)
   tab.click("Swap Remove blanks in score with Merge duplicates by taster")
-  expect tab.texts(css(".lane .name")) == ["Black", "Green", "Oolong"]
+  expect labels(tab) == ["Black", "Green", "Oolong"]
   expect tab.texts(css(".lane .note")) == ["3 values", "2 values", "2 values"]
 
   bars = tab.bounding_boxes(css(".bar rect"))
@@ -43,8 +44,6 @@ fn open_bars(names: [Text]) -> BrowserTab {
   go_to_end(tab)
   tab
 }
-
-fn labels(tab: BrowserTab) -> List<Text> { tab.texts(css(".lane .name")) }
 
 fn is_inside(box: BoundingBox, outer: BoundingBox) -> Bool {
   box.x >= outer.x
@@ -103,8 +102,7 @@ test "groups are shown by size, then by their letters, then by their capitals, a
 }
 
 test "a name of two parts takes both lines where there's no room for its note" {
-  tab = open_tea()
-  choose_from_examples(tab, "Averages of averages")
+  tab = open_example("Averages of averages")
   tab.resize(1440, 900)
   tab.type("Time", "10000")
   expect tab.texts(css(".lane text"))[..2] == ["East · 1", "90 values"]

@@ -1,6 +1,7 @@
 import test_tabs { BrowserTab, css, open_tab, role }
-import ../reading { are_apart, counts, final_bars, lengths, open_story, open_tea, paste_table }
-import ../stories { pay_story, story_file, swap_back, swap_first_two }
+import ../testing/driving { add_clip, final_bars, open_story, open_tea, paste_table }
+import ../testing/reading { are_apart, counts, lengths, listed_rows }
+import ../testing/stories { pay_story, story_file, swap_back, swap_first_two }
 
 with test_tabs
 
@@ -42,7 +43,7 @@ test "a story says when its order has changed, and can be put back in one step o
 
   tab.click(swap_first_two)
   expect final_bars(tab) == ["55", "70"]
-  expect tab.texts(css(".rows tbody tr > :first-child")) == ["2"] and says_changed(tab)
+  expect listed_rows(tab) == ["2"] and says_changed(tab)
   tab.click(swap_back)
   expect not says_changed(tab)
 
@@ -61,8 +62,7 @@ test "a story has changed if a clip is deleted, and hasn't once the same clip is
   tab.click("Average pay")
   tab.click("Delete this clip")
   expect says_changed(tab)
-  tab.click("Add a clip")
-  tab.click(role(:menuitem, "Average"))
+  add_clip(tab, "Average")
   expect not says_changed(tab)
 
   tab.click("Average pay")

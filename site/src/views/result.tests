@@ -1,5 +1,6 @@
 import test_tabs { BrowserTab, css, role }
-import ../reading { figures, go_to_end, on_stage, open_tea, painted, paste_table }
+import ../testing/driving { add_clip, add_column, go_to_end, open_example, open_tea, paste_table }
+import ../testing/reading { figures, listed_rows, on_stage, painted }
 
 with test_tabs
 
@@ -22,7 +23,7 @@ test "the result says how many dots each clip leaves, and can be copied" {
 test "a figure lights and lists the rows that are in it" {
   tab = open_tea()
   tab.click("Light the rows in Average score for Green")
-  expect tab.texts(css(".rows tbody tr > :first-child")) == ["1", "5", "7", "9"]
+  expect listed_rows(tab) == ["1", "5", "7", "9"]
   expect on_stage(tab) - painted(tab, "dim") == 4
 }
 
@@ -40,23 +41,19 @@ test "bars whose groups read alike each light their own rows" {
   tab = open_tea()
   paste_table(tab, "g,v\n(blank),1\n,3\n(blank),5\n,9")
   tab.click(css(".figures tbody tr:first-child button"))
-  expect tab.texts(css(".rows tbody tr > :first-child")) == ["1", "3"]
+  expect listed_rows(tab) == ["1", "3"]
   tab.click(css(".figures tbody tr:last-child button"))
-  expect tab.texts(css(".rows tbody tr > :first-child")) == ["2", "4"]
+  expect listed_rows(tab) == ["2", "4"]
 }
 
 // The schools example, with its last clip replaced by one that leaves each school's first class.
 fn open_merged_classes() -> BrowserTab {
-  tab = open_tea()
-  tab.click("Examples")
-  tab.click(role(:menuitem, "Averages of averages"))
+  tab = open_example("Averages of averages")
   go_to_end(tab)
   tab.click(role(:tab, "Clip"))
   tab.click("Delete this clip")
-  tab.click("Add a clip")
-  tab.click(role(:menuitem, "Merge duplicates"))
-  tab.type("Columns to use", "school")
-  tab.click(role(:option, "school"))
+  add_clip(tab, "Merge duplicates")
+  add_column(tab, "school")
   tab.press("escape")
   tab
 }

@@ -1,17 +1,24 @@
 import test_tabs { BrowserTab, css, role, wait }
-import ../reading { figures, open_table, open_tea }
-import ../rules/step { Step }
+import ../rules/step { Step, highest }
+import ../testing/driving { open_table, open_tea }
+import ../testing/reading {
+  figures, list_headings, list_lines, listed_rows, listed_under, outcomes,
+}
 
 with test_tabs
 
-fn column(tab: BrowserTab, place: Int) -> List<Text> {
-  tab.texts(css(".rows tbody tr > :nth-child({place})"))
+test "the list has each row's number and cells, and then where it is and how it ends" {
+  tab = open_tea()
+  headings: List<Text> = ["Row", "taster", "tea", "score", "At the playhead", "In the end"]
+  expect list_headings(tab) == headings
+  tab.click("Swap Merge duplicates by taster with Group by tea")
+  expect list_headings(tab) == headings + ["Before the swap"]
 }
 
 test "every row says where it is, and how it ends" {
   tab = open_tea()
   tab.click("Merge duplicates by taster")
-  expect column(tab, 5)[..7] == [
+  expect listed_under(tab, "At the playhead")[..7] == [
     "Visible",
     "Removed by “Remove blanks in score”",
     "Visible",
@@ -20,7 +27,7 @@ test "every row says where it is, and how it ends" {
     "Visible",
     "Merged into Row 1",
   ]
-  expect column(tab, 6)[5..8] == [
+  expect outcomes(tab)[5..8] == [
     "Counted in Average score for Black",
     "Merged into Row 1, in Average score for Green",
     "Removed by “Remove blanks in score”",
@@ -34,17 +41,19 @@ test "after a swap, the rows that changed are listed with both outcomes" {
   expect tab.is_visible("1 row and 1 figure changed")
   expect figures(tab)
     == ["Black", "6", "6.25", "+0.25", "Green", "5", "5", "same", "Oolong", "7.5", "7.5", "same"]
-  expect tab.texts(css(".rows tbody tr > *")) == [
-    "7",
-    "Ann",
-    "Black",
-    "7",
-    "Visible",
-    "Counted in Average score for Black",
-    "Merged into Row 1, in Average score for Green",
+  expect list_lines(tab) == [
+    [
+      "7",
+      "Ann",
+      "Black",
+      "7",
+      "Visible",
+      "Counted in Average score for Black",
+      "Merged into Row 1, in Average score for Green",
+    ],
   ]
   tab.click("List all rows")
-  expect column(tab, 1).size == 12
+  expect listed_rows(tab).size == 12
 }
 
 test "a row that's followed from the table is still followed after a swap" {
@@ -62,7 +71,7 @@ test "the search finds a row by any of its cells" {
   tab = open_tea()
   tab.type(css(".rows input[type=search]"), "dee")
   wait(1s)
-  expect column(tab, 1) == ["4", "11"]
+  expect listed_rows(tab) == ["4", "11"]
 }
 
 test "the download has every row, with its outcome" {
@@ -73,10 +82,6 @@ test "the download has every row, with its outcome" {
   expect lines.size == 13 and lines[0].ends_with("Row,taster,tea,score,In the end,Before the swap")
   expect lines[5]
     == "5,Bo,Green,2,Removed by “Remove blanks in score”,Counted in Average score for Green"
-}
-
-fn highest(matched: Text, column: Text) -> Step {
-  :merge_duplicates([matched], :best(:highest, column))
 }
 
 fn open_merged_thrice() -> BrowserTab {
@@ -93,13 +98,13 @@ test "after several merges, the list, a swap and the download go by the copy tha
   counted = "Counted in Average pay for all rows"
   in_third = "Merged into Row 3, in Average pay for all rows"
   in_fourth = "Merged into Row 4, in Average pay for all rows"
-  expect column(tab, 6) == [in_fourth, in_fourth, in_fourth, counted]
+  expect outcomes(tab) == [in_fourth, in_fourth, in_fourth, counted]
 
   tab.click(css(".swap:nth-of-type(2)"))
   expect tab.is_visible("4 rows and 1 figure changed")
   expect figures(tab) == ["all rows", "40", "70", "+30"]
-  expect column(tab, 6) == [in_third, in_third, counted, in_third]
-  expect column(tab, 7) == [in_fourth, in_fourth, in_fourth, counted]
+  expect outcomes(tab) == [in_third, in_third, counted, in_third]
+  expect listed_under(tab, "Before the swap") == [in_fourth, in_fourth, in_fourth, counted]
   tab.click("Download all rows")
   expect tab.downloads()[0].text().lines()[2] == "2,A,2026-01-05,50,\"{in_third}\",\"{in_fourth}\""
 
@@ -128,5 +133,5 @@ test "the kept copy can be an average" {
   ])
   merged = "Merged into Average v for z"
   expect figures(tab) == ["z", "1", "40"]
-  expect column(tab, 6) == [merged, merged, "Counted in Average v for z"]
+  expect outcomes(tab) == [merged, merged, "Counted in Average v for z"]
 }

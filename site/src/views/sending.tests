@@ -1,10 +1,11 @@
 import test_tabs { BrowserTab, css, open_tab, role }
-import ../reading {
-  are_apart, choose_from_examples, counts, figures, final_bars, go_to_end, lengths, open_story,
-  open_table, paste_table,
+import ../rules/step { Step, highest }
+import ../testing/driving {
+  add_column, choose_from_examples, final_bars, go_to_end, open_merge, open_story, open_table,
+  paste_table,
 }
-import ../rules/step { Step }
-import ../stories {
+import ../testing/reading { are_apart, counts, figures, lengths, listed_under, outcomes }
+import ../testing/stories {
   corrected_steps, corrected_table, merges_story, pay_steps, pay_story, pay_table, rates_table,
   swap_first_two, undated_table,
 }
@@ -37,10 +38,6 @@ fn deliver(tab: BrowserTab) -> BrowserTab {
   colleague
 }
 
-fn cells(tab: BrowserTab, column: Int) -> List<Text> {
-  tab.texts(css(".rows tbody tr > :nth-child({column + 1})"))
-}
-
 fn preview(tab: BrowserTab) -> List<Text> { tab.texts(css(".preview tbody tr")) }
 
 test "a colleague gets the same bars, and nothing of the private columns" {
@@ -70,14 +67,14 @@ test "a colleague gets the same bars, and nothing of the private columns" {
   expect file.name == "Pay by department.story.json" and file.text() == pay_story()
   expect tab.stored(:local, "project") == saved and tab.is_disabled("Undo")
 
-  expect cells(colleague, 1) == ["#2", "#2", "#1", "#3", "(blank)"]
+  expect listed_under(colleague, "badge") == ["#2", "#2", "#1", "#3", "(blank)"]
   expect figures(colleague) == ["Legal", "2", "55", "Sales", "2", "80"]
   expect counts(colleague) == [0, 4, 1, 5]
   expect colleague.is_visible("The column badge is disguised. 1 column was left out.")
 }
 
 test "a colleague keeps the same copies, and is told when that's changed" {
-  latest = Step.merge_duplicates(["id"], :best(:highest, "updated"))
+  latest = highest("id", "updated")
   tab = sending(corrected_table, [latest] + corrected_steps[1..])
   expect offered(tab)[..2] == ["id: Disguise (Keep)", "updated: Keep ()"]
   expect tab.texts(css(".choices small"))[1]
@@ -85,7 +82,7 @@ test "a colleague keeps the same copies, and is told when that's changed" {
 
   colleague = deliver(tab)
   expect final_bars(colleague) == ["65", "70"]
-  colleague.press_in(css(".kind-duplicates .face"), "enter")
+  open_merge(colleague)
   colleague.type("Copy to keep", "First")
   expect final_bars(colleague) == ["40", "60"]
   colleague.click("Back to what was sent")
@@ -93,21 +90,21 @@ test "a colleague keeps the same copies, and is told when that's changed" {
 }
 
 test "a story's file is spelled as it always has been" {
-  latest = Step.merge_duplicates(["id"], :best(:highest, "day"))
+  latest = highest("id", "day")
   table = "id;day;v\na;1;1,5\na;1;1,5\na;2;2,5\nb;1;NA"
   tab = sending(table, [:merge_duplicates([], :first), latest, :average("v")])
   colleague = deliver(tab)
   expect tab.downloads()[0].text() == merges_story
   expect final_bars(colleague) == ["2.5"]
   merged = "Merged into Row 3, in Average v for all rows"
-  expect cells(colleague, 5)
+  expect outcomes(colleague)
     == [merged, merged, "Counted in Average v for all rows", "Removed by “Average v”"]
 }
 
 test "a missing date doesn't win for a colleague either" {
-  latest = Step.merge_duplicates(["id"], :best(:highest, "updated"))
+  latest = highest("id", "updated")
   colleague = deliver(sending(undated_table("NA", "2026-03-09"), [latest, :average("pay")]))
-  expect cells(colleague, 2)[0] == "NA" and final_bars(colleague) == ["80"]
+  expect listed_under(colleague, "updated")[0] == "NA" and final_bars(colleague) == ["80"]
 }
 
 test "clips that use every column leave none out, and NA stays a blank in a disguise" {
@@ -119,18 +116,18 @@ test "clips that use every column leave none out, and NA stays a blank in a disg
   expect offered(tab) == ["id: Disguise (Keep)", "memo: Disguise (Keep)", "v: Keep ()"]
   expect preview(tab)[0] == "id #1 #1 #1 #2 #3"
   colleague = deliver(tab)
-  expect cells(colleague, 1) == ["#1", "#1", "#1", "#2", "#3", "(blank)"]
+  expect listed_under(colleague, "id") == ["#1", "#1", "#1", "#2", "#3", "(blank)"]
   (counted, removed) =
     ("Counted in Average v for all rows", "Removed by “Remove blanks in any column”")
   merged = "Merged into Row 1, in Average v for all rows"
-  expect cells(colleague, 5) == [counted, counted, merged, removed, counted, removed]
+  expect outcomes(colleague) == [counted, counted, merged, removed, counted, removed]
   expect final_bars(colleague) == ["30"]
 }
 
 test "a column that's sent alone keeps its decimal mark and its blank rows" {
   colleague = deliver(sending(rates_table, [:average("v")]))
-  expect cells(colleague, 1) == ["1,250", "(blank)", "2,500", "(blank)"]
-  expect cells(colleague, 3).map(it => it == "Removed by “Average v”") == [false, true, false, true]
+  expect listed_under(colleague, "v") == ["1,250", "(blank)", "2,500", "(blank)"]
+  expect outcomes(colleague).map(it => it == "Removed by “Average v”") == [false, true, false, true]
   expect final_bars(colleague) == ["1.875"]
   expect colleague.is_visible("Rows as Moving Dots · Shared story")
 }
@@ -152,7 +149,8 @@ test "twelve disguised numbers stay in order" {
   tab = sending("month,v\n{lines.join("\n")}", [:group(["month"]), :average("v")])
   tab.click("Disguise month")
   colleague = deliver(tab)
-  expect cells(colleague, 1)[2] == "#10" and cells(colleague, 1)[10] == "#02"
+  expect listed_under(colleague, "month")[2] == "#10"
+    and listed_under(colleague, "month")[10] == "#02"
   expect final_bars(colleague) == List.filled_by(12, bar => "{(bar + 1) * 10}")
 }
 
@@ -210,8 +208,7 @@ test "a received story is sent on with its present clips, and without the first 
 
 fn set_columns(tab: BrowserTab, clip: Str, column: Str) {
   tab.click(clip)
-  tab.type("Columns to use", column)
-  tab.click(role(:option, column))
+  add_column(tab, column)
   tab.press("escape")
 }
 

@@ -1,5 +1,6 @@
 import test_tabs { BrowserTab, css, open_tab, role, wait }
-import ../reading { go_to_end, on_stage, open_tea, painted }
+import ../testing/driving { go_to_end, open_tea }
+import ../testing/reading { on_stage, painted }
 
 with test_tabs
 

@@ -1,6 +1,7 @@
 import test_tabs { BrowserTab, css, open_tab, wait }
-import ../reading { bars, caption, clips, counts, go_to_end, lengths, open_tea }
 import ../rules/project { Project, read_saved }
+import ../testing/driving { go_to_end, open_tea }
+import ../testing/reading { bars, caption, clips, counts, lengths }
 
 with test_tabs
 

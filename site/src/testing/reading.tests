@@ -1,9 +1,9 @@
-// Reads things back from the page, for the page tests.
-import json
-import test_tabs { BoundingBox, BrowserTab, css, open_blank_tab, open_tab, role }
-import ./rules/project { Project, Work }
-import ./rules/step { Step }
-import ./rules/timeline { Timeline }
+// Reads things back from the page, for the page tests. Nothing here changes what the page shows.
+import test_tabs { BoundingBox, BrowserTab, css }
+
+pub fn title(tab: BrowserTab) -> Text {
+  tab.texts(css(".masthead hgroup p"))[0].replace("Rows as Moving Dots · ", "")
+}
 
 pub fn caption(tab: BrowserTab) -> Text { tab.texts(css(".caption h2, .caption p")).join(": ") }
 
@@ -15,6 +15,8 @@ pub fn number(text: Text) -> Int {
 }
 
 pub fn bars(tab: BrowserTab) -> List<Text> { tab.texts(css(".bar .figure")) }
+
+pub fn labels(tab: BrowserTab) -> List<Text> { tab.texts(css(".lane .name")) }
 
 // How many dots are painted on the paths that have a class.
 pub fn painted(tab: BrowserTab, class: Str) -> Int {
@@ -35,52 +37,25 @@ pub fn clips(tab: BrowserTab) -> List<Text> { tab.texts(css(".clip strong")) }
 
 pub fn lengths(tab: BrowserTab) -> List<Text> { tab.texts(css(".clip small")) }
 
-pub fn go_to_end(tab: BrowserTab) { tab.type("Time", tab.attribute("Time", "max") else "0") }
-
 pub fn figures(tab: BrowserTab) -> List<Text> {
   tab.texts(css(".figures tbody td")).filter(it => not it.is_empty())
 }
 
-// Opens the page on the example that's small enough to work out by hand.
-pub fn open_tea() -> BrowserTab {
-  tab = open_tab("/")
-  tab.click("Examples")
-  tab.click(role(:menuitem, "Tea tasting"))
-  tab
+pub fn list_headings(tab: BrowserTab) -> List<Text> { tab.texts(css(".rows thead tr > *")) }
+
+// The cells of each line in the list of rows.
+pub fn list_lines(tab: BrowserTab) -> List<List<Text>> {
+  tab.texts(css(".rows tbody tr > *")).chunks(list_headings(tab).size).map(line => line.list())
 }
 
-// Opens the page on the text of a saved project.
-pub fn open_saved(text: Str) -> BrowserTab {
-  tab = open_blank_tab()
-  tab.store(:local, "project", text)
-  tab.visit("/")
-  tab
+pub fn listed_under(tab: BrowserTab, heading: Str) -> List<Text> {
+  place = list_headings(tab).find(heading) else panic("the list of rows has no {heading}")
+  list_lines(tab).map(line => line[place])
 }
 
-pub fn open_table(text: Str, steps: [Step]) -> BrowserTab {
-  open_saved(json.encode(Project(Work { source: :pasted(text), timeline: Timeline(steps) })))
-}
+pub fn listed_rows(tab: BrowserTab) -> List<Text> { listed_under(tab, "Row") }
 
-pub fn paste_table(tab: BrowserTab, text: Str) {
-  tab.click(role(:button, "Paste a table"))
-  tab.paste("Table", text)
-  tab.click("Use this table")
-}
-
-pub fn choose_from_examples(tab: BrowserTab, title: Str) {
-  tab.click("Examples")
-  tab.click(role(:menuitem, title))
-}
-
-pub fn final_bars(tab: BrowserTab) -> List<Text> {
-  go_to_end(tab)
-  bars(tab)
-}
-
-pub fn open_story(tab: BrowserTab, file: [u8]) {
-  tab.add_file("story.json", "application/json", file)
-  tab.type(css(".masthead input[type=file]"), "story.json")
-}
+pub fn outcomes(tab: BrowserTab) -> List<Text> { listed_under(tab, "In the end") }
 
 // No two of the elements overlap.
 pub fn are_apart(boxes: [BoundingBox]) -> Bool {

@@ -1,9 +1,11 @@
-// The stories that the page tests send and receive.
-import ./rules/packing { Cover, pack }
-import ./rules/privacy { Privacy }
-import ./rules/sheet { Sheet }
-import ./rules/step { Step }
-import ./rules/timeline { Timeline }
+// The tables, clips and stories that several files of page tests use.
+import ../rules/packing { Cover, pack }
+import ../rules/privacy { Privacy }
+import ../rules/sheet { Sheet }
+import ../rules/step { Step }
+import ../rules/timeline { Timeline }
+
+pub const shop = "shop,sales\nA,1\nA,3"
 
 pub const pay_table = """
   badge,phone,dept,pay
