@@ -1,18 +1,32 @@
 // What a person has made is still there after a reload.
 import random
 import test_tabs { BrowserTab, becomes_true, css, open_tab, role }
-import ./rules/keeping { Keep }
-import ./rules/step { Step, highest }
 import ./testing/driving {
-  add_clip, choose_from_examples, final_bars, kept_in_menu, open_saved, open_story, open_table,
-  open_tea, paste_table,
+  add_clip, choose_from_examples, choose_mark, final_bars, keep_highest, kept_in_menu, mark_shown,
+  open_merge, open_saved, open_story, open_tea, paste_table,
 }
-import ./testing/reading { clips, counts, lengths, list_lines }
+import ./testing/reading { clips, counts, figures, lengths, list_lines, outcomes }
 import ./testing/stories {
-  merges_parcel, merges_story, pay_story, shop, story_file, swap_first_two,
+  merges_parcel, merges_story, pay_story, sales_table, shop_table, story_file, swap_first_two,
 }
 
 with test_tabs
+
+test "the table and its clips outlast a reload" {
+  tab = open_tea()
+  paste_table(tab, sales_table)
+  tab.click("Swap Group by shop with Average sales")
+  tab.reload()
+  expect clips(tab)[2..] == ["Average", "Group"] and figures(tab) == ["all rows", "4", "6.25"]
+}
+
+test "two tabs don't change each other's work" {
+  first = open_tea()
+  second = open_tab("/")
+  paste_table(second, sales_table)
+  first.click("Swap Group by tea with Average score")
+  expect counts(first)[3] == 12 and counts(second)[3] == 6
+}
 
 test "a reload brings back this tab's table, though another tab was changed since" {
   first = open_tea()
@@ -89,47 +103,11 @@ test "a pasted table and its clips can be had back after trying an example and r
   expect work_in(tab) == mine
 }
 
-test "adding a column to the current table keeps its clips" {
-  tab = open_tea()
-  paste_table(tab, "shop,sales\nA,1\nA,2\nB,4")
-  tab.click("Swap Group by shop with Average sales")
-  mine = tab.texts(css(".clip .face"))
-  paste_table(tab, "shop,sales,note\nA,1,late\nA,2,\nB,4,")
-  expect tab.texts(css(".clip .face")) == mine
-}
-
-const updates = "id,updated,pay\nA,2026-01-05,50\nA,2026-11-20,90"
-
-type Visit = example | other_story | alike_story
-
-test "pasting while an example or a story is open keeps one's own clips, unless the open ones fit" {
-  latest = highest("id", "updated")
-  tab = open_table(updates, [latest, :average("pay")])
-  tab.click("Merge duplicates by id, keeping the highest updated")
-  tab.type("Length", "8000")
-
-  visit = each(Visit.example, Visit.other_story, Visit.alike_story)
-  match visit {
-    :example => choose_from_examples(tab, "Tea tasting")
-    :other_story => open_story(tab, story_file(shop, [:average("sales")], [:keep, :keep]))
-    :alike_story => open_story(tab, story_file(updates, [:average("pay")], [:keep, :keep, :keep]))
-  }
-
-  tab.reload()
-  paste_table(tab, updates)
-  if visit == :alike_story {
-    expect clips(tab) == ["Average"] and final_bars(tab) == ["70"]
-  } else {
-    expect clips(tab) == ["Merge duplicates", "Average"] and final_bars(tab) == ["90"]
-    expect lengths(tab) == ["8.0 s", "5.0 s"]
-  }
-}
-
 test "a story that's opened in an older tab doesn't cost the table that was pasted in another" {
   older = open_tea()
   if each(false, true) { paste_table(older, "size\n9") }
   newer = open_tab("/")
-  paste_table(newer, shop)
+  paste_table(newer, shop_table)
   mine = work_in(newer)
   newer.close()
   open_story(older, pay_story())
@@ -145,7 +123,7 @@ test "going on from a story to an example doesn't cost the table that was pasted
   older = open_tab("/")
   open_story(older, merges_story)
   newer = open_tab("/")
-  paste_table(newer, shop)
+  paste_table(newer, shop_table)
   newer.close()
   choose_from_examples(older, "Tea tasting")
 
@@ -162,7 +140,7 @@ test "work in an older tab doesn't cost the story that was opened in another" {
   open_story(newer, pay_story())
   newer.click(swap_first_two)
   newer.close()
-  paste_table(older, shop)
+  paste_table(older, shop_table)
 
   later = open_tab("/")
   expect final_bars(later) == ["2"]
@@ -185,7 +163,7 @@ test "a story that there's no room to save doesn't stop someone's own work from 
 
   // This takes the test to Chromium, whose storage has a real limit.
   _ = tab.bounding_box(css(".stage"))
-  paste_table(tab, shop)
+  paste_table(tab, shop_table)
 
   // Each of these characters takes six to save.
   open_story(tab, story_file("a\n{"1\n".repeat(30)}x{"\u{1}".repeat(1_000_000)}x", [], [:keep]))
@@ -215,4 +193,43 @@ test "saved work with a table and a story set aside opens, and has both as they 
   expect lengths(tab) == ["8.0 s"] and final_bars(tab) == ["1.75"]
   choose_from_examples(tab, "Shared story")
   expect final_bars(tab) == ["1.833"] and tab.is_visible("Changed since it was sent")
+}
+
+const old_table = `"g;v\nA;1.250\nA;2.500"`
+const old_clips = `{"clips":[{"id":0,"step":{"average":"v"},"length":5000}]}`
+
+test "work that was saved with no mark opens as Guess, and can be given one" {
+  tab = open_saved(`{"source":{"pasted":` + old_table + `},"timeline":` + old_clips + `}`)
+  expect final_bars(tab) == ["1,875"] and mark_shown(tab) == "guess"
+  choose_mark(tab, "Point")
+  expect final_bars(tab) == ["1.875"]
+  choose_mark(tab, "Comma")
+  expect final_bars(tab) == ["1,875"]
+}
+
+test "a table that was set aside with no mark comes back as Guess" {
+  aside = `{"text":` + old_table + `,"timeline":` + old_clips + `}`
+  tab = open_saved(`{"source":{"sample":"tea"},"timeline":{"clips":[]},"set_aside":` + aside + `}`)
+  choose_from_examples(tab, "Your table")
+  expect final_bars(tab) == ["1,875"] and mark_shown(tab) == "guess"
+}
+
+test "a merge that was saved before there was a choice is at First, and so is a new one" {
+  tab = open_saved(
+    `{"source":{"pasted":"id,v\na,1\na,2"},"timeline":{"clips":[{"id":0,"step":{"merge_duplicates":["id"]},"length":5000}]}}`
+  )
+  open_merge(tab)
+  expect tab.value("Copy to keep") == "first" and outcomes(tab)[1] == "Merged into Row 1"
+  keep_highest(tab, "v")
+  add_clip(tab, "Merge duplicates")
+  expect tab.value("Copy to keep") == "first"
+}
+
+test "saved text that's damaged gives way to the first example" {
+  tab = open_tea()
+  damaged = (tab.stored(:local, "project") else "").replace("score", "price")
+  tab.store(:local, "project", damaged)
+  tab.store(:session, "project", damaged)
+  tab.reload()
+  expect tab.texts(css("h1")) == ["How 2,000 rows became 6 bars"]
 }

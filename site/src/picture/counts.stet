@@ -1,7 +1,7 @@
 // The numbers in a caption. Its sentence is written from these alone.
 import ../rules/keeping { Keep }
 import ../rules/ledger { Fate, Move }
-import ../rules/timeline { Playhead, whole }
+import ../rules/timeline { Playhead }
 import ./film { Film }
 import ./frame { Frame }
 

@@ -6,9 +6,9 @@ import ./grouping { Group, are_apart, groups_by, one_group }
 import ./keeping { Keep, standing_of }
 import ./ledger { Change, Move, are_sound }
 import ./meaning {
-  are_duplicates, are_spelled_alike, can_match, cell_under, cells_under, is_carried_out,
-  merges_just, is_grouped_by, has_true_keys, are_together, is_averaged, number_under, is_pool_of,
-  are_told_apart, is_merged,
+  are_duplicates, are_spelled_alike, can_match, cells_under, is_carried_out, merges_just,
+  is_grouped_by, has_true_keys, are_together, is_averaged, number_under, is_pool_of, are_told_apart,
+  is_merged,
 }
 import ./moves { are_in_one_set, mergers, poolings, removals, rerouted }
 import ./names { are_distinct, distinct_names }

@@ -1,3 +1,7 @@
+import test_tabs
+import ../testing/driving { final_bars, keep_highest, open_at_highest, open_table, paste_table }
+import ../testing/reading { figures, listed_rows, outcomes }
+import ../testing/stories { corrected_steps, corrected_table, undated_table }
 import ./cell { read_number }
 import ./sheet { Sheet }
 import ./step { Step }
@@ -84,4 +88,67 @@ test "just the spellings that are blanks among numbers have no value among words
     expect is_blank == missing.has(text) and among_words.spelling() == text
     expect winners(among_words, :blank).is_empty() == is_blank
   }
+}
+
+test "after grouping, the latest copy in each group is kept" with test_tabs {
+  tab = open_at_highest(corrected_table, corrected_steps, "updated")
+  tab.click("Swap Merge duplicates by id, keeping the highest updated with Group by dept")
+  expect figures(tab) == ["Legal", "65", "65", "same", "Sales", "70", "65", "−5"]
+  expect listed_rows(tab) == ["1", "4"]
+  expect outcomes(tab)[0] == "Merged into Row 4, in Average pay for Sales"
+}
+
+test "the first of a tie is kept, as is the first if none has a value, and blank ids don't match"
+    with test_tabs {
+  table = "id,rank,v\na,1,10\na,5,20\na,5.0,30\nb,,40\nb,,50\n,7,60\n,8,70"
+  tab = open_at_highest(table, [:merge_duplicates(["id"], :first), :average("v")], "rank")
+  expect outcomes(tab).map(end => end.replace(" in Average v for all rows", "")) == [
+    "Merged into Row 2,", "Counted", "Merged into Row 2,", "Counted", "Merged into Row 4,",
+    "Counted", "Counted",
+  ]
+  expect final_bars(tab) == ["47.5"]
+}
+
+test "a date that's written as missing competes as a blank does" with test_tabs {
+  (spelling, extreme) = each<(Text, Text)>(
+    ("NA", "Highest"),
+    ("NULL", "Highest"),
+    ("NaT", "Highest"),
+    ("<NA>", "Highest"),
+    ("-", "Lowest"),
+  )
+
+  steps: List<Step> = [:merge_duplicates(["id"], :first), :average("pay")]
+  tab = open_at_highest(undated_table(spelling, "2026-03-09"), steps, "updated")
+  tab.type("Copy to keep", extreme)
+  expect outcomes(tab)[0] == "Merged into Row 2, in Average pay for all rows"
+  expect final_bars(tab) == ["80"]
+
+  // Neither copy has a value now.
+  paste_table(tab, undated_table(spelling, ""))
+  expect outcomes(tab)[1] == "Merged into Row 1, in Average pay for all rows"
+  expect final_bars(tab) == ["60"]
+}
+
+test "a kept copy that's removed takes the earlier ones with it" with test_tabs {
+  table = "id,updated,pay\nA,2026-01-05,50\nA,2026-06-01,\nB,2026-02-01,70"
+  steps: List<Step> = [:remove_blanks(["pay"]), :merge_duplicates(["id"], :first), :average("pay")]
+  tab = open_at_highest(table, steps, "updated")
+  expect final_bars(tab) == ["60"]
+  tab.click("Swap Remove blanks in pay with Merge duplicates by id, keeping the highest updated")
+  expect final_bars(tab) == ["70"] and listed_rows(tab) == ["1"]
+  tab.click("Stop comparing")
+  expect outcomes(tab)[..2] == List.filled(2, "Removed by “Remove blanks in pay”")
+}
+
+test "averages compete as rows do" with test_tabs {
+  tab = open_table("p,team,v\na,T,10\na,T,20\nz,T,40", [
+    :group(["p"]),
+    :average("v"),
+    :group(["team"]),
+    :merge_duplicates(["team"], :first),
+  ])
+  expect figures(tab) == ["a", "2", "15"]
+  keep_highest(tab, "v")
+  expect figures(tab) == ["z", "1", "40"]
 }

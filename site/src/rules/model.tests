@@ -1,6 +1,6 @@
 // Compares stories with a slow, plain model, which has no ledger and just carries lists of rows.
 import ./journey { outcomes }
-import ./keeping { Extreme, Keep }
+import ./keeping { Extreme }
 import ./sheet { Sheet }
 import ./step { Condition, Step }
 import ./story { Story }

@@ -1,8 +1,12 @@
+import test_tabs
+import ../testing/driving { final_bars, go_to_end, open_at_highest, open_merge, open_table }
+import ../testing/reading { labels, outcomes }
 import ./grouping { groups_by }
 import ./keeping { Extreme, cell, expect_ascending }
 import ./packing { codes, sent_columns }
 import ./sheet { Sheet }
 import ./spelled { Spelled }
+import ./step { Step }
 import ./story { Story }
 
 test "groups come in a natural order, and keep their dots in the table's" {
@@ -81,4 +85,22 @@ test "groups, codes and copies all put words in the order of their small letters
 test "words that differ only in capitals stand side by side, and accents come after z" {
   expect codes("école Zoo Ère École écoles cafÉ Café CAFÉ")
     == ["#7", "#4", "#5", "#6", "#8", "#2", "#3", "#1"]
+}
+
+test "groups are shown by size, then by their letters, then by their capitals, and blanks last"
+    with test_tabs {
+  table = "g,v\n7.0,1\nécole,1\n7,1\nÉCOLE,1\n007,1\néCOLE,1\nÉcole,1\n,1"
+  tab = open_table(table, [:group(["g"])])
+  go_to_end(tab)
+  expect labels(tab) == ["007", "7", "7.0", "ÉCOLE", "École", "éCOLE", "école", "(blank)"]
+}
+
+test "a word is lower than a longer one that starts with it" with test_tabs {
+  (short, long) = each<(Text, Text)>(("final", "final 2"), ("2026-03-09", "2026-03-09 14:30"))
+  steps: List<Step> = [:merge_duplicates(["id"], :first), :average("pay")]
+  tab = open_at_highest("id,version,pay\nA,{short},50\nA,{long},90", steps, "version")
+  expect outcomes(tab)[0].starts_with("Merged into Row 2") and final_bars(tab) == ["90"]
+  open_merge(tab)
+  tab.type("Copy to keep", "Lowest")
+  expect final_bars(tab) == ["50"]
 }

@@ -1,7 +1,7 @@
 import random
 import ./comparison { Difference }
 import ./decimal_mark { DecimalMark }
-import ./keeping { Extreme, Keep }
+import ./keeping { Extreme }
 import ./privacy { privacy_of }
 import ./step { Comparison, Condition, Step }
 import ./story { Story }

@@ -6,7 +6,7 @@ import ../rules/project { Project, Work }
 import ../rules/step { Step }
 import ../rules/timeline { Timeline }
 import ./reading { bars }
-import ./stories { shop }
+import ./stories { shop_table }
 
 pub fn open_example(title: Str) -> BrowserTab {
   tab = open_tab("/")
@@ -29,7 +29,7 @@ pub fn open_table(text: Str, steps: [Step]) -> BrowserTab {
   open_saved(json.encode(Project(Work { source: :pasted(text), timeline: Timeline(steps) })))
 }
 
-pub fn open_shop() -> BrowserTab { open_table(shop, [:average("sales")]) }
+pub fn open_shop() -> BrowserTab { open_table(shop_table, [:average("sales")]) }
 
 // Opens a table, and then sets its merge to keep the highest in a column.
 pub fn open_at_highest(table: Str, steps: [Step], column: Str) -> BrowserTab {

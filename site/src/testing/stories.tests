@@ -5,7 +5,8 @@ import ../rules/sheet { Sheet }
 import ../rules/step { Step }
 import ../rules/timeline { Timeline }
 
-pub const shop = "shop,sales\nA,1\nA,3"
+pub const sales_table = "shop\tsales\nA\t10\nB\t-4\nA\t\nA\t20\nB\t-4\nB\t-1\n"
+pub const shop_table = "shop,sales\nA,1\nA,3"
 
 pub const pay_table = """
   badge,phone,dept,pay

@@ -1,14 +1,11 @@
-import test_tabs { BrowserTab, css, open_tab, role, wait }
-import ../rules/samples { Sample }
+import test_tabs { css, open_tab, role, wait }
 import ../rules/step { Condition, Step }
 import ../testing/driving {
-  add_clip, choose_from_examples, final_bars, keep_highest, open_at_highest, open_example,
-  open_merge, open_saved, open_table, open_tea, paste_table,
+  add_clip, choose_from_examples, final_bars, keep_highest, open_at_highest, open_merge, open_table,
+  open_tea, paste_table,
 }
-import ../testing/reading {
-  are_apart, bars, caption, clips, counts, figures, lengths, listed_rows, outcomes,
-}
-import ../testing/stories { corrected_steps, corrected_table, undated_table }
+import ../testing/reading { are_apart, caption, clips, counts, figures, lengths, outcomes }
+import ../testing/stories { corrected_steps, corrected_table }
 
 with test_tabs
 
@@ -100,24 +97,6 @@ test "Undo can take away a condition's table while its settings are open" {
   expect counts(tab) == [2000, 0, 0, 2000]
 }
 
-test "the keyboard can light the rows of a bar that isn't there at the end" {
-  tab = open_example("Averages of averages")
-  tab.press_in(css(".clips li:nth-child(2) .face"), "enter")
-  tab.press_in("Light the rows in Average mark for East · 2", "enter")
-  expect tab.texts(css(".lit-note span")) == ["Lit: 24 rows in Average mark for East · 2"]
-}
-
-test "every bar that a clip leaves on the stage has its figure listed, with a button to light it" {
-  tab = open_example(each(Sample.tea, Sample.schools).title)
-  swap = each(1, 2, 3)
-  tab.click(css(".swap:nth-of-type({swap})"))
-  for place in 1..=4 {
-    tab.press_in(css(".clips li:nth-child({place}) .face"), "enter")
-    expect tab.texts(css(".figures tbody tr > :nth-child(3)")) == bars(tab)
-    expect tab.count(css(".figures tbody button")) == tab.count(css(".bar"))
-  }
-}
-
 test "a merge can keep the latest copy, also after a reload" {
   tab = open_table(corrected_table, corrected_steps)
   expect figures(tab) == ["Legal", "1", "40", "Sales", "2", "60"]
@@ -137,14 +116,6 @@ test "a merge can keep the latest copy, also after a reload" {
     expect final_bars(tab) == ["65", "70"]
     tab.reload()
   }
-}
-
-test "after grouping, the latest copy in each group is kept" {
-  tab = open_at_highest(corrected_table, corrected_steps, "updated")
-  tab.click("Swap Merge duplicates by id, keeping the highest updated with Group by dept")
-  expect figures(tab) == ["Legal", "65", "65", "same", "Sales", "70", "65", "−5"]
-  expect listed_rows(tab) == ["1", "4"]
-  expect outcomes(tab)[0] == "Merged into Row 4, in Average pay for Sales"
 }
 
 test "a number beats a word or a blank, and each change of the copy to keep is one step of Undo" {
@@ -168,80 +139,6 @@ test "a number beats a word or a blank, and each change of the copy to keep is o
   }
 
   expect outcomes(tab) == List.filled(4, "Removed by “Average score”")
-}
-
-test "the first of a tie is kept, as is the first if none has a value, and blank ids don't match" {
-  table = "id,rank,v\na,1,10\na,5,20\na,5.0,30\nb,,40\nb,,50\n,7,60\n,8,70"
-  tab = open_at_highest(table, [:merge_duplicates(["id"], :first), :average("v")], "rank")
-  expect outcomes(tab).map(end => end.replace(" in Average v for all rows", "")) == [
-    "Merged into Row 2,", "Counted", "Merged into Row 2,", "Counted", "Merged into Row 4,",
-    "Counted", "Counted",
-  ]
-  expect final_bars(tab) == ["47.5"]
-}
-
-test "a date that's written as missing competes as a blank does" {
-  (missing, extreme) = each<(Text, Text)>(
-    ("NA", "Highest"),
-    ("NULL", "Highest"),
-    ("NaT", "Highest"),
-    ("<NA>", "Highest"),
-    ("-", "Lowest"),
-  )
-
-  steps: List<Step> = [:merge_duplicates(["id"], :first), :average("pay")]
-  tab = open_at_highest(undated_table(missing, "2026-03-09"), steps, "updated")
-  tab.type("Copy to keep", extreme)
-  expect outcomes(tab)[0] == "Merged into Row 2, in Average pay for all rows"
-  expect final_bars(tab) == ["80"]
-
-  // Neither copy has a value now.
-  paste_table(tab, undated_table(missing, ""))
-  expect outcomes(tab)[1] == "Merged into Row 1, in Average pay for all rows"
-  expect final_bars(tab) == ["60"]
-}
-
-test "<NA> is a blank among numbers, while NA is still a region" {
-  tab = open_table("id,region,pay\nA,NA,50\nB,EU,90\nC,,70\nD,EU,<NA>", [
-    :remove_blanks(["region", "pay"]),
-    :group(["region"]),
-    :average("pay"),
-  ])
-  expect outcomes(tab)[2..] == List.filled(2, "Removed by “Remove blanks in region or pay”")
-  expect figures(tab) == ["EU", "1", "90", "NA", "1", "50"]
-}
-
-test "a word is lower than a longer one that starts with it" {
-  (short, long) = each<(Text, Text)>(("final", "final 2"), ("2026-03-09", "2026-03-09 14:30"))
-  steps: List<Step> = [:merge_duplicates(["id"], :first), :average("pay")]
-  tab = open_at_highest("id,version,pay\nA,{short},50\nA,{long},90", steps, "version")
-  expect outcomes(tab)[0].starts_with("Merged into Row 2") and final_bars(tab) == ["90"]
-  open_merge(tab)
-  tab.type("Copy to keep", "Lowest")
-  expect final_bars(tab) == ["50"]
-}
-
-test "a kept copy that's removed takes the earlier ones with it" {
-  table = "id,updated,pay\nA,2026-01-05,50\nA,2026-06-01,\nB,2026-02-01,70"
-  steps: List<Step> = [:remove_blanks(["pay"]), :merge_duplicates(["id"], :first), :average("pay")]
-  tab = open_at_highest(table, steps, "updated")
-  expect final_bars(tab) == ["60"]
-  tab.click("Swap Remove blanks in pay with Merge duplicates by id, keeping the highest updated")
-  expect final_bars(tab) == ["70"] and listed_rows(tab) == ["1"]
-  tab.click("Stop comparing")
-  expect outcomes(tab)[..2] == List.filled(2, "Removed by “Remove blanks in pay”")
-}
-
-test "averages compete as rows do" {
-  tab = open_table("p,team,v\na,T,10\na,T,20\nz,T,40", [
-    :group(["p"]),
-    :average("v"),
-    :group(["team"]),
-    :merge_duplicates(["team"], :first),
-  ])
-  expect figures(tab) == ["a", "2", "15"]
-  keep_highest(tab, "v")
-  expect figures(tab) == ["z", "1", "40"]
 }
 
 test "copies compete by their column's decimal mark, and the settings fit the window" {
@@ -273,15 +170,4 @@ test "the copy to keep, its column and the columns that match are changed one at
   tab.type("Columns to use", "dept")
   tab.click(css("[role=option]", text: "dept"))
   expect tab.texts(css(".clip span"))[0] == "by id and dept, keeping the highest pay"
-}
-
-test "a merge that was saved before there was a choice is at First, and so is a new one" {
-  tab = open_saved(
-    `{"source":{"pasted":"id,v\na,1\na,2"},"timeline":{"clips":[{"id":0,"step":{"merge_duplicates":["id"]},"length":5000}]}}`
-  )
-  open_merge(tab)
-  expect tab.value("Copy to keep") == "first" and outcomes(tab)[1] == "Merged into Row 1"
-  keep_highest(tab, "v")
-  add_clip(tab, "Merge duplicates")
-  expect tab.value("Copy to keep") == "first"
 }

@@ -1,10 +1,9 @@
-import test_tabs { BrowserTab, css, open_tab, role, wait }
+import test_tabs { wait }
 import ../testing/driving {
-  choose_from_examples, edit_current, final_bars, kept_in_menu, open_shop, open_story, open_tea,
-  paste_table,
+  choose_from_examples, final_bars, kept_in_menu, open_shop, open_story, open_tea, paste_table,
 }
 import ../testing/reading { clips, counts, title }
-import ../testing/stories { pay_story, pay_table, rates_table, story_file, swap_first_two }
+import ../testing/stories { pay_story, pay_table, swap_first_two }
 
 with test_tabs
 
@@ -69,22 +68,4 @@ test "a file that's refused is explained, and changes neither the work nor Undo"
   open_story(tab, file)
   expect tab.is_visible(reason) and tab.stored(:local, "project") == saved
   expect final_bars(tab) == ["2"] and tab.is_disabled("Undo") and not tab.is_disabled("Redo")
-}
-
-test "a table that's edited from a story is one's own, with the same rows and figures" {
-  tab = open_shop()
-  open_story(tab, story_file(rates_table, [:average("v")], [:leave_out, :leave_out, :keep]))
-  edit_current(tab)
-  tab.click("Use this table")
-  expect title(tab) == "Your table" and kept_in_menu(tab) == ["Your table", "Shared story"]
-  expect final_bars(tab) == ["1.875"] and counts(tab) == [0, 2, 2, 4]
-}
-
-test "editing a story says which columns no decimal mark would read as they were sent" {
-  tab = open_shop()
-  open_story(tab, story_file("a;b;c\n1.5;2,5;1,250", [], [:keep, :leave_out, :keep]))
-  edit_current(tab)
-  expect tab.is_visible(
-    "No one decimal mark reads every column as it was sent, so check the numbers in c."
-  )
 }

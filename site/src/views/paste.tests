@@ -1,18 +1,17 @@
-import test_tabs { BrowserTab, css, open_tab, role }
-import ../rules/step { Condition, Step }
+import test_tabs { BrowserTab, css, role }
+import ../rules/step { Condition, Step, highest }
 import ../testing/driving {
-  choose_from_examples, choose_mark, final_bars, go_to_end, mark_shown, open_saved, open_table,
-  open_tea, paste_table, start_pasting,
+  choose_from_examples, choose_mark, edit_current, final_bars, go_to_end, kept_in_menu, mark_shown,
+  open_shop, open_story, open_table, open_tea, paste_table, start_pasting,
 }
-import ../testing/reading { bars, clips, counts, figures, listed_under, outcomes }
+import ../testing/reading { bars, clips, counts, figures, lengths, listed_under, outcomes, title }
+import ../testing/stories { rates_table, sales_table, shop_table, story_file }
 
 with test_tabs
 
-const sales = "shop\tsales\nA\t10\nB\t-4\nA\t\nA\t20\nB\t-4\nB\t-1\n"
-
 test "a pasted table gets clips that suit it" {
   tab = open_tea()
-  paste_table(tab, sales)
+  paste_table(tab, sales_table)
   expect clips(tab) == ["Remove blanks", "Merge duplicates", "Group", "Average"]
   expect figures(tab) == ["A", "2", "15", "B", "2", "-2.5"]
   go_to_end(tab)
@@ -26,15 +25,6 @@ test "bars can separate the cells, and euros, pounds and percentages are numbers
   expect tab.texts(css(".clip span")) == ["in v", "of whole rows", "by g", "v"]
   expect outcomes(tab)[3] == "Removed by “Remove blanks in v”"
   expect figures(tab) == ["a", "2", "15", "b", "1", "35"] and final_bars(tab) == ["15", "35"]
-}
-
-test "NA is a blank only if more than half of its column's values are numbers" {
-  (table, removed) = each<(Text, List<Text>)>(
-    ("v\n1\nx\nNA", []),
-    ("v\n1\n2\nx\nNA", ["Removed by “Remove blanks in v”"]),
-  )
-  tab = open_table(table, [:remove_blanks(["v"])])
-  expect outcomes(tab) == List.filled(3, Text("Visible, in all rows")) + removed
 }
 
 test "a table that can't be read is explained, and kept until it's mended" {
@@ -52,7 +42,7 @@ test "a table that can't be read is explained, and kept until it's mended" {
 
 test "a table can be pasted anywhere on the page, or dropped as a file" {
   tab = open_tea()
-  tab.paste(role(:button, "Play"), sales)
+  tab.paste(role(:button, "Play"), sales_table)
   expect tab.is_visible("6 rows, under shop, sales")
   tab.add_file("a.csv", "text/csv", "x,y\n1,2".bytes)
   tab.drop_files("Table", ["a.csv"])
@@ -90,26 +80,63 @@ test "Ctrl+V on the page opens the dialog with the text once, in place of any ea
   expect tab.value("Table") == "an earlier draft\n7"
 }
 
-test "the table and its clips outlast a reload" {
+test "adding a column to the current table keeps its clips" {
   tab = open_tea()
-  paste_table(tab, sales)
+  paste_table(tab, "shop,sales\nA,1\nA,2\nB,4")
   tab.click("Swap Group by shop with Average sales")
-  tab.reload()
-  expect clips(tab)[2..] == ["Average", "Group"] and figures(tab) == ["all rows", "4", "6.25"]
+  mine = tab.texts(css(".clip .face"))
+  paste_table(tab, "shop,sales,note\nA,1,late\nA,2,\nB,4,")
+  expect tab.texts(css(".clip .face")) == mine
 }
 
-test "saved text that's damaged gives way to the first example" {
-  tab = open_tea()
-  damaged = (tab.stored(:local, "project") else "").replace("score", "price")
-  tab.store(:local, "project", damaged)
-  tab.store(:session, "project", damaged)
+const updates = "id,updated,pay\nA,2026-01-05,50\nA,2026-11-20,90"
+
+type Visit = example | other_story | alike_story
+
+test "pasting while an example or a story is open keeps one's own clips, unless the open ones fit" {
+  latest = highest("id", "updated")
+  tab = open_table(updates, [latest, :average("pay")])
+  tab.click("Merge duplicates by id, keeping the highest updated")
+  tab.type("Length", "8000")
+
+  visit = each(Visit.example, Visit.other_story, Visit.alike_story)
+  match visit {
+    :example => choose_from_examples(tab, "Tea tasting")
+    :other_story => open_story(tab, story_file(shop_table, [:average("sales")], [:keep, :keep]))
+    :alike_story => open_story(tab, story_file(updates, [:average("pay")], [:keep, :keep, :keep]))
+  }
+
   tab.reload()
-  expect tab.texts(css("h1")) == ["How 2,000 rows became 6 bars"]
+  paste_table(tab, updates)
+  if visit == :alike_story {
+    expect clips(tab) == ["Average"] and final_bars(tab) == ["70"]
+  } else {
+    expect clips(tab) == ["Merge duplicates", "Average"] and final_bars(tab) == ["90"]
+    expect lengths(tab) == ["8.0 s", "5.0 s"]
+  }
+}
+
+test "a table that's edited from a story is one's own, with the same rows and figures" {
+  tab = open_shop()
+  open_story(tab, story_file(rates_table, [:average("v")], [:leave_out, :leave_out, :keep]))
+  edit_current(tab)
+  tab.click("Use this table")
+  expect title(tab) == "Your table" and kept_in_menu(tab) == ["Your table", "Shared story"]
+  expect final_bars(tab) == ["1.875"] and counts(tab) == [0, 2, 2, 4]
+}
+
+test "editing a story says which columns no decimal mark would read as they were sent" {
+  tab = open_shop()
+  open_story(tab, story_file("a;b;c\n1.5;2,5;1,250", [], [:keep, :leave_out, :keep]))
+  edit_current(tab)
+  expect tab.is_visible(
+    "No one decimal mark reads every column as it was sent, so check the numbers in c."
+  )
 }
 
 test "Undo brings back the table before, with nothing picked out from the other" {
   tab = open_tea()
-  paste_table(tab, sales)
+  paste_table(tab, sales_table)
   tab.click("Swap Group by shop with Average sales")
   tab.click(role(:tab, "Follow a row"))
   tab.type("Row number", "2")
@@ -119,14 +146,6 @@ test "Undo brings back the table before, with nothing picked out from the other"
   tab.click("Undo")
   expect tab.texts(css("h1")) == ["How 12 rows became 3 bars"]
   expect tab.count(css(".trace")) == 0 and tab.count(css(".changes")) == 0
-}
-
-test "two tabs don't change each other's work" {
-  first = open_tea()
-  second = open_tab("/")
-  paste_table(second, sales)
-  first.click("Swap Group by tea with Average score")
-  expect counts(first)[3] == 12 and counts(second)[3] == 6
 }
 
 test "the dialog says which columns it reads with decimal commas" {
@@ -220,27 +239,8 @@ test "the dialog keeps a mark with its text, and is at Guess for the next table"
   tab.click("Cancel")
 
   expect mark_shown(tab) == "comma"
-  tab.paste(role(:button, "Play"), sales)
+  tab.paste(role(:button, "Play"), sales_table)
   expect tab.value("Decimal mark") == "guess"
-}
-
-const old_table = `"g;v\nA;1.250\nA;2.500"`
-const old_clips = `{"clips":[{"id":0,"step":{"average":"v"},"length":5000}]}`
-
-test "work that was saved with no mark opens as Guess, and can be given one" {
-  tab = open_saved(`{"source":{"pasted":` + old_table + `},"timeline":` + old_clips + `}`)
-  expect final_bars(tab) == ["1,875"] and mark_shown(tab) == "guess"
-  choose_mark(tab, "Point")
-  expect final_bars(tab) == ["1.875"]
-  choose_mark(tab, "Comma")
-  expect final_bars(tab) == ["1,875"]
-}
-
-test "a table that was set aside with no mark comes back as Guess" {
-  aside = `{"text":` + old_table + `,"timeline":` + old_clips + `}`
-  tab = open_saved(`{"source":{"sample":"tea"},"timeline":{"clips":[]},"set_aside":` + aside + `}`)
-  choose_from_examples(tab, "Your table")
-  expect final_bars(tab) == ["1,875"] and mark_shown(tab) == "guess"
 }
 
 fn summary_with(tab: BrowserTab, table: Str, mark: Str) -> List<Text> {

@@ -94,13 +94,6 @@ fn expect_labels_clear(tab: BrowserTab) -> Int {
   stride
 }
 
-test "groups are shown by size, then by their letters, then by their capitals, and blanks last" {
-  table = "g,v\n7.0,1\nécole,1\n7,1\nÉCOLE,1\n007,1\néCOLE,1\nÉcole,1\n,1"
-  tab = open_table(table, [:group(["g"])])
-  go_to_end(tab)
-  expect labels(tab) == ["007", "7", "7.0", "ÉCOLE", "École", "éCOLE", "école", "(blank)"]
-}
-
 test "a name of two parts takes both lines where there's no room for its note" {
   tab = open_example("Averages of averages")
   tab.resize(1440, 900)

@@ -1,4 +1,4 @@
-import test_tabs { BrowserTab, css, open_tab, role }
+import test_tabs { BrowserTab, css, role }
 import ../testing/driving { add_clip, final_bars, open_story, open_tea, paste_table }
 import ../testing/reading { are_apart, counts, lengths, listed_rows }
 import ../testing/stories { pay_story, story_file, swap_back, swap_first_two }

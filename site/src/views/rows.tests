@@ -1,5 +1,5 @@
 import test_tabs { BrowserTab, css, role, wait }
-import ../rules/step { Step, highest }
+import ../rules/step { highest }
 import ../testing/driving { open_table, open_tea }
 import ../testing/reading {
   figures, list_headings, list_lines, listed_rows, listed_under, outcomes,

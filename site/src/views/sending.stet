@@ -8,7 +8,6 @@ import widgets/toasts
 import ../rules/packing { Cover, pack, sent_columns, usual_title }
 import ../rules/parcel { check_outline, max_note, max_title }
 import ../rules/privacy { Privacy, obstacle, privacy_of }
-import ../rules/spelled { Spelled }
 import ../rules/unreadable { max_columns }
 import ../state/player
 import ../state/work

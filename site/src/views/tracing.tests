@@ -1,4 +1,4 @@
-import test_tabs { BrowserTab, css, open_tab, role, wait }
+import test_tabs { BrowserTab, css, open_tab, wait }
 import ../testing/driving { go_to_end, open_tea }
 import ../testing/reading { on_stage, painted }
 
@@ -42,19 +42,6 @@ test "clicking a bar lights its rows, all the way back to the table" {
   tab.type("Time", "0")
   lit = on_stage(tab) - painted(tab, "dim")
   expect lit > 125 and tab.is_visible("Lit: {lit} rows in Average minutes for Ferry")
-}
-
-test "a row number that the table doesn't have is refused" {
-  tab = open_tab("/")
-  tab.click(role(:tab, "Follow a row"))
-  tab.type("Row number", each("0", "2001", "x", ""))
-  tab.click("Follow")
-  expect tab.is_visible("The rows go from 1 to 2,000.") and tab.count(css(".trace")) == 0
-  tab.type("Row number", "2,000")
-  tab.click("Follow")
-  expect tab.texts(css(".trace .title")) == ["Row 2,000"]
-  tab.click("Let go")
-  expect tab.count(css(".trace")) == 0
 }
 
 test "a swap carries the followed row to its new place, and doesn't cut to it" {
