@@ -1,6 +1,8 @@
-import test_tabs { css, open_tab }
+import test_tabs { css, open_tab, wait }
 import ./testing/driving { add_clip, add_column, go_to_end, open_tea, paste_table }
-import ./testing/reading { caption, counts, number, on_stage, painted }
+import ./testing/reading {
+  bars, caption, clips, counts, labels, listed_rows, number, on_stage, outcomes, painted,
+}
 
 with test_tabs
 
@@ -9,6 +11,27 @@ test "the page opens on two thousand rows, with a dot for each" {
   expect tab.texts(css("h1")) == ["How 2,000 rows became 6 bars"]
   expect caption(tab) == "The table as it came: 2,000 rows, with a dot for each."
   expect counts(tab) == [2000, 0, 0, 2000] and on_stage(tab) == 2000
+}
+
+test "README.md's first try runs as it's shown" {
+  tab = open_tab("/")
+  tab.set_frame_rate(5)
+  paste_table(
+    tab,
+    "team,name,pay\nSales,Ann,\nSales,Ann,90\nSales,Bo,70\nLegal,Cy,50\nLegal,Di,60\n",
+  )
+  expect tab.texts(css("h1")) == ["How 5 rows became 2 bars"] and clips(tab).size == 4
+  tab.click("Merge duplicates of whole rows")
+  add_column(tab, "name")
+  tab.click("Play")
+  wait(11s)
+  expect labels(tab) == ["Legal", "Sales"] and bars(tab) == ["55", "80"]
+  expect outcomes(tab)[0] == "Removed by “Remove blanks in pay”"
+
+  tab.click("Swap Remove blanks in pay with Merge duplicates by name")
+  expect tab.is_visible("1 row and 1 figure changed") and listed_rows(tab) == ["2"]
+  expect bars(tab) == ["55", "70"] and tab.texts(css(".bar .was")) == ["was 80"]
+  expect outcomes(tab) == ["Removed by “Remove blanks in pay”"]
 }
 
 test "wherever it's scrubbed to, the counts are those of the dots that are drawn" {
