@@ -99,13 +99,9 @@ pub spec fn Counts.are_true_of(self, film: Film, frame: Frame, playhead: Playhea
   match (story.steps[clip], self) {
     (:remove_blanks(_) | :remove_matching(_), :removing(exits, left)) =>
       exits.are_true_of(film, frame, clip) and left == frame.dots.size
-    (:merge_duplicates(_, chosen), :merging(duplicates, left, keep)) => duplicates.is_of(
-      moves,
-      frame,
-      move => move is :join(_),
-    )
+    (:merge_duplicates(_, chosen), :merging(duplicates, left, keep)) => keep == chosen
+      and duplicates.is_of(moves, frame, move => move is :join(_))
       and left == frame.dots.size
-      and keep == chosen
     (:group(_), :grouping(arrivals, groups)) => arrivals.total == frame.dots.size
       and arrivals.done == frame.dots.count(
         dot => dot < moves.size and film.scenes[clip].routes[dot].flight.end <= playhead.progress

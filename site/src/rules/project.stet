@@ -12,7 +12,8 @@ part saved_project
 
 pub type Source = sample(Sample) | pasted(text: Text) | received(Parcel)
 
-// A parcel brings its own decimal marks.
+// A parcel brings its own decimal marks. It's checked as its file was, since it may have been saved
+// and changed by hand since then.
 pub fn Source.sheet(self, mark: DecimalMark) -> Sheet fails Unreadable | Refusal {
   match self {
     :sample(sample) => Sheet.read(sample.text(), mark: mark)
@@ -73,6 +74,7 @@ pub fn Project.new(take current: Work) -> Project {
 // The table that was pasted last, with its clips.
 pub fn Project.own_work(self) -> Work? {
   claim if result is some(own) { own.source is :pasted(_) }
+  claim if @current.source is :pasted(_) { result == @current }
 
   if @current.is_own() { @current } else { @own_aside }
 }
@@ -80,6 +82,7 @@ pub fn Project.own_work(self) -> Work? {
 // The parcel that was opened last, with its clips.
 pub fn Project.received_work(self) -> Work? {
   claim if result is some(received) { received.source is :received(_) }
+  claim if @current.source is :received(_) { result == @current }
 
   if @current.is_received() { @current } else { @received_aside }
 }
