@@ -1,9 +1,14 @@
 // What a person has made is still there after a reload.
 import random
 import test_tabs { BrowserTab, becomes_true, css, open_tab, role }
-import ./testing/driving { add_clip, choose_from_examples, choose_mark, final_bars, keep_highest, kept_in_menu, mark_shown, open_merge, open_saved, open_story, open_tea, paste_table }
+import ./testing/driving {
+  add_clip, choose_from_examples, choose_mark, final_bars, keep_highest, kept_in_menu, mark_shown,
+  open_merge, open_saved, open_story, open_tea, paste_table,
+}
 import ./testing/reading { clips, counts, figures, lengths, list_lines, outcomes }
-import ./testing/stories { merges_parcel, merges_story, pay_story, sales_table, shop_table, story_file, swap_first_two }
+import ./testing/stories {
+  merges_parcel, merges_story, pay_story, sales_table, shop_table, story_file, swap_first_two,
+}
 
 with test_tabs
 

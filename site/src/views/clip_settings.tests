@@ -1,6 +1,9 @@
 import test_tabs { css, open_tab, role, wait }
 import ../rules/step { Condition, Step }
-import ../testing/driving { add_clip, choose_from_examples, final_bars, keep_highest, open_at_highest, open_merge, open_table, open_tea, paste_table }
+import ../testing/driving {
+  add_clip, choose_from_examples, final_bars, keep_highest, open_at_highest, open_merge, open_table,
+  open_tea, paste_table,
+}
 import ../testing/reading { are_apart, caption, clips, counts, figures, lengths, outcomes }
 import ../testing/stories { corrected_steps, corrected_table }
 

@@ -1,5 +1,7 @@
 import test_tabs { wait }
-import ../testing/driving { choose_from_examples, final_bars, kept_in_menu, open_shop, open_story, open_tea, paste_table }
+import ../testing/driving {
+  choose_from_examples, final_bars, kept_in_menu, open_shop, open_story, open_tea, paste_table,
+}
 import ../testing/reading { clips, counts, title }
 import ../testing/stories { pay_story, pay_table, swap_first_two }
 

@@ -1,6 +1,9 @@
 import test_tabs { BrowserTab, css, role }
 import ../rules/step { Condition, Step, highest }
-import ../testing/driving { choose_from_examples, choose_mark, edit_current, final_bars, go_to_end, kept_in_menu, mark_shown, open_shop, open_story, open_table, open_tea, paste_table, start_pasting }
+import ../testing/driving {
+  choose_from_examples, choose_mark, edit_current, final_bars, go_to_end, kept_in_menu, mark_shown,
+  open_shop, open_story, open_table, open_tea, paste_table, start_pasting,
+}
 import ../testing/reading { bars, clips, counts, figures, lengths, listed_under, outcomes, title }
 import ../testing/stories { rates_table, sales_table, shop_table, story_file }
 

@@ -1,7 +1,9 @@
 import test_tabs { BrowserTab, css, role, wait }
 import ../rules/step { highest }
 import ../testing/driving { open_table, open_tea }
-import ../testing/reading { figures, list_headings, list_lines, listed_rows, listed_under, outcomes }
+import ../testing/reading {
+  figures, list_headings, list_lines, listed_rows, listed_under, outcomes,
+}
 
 with test_tabs
 

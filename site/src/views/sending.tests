@@ -1,8 +1,14 @@
 import test_tabs { BrowserTab, css, open_tab, role }
 import ../rules/step { Step, highest }
-import ../testing/driving { add_column, choose_from_examples, final_bars, go_to_end, open_merge, open_story, open_table, paste_table }
+import ../testing/driving {
+  add_column, choose_from_examples, final_bars, go_to_end, open_merge, open_story, open_table,
+  paste_table,
+}
 import ../testing/reading { are_apart, counts, figures, lengths, listed_under, outcomes }
-import ../testing/stories { corrected_steps, corrected_table, merges_story, pay_steps, pay_story, pay_table, rates_table, swap_first_two, undated_table }
+import ../testing/stories {
+  corrected_steps, corrected_table, merges_story, pay_steps, pay_story, pay_table, rates_table,
+  swap_first_two, undated_table,
+}
 
 with test_tabs
 
